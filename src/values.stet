@@ -1,0 +1,75 @@
+// What one race fills in, and its form as JSON.
+import json
+
+// The values of a race, or of one item of a repeated branch.
+pub data Values {
+  blanks: Map<Text, Text?> = Map(),  // none is a blank that isn't filled in yet
+  repeats: Map<Text, List<Values>> = Map(),
+  // These two hold paths as they're written in the starter, with their markers.
+  left_out: Set<Text> = Set(),
+  own_files: Set<Text> = Set(),  // files whose contents come from the race, and not the starter
+}
+
+// No blank or repeat can have these names, since they have a space in them.
+const left_out_key = "leave out"
+const own_files_key = "own files"
+
+pub fn encode(values: Values) -> Text { object(values, "") + "\n" }
+
+fn object(values: Values, indent: Str) -> Text {
+  inner = "{indent}  "
+  var members = values.blanks.map((name, value) => {
+    "{json.quote(name)}: {value.map(text => json.quote(text)) else "null"}"
+  })
+
+  for name, items in values.repeats {
+    objects = items.map(item => object(item, "{inner}  "))
+    members.push("{json.quote(name)}: {enclosed("[", objects, "]", inner)}")
+  }
+
+  if not values.left_out.is_empty() {
+    members.push(path_list(left_out_key, values.left_out, inner))
+  }
+
+  if not values.own_files.is_empty() {
+    members.push(path_list(own_files_key, values.own_files, inner))
+  }
+
+  enclosed(`{`, members, `}`, indent)
+}
+
+fn path_list(key: Str, paths: Set<Text>, indent: Str) -> Text {
+  "{json.quote(key)}: {enclosed("[", paths.map(path => json.quote(path)), "]", indent)}"
+}
+
+fn enclosed(open: Str, members: [Text], close: Str, indent: Str) -> Text {
+  if members.is_empty() { return "{open}{close}" }
+  "{open}\n{indent}  {members.join(",\n{indent}  ")}\n{indent}{close}"
+}
+
+pub fn decode(source: [u8]) -> Values {
+  document = json.parse(source)
+  decode_object(document.root())
+}
+
+fn decode_object(node: json.Node) -> Values {
+  if node.has_duplicate_names() { fail node.error("has the same name twice") }
+
+  var values = Values {}
+  for entry in node.entries() {
+    (name, member) = (entry.name, entry.value)
+    if name == left_out_key {
+      values.left_out = Set.of(member.list(path => path.text()))
+    } else if name == own_files_key {
+      values.own_files = Set.of(member.list(path => path.text()))
+    } else if member.as_list() is not none {
+      values.repeats[name] = member.list(item => decode_object(item))
+    } else if member.as_float() is not none {
+      values.blanks[name] = Text(member.as_written())  // 21.10 keeps its zero.
+    } else {
+      values.blanks[name] = member.opt_text()
+    }
+  }
+
+  values
+}
