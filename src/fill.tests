@@ -1,0 +1,61 @@
+import ./samples { Listing }
+
+fn filled(starter: Listing, json: Str) -> Listing {
+  samples.listing(fill(samples.tree(starter), values.decode(json), 1))
+}
+
+fn refusal(starter: Listing, json: Str) -> Text {
+  _ = filled(starter, json) catch Unfillable(e) { return e.message() }
+  "not refused"
+}
+
+test "blanks are filled in names, text and links" {
+  starter: Listing = [
+    (`{{town|slug}}/plan.txt`, `{{town|upper}} {{year}}, {{!runner}}`),
+    ("latest", `-> {{town|slug}}`),
+    ("logo.png", `BIN {{town}}`),
+  ]
+
+  expect filled(starter, `{"town": "New York", "year": 2027}`) == [
+    ("latest", "-> new-york"),
+    ("logo.png", `BIN {{town}}`),
+    ("new-york/plan.txt", `NEW YORK 2027, {{runner}}`),
+  ]
+}
+
+test "a value isn't read for markers" {
+  expect filled([("a", `{{x}}`)], `{"x": "{{x}}"}`) == [("a", `{{x}}`)]
+}
+
+test "a repeated branch is made once for each item, even inside another" {
+  starter: Listing = [(`s{{station.n}}/{{shift.hour}}`, `{{year}} {{station.n}} {{shift.hour}}`)]
+  json = `{"year": 27, "station": [{"n": 1, "shift": [{"hour": 8}, {"hour": 9}]}, {"n": 2, "shift": []}]}`
+  expect filled(starter, json) == [("s1/8", "27 1 8"), ("s1/9", "27 1 9"), ("s2/", "")]
+}
+
+test "what's left out needs no values, and a race may bring its own file" {
+  starter: Listing = [(`s{{station.n}}/medic`, `{{medic}}`), ("map.png", "")]
+  json = `{"station": [{"n": 1, "leave out": ["s{{station.n}}/medic"]}], "own files": ["map.png"]}`
+  expect filled(starter, json) == [("map.png", "OWN"), ("s1/", "")]
+}
+
+test "no value can name something outside its folder" {
+  name = each("", ".", "..", "../up", "/etc", "a/b", `a\u0000`)
+  expect filled([(`{{x}}`, "")], `{"x": "` + name + `"}`) fails Unfillable {
+    reason: :bad_name(_),
+    ..,
+  }
+}
+
+test "each mistake is explained" {
+  expect refusal([("a", `{{x}}`)], `{"x": null}`) == "a: x isn't filled in"
+  expect refusal([("a", `{{x y}}`)], `{}`) == `a: can't read the blank at {{x y}}`
+  expect refusal([(`{{s.n}}`, "")], `{}`) == `{{s.n}}: the values have no list named s`
+  expect refusal([("a", `{{s.n}}`)], `{}`) == "a: s.n is used outside its repeated branch"
+  expect refusal([(`{{s.n}}`, "")], `{"s": [{"n": 1}, {"n": 1}]}`)
+    == `{{s.n}}: two entries would both be named "1"`
+  expect refusal([("a", "")], `{"s": [{"leave out": ["b"]}]}`)
+    == "b: the values list this path, but the starter doesn't have it"
+  expect refusal([("a/", "")], `{"own files": ["a"]}`)
+    == `a: it's listed under "own files", but it isn't a file`
+}

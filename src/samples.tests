@@ -1,0 +1,48 @@
+// Trees for tests, to and from a list of paths and contents. A path that ends in a slash is an
+// empty folder. Contents that begin with "-> " are a link's target, and with "BIN " a binary file.
+import ./trees { Body, Entry, Name, Source, Tree }
+
+pub type Listing = List<(Text, Text)>
+
+pub fn tree(listing: Listing, origin: Size = 0) -> Tree {
+  var top = Tree()
+  for (path, contents) in listing {
+    body: Body = if contents.strip_prefix("-> ") is some(target) {
+      :link(target)
+    } else if contents.starts_with("BIN ") {
+      :binary(Source { origin, path, fingerprint: contents })
+    } else {
+      :text(contents)
+    }
+
+    insert(edit top, path, body)
+  }
+
+  top
+}
+
+fn insert(edit folder: Tree, path: Str, body: Body) {
+  if path.is_empty() { return }
+  (first, rest) = path.cut('/')
+  name = Name.of(first) else panic("a sample has a bad path")
+  if rest is some(below) {
+    edit entry = folder.get_or_insert(name, Entry { mode: 0o755, body: :folder(Tree()) })
+    if edit entry.body is :folder(children) { insert(edit children, below, body) }
+  } else {
+    folder[name] = Entry { mode: 0o644, body }
+  }
+}
+
+// The result is sorted. A file that's copied from a race without having been read is "OWN".
+pub fn listing(top: Tree) -> Listing {
+  var found = Listing()
+  trees.walk(top, (path, entry) => match entry.body {
+    :folder(children) => if children.is_empty() { found.push(("{path}/", "")) }
+    :text(text) => found.push((path, text))
+    :binary(source) =>
+      found.push((path, if source.fingerprint == "" { "OWN" } else { source.fingerprint }))
+    :link(target) => found.push((path, "-> {target}"))
+  })
+
+  found.sorted()
+}

@@ -1,0 +1,32 @@
+// A tree of files in memory: a past race, a starter or a new race.
+
+// One step of a path, so that no entry can be outside its folder.
+pub type Name = Text where is_plain_name(it)
+
+pub fn is_plain_name(name: Str) -> Bool {
+  not name.is_empty() and name != "." and name != ".." and not name.has('/') and not name.has(0)
+}
+
+pub type Mode = Int where 0 <= it <= 0o777
+pub type Tree = Map<Name, Entry>
+pub data Entry { mode: Mode, body: Body }
+
+// Text is spelled as `system.decode_file_name` spells it, so it needn't be UTF-8 on the disk.
+pub type Body = folder(Tree) | text(Text) | binary(Source) | link(Text)
+
+// Where a file's bytes are, since photos and films are too large to hold. `origin` counts the
+// folders that the command reads. Files with equal fingerprints have equal bytes.
+pub data Source { origin: Size, path: Text, fingerprint: Text = "" }
+
+pub fn join(folder: Str, name: Str) -> Text {
+  if folder.is_empty() { name } else { "{folder}/{name}" }
+}
+
+// Calls `visit` with each entry and its path, and with a folder before what's in it.
+pub fn walk(tree: Tree, folder: Str = "", visit: fn(Str, Entry)) {
+  for name, entry in tree {
+    path = join(folder, name)
+    visit(path, entry)
+    if entry.body is :folder(children) { walk(children, path, visit) }
+  }
+}
