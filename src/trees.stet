@@ -30,3 +30,24 @@ pub fn walk(tree: Tree, folder: Str = "", visit: fn(Str, Entry)) {
     if entry.body is :folder(children) { walk(children, path, visit) }
   }
 }
+
+// Whether a link at `path` leads to somewhere in the same tree. A `..` after a name doesn't count,
+// since that name may be a link itself.
+pub fn link_stays_inside(path: Str, target: Str) -> Bool {
+  steps = target.split('/').filter(step => step != "" and step != ".")
+  climbs = steps.find_where(step => step != "..") else steps.size
+  not target.is_empty()
+    and not target.starts_with("/")
+    and climbs <= path.count("/")
+    and not steps[climbs..].has("..")
+}
+
+test link_stays_inside {
+  "a", "b/c"       => true
+  "a/b", "../c"    => true
+  "a/b", "./../c"  => true
+  "a", "../c"      => false
+  "a/b", "../../c" => false
+  "a/b", "c/../d"  => false
+  "a", "/etc"      => false
+}

@@ -10,6 +10,10 @@ pub data Values {
   own_files: Set<Text> = Set(),  // files whose contents come from the race, and not the starter
 }
 
+pub fn Values.has_own_files(self) -> Bool {
+  not @own_files.is_empty() or @repeats.any((_, items) => items.any(item => item.has_own_files()))
+}
+
 // No blank or repeat can have these names, since they have a space in them.
 const left_out_key = "leave out"
 const own_files_key = "own files"

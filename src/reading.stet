@@ -1,0 +1,104 @@
+// Reads folders into trees. It follows no link below the top, and opens only regular files.
+import codec
+import file_details
+import file_trees
+import io
+import sha256
+import system
+import ./trees { Body, Entry, Mode, Name, Source, Tree }
+
+pub table SkipReason | explanation: Str {
+  history            | "version control history"
+  unfinished         | "left by an interrupted save"
+  special            | "a pipe, socket or device"
+  outward_link       | "a link that may lead out of the folder"
+}
+
+pub data Scan { tree: Tree, mode: Mode, skipped: List<(Text, SkipReason)> }
+
+// Returns a scan of each folder. A binary file's origin is its folder's position.
+pub fn scan_all(folders: [io.Folder]) -> List<Scan> {
+  var size_counts = Map<Int, Int>()
+  for folder in folders {
+    for entry in folder.walk(path => skip_by_name(path.cut_last('/').1 else path) is none) {
+      if entry.stat.kind is :file { size_counts.increment(entry.stat.size) }
+    }
+  }
+
+  List.filled_by(folders.size, origin => {
+    reader = Reader { top: folders[origin], origin, size_counts }
+    var skipped = List<(Text, SkipReason)>()
+    tree = reader.folder("", edit skipped)
+    Scan { tree, mode: file_details.metadata_of(folders[origin]).mode & 0o777, skipped }
+  })
+}
+
+data Reader { top: read io.Folder, origin: Size, size_counts: read Map<Int, Int> }
+
+fn skip_by_name(name: Str) -> SkipReason? {
+  if name is ".git" | ".hg" | ".svn" { return :history }
+  if file_trees.is_unfinished(name) { :unfinished } else { none }
+}
+
+fn Reader.folder(self, folder: Str, edit skipped: List<(Text, SkipReason)>) -> Tree fails io.Error {
+  var tree = Tree()
+  for name in @top.list_names(folder) {
+    path = trees.join(folder, name)
+    if skip_by_name(name) is some(reason) {
+      skipped.push((path, reason))
+      continue
+    }
+
+    metadata = file_details.metadata_in(@top, path) else fail @top.error(path, :missing)
+    body: Body = match metadata.kind {
+      :folder => :folder(@folder(path, edit skipped))
+      :file => @file(path)
+      :link => :link(system.decode_file_name(file_details.link_target_in(@top, path)))
+      :pipe | :socket | :char_device | :block_device | :unknown => {
+        skipped.push((path, :special))
+        continue
+      }
+    }
+
+    if body is :link(target) and not trees.link_stays_inside(path, target) {
+      skipped.push((path, :outward_link))
+      continue
+    }
+
+    tree[Name.of(name) else panic("a listing has only plain names")] = Entry {
+      mode: metadata.mode & 0o777,
+      body,
+    }
+  }
+
+  tree
+}
+
+// Control bytes that text doesn't have. Tabs, line ends, page breaks and escapes aren't among them.
+const binary_bytes = ascii_set_where(c => c is 0..=8 | 14..=25 | 28..=31)
+
+fn Reader.file(self, path: Str) -> Body {
+  file = @top.open(path)
+  file.fail_if_changed(() => {
+    var contents = List<u8>(), at: Size = 0
+    while file.next_at(edit at) is some(chunk) {
+      if chunk.find_in(binary_bytes) is not none {
+        return Body.binary(Source { origin: @origin, path, fingerprint: @fingerprint(file) })
+      }
+
+      contents.extend(chunk)
+    }
+
+    Body.text(system.decode_file_name(contents))
+  })
+}
+
+// A file whose size no other has can't equal another, so most photos and films aren't read through.
+fn Reader.fingerprint(self, file: io.File) -> Text {
+  size = file.size()
+  if @size_counts.get(size) == 1 { return "{size} bytes" }
+
+  var hash = sha256.Sha256.new()
+  file.read_with(chunk => hash.add(chunk))
+  codec.hex(hash.digest())
+}
