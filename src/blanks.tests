@@ -1,0 +1,35 @@
+// A place is written as its values in races 0, 1, 2 and so on, with _ for a race that lacks it.
+fn column(written: Str) -> Column {
+  var values = Column()
+  for row, text in written.split(',').list() {
+    if text != "_" { values[row] = text }
+  }
+
+  values
+}
+
+fn sharing(places: [Str]) -> Text {
+  var blanks = Blanks.new()
+  for place in places { blanks.bind(column(place)) }
+  blanks.bindings.map(binding => "{binding.blank} {binding.style.name}").join(", ")
+}
+
+test "places that vary together share a blank, however they're spelled" {
+  expect sharing(["New York,Bath", "1,2", "new-york,bath", "NEW YORK,BATH", "1,2"])
+    == "0 plain, 1 plain, 0 slug, 0 upper, 1 plain"
+}
+
+test "one race that disagrees keeps two places apart" {
+  expect sharing(["2021,2022,2023", "2021,2022,2024"]) == "0 plain, 1 plain"
+  expect sharing(["Bath,BATH,York", "bath,bath,york"]) == "0 plain, 1 plain"
+}
+
+test "a race that lacks a place has no say" {
+  expect sharing(["1,2,3,_", "_,2,3,4", "1,_,_,4", "1,_,_,5"])
+    == "0 plain, 0 plain, 0 plain, 1 plain"
+}
+
+test "places have to be seen to vary together" {
+  expect sharing(["1,2,_", "_,2,3"]) == "0 plain, 1 plain"
+  expect sharing(["Bath,Bath,Hull,_", "Bath,Bath,_,York"]) == "0 plain, 1 plain"
+}
