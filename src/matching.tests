@@ -1,0 +1,35 @@
+import ./samples { Listing }
+
+// Returns each group as the names of its members.
+fn matched(races: [Listing], needed: Size) -> List<Text> {
+  tops = races.map(race => Entry { mode: 0o755, body: :folder(samples.tree(race)) })
+  members = children(List.filled_by(tops.size, race => {
+    Member { race, row: race, path: "", name: "", entry: tops[race] }
+  }))
+
+  groups = match_singles(members, Quorum { races: races.size, needed })
+  groups.map(group => group.members.map(member => member.name).join(" ")).sorted()
+}
+
+// Makes a race of empty files.
+fn named(names: Str) -> Listing { names.words().map(name => (Text(name), "")) }
+
+test "an entry needs enough races" {
+  races = [named("all most one"), named("all most"), named("all other")]
+  expect matched(races, 3) == ["all all all"]
+  expect matched(races, 2) == ["all all all", "most most"]
+  expect matched(races, 1) == ["all all all", "most most", "one", "other"]
+}
+
+test "names that differ only in their numbers are matched" {
+  expect matched([named("10k.gpx"), named("10k.gpx"), named("21.1k.gpx")], 2)
+    == ["10k.gpx 10k.gpx 21.1k.gpx"]
+}
+
+test "a file isn't matched with a folder or a link" {
+  expect matched([[("a", "")], [("a/", "")], [("a", "-> b")]], 2) == []
+}
+
+test "a majority is more than half" {
+  expect [2, 3, 4, 5].map(races => Quorum.majority(races).needed) == [2, 2, 3, 3]
+}
