@@ -115,7 +115,7 @@ fn add(edit folder: Tree, text: Str, take entry: Entry, path: Str) {
 
   name = Name.of(text) else fail Unfillable { path, reason: :bad_name(text) }
   if folder.has(name) { fail Unfillable { path, reason: :name_taken(name) } }
-  folder[name] = entry
+  folder[name] = Frozen.of(entry)
 }
 
 fn repeat_to_enter(pieces: [Piece], layers: [Layer]) -> Text? {

@@ -43,7 +43,7 @@ fn sets_by_key(members: [Member], key_of: fn(Member) -> Text) -> List<List<Int>>
 
 fn key(member: Member, clue: Clue) -> Text {
   name = match clue {
-    :same_name => Text(member.name)
+    :same_name => member.name
     :same_but_for_numbers => name_pattern(member.name)
   }
 

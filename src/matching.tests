@@ -2,7 +2,7 @@ import ./samples { Listing }
 
 // Returns each group as the names of its members.
 fn matched(races: [Listing], needed: Size) -> List<Text> {
-  tops = races.map(race => Entry { mode: 0o755, body: :folder(samples.tree(race)) })
+  tops = races.map(race => samples.folder_of(samples.tree(race)))
   members = children(List.filled_by(tops.size, race => {
     Member { race, row: race, path: "", name: "", entry: tops[race] }
   }))

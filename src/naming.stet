@@ -7,6 +7,8 @@ import ./tokens { Token }
 pub type Basis = form | label | phrase | file_name | neighbor | nothing
 pub data Guess { basis: Basis, name: Text }
 
+pub fn Guess.is_surer_than(self, other: Guess) -> Bool { Int(@basis) < Int(other.basis) }
+
 // `before` and `after` are the rest of the place's line, in one version.
 pub data Context { before: Str, after: Str, file_name: Str, is_in_name: Bool }
 

@@ -12,7 +12,7 @@ pub fn Quorum.majority(races: Size) -> Quorum {
 }
 
 // An entry of a past race. `row` is the race itself, or the item of a repeat that the entry is in.
-pub data Member { race: Size, row: Int, path: Text, name: Str, entry: read Entry }
+pub data Member { race: Size, row: Int, path: Text, name: Text, entry: Frozen<Entry> }
 
 spec fn has_enough(members: [Member], quorum: Quorum) -> Bool {
   range_list(0, quorum.races).count(race => members.any(member => member.race == race))

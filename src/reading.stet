@@ -65,10 +65,8 @@ fn Reader.folder(self, folder: Str, edit skipped: List<(Text, SkipReason)>) -> T
       continue
     }
 
-    tree[Name.of(name) else panic("a listing has only plain names")] = Entry {
-      mode: metadata.mode & 0o777,
-      body,
-    }
+    plain_name = Name.of(name) else panic("a listing has only plain names")
+    tree[plain_name] = Frozen.of(Entry { mode: metadata.mode & 0o777, body })
   }
 
   tree

@@ -21,15 +21,21 @@ pub fn tree(listing: Listing, origin: Size = 0) -> Tree {
   top
 }
 
+pub fn folder_of(take children: Tree) -> Frozen<Entry> {
+  Frozen.of(Entry { mode: 0o755, body: :folder(children) })
+}
+
 fn insert(edit folder: Tree, path: Str, body: Body) {
   if path.is_empty() { return }
   (first, rest) = path.cut('/')
   name = Name.of(first) else panic("a sample has a bad path")
   if rest is some(below) {
-    edit entry = folder.get_or_insert(name, Entry { mode: 0o755, body: :folder(Tree()) })
-    if edit entry.body is :folder(children) { insert(edit children, below, body) }
+    edit entry = folder.get_or_insert(name, folder_of(Tree()))
+    entry.edit_value((edit inner) => {
+      if edit inner.body is :folder(children) { insert(edit children, below, body) }
+    })
   } else {
-    folder[name] = Entry { mode: 0o644, body }
+    folder[name] = Frozen.of(Entry { mode: 0o644, body })
   }
 }
 

@@ -19,7 +19,7 @@ pub fn save(to: Path, tree: Tree, top_mode: Mode, origins: [io.Folder]) {
     mode: 0o600 | (top_mode & 0o066),
   }
 
-  var pending = List<(Text, read Entry)>(), copying: Copying? = none
+  var pending = List<(Text, Frozen<Entry>)>(), copying: Copying? = none
   push_children(edit pending, "", tree)
   keep = file_trees.Preserve { times: false }
   _ = file_trees.save_tree_preserving(to, options, keep, none, (_, edit bytes) => {
@@ -55,8 +55,6 @@ pub fn save(to: Path, tree: Tree, top_mode: Mode, origins: [io.Folder]) {
 
 type Copying { file: io.File, at: Size }
 
-fn push_children(edit pending: List<(Text, read Entry)>, folder: Str, children: Tree) {
-  from children
-
+fn push_children(edit pending: List<(Text, Frozen<Entry>)>, folder: Str, children: Tree) {
   for name, entry in children { pending.push((trees.join(folder, name), entry)) }
 }

@@ -8,7 +8,7 @@ pub fn is_plain_name(name: Str) -> Bool {
 }
 
 pub type Mode = Int where 0 <= it <= 0o777
-pub type Tree = Map<Name, Entry>
+pub type Tree = Map<Name, Frozen<Entry>>
 pub data Entry { mode: Mode, body: Body }
 
 // Text is spelled as `system.decode_file_name` spells it, so it needn't be UTF-8 on the disk.

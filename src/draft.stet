@@ -1,0 +1,111 @@
+// The past races laid over each other: one tree of matched entries, whose names and texts have
+// places that vary. The places have no blanks yet.
+import ./align
+import ./blanks { Column }
+import ./matching
+import ./naming { Context, Guess }
+import ./quorum { Group, Member, Quorum }
+import ./trees { Entry, Source }
+import ./versions
+
+pub type Slot = text(Text) | place(Size)
+pub type Template = List<Slot>
+
+pub type Shape =
+  | folder(List<Node>)
+  | text(Template)
+  | link(Template)
+  | binary(Source)
+  | stand_in  // an empty file, where the races' files have nothing in common
+
+// `own_rows` are the rows whose file can't be made from `shape`.
+pub data Node { group: Group, name: Template, shape: Shape, own_rows: List<Int> }
+
+// Places with the same values in the same rows are kept as one.
+pub data Place { values: Column, guess: Guess, uses: Int }
+
+pub data Draft { nodes: List<Node>, places: List<Place> }
+
+// `tops` are the races' folders.
+pub fn make(tops: [Frozen<Entry>], quorum: Quorum) -> Draft {
+  var drafter = Drafter { quorum }
+  nodes = drafter.folder(List.filled_by(tops.size, race => {
+    Member { race, row: race, path: "", name: "", entry: tops[race] }
+  }))
+
+  Draft { nodes, places: drafter.places }
+}
+
+data Drafter {
+  quorum: Quorum,
+  places: List<Place> = [],
+  place_ids: Map<List<(Int, Text)>, Size> = Map(),
+}
+
+fn Drafter.folder(edit self, parents: [Member]) -> List<Node> {
+  groups = matching.match_singles(matching.children(parents), @quorum)
+  groups.map(group => @node(group))
+}
+
+fn Drafter.node(edit self, group: Group) -> Node {
+  members = group.members
+  name = @template(members, members.map(member => member.name[..]), is_name: true)
+  models = versions.models(members, @quorum)
+  shape: Shape = match models.first()?.entry.body {
+    some(:folder(_)) => :folder(@folder(members))
+    some(:text(_)) =>
+      :text(@template(models, models.map(model => versions.text(model)), is_name: false))
+    some(:link(_)) =>
+      :link(@template(models, models.map(model => versions.text(model)), is_name: true))
+    some(:binary(source)) => :binary(source)
+    none => :stand_in
+  }
+
+  model_rows = Set.of(models.map(model => model.row))
+  own_rows = members.map(member => member.row).filter(row => not model_rows.has(row))
+  Node { group, name, shape, own_rows }
+}
+
+// How much of a long line is looked at to name a blank.
+const context_bytes = 80
+
+// `texts` has a version for each member.
+fn Drafter.template(edit self, members: [Member], texts: [Str], is_name: Bool) -> Template {
+  var template = Template(), at = 0
+  for part in align.align(texts) {
+    match part {
+      :same(text) => {
+        template.push(:text(text))
+        at += text.size
+      }
+      :varies(values) => {
+        (start, end) = (at, at + values[0].size)
+        before = texts[0][..start].last_bytes(context_bytes)
+        context = Context {
+          before: before.cut_last('\n').1 else before,
+          after: texts[0][end..].first_bytes(context_bytes).cut('\n').0,
+          file_name: members[0].name,
+          is_in_name: is_name,
+        }
+
+        pairs = List.filled_by(members.size, index => (members[index].row, values[index]))
+        template.push(:place(@place(pairs, naming.guess(values, context))))
+        at = end
+      }
+    }
+  }
+
+  template
+}
+
+fn Drafter.place(edit self, pairs: List<(Int, Text)>, guess: Guess) -> Size {
+  id = @place_ids.get_or_insert(pairs, @places.size)
+  if id == @places.size {
+    @places.push(Place { values: Map.of_pairs(pairs), guess, uses: 0 })
+  }
+
+  edit place = @places[id]
+  place.uses += 1
+  if guess.is_surer_than(place.guess) { place.guess = guess }
+  id
+}

@@ -1,0 +1,62 @@
+// Chooses which versions of a matched file the starter is modeled on. A race whose version isn't
+// among them brings its own file.
+import fnv
+import ./quorum { Member, Quorum }
+
+// Returns folders, links, texts or identical binary files, or none if the files share nothing.
+pub fn models(members: [Member], quorum: Quorum) -> List<Member> {
+  var sets = Map<Text, List<Member>>()
+  for member in members {
+    key = if member.entry.body is :binary(source) { source.fingerprint } else { "" }
+    sets.get_or_insert(key, []).push(member)
+  }
+
+  for _, set in sets {
+    if not is_representative(set, members, quorum) { continue }
+    if set[0].entry.body is not :text(_) { return set }
+    typical = without_outliers(set)
+    return if is_representative(typical, members, quorum) { typical } else { set }
+  }
+
+  []
+}
+
+fn is_representative(some_members: [Member], members: [Member], quorum: Quorum) -> Bool {
+  2 * some_members.size > members.size and quorum.is_met(some_members)
+}
+
+// A file's text, or a link's target.
+pub fn text(member: Member) -> Str {
+  (:text(text) | :link(text)) = member.entry.body else panic("only texts and links have a text")
+  text
+}
+
+// Fewer shared lines than this may be a fact that most races happen to agree on, such as a town.
+const min_usual_lines = 5
+
+// Only what every model has goes into the starter. So one race that emptied its checklist, or wrote
+// a new one, would otherwise turn the others' whole checklist into a blank.
+fn without_outliers(members: [Member]) -> List<Member> {
+  if members.size < 3 { return members }
+
+  line_sets = members.map(member => {
+    Set.of(text(member)
+      .split('\n')
+      .filter_map(line => if line.is_blank() { none } else { fnv.hash_64(line) }))
+  })
+
+  var counts = Map<u64, Int>()
+  for lines in line_sets {
+    for line in lines { counts.increment(line) }
+  }
+
+  counts.retain((_, count) => 2 * count > members.size)
+  if counts.size < min_usual_lines { return members }
+
+  var typical = List<Member>()
+  for index, lines in line_sets {
+    if 4 * lines.count(line => counts.has(line)) >= counts.size { typical.push(members[index]) }
+  }
+
+  typical
+}
