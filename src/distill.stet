@@ -1,0 +1,61 @@
+// From past races to a starter that's known to give them back.
+import ./draft
+import ./fill
+import ./quorum { Quorum }
+import ./starter { Starter }
+import ./trees { Entry, Tree }
+import ./values
+
+pub data Race { name: Text, tree: Tree }
+
+pub fn distill(races: [Race], quorum: Quorum) -> Starter {
+  require races.size == quorum.races
+  claim every race in 0..races.size { reproduces(result, race, races[race].tree) }
+
+  tops = races.map(race => Frozen.of(Entry { mode: 0o700, body: :folder(race.tree) }))
+  made = starter.make(draft.make(tops, quorum), races.size)
+  for index, race in races {
+    if not reproduces(made, index, race.tree) { panic("the starter doesn't give a race back") }
+  }
+
+  made
+}
+
+pub fn matched_paths(made: Starter, race: Int) -> Set<Text> {
+  var paths = Set<Text>()
+  for matched in made.matches {
+    for member in matched.group.members {
+      if member.race == race { paths.add(member.path) }
+    }
+  }
+
+  paths
+}
+
+// Fills the starter as a user would, from the text of its markers and of the race's values.
+fn reproduces(made: Starter, race: Size, original: Tree) -> Bool {
+  filled = fill.fill(
+    made.tree,
+    values.decode(values.encode(made.races[race])),
+    own_origin: race,
+  ) catch _ {
+    return false
+  }
+
+  var paths = Set<Text>()
+  trees.walk(filled, (path, _) => paths.add(path))
+  paths == matched_paths(made, race) and is_part_of(filled, original, race, "")
+}
+
+fn is_part_of(filled: Tree, original: Tree, race: Size, folder: Str) -> Bool {
+  filled.all((name, entry) => {
+    path = trees.join(folder, name)
+    match (entry.body, (original.get(name) else return false).body) {
+      (:folder(part), :folder(whole)) => is_part_of(part, whole, race, path)
+      (:text(made), :text(had)) | (:link(made), :link(had)) => made == had
+      (:binary(made), :text(_) | :binary(_)) if made.origin == race and made.path == path => true
+      (:binary(made), :binary(had)) => made.fingerprint == had.fingerprint
+      else => false
+    }
+  })
+}

@@ -1,0 +1,82 @@
+import ./samples { Listing }
+
+fn races_of(listings: [Listing]) -> List<Race> {
+  List.filled_by(listings.size, race => Race {
+    name: "race",
+    tree: samples.tree(listings[race], race),
+  })
+}
+
+fn distilled(listings: [Listing]) -> Starter {
+  distill(races_of(listings), Quorum.majority(listings.size))
+}
+
+fn tree_of(listings: [Listing]) -> Listing { samples.listing(distilled(listings).tree) }
+
+// A race's values, as JSON on one line.
+fn values_of(listings: [Listing], race: Int) -> Text {
+  values.encode(distilled(listings).races[race]).lines().map(line => line.trim()).join("")
+}
+
+fn race(town: Str, slug: Str, year: Int) -> Listing {
+  [
+    ("{year}/plan.txt", "The {town} Marathon {year}\nSee example.org/{slug}\n"),
+    ("logo.png", "BIN logo"),
+  ]
+}
+
+test "what varies in step across names and text is one blank" {
+  past = [
+    race("Bath", "bath", 2021),
+    race("New York", "new-york", 2022),
+    race("Bath", "bath", 2023),
+  ]
+  expect tree_of(past) == [
+    ("logo.png", "BIN logo"),
+    (
+      `{{year}}/plan.txt`,
+      `The {{town}} Marathon {{year}}` + "\n" + `See example.org/{{town|slug}}` + "\n",
+    ),
+  ]
+  expect values_of(past, 1) == `{"year": "2022","town": "New York"}`
+}
+
+test "a year that's out of step in one race is another blank" {
+  past: List<Listing> = [[("a", "2021 2021")], [("a", "2022 2022")], [("a", "2023 2019")]]
+  expect tree_of(past) == [("a", `{{year}} {{year_2}}`)]
+}
+
+test "a race's values say what it lacks, and what it brings" {
+  past: List<Listing> = [
+    [("map", "BIN 1"), ("permits/road", "yes"), ("flood", "")],
+    [("map", "BIN 2"), ("permits/road", "yes")],
+    [("map", "BIN 3")],
+  ]
+  expect tree_of(past) == [("map", ""), ("permits/road", "yes")]
+  expect values_of(past, 2) == `{"leave out": ["permits"],"own files": ["map"]}`
+}
+
+test "braces in a race's own text aren't blanks" {
+  expect tree_of([[(`{{a}}`, `{{runner}} {2021}`)], [(`{{a}}`, `{{runner}} {2022}`)]])
+    == [(`{{!a}}`, `{{!runner}} {{{year}}}`)]
+}
+
+test "when a file and a folder both have enough races, one gets the name" {
+  races = races_of([[("a", "x")], [("a", "x")], [("a/b", "")], [("a/b", "")]])
+  expect samples.listing(distill(races, Quorum { races: 4, needed: 2 }).tree) == [("a", "x")]
+}
+
+test "the check notices a wrong text, a missing path and an extra one" {
+  past: List<Listing> = [
+    [("a", "in 1"), ("b", "BIN 1"), ("c", "")],
+    [("a", "in 2"), ("b", "BIN 1")],
+  ]
+  original = samples.tree(past[0])
+  made = distilled(past)
+  expect reproduces(made, 0, original)
+  wrong: Listing = each([("a", "in 2"), ("b", "BIN 1")], [("b", "BIN 1")], past[0], [
+    ("a", "in 1"),
+    ("b", "BIN 2"),
+  ])
+  expect not reproduces(Starter { ..made, tree: samples.tree(wrong, 1) }, 0, original)
+}
