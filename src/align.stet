@@ -51,7 +51,7 @@ fn Aligner.emit(edit self, take region: Region) {
 fn Aligner.lines(edit self, region: [Str], levels: [LineLevel]) {
   from region
 
-  if is_uniform(region) { return @emit(region) }
+  if is_uniform(region) { return @emit(copy region) }
 
   (before, middle, after) = trim(region, text => text.split_inclusive('\n'))
   @emit(before)
@@ -116,7 +116,7 @@ fn Aligner.places_since(self, start: Int) -> Set<List<Text>> {
 fn Aligner.tokens(edit self, region: [Str], levels: [TokenLevel]) {
   from region
 
-  if is_uniform(region) { return @emit(region) }
+  if is_uniform(region) { return @emit(copy region) }
 
   (before, middle, after) = trim(region, text => tokens.split(text).map(token => token.text))
   @emit(before)

@@ -7,7 +7,10 @@ import io
 import json
 import sockets
 import system
+import ./distill { Race }
 import ./fill
+import ./layout
+import ./quorum { Quorum }
 import ./reading
 import ./saving
 import ./trees { Mode, Tree }
@@ -18,7 +21,13 @@ claim never uses files except [files.read, file_trees.save_tree_preserving]
 
 // Distills past project folders into a starter with named blanks, and fills one in.
 type Command =
+  | distill(races: List<cli.File>, Distill)          // make a starter from two or more past races
   | fill(starter: cli.File, values: cli.File, Fill)  // make a new folder from a starter
+
+data Distill {
+  out: cli.File,  // the starter to make
+  min: Int?,      // how many races need to have an entry (default: more than half)
+}
 
 data Fill {
   out: cli.File,    // the folder to make
@@ -26,13 +35,59 @@ data Fill {
 }
 
 Command is cli.Cli
+Distill is cli.Cli { out as "-o --out FOLDER", min as "--min N" }
 Fill is cli.Cli { out as "-o --out FOLDER", from as "--from FOLDER" }
 
 // Why the command can't go on, in words for the user.
 data Refusal { message: Text }
 
-// Where the tree with blanks is, inside a starter.
-const tree_folder = "tree"
+fn run_distill(folders: [cli.File], options: Distill) {
+  quorum = choose_quorum(folders.size, options.min)
+  origins = folders.map(folder => io.Folder.open_to_read(folder.path()))
+  for folder in folders { check_output(options.out, folder) }
+  check_separate(folders)
+
+  names = layout.race_names(folders.map(folder => io.real_path(folder.path())))
+  var races = List<Race>(), mode: Mode = 0o777
+  for index, scan in take reading.scan_all(origins) {
+    mode &= scan.mode
+    races.push(Race { name: names[index], tree: scan.tree })
+  }
+
+  made = distill.distill(races, quorum)
+  save(options.out, layout.files(made, races), mode, origins)
+}
+
+fn choose_quorum(races: Size, wanted: Int?) -> Quorum {
+  claim if succeeds { result.races == races }
+  claim if succeeds {
+    if wanted is some(needed) { result.needed == needed } else { 2 * result.needed > races }
+  }
+
+  if races < 2 {
+    fail cli.invalid("starter", "distill needs at least two races")
+  }
+
+  needed = wanted else return Quorum.majority(races)
+  if not 1 <= needed <= races {
+    fail cli.invalid("starter", "--min has to be from 1 to {races}")
+  }
+
+  Quorum { races, needed }
+}
+
+// A race that was named twice, or through a link, would count twice toward the quorum.
+fn check_separate(folders: [cli.File]) {
+  for index, inner in folders {
+    for other, outer in folders {
+      if index != other and io.is_within(inner.path(), outer.path()) {
+        fail Refusal {
+          message: "{inner.text()} is the same folder as {outer.text()}, or inside it",
+        }
+      }
+    }
+  }
+}
 
 fn run_fill(starter: cli.File, values_file: cli.File, options: Fill) {
   check_output(options.out, starter)
@@ -40,7 +95,9 @@ fn run_fill(starter: cli.File, values_file: cli.File, options: Fill) {
     fail Refusal { message: "{values_file.text()}: {e}" }
   }
 
-  var origins: List<io.Folder> = [io.Folder.open_to_read(starter.path()).subfolder(tree_folder)]
+  var origins: List<io.Folder> = [
+    io.Folder.open_to_read(starter.path()).subfolder(layout.tree_folder),
+  ]
   scan = reading.scan_all(origins).remove(0)
   for (path, reason) in scan.skipped { warn("skipped {path}: {reason.explanation}") }
 
@@ -89,9 +146,11 @@ fn warn(message: Str) { Log.line("starter: {system.unquoted_line(message)}") }
 fn main() -> u8 {
   command = cli.read<Command>("starter") catch e { return cli.report(e) }
   match command {
+    :distill(races, options) => run_distill(races, options)
     :fill(starter, values_file, options) => run_fill(starter, values_file, options)
   } catch failure {
     warn(match failure {
+      cli.Error(mistake) => return cli.report(mistake)
       Refusal(refusal) => refusal.message
       io.Error(cause) => cause.unquoted()
     })

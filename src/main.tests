@@ -70,3 +70,77 @@ test "of two fills of one folder at once, one wins whole" with scenarios {
     ])
   })
 }
+
+fn with_races(scene: fn()) {
+  scenarios.run(main, autostart: false, () => {
+    for (race, town, year) in [("a", "York", 2021), ("b", "Hull", 2022), ("c", "Bath", 2023)] {
+      write_file("{race}/plan-{year}.txt", "Town: {town}\n")
+      write_file("{race}/logo.png", "\u{0}logo")
+      write_file("{race}/map.png", "\u{0}{town}")
+      write_file("{race}/.git/HEAD", "main")
+    }
+
+    write_file("a/permit.txt", "granted")
+    write_file("b/permit.txt", "granted")
+    write_file("c/flood.txt", "the river rose")
+    scene()
+  })
+}
+
+test "distill makes a starter that gives a past race back, and a new one" with scenarios {
+  with_races(() => {
+    expect run_command("distill a b c -o s").exit_code == 0
+    expect read_file(`s/tree/plan-{{year}}.txt`) == `Town: {{town}}` + "\n"
+    expect read_file("s/tree/logo.png") == "\u{0}logo" and read_file("s/tree/map.png") == ""
+    expect read_file("s/tree/flood.txt") is none and read_file("s/tree/.git/HEAD") is none
+
+    expect run_command("fill s s/past/c.json --from c -o again") == CommandResult {}
+    for name in ["plan-2023.txt", "logo.png", "map.png", "permit.txt"] {
+      expect read_file("again/{name}") == read_file("c/{name}")
+    }
+
+    form = read_file("s/new.json") else panic("no form")
+    write_file("next.json", form.replace(`"year": null`, `"year": 2027`).replace("null", `"Ely"`))
+    expect run_command("fill s next.json -o next") == CommandResult {}
+    expect read_file("next/plan-2027.txt") == "Town: Ely\n"
+    expect read_file("next/permit.txt") == "granted"
+  })
+}
+
+test "--min says how many races are enough" with scenarios {
+  with_races(() => {
+    expect run_command("distill a b c -o all --min 3").exit_code == 0
+    expect read_file("all/tree/permit.txt") is none
+    expect run_command("distill a b c -o any --min 1").exit_code == 0
+    expect read_file("any/tree/flood.txt") == "the river rose"
+  })
+}
+
+test "values that aren't UTF-8 come back through the JSON" with scenarios {
+  with_races(() => {
+    write_file("a/old.txt", concat(["in K", [0xf6], "ln"]))
+    write_file("b/old.txt", concat(["in Z", [0xfc], "rich"]))
+    expect run_command("distill a b -o s").exit_code == 0
+    expect run_command("fill s s/past/a.json --from a -o again") == CommandResult {}
+    expect read_file_bytes("again/old.txt") == read_file_bytes("a/old.txt")
+  })
+}
+
+test "distill refuses what would miscount races or change one" with scenarios {
+  with_races(() => {
+    expect run_command("distill a b ./a -o s")
+      == refused("a is the same folder as ./a, or inside it")
+    expect run_command("distill a b -o b/s") == refused("b/s would be inside b")
+    expect run_command("distill a b -o c") == refused("c already exists")
+    expect run_command("distill a x -o s") == refused("x: no such file or folder")
+    for arguments in ["a", "a b --min 0", "a b --min 3"] {
+      expect run_command("distill {arguments} -o s").exit_code == 2
+    }
+
+    expect read_file("s/new.json") is none
+  })
+}
+
+test "whatever fails, a starter is whole or absent" with scenarios {
+  with_races(() => check_all_or_nothing("distill a b -o s"))
+}
