@@ -43,7 +43,7 @@ data Drafter {
 }
 
 fn Drafter.folder(edit self, parents: [Member]) -> List<Node> {
-  groups = matching.match_singles(matching.children(parents), @quorum)
+  groups = matching.match_entries(matching.children(parents), @quorum)
   groups.map(group => @node(group))
 }
 

@@ -1,66 +1,60 @@
 // Decides which entries of aligned folders are the same entry in different races.
+import ./likeness
+import ./names
 import ./quorum { Group, Member, Quorum }
-import ./tokens
-import ./trees { Entry }
-
-// What two entries need in common to be matched.
-type Clue = same_name | same_but_for_numbers
+import ./trees
 
 // `members` are the children of folders that were matched with each other, in the order of their
 // rows. No member is in two groups, and a group has at most one from each row.
-pub fn match_singles(members: [Member], quorum: Quorum) -> List<Group> {
-  var candidates = List<List<Int>>()
-  for clue in Clue.all {
-    candidates.append(sets_by_key(members, member => key(member, clue)))
-  }
+pub fn match_entries(members: [Member], quorum: Quorum) -> List<Group> {
+  var matcher = Matcher { members, quorum, is_taken: List.filled(members.size, false) }
+  matcher.match_singles(
+    sets_by_key(members, member => names.exact(member))
+      + sets_by_key(members, member => names.pattern(member))
+  )
 
-  // The largest set goes first. Otherwise two races that were both 10 km would keep their
-  // 10k.gpx to themselves, apart from the third race's 21k.gpx.
-  candidates.sort_by(set => -set.size)
-  var groups = List<Group>(), taken = Set<Int>()
-  for set in candidates {
-    free = set.filter(index => not taken.has(index))
-    if quorum.admit(free.map(index => members[index])) is some(group) {
-      taken.extend(free)
-      groups.push(group)
-    }
-  }
-
-  groups
+  // What's left may have been renamed from race to race.
+  clusters = likeness.clusters(members)
+  matcher.match_singles(
+    clusters.map(cluster => cluster.filter(index => has_contents(members[index])))
+  )
+  matcher.groups
 }
 
-// Returns the positions of the members with each key. A row that has a key twice is ambiguous, so
-// it's left out of that set.
+data Matcher { members: [Member], quorum: Quorum, is_taken: List<Bool>, groups: List<Group> = [] }
+
+// The largest set goes first. Otherwise two races that were both 10 km would keep their 10k.gpx to
+// themselves, apart from the third race's 21k.gpx.
+fn Matcher.match_singles(edit self, sets: [List<Int>]) {
+  for set in sets.map(set => @unambiguous(set)).sorted_by(set => -set.size) {
+    free = set.filter(index => not @is_taken[index])
+    group = @quorum.admit(free.map(index => @members[index])) else continue
+    for index in free { @is_taken[index] = true }
+    @groups.push(group)
+  }
+}
+
+// Keeps the free members that are alone in their rows.
+fn Matcher.unambiguous(self, set: [Int]) -> List<Int> {
+  free = set.filter(index => not @is_taken[index])
+  free
+    .chunks_by(index => @members[index].row)
+    .filter_map(run => if run is [only] { only } else { none })
+}
+
 fn sets_by_key(members: [Member], key_of: fn(Member) -> Text) -> List<List<Int>> {
   var sets = Map<Text, List<Int>>()
   for index, member in members { sets.get_or_insert(key_of(member), []).push(index) }
-  sets.map((_, set) => {
-    set
-      .chunks_by(index => members[index].row)
-      .filter_map(run => if run is [only] { only } else { none })
-  })
+  sets.values()
 }
 
-fn key(member: Member, clue: Clue) -> Text {
-  name = match clue {
-    :same_name => member.name
-    :same_but_for_numbers => name_pattern(member.name)
+// Whether there's anything but a name to recognize the entry by.
+fn has_contents(member: Member) -> Bool {
+  match member.entry.body {
+    :folder(tree) => not tree.is_empty()
+    :text(text) | :link(text) => not likeness.word_hashes(text.first_bytes(1000)).is_empty()
+    :binary(_) => false
   }
-
-  "{kind(member.entry)}/{name}"
-}
-
-fn kind(entry: Entry) -> Str {
-  match entry.body {
-    :folder(_) => "folder"
-    :text(_) | :binary(_) => "file"
-    :link(_) => "link"
-  }
-}
-
-// A slash stands for what's masked, since no name has one.
-fn name_pattern(name: Str) -> Text {
-  tokens.split(name).map(token => if token.kind is :number { "/" } else { token.text }).join("")
 }
 
 pub fn children(parents: [Member]) -> List<Member> {

@@ -7,7 +7,7 @@ fn matched(races: [Listing], needed: Size) -> List<Text> {
     Member { race, row: race, path: "", name: "", entry: tops[race] }
   }))
 
-  groups = match_singles(members, Quorum { races: races.size, needed })
+  groups = match_entries(members, Quorum { races: races.size, needed })
   groups.map(group => group.members.map(member => member.name).join(" ")).sorted()
 }
 
@@ -32,4 +32,25 @@ test "a file isn't matched with a folder or a link" {
 
 test "a majority is more than half" {
   expect [2, 3, 4, 5].map(races => Quorum.majority(races).needed) == [2, 2, 3, 3]
+}
+
+test "renamed entries are matched by what's in them" {
+  york: Listing = [
+    ("york-costs.txt", "Medals 40\nWater 20\nTiming 90"),
+    ("york-permit.txt", "The council allows the roads of York to be closed"),
+    ("york/crew.txt", ""),
+  ]
+  hull: Listing = [
+    ("hull-costs.txt", "Medals 45\nWater 25\nTiming 80"),
+    ("hull-permit.txt", "The council allows the roads of Hull to be closed"),
+    ("hull/crew.txt", ""),
+  ]
+  expect matched([york, hull], 2)
+    == ["york hull", "york-costs.txt hull-costs.txt", "york-permit.txt hull-permit.txt"]
+}
+
+test "one race's oddment isn't matched with another's" {
+  york: Listing = [("notes-flood.txt", "The river rose overnight"), ("scan-a.pdf", "BIN a")]
+  hull: Listing = [("notes-parking.txt", "Cars blocked the finish"), ("scan-b.pdf", "BIN b")]
+  expect matched([york, hull], 2) == []
 }

@@ -1,0 +1,29 @@
+// Keys by which entries' names are compared. Each begins with the entry's kind, so that a file is
+// never matched with a folder. A slash stands for what's masked, since no name has one.
+import ./quorum { Member }
+import ./tokens
+
+pub fn exact(member: Member) -> Text { "{kind(member)}/{member.name}" }
+
+// The name with its numbers masked.
+pub fn pattern(member: Member) -> Text {
+  parts =
+    tokens.split(member.name).map(token => if token.kind is :number { "/" } else { token.text })
+  "{kind(member)}/{parts.join("")}"
+}
+
+// The entry's kind and its extension.
+pub fn category(member: Member) -> Text { "{kind(member)}/{member.name[stem(member).size..]}" }
+
+// The name without a file's extension.
+pub fn stem(member: Member) -> Str {
+  if member.entry.body is :folder(_) { member.name } else { member.name.cut_last('.').0 }
+}
+
+fn kind(member: Member) -> Str {
+  match member.entry.body {
+    :folder(_) => "folder"
+    :text(_) | :binary(_) => "file"
+    :link(_) => "link"
+  }
+}
