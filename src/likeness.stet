@@ -85,7 +85,7 @@ fn features_of(member: Member) -> Set<u64> {
         features.extend(if words.is_empty() { word_hashes(name).last_items(1) } else { words })
       }
     }
-    :text(text) | :link(text) => for line in text.first_bytes(max_sampled_bytes).split('\n') {
+    :text(text) | :link(text) => for line in sample(text).split('\n') {
       words = word_hashes(line)
       features.extend(words)
 
@@ -97,6 +97,9 @@ fn features_of(member: Member) -> Set<u64> {
 
   features
 }
+
+// The start of a long file says enough about what kind of file it is.
+pub fn sample(text: Str) -> Str { text.first_bytes(max_sampled_bytes) }
 
 pub fn word_hashes(text: Str) -> List<u64> {
   tokens.split(text).filter_map(token => {

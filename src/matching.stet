@@ -52,7 +52,7 @@ fn sets_by_key(members: [Member], key_of: fn(Member) -> Text) -> List<List<Int>>
 fn has_contents(member: Member) -> Bool {
   match member.entry.body {
     :folder(tree) => not tree.is_empty()
-    :text(text) | :link(text) => not likeness.word_hashes(text.first_bytes(1000)).is_empty()
+    :text(text) | :link(text) => not likeness.word_hashes(likeness.sample(text)).is_empty()
     :binary(_) => false
   }
 }

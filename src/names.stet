@@ -12,6 +12,14 @@ pub fn pattern(member: Member) -> Text {
   "{kind(member)}/{parts.join("")}"
 }
 
+// The numbers in the name, with a space between them.
+pub fn numbers(member: Member) -> Text {
+  tokens.split(stem(member))
+    .filter(token => token.kind is :number)
+    .map(token => token.text)
+    .join(" ")
+}
+
 // The entry's kind and its extension.
 pub fn category(member: Member) -> Text { "{kind(member)}/{member.name[stem(member).size..]}" }
 

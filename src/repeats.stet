@@ -1,0 +1,102 @@
+// Decides which look-alike entries are items of one repeated branch, such as a folder for each
+// water station. A repeat keeps only what all its items share, so the aim is not to fold together
+// entries whose own names or words belong in the starter.
+import fnv
+import ./likeness
+import ./names
+import ./quorum { Member, Quorum }
+import ./trees { Entry }
+
+// Look-alikes that share fewer words than this, such as folders with only a .gitkeep, are known by
+// their names alone.
+const min_shared_words = 4
+
+// `cluster` is in the order of its rows. Returns the repeat's items among it, if there are any.
+pub fn find(cluster: [Member], quorum: Quorum) -> List<Member> {
+  if races_with_several(cluster, quorum, 2) == 0 { return [] }
+
+  materials = cluster.map(member => material_of(member.entry))
+  shared = likeness.usual(materials)
+  alike = without_individuals(cluster, materials, shared, quorum)
+  (numbered, unnumbered) = split_by_numbering(alike)
+  changing = count_changing(unnumbered, alike)
+
+  // One race's budget and its copy of that budget aren't a pattern.
+  is_widespread = races_with_several(alike, quorum, 2) >= min(2, quorum.needed)
+  if is_widespread and 2 * changing >= unnumbered.size { return alike }
+  if races_with_several(numbered, quorum, 2) > 0 and quorum.is_met(numbered) { return numbered }
+  if not is_widespread or shared.size < min_shared_words { return [] }
+
+  // The names are much the same in every race, as when the course doesn't change.
+  are_subfolders = alike[0].entry.body is :folder(_) and alike[0].path.has('/')
+  is_open_list = changing > 0 and races_with_several(alike, quorum, 3) > 0
+  if are_subfolders or is_open_list { alike } else { [] }
+}
+
+// Counts the races in which one folder has at least `count` of these.
+fn races_with_several(members: [Member], quorum: Quorum, count: Int) -> Int {
+  runs = members.chunks_by(member => member.row)
+  quorum.race_count(runs.filter_map(run => if run.size >= count { run[0] } else { none }))
+}
+
+// Leaves out an entry that has more in common with its namesakes in other races than with its
+// neighbors, such as day-1.txt beside a quite different day-2.txt.
+fn without_individuals(
+  cluster: [Member],
+  materials: [Set<u64>],
+  shared: Set<u64>,
+  quorum: Quorum,
+) -> List<Member> {
+  var families = Map<Text, List<Int>>()
+  for index, member in cluster { families.get_or_insert(names.exact(member), []).push(index) }
+
+  families.retain((_, family) => {
+    own = materials[family[0]].count(word => {
+      not shared.has(word) and family.all(index => materials[index].has(word))
+    })
+
+    own > shared.size
+      and quorum.race_count(family.map(index => cluster[index])) >= max(2, quorum.needed)
+  })
+
+  cluster.filter(member => not families.has(names.exact(member)))
+}
+
+fn material_of(entry: Entry) -> Set<u64> {
+  var material = Set<u64>()
+  add_material(edit material, entry)
+  material
+}
+
+// Adds everything that an entry holds, at any depth: words, names and binary files.
+fn add_material(edit material: Set<u64>, entry: Entry) {
+  match entry.body {
+    :folder(children) => for name, child in children {
+      material.extend(likeness.word_hashes(name))
+      add_material(edit material, child)
+    }
+    :text(text) | :link(text) => material.extend(likeness.word_hashes(likeness.sample(text)))
+    :binary(source) => material.add(fnv.hash_64(source.fingerprint))
+  }
+}
+
+// An entry is numbered if the numbers in its name tell it from its neighbors.
+fn split_by_numbering(members: [Member]) -> (List<Member>, List<Member>) {
+  var counts = Map<(Int, Text), Int>(), numbered = List<Member>(), others = List<Member>()
+  for member in members { counts.increment((member.row, names.numbers(member))) }
+  for member in members {
+    numbers = names.numbers(member)
+    is_numbered = numbers != "" and counts.get((member.row, numbers)) == 1
+    if is_numbered { numbered.push(member) } else { others.push(member) }
+  }
+
+  (numbered, others)
+}
+
+// Counts the members whose name is missing from some row of the cluster.
+fn count_changing(members: [Member], cluster: [Member]) -> Int {
+  rows = Set.of(cluster.map(member => member.row)).size
+  var counts = Map<Text, Int>()
+  for member in members { counts.increment(names.exact(member)) }
+  counts.values().sum(count => if count < rows { count } else { 0 })
+}
