@@ -13,7 +13,7 @@ pub fn distill(races: [Race], quorum: Quorum) -> Starter {
   claim every race in 0..races.size { reproduces(result, race, races[race].tree) }
 
   tops = races.map(race => Frozen.of(Entry { mode: 0o700, body: :folder(race.tree) }))
-  made = starter.make(draft.make(tops, quorum), races.size)
+  made = starter.make(draft.make(tops, quorum))
   for index, race in races {
     if not reproduces(made, index, race.tree) { panic("the starter doesn't give a race back") }
   }

@@ -80,3 +80,66 @@ test "the check notices a wrong text, a missing path and an extra one" {
   ])
   expect not reproduces(Starter { ..made, tree: samples.tree(wrong, 1) }, 0, original)
 }
+
+fn stations(year: Int, places: [Str]) -> Listing {
+  var listing = Listing()
+  for index, place in places {
+    number = index + 1
+    listing.push(
+      ("stations/{number}-{place.lower_ascii()}/list", "Station {number}, {year}\nWhere: {place}")
+    )
+  }
+
+  listing
+}
+
+test "a repeated branch is in the starter once, and the year in it is still the race's" {
+  past = [stations(2021, ["Mill", "Quay"]), stations(2022, ["Park", "Dock", "Mill"])]
+  expect tree_of(past) == [
+    (
+      `stations/{{station.number}}-{{station.where|lower}}/list`,
+      `Station {{station.number}}, {{year}}` + "\n" + `Where: {{station.where}}`,
+    ),
+  ]
+  expect values_of(past, 0)
+    == `{"year": "2021","station": [`
+      + `{"number": "1","where": "Mill"},{"number": "2","where": "Quay"}]}`
+}
+
+fn numbered(count: Int, paths: [Str]) -> Listing {
+  List
+    .filled_by(count, index => paths.map(path => (path.replace("#", "{index + 1}"), Text())))
+    .flat_map(listing => listing)
+}
+
+test "branches that repeat in step share their items, which are in numeric order" {
+  paths = ["signs/km#.txt", "stations/station-#/"]
+  past = [numbered(11, paths), numbered(2, paths)]
+  expect tree_of(past)
+    == [(`signs/km{{station.number}}.txt`, ""), (`stations/station-{{station.number}}/`, "")]
+  expect values_of(past, 0).ends_with(`"9"},{"number": "10"},{"number": "11"}]}`)
+}
+
+test "branches that never vary aren't taken to be in step" {
+  same = numbered(2, ["wave-#", "lane-#"])
+  expect tree_of([same, same]) == [(`lane-{{lane.number}}`, ""), (`wave-{{wave.number}}`, "")]
+}
+
+test "a repeat may be inside another" {
+  past = [
+    numbered(2, ["station-#/shift-1", "station-1/shift-2"]),
+    numbered(3, ["station-#/shift-1", "station-#/shift-2"]),
+  ]
+  expect tree_of(past) == [(`station-{{station.number}}/shift-{{shift.number}}`, "")]
+  expect values_of(past, 0)
+    == `{"station": [{"number": "1","shift": [{"number": "1"},{"number": "2"}]},`
+      + `{"number": "2","shift": [{"number": "1"}]}]}`
+}
+
+test "a file at one station in each race finds that station's blanks, and the race's" {
+  past = [
+    stations(2021, ["Mill", "Quay"]) + [("stations/2-quay/medic", "Doctor at 2 in 2021")],
+    stations(2022, ["Park", "Dock"]) + [("stations/1-park/medic", "Doctor at 1 in 2022")],
+  ]
+  expect tree_of(past)[1].1 == `Doctor at {{station.number}} in {{year}}`
+}

@@ -3,8 +3,11 @@
 import ./align
 import ./blanks { Column }
 import ./matching
+import ./names
 import ./naming { Context, Guess }
 import ./quorum { Group, Member, Quorum }
+import ./rows { Rows }
+import ./styles { Style }
 import ./trees { Entry, Source }
 import ./versions
 
@@ -18,37 +21,67 @@ pub type Shape =
   | binary(Source)
   | stand_in  // an empty file, where the races' files have nothing in common
 
-// `own_rows` are the rows whose file can't be made from `shape`.
-pub data Node { group: Group, name: Template, shape: Shape, own_rows: List<Int> }
+pub data Node {
+  group: Group,
+  repeat: Size?,
+  rows: List<Int>,      // those that have the entry, which for a repeat are its items
+  own_rows: List<Int>,  // those whose file can't be made from `shape`
+  name: Template,
+  shape: Shape,
+}
 
 // Places with the same values in the same rows are kept as one.
-pub data Place { values: Column, guess: Guess, uses: Int }
+pub data Place { readings: List<Column>, guess: Guess, uses: Int }
 
-pub data Draft { nodes: List<Node>, places: List<Place> }
+pub data Draft { nodes: List<Node>, places: List<Place>, rows: Rows }
 
 // `tops` are the races' folders.
 pub fn make(tops: [Frozen<Entry>], quorum: Quorum) -> Draft {
-  var drafter = Drafter { quorum }
+  var drafter = Drafter { quorum, rows: Rows.new(tops.size) }
   nodes = drafter.folder(List.filled_by(tops.size, race => {
     Member { race, row: race, path: "", name: "", entry: tops[race] }
   }))
 
-  Draft { nodes, places: drafter.places }
+  Draft { nodes, places: drafter.places, rows: drafter.rows }
 }
 
 data Drafter {
   quorum: Quorum,
+  rows: Rows,
   places: List<Place> = [],
   place_ids: Map<List<(Int, Text)>, Size> = Map(),
 }
 
 fn Drafter.folder(edit self, parents: [Member]) -> List<Node> {
-  groups = matching.match_entries(matching.children(parents), @quorum)
-  groups.map(group => @node(group))
+  matches = matching.match_entries(matching.children(parents), @quorum)
+  singles = matches.singles.map(group => @node(group, group.members, repeat: none))
+  singles + matches.repeats.map(group => @repeated_node(group, parents[0].name))
 }
 
-fn Drafter.node(edit self, group: Group) -> Node {
-  members = group.members
+// Each member becomes a row, so that the items are aligned with each other as races are.
+fn Drafter.repeated_node(edit self, group: Group, folder: Str) -> Node {
+  var shared_stem = "", labels = group.members.map(member => (member.row, Text()))
+  for part in align.align(group.members.map(member => names.stem(member))) {
+    match part {
+      :same(text) => shared_stem.add("{text} ")
+      :varies(texts) => for index, text in texts {
+        labels[index].1.add("{Style.compact.spell(text)}/")
+      }
+    }
+  }
+
+  is_folder = group.members[0].entry.body is :folder(_)
+  repeat = @rows.add_repeat(naming.repeat_name(shared_stem, folder), is_folder, labels)
+  item_rows = @rows.repeats[repeat].items.values().flat_map(rows => rows)
+  items = List.filled_by(item_rows.size, index => Member {
+    ..group.members[index],
+    row: item_rows[index],
+  })
+
+  @node(group, items, repeat)
+}
+
+fn Drafter.node(edit self, group: Group, members: [Member], repeat: Size?) -> Node {
   name = @template(members, members.map(member => member.name[..]), is_name: true)
   models = versions.models(members, @quorum)
   shape: Shape = match models.first()?.entry.body {
@@ -62,8 +95,8 @@ fn Drafter.node(edit self, group: Group) -> Node {
   }
 
   model_rows = Set.of(models.map(model => model.row))
-  own_rows = members.map(member => member.row).filter(row => not model_rows.has(row))
-  Node { group, name, shape, own_rows }
+  rows = members.map(member => member.row)
+  Node { group, repeat, rows, own_rows: rows.filter(row => not model_rows.has(row)), name, shape }
 }
 
 // How much of a long line is looked at to name a blank.
@@ -101,7 +134,7 @@ fn Drafter.template(edit self, members: [Member], texts: [Str], is_name: Bool) -
 fn Drafter.place(edit self, pairs: List<(Int, Text)>, guess: Guess) -> Size {
   id = @place_ids.get_or_insert(pairs, @places.size)
   if id == @places.size {
-    @places.push(Place { values: Map.of_pairs(pairs), guess, uses: 0 })
+    @places.push(Place { readings: @rows.readings(Map.of_pairs(pairs)), guess, uses: 0 })
   }
 
   edit place = @places[id]

@@ -2,23 +2,34 @@
 import ./likeness
 import ./names
 import ./quorum { Group, Member, Quorum }
+import ./repeats
 import ./trees
 
+// A single has at most one member from each row, and a repeat has several from some row.
+pub data Matches { singles: List<Group>, repeats: List<Group> }
+
 // `members` are the children of folders that were matched with each other, in the order of their
-// rows. No member is in two groups, and a group has at most one from each row.
-pub fn match_entries(members: [Member], quorum: Quorum) -> List<Group> {
-  var matcher = Matcher { members, quorum, is_taken: List.filled(members.size, false) }
+// rows. No member is in two groups.
+pub fn match_entries(members: [Member], quorum: Quorum) -> Matches {
+  clusters = likeness.clusters(members)
+  repeated = clusters.filter_map(cluster => {
+    quorum.admit(repeats.find(cluster.map(index => members[index]), quorum)
+      .sorted_by(member => { (member.row, names.sort_key(member)) }))
+  })
+
+  taken = Set.of(repeated.flat_map(group => group.members.map(item => (item.race, item.path))))
+  is_taken = members.map(member => taken.has((member.race, member.path)))
+  var matcher = Matcher { members, quorum, is_taken }
   matcher.match_singles(
     sets_by_key(members, member => names.exact(member))
       + sets_by_key(members, member => names.pattern(member))
   )
 
   // What's left may have been renamed from race to race.
-  clusters = likeness.clusters(members)
   matcher.match_singles(
     clusters.map(cluster => cluster.filter(index => has_contents(members[index])))
   )
-  matcher.groups
+  Matches { singles: matcher.groups, repeats: repeated }
 }
 
 data Matcher { members: [Member], quorum: Quorum, is_taken: List<Bool>, groups: List<Group> = [] }

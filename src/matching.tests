@@ -7,7 +7,7 @@ fn matched(races: [Listing], needed: Size) -> List<Text> {
     Member { race, row: race, path: "", name: "", entry: tops[race] }
   }))
 
-  groups = match_entries(members, Quorum { races: races.size, needed })
+  groups = match_entries(members, Quorum { races: races.size, needed }).singles
   groups.map(group => group.members.map(member => member.name).join(" ")).sorted()
 }
 

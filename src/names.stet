@@ -20,6 +20,17 @@ pub fn numbers(member: Member) -> Text {
     .join(" ")
 }
 
+// Puts station-2 before station-10.
+pub fn sort_key(member: Member) -> Text {
+  tokens.split(member.name)
+    .map(token => {
+      if token.kind is :word { return token.text.lower_ascii() }
+      if token.kind is :other { return token.text }
+      " ".repeat(max(20 - token.text.cut_in(ascii_set(".:")).0.size, 0)) + token.text
+    })
+    .join("")
+}
+
 // The entry's kind and its extension.
 pub fn category(member: Member) -> Text { "{kind(member)}/{member.name[stem(member).size..]}" }
 

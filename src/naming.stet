@@ -49,6 +49,21 @@ pub fn generic(values: [Text]) -> Text {
   if values.all(value => is_one_number(value)) { "number" } else { "name" }
 }
 
+// Names a repeat after the words that its items' names share, or else after its folder.
+pub fn repeat_name(shared_stem: Str, folder: Str) -> Text {
+  own = identifier(shared_stem).cut('_').0
+  plural = identifier(folder).split('_').last() else ""
+  if own.size > 3 or (own != "" and plural == "") { return own }
+  if plural.strip_suffix("ies") is some(start) { return "{start}y" }
+  if plural.size < 2 {
+    "item"
+  } else if plural.ends_with("ss") {
+    plural
+  } else {
+    plural.trim_suffix("s")
+  }
+}
+
 // A passage is running text or whole lines, and not a fact such as a town.
 pub fn is_passage(values: [Text]) -> Bool {
   values.any(value => value.has('\n') or value.size > 200 or tokens.word_count(value) > 6)

@@ -22,6 +22,14 @@ test name_in {
   "<one\ntwo|three>"             => "race_notes_text"
 }
 
+test repeat_name {
+  "station- ", "water" => "station"
+  "IMG_ ", "photos"    => "photo"
+  " ", "charities"     => "charity"
+  "km ", ""            => "km"
+  " ", ""              => "item"
+}
+
 expect identifier("Emergency contact number") == "emergency"
 expect identifier("東京 2021") == ""
 

@@ -1,10 +1,11 @@
 // Turns a draft into a starter: a tree with named blanks, and each race's values for them.
 import unicode
-import ./blanks { Binding, Blanks }
+import ./blanks { Binding, Blanks, Column }
 import ./draft { Draft, Node, Place, Template }
 import ./markers { Marker, Piece }
 import ./naming { Guess, Namespace }
 import ./quorum { Group, Member }
+import ./rows { Rows }
 import ./trees { Body, Entry, Mode, Name, Tree }
 import ./values { Values }
 
@@ -14,57 +15,85 @@ pub data Match { path: Text, group: Group, is_stand_in: Bool }
 // `races` has each past race's values.
 pub data Starter { tree: Tree, races: List<Values>, matches: List<Match> }
 
-pub fn make(past: Draft, race_count: Size) -> Starter {
+pub fn make(past: Draft) -> Starter {
   (shared, bindings) = bind_places(past.places)
+
+  // A repeat's name is a key among blanks in the values, so no blank may have it.
+  var reserved = Namespace.new()
+  repeat_names = past.rows.repeats.map(repeat => reserved.claim_name(repeat.name))
   var builder = Builder {
     shared,
     bindings,
-    markers: name_blanks(past.places, bindings),
-    rows: List.filled(race_count, Values {}),
+    markers: name_blanks(past, bindings, repeat_names, reserved),
+    repeat_names,
+    rows: List.filled(past.rows.count(), Values {}),
   }
 
-  tree = builder.folder(past.nodes, "", List.filled_by(race_count, race => race))
-  Starter { tree, races: builder.rows, matches: builder.matches }
+  race_rows = List.filled_by(past.rows.races, race => race)
+  tree = builder.folder(past.nodes, "", race_rows)
+  races = race_rows.map(race => builder.values_with_items(race, past.rows))
+  Starter { tree, races, matches: builder.matches }
 }
 
-// Returns the blanks, and each place's binding. A blank keeps the spelling of its first place, so
-// "New York" has to come before new-york, which can be made from it.
+// Returns the blanks, and each place's binding.
 fn bind_places(places: [Place]) -> (Blanks, Map<Int, Binding>) {
-  order = List.filled_by(places.size, id => id).sorted_by(id => {
-    texts = places[id].values.values()
-    has_both_cases = texts.any(text => text != unicode.lower(text) and text != unicode.upper(text))
-    (
-      not has_both_cases,
-      not texts.any(text => text.has(' ')),
-      -texts.size,
-      -texts.sum(text => text.size),
-    )
-  })
-
   var shared = Blanks.new(), bindings = Map<Int, Binding>()
-  for id in order {
-    shared.bind(places[id].values)
+  for id in List.filled_by(places.size, id => id).sorted_by(id => binding_order(places[id])) {
+    readings = places[id].readings
+    shared.bind(readings[readings.find_where(reading => shared.find(reading) is not none) else 0])
     bindings[id] = shared.bindings[shared.bindings.size - 1]
   }
 
   (shared, bindings)
 }
 
-data Usage { guess: Guess, uses: Int }
+// A place with two readings waits, to see which has a blank. And a blank keeps the spelling of its
+// first place, so "New York" has to come before new-york, which can be made from it.
+fn binding_order(place: Place) -> (Int, Bool, Bool, Int, Int) {
+  texts = place.readings[0].values()
+  has_both_cases = texts.any(text => text != unicode.lower(text) and text != unicode.upper(text))
+  has_spaces = texts.any(text => text.has(' '))
+  (
+    place.readings.size,
+    not has_both_cases,
+    not has_spaces,
+    -texts.size,
+    -texts.sum(text => text.size),
+  )
+}
+
+data Usage { guess: Guess, uses: Int, place: Column }
 
 // Returns a marker for each blank. When two want one name, the more used gets it with no number.
-fn name_blanks(places: [Place], bindings: Map<Int, Binding>) -> Map<Int, Marker> {
+fn name_blanks(
+  past: Draft,
+  bindings: Map<Int, Binding>,
+  repeat_names: [Text],
+  reserved: Namespace,
+) -> Map<Int, Marker> {
   var usages = Map<Int, Usage>()
-  for id, place in places {
-    edit usage =
-      usages.get_or_insert(binding_of(bindings, id).blank, Usage { guess: place.guess, uses: 0 })
+  for id, place in past.places {
+    binding = binding_of(bindings, id)
+    edit usage = usages.get_or_insert(binding.blank, Usage {
+      guess: place.guess,
+      uses: 0,
+      place: binding.place,
+    })
+
     usage.uses += place.uses
     if place.guess.is_surer_than(usage.guess) { usage.guess = place.guess }
   }
 
-  var names = Namespace.new()
-  by_use = usages.entry_list().sorted_by(entry => -entry.value.uses)
-  Map.of(by_use, entry => (entry.key, Marker { blank: names.claim_name(entry.value.guess.name) }))
+  var namespaces = Map<Text?, Namespace>()
+  Map.of(usages.entry_list().sorted_by(entry => -entry.value.uses), entry => {
+    Usage { guess, place, .. } = entry.value
+    repeat = past.rows.repeat_of(place.keys()[0]).map(id => repeat_names[id])
+
+    // station.number says more than station.station would.
+    wanted = if repeat == guess.name { naming.generic(place.values()) } else { guess.name }
+    edit names = namespaces.get_or_insert_by(repeat, () => reserved)
+    (entry.key, Marker { repeat, blank: names.claim_name(wanted) })
+  })
 }
 
 fn binding_of(bindings: Map<Int, Binding>, place: Int) -> read Binding {
@@ -75,7 +104,8 @@ data Builder {
   shared: Blanks,
   bindings: Map<Int, Binding>,
   markers: Map<Int, Marker>,
-  rows: List<Values>,
+  repeat_names: List<Text>,
+  rows: List<Values>,  // Their repeats have no items yet.
   matches: List<Match> = [],
   used_blanks: Set<Int> = Set(),
 }
@@ -91,15 +121,16 @@ fn Builder.folder(edit self, nodes: [Node], folder: Str, rows: [Int]) -> Tree {
 
     path = trees.join(folder, name)
     @matches.push(Match { path, group: node.group, is_stand_in: node.shape is :stand_in })
-    present = Set.of(node.group.members.map(member => member.row))
-    for row in rows {
-      if not present.has(row) { @rows[row].left_out.add(path) }
+    if node.repeat is some(repeat) {
+      for row in rows { @rows[row].repeats[@repeat_names[repeat]] = [] }
+    } else {
+      for row in Set.of(rows).difference(Set.of(node.rows)) { @rows[row].left_out.add(path) }
     }
 
     for row in node.own_rows { @rows[row].own_files.add(path) }
 
     body: Body = match node.shape {
-      :folder(children) => :folder(@folder(children, path, present.keys()))
+      :folder(children) => :folder(@folder(children, path, node.rows))
       :text(template) => :text(@write(template))
       :link(template) => :link(@write(template))
       :binary(source) => :binary(source)
@@ -129,6 +160,18 @@ fn Builder.use_place(edit self, place: Int) -> Marker {
   }
 
   Marker { ..marker, style }
+}
+
+fn Builder.values_with_items(self, row: Int, rows: Rows) -> Values {
+  var whole = copy @rows[row]
+  for name, _ in @rows[row].repeats {
+    repeat = rows.repeats[@repeat_names.find(name) else panic("only a repeat has a repeat's name")]
+    if repeat.items.get(row) is some(items) {
+      whole.repeats[name] = items.map(item => @values_with_items(item, rows))
+    }
+  }
+
+  whole
 }
 
 // An entry is private if it was in any race, and executable if it was in most.
