@@ -4,19 +4,21 @@
 // vaguest, and hands the gaps between them to the next level. What no level explains varies.
 import fnv
 import ./anchors { Anchor, Landmark }
+import ./facts { Facts }
 import ./patterns { Part, Widths }
 import ./tokens
 
 // One stretch of each version.
 type Region = List<Str>
 
-type LineLevel = identical_lines | lines_with_same_words
+type LineLevel = identical_lines | identical_but_for_facts | lines_with_same_words
 type TokenLevel = words | numbers | separators
 
-// A line that's repeated in the whole text may be unique in a gap, so each level has two turns.
+// A line that's repeated in the whole text may be unique in a gap, so a level may have two turns.
 const line_levels: List<LineLevel> = [
   :identical_lines,
-  :identical_lines,
+  :identical_but_for_facts,
+  :identical_but_for_facts,
   :lines_with_same_words,
   :lines_with_same_words,
 ]
@@ -26,13 +28,14 @@ const line_levels: List<LineLevel> = [
 const max_places_in_line = 32
 const max_places_in_block = 12
 
-pub fn align(versions: [Str]) -> List<Part> {
-  require versions.size > 0
+// `known` has the facts of each version's race.
+pub fn align(versions: [Str], known: [Frozen<Facts>]) -> List<Part> {
+  require versions.size > 0, known.size == versions.size
   claim every version in 0..versions.size {
     patterns.spelled(result, version) == versions[version].bytes
   }
 
-  var aligner = Aligner {}
+  var aligner = Aligner { known: copy known }
   aligner.lines(versions, line_levels)
   patterns.cut(versions, aligner.columns.map(column => widths(column)))
 }
@@ -40,7 +43,7 @@ pub fn align(versions: [Str]) -> List<Part> {
 fn widths(region: [Str]) -> Widths { region.map(text => Size(text.size)) }
 
 // The columns so far, which spell the start of each version.
-data Aligner { columns: List<Region> = [] }
+data Aligner { known: List<Frozen<Facts>>, columns: List<Region> = [] }
 
 fn is_uniform(region: [Str]) -> Bool { region.all(text => text == region[0]) }
 
@@ -56,7 +59,7 @@ fn Aligner.lines(edit self, region: [Str], levels: [LineLevel]) {
   (before, middle, after) = trim(region, text => text.split_inclusive('\n'))
   @emit(before)
   if levels.first() is some(level) {
-    (gaps, matches) = divide(middle, line_anchors(middle, level))
+    (gaps, matches) = divide(middle, line_anchors(middle, level, @known))
     for index, gap in gaps {
       @lines(gap, levels[1..])
       if matches.get(index) is some(line) { @line(line) }
@@ -100,8 +103,17 @@ fn Aligner.passage(edit self, region: [Str]) {
 fn Aligner.line(edit self, region: [Str]) {
   from region
 
+  if is_uniform(region) { return @emit(copy region) }
+
+  // Facts are found before anything is trimmed, or New York and New Haven would lose their "New".
   start = @columns.size
-  @tokens(region, TokenLevel.all)
+  landmarks = List.filled_by(region.size, version => @known[version].find(region[version]))
+  (gaps, matches) = divide(region, anchors.find(landmarks, only_unique: false))
+  for index, gap in gaps {
+    @tokens(gap, TokenLevel.all)
+    if matches.get(index) is some(fact) { @emit(fact) }
+  }
+
   if @places_since(start).size > max_places_in_line {
     @columns.truncate(start)
     @passage(region)
@@ -174,10 +186,14 @@ fn divide(region: [Str], found: [Anchor]) -> (List<Region>, List<Region>) {
   (gaps, matches)
 }
 
-fn line_anchors(region: [Str], level: LineLevel) -> List<Anchor> {
+fn line_anchors(region: [Str], level: LineLevel, known: [Frozen<Facts>]) -> List<Anchor> {
   match level {
     :identical_lines => unique_lines(region, (_, line) => {
       if line.is_blank() { none } else { fnv.hash_64(line) }
+    })
+    :identical_but_for_facts => unique_lines(region, (version, line) => {
+      if line.is_blank() { return none }
+      fnv.hash_64(facts.masked(line, known[version].find(line), _ => "\u{0}"))
     })
     :lines_with_same_words => {
       shared = shared_words(region)

@@ -1,6 +1,8 @@
 // Shows each place as <first|second|…>.
-fn outline(versions: [Str]) -> Text {
-  align(versions)
+fn outline(versions: [Str], towns: [Text] = []) -> Text {
+  column = Map.of_pairs(List.filled_by(towns.size, race => (race, towns[race])))
+  known = facts.learn(if towns.is_empty() { [] } else { [column] }, versions.size)
+  align(versions, known.map(own => Frozen.of(own)))
     .map(part => match part {
       :same(text) => text
       :varies(texts) => "<{texts.join("|")}>"
@@ -14,6 +16,12 @@ test "a town of several words is one place, beside its year" {
   expect outline(["BathRun21", "HullRun22"]) == "<Bath|Hull>Run<21|22>"
   expect outline(["3 May 2021, 9:00", "18 April 2022, 8:30"])
     == "<3|18> <May|April> <2021|2022>, <9:00|8:30>"
+}
+
+test "a known town is kept whole, and apart from what's beside it" {
+  towns: List<Text> = ["New York", "New Haven"]
+  expect outline(["new-york-relay", "new-haven-mile"], towns) == "<new-york|new-haven>-<relay|mile>"
+  expect outline(["a\nNew York\n", "NEW HAVEN\nb\n"], towns) == "<a\n|><New York|NEW HAVEN>\n<|b\n>"
 }
 
 test "what's shared has to be in every version" {
@@ -65,7 +73,7 @@ test "any versions can be aligned, and every place varies" (
   others: List<List<Fragment>>,
 ) {
   texts = ([first] + others).map(version => version.map(fragment => fragment.text).join(""))
-  for part in align(texts.map(text => text[..])) {
+  for part in align(texts.map(text => text[..]), texts.map(_ => Frozen.of(Facts.new()))) {
     if part is :varies(values) { expect values.size == texts.size and Set.of(values).size > 1 }
   }
 }

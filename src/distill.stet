@@ -1,5 +1,8 @@
 // From past races to a starter that's known to give them back.
+import ./align
+import ./blanks { Column }
 import ./draft
+import ./facts { Facts }
 import ./fill
 import ./quorum { Quorum }
 import ./starter { Starter }
@@ -13,12 +16,36 @@ pub fn distill(races: [Race], quorum: Quorum) -> Starter {
   claim every race in 0..races.size { reproduces(result, race, races[race].tree) }
 
   tops = races.map(race => Frozen.of(Entry { mode: 0o700, body: :folder(race.tree) }))
-  made = starter.make(draft.make(tops, quorum))
+  nothing_known = List.filled(races.size, Frozen.of(Facts.new()))
+  first_look = starter.make(draft.make(tops, quorum, nothing_known))
+  columns = race_blanks(first_look).values() + name_columns(races, nothing_known)
+  known = facts.learn(columns, races.size).map(own => Frozen.of(own))
+  made = starter.make(draft.make(tops, quorum, known))
   for index, race in races {
     if not reproduces(made, index, race.tree) { panic("the starter doesn't give a race back") }
   }
 
   made
+}
+
+// The values of each blank that belongs to a whole race.
+pub fn race_blanks(made: Starter) -> Map<Text, Column> {
+  var columns = Map<Text, Column>()
+  for race, own in made.races {
+    for name, value in own.blanks {
+      if value is some(text) { columns.get_or_insert(name, Column())[race] = text }
+    }
+  }
+
+  columns
+}
+
+// The folders' own names often give the town and the year.
+fn name_columns(races: [Race], known: [Frozen<Facts>]) -> List<Column> {
+  align.align(races.map(race => race.name[..]), known).filter_map(part => {
+    :varies(texts) = part else return none
+    Map.of_pairs(List.filled_by(texts.size, race => (race, texts[race])))
+  })
 }
 
 pub fn matched_paths(made: Starter, race: Int) -> Set<Text> {

@@ -143,3 +143,33 @@ test "a file at one station in each race finds that station's blanks, and the ra
   ]
   expect tree_of(past)[1].1 == `Doctor at {{station.number}} in {{year}}`
 }
+
+test "a town that's found in the text matches names that have nothing else in common" {
+  past: List<Listing> = [
+    [("about", "Town: York"), ("york.png", "BIN 1"), ("2021.png", "BIN 2"), ("year", "2021")],
+    [("about", "Town: St Ives"), ("st-ives.png", "BIN 3"), ("2022.png", "BIN 4"), ("year", "2022")],
+  ]
+  expect tree_of(past).map(entry => entry.0)
+    == ["about", "year", `{{town|slug}}.png`, `{{year}}.png`]
+}
+
+test "so does a town in the folders' own names" {
+  races = [
+    Race { name: "york-2021", tree: samples.tree([("york.png", "BIN 1")]) },
+    Race { name: "hull-2022", tree: samples.tree([("hull.png", "BIN 2")], 1) },
+  ]
+  expect samples.listing(distill(races, Quorum.majority(2)).tree) == [(`{{name}}.png`, "")]
+}
+
+test "last year's results aren't confused with this year's" {
+  past = [2021, 2022, 2023].map(year => {
+    listing: Listing = [
+      ("about", "in {year}"),
+      ("results-{year - 1}", "BIN {year - 1}"),
+      ("results-{year}", "BIN {year}"),
+    ]
+    listing
+  })
+
+  expect tree_of(past).map(entry => entry.0) == ["about", `results-{{year_2}}`, `results-{{year}}`]
+}

@@ -2,9 +2,11 @@
 // places that vary. The places have no blanks yet.
 import ./align
 import ./blanks { Column }
+import ./facts { Facts }
 import ./matching
 import ./names
 import ./naming { Context, Guess }
+import ./patterns { Part }
 import ./quorum { Group, Member, Quorum }
 import ./rows { Rows }
 import ./styles { Style }
@@ -35,9 +37,9 @@ pub data Place { readings: List<Column>, guess: Guess, uses: Int }
 
 pub data Draft { nodes: List<Node>, places: List<Place>, rows: Rows }
 
-// `tops` are the races' folders.
-pub fn make(tops: [Frozen<Entry>], quorum: Quorum) -> Draft {
-  var drafter = Drafter { quorum, rows: Rows.new(tops.size) }
+// `tops` are the races' folders, and `known` is what's already known of each.
+pub fn make(tops: [Frozen<Entry>], quorum: Quorum, known: [Frozen<Facts>]) -> Draft {
+  var drafter = Drafter { quorum, known: copy known, rows: Rows.new(tops.size) }
   nodes = drafter.folder(List.filled_by(tops.size, race => {
     Member { race, row: race, path: "", name: "", entry: tops[race] }
   }))
@@ -47,13 +49,14 @@ pub fn make(tops: [Frozen<Entry>], quorum: Quorum) -> Draft {
 
 data Drafter {
   quorum: Quorum,
+  known: List<Frozen<Facts>>,
   rows: Rows,
   places: List<Place> = [],
   place_ids: Map<List<(Int, Text)>, Size> = Map(),
 }
 
 fn Drafter.folder(edit self, parents: [Member]) -> List<Node> {
-  matches = matching.match_entries(matching.children(parents), @quorum)
+  matches = matching.match_entries(matching.children(parents, @known), @quorum)
   singles = matches.singles.map(group => @node(group, group.members, repeat: none))
   singles + matches.repeats.map(group => @repeated_node(group, parents[0].name))
 }
@@ -61,7 +64,7 @@ fn Drafter.folder(edit self, parents: [Member]) -> List<Node> {
 // Each member becomes a row, so that the items are aligned with each other as races are.
 fn Drafter.repeated_node(edit self, group: Group, folder: Str) -> Node {
   var shared_stem = "", labels = group.members.map(member => (member.row, Text()))
-  for part in align.align(group.members.map(member => names.stem(member))) {
+  for part in @align(group.members, group.members.map(member => names.stem(member))) {
     match part {
       :same(text) => shared_stem.add("{text} ")
       :varies(texts) => for index, text in texts {
@@ -99,13 +102,17 @@ fn Drafter.node(edit self, group: Group, members: [Member], repeat: Size?) -> No
   Node { group, repeat, rows, own_rows: rows.filter(row => not model_rows.has(row)), name, shape }
 }
 
+fn Drafter.align(self, members: [Member], texts: [Str]) -> List<Part> {
+  align.align(texts, members.map(member => @known[member.race]))
+}
+
 // How much of a long line is looked at to name a blank.
 const context_bytes = 80
 
 // `texts` has a version for each member.
 fn Drafter.template(edit self, members: [Member], texts: [Str], is_name: Bool) -> Template {
   var template = Template(), at = 0
-  for part in align.align(texts) {
+  for part in @align(members, texts) {
     match part {
       :same(text) => {
         template.push(:text(text))

@@ -3,7 +3,8 @@ import ./samples { Listing }
 // Describes the one entry that the races share. A place is shown as its number.
 fn outline(contents: [Str]) -> Text {
   tops = contents.map(text => samples.folder_of(samples.tree([("a", text)])))
-  [node] = make(tops, Quorum.majority(tops.size)).nodes else panic("expected one entry")
+  [node] = make(tops, Quorum.majority(tops.size), samples.no_facts(tops.size)).nodes
+    else panic("expected one entry")
   shape = match node.shape {
     :text(template) | :link(template) => template
       .map(slot => match slot {

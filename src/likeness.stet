@@ -51,7 +51,7 @@ data Sketch { category: Text, name_words: Set<u64>, features: List<u64> }
 
 fn sketch_of(namesakes: [Member]) -> Sketch {
   first = namesakes[0]
-  name_words = word_hashes(names.stem(first))
+  name_words = names.words(first).flat_map(word => word_hashes(word))
   features = usual(namesakes.map(member => features_of(member))).keys().sorted()
   Sketch {
     category: names.category(first),

@@ -1,4 +1,5 @@
 // Decides which entries of aligned folders are the same entry in different races.
+import ./facts { Facts }
 import ./likeness
 import ./names
 import ./quorum { Group, Member, Quorum }
@@ -20,10 +21,15 @@ pub fn match_entries(members: [Member], quorum: Quorum) -> Matches {
   taken = Set.of(repeated.flat_map(group => group.members.map(item => (item.race, item.path))))
   is_taken = members.map(member => taken.has((member.race, member.path)))
   var matcher = Matcher { members, quorum, is_taken }
+  by_pattern = sets_by_key(members, member => names.pattern(member))
   matcher.match_singles(
     sets_by_key(members, member => names.exact(member))
-      + sets_by_key(members, member => names.pattern(member))
+      + sets_by_key(members, member => names.without_facts(member))
+      + by_pattern
   )
+
+  // With this year's results matched, last year's are now alone in having their pattern.
+  matcher.match_singles(by_pattern)
 
   // What's left may have been renamed from race to race.
   matcher.match_singles(
@@ -68,12 +74,19 @@ fn has_contents(member: Member) -> Bool {
   }
 }
 
-pub fn children(parents: [Member]) -> List<Member> {
+pub fn children(parents: [Member], known: [Frozen<Facts>]) -> List<Member> {
   var found = List<Member>()
   for parent in parents {
     :folder(tree) = parent.entry.body else continue
     for name, entry in tree {
-      found.push(Member { ..parent, path: trees.join(parent.path, name), name, entry })
+      facts_in_name = known[parent.race].find(name)
+      found.push(Member {
+        ..parent,
+        path: trees.join(parent.path, name),
+        name,
+        facts_in_name,
+        entry,
+      })
     }
   }
 

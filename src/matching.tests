@@ -3,16 +3,19 @@ import ./samples { Listing }
 // Returns each group as the names of its members.
 fn matched(races: [Listing], needed: Size) -> List<Text> {
   tops = races.map(race => samples.folder_of(samples.tree(race)))
-  members = children(List.filled_by(tops.size, race => {
-    Member { race, row: race, path: "", name: "", entry: tops[race] }
-  }))
+  members = children(
+    List.filled_by(tops.size, race => {
+      Member { race, row: race, path: "", name: "", entry: tops[race] }
+    }),
+    samples.no_facts(races.size),
+  )
 
   groups = match_entries(members, Quorum { races: races.size, needed }).singles
   groups.map(group => group.members.map(member => member.name).join(" ")).sorted()
 }
 
 // Makes a race of empty files.
-fn named(names: Str) -> Listing { names.words().map(name => (Text(name), "")) }
+fn named(files: Str) -> Listing { files.words().map(name => (Text(name), "")) }
 
 test "an entry needs enough races" {
   races = [named("all most one"), named("all most"), named("all other")]

@@ -1,5 +1,6 @@
 // The rule that an entry needs enough races. Starters are built from Groups, and only this module
 // can make one.
+import ./anchors { Landmark }
 import ./trees { Entry }
 
 pub data Quorum { races: Size, needed: Size } where 1 <= needed <= races
@@ -12,7 +13,14 @@ pub fn Quorum.majority(races: Size) -> Quorum {
 }
 
 // An entry of a past race. `row` is the race itself, or the item of a repeat that the entry is in.
-pub data Member { race: Size, row: Int, path: Text, name: Text, entry: Frozen<Entry> }
+pub data Member {
+  race: Size,
+  row: Int,
+  path: Text,
+  name: Text,
+  facts_in_name: List<Landmark> = [],
+  entry: Frozen<Entry>,
+}
 
 spec fn has_enough(members: [Member], quorum: Quorum) -> Bool {
   range_list(0, quorum.races).count(race => members.any(member => member.race == race))

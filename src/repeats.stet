@@ -48,7 +48,9 @@ fn without_individuals(
   quorum: Quorum,
 ) -> List<Member> {
   var families = Map<Text, List<Int>>()
-  for index, member in cluster { families.get_or_insert(names.exact(member), []).push(index) }
+  for index, member in cluster {
+    families.get_or_insert(names.without_facts(member), []).push(index)
+  }
 
   families.retain((_, family) => {
     own = materials[family[0]].count(word => {
@@ -59,7 +61,7 @@ fn without_individuals(
       and quorum.race_count(family.map(index => cluster[index])) >= max(2, quorum.needed)
   })
 
-  cluster.filter(member => not families.has(names.exact(member)))
+  cluster.filter(member => not families.has(names.without_facts(member)))
 }
 
 fn material_of(entry: Entry) -> Set<u64> {
@@ -97,6 +99,6 @@ fn split_by_numbering(members: [Member]) -> (List<Member>, List<Member>) {
 fn count_changing(members: [Member], cluster: [Member]) -> Int {
   rows = Set.of(cluster.map(member => member.row)).size
   var counts = Map<Text, Int>()
-  for member in members { counts.increment(names.exact(member)) }
+  for member in members { counts.increment(names.without_facts(member)) }
   counts.values().sum(count => if count < rows { count } else { 0 })
 }

@@ -3,15 +3,18 @@ import ./samples { Listing }
 
 // Returns the names of the repeat's items, among the entries of `folder`.
 fn items(races: [Listing], folder: Str = "") -> Text {
-  members = matching.children(List.filled_by(races.size, race => {
-    Member {
-      race,
-      row: race,
-      path: folder,
-      name: "",
-      entry: samples.folder_of(samples.tree(races[race])),
-    }
-  }))
+  members = matching.children(
+    List.filled_by(races.size, race => {
+      Member {
+        race,
+        row: race,
+        path: folder,
+        name: "",
+        entry: samples.folder_of(samples.tree(races[race])),
+      }
+    }),
+    samples.no_facts(races.size),
+  )
 
   find(members, Quorum.majority(races.size)).map(member => member.name).join(" ")
 }

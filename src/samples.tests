@@ -1,5 +1,6 @@
 // Trees for tests, to and from a list of paths and contents. A path that ends in a slash is an
 // empty folder. Contents that begin with "-> " are a link's target, and with "BIN " a binary file.
+import ./facts { Facts }
 import ./trees { Body, Entry, Name, Source, Tree }
 
 pub type Listing = List<(Text, Text)>
@@ -24,6 +25,8 @@ pub fn tree(listing: Listing, origin: Size = 0) -> Tree {
 pub fn folder_of(take children: Tree) -> Frozen<Entry> {
   Frozen.of(Entry { mode: 0o755, body: :folder(children) })
 }
+
+pub fn no_facts(races: Size) -> List<Frozen<Facts>> { List.filled(races, Frozen.of(Facts.new())) }
 
 fn insert(edit folder: Tree, path: Str, body: Body) {
   if path.is_empty() { return }

@@ -1,0 +1,109 @@
+// Recognizes a race's own facts, such as its town and year, in any spelling. A first look at the
+// races finds them. With that, a second can match york.png with hull.png, and can tell where the
+// town ends in new-york-relay.
+import fnv
+import text_search
+import ./anchors { Landmark }
+import ./blanks { Column }
+import ./naming
+import ./tokens { Token }
+
+// One race's facts, by the hash of their letters and digits. A fact has the same id in every race.
+pub type Facts { ids: Map<u64, u64>, prefixes: Set<u64> }
+
+pub fn Facts.new() -> Facts { Facts { ids: Map(), prefixes: Set() } }
+
+// A shorter value, such as 5, turns up by chance too often.
+const min_fact_bytes = 3
+
+// `columns` are things that vary from race to race. Returns each race's facts.
+pub fn learn(columns: [Column], races: Size) -> List<Facts> {
+  var known = List.filled(races, Facts.new())
+  usable = columns.filter(column => {
+    column.all((_, value) => value.size >= min_fact_bytes)
+      and not naming.is_passage(column.values())
+  })
+
+  // The shortest go first, so that york-2021 is seen to be made of facts, and not taken for one.
+  for id, column in usable.sorted_by(
+    column => column.values().sum(value => value.size) / column.size
+  ) {
+    found = column.map((race, value) => Set.of(known[race].find(value).map(fact => fact.key)))
+    if found[0].any(earlier => found.all(ids => ids.has(earlier))) { continue }
+    for race, value in column { known[race].add(value, u64(id)) }
+  }
+
+  known
+}
+
+const empty_hash = fnv.hash_64([])
+
+fn folded(token: Token) -> Text {
+  if token.text.is_ascii() { token.text.lower_ascii() } else { text_search.fold(token.text) }
+}
+
+fn is_joiner(token: Token) -> Bool { token.text is " " | "-" | "_" | "." | "'" | "’" }
+
+fn Facts.add(edit self, value: Str, id: u64) {
+  var hash = empty_hash
+  for token in tokens.split(value) {
+    if is_joiner(token) { continue }
+    for byte in folded(token).bytes {
+      hash = fnv.hash_64([byte], hash)
+      @prefixes.add(hash)
+    }
+  }
+
+  if not @ids.has(hash) { @ids[hash] = id }
+}
+
+// Returns where the facts are, in order and with no overlaps. A landmark's key is the fact's id.
+pub fn Facts.find(self, text: Str) -> List<Landmark> {
+  if @ids.is_empty() { return [] }
+
+  all = tokens.split(text)
+  var found = List<Landmark>(), free_from = 0
+  for index, token in all {
+    if token.start < free_from or is_joiner(token) { continue }
+    if @longest_at(all[index..]) is some(fact) {
+      found.push(fact)
+      free_from = fact.end
+    }
+  }
+
+  found
+}
+
+fn Facts.longest_at(self, rest: [Token]) -> Landmark? {
+  var hash = empty_hash, longest: Landmark? = none
+  for token in rest {
+    if is_joiner(token) { continue }
+    hash = fnv.hash_64(folded(token), hash)
+    if not @prefixes.has(hash) { break }
+    if @ids.get(hash) is some(key) {
+      longest = Landmark { start: rest[0].start, end: token.end(), key }
+    }
+  }
+
+  longest
+}
+
+// Returns the text with each of the facts that were `found` in it replaced by its mask.
+pub fn masked(text: Str, found: [Landmark], mask: fn(Landmark) -> Text) -> Text {
+  var output = "", at = 0
+  for fact in found {
+    output.add(text[at..fact.start] + mask(fact))
+    at = fact.end
+  }
+
+  output + text[at..]
+}
+
+test "facts are found in any spelling, but not inside a word or as part of another" {
+  pairs = [("São Paulo 2021", "Hull 2022"), ("São Paulo", "Hull"), ("2021", "2022"), ("5", "10")]
+  known =
+    learn(pairs.map(((first, second)) => Map.of_pairs([(0, Text(first)), (1, Text(second))])), 2)
+  text = "SAO_PAULO 2021, saopaulo5 São Paulos 20212 Hull"
+  expect masked(text, known[0].find(text), fact => "<{fact.key}>")
+    == "<1> <0>, <1>5 São Paulos 20212 Hull"
+}
