@@ -9,7 +9,8 @@ import ./starter { Starter }
 import ./trees { Entry, Tree }
 import ./values
 
-pub data Race { name: Text, tree: Tree }
+// `skipped` has the paths that weren't read, and why.
+pub data Race { name: Text, tree: Tree, skipped: List<(Text, Text)> = [] }
 
 pub fn distill(races: [Race], quorum: Quorum) -> Starter {
   require races.size == quorum.races

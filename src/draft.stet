@@ -26,8 +26,8 @@ pub type Shape =
 pub data Node {
   group: Group,
   repeat: Size?,
-  rows: List<Int>,      // those that have the entry, which for a repeat are its items
-  own_rows: List<Int>,  // those whose file can't be made from `shape`
+  rows: List<Int>,          // the rows that have the entry, which for a repeat are its items
+  own_files: List<Member>,  // the files that can't be made from `shape`
   name: Template,
   shape: Shape,
 }
@@ -98,8 +98,8 @@ fn Drafter.node(edit self, group: Group, members: [Member], repeat: Size?) -> No
   }
 
   model_rows = Set.of(models.map(model => model.row))
-  rows = members.map(member => member.row)
-  Node { group, repeat, rows, own_rows: rows.filter(row => not model_rows.has(row)), name, shape }
+  own_files = members.filter(member => not model_rows.has(member.row))
+  Node { group, repeat, rows: members.map(member => member.row), own_files, name, shape }
 }
 
 fn Drafter.align(self, members: [Member], texts: [Str]) -> List<Part> {

@@ -17,7 +17,8 @@ fn outline(contents: [Str]) -> Text {
     :folder(_) => "folder"
   }
 
-  if node.own_rows.is_empty() { shape } else { "{shape}, own {node.own_rows}" }
+  own = node.own_files.map(member => member.race)
+  if own.is_empty() { shape } else { "{shape}, own {own}" }
 }
 
 test "places with the same values are one" {

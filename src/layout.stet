@@ -2,13 +2,15 @@
 import system
 import ./distill { Race }
 import ./naming
+import ./quorum { Quorum }
+import ./report
 import ./starter { Starter }
 import ./trees { Body, Entry, Mode, Name, Tree }
 import ./values { Values }
 
 pub const tree_folder = "tree"
 
-pub fn files(made: Starter, races: [Race]) -> Tree {
+pub fn files(made: Starter, races: [Race], quorum: Quorum) -> Tree {
   // The values quote from every matched file, so they're as private as the most private one.
   var mode: Mode = 0o666
   for matched in made.matches {
@@ -24,6 +26,7 @@ pub fn files(made: Starter, races: [Race]) -> Tree {
   var top = Tree()
   top[tree_folder] = folder(copy made.tree)
   top["past"] = folder(past)
+  top["report.txt"] = file(report.write(made, races, quorum), mode)
   top["new.json"] = file(values.encode(form(made.races)), mode)
   top
 }

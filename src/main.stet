@@ -12,6 +12,7 @@ import ./fill
 import ./layout
 import ./quorum { Quorum }
 import ./reading
+import ./report
 import ./saving
 import ./trees { Mode, Tree }
 import ./values
@@ -51,11 +52,14 @@ fn run_distill(folders: [cli.File], options: Distill) {
   var races = List<Race>(), mode: Mode = 0o777
   for index, scan in take reading.scan_all(origins) {
     mode &= scan.mode
-    races.push(Race { name: names[index], tree: scan.tree })
+    skipped = scan.skipped.map(((path, reason)) => (path, Text(reason.explanation)))
+    races.push(Race { name: names[index], tree: scan.tree, skipped })
   }
 
   made = distill.distill(races, quorum)
-  save(options.out, layout.files(made, races), mode, origins)
+  save(options.out, layout.files(made, races, quorum), mode, origins)
+  Console.print(report.summary(made, quorum))
+  Console.print("Read report.txt in it, and fill in a copy of new.json for the next race.")
 }
 
 fn choose_quorum(races: Size, wanted: Int?) -> Quorum {

@@ -89,7 +89,14 @@ fn with_races(scene: fn()) {
 
 test "distill makes a starter that gives a past race back, and a new one" with scenarios {
   with_races(() => {
-    expect run_command("distill a b c -o s").exit_code == 0
+    expect run_command("distill a b c -o s") == CommandResult {
+      stdout: "The starter has 4 entries, each found in at least 2 of 3 races.\n"
+        + "Read report.txt in it, and fill in a copy of new.json for the next race.\n",
+    }
+
+    expect read_file("s/report.txt") is some(text)
+      and text.contains("town  York  Hull  Bath")
+      and text.contains(".git  version control history")
     expect read_file(`s/tree/plan-{{year}}.txt`) == `Town: {{town}}` + "\n"
     expect read_file("s/tree/logo.png") == "\u{0}logo" and read_file("s/tree/map.png") == ""
     expect read_file("s/tree/flood.txt") is none and read_file("s/tree/.git/HEAD") is none

@@ -10,7 +10,7 @@ import ./trees { Body, Entry, Mode, Name, Tree }
 import ./values { Values }
 
 // An entry of the starter, and the races' entries that it stands for.
-pub data Match { path: Text, group: Group, is_stand_in: Bool }
+pub data Match { path: Text, group: Group, is_stand_in: Bool, own_races: List<Size> }
 
 // `races` has each past race's values.
 pub data Starter { tree: Tree, races: List<Values>, matches: List<Match> }
@@ -120,14 +120,21 @@ fn Builder.folder(edit self, nodes: [Node], folder: Str, rows: [Int]) -> Tree {
     if tree.has(name) { continue }
 
     path = trees.join(folder, name)
-    @matches.push(Match { path, group: node.group, is_stand_in: node.shape is :stand_in })
+    own_races = Set.of(node.own_files.map(member => member.race)).keys()
+    @matches.push(Match {
+      path,
+      group: node.group,
+      is_stand_in: node.shape is :stand_in,
+      own_races,
+    })
+
     if node.repeat is some(repeat) {
       for row in rows { @rows[row].repeats[@repeat_names[repeat]] = [] }
     } else {
       for row in Set.of(rows).difference(Set.of(node.rows)) { @rows[row].left_out.add(path) }
     }
 
-    for row in node.own_rows { @rows[row].own_files.add(path) }
+    for member in node.own_files { @rows[member.row].own_files.add(path) }
 
     body: Body = match node.shape {
       :folder(children) => :folder(@folder(children, path, node.rows))

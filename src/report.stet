@@ -1,0 +1,115 @@
+// The report for people to read: what each past race fills in, and what did and didn't get in.
+import printf
+import unicode
+import ./distill { Race }
+import ./quorum { Quorum }
+import ./starter { Match, Starter }
+import ./trees { Tree }
+import ./values { Values }
+
+pub fn summary(made: Starter, quorum: Quorum) -> Text {
+  "The starter has {made.matches.size.with_noun("entry", "entries")}, each found in at least "
+    + "{quorum.needed} of {quorum.races} races."
+}
+
+pub fn write(made: Starter, races: [Race], quorum: Quorum) -> Text {
+  race_rows =
+    List.filled_by(races.size, race => Row { label: races[race].name, values: made.races[race] })
+  var sections: List<Text> = [
+    summary(made, quorum) + "\n",
+    section("Blanks", blank_rows(made, races)),
+  ]
+  sections.append(repeat_sections(race_rows))
+  by_path = made.matches.sorted_by(matched => matched.path.replace("/", "\u{0}"))
+  sections.push(section("In the starter", by_path.map(matched => match_row(matched, races))))
+  for index, race in races {
+    sections.push(section("Left out of {race.name}", left_out(made, index, race)))
+  }
+
+  sections.join("\n")
+}
+
+fn section(title: Str, rows: [List<Text>]) -> Text {
+  lines = if rows.is_empty() { "nothing" } else { unicode.format_table(rows, []) }
+  "{printf.replace_control_chars(title)}\n" + lines.lines().map(line => "  {line}\n").join("")
+}
+
+const max_cell_columns = 40
+
+// The files in past/ have each value in full.
+fn cell(value: Str?) -> Text {
+  text = value else return "-"
+  line_count = text.lines().size
+  if line_count > 1 { return "({line_count} lines)" }
+  if text.is_blank() { "(empty)" } else { unicode.truncate(text.trim(), max_cell_columns) }
+}
+
+fn blank_rows(made: Starter, races: [Race]) -> List<List<Text>> {
+  var rows = List<List<Text>>()
+  for name, column in distill.race_blanks(made) {
+    rows.push([name] + List.filled_by(races.size, race => cell(column.get(race))))
+  }
+
+  if rows.is_empty() { [] } else { [[Text()] + races.map(race => race.name)] + rows }
+}
+
+// A race, or an item labeled like "york-2021 #2".
+data Row { label: Text, values: Values }
+
+fn repeat_sections(parents: [Row]) -> List<Text> {
+  var repeats = Map<Text, List<Row>>()
+  for parent in parents {
+    for name, items in parent.values.repeats {
+      edit rows = repeats.get_or_insert(name, [])
+      for index, item in items {
+        rows.push(Row { label: "{parent.label} #{index + 1}", values: item })
+      }
+    }
+  }
+
+  var sections = List<Text>()
+  for name, rows in repeats {
+    blanks = Set.of(rows.flat_map(row => row.values.blanks.keys())).keys()
+    cells = rows.map(
+      row => [row.label] + blanks.map(blank => cell(row.values.blanks.get(blank) else none))
+    )
+    sections.push(section("Blanks for each {name}", [[Text()] + blanks] + cells))
+    sections.append(repeat_sections(rows))
+  }
+
+  sections
+}
+
+fn match_row(matched: Match, races: [Race]) -> List<Text> {
+  (members, quorum) = (matched.group.members, matched.group.quorum)
+  count = quorum.race_count(members)
+  var notes = List<Text>()
+  if members.size > count { notes.push("stands for {members.size}") }
+  if matched.is_stand_in {
+    notes.push("empty, since the races' files differ")
+  } else if not matched.own_races.is_empty() {
+    notes.push("differs in {matched.own_races.map(race => races[race].name).join(", ")}")
+  }
+
+  slash = if members[0].entry.body is :folder(_) { "/" } else { "" }
+  ["{count} of {quorum.races}", "{matched.path}{slash}", notes.join("; ")]
+}
+
+fn left_out(made: Starter, index: Int, race: Race) -> List<List<Text>> {
+  var rows = List<List<Text>>()
+  add_unmatched(edit rows, race.tree, "", distill.matched_paths(made, index))
+  for (path, reason) in race.skipped { rows.push([path, reason]) }
+  rows.sorted()
+}
+
+// A folder that's left out is listed without what's in it.
+fn add_unmatched(edit rows: List<List<Text>>, tree: Tree, folder: Str, matched: Set<Text>) {
+  for name, entry in tree {
+    path = trees.join(folder, name)
+    if not matched.has(path) {
+      rows.push([if entry.body is :folder(_) { "{path}/" } else { path }])
+    } else if entry.body is :folder(children) {
+      add_unmatched(edit rows, children, path, matched)
+    }
+  }
+}
