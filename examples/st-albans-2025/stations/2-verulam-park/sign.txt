@@ -1,0 +1,1 @@
+WATER AHEAD AT VERULAM PARK

@@ -1,0 +1,3 @@
+Water station 1, York Run 2026
+Location: City Walls
+Bring 500 cups and two tables.

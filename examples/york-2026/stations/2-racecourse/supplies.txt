@@ -1,0 +1,3 @@
+Water station 2, York Run 2026
+Location: Racecourse
+Bring 500 cups and two tables.
