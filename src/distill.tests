@@ -61,9 +61,10 @@ test "braces in a race's own text aren't blanks" {
     == [(`{{!a}}`, `{{!runner}} {{{year}}}`)]
 }
 
-test "when a file and a folder both have enough races, one gets the name" {
+test "when a file and a folder both have enough races, a remark tells them apart" {
   races = races_of([[("a", "x")], [("a", "x")], [("a/b", "")], [("a/b", "")]])
-  expect samples.listing(distill(races, Quorum { races: 4, needed: 2 }).tree) == [("a", "x")]
+  expect samples.listing(distill(races, Quorum { races: 4, needed: 2 }).tree)
+    == [("a", "x"), (`a{{#2}}/b`, "")]
 }
 
 test "the check notices a wrong text, a missing path and an extra one" {
@@ -172,4 +173,76 @@ test "last year's results aren't confused with this year's" {
   })
 
   expect tree_of(past).map(entry => entry.0) == ["about", `results-{{year_2}}`, `results-{{year}}`]
+}
+
+// Few words, so that races often agree, and awkward ones, so that they often nearly do.
+table Word | text: Str {
+  york     | "York"
+  lower    | "york"
+  hull     | "New Hull"
+  year     | "2021"
+  one      | "1"
+  two      | "2"
+  dash     | "-"
+  open     | `{`
+  line     | "\n"
+}
+
+type Words = List<Word> where it.size <= 4
+type Contents = text(Words) | binary(Bool) | link(Word) | folder
+type Steps = List<(Word, Word?)> where 1 <= it.size <= 3
+type Files = List<(Steps, Contents)> where it.size <= 8
+type Others = List<Files> where 2 <= it.size <= 4
+
+fn listing_of(files: Files) -> Listing {
+  files.map(((steps, contents)) => {
+    path = steps.map(((first, second)) => first.text + (second?.text else "")).join("/")
+    match contents {
+      :text(words) => (path, words.map(word => word.text).join(""))
+      :binary(which) => (path, "BIN {which}")
+      :link(word) => (path, "-> {word.text}")
+      :folder => ("{path}/", Text())
+    }
+  })
+}
+
+fn paths_of(tree: Tree) -> Set<Text> {
+  var paths = Set<Text>()
+  trees.walk(tree, (path, _) => paths.add(path))
+  paths
+}
+
+// This judges only by what filling gives, and not by the matches that distill reports.
+test "any races are given back, and each entry of the starter shows up in enough of them" (
+  common: Files,
+  own: Others,
+  needed: u8,
+) {
+  races = races_of(own.map(files => listing_of(files) + listing_of(common)))
+  quorum = Quorum { races: races.size, needed: 1 + Int(needed) % races.size }
+  made = distill(races, quorum)
+  filled = made.races.map(given => fill.fill(made.tree, given, 99))
+  for index, race in races {
+    had = Map.of_pairs(samples.listing(race.tree))
+    expect paths_of(race.tree).has_all(paths_of(filled[index]))
+    for (path, contents) in samples.listing(filled[index]) {
+      if not path.ends_with("/") and contents != "OWN" { expect had.get(path) == contents }
+    }
+  }
+
+  for path in paths_of(made.tree) {
+    races_with_it = List.filled_by(races.size, race => race).count(race => {
+      var without = copy made.races[race]
+      without.left_out.add(path)
+      paths_of(fill.fill(made.tree, without, 99)) != paths_of(filled[race])
+    })
+
+    expect races_with_it >= quorum.needed
+  }
+}
+
+test "races that are all the same lose nothing" (files: Files) {
+  races = races_of([listing_of(files), listing_of(files)])
+  made = distill(races, Quorum.majority(2))
+  expect paths_of(fill.fill(made.tree, made.races[0], 99)) == paths_of(races[0].tree)
 }

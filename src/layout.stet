@@ -23,11 +23,16 @@ pub fn files(made: Starter, races: [Race], quorum: Quorum) -> Tree {
     past[name] = file(values.encode(made.races[index]), mode)
   }
 
+  var new_race = form(made.races)
+  for matched in made.matches {
+    if matched.is_alternative { new_race.left_out.add(matched.path) }
+  }
+
   var top = Tree()
   top[tree_folder] = folder(copy made.tree)
   top["past"] = folder(past)
   top["report.txt"] = file(report.write(made, races, quorum), mode)
-  top["new.json"] = file(values.encode(form(made.races)), mode)
+  top["new.json"] = file(values.encode(new_race), mode)
   top
 }
 

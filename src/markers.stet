@@ -1,6 +1,6 @@
 // How blanks are written in a starter's names and text: {{town}}, {{town|slug}}, or
 // {{station.number}} for a blank of a repeated branch. Two braces that are only text are
-// written {{!.
+// written {{!, and a remark such as {{#2}} stands for nothing.
 import ./styles { Style }
 
 pub data Marker { repeat: Text? = none, blank: Text, style: Style = :plain }
@@ -34,6 +34,10 @@ fn parse_marker(inside: Str) -> Marker? {
     else => none
   }
 }
+
+fn is_remark(inside: Str) -> Bool { inside.strip_prefix("#") is some(word) and is_name(word) }
+
+pub fn remark(number: Size) -> Text { `{{#` + "{number}" + `}}` }
 
 // Returns the position after the first run of two or more opening braces. Only the last two of a
 // run can open a marker, so that LaTeX's \title{{{town}}} needs no escape.
@@ -80,7 +84,10 @@ pub fn parse(written: Str) -> List<Piece> {
     near = rest[end - 2..].first_chars(30).cut('\n').0
     (inside, some(after)) = rest[end..].cut_text(`}}`) else fail BadMarker { near }
     pieces.push(:text(rest[..end - 2]))
-    pieces.push(:marker(parse_marker(inside) else fail BadMarker { near }))
+    if not is_remark(inside) {
+      pieces.push(:marker(parse_marker(inside) else fail BadMarker { near }))
+    }
+
     rest = after
   }
 

@@ -8,6 +8,8 @@ test "markers are written between double braces" {
   expect write([:text(`Dear {{runner}}`)]) == `Dear {{!runner}}`
 }
 
+expect outline(parse("a{remark(2)}b")) == "ab"
+
 test "a mistyped marker is refused" {
   written = each(`{{town`, `{{}}`, `{{ town }}`, `{{town|loud}}`, `{{a.b.c}}`, `{{.b}}`)
   expect parse("see {written}\nmore") fails BadMarker { .. }

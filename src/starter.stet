@@ -10,7 +10,13 @@ import ./trees { Body, Entry, Mode, Name, Tree }
 import ./values { Values }
 
 // An entry of the starter, and the races' entries that it stands for.
-pub data Match { path: Text, group: Group, is_stand_in: Bool, own_races: List<Size> }
+pub data Match {
+  path: Text,
+  group: Group,
+  is_stand_in: Bool,
+  is_alternative: Bool,   // an earlier entry has the same name, so a race can have only one of them
+  own_races: List<Size>,  // those that bring their own file
+}
 
 // `races` has each past race's values.
 pub data Starter { tree: Tree, races: List<Values>, matches: List<Match> }
@@ -112,12 +118,14 @@ data Builder {
 
 // `rows` are those that have this folder.
 fn Builder.folder(edit self, nodes: [Node], folder: Str, rows: [Int]) -> Tree {
-  var tree = Tree()
+  var tree = Tree(), wanted_names = Map<Text, Int>()
   for node in nodes {
-    name = Name.of(@write(node.name)) else panic("a pattern of plain names is a plain name")
-
-    // With a low quorum, some races' file and the others' folder may both want this name.
-    if tree.has(name) { continue }
+    // Some races' file and the others' folder may both want this name. No race has both.
+    wanted = @write(node.name)
+    rank = wanted_names.get_or_insert(wanted, 0) + 1
+    wanted_names[wanted] = rank
+    name = Name.of(if rank == 1 { wanted } else { wanted + markers.remark(rank) })
+      else panic("a pattern of plain names is a plain name")
 
     path = trees.join(folder, name)
     own_races = Set.of(node.own_files.map(member => member.race)).keys()
@@ -125,6 +133,7 @@ fn Builder.folder(edit self, nodes: [Node], folder: Str, rows: [Int]) -> Tree {
       path,
       group: node.group,
       is_stand_in: node.shape is :stand_in,
+      is_alternative: rank > 1,
       own_races,
     })
 
