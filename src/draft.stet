@@ -85,14 +85,12 @@ fn Drafter.repeated_node(edit self, group: Group, folder: Str) -> Node {
 }
 
 fn Drafter.node(edit self, group: Group, members: [Member], repeat: Size?) -> Node {
-  name = @template(members, members.map(member => member.name[..]), is_name: true)
+  name = @template(members, members.map(member => member.name[..]), :name)
   models = versions.models(members, @quorum)
   shape: Shape = match models.first()?.entry.body {
     some(:folder(_)) => :folder(@folder(members))
-    some(:text(_)) =>
-      :text(@template(models, models.map(model => versions.text(model)), is_name: false))
-    some(:link(_)) =>
-      :link(@template(models, models.map(model => versions.text(model)), is_name: true))
+    some(:text(_)) => :text(@template(models, models.map(model => versions.text(model)), :text))
+    some(:link(_)) => :link(@template(models, models.map(model => versions.text(model)), :link))
     some(:binary(source)) => :binary(source)
     none => :stand_in
   }
@@ -106,13 +104,31 @@ fn Drafter.align(self, members: [Member], texts: [Str]) -> List<Part> {
   align.align(texts, members.map(member => @known[member.race]))
 }
 
+type Role = name | text | link
+
+const max_name_bytes = 255  // This is Linux's limit.
+const room_for_marker = 32
+
+// Whether the starter can hold these parts with markers in them. If not, one blank stands for all.
+fn can_be_saved(parts: [Part], role: Role) -> Bool {
+  match role {
+    :text => true
+    :name => max_name_bytes
+      >= parts.sum(part => if part is :same(text) { text.size } else { room_for_marker })
+    // A marker reads as a name, and a link with .. after a name might lead out of the starter.
+    :link =>
+      parts.size <= 1 or not parts[1..].any(part => part is :same(text) and text.contains(".."))
+  }
+}
+
 // How much of a long line is looked at to name a blank.
 const context_bytes = 80
 
 // `texts` has a version for each member.
-fn Drafter.template(edit self, members: [Member], texts: [Str], is_name: Bool) -> Template {
-  var template = Template(), at = 0
-  for part in @align(members, texts) {
+fn Drafter.template(edit self, members: [Member], texts: [Str], role: Role) -> Template {
+  var parts = @align(members, texts), template = Template(), at = 0
+  if not can_be_saved(parts, role) { parts = patterns.cut(texts, []) }
+  for part in parts {
     match part {
       :same(text) => {
         template.push(:text(text))
@@ -125,7 +141,7 @@ fn Drafter.template(edit self, members: [Member], texts: [Str], is_name: Bool) -
           before: before.cut_last('\n').1 else before,
           after: texts[0][end..].first_bytes(context_bytes).cut('\n').0,
           file_name: members[0].name,
-          is_in_name: is_name,
+          is_in_name: role is not :text,
         }
 
         pairs = List.filled_by(members.size, index => (members[index].row, values[index]))

@@ -26,6 +26,10 @@ test "places with the same values are one" {
   expect outline(["-> 2021/plan", "-> 2022/plan"]) == "<0>/plan"
 }
 
+test "a link whose markers would come before a .. is one place" {
+  expect outline(["-> ./../plan", "-> ../../plan"]) == "<0>"
+}
+
 test "a binary file is copied only if most races have the same bytes" {
   expect outline(["BIN a", "BIN a", "BIN a"]) == "BIN a"
   expect outline(["BIN b", "BIN a", "BIN a"]) == "BIN a, own [0]"
