@@ -11,6 +11,10 @@ import ./trees { Entry }
 // their names alone.
 const min_shared_words = 4
 
+// An entry that has this many words of its own in every race is worth keeping, however much it
+// shares with its neighbors. A binary file counts as that many.
+const words_worth_keeping = 30
+
 // `cluster` is in the order of its rows. Returns the repeat's items among it, if there are any.
 pub fn find(cluster: [Member], quorum: Quorum) -> List<Member> {
   if races_with_several(cluster, quorum, 2) == 0 { return [] }
@@ -57,7 +61,7 @@ fn without_individuals(
       not shared.has(word) and family.all(index => materials[index].has(word))
     })
 
-    own > shared.size
+    (own > shared.size or own >= words_worth_keeping)
       and quorum.race_count(family.map(index => cluster[index])) >= max(2, quorum.needed)
   })
 
@@ -78,7 +82,9 @@ fn add_material(edit material: Set<u64>, entry: Entry) {
       add_material(edit material, child)
     }
     :text(text) | :link(text) => material.extend(likeness.word_hashes(likeness.sample(text)))
-    :binary(source) => material.add(fnv.hash_64(source.fingerprint))
+    :binary(source) => for word in 0..words_worth_keeping {
+      material.add(fnv.hash_64("{source.fingerprint} {word}"))
+    }
   }
 }
 

@@ -56,3 +56,8 @@ test "numbered entries with their own material stay apart" {
   signs: Listing = [("sign1", "BIN left"), ("sign2", "BIN right")]
   expect items([signs, signs]) == ""
 }
+
+test "a map that a station has in every race isn't lost to a repeat" {
+  stations = forms("s1/list s2/list") + [("s1/map", "BIN mill"), ("s2/map", "BIN quay")]
+  expect items([stations, stations]) == ""
+}
