@@ -20,6 +20,10 @@ import ./values
 // The only change that the program makes to any disk is to save a folder that didn't exist.
 claim never uses files except [files.read, file_trees.save_tree_preserving]
 
+claim before file_trees.save_tree_preserving(_, options, _, _, _) {
+  not options.replace_target and not options.allow_empty_target and options.links_anywhere is none
+}
+
 // Distills past project folders into a starter with named blanks, and fills one in.
 type Command =
   | distill(races: List<cli.File>, Distill)          // make a starter from two or more past races
