@@ -18,3 +18,28 @@
 4. My past races are never changed, and nothing that I already have is overwritten.
 5. A starter or a new race appears whole or not at all.
 6. No value that I fill in can put a file outside the new folder, or on top of another file.
+
+## Other rules that a user would notice
+- Text that's the same in every race that has the file stays as it is, even if it's a year or a town.
+  So a permit that only the two races in York had still says York.
+- Entries are matched by name, by name apart from numbers and the race's own facts, or else by
+  similar contents. A file is never matched with a folder or a link.
+- Look-alike entries are a repeat if they're numbered, if their names change from race to race, or if
+  they're like folders below the top. One with much of its own material in every race stays apart.
+- Branches whose items go in step, such as a folder and a sign for each station, share one list.
+- Lines that differ wholesale, such as results, are one blank. So is a line that only some races
+  have, and its value then includes its line end.
+- new.json carries over no fact. A passage starts as most races had it, or else empty.
+- A file with a control byte that text doesn't have is binary, as UTF-16 and office documents are.
+  It gets no blanks inside it. It's copied if most races, and enough, have the same bytes.
+- If one race's version of a text has little of what the others share, the starter follows the
+  others, and that race lists the file under "own files".
+- `.git`, `.hg`, `.svn`, pipes, sockets, devices, and links that may lead out of the race are left
+  out and reported. No link inside a race is followed. A file that can't be read stops the run.
+- An entry is private if it was in any race, and executable if it was in most. The report and the
+  values are as private as the most private matched entry.
+- The races' folders aren't part of the starter's names: `--out` names the new race. Its parent
+  folder has to exist. No race may be named twice or be inside another.
+- The races shouldn't be edited during a run, since binary files are copied after they're compared.
+- `fill` refuses a blank with no value and a listed path that the starter lacks. It ignores a value
+  that no blank uses.
