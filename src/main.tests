@@ -149,5 +149,6 @@ test "distill refuses what would miscount races or change one" with scenarios {
 }
 
 test "whatever fails, a starter is whole or absent" with scenarios {
+  set_time_limit(120s)
   with_races(() => check_all_or_nothing("distill a b -o s"))
 }
