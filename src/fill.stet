@@ -69,6 +69,11 @@ fn fill_folder(folder: Tree, written: Str, filled: Str, layers: [Layer], own_ori
   output
 }
 
+// Nothing was put on top of an earlier entry: each has its mode and contents, to any depth.
+spec fn keeps_all(folder: Tree, earlier: Tree) -> Bool {
+  every name, entry in earlier { folder.get(name) is some(kept) and identical(kept, entry) }
+}
+
 // An entry whose name has a blank of a repeat is made once for each of that repeat's items.
 fn fill_entry(
   edit output: Tree,
@@ -78,6 +83,8 @@ fn fill_entry(
   layers: [Layer],
   own_origin: Size,
 ) fails Unfillable {
+  claim keeps_all(output, old output)
+
   path = position.written
   if layers.any(layer => layer.values.left_out.has(path)) { return }
 
@@ -111,7 +118,13 @@ fn fill_entry(
 fn add(edit folder: Tree, text: Str, take entry: Entry, path: Str) {
   // An entry is added under the name asked for, unless that could leave the folder or is taken.
   claim succeeds == (trees.is_plain_name(text) and not (old folder).has(text))
-  claim if succeeds { folder.has(text) and folder.size == (old folder).size + 1 }
+  claim if succeeds {
+    folder.size == (old folder).size + 1
+      and folder.get(text) is some(added)
+      and identical(added.value, old entry)
+  }
+
+  claim keeps_all(folder, old folder)
 
   name = Name.of(text) else fail Unfillable { path, reason: :bad_name(text) }
   if folder.has(name) { fail Unfillable { path, reason: :name_taken(name) } }

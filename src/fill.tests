@@ -59,3 +59,11 @@ test "each mistake is explained" {
   expect refusal([("a/", "")], `{"own files": ["a"]}`)
     == `a: it's listed under "own files", but it isn't a file`
 }
+
+test "no value can put an entry on top of another, whatever their kinds" {
+  kinds: Listing = [("", "text"), ("", "BIN 1"), ("", "-> b"), ("/", ""), ("/inner", "text")]
+  (first, second) = (kinds[each(0..5)], kinds[each(0..5)])
+  starter: Listing = [("york" + first.0, first.1), (`{{town|slug}}` + second.0, second.1)]
+  expect refusal(starter, `{"town": "York"}`)
+    == `{{town|slug}}: two entries would both be named "york"`
+}

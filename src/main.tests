@@ -59,6 +59,18 @@ test "fill refuses to touch what's there, or to leave a blank unfilled" with sce
   })
 }
 
+// U+10FEC3 and U+10FEA9 stand for the two bytes of é, so these texts differ and their bytes don't.
+test "two spellings of one name can't land on each other" with scenarios {
+  with_starter(() => {
+    write_file("s/tree/é/plan.txt", "first")
+    write_file(`s/tree/{{other}}/plan.txt`, "second")
+    write_file("odd.json", `{"town": "York", "year": 1, "other": "` + "\u{10FEC3}\u{10FEA9}" + `"}`)
+    expect run_command("fill s odd.json -o new")
+      == refused(`couldn't make new: \x{c3}\x{a9}: the path or the operation is invalid`)
+    expect read_file("new/é/plan.txt") is none
+  })
+}
+
 test "whatever fails, a filled folder is whole or absent" with scenarios {
   with_starter(() => check_all_or_nothing("fill s york.json -o new"))
 }
