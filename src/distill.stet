@@ -82,7 +82,7 @@ fn is_part_of(filled: Tree, original: Tree, race: Size, folder: Str) -> Bool {
       (:folder(part), :folder(whole)) => is_part_of(part, whole, race, path)
       (:text(made), :text(had)) | (:link(made), :link(had)) => made == had
       (:binary(made), :text(_) | :binary(_)) if made.origin == race and made.path == path => true
-      (:binary(made), :binary(had)) => made.fingerprint == had.fingerprint
+      (:binary(made), :binary(had)) => made.fingerprint() == had.fingerprint()
       else => false
     }
   })

@@ -1,4 +1,5 @@
 import ./samples { Listing }
+import ./trees { Source }
 
 fn races_of(listings: [Listing]) -> List<Race> {
   List.filled_by(listings.size, race => Race {
@@ -80,6 +81,14 @@ test "the check notices a wrong text, a missing path and an extra one" {
     ("b", "BIN 2"),
   ])
   expect not reproduces(Starter { ..made, tree: samples.tree(wrong, 1) }, 0, original)
+}
+
+test "the check doesn't take one unread file for another" {
+  var original = Tree(), wrong = Tree()
+  original["a"] = Frozen.of(Entry { mode: 0o644, body: :binary(Source { origin: 0, path: "a" }) })
+  source = each(Source { origin: 1, path: "a" }, Source { origin: 0, path: "b" })
+  wrong["a"] = Frozen.of(Entry { mode: 0o644, body: :binary(source) })
+  expect is_part_of(original, original, 0, "") and not is_part_of(wrong, original, 0, "")
 }
 
 fn stations(year: Int, places: [Str]) -> Listing {

@@ -12,7 +12,7 @@ fn outline(contents: [Str]) -> Text {
         :place(id) => "<{id}>"
       })
       .join("")
-    :binary(source) => source.fingerprint
+    :binary(source) => samples.label(source)
     :stand_in => "stand-in"
     :folder(_) => "folder"
   }

@@ -108,7 +108,7 @@ fn fill_entry(
       :folder(children) => :folder(fill_folder(children, path, filled, layers, own_origin))
       :text(text) => :text(spell(parse(text, path), layers, path))
       :link(target) => :link(spell(parse(target, path), layers, path))
-      :binary(source) => :binary(source)
+      :binary(source) => :binary(copy source)
     }
   }
 

@@ -145,6 +145,23 @@ test "values that aren't UTF-8 come back through the JSON" with scenarios {
   })
 }
 
+// Files are read in chunks of 65,536 bytes, and these look like text until the third.
+test "binary files that differ in one byte aren't taken for each other" with scenarios {
+  with_races(() => {
+    usual = concat([List.filled(140_000, u8('a')), [0, 'z']])
+    var odd = copy usual
+    odd[each(0, 65_535, 65_536, 140_001)] = 'b'
+    for (race, bytes) in [("a", odd), ("b", usual), ("c", usual)] {
+      write_file("{race}/film", bytes)
+    }
+
+    expect run_command("distill a b c -o s").exit_code == 0
+    expect read_file_bytes("s/tree/film") == usual
+    expect run_command("fill s s/past/a.json --from a -o again") == CommandResult {}
+    expect read_file_bytes("again/film") == odd
+  })
+}
+
 test "distill refuses what would miscount races or change one" with scenarios {
   with_races(() => {
     expect run_command("distill a b ./a -o s")

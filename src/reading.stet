@@ -1,5 +1,4 @@
 // Reads folders into trees. It follows no link below the top, and opens only regular files.
-import codec
 import file_details
 import file_trees
 import io
@@ -76,27 +75,80 @@ fn Reader.folder(self, folder: Str, edit skipped: List<(Text, SkipReason)>) -> T
 const binary_bytes = ascii_set_where(c => c is 0..=8 | 14..=25 | 28..=31)
 
 fn Reader.file(self, path: Str) -> Body {
+  // A text is the whole file, and so is what a digest was taken of.
+  claim never uses files except [files.read]
+  claim if succeeds and result is :binary(source) {
+    source.origin == @origin and source.path == path
+  }
+
+  claim every contents: List<u8> {
+    if succeeds and io.holds(@top.name_of(path), contents) {
+      match result {
+        :text(text) => text == system.decode_file_name(contents)
+        :binary(source) => source.digest is none or source.digest == sha256.sha256_of(contents)
+        else => false
+      }
+    }
+  }
+
   file = @top.open(path)
   file.fail_if_changed(() => {
-    var contents = List<u8>(), at: Size = 0
-    while file.next_at(edit at) is some(chunk) {
-      if chunk.find_in(binary_bytes) is not none {
-        return Body.binary(Source { origin: @origin, path, fingerprint: @fingerprint(file) })
-      }
+    if text_of(file) is some(bytes) { return Body.text(system.decode_file_name(bytes)) }
 
-      contents.extend(chunk)
-    }
-
-    Body.text(system.decode_file_name(contents))
+    // A file whose size no other has can't equal another, so most photos and films aren't read
+    // through.
+    digest = if @size_counts.get(file.size()) == 1 { none } else { digest_of(file) }
+    Body.binary(Source { origin: @origin, path, digest })
   })
 }
 
-// A file whose size no other has can't equal another, so most photos and films aren't read through.
-fn Reader.fingerprint(self, file: io.File) -> Text {
-  size = file.size()
-  if @size_counts.get(size) == 1 { return "{size} bytes" }
+// Returns none for a binary file, as soon as that's clear.
+fn text_of(file: io.File) -> List<u8>? {
+  claim every contents: List<u8> {
+    if succeeds and io.holds(file.name, contents) and result is some(bytes) { bytes == contents }
+  }
 
-  var hash = sha256.Sha256.new()
-  file.read_with(chunk => hash.add(chunk))
-  codec.hex(hash.digest())
+  var bytes = List<u8>()
+  while chunk_at(file, bytes.size) is some(chunk) {
+    invariant every contents: List<u8> {
+      if io.holds(file.name, contents) { bytes.is_prefix_of(contents) }
+    }
+
+    if chunk.find_in(binary_bytes) is not none { return none }
+    bytes.append(chunk)
+  }
+
+  bytes
+}
+
+fn digest_of(file: io.File) -> List<u8> {
+  claim every contents: List<u8> {
+    if succeeds and io.holds(file.name, contents) { result == sha256.sha256_of(contents) }
+  }
+
+  var hash = sha256.Sha256.new(), at: Size = 0
+  spec var hashed: [u8] = []
+  while chunk_at(file, at) is some(chunk) {
+    invariant hash.has_input(hashed) and hashed.size == at
+    invariant every contents: List<u8> {
+      if io.holds(file.name, contents) { hashed.is_prefix_of(contents) }
+    }
+
+    spec before = hash
+    hash.add(chunk)
+    proof hash.add_appends_input(before, hashed, chunk)
+    spec hashed = hashed + chunk
+    at += chunk.size
+  }
+
+  proof hash.digest_matches_spec(hashed)
+  copy hash.digest()[..]
+}
+
+// Returns none at the end of the file. A proof can follow `read_at`, and can't follow `next_at`.
+fn chunk_at(file: io.File, at: Size) -> List<u8>? {
+  var chunk = List.filled(65_536, u8(0))
+  count = file.read_at(at, edit chunk)
+  chunk.truncate(count)
+  if count == 0 { none } else { chunk }
 }

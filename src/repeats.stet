@@ -82,8 +82,13 @@ fn add_material(edit material: Set<u64>, entry: Entry) {
       add_material(edit material, child)
     }
     :text(text) | :link(text) => material.extend(likeness.word_hashes(likeness.sample(text)))
-    :binary(source) => for word in 0..words_worth_keeping {
-      material.add(fnv.hash_64("{source.fingerprint} {word}"))
+    :binary(source) => {
+      seed = match source.fingerprint() {
+        :digest(digest) => fnv.hash_64(digest)
+        :unread(origin, path) => fnv.hash_64("{origin}/{path}")
+      }
+
+      for word in 0..words_worth_keeping { material.add(fnv.hash_64("{word}", seed)) }
     }
   }
 }

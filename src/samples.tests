@@ -11,7 +11,7 @@ pub fn tree(listing: Listing, origin: Size = 0) -> Tree {
     body: Body = if contents.strip_prefix("-> ") is some(target) {
       :link(target)
     } else if contents.starts_with("BIN ") {
-      :binary(Source { origin, path, fingerprint: contents })
+      :binary(Source { origin, path, digest: copy contents.bytes })
     } else {
       :text(contents)
     }
@@ -42,14 +42,16 @@ fn insert(edit folder: Tree, path: Str, body: Body) {
   }
 }
 
-// The result is sorted. A file that's copied from a race without having been read is "OWN".
+// A file that's copied from a race without having been read is "OWN".
+pub fn label(source: Source) -> Text { source.digest.map(bytes => bytes.utf8_lossy()) else "OWN" }
+
+// The result is sorted.
 pub fn listing(top: Tree) -> Listing {
   var found = Listing()
   trees.walk(top, (path, entry) => match entry.body {
     :folder(children) => if children.is_empty() { found.push(("{path}/", "")) }
     :text(text) => found.push((path, text))
-    :binary(source) =>
-      found.push((path, if source.fingerprint == "" { "OWN" } else { source.fingerprint }))
+    :binary(source) => found.push((path, label(source)))
     :link(target) => found.push((path, "-> {target}"))
   })
 

@@ -15,8 +15,21 @@ pub data Entry { mode: Mode, body: Body }
 pub type Body = folder(Tree) | text(Text) | binary(Source) | link(Text)
 
 // Where a file's bytes are, since photos and films are too large to hold. `origin` counts the
-// folders that the command reads. Files with equal fingerprints have equal bytes.
-pub data Source { origin: Size, path: Text, fingerprint: Text = "" }
+// folders that the command reads. `digest` is the SHA-256 of its bytes, if they were read through.
+pub data Source { origin: Size, path: Text, digest: List<u8>? = none }
+
+pub type Fingerprint = digest(List<u8>) | unread(origin: Size, path: Text)
+
+pub fn Source.fingerprint(self) -> Fingerprint {
+  if @digest is some(digest) { :digest(digest) } else { :unread(@origin, @path) }
+}
+
+// So a file that wasn't read through is never taken for another.
+pub proof fn only_digests_match(a: Source, b: Source) {
+  claim (a.fingerprint() == b.fingerprint())
+    == (a.digest == b.digest
+      and (a.digest is not none or (a.origin == b.origin and a.path == b.path)))
+}
 
 pub fn join(folder: Str, name: Str) -> Text {
   if folder.is_empty() { name } else { "{folder}/{name}" }

@@ -2,12 +2,13 @@
 // among them brings its own file.
 import fnv
 import ./quorum { Member, Quorum }
+import ./trees { Fingerprint }
 
 // Returns folders, links, texts or identical binary files, or none if the files share nothing.
 pub fn models(members: [Member], quorum: Quorum) -> List<Member> {
-  var sets = Map<Text, List<Member>>()
+  var sets = Map<Fingerprint?, List<Member>>()
   for member in members {
-    key = if member.entry.body is :binary(source) { source.fingerprint } else { "" }
+    key = if member.entry.body is :binary(source) { source.fingerprint() } else { none }
     sets.get_or_insert(key, []).push(member)
   }
 
