@@ -14,6 +14,8 @@ pub data Race { name: Text, tree: Tree, skipped: List<(Text, Text)> = [] }
 
 pub fn distill(races: [Race], quorum: Quorum) -> Starter {
   require races.size == quorum.races
+  claim starter.is_matched(result.tree, [], result.matches)
+    and starter.all_meet(result.matches, quorum)
   claim every race in 0..races.size { reproduces(result, race, races[race].tree) }
 
   tops = races.map(race => Frozen.of(Entry { mode: 0o700, body: :folder(race.tree) }))

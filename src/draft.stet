@@ -37,8 +37,18 @@ pub data Place { readings: List<Column>, guess: Guess, uses: Int }
 
 pub data Draft { nodes: List<Node>, places: List<Place>, rows: Rows }
 
+// Whether the node, and each below it, has a group that met this quorum.
+pub spec fn meets(node: Node, quorum: Quorum) -> Bool {
+  node.group.quorum == quorum
+    and if node.shape is :folder(children) {
+      every child in children { meets(child, quorum) }
+    }
+}
+
 // `tops` are the races' folders, and `known` is what's already known of each.
 pub fn make(tops: [Frozen<Entry>], quorum: Quorum, known: [Frozen<Facts>]) -> Draft {
+  claim every node in result.nodes { meets(node, quorum) }
+
   var drafter = Drafter { quorum, known: copy known, rows: Rows.new(tops.size) }
   nodes = drafter.folder(List.filled_by(tops.size, race => {
     Member { race, row: race, path: "", name: "", entry: tops[race] }
@@ -56,6 +66,8 @@ data Drafter {
 }
 
 fn Drafter.folder(edit self, parents: [Member]) -> List<Node> {
+  claim @quorum == old @quorum and every node in result { meets(node, @quorum) }
+
   matches = matching.match_entries(matching.children(parents, @known), @quorum)
   singles = matches.singles.map(group => @node(group, group.members, repeat: none))
   singles + matches.repeats.map(group => @repeated_node(group, parents[0].name))
@@ -63,6 +75,8 @@ fn Drafter.folder(edit self, parents: [Member]) -> List<Node> {
 
 // Each member becomes a row, so that the items are aligned with each other as races are.
 fn Drafter.repeated_node(edit self, group: Group, folder: Str) -> Node {
+  claim @quorum == old @quorum and if group.quorum == @quorum { meets(result, @quorum) }
+
   var shared_stem = "", labels = group.members.map(member => (member.row, Text()))
   for part in @align(group.members, group.members.map(member => names.stem(member))) {
     match part {
@@ -85,6 +99,8 @@ fn Drafter.repeated_node(edit self, group: Group, folder: Str) -> Node {
 }
 
 fn Drafter.node(edit self, group: Group, members: [Member], repeat: Size?) -> Node {
+  claim @quorum == old @quorum and if group.quorum == @quorum { meets(result, @quorum) }
+
   name = @template(members, members.map(member => member.name[..]), :name)
   models = versions.models(members, @quorum)
   shape: Shape = match models.first()?.entry.body {

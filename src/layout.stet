@@ -10,7 +10,13 @@ import ./values { Values }
 
 pub const tree_folder = "tree"
 
+pub spec fn has_tree(top: Tree, made: Starter) -> Bool {
+  top.get(tree_folder) is some(entry) and entry.body is :folder(tree) and identical(tree, made.tree)
+}
+
 pub fn files(made: Starter, races: [Race], quorum: Quorum) -> Tree {
+  claim has_tree(result, made)
+
   // The values quote from every matched file, so they're as private as the most private one.
   var mode: Mode = 0o666
   for matched in made.matches {

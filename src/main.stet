@@ -47,6 +47,13 @@ Fill is cli.Cli { out as "-o --out FOLDER", from as "--from FOLDER" }
 data Refusal { message: Text }
 
 fn run_distill(folders: [cli.File], options: Distill) {
+  // What's saved is the starter that was distilled with the quorum that the user asked for.
+  claim before saving.save(_, top, _, _) {
+    any distill.distill(_, used) returned distilled {
+      is_asked_for(used, folders.size, options.min) and layout.has_tree(top, distilled)
+    }
+  }
+
   quorum = choose_quorum(folders.size, options.min)
   origins = folders.map(folder => io.Folder.open_to_read(folder.path()))
   for folder in folders { check_output(options.out, folder) }
@@ -66,11 +73,19 @@ fn run_distill(folders: [cli.File], options: Distill) {
   Console.print("Read report.txt in it, and fill in a copy of new.json for the next race.")
 }
 
+// Without --min, it's the least number that's more than half.
+spec fn is_asked_for(quorum: Quorum, races: Int, wanted: Int?) -> Bool {
+  quorum.races == races
+    and if wanted is some(needed) {
+      quorum.needed == needed
+    } else {
+      2 * quorum.needed > races and 2 * (quorum.needed - 1) <= races
+    }
+}
+
 fn choose_quorum(races: Size, wanted: Int?) -> Quorum {
-  claim if succeeds { result.races == races }
-  claim if succeeds {
-    if wanted is some(needed) { result.needed == needed } else { 2 * result.needed > races }
-  }
+  claim succeeds == (races >= 2 and 1 <= (wanted else 1) <= races)
+  claim if succeeds { is_asked_for(result, races, wanted) }
 
   if races < 2 {
     fail cli.invalid("starter", "distill needs at least two races")

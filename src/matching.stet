@@ -12,6 +12,8 @@ pub data Matches { singles: List<Group>, repeats: List<Group> }
 // `members` are the children of folders that were matched with each other, in the order of their
 // rows. No member is in two groups.
 pub fn match_entries(members: [Member], quorum: Quorum) -> Matches {
+  claim every group in result.singles + result.repeats { group.quorum == quorum }
+
   clusters = likeness.clusters(members)
   repeated = clusters.filter_map(cluster => {
     quorum.admit(repeats.find(cluster.map(index => members[index]), quorum)
@@ -43,6 +45,11 @@ data Matcher { members: [Member], quorum: Quorum, is_taken: List<Bool>, groups: 
 // The largest set goes first. Otherwise two races that were both 10 km would keep their 10k.gpx to
 // themselves, apart from the third race's 21k.gpx.
 fn Matcher.match_singles(edit self, sets: [List<Int>]) {
+  claim @quorum == old @quorum
+  claim if every group in old @groups { group.quorum == @quorum } {
+    every group in @groups { group.quorum == @quorum }
+  }
+
   for set in sets.map(set => @unambiguous(set)).sorted_by(set => -set.size) {
     free = set.filter(index => not @is_taken[index])
     group = @quorum.admit(free.map(index => @members[index])) else continue

@@ -4,7 +4,7 @@ import ./blanks { Binding, Blanks, Column }
 import ./draft { Draft, Node, Place, Template }
 import ./markers { Marker, Piece }
 import ./naming { Guess, Namespace }
-import ./quorum { Group, Member }
+import ./quorum { Group, Member, Quorum }
 import ./rows { Rows }
 import ./trees { Body, Entry, Mode, Name, Tree }
 import ./values { Values }
@@ -21,7 +21,39 @@ pub data Match {
 // `races` has each past race's values.
 pub data Starter { tree: Tree, races: List<Values>, matches: List<Match> }
 
+// Whether each entry of the tree, at any depth, has a match with its path.
+pub spec fn is_matched(tree: Tree, folder: [u8], matches: [Match]) -> Bool {
+  every name, entry in tree {
+    (any matched in matches { matched.path.bytes == trees.joined(folder, name) })
+      and if entry.body is :folder(children) {
+        is_matched(children, trees.joined(folder, name), matches)
+      }
+  }
+}
+
+proof fn stays_matched(tree: Tree, folder: [u8], matches: [Match], more: [Match]) {
+  require is_matched(tree, folder, matches), identical(more.first_items(matches.size), matches)
+  claim is_matched(tree, folder, more)
+
+  prove every name, entry in tree {
+    if entry.body is :folder(children) { is_matched(children, trees.joined(folder, name), more) }
+  } by {
+    if entry.body is :folder(children) {
+      stays_matched(children, trees.joined(folder, name), matches, more)
+    }
+  }
+}
+
+pub spec fn all_meet(matches: [Match], quorum: Quorum) -> Bool {
+  every matched in matches { matched.group.quorum == quorum }
+}
+
 pub fn make(past: Draft) -> Starter {
+  claim is_matched(result.tree, [], result.matches)
+  claim every quorum: Quorum {
+    if every node in past.nodes { draft.meets(node, quorum) } { all_meet(result.matches, quorum) }
+  }
+
   (shared, bindings) = bind_places(past.places)
 
   // A repeat's name is a key among blanks in the values, so no blank may have it.
@@ -118,8 +150,20 @@ data Builder {
 
 // `rows` are those that have this folder.
 fn Builder.folder(edit self, nodes: [Node], folder: Str, rows: [Int]) -> Tree {
+  claim is_matched(result, folder, @matches)
+  claim identical(@matches.first_items((old @matches).size), old @matches)
+  claim every quorum: Quorum {
+    if all_meet(old @matches, quorum) and every node in nodes { draft.meets(node, quorum) } {
+      all_meet(@matches, quorum)
+    }
+  }
+
   var tree = Tree(), wanted_names = Map<Text, Int>()
   for node in nodes {
+    invariant is_matched(tree, folder, @matches)
+
+    spec earlier = @matches
+
     // Some races' file and the others' folder may both want this name. No race has both.
     wanted = @write(node.name)
     rank = wanted_names.get_or_insert(wanted, 0) + 1
@@ -153,6 +197,8 @@ fn Builder.folder(edit self, nodes: [Node], folder: Str, rows: [Int]) -> Tree {
       :stand_in => :text("")
     }
 
+    prove @matches[earlier.size].path == path
+    proof stays_matched(tree, folder, earlier, @matches)
     tree[name] = Frozen.of(Entry { mode: common_mode(node.group.members), body })
   }
 

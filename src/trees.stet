@@ -31,7 +31,13 @@ pub proof fn only_digests_match(a: Source, b: Source) {
       and (a.digest is not none or (a.origin == b.origin and a.path == b.path)))
 }
 
+pub spec fn joined(folder: [u8], name: [u8]) -> [u8] {
+  if folder.size == 0 { name } else { folder + ['/'] + name }
+}
+
 pub fn join(folder: Str, name: Str) -> Text {
+  claim result.bytes == joined(folder, name)
+
   if folder.is_empty() { name } else { "{folder}/{name}" }
 }
 
