@@ -22,7 +22,7 @@ pub data Member {
   entry: Frozen<Entry>,
 }
 
-spec fn has_enough(members: [Member], quorum: Quorum) -> Bool {
+pub spec fn has_enough(members: [Member], quorum: Quorum) -> Bool {
   range_list(0, quorum.races).count(race => members.any(member => member.race == race))
     >= quorum.needed
 }

@@ -1,15 +1,22 @@
 // Chooses which versions of a matched file the starter is modeled on. A race whose version isn't
 // among them brings its own file.
 import fnv
-import ./quorum { Member, Quorum }
+import ./quorum { Member, Quorum, has_enough }
 import ./trees { Fingerprint }
 
 // Returns folders, links, texts or identical binary files, or none if the files share nothing.
 pub fn models(members: [Member], quorum: Quorum) -> List<Member> {
+  // What's in a file needs enough races too, and a binary file needs the same bytes in each.
+  claim result.is_empty() or has_enough(result, quorum)
+  claim every model in result { fingerprint_of(model) == fingerprint_of(result[0]) }
+
   var sets = Map<Fingerprint?, List<Member>>()
   for member in members {
-    key = if member.entry.body is :binary(source) { source.fingerprint() } else { none }
-    sets.get_or_insert(key, []).push(member)
+    invariant every key, set in sets {
+      every alike in set { fingerprint_of(alike) == key }
+    }
+
+    sets.get_or_insert(fingerprint_of(member), []).push(member)
   }
 
   for _, set in sets {
@@ -20,6 +27,10 @@ pub fn models(members: [Member], quorum: Quorum) -> List<Member> {
   }
 
   []
+}
+
+fn fingerprint_of(member: Member) -> Fingerprint? {
+  if member.entry.body is :binary(source) { source.fingerprint() } else { none }
 }
 
 fn is_representative(some_members: [Member], members: [Member], quorum: Quorum) -> Bool {
@@ -38,6 +49,10 @@ const min_usual_lines = 5
 // Only what every model has goes into the starter. So one race that emptied its checklist, or wrote
 // a new one, would otherwise turn the others' whole checklist into a blank.
 fn without_outliers(members: [Member]) -> List<Member> {
+  claim every kept in result {
+    any member in members { identical(kept, member) }
+  }
+
   if members.size < 3 { return members }
 
   line_sets = members.map(member => {
