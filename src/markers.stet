@@ -20,6 +20,11 @@ pub fn Marker.full_name(self) -> Text {
   if @repeat is some(repeat) { "{repeat}.{@blank}" } else { @blank }
 }
 
+// Whether the two are filled from one value, however each spells it.
+pub spec fn Marker.has_name_of(self, other: Marker) -> Bool {
+  @repeat == other.repeat and @blank == other.blank
+}
+
 fn Marker.written(self) -> Text {
   suffix = if @style is :plain { "" } else { "|{@style.name}" }
   `{{` + @full_name() + suffix + `}}`

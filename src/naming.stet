@@ -115,13 +115,21 @@ pub fn identifier(text: Str) -> Text {
   joined[..max_identifier_bytes + 1].cut_last('_').0.first_bytes(max_identifier_bytes)
 }
 
-// Hands out year, year_2, year_3 and so on. An identifier has no digits, so these can't clash.
-pub type Namespace { uses: Map<Text, Int> }
+// Hands out year, year_2, year_3 and so on. `tries` saves counting up from 1 each time.
+pub type Namespace { pub readonly taken: Set<Text>, tries: Map<Text, Int> }
 
-pub fn Namespace.new() -> Namespace { Namespace { uses: Map() } }
+pub fn Namespace.new() -> Namespace { Namespace { taken: Set(), tries: Map() } }
 
 pub fn Namespace.claim_name(edit self, wanted: Str) -> Text {
-  edit uses = @uses.get_or_insert(wanted, 0)
-  uses += 1
-  if uses == 1 { wanted } else { "{wanted}_{uses}" }
+  claim not (old @taken).has(result)
+  claim every name: Text {
+    @taken.has(name) == ((old @taken).has(name) or name == result)
+  }
+
+  edit tries = @tries.get_or_insert(wanted, 0)
+  loop {
+    tries += 1
+    name = if tries == 1 { Text(wanted) } else { "{wanted}_{tries}" }
+    if @taken.add(name) { return name }
+  }
 }

@@ -37,3 +37,9 @@ test "a name is handed out once" {
   var names = Namespace.new()
   expect ["year", "town", "year"].map(name => names.claim_name(name)) == ["year", "town", "year_2"]
 }
+
+test "a name with a number isn't handed out twice either" {
+  var names = Namespace.new()
+  expect ["a_2", "a", "a", "a_3"].map(name => names.claim_name(name))
+    == ["a_2", "a", "a_3", "a_3_2"]
+}

@@ -102,6 +102,14 @@ fn binding_order(place: Place) -> (Int, Bool, Bool, Int, Int) {
 
 data Usage { guess: Guess, uses: Int, place: Column }
 
+spec fn have_own_names(named: Map<Int, Marker>) -> Bool {
+  every blank, marker in named {
+    every other, other_marker in named {
+      if marker.has_name_of(other_marker) { blank == other }
+    }
+  }
+}
+
 // Returns a marker for each blank. When two want one name, the more used gets it with no number.
 fn name_blanks(
   past: Draft,
@@ -109,6 +117,8 @@ fn name_blanks(
   repeat_names: [Text],
   reserved: Namespace,
 ) -> Map<Int, Marker> {
+  claim have_own_names(result)
+
   var usages = Map<Int, Usage>()
   for id, place in past.places {
     binding = binding_of(bindings, id)
@@ -122,16 +132,23 @@ fn name_blanks(
     if place.guess.is_surer_than(usage.guess) { usage.guess = place.guess }
   }
 
-  var namespaces = Map<Text?, Namespace>()
-  Map.of(usages.entry_list().sorted_by(entry => -entry.value.uses), entry => {
+  var namespaces = Map<Text?, Namespace>(), named = Map<Int, Marker>()
+  for entry in usages.entry_list().sorted_by(entry => -entry.value.uses) {
+    invariant have_own_names(named)
+    invariant every _, marker in named {
+      namespaces.get(marker.repeat) is some(used) and used.taken.has(marker.blank)
+    }
+
     Usage { guess, place, .. } = entry.value
     repeat = past.rows.repeat_of(place.keys()[0]).map(id => repeat_names[id])
 
     // station.number says more than station.station would.
     wanted = if repeat == guess.name { naming.generic(place.values()) } else { guess.name }
     edit names = namespaces.get_or_insert_by(repeat, () => reserved)
-    (entry.key, Marker { repeat, blank: names.claim_name(wanted) })
-  })
+    named[entry.key] = Marker { repeat, blank: names.claim_name(wanted) }
+  }
+
+  named
 }
 
 fn binding_of(bindings: Map<Int, Binding>, place: Int) -> read Binding {
