@@ -33,7 +33,7 @@ pub data Node {
 }
 
 // Places with the same values in the same rows are kept as one.
-pub data Place { readings: List<Column>, guess: Guess, uses: Int }
+pub data Place { column: Column, guess: Guess, uses: Int }
 
 pub data Draft { nodes: List<Node>, places: List<Place>, rows: Rows }
 
@@ -173,7 +173,7 @@ fn Drafter.template(edit self, members: [Member], texts: [Str], role: Role) -> T
 fn Drafter.place(edit self, pairs: List<(Int, Text)>, guess: Guess) -> Size {
   id = @place_ids.get_or_insert(pairs, @places.size)
   if id == @places.size {
-    @places.push(Place { readings: @rows.readings(Map.of_pairs(pairs)), guess, uses: 0 })
+    @places.push(Place { column: Map.of_pairs(pairs), guess, uses: 0 })
   }
 
   edit place = @places[id]

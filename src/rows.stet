@@ -48,17 +48,49 @@ pub fn Rows.add_repeat(edit self, name: Str, is_folder: Bool, labels: List<(Int,
   repeat
 }
 
+// A place's values, as those of the rows that are this many levels further out.
+pub data Reading { levels: Size, column: Column }
+
+// The row that holds this one, so many levels out. There's none beyond a race.
+pub spec fn Rows.outer(self, row: Int, levels: Int) -> Int? {
+  if levels <= 0 { return row }
+  if not 0 <= row - @races < @items.size { return none }
+  @outer(@items[row - @races].parent, levels - 1)
+}
+
+// Each of the place's values is in the reading, under the row that holds its own, and no other is.
+pub spec fn Rows.is_reading(self, reading: Reading, place: Column) -> Bool {
+  (every row, text in place {
+    @outer(row, reading.levels) is some(outer) and reading.column.get(outer) == text
+  })
+    and every outer, _ in reading.column {
+      any row, _ in place { @outer(row, reading.levels) == outer }
+    }
+}
+
 // Returns the ways to read a place, from the innermost. A year that's the same at all of a race's
 // stations belongs to the race. A place that only one station in each race has could belong to
 // either, and so has two readings.
-pub fn Rows.readings(self, place: Column) -> List<Column> {
-  lifted = @lift(place) else return [place]
-  outer = @readings(lifted)
-  if outer[0].size < place.size { outer } else { [place] + outer }
+pub fn Rows.readings(self, place: Column) -> List<Reading> {
+  claim result.size > 0 and every reading in result { @is_reading(reading, place) }
+
+  own = Reading { levels: 0, column: place }
+  lifted = @lift(place) else return [own]
+  outer = @readings(lifted).map(reading => Reading { ..reading, levels: reading.levels + 1 })
+  if outer[0].column.size < place.size { outer } else { [own] + outer }
 }
 
 // Returns the place's value in each parent row, or none if some parent has two.
 fn Rows.lift(self, place: Column) -> Column? {
+  claim if result is some(column) {
+    (every row, text in place {
+      @outer(row, 1) is some(parent) and column.get(parent) == text
+    })
+      and every parent, _ in column {
+        any row, _ in place { @outer(row, 1) == parent }
+      }
+  }
+
   var lifted = Column()
   for row, text in place {
     parent = (try @items.get(row - @races)).parent

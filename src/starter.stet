@@ -1,11 +1,11 @@
 // Turns a draft into a starter: a tree with named blanks, and each race's values for them.
 import unicode
 import ./blanks { Binding, Blanks, Column }
-import ./draft { Draft, Node, Place, Template }
+import ./draft { Draft, Node, Template }
 import ./markers { Marker, Piece }
 import ./naming { Guess, Namespace }
 import ./quorum { Group, Member, Quorum }
-import ./rows { Rows }
+import ./rows { Reading, Rows }
 import ./trees { Body, Entry, Mode, Name, Tree }
 import ./values { Values }
 
@@ -54,7 +54,7 @@ pub fn make(past: Draft) -> Starter {
     if every node in past.nodes { draft.meets(node, quorum) } { all_meet(result.matches, quorum) }
   }
 
-  (shared, bindings) = bind_places(past.places)
+  (shared, bindings) = bind_places(past.places.map(place => past.rows.readings(place.column)))
 
   // A repeat's name is a key among blanks in the values, so no blank may have it.
   var reserved = Namespace.new()
@@ -74,11 +74,12 @@ pub fn make(past: Draft) -> Starter {
 }
 
 // Returns the blanks, and each place's binding.
-fn bind_places(places: [Place]) -> (Blanks, Map<Int, Binding>) {
+fn bind_places(places: [List<Reading>]) -> (Blanks, Map<Int, Binding>) {
   var shared = Blanks.new(), bindings = Map<Int, Binding>()
   for id in List.filled_by(places.size, id => id).sorted_by(id => binding_order(places[id])) {
-    readings = places[id].readings
-    shared.bind(readings[readings.find_where(reading => shared.find(reading) is not none) else 0])
+    readings = places[id]
+    chosen = readings.find_where(reading => shared.find(reading.column) is not none) else 0
+    shared.bind(readings[chosen].column)
     bindings[id] = shared.bindings[shared.bindings.size - 1]
   }
 
@@ -87,17 +88,11 @@ fn bind_places(places: [Place]) -> (Blanks, Map<Int, Binding>) {
 
 // A place with two readings waits, to see which has a blank. And a blank keeps the spelling of its
 // first place, so "New York" has to come before new-york, which can be made from it.
-fn binding_order(place: Place) -> (Int, Bool, Bool, Int, Int) {
-  texts = place.readings[0].values()
+fn binding_order(readings: [Reading]) -> (Int, Bool, Bool, Int, Int) {
+  texts = readings[0].column.values()
   has_both_cases = texts.any(text => text != unicode.lower(text) and text != unicode.upper(text))
   has_spaces = texts.any(text => text.has(' '))
-  (
-    place.readings.size,
-    not has_both_cases,
-    not has_spaces,
-    -texts.size,
-    -texts.sum(text => text.size),
-  )
+  (readings.size, not has_both_cases, not has_spaces, -texts.size, -texts.sum(text => text.size))
 }
 
 data Usage { guess: Guess, uses: Int, place: Column }
