@@ -1,11 +1,9 @@
 // Turns a draft into a starter: a tree with named blanks, and each race's values for them.
-import unicode
-import ./blanks { Binding, Blanks, Column }
 import ./draft { Draft, Node, Template }
 import ./markers { Marker, Piece }
-import ./naming { Guess, Namespace }
+import ./marking { Mark, Marking }
 import ./quorum { Group, Member, Quorum }
-import ./rows { Reading, Rows }
+import ./rows { Rows }
 import ./trees { Body, Entry, Mode, Name, Tree }
 import ./values { Values }
 
@@ -54,16 +52,8 @@ pub fn make(past: Draft) -> Starter {
     if every node in past.nodes { draft.meets(node, quorum) } { all_meet(result.matches, quorum) }
   }
 
-  (shared, bindings) = bind_places(past.places.map(place => past.rows.readings(place.column)))
-
-  // A repeat's name is a key among blanks in the values, so no blank may have it.
-  var reserved = Namespace.new()
-  repeat_names = past.rows.repeats.map(repeat => reserved.claim_name(repeat.name))
   var builder = Builder {
-    shared,
-    bindings,
-    markers: name_blanks(past, bindings, repeat_names, reserved),
-    repeat_names,
+    marked: marking.mark(past),
     rows: List.filled(past.rows.count(), Values {}),
   }
 
@@ -73,88 +63,8 @@ pub fn make(past: Draft) -> Starter {
   Starter { tree, races, matches: builder.matches }
 }
 
-// Returns the blanks, and each place's binding.
-fn bind_places(places: [List<Reading>]) -> (Blanks, Map<Int, Binding>) {
-  var shared = Blanks.new(), bindings = Map<Int, Binding>()
-  for id in List.filled_by(places.size, id => id).sorted_by(id => binding_order(places[id])) {
-    readings = places[id]
-    chosen = readings.find_where(reading => shared.find(reading.column) is not none) else 0
-    shared.bind(readings[chosen].column)
-    bindings[id] = shared.bindings[shared.bindings.size - 1]
-  }
-
-  (shared, bindings)
-}
-
-// A place with two readings waits, to see which has a blank. And a blank keeps the spelling of its
-// first place, so "New York" has to come before new-york, which can be made from it.
-fn binding_order(readings: [Reading]) -> (Int, Bool, Bool, Int, Int) {
-  texts = readings[0].column.values()
-  has_both_cases = texts.any(text => text != unicode.lower(text) and text != unicode.upper(text))
-  has_spaces = texts.any(text => text.has(' '))
-  (readings.size, not has_both_cases, not has_spaces, -texts.size, -texts.sum(text => text.size))
-}
-
-data Usage { guess: Guess, uses: Int, place: Column }
-
-spec fn have_own_names(named: Map<Int, Marker>) -> Bool {
-  every blank, marker in named {
-    every other, other_marker in named {
-      if marker.has_name_of(other_marker) { blank == other }
-    }
-  }
-}
-
-// Returns a marker for each blank. When two want one name, the more used gets it with no number.
-fn name_blanks(
-  past: Draft,
-  bindings: Map<Int, Binding>,
-  repeat_names: [Text],
-  reserved: Namespace,
-) -> Map<Int, Marker> {
-  claim have_own_names(result)
-
-  var usages = Map<Int, Usage>()
-  for id, place in past.places {
-    binding = binding_of(bindings, id)
-    edit usage = usages.get_or_insert(binding.blank, Usage {
-      guess: place.guess,
-      uses: 0,
-      place: binding.place,
-    })
-
-    usage.uses += place.uses
-    if place.guess.is_surer_than(usage.guess) { usage.guess = place.guess }
-  }
-
-  var namespaces = Map<Text?, Namespace>(), named = Map<Int, Marker>()
-  for entry in usages.entry_list().sorted_by(entry => -entry.value.uses) {
-    invariant have_own_names(named)
-    invariant every _, marker in named {
-      namespaces.get(marker.repeat) is some(used) and used.taken.has(marker.blank)
-    }
-
-    Usage { guess, place, .. } = entry.value
-    repeat = past.rows.repeat_of(place.keys()[0]).map(id => repeat_names[id])
-
-    // station.number says more than station.station would.
-    wanted = if repeat == guess.name { naming.generic(place.values()) } else { guess.name }
-    edit names = namespaces.get_or_insert_by(repeat, () => reserved)
-    named[entry.key] = Marker { repeat, blank: names.claim_name(wanted) }
-  }
-
-  named
-}
-
-fn binding_of(bindings: Map<Int, Binding>, place: Int) -> read Binding {
-  bindings.get(place) else panic("every place is bound")
-}
-
 data Builder {
-  shared: Blanks,
-  bindings: Map<Int, Binding>,
-  markers: Map<Int, Marker>,
-  repeat_names: List<Text>,
+  marked: Marking,
   rows: List<Values>,  // Their repeats have no items yet.
   matches: List<Match> = [],
   used_blanks: Set<Int> = Set(),
@@ -194,7 +104,7 @@ fn Builder.folder(edit self, nodes: [Node], folder: Str, rows: [Int]) -> Tree {
     })
 
     if node.repeat is some(repeat) {
-      for row in rows { @rows[row].repeats[@repeat_names[repeat]] = [] }
+      for row in rows { @rows[row].repeats[@marked.repeat_names[repeat]] = [] }
     } else {
       for row in Set.of(rows).difference(Set.of(node.rows)) { @rows[row].left_out.add(path) }
     }
@@ -226,20 +136,22 @@ fn Builder.write(edit self, template: Template) -> Text {
 }
 
 fn Builder.use_place(edit self, place: Int) -> Marker {
-  (blank, style) = (binding_of(@bindings, place).blank, binding_of(@bindings, place).style)
-  marker = @markers.get(blank) else panic("every blank is named")
+  claim result == @marked.marks[place].marker
+
+  Mark { marker, blank, .. } = @marked.marks[place]
   if not @used_blanks.has(blank) {
     @used_blanks.add(blank)
-    for row, value in @shared.columns[blank] { @rows[row].blanks[marker.blank] = value }
+    for row, value in @marked.columns[blank] { @rows[row].blanks[marker.blank] = value }
   }
 
-  Marker { ..marker, style }
+  marker
 }
 
 fn Builder.values_with_items(self, row: Int, rows: Rows) -> Values {
   var whole = copy @rows[row]
   for name, _ in @rows[row].repeats {
-    repeat = rows.repeats[@repeat_names.find(name) else panic("only a repeat has a repeat's name")]
+    repeat =
+      rows.repeats[@marked.repeat_names.find(name) else panic("only a repeat has a repeat's name")]
     if repeat.items.get(row) is some(items) {
       whole.repeats[name] = items.map(item => @values_with_items(item, rows))
     }
