@@ -11,7 +11,8 @@ test "markers are written between double braces" {
 expect outline(parse("a{remark(2)}b")) == "ab"
 
 test "a mistyped marker is refused" {
-  written = each(`{{town`, `{{}}`, `{{ town }}`, `{{town|loud}}`, `{{a.b.c}}`, `{{.b}}`)
+  written =
+    each(`{{town`, `{{}}`, `{{ town }}`, `{{town|loud}}`, `{{a.b.c}}`, `{{.b}}`, `{{a}b}}`, `{{a}`)
   expect parse("see {written}\nmore") fails BadMarker { .. }
 }
 
