@@ -14,8 +14,26 @@ pub spec fn has_tree(top: Tree, made: Starter) -> Bool {
   top.get(tree_folder) is some(entry) and entry.body is :folder(tree) and identical(tree, made.tree)
 }
 
+// Whether the race has a file in past/ whose bytes are exactly this text's.
+pub spec fn has_past(top: Tree, race: Race, text: Str) -> Bool {
+  top.get("past") is some(entry) and entry.body is :folder(past) and has_values(past, race, text)
+}
+
+spec fn has_values(past: Tree, race: Race, text: Str) -> Bool {
+  any name, entry in past {
+    name.bytes == race.name.bytes + ".json".bytes
+      and entry.body is :text(saved)
+      and system.raw_name_bytes(saved) == text.bytes
+  }
+}
+
 pub fn files(made: Starter, races: [Race], quorum: Quorum) -> Tree {
+  // Otherwise one race's values would replace another's.
+  proved require races.all_distinct(race => race.name)
+
+  // What's laid out is what `distill` checked.
   claim has_tree(result, made)
+  claim every index, race in races { has_past(result, race, values.encode(made.races[index])) }
 
   // The values quote from every matched file, so they're as private as the most private one.
   var mode: Mode = 0o666
@@ -25,6 +43,10 @@ pub fn files(made: Starter, races: [Race], quorum: Quorum) -> Tree {
 
   var past = Tree()
   for index, race in races {
+    invariant every done in 0..index {
+      has_values(past, races[done], values.encode(made.races[done]))
+    }
+
     name = Name.of("{race.name}.json") else panic("a race is named after its folder")
     past[name] = file(values.encode(made.races[index]), mode)
   }
@@ -80,6 +102,8 @@ fn usual(texts: [Text]) -> Text? {
 
 // Gives each race a different name, after its folder.
 pub fn race_names(real_paths: [Text]) -> List<Text> {
+  claim result.size == real_paths.size and result.all_distinct(name => name)
+
   var names = List<Text>()
   for path in real_paths {
     base = (path.cut_last('/').1 else path).first_bytes(200)

@@ -49,8 +49,12 @@ data Refusal { message: Text }
 fn run_distill(folders: [cli.File], options: Distill) {
   // What's saved is the starter that was distilled with the quorum that the user asked for.
   claim before saving.save(_, top, _, _) {
-    any distill.distill(_, used) returned distilled {
-      is_asked_for(used, folders.size, options.min) and layout.has_tree(top, distilled)
+    any distill.distill(past, used) returned distilled {
+      is_asked_for(used, folders.size, options.min)
+        and layout.has_tree(top, distilled)
+        and any layout.files(shown, named, _) returned laid_out {
+          identical(shown, distilled) and identical(named, past) and identical(laid_out, top)
+        }
     }
   }
 
