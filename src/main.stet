@@ -24,6 +24,9 @@ claim before file_trees.save_tree_preserving(_, options, _, _, _) {
   not options.replace_target and not options.allow_empty_target and options.links_anywhere is none
 }
 
+claim never uses file_trees.save_tree_preserving except [saving.save]
+claim never uses saving.save except [run_distill, run_fill]
+
 // Distills past project folders into a starter with named blanks, and fills one in.
 type Command =
   | distill(races: List<cli.File>, Distill)          // make a starter from two or more past races
@@ -57,6 +60,15 @@ fn run_distill(folders: [cli.File], options: Distill) {
         }
     }
   }
+
+  // It's saved where the user asked, and not inside a race.
+  claim before saving.save(to, _, _, _) {
+    identical(to, options.out.path())
+      and every folder in folders { is_outside(options.out, folder) }
+  }
+
+  // No race counts twice.
+  claim before distill.distill(_, _) { are_separate(folders) }
 
   quorum = choose_quorum(folders.size, options.min)
   origins = folders.map(folder => io.Folder.open_to_read(folder.path()))
@@ -103,8 +115,23 @@ fn choose_quorum(races: Size, wanted: Int?) -> Quorum {
   Quorum { races, needed }
 }
 
+// Whether the system has said so, with links resolved.
+spec fn is_outside(inner: cli.File, outer: cli.File) -> Bool {
+  any io.is_within(path, folder) returned is_inside {
+    identical(path, inner.path()) and identical(folder, outer.path()) and not is_inside
+  }
+}
+
+spec fn are_separate(folders: [cli.File]) -> Bool {
+  every index, inner in folders {
+    every other, outer in folders { index == other or is_outside(inner, outer) }
+  }
+}
+
 // A race that was named twice, or through a link, would count twice toward the quorum.
 fn check_separate(folders: [cli.File]) {
+  claim if succeeds { are_separate(folders) }
+
   for index, inner in folders {
     for other, outer in folders {
       if index != other and io.is_within(inner.path(), outer.path()) {
@@ -117,6 +144,13 @@ fn check_separate(folders: [cli.File]) {
 }
 
 fn run_fill(starter: cli.File, values_file: cli.File, options: Fill) {
+  // The new race is saved where the user asked, and not inside a folder that it's made from.
+  claim before saving.save(to, _, _, _) {
+    identical(to, options.out.path())
+      and is_outside(options.out, starter)
+      and if options.from is some(from) { is_outside(options.out, from) }
+  }
+
   check_output(options.out, starter)
   given = values.decode(io.read(values_file.path())) catch json.Error(e) {
     fail Refusal { message: "{values_file.text()}: {e}" }

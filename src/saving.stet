@@ -8,6 +8,8 @@ import ./trees { Entry, Mode, Tree }
 // Fails if `to` exists. Binary files are copied from `origins`. Of each mode, the new entry keeps
 // only whether it's private and whether it's executable, and the umask decides the rest.
 pub fn save(to: Path, tree: Tree, top_mode: Mode, origins: [io.Folder]) {
+  claim before file_trees.save_tree_preserving(target, _, _, _, _) { identical(target, to) }
+
   options = system.TreeOptions {
     max_total_bytes: Size.largest(),
     max_entries: Size.largest(),
