@@ -1,5 +1,8 @@
+import ./invented
+import ./markers { Piece }
 import ./samples { Listing }
 import ./trees { Source }
+import ./values { Values }
 
 fn races_of(listings: [Listing]) -> List<Race> {
   List.filled_by(listings.size, race => Race {
@@ -221,14 +224,77 @@ fn paths_of(tree: Tree) -> Set<Text> {
   paths
 }
 
-// This judges only by what filling gives, and not by the matches that distill reports.
-test "any races are given back, and each entry of the starter shows up in enough of them" (
-  common: Files,
-  own: Others,
-  needed: u8,
-) {
-  races = races_of(own.map(files => listing_of(files) + listing_of(common)))
-  quorum = Quorum { races: races.size, needed: 1 + Int(needed) % races.size }
+// A race's values, or an item's. `label` tells it from every other.
+data Scope { repeat: Text?, label: Text, given: Values }
+
+// What one marker in the starter is filled with, in each race or item that has it.
+type Fillings = Map<Text, Text>
+
+// By the blank's name, and then by where the marker is.
+type Sightings = Map<Text, Map<Text, Fillings>>
+
+// Returns the scopes in force for each entry that this name makes.
+fn scopes_for(name: [Piece], scopes: [Scope]) -> List<List<Scope>> {
+  outer = scopes[scopes.size - 1]
+  for piece in name {
+    :marker(marker) = piece else continue
+    repeat = marker.repeat else continue
+    if scopes.any(scope => scope.repeat == repeat) { continue }
+    items = outer.given.repeats.get(repeat) else panic("a repeat has no list")
+    return List.filled_by(items.size, index => {
+      scopes + [Scope { repeat, label: "{outer.label} {repeat} {index}", given: items[index] }]
+    })
+  }
+
+  [copy scopes]
+}
+
+fn sight_text(edit seen: Sightings, written: Str, whereabouts: Str, scopes: [Scope]) {
+  for index, piece in markers.parse(written) {
+    :marker(marker) = piece else continue
+    owner = scopes.first_where(scope => scope.repeat == marker.repeat) else panic("no such repeat")
+    some(some(value)) = owner.given.blanks.get(marker.blank) else panic("no value")
+    edit fillings =
+      seen.get_or_insert(marker.full_name(), Map()).get_or_insert("{whereabouts} {index}", Map())
+    fillings[owner.label] = marker.style.spell(value)
+  }
+}
+
+fn sight(edit seen: Sightings, tree: Tree, folder: Str, outer: [Scope]) fails markers.BadMarker {
+  for name, entry in tree {
+    path = trees.join(folder, name)
+    if outer.any(scope => scope.given.left_out.has(path)) { continue }
+    for scopes in scopes_for(markers.parse(name), outer) {
+      sight_text(edit seen, name, "name of {path}", scopes)
+      if scopes.any(scope => scope.given.own_files.has(path)) { continue }
+      match entry.body {
+        :folder(children) => sight(edit seen, children, path, scopes)
+        :text(text) | :link(text) => sight_text(edit seen, text, "text of {path}", scopes)
+        :binary(_) => {}
+      }
+    }
+  }
+}
+
+fn sightings(made: Starter) -> Sightings {
+  var seen = Sightings()
+  for race, given in made.races {
+    sight(edit seen, made.tree, "", [Scope { repeat: none, label: "{race}", given }])
+  }
+
+  seen
+}
+
+fn vary_together(first: Fillings, second: Fillings) -> Bool {
+  both = first.keys().filter(label => second.has(label))
+  both.all(here => both.all(there => {
+    (first.get(here) == first.get(there)) == (second.get(here) == second.get(there))
+  }))
+}
+
+// This judges only by the starter's markers and what filling gives, and not by the matches that
+// distill reports.
+fn expect_rules_1_to_3(races: [Race], quorum: Quorum) {
   made = distill(races, quorum)
   filled = made.races.map(given => fill.fill(made.tree, given, 99))
   for index, race in races {
@@ -248,6 +314,37 @@ test "any races are given back, and each entry of the starter shows up in enough
 
     expect races_with_it >= quorum.needed
   }
+
+  for _, places in sightings(made) {
+    for _, first in places {
+      expect places.all((_, second) => vary_together(first, second))
+    }
+  }
+}
+
+test "any races are given back, by entries that enough have and blanks that vary together" (
+  common: Files,
+  own: Others,
+  needed: u8,
+) {
+  races = races_of(own.map(files => listing_of(files) + listing_of(common)))
+  expect_rules_1_to_3(races, Quorum { races: races.size, needed: 1 + Int(needed) % races.size })
+}
+
+test "so are races that follow one plan" (seed: u64) {
+  (listings, needed) = invented.races(seed)
+  expect_rules_1_to_3(races_of(listings), Quorum { races: listings.size, needed })
+}
+
+// Otherwise the test above would have little to judge.
+test "races that follow one plan often share blanks, of races and of items" {
+  var shared = List<Text>()
+  for seed in 0..30 {
+    seen = sightings(distilled(invented.races(u64(seed)).0))
+    shared.extend(seen.filter_map((name, places) => if places.size > 1 { name } else { none }))
+  }
+
+  expect shared.count(name => name.has('.')) >= 10 and shared.count(name => not name.has('.')) >= 10
 }
 
 test "races that are all the same lose nothing" (files: Files) {
