@@ -1,8 +1,11 @@
 // These tests run the real main on a simulated machine.
+import file_details
 import server/scenarios {
   CommandResult, check_all_or_nothing, check_concurrent, read_file, read_file_bytes, run_command,
   write_file,
 }
+import ./invented
+import ./samples { Listing }
 
 fn with_starter(scene: fn()) {
   scenarios.run(main, autostart: false, () => {
@@ -180,4 +183,67 @@ test "distill refuses what would miscount races or change one" with scenarios {
 test "whatever fails, a starter is whole or absent" with scenarios {
   set_time_limit(120s)
   with_races(() => check_all_or_nothing("distill a b -o s"))
+}
+
+// What's on the disk, by path. These helpers share no code with reading and saving.
+type Found = folder | file(List<u8>) | link(List<u8>)
+
+fn write_race(name: Str, listing: Listing) {
+  top = io.Folder.open_or_create("./{name}")
+  for (path, contents) in listing {
+    if path.strip_suffix("/") is some(folder) {
+      top.make_folders(folder, durable: false)
+    } else if contents.strip_prefix("-> ") is some(target) {
+      file_details.make_symlink_below(top, path, target)
+    } else {
+      top.save(path, system.raw_name_bytes(contents.replace("BIN ", "\u{0}")), durable: false)
+    }
+  }
+}
+
+fn found_in(name: Str) -> Map<Text, Found> {
+  top = io.Folder.open_to_read("./{name}")
+  Map.of(
+    top.walk(_ => true),
+    entry => (
+      entry.name,
+      match entry.stat.kind {
+        :folder => Found.folder
+        :link => Found.link(file_details.link_target_in(top, entry.name))
+        else => Found.file(top.read(entry.name))
+      },
+    ),
+  )
+}
+
+// The paths of each race that are matched, according to a run that saves nothing.
+fn matched_in(names: [Text], needed: Size) -> List<Set<Text>> {
+  scans = reading.scan_all(names.map(name => io.Folder.open_to_read("./{name}")))
+  races = List.filled_by(names.size, race => Race { name: names[race], tree: scans[race].tree })
+  made = distill.distill(races, Quorum { races: races.size, needed })
+  List.filled_by(races.size, race => distill.matched_paths(made, race))
+}
+
+test "any races come back from a starter that was saved and read again" (seed: u64) with scenarios {
+  set_time_limit(120s)
+  (listings, needed) = invented.races(seed)
+  names = List.filled_by(listings.size, race => "race{race}")
+  scenarios.run(main, autostart: false, () => {
+    for race, name in names { write_race(name, listings[race]) }
+    before = names.map(name => found_in(name))
+    expect run_command("distill {names.join(" ")} -o s --min {needed}").exit_code == 0
+
+    for race, matched in matched_in(names, needed) {
+      name = names[race]
+      expect run_command("fill s s/past/{name}.json --from {name} -o again{race}")
+        == CommandResult {}
+
+      // If one race is enough, everything is matched.
+      var wanted = copy before[race]
+      wanted.retain((path, _) => needed == 1 or matched.has(path))
+      expect found_in("again{race}") == wanted
+    }
+
+    expect names.map(name => found_in(name)) == before
+  })
 }
