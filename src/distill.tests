@@ -86,6 +86,32 @@ test "the check notices a wrong text, a missing path and an extra one" {
   expect not reproduces(Starter { ..made, tree: samples.tree(wrong, 1) }, 0, original)
 }
 
+test "the check notices what's wrong inside a folder, in a link or in an entry's kind" {
+  right: Listing = [("d/link", "-> a"), ("d/text", "a"), ("d/empty/", "")]
+  made = distilled([right, right])
+  expect reproduces(made, 0, samples.tree(right))
+
+  (at, path, contents) = each(
+    (0, "d/link", "-> b"),
+    (0, "d/link", "a"),
+    (1, "d/text", "b"),
+    (1, "d/text", "-> a"),
+    (1, "d/text", "BIN a"),
+    (1, "d/text/", ""),
+    (1, "d/other", "a"),
+    (2, "d/empty", ""),
+  )
+  var other = copy right
+  other[at] = (path, contents)
+  expect not reproduces(made, 0, samples.tree(other))
+}
+
+test "a binary file's bytes need as many races as its name" {
+  races = races_of([[("map", "BIN 1")], [("map", "BIN 1")], [("map", "BIN 2")]])
+  expect samples.listing(distill(races, Quorum { races: 3, needed: 2 }).tree) == [("map", "BIN 1")]
+  expect samples.listing(distill(races, Quorum { races: 3, needed: 3 }).tree) == [("map", "")]
+}
+
 test "the check doesn't take one unread file for another" {
   var original = Tree(), wrong = Tree()
   original["a"] = Frozen.of(Entry { mode: 0o644, body: :binary(Source { origin: 0, path: "a" }) })

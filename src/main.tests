@@ -165,6 +165,26 @@ test "binary files that differ in one byte aren't taken for each other" with sce
   })
 }
 
+test "history and unfinished saves are left out, however many races have them" with scenarios {
+  with_races(() => {
+    name = each(".git", ".hg", ".svn", ".partial-tree-of-site")
+    for race in ["a", "b"] { write_file("{race}/web/{name}/x", "x") }
+    expect run_command("distill a b -o s").exit_code == 0
+    expect found_in("s").has("tree/web") and not found_in("s").has("tree/web/{name}")
+    expect read_file("s/report.txt") is some(text) and text.contains("web/{name}")
+  })
+}
+
+test "the form for a new race has just one of two entries that want one name" with scenarios {
+  scenarios.run(main, autostart: false, () => {
+    write_file("a/map", "to come")
+    write_file("b/map/north", "hills")
+    expect run_command("distill a b -o s --min 1").exit_code == 0
+    expect run_command("fill s s/new.json -o new") == CommandResult {}
+    expect read_file("new/map") == "to come"
+  })
+}
+
 test "distill refuses what would miscount races or change one" with scenarios {
   with_races(() => {
     expect run_command("distill a b ./a -o s")
