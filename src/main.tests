@@ -185,6 +185,45 @@ test "the form for a new race has just one of two entries that want one name" wi
   })
 }
 
+fn mode_of(top: Str, path: Str = "") -> Int {
+  folder = io.Folder.open_to_read("./{top}")
+  (file_details.metadata_in(folder, path) else panic("nothing is there")).mode & 0o777
+}
+
+test "a file that's private in any one race stays so, and so does what quotes it" with scenarios {
+  with_races(() => {
+    race = each("a", "b", "c")
+    file_details.chmod("./{race}/logo.png", 0o600)
+    expect run_command("distill a b c -o s").exit_code == 0
+    for path in ["tree/logo.png", "past/a.json", "report.txt", "new.json"] {
+      expect mode_of("s", path) == 0o600
+    }
+
+    expect mode_of("s", "tree/map.png") == 0o644 and mode_of("s") == 0o755
+  })
+}
+
+test "one private race makes the starter private, and what's filled from it" with scenarios {
+  with_races(() => {
+    race = each("a", "b", "c")
+    file_details.chmod("./{race}", 0o700)
+    expect run_command("distill a b c -o s").exit_code == 0
+    expect run_command("fill s s/past/a.json --from a -o new") == CommandResult {}
+    expect mode_of("s") == 0o700 and mode_of("new") == 0o700
+  })
+}
+
+test "a file is executable if it was in most races" with scenarios {
+  with_races(() => {
+    for path in ["a/logo.png", "b/map.png", "c/map.png"] {
+      file_details.set_metadata(io.Folder.open_to_edit("."), path, mode: 0o755)
+    }
+
+    expect run_command("distill a b c -o s").exit_code == 0
+    expect mode_of("s", "tree/logo.png") == 0o644 and mode_of("s", "tree/map.png") == 0o755
+  })
+}
+
 test "distill refuses what would miscount races or change one" with scenarios {
   with_races(() => {
     expect run_command("distill a b ./a -o s")

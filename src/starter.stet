@@ -162,8 +162,18 @@ fn Builder.values_with_items(self, row: Int, rows: Rows) -> Values {
 
 // An entry is private if it was in any race, and executable if it was in most.
 fn common_mode(members: [Member]) -> Mode {
+  claim every member in members { trees.is_as_private(result, member.entry.mode) }
+  claim (result & 0o100 != 0)
+    == (2 * members.count(member => member.entry.mode & 0o100 != 0) > members.size)
+
   var mode: Mode = 0o666
-  for member in members { mode &= member.entry.mode }
+  for at, member in members {
+    invariant mode & 0o111 == 0
+      and every done in members[..at] { trees.is_as_private(mode, done.entry.mode) }
+
+    mode &= member.entry.mode
+  }
+
   executable = members.count(member => member.entry.mode & 0o100 != 0)
   mode | 0o600 | if 2 * executable > members.size { 0o100 | ((mode & 0o044) >> 2) } else { 0 }
 }

@@ -8,6 +8,10 @@ pub fn is_plain_name(name: Str) -> Bool {
 }
 
 pub type Mode = Int where 0 <= it <= 0o777
+
+// Whether the group and others may read and write no more than `other` lets them.
+pub spec fn is_as_private(mode: Mode, other: Mode) -> Bool { mode & 0o066 & other == mode & 0o066 }
+
 pub type Tree = Map<Name, Frozen<Entry>>
 pub data Entry { mode: Mode, body: Body }
 
