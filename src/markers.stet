@@ -38,12 +38,11 @@ pub proof fn reads_back(pieces: [Piece]) {
   reads_pieces([], pieces, none)
 }
 
+// So does a name with a remark after it.
 pub proof fn remark_adds_nothing(pieces: [Piece], number: Size, written: Str) {
   claim if written.bytes == write(pieces).bytes + remark(number).bytes {
     symbols(parse(written)) == symbols(pieces)
   }
-
-  prove is_word(signed_decimal(number))
 
   reads_pieces([], pieces, signed_decimal(number))
 }
@@ -114,8 +113,6 @@ fn escaped(text: Str) -> Text {
 
   var output = "", rest = text
   while end_of_opening(rest) is some(end) {
-    invariant output.bytes + escaped_form(rest) == escaped_form(text)
-
     output.add("{rest[..end]}!")
     rest = rest[end..]
   }

@@ -60,6 +60,7 @@ spec fn inside_of(marker: Marker) -> [u8] {
   }
 }
 
+// `pending` is the text since the last marker, which isn't escaped yet.
 spec fn written_form(pending: [u8], pieces: [Piece]) -> [u8] {
   decreases pieces.size
 
@@ -100,6 +101,7 @@ spec fn reading(written: [u8]) -> [Symbol] {
   plain(written[..end - 2]) + meaning(inside) + reading(closing[1..])
 }
 
+// Nothing in it can be taken for a brace or an escape.
 spec fn is_bare(inside: [u8]) -> Bool {
   inside.size > 0 and every byte in inside { byte is not '{' | '}' | '!' }
 }
@@ -112,12 +114,6 @@ proof fn reads_marker(marker: Marker) {
 proof fn reads_escape(text: [u8], end: Int, rest: [u8]) {
   require opening_end(text) == end
   claim reading(text[..end] + ['!'] + rest) == plain(text[..end]) + reading(rest)
-
-  spec written = text[..end] + ['!'] + rest
-  prove opens_at(written, end - 2)
-  prove every at in 0..end - 2 { opens_at(written, at) == opens_at(text, at) }
-  prove opening_end(written) == end
-  prove written[..end] == text[..end] and written[end + 1..] == rest
 }
 
 proof fn reads_text(text: [u8]) {
@@ -127,7 +123,6 @@ proof fn reads_text(text: [u8]) {
   if opening_end(text) is some(end) {
     reads_escape(text, end, escaped_form(text[end..]))
     reads_text(text[end..])
-    prove text == text[..end] + text[end..]
   }
 }
 
@@ -139,11 +134,8 @@ proof fn reads_braces(text: [u8], inside: [u8], rest: [u8]) {
 
   if opening_end(text) is some(end) {
     spec after = escaped_form(text[end..]) + braced(inside) + rest
-    prove escaped_form(text) + braced(inside) + rest == text[..end] + ['!'] + after
     reads_escape(text, end, after)
     reads_braces(text[end..], inside, rest)
-    prove text == text[..end] + text[end..]
-    prove plain(text) == plain(text[..end]) + plain(text[end..])
   } else {
     spec written = text + braced(inside) + rest
     prove opens_at(written, text.size)
@@ -151,11 +143,9 @@ proof fn reads_braces(text: [u8], inside: [u8], rest: [u8]) {
       if opens_at(written, at) { opens_at(text, at) }
     }
 
+    // A brace that ends the text only lengthens the run, so the first opening is the marker's own.
     prove opening_end(written) == text.size + 2
-    prove written[text.size + 2..] == inside + ['}'] + (['}'] + rest)
-    prove written[text.size + 2..].find('}') == inside.size
     prove written[text.size + 2..].cut('}') == (inside, some(['}'] + rest))
-    prove written[..text.size] == text
   }
 }
 
@@ -171,7 +161,6 @@ proof fn reads_pieces(pending: [u8], pieces: [Piece], remark_word: [u8]?) {
   claim not symbols(pieces).has(:unreadable)
 
   if pieces.first() is some(first) {
-    prove pieces == [first] + pieces[1..]
     prove symbols(pieces) == piece_symbols(first) + symbols(pieces[1..])
     match first {
       :text(text) => reads_pieces(pending + text.bytes, pieces[1..], remark_word)
