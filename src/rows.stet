@@ -80,7 +80,7 @@ pub fn Rows.readings(self, place: Column) -> List<Reading> {
   if outer[0].column.size < place.size { outer } else { [own] + outer }
 }
 
-// Returns the place's value in each parent row, or none if some parent has two.
+// Returns the place's value in each parent row, or none if it has no parent or one has two.
 fn Rows.lift(self, place: Column) -> Column? {
   claim if result is some(column) {
     (every row, text in place {
@@ -97,5 +97,5 @@ fn Rows.lift(self, place: Column) -> Column? {
     if lifted.get_or_insert(parent, text) != text { return none }
   }
 
-  lifted
+  if lifted.is_empty() { none } else { lifted }
 }

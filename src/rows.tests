@@ -16,6 +16,7 @@ fn readings_of(written: Str) -> Text {
 }
 
 test readings_of {
+  ""                => ""
   "0=a 1=b"         => "0=a 1=b"
   "2=a 3=a 4=b 5=b" => "0=a 1=b"
   "2=a 3=a 4=b 5=c" => "2=a 3=a 4=b 5=c"
