@@ -43,3 +43,5 @@
 - The races shouldn't be edited during a run, since binary files are copied after they're compared.
 - `fill` refuses a blank with no value and a listed path that the starter lacks. It ignores a value
   that no blank uses.
+- `fill` refuses an output inside the starter or `--from`. It doesn't know where the other past
+  races are, so it makes a new folder inside one if `--out` says so.

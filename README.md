@@ -41,26 +41,48 @@ such as a course map, which differs in every race and is empty in the starter.
 
 ## What's sure
 
+The numbers are those of the rules in NOTES.md.
+
 Proved, for every input:
-- Entries of past races form a match only if enough different races have them. That every entry of
-  the starter comes from such a match is only tested.
-- Two places that are given one blank vary together: between any two races that have both, either
-  both change or neither does. In a repeated branch, that goes for any two items. That such places
-  are found at all, and that different blanks get different names, is only tested.
-- Cutting a name or a text into shared and varying parts loses no byte of any race's version.
-- `fill` adds an entry only under a plain name that's still free, so a value such as `../x` is refused.
-- The program's only way to change a disk is the library's save of a new folder, and it never lets
-  that replace a folder or make a link that leads out.
+- **Enough races (1).** Each entry of the starter that's saved, at any depth, has a match with
+  entries from enough different races: `--min`, or else more than half. No race is named twice or is
+  inside another, going by the system's answers. The versions that are chosen as a file's models
+  come from enough races too. That the file is then made from them is only tested.
+- **Shared blanks (2).** Two places get markers with one name only if they vary together: between
+  any two races that have both, either both change or neither does. In a repeated branch, that goes
+  for any two items, and a place that's read as its race's keeps exactly its own values. The proof
+  starts from the values that were noted for each place, and ends at the place's marker. Noting the
+  values, and putting each marker and value where it belongs, is covered by the check below.
+- **Giving a race back (3),** in these parts:
+  - A text is read whole. Two different binary files count as the same only if the SHA-256 of all
+    their bytes is the same. Both suppose that nothing edits a file as it's read.
+  - Cutting a name or a text into shared and varying parts loses no byte of any race's version.
+  - Text and markers that are written parse back to the same text and markers, however braces fall.
+  - The tree and the past races' values that are handed to the save are those that were checked,
+    and no race's values replace another's.
+- **Your files (4).** The program's only way to change a disk is the library's save of a new folder
+  at `--out`, and it never lets that replace a folder or make a link that leads out. Before it
+  saves, the system has said that `--out` isn't inside a race, or for `fill`, the starter or
+  `--from`.
+- **Filling (6).** `fill` adds an entry only under a plain name that's still free, so a value such
+  as `../x` is refused. The entries that were there before keep their contents and modes.
+- The mode that's chosen for an entry lets others read and write no more than any race's did.
 
 Checked on every run: before `distill` saves anything, it fills the starter in memory with each
-race's values, and stops unless that gives exactly the race's matched paths and contents.
+race's values, and stops unless that gives exactly the race's matched paths and contents. That also
+shows that each race has the entries that it was counted for. That the check never has to stop a
+run, and that it notices a wrong starter, is only tested.
 
 Only tested:
-- Which entries are matched, which are a repeat, where blanks begin and end, and what they're named.
-  These are educated guesses, so read the report.
-- Reading and saving real folders, with links, pipes, private files and names that aren't UTF-8.
-- That the output is never inside a race, and appears whole or not at all despite a kill, a power
-  cut, a failing disk or a second run.
+- Which entries are matched, which are a repeat, where blanks begin and end, which places are found
+  to share one, and what they're named. These are educated guesses, so read the report.
+- The spellings, such as `slug`, which the proof of rule 2 takes as they are, and the report and
+  form.
+- Listing folders and saving them, with links, pipes, modes and names that aren't UTF-8. Generated
+  races are distilled, saved, read back and filled on a simulated disk, and compared byte for byte.
+  Scripts do the same for a few fixed races on a real one.
+- That the output appears whole or not at all (5), despite a kill, a power cut, a failing disk or a
+  second run.
 
 Text is held in memory, and binary files aren't. Five races with 21,000 files and 17 MB between
 them take about 5 seconds and 140 MB, and eight times as much takes about 50 seconds and 830 MB.
@@ -68,6 +90,7 @@ them take about 5 seconds and 140 MB, and eight times as much takes about 50 sec
 ## The code
 
 `reading` turns folders into `trees`. `matching` (with `likeness`, `repeats` and `quorum`) groups
-their entries, and `align` cuts each group's names and texts, which gives a `draft`. `starter` binds
-its places to `blanks` and names them. `distill` does all that twice, the second time knowing each
-race's `facts`. `layout` and `report` add the other files, and `saving` writes them.
+their entries, and `align` cuts each group's names and texts, which gives a `draft`. `marking` binds
+its places to `blanks` and names them, and `starter` writes their `markers`. `distill` does all that
+twice, the second time knowing each race's `facts`. `layout` and `report` add the other files, and
+`saving` writes them.
