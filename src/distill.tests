@@ -183,6 +183,18 @@ test "a file at one station in each race finds that station's blanks, and the ra
   expect tree_of(past)[1].1 == `Doctor at {{station.number}} in {{year}}`
 }
 
+test "a file that's named after its station is one entry, even if the course never changes" {
+  past = [2021, 2022].map(year => {
+    stations(year, ["Mill", "Quay"]) + [
+      ("stations/1-mill/mill-crew", "Meet at dawn"),
+      ("stations/2-quay/quay-crew", "Meet at dawn"),
+    ]
+  })
+
+  expect tree_of(past).map(entry => entry.0.cut_last('/').1 else "")
+    == ["list", `{{station.where|lower}}-crew`]
+}
+
 test "a town that's found in the text matches names that have nothing else in common" {
   past: List<Listing> = [
     [("about", "Town: York"), ("york.png", "BIN 1"), ("2021.png", "BIN 2"), ("year", "2021")],
