@@ -1,6 +1,7 @@
 import ./invented
 import ./markers { Piece }
 import ./samples { Listing }
+import ./styles { Style }
 import ./trees { Source }
 import ./values { Values }
 
@@ -193,6 +194,54 @@ test "a file that's named after its station is one entry, even if the course nev
 
   expect tree_of(past).map(entry => entry.0.cut_last('/').1 else "")
     == ["list", `{{station.where|lower}}-crew`]
+}
+
+table Stop | title: Str {
+  mill     | "Mill Road"
+  bath     | "Bath Road"
+  quay     | "Old Quay"
+  park     | "Park"
+}
+
+// An entry that every station has, named after that station. Each # is the station's name.
+table Kit | path: Str      | contents: Str {
+  crew    | "#-crew.txt"   | "Crew for #\nMeet at dawn by the van"
+  permit  | "permit-#.txt" | "The council lets us use #"
+  rota    | "#/rota.txt"   | "Two shifts"
+  map     | "#-map.png"    | "BIN map of #"
+  sign    | "#-sign.png"   | "BIN sign for #"
+}
+
+type Course = List<Stop> where it.size <= 3
+type Courses = List<Course> where 2 <= it.size <= 4
+
+test "what every station has is in the starter once, and no station's own name is" (
+  courses: Courses,
+  kits: Set<Kit>,
+  are_folders_named: Bool,
+) {
+  // Nothing would say whose a picture is, if its folder had only a number.
+  planned = kits.keys().filter(kit => are_folders_named or not kit.contents.starts_with("BIN "))
+  past = List.filled_by(courses.size, race => {
+    var listing = Listing()
+    for index, stop in Set.of(courses[race] + [Stop.quay, Stop.mill]).keys() {
+      slug = Style.slug.spell(stop.title)
+      folder = "stations/station-{index + 1}" + if are_folders_named { "-{slug}" } else { "" }
+      listing.push(("{folder}/list.txt", "Where: {stop.title}\nBring tables, cups and water"))
+      for kit in planned {
+        contents = kit.contents.replace("#", stop.title) + " in {2021 + race}"
+        listing.push(("{folder}/{kit.path.replace("#", slug)}", contents))
+      }
+    }
+
+    listing
+  })
+
+  made = tree_of(past)
+  expect made.size == 1 + planned.size
+  for (path, contents) in made {
+    expect not Stop.all.any(stop => "{path} {contents}".lower_ascii().contains(stop.name))
+  }
 }
 
 test "a town that's found in the text matches names that have nothing else in common" {
