@@ -22,8 +22,8 @@
 ## Other rules that a user would notice
 - Text that's the same in every race that has the file stays as it is, even if it's a year or a town.
   So a permit that only the two races in York had still says York.
-- Entries are matched by name, by name apart from numbers and the race's own facts, or else by
-  similar contents. A file is never matched with a folder or a link.
+- Entries are matched by name, by name apart from numbers and the race's or item's own facts, or
+  else by similar contents. A file is never matched with a folder or a link.
 - Look-alike entries are a repeat if they're numbered, if their names change from race to race, or if
   they're like folders below the top. One with much of its own material in every race stays apart.
 - Branches whose items go in step, such as a folder and a sign for each station, share one list.

@@ -23,7 +23,7 @@ pub fn distill(races: [Race], quorum: Quorum) -> Starter {
   first_look = starter.make(draft.make(tops, quorum, nothing_known))
   columns = race_blanks(first_look).values() + name_columns(races, nothing_known)
   known = facts.learn(columns, races.size).map(own => Frozen.of(own))
-  made = starter.make(draft.make(tops, quorum, known))
+  made = starter.make(draft.make(tops, quorum, known, first_look.items))
   for index, race in races {
     if not reproduces(made, index, race.tree) { panic("the starter doesn't give a race back") }
   }

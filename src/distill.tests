@@ -220,15 +220,13 @@ test "what every station has is in the starter once, and no station's own name i
   kits: Set<Kit>,
   are_folders_named: Bool,
 ) {
-  // Nothing would say whose a picture is, if its folder had only a number.
-  planned = kits.keys().filter(kit => are_folders_named or not kit.contents.starts_with("BIN "))
   past = List.filled_by(courses.size, race => {
     var listing = Listing()
     for index, stop in Set.of(courses[race] + [Stop.quay, Stop.mill]).keys() {
       slug = Style.slug.spell(stop.title)
       folder = "stations/station-{index + 1}" + if are_folders_named { "-{slug}" } else { "" }
       listing.push(("{folder}/list.txt", "Where: {stop.title}\nBring tables, cups and water"))
-      for kit in planned {
+      for kit in kits {
         contents = kit.contents.replace("#", stop.title) + " in {2021 + race}"
         listing.push(("{folder}/{kit.path.replace("#", slug)}", contents))
       }
@@ -238,7 +236,7 @@ test "what every station has is in the starter once, and no station's own name i
   })
 
   made = tree_of(past)
-  expect made.size == 1 + planned.size
+  expect made.size == 1 + kits.size
   for (path, contents) in made {
     expect not Stop.all.any(stop => "{path} {contents}".lower_ascii().contains(stop.name))
   }
@@ -426,7 +424,7 @@ test "so are races that follow one plan" (seed: u64) {
 // Otherwise the test above would have little to judge.
 test "races that follow one plan often share blanks, of races and of items" {
   var shared = List<Text>()
-  for seed in 0..30 {
+  for seed in 0..45 {
     seen = sightings(distilled(invented.races(u64(seed)).0))
     shared.extend(seen.filter_map((name, places) => if places.size > 1 { name } else { none }))
   }

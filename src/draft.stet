@@ -2,7 +2,7 @@
 // places that vary. The places have no blanks yet.
 import ./align
 import ./blanks { Column }
-import ./facts { Facts }
+import ./facts { Facts, ItemValues }
 import ./matching
 import ./names
 import ./naming { Context, Guess }
@@ -45,11 +45,16 @@ pub spec fn meets(node: Node, quorum: Quorum) -> Bool {
     }
 }
 
-// `tops` are the races' folders, and `known` is what's already known of each.
-pub fn make(tops: [Frozen<Entry>], quorum: Quorum, known: [Frozen<Facts>]) -> Draft {
+// `tops` are the races' folders. `known` and `items` are what an earlier look found.
+pub fn make(
+  tops: [Frozen<Entry>],
+  quorum: Quorum,
+  known: [Frozen<Facts>],
+  take items: ItemValues = Map(),
+) -> Draft {
   claim every node in result.nodes { meets(node, quorum) }
 
-  var drafter = Drafter { quorum, known: copy known, rows: Rows.new(tops.size) }
+  var drafter = Drafter { quorum, known: copy known, items, rows: Rows.new(tops.size) }
   nodes = drafter.folder(List.filled_by(tops.size, race => {
     Member { race, row: race, path: "", name: "", entry: tops[race] }
   }))
@@ -59,7 +64,8 @@ pub fn make(tops: [Frozen<Entry>], quorum: Quorum, known: [Frozen<Facts>]) -> Dr
 
 data Drafter {
   quorum: Quorum,
-  known: List<Frozen<Facts>>,
+  known: List<Frozen<Facts>>,  // for each row
+  items: ItemValues,
   rows: Rows,
   places: List<Place> = [],
   place_ids: Map<List<(Int, Text)>, Size> = Map(),
@@ -94,6 +100,13 @@ fn Drafter.repeated_node(edit self, group: Group, folder: Str) -> Node {
     ..group.members[index],
     row: item_rows[index],
   })
+
+  // A branch that's in step with an earlier one has that one's rows, and so its facts.
+  for index, member in group.members {
+    if item_rows[index] < @known.size { continue }
+    own = @items.get((member.race, member.path)) else Map<Text, Text?>()
+    @known.push(Frozen.of(facts.of_item(own, @known[member.row])))
+  }
 
   @node(group, items, repeat)
 }

@@ -9,7 +9,11 @@ import ./naming
 import ./tokens { Token }
 
 // One race's facts, by the hash of their letters and digits. A fact has the same id in every race.
-pub type Facts { ids: Map<u64, u64>, prefixes: Set<u64> }
+// An item of a repeat has facts too, and `outer` has those of the race or item that it's in.
+pub type Facts { ids: Map<u64, u64>, prefixes: Set<u64>, outer: Frozen<Facts>? = none }
+
+// The blanks and values of each item of a repeat, by its race and its path there.
+pub type ItemValues = Map<(Size, Text), Map<Text, Text?>>
 
 pub fn Facts.new() -> Facts { Facts { ids: Map(), prefixes: Set() } }
 
@@ -36,6 +40,20 @@ pub fn learn(columns: [Column], races: Size) -> List<Facts> {
   known
 }
 
+// Returns an item's facts, such as a station's location. Its number is masked as any number is.
+pub fn of_item(blanks: Map<Text, Text?>, take outer: Frozen<Facts>) -> Facts {
+  var own = Facts.new()
+  for entry in blanks.entry_list().sorted_by(entry => entry.value?.size else 0) {
+    value = entry.value else continue
+    is_fact = value.size >= min_fact_bytes
+      and not naming.is_passage([value])
+      and tokens.word_count(value) > 0
+    if is_fact and own.find(value).is_empty() { own.add(value, fnv.hash_64(entry.key)) }
+  }
+
+  Facts { ..own, outer }
+}
+
 const empty_hash = fnv.hash_64([])
 
 fn folded(token: Token) -> Text {
@@ -59,7 +77,7 @@ fn Facts.add(edit self, value: Str, id: u64) {
 
 // Returns where the facts are, in order and with no overlaps. A landmark's key is the fact's id.
 pub fn Facts.find(self, text: Str) -> List<Landmark> {
-  if @ids.is_empty() { return [] }
+  if @ids.is_empty() and @outer is none { return [] }
 
   all = tokens.split(text)
   var found = List<Landmark>(), free_from = 0
@@ -85,7 +103,8 @@ fn Facts.longest_at(self, rest: [Token]) -> Landmark? {
     }
   }
 
-  longest
+  outer = @outer?.longest_at(rest) else return longest
+  if longest is some(own) and own.end > outer.end { own } else { outer }
 }
 
 // Returns the text with each of the facts that were `found` in it replaced by its mask.

@@ -81,12 +81,13 @@ fn has_contents(member: Member) -> Bool {
   }
 }
 
+// `known` has each row's facts.
 pub fn children(parents: [Member], known: [Frozen<Facts>]) -> List<Member> {
   var found = List<Member>()
   for parent in parents {
     :folder(tree) = parent.entry.body else continue
     for name, entry in tree {
-      facts_in_name = known[parent.race].find(name)
+      facts_in_name = known[parent.row].find(name)
       found.push(Member {
         ..parent,
         path: trees.join(parent.path, name),

@@ -6,7 +6,7 @@ import ./tokens { Token }
 
 pub fn exact(member: Member) -> Text { "{kind(member)}/{member.name}" }
 
-// The name with its race's facts masked, each in its own way.
+// The name with its race's and its item's facts masked, each in its own way.
 pub fn without_facts(member: Member) -> Text {
   "{kind(member)}/{facts.masked(member.name, member.facts_in_name, fact => "/{fact.key}/")}"
 }

@@ -1,5 +1,6 @@
 // Turns a draft into a starter: a tree with named blanks, and each race's values for them.
 import ./draft { Draft, Node, Template }
+import ./facts { ItemValues }
 import ./markers { Marker, Piece }
 import ./marking { Mark, Marking }
 import ./quorum { Group, Member, Quorum }
@@ -17,7 +18,7 @@ pub data Match {
 }
 
 // `races` has each past race's values.
-pub data Starter { tree: Tree, races: List<Values>, matches: List<Match> }
+pub data Starter { tree: Tree, races: List<Values>, matches: List<Match>, items: ItemValues }
 
 // Whether each entry of the tree, at any depth, has a match with its path.
 pub spec fn is_matched(tree: Tree, folder: [u8], matches: [Match]) -> Bool {
@@ -60,13 +61,15 @@ pub fn make(past: Draft) -> Starter {
   race_rows = List.filled_by(past.rows.races, race => race)
   tree = builder.folder(past.nodes, "", race_rows)
   races = race_rows.map(race => builder.values_with_items(race, past.rows))
-  Starter { tree, races, matches: builder.matches }
+  items = Map.of_pairs(builder.item_rows.map((key, row) => (key, builder.rows[row].blanks)))
+  Starter { tree, races, matches: builder.matches, items }
 }
 
 data Builder {
   marked: Marking,
   rows: List<Values>,  // Their repeats have no items yet.
   matches: List<Match> = [],
+  item_rows: Map<(Size, Text), Int> = Map(),
   used_blanks: Set<Int> = Set(),
 }
 
@@ -105,6 +108,9 @@ fn Builder.folder(edit self, nodes: [Node], folder: Str, rows: [Int]) -> Tree {
 
     if node.repeat is some(repeat) {
       for row in rows { @rows[row].repeats[@marked.repeat_names[repeat]] = [] }
+      for index, item in node.group.members {
+        @item_rows[(item.race, item.path)] = node.rows[index]
+      }
     } else {
       for row in Set.of(rows).difference(Set.of(node.rows)) { @rows[row].left_out.add(path) }
     }
