@@ -27,6 +27,7 @@
 - Look-alike entries are a repeat if they're numbered, if their names change from race to race, or if
   they're like folders below the top. One with much of its own material in every race stays apart.
 - Branches whose items go in step, such as a folder and a sign for each station, share one list.
+- An entry that no more than half of a repeat's items had is under "leave out" in new.json.
 - Lines that differ wholesale, such as results, are one blank. So is a line that only some races
   have, and its value then includes its line end.
 - new.json carries over no fact. A passage starts as most races had it, or else empty.

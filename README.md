@@ -36,7 +36,8 @@ The exit code is 2 for a wrong command line, and 1 if the work is refused or fai
 | `{{#2}}` | Nothing. It tells apart two entries that want one name. |
 
 The values may also list paths, as they're written in `tree/`. Those under `"leave out"` aren't
-made. Those under `"own files"` are copied from the folder that `--from` names. That's for a file
+made, except in an item that has them under `"put in"`. That's for what few items have, such as
+a medic's notes at one station. Those under `"own files"` are copied from the folder that `--from` names. That's for a file
 such as a course map, which differs in every race and is empty in the starter.
 
 ## What's sure

@@ -348,7 +348,8 @@ fn sight_text(edit seen: Sightings, written: Str, whereabouts: Str, scopes: [Sco
 fn sight(edit seen: Sightings, tree: Tree, folder: Str, outer: [Scope]) fails markers.BadMarker {
   for name, entry in tree {
     path = trees.join(folder, name)
-    if outer.any(scope => scope.given.left_out.has(path)) { continue }
+    is_put_in = outer.any(scope => scope.given.put_in.has(path))
+    if not is_put_in and outer.any(scope => scope.given.left_out.has(path)) { continue }
     for scopes in scopes_for(markers.parse(name), outer) {
       sight_text(edit seen, name, "name of {path}", scopes)
       if scopes.any(scope => scope.given.own_files.has(path)) { continue }
@@ -377,6 +378,15 @@ fn vary_together(first: Fillings, second: Fillings) -> Bool {
   }))
 }
 
+fn without(take given: Values, path: Str) -> Values {
+  given.left_out.add(path)
+  for name, items in copy given.repeats {
+    given.repeats[name] = items.map(item => without(item, path))
+  }
+
+  given
+}
+
 // This judges only by the starter's markers and what filling gives, and not by the matches that
 // distill reports.
 fn expect_rules_1_to_3(races: [Race], quorum: Quorum) {
@@ -392,9 +402,7 @@ fn expect_rules_1_to_3(races: [Race], quorum: Quorum) {
 
   for path in paths_of(made.tree) {
     races_with_it = List.filled_by(races.size, race => race).count(race => {
-      var without = copy made.races[race]
-      without.left_out.add(path)
-      paths_of(fill.fill(made.tree, without, 99)) != paths_of(filled[race])
+      paths_of(fill.fill(made.tree, without(made.races[race], path), 99)) != paths_of(filled[race])
     })
 
     expect races_with_it >= quorum.needed

@@ -47,7 +47,7 @@ pub fn fill(starter: Tree, values: Values, own_origin: Size) -> Tree {
 
 // A mistyped path would otherwise be ignored.
 fn check_paths(values: Values, is_file: Map<Text, Bool>) {
-  for path in values.left_out.union(values.own_files) {
+  for path in values.left_out.union(values.put_in).union(values.own_files) {
     may_be_own = is_file.get(path) else fail Unfillable { path, reason: :not_in_starter }
     if values.own_files.has(path) and not may_be_own {
       fail Unfillable { path, reason: :not_a_file }
@@ -86,7 +86,7 @@ fn fill_entry(
   claim keeps_all(output, old output)
 
   path = position.written
-  if layers.any(layer => layer.values.left_out.has(path)) { return }
+  if is_left_out(path, layers) { return }
 
   if repeat_to_enter(name_pieces, layers) is some(repeat) {
     items = layers[layers.size - 1].values.repeats.get(repeat)
@@ -113,6 +113,16 @@ fn fill_entry(
   }
 
   add(edit output, name, Entry { mode: entry.mode, body }, path)
+}
+
+// The innermost values that list the path decide.
+fn is_left_out(path: Str, layers: [Layer]) -> Bool {
+  for layer in reverse layers {
+    if layer.values.left_out.has(path) { return true }
+    if layer.values.put_in.has(path) { return false }
+  }
+
+  false
 }
 
 fn add(edit folder: Tree, text: Str, take entry: Entry, path: Str) {

@@ -39,6 +39,11 @@ test "what's left out needs no values, and a race may bring its own file" {
   expect filled(starter, json) == [("map.png", "OWN"), ("s1/", "")]
 }
 
+test "an item may put in what its race leaves out" {
+  json = `{"leave out": ["{{s.n}}/medic"], "s": [{"n": 1}, {"n": 2, "put in": ["{{s.n}}/medic"]}]}`
+  expect filled([(`{{s.n}}/medic`, "")], json) == [("1/", ""), ("2/medic", "")]
+}
+
 test "no value can name something outside its folder" {
   name = each("", ".", "..", "../up", "/etc", "a/b", `a\u0000`)
   expect filled([(`{{x}}`, "")], `{"x": "` + name + `"}`) fails Unfillable {
@@ -55,6 +60,8 @@ test "each mistake is explained" {
   expect refusal([(`{{s.n}}`, "")], `{"s": [{"n": 1}, {"n": 1}]}`)
     == `{{s.n}}: two entries would both be named "1"`
   expect refusal([("a", "")], `{"s": [{"leave out": ["b"]}]}`)
+    == "b: the values list this path, but the starter doesn't have it"
+  expect refusal([("a", "")], `{"put in": ["b"]}`)
     == "b: the values list this path, but the starter doesn't have it"
   expect refusal([("a/", "")], `{"own files": ["a"]}`)
     == `a: it's listed under "own files", but it isn't a file`

@@ -53,7 +53,7 @@ pub fn files(made: Starter, races: [Race], quorum: Quorum) -> Tree {
 
   var new_race = form(made.races)
   for matched in made.matches {
-    if matched.is_alternative { new_race.left_out.add(matched.path) }
+    if matched.is_alternative or matched.is_rare { new_race.left_out.add(matched.path) }
   }
 
   var top = Tree()

@@ -69,11 +69,25 @@ fn repeat_sections(parents: [Row]) -> List<Text> {
 
   var sections = List<Text>()
   for name, rows in repeats {
-    blanks = Set.of(rows.flat_map(row => row.values.blanks.keys())).keys()
+    var counts = Map<Text, Int>()
+    for row in rows {
+      for blank, _ in row.values.blanks { counts.increment(blank) }
+    }
+
+    blanks =
+      counts.filter_map((blank, count) => if 2 * count > rows.size { Text(blank) } else { none })
     cells = rows.map(
       row => [row.label] + blanks.map(blank => cell(row.values.blanks.get(blank) else none))
     )
     sections.push(section("Blanks for each {name}", [[Text()] + blanks] + cells))
+
+    // A column for each of these could make a huge table with almost nothing in it.
+    common = Set.of(blanks)
+    others = rows.flat_map(row => row.values.blanks.filter_map((blank, value) => {
+      if common.has(blank) { none } else { copy [row.label, blank, cell(value)][..] }
+    }))
+
+    if not others.is_empty() { sections.push(section("Rarer blanks, by {name}", others)) }
     sections.append(repeat_sections(rows))
   }
 
@@ -85,6 +99,7 @@ fn match_row(matched: Match, races: [Race]) -> List<Text> {
   count = quorum.race_count(members)
   var notes = List<Text>()
   if members.size > count { notes.push("stands for {members.size}") }
+  if matched.is_rare { notes.push("only where it's put in") }
   if matched.is_stand_in {
     notes.push("empty, since the races' files differ")
   } else if not matched.own_races.is_empty() {

@@ -58,3 +58,19 @@ test "the report gives each race's values, and accounts for every entry" {
 
     """
 }
+
+test "what few items have is marked, and its values are listed apart" {
+  races = List.filled_by(2, race => Race {
+    name: "{2021 + race}",
+    tree: samples.tree([
+      ("stop-1/list", "Bring tables, cups and water"),
+      ("stop-2/list", "Bring tables, cups and water"),
+      ("stop-2/medic", "Beds: {3 + race}"),
+    ]),
+  })
+
+  quorum = Quorum.majority(2)
+  text = write(distill.distill(races, quorum), races, quorum)
+  expect text.contains("Rarer blanks, by stop\n  2021 #2  beds  3\n  2022 #2  beds  4\n")
+  expect text.contains("/medic  only where it's put in\n")
+}

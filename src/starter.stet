@@ -14,6 +14,7 @@ pub data Match {
   group: Group,
   is_stand_in: Bool,
   is_alternative: Bool,   // an earlier entry has the same name, so a race can have only one of them
+  is_rare: Bool,          // it's in a repeated branch, and no more than half of the items have it
   own_races: List<Size>,  // those that bring their own file
 }
 
@@ -102,20 +103,13 @@ fn Builder.folder(edit self, nodes: [Node], folder: Str, rows: [Int]) -> Tree {
       path,
       group: node.group,
       is_stand_in: node.shape is :stand_in,
-      is_alternative: rank > 1,
+      // In an item, all but one of them are rare.
+      is_alternative: rank > 1 and not is_in_item(node),
+      is_rare: is_rare(node, rows),
       own_races,
     })
 
-    if node.repeat is some(repeat) {
-      for row in rows { @rows[row].repeats[@marked.repeat_names[repeat]] = [] }
-      for index, item in node.group.members {
-        @item_rows[(item.race, item.path)] = node.rows[index]
-      }
-    } else {
-      for row in Set.of(rows).difference(Set.of(node.rows)) { @rows[row].left_out.add(path) }
-    }
-
-    for member in node.own_files { @rows[member.row].own_files.add(path) }
+    @note_rows(node, path, rows)
 
     body: Body = match node.shape {
       :folder(children) => :folder(@folder(children, path, node.rows))
@@ -131,6 +125,36 @@ fn Builder.folder(edit self, nodes: [Node], folder: Str, rows: [Int]) -> Tree {
   }
 
   tree
+}
+
+fn is_in_item(node: Node) -> Bool { node.group.members.any(member => member.row != member.race) }
+
+// The rows whose folder has the entry, or for a repeat, some of its items.
+fn owners(node: Node) -> Set<Int> { Set.of(node.group.members.map(member => member.row)) }
+
+fn is_rare(node: Node, rows: [Int]) -> Bool {
+  is_in_item(node) and 2 * owners(node).size <= rows.size
+}
+
+// Says in the values which of `rows` have the entry, and which bring their own file.
+fn Builder.note_rows(edit self, node: Node, path: Str, rows: [Int]) {
+  var offered = owners(node)
+  if is_rare(node, rows) {
+    // Each of thousands of runners would otherwise have to leave out every other's photo.
+    for race in 0..node.group.quorum.races { @rows[race].left_out.add(path) }
+    for row in offered { @rows[row].put_in.add(path) }
+  } else {
+    offered = Set.of(rows)
+  }
+
+  if node.repeat is some(repeat) {
+    for row in offered { @rows[row].repeats[@marked.repeat_names[repeat]] = [] }
+    for index, item in node.group.members { @item_rows[(item.race, item.path)] = node.rows[index] }
+  } else {
+    for row in offered.difference(owners(node)) { @rows[row].left_out.add(path) }
+  }
+
+  for member in node.own_files { @rows[member.row].own_files.add(path) }
 }
 
 // Writes the template with markers, and gives the rows their values for its blanks.

@@ -5,8 +5,9 @@ import json
 pub data Values {
   blanks: Map<Text, Text?> = Map(),  // none is a blank that isn't filled in yet
   repeats: Map<Text, List<Values>> = Map(),
-  // These two hold paths as they're written in the starter, with their markers.
+  // These three hold paths as they're written in the starter, with their markers.
   left_out: Set<Text> = Set(),
+  put_in: Set<Text> = Set(),     // what an item has, though its race leaves it out
   own_files: Set<Text> = Set(),  // files whose contents come from the race, and not the starter
 }
 
@@ -16,6 +17,7 @@ pub fn Values.has_own_files(self) -> Bool {
 
 // No blank or repeat can have these names, since they have a space in them.
 const left_out_key = "leave out"
+const put_in_key = "put in"
 const own_files_key = "own files"
 
 pub fn encode(values: Values) -> Text { object(values, "") + "\n" }
@@ -34,6 +36,8 @@ fn object(values: Values, indent: Str) -> Text {
   if not values.left_out.is_empty() {
     members.push(path_list(left_out_key, values.left_out, inner))
   }
+
+  if not values.put_in.is_empty() { members.push(path_list(put_in_key, values.put_in, inner)) }
 
   if not values.own_files.is_empty() {
     members.push(path_list(own_files_key, values.own_files, inner))
@@ -64,6 +68,8 @@ fn decode_object(node: json.Node) -> Values {
     (name, member) = (entry.name, entry.value)
     if name == left_out_key {
       values.left_out = Set.of(member.list(path => path.text()))
+    } else if name == put_in_key {
+      values.put_in = Set.of(member.list(path => path.text()))
     } else if name == own_files_key {
       values.own_files = Set.of(member.list(path => path.text()))
     } else if member.as_list() is not none {

@@ -32,7 +32,12 @@ test "what can't be a race's values is refused" {
 }
 
 test "any text reads back" (town: Text?, note: Text, path: Text) {
-  item = Values { blanks: Map.of_pairs([("note", some(note))]), left_out: Set.of([path]) }
+  item = Values {
+    blanks: Map.of_pairs([("note", some(note))]),
+    left_out: Set.of([path]),
+    put_in: Set.of([path]),
+  }
+
   values = Values {
     blanks: Map.of_pairs([("town", town)]),
     repeats: Map.of_pairs([("station", [item]), ("sponsor", [])]),
