@@ -272,6 +272,17 @@ test "last year's results aren't confused with this year's" {
   expect tree_of(past).map(entry => entry.0) == ["about", `results-{{year_2}}`, `results-{{year}}`]
 }
 
+fn photos(year: Int, first: Int, last: Int) -> Listing {
+  List.filled_by(last - first + 1, index => ("IMG_{first + index}.jpg", "BIN {year} {index}"))
+}
+
+fn with_year(year: Int, listing: Listing) -> Listing { [(Text("about"), "in {year}")] + listing }
+
+test "the photo whose number is also the year is just one of the photos" {
+  past = [2021, 2022].map(year => with_year(year, photos(year, 1890, 2030)))
+  expect tree_of(past).map(entry => entry.0) == [`IMG_{{img.number}}.jpg`, "about"]
+}
+
 // Few words, so that races often agree, and awkward ones, so that they often nearly do.
 table Word | text: Str {
   york     | "York"
