@@ -283,6 +283,39 @@ test "the photo whose number is also the year is just one of the photos" {
   expect tree_of(past).map(entry => entry.0) == [`IMG_{{img.number}}.jpg`, "about"]
 }
 
+// Each # is the item's number, and each @ the race's fee.
+table Series | path: Str         | contents: Str {
+  photos     | "IMG_#.jpg"       | "BIN photo #"
+  forms      | "bib #.txt"       | "Bib: #\nI run at my own risk"
+  folders    | "bib-#/form.txt"  | "Bib: #\nI run at my own risk"
+  priced     | "@-receipt-#.txt" | "Paid in full, with thanks"
+}
+
+fn spelled(text: Str, number: Int, fee: Int) -> Text {
+  text.replace("#", "{number}").replace("@", "{fee}")
+}
+
+type Fee = Int where 90 <= it <= 130
+type Fees = List<Fee> where 2 <= it.size <= 4
+
+test "a numbered series is one entry, whatever facts fall in the midst of it" (
+  series: Series,
+  fees: Fees,
+) {
+  past = List.filled_by(fees.size, race => {
+    fee = fees[race]
+    numbers = List.filled_by(61, index => 80 + index)
+    [(Text("about"), "Fee: {fee}")] + numbers.map(number => {
+      (
+        spelled(series.path, number, fee),
+        spelled(series.contents, number, fee) + " in {2021 + race}",
+      )
+    })
+  })
+
+  expect tree_of(past).size == 2
+}
+
 // Few words, so that races often agree, and awkward ones, so that they often nearly do.
 table Word | text: Str {
   york     | "York"
