@@ -26,6 +26,7 @@
   else by similar contents. A file is never matched with a folder or a link.
 - Look-alike entries are a repeat if they're numbered, if their names change from race to race, or if
   they're like folders below the top. One with much of its own material in every race stays apart.
+  A number in the midst of a series belongs to it, even if it's also the race's year.
 - Branches whose items go in step, such as a folder and a sign for each station, share one list.
 - An entry that no more than half of a repeat's items had is under "leave out" in new.json.
 - Lines that differ wholesale, such as results, are one blank. So is a line that only some races

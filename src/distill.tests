@@ -283,6 +283,11 @@ test "the photo whose number is also the year is just one of the photos" {
   expect tree_of(past).map(entry => entry.0) == [`IMG_{{img.number}}.jpg`, "about"]
 }
 
+test "this year's picture stays apart from those of the years before" {
+  past = [2021, 2022].map(year => with_year(year, photos(year, 2010, year)))
+  expect tree_of(past).map(entry => entry.0).has(`IMG_{{year}}.jpg`)
+}
+
 // Each # is the item's number, and each @ the race's fee.
 table Series | path: Str         | contents: Str {
   photos     | "IMG_#.jpg"       | "BIN photo #"

@@ -93,17 +93,38 @@ fn add_material(edit material: Set<u64>, entry: Entry) {
   }
 }
 
-// An entry is numbered if the numbers in its name tell it from its neighbors.
+// An entry is numbered if the numbers in its name tell it from its neighbors, or if it's in the
+// midst of such entries, as IMG_2021.jpg is even in 2021.
 fn split_by_numbering(members: [Member]) -> (List<Member>, List<Member>) {
-  var counts = Map<(Int, Text), Int>(), numbered = List<Member>(), others = List<Member>()
+  var counts = Map<(Int, Text), Int>(), series = Map<(Int, Text), List<Text>>()
   for member in members { counts.increment((member.row, names.numbers(member))) }
-  for member in members {
+  has_own_number = members.map(member => {
     numbers = names.numbers(member)
-    is_numbered = numbers != "" and counts.get((member.row, numbers)) == 1
+    numbers != "" and counts.get((member.row, numbers)) == 1
+  })
+
+  for index, member in members {
+    if has_own_number[index] {
+      series.get_or_insert((member.row, names.pattern(member)), []).push(names.sort_key(member))
+    }
+  }
+
+  var numbered = List<Member>(), others = List<Member>()
+  for index, member in members {
+    is_numbered = has_own_number[index]
+      or (not member.facts_in_name.is_empty()
+        and series.get((member.row, names.pattern(member))) is some(keys)
+        and is_amid(names.sort_key(member), keys))
     if is_numbered { numbered.push(member) } else { others.push(member) }
   }
 
   (numbered, others)
+}
+
+// One on each side isn't enough, since a race may keep last year's budget and next year's.
+fn is_amid(key: Text, series: [Text]) -> Bool {
+  earlier = series.count(other => other < key)
+  earlier >= 2 and series.size - earlier >= 2
 }
 
 // Counts the members whose name is missing from some row of the cluster.
