@@ -83,3 +83,12 @@ test "a starter grows in step with its races, and a new item gets what most item
   expect bytes_in(laid_out(many, needed)) < 5 * bytes_in(laid_out(few, needed))
   expect next_race(few, needed).map(entry => entry.0) == ["runners/bib-NEW/entry.doc"]
 }
+
+test "a line that too few races had doesn't get into the next one" {
+  with_clown: Listing = [("list", "cones\nclown\n")]
+  without: Listing = [("list", "cones\n")]
+  past = [with_clown, with_clown, without]
+  expect next_race(past, needed: 2) == with_clown
+  expect next_race(past, needed: 3) == without
+  expect next_race(past + [[], []], needed: 3) == without
+}
