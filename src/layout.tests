@@ -92,3 +92,43 @@ test "a line that too few races had doesn't get into the next one" {
   expect next_race(past, needed: 3) == without
   expect next_race(past + [[], []], needed: 3) == without
 }
+
+// The lines that a checklist has, among three that it could.
+type Ticks = [Bool; 3]
+type StationTicks = List<Ticks> where it.size <= 6
+data Checklists { top: Ticks?, stations: StationTicks }
+type PastChecklists = List<Checklists> where 2 <= it.size <= 5
+
+fn checklist(ticks: Ticks, title: Str) -> Text {
+  var text = "{title}\n"
+  for index, is_ticked in ticks {
+    text.add("Part {word(index)}\n")
+    if is_ticked { text.add("{title} job {word(index)}\n") }
+  }
+
+  text
+}
+
+fn lines_of(listing: Listing) -> Set<Text> {
+  Set.of(listing.flat_map(entry => entry.1.lines().map(line => Text(line))))
+}
+
+test "each line that the next race isn't asked for was in enough past races" (
+  past: PastChecklists,
+  wanted: u8,
+) {
+  listings = past.map(race => {
+    var listing = Listing()
+    if race.top is some(ticks) { listing.push(("list", checklist(ticks, "Race"))) }
+    for index, ticks in race.stations {
+      listing.push(("stations/station-{index}/list", checklist(ticks, "Station")))
+    }
+
+    listing
+  })
+
+  needed = 1 + Int(wanted) % past.size
+  for line in lines_of(next_race(listings, needed)) {
+    expect line.contains("NEW") or listings.count(race => lines_of(race).has(line)) >= needed
+  }
+}
