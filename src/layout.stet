@@ -1,12 +1,12 @@
 // What a starter's folder holds.
 import system
 import ./distill { Race }
-import ./naming
+import ./form
 import ./quorum { Quorum }
 import ./report
 import ./starter { Starter }
 import ./trees { Body, Entry, Mode, Name, Tree }
-import ./values { Values }
+import ./values
 
 pub const tree_folder = "tree"
 
@@ -51,16 +51,11 @@ pub fn files(made: Starter, races: [Race], quorum: Quorum) -> Tree {
     past[name] = file(values.encode(made.races[index]), mode)
   }
 
-  var new_race = form(made.races)
-  for matched in made.matches {
-    if matched.is_alternative or matched.is_rare { new_race.left_out.add(matched.path) }
-  }
-
   var top = Tree()
   top[tree_folder] = folder(copy made.tree)
   top["past"] = folder(past)
   top["report.txt"] = file(report.write(made, races, quorum), mode)
-  top["new.json"] = file(values.encode(new_race), mode)
+  top["new.json"] = file(values.encode(form.make(made, quorum)), mode)
   top
 }
 
@@ -71,33 +66,6 @@ fn folder(take children: Tree) -> Frozen<Entry> {
 // The file has exactly this text's bytes, even if it quotes text that wasn't UTF-8.
 fn file(text: Str, mode: Mode) -> Frozen<Entry> {
   Frozen.of(Entry { mode, body: :text(system.decode_file_name(text)) })
-}
-
-// The values for a new race to fill in. No fact is carried over, so that last year's town can't
-// slip through. A passage starts as most races had it, or else empty.
-fn form(past: [Values]) -> Values {
-  var answers = Map<Text, List<Text>>(), items = Map<Text, List<Values>>()
-  for row in past {
-    for name, value in row.blanks {
-      if value is some(text) { answers.get_or_insert(name, []).push(text) }
-    }
-
-    for name, own_items in row.repeats { items.get_or_insert(name, []).extend(own_items) }
-  }
-
-  var empty = Values {}
-  for name, texts in answers {
-    empty.blanks[name] = if naming.is_passage(texts) { usual(texts) else "" } else { none }
-  }
-
-  for name, all_items in items { empty.repeats[name] = [form(all_items)] }
-  empty
-}
-
-fn usual(texts: [Text]) -> Text? {
-  sorted = texts.sorted()
-  middle = sorted[sorted.size / 2]
-  if 2 * texts.count(text => text == middle) > texts.size { middle } else { none }
 }
 
 // Gives each race a different name, after its folder.
@@ -120,13 +88,3 @@ pub fn race_names(real_paths: [Text]) -> List<Text> {
 }
 
 expect race_names(["/2021/race", "/race-2", "/2023/race"]) == ["race", "race-2", "race-3"]
-
-test "a new race's form has no stale facts, and the usual passages" {
-  past = [
-    `{"town": "York", "rules": "a\nb", "results": "1\n2"}`,
-    `{"town": "York", "rules": "a\nb", "results": "3\n4", "stop": [{"km": 1}, {"km": 2}]}`,
-    `{"town": "Hull", "rules": "", "results": "5\n6", "leave out": ["map"]}`,
-  ]
-  expect form(past.map(json => values.decode(json)))
-    == values.decode(`{"town": null, "rules": "a\nb", "results": "", "stop": [{"km": null}]}`)
-}

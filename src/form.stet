@@ -1,0 +1,76 @@
+// The values for a new race to fill in. No fact is carried over, so that last year's town can't
+// slip through. A passage starts as most races had it, if they're enough, or else empty.
+import ./naming
+import ./quorum { Quorum }
+import ./starter { Starter }
+import ./values { Values }
+
+pub fn make(made: Starter, quorum: Quorum) -> Values {
+  var form = from_past(as_races(made.races), quorum)
+  for matched in made.matches {
+    if matched.is_alternative or matched.is_rare { form.left_out.add(matched.path) }
+  }
+
+  form
+}
+
+// A past race's values, or those of one of its items.
+data Past { race: Size, values: read Values }
+data Answer { race: Size, text: Text }
+
+fn as_races(races: [Values]) -> List<Past> {
+  List.filled_by(races.size, race => Past { race, values: races[race] })
+}
+
+fn from_past(rows: [Past], quorum: Quorum) -> Values {
+  var answers = Map<Text, List<Answer>>(), items = Map<Text, List<Past>>()
+  for row in rows {
+    for name, value in row.values.blanks {
+      if value is some(text) {
+        answers.get_or_insert(name, []).push(Answer { race: row.race, text })
+      }
+    }
+
+    for name, own_items in row.values.repeats {
+      edit all_items = items.get_or_insert(name, [])
+      for item in own_items { all_items.push(Past { race: row.race, values: item }) }
+    }
+  }
+
+  var form = Values {}
+  for name, given in answers {
+    is_passage = naming.is_passage(given.map(answer => answer.text))
+    form.blanks[name] = if is_passage { usual(given, quorum) else "" } else { none }
+  }
+
+  for name, all_items in items { form.repeats[name] = [from_past(all_items, quorum)] }
+  form
+}
+
+fn usual(answers: [Answer], quorum: Quorum) -> Text? {
+  // Many items from one race count once.
+  claim if result is some(text) {
+    range_list(0, quorum.races)
+        .count(race => answers.any(answer => answer.race == race and answer.text == text))
+      >= quorum.needed
+  }
+
+  middle = answers.map(answer => answer.text).sorted()[answers.size / 2]
+  var races = 0
+  for race in 0..quorum.races {
+    if answers.any(answer => answer.race == race and answer.text == middle) { races += 1 }
+  }
+
+  is_most = 2 * answers.count(answer => answer.text == middle) > answers.size
+  if is_most and races >= quorum.needed { middle } else { none }
+}
+
+test "a new race's form has no stale facts, and the usual passages" {
+  past = [
+    `{"town": "York", "rules": "a\nb", "results": "1\n2"}`,
+    `{"town": "York", "rules": "a\nb", "results": "3\n4", "stop": [{"km": 1}, {"km": 2}]}`,
+    `{"town": "Hull", "rules": "", "results": "5\n6", "leave out": ["map"]}`,
+  ].map(json => values.decode(json))
+  expect from_past(as_races(past), Quorum.majority(3))
+    == values.decode(`{"town": null, "rules": "a\nb", "results": "", "stop": [{"km": null}]}`)
+}
