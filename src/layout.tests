@@ -132,3 +132,15 @@ test "each line that the next race isn't asked for was in enough past races" (
     expect line.contains("NEW") or listings.count(race => lines_of(race).has(line)) >= needed
   }
 }
+
+test "the next race doesn't get the town or the venue of those before" {
+  york: Listing = [
+    (
+      "info",
+      "York Marathon\nVenue: The Old Guild Hall on Coney Street\nBring pins\nPark in York\n",
+    ),
+  ]
+  hull: Listing = [("info", "Hull Marathon\nVenue: Queens Gardens\nBring pins\n")]
+  expect next_race([york, york, hull], needed: 2)
+    == [("info", "NEW Marathon\nVenue: NEW\nBring pins\n")]
+}
