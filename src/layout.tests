@@ -144,3 +144,40 @@ test "the next race doesn't get the town or the venue of those before" {
   expect next_race([york, york, hull], needed: 2)
     == [("info", "NEW Marathon\nVenue: NEW\nBring pins\n")]
 }
+
+table Town | title: Str | venue: Str {
+  york     | "York"     | "The Old Guild Hall at the end of Coney Street"
+  hull     | "Hull"     | "Queens Gardens"
+  ives     | "St Ives"  | "The lawn between the harbour wall and the chapel"
+}
+
+// A line that a race may have. Each # is its town.
+table Advice | line: Str {
+  parking    | "Park in #\n"
+  signs      | "Follow the signs for # CITY CENTRE from the ring road\n"
+  website    | "See example.org/#\n"
+}
+
+data Staging { town: Town, advice: Set<Advice>, is_shouted: Bool }
+type Stagings = List<Staging> where it.size <= 4
+
+test "the next race gets no past race's town or venue, and does get what they all had" (
+  stagings: Stagings,
+) {
+  // A town that every race had is no blank at all, so two of them differ.
+  others = [Town.york, Town.hull].map(town => Staging { town, advice: Set(), is_shouted: false })
+  listings = (stagings + others).map(race => {
+    town = if race.is_shouted { race.town.title.upper_ascii() } else { Text(race.town.title) }
+    var text = "{race.town.title} Marathon\nVenue: {race.town.venue}\n"
+    for advice in Advice.all {
+      text.add("Part {advice.name}\n")
+      if race.advice.has(advice) { text.add(advice.line.replace("#", town)) }
+    }
+
+    listing: Listing = [("info", text)]
+    listing
+  })
+
+  expect next_race(listings, needed: 2)
+    == [("info", "NEW Marathon\nVenue: NEW\nPart parking\nPart signs\nPart website\n")]
+}
