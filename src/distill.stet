@@ -21,14 +21,17 @@ pub fn distill(races: [Race], quorum: Quorum) -> Starter {
   tops = races.map(race => Frozen.of(Entry { mode: 0o700, body: :folder(race.tree) }))
   nothing_known = List.filled(races.size, Frozen.of(Facts.new()))
   first_look = starter.make(draft.make(tops, quorum, nothing_known))
-  columns = race_blanks(first_look).values() + name_columns(races, nothing_known)
-  known = facts.learn(columns, races.size).map(own => Frozen.of(own))
+  known = facts_of(first_look, races).map(own => Frozen.of(own))
   made = starter.make(draft.make(tops, quorum, known, first_look.items))
   for index, race in races {
     if not reproduces(made, index, race.tree) { panic("the starter doesn't give a race back") }
   }
 
   made
+}
+
+pub fn facts_of(made: Starter, races: [Race]) -> List<Facts> {
+  facts.learn(race_blanks(made).values() + name_columns(races), races.size)
 }
 
 // The values of each blank that belongs to a whole race.
@@ -44,7 +47,8 @@ pub fn race_blanks(made: Starter) -> Map<Text, Column> {
 }
 
 // The folders' own names often give the town and the year.
-fn name_columns(races: [Race], known: [Frozen<Facts>]) -> List<Column> {
+fn name_columns(races: [Race]) -> List<Column> {
+  known = List.filled(races.size, Frozen.of(Facts.new()))
   align.align(races.map(race => race.name[..]), known).filter_map(part => {
     :varies(texts) = part else return none
     Map.of_pairs(List.filled_by(texts.size, race => (race, texts[race])))

@@ -1,12 +1,13 @@
 // The values for a new race to fill in. No fact is carried over, so that last year's town can't
-// slip through. A passage starts as most races had it, if they're enough, or else empty.
-import ./naming
+// slip through. A passage of lines starts as most races had it, if they're enough, or else empty.
+import ./facts { Facts }
 import ./quorum { Quorum }
 import ./starter { Starter }
 import ./values { Values }
 
-pub fn make(made: Starter, quorum: Quorum) -> Values {
-  var form = from_past(as_races(made.races), quorum)
+// `known` has each past race's facts.
+pub fn make(made: Starter, known: [Facts], quorum: Quorum) -> Values {
+  var form = from_past(as_races(made.races), known, quorum)
   for matched in made.matches {
     if matched.is_alternative or matched.is_rare { form.left_out.add(matched.path) }
   }
@@ -22,7 +23,7 @@ fn as_races(races: [Values]) -> List<Past> {
   List.filled_by(races.size, race => Past { race, values: races[race] })
 }
 
-fn from_past(rows: [Past], quorum: Quorum) -> Values {
+fn from_past(rows: [Past], known: [Facts], quorum: Quorum) -> Values {
   var answers = Map<Text, List<Answer>>(), items = Map<Text, List<Past>>()
   for row in rows {
     for name, value in row.values.blanks {
@@ -38,13 +39,20 @@ fn from_past(rows: [Past], quorum: Quorum) -> Values {
   }
 
   var form = Values {}
-  for name, given in answers {
-    is_passage = naming.is_passage(given.map(answer => answer.text))
-    form.blanks[name] = if is_passage { usual(given, quorum) else "" } else { none }
-  }
-
-  for name, all_items in items { form.repeats[name] = [from_past(all_items, quorum)] }
+  for name, given in answers { form.blanks[name] = first_answer(given, known, quorum) }
+  for name, all_items in items { form.repeats[name] = [from_past(all_items, known, quorum)] }
   form
+}
+
+// Returns none where the new race has to be asked.
+fn first_answer(answers: [Answer], known: [Facts], quorum: Quorum) -> Text? {
+  // Part of a line may be a fact however long it is, as an address is.
+  if not answers.any(answer => answer.text.has('\n')) { return none }
+
+  text = usual(answers, quorum) else return ""
+  races = Set.of(answers.filter_map(answer => if answer.text == text { answer.race } else { none }))
+  is_about_its_race = races.all(race => not known[race].find(text).is_empty())
+  if is_about_its_race { "" } else { text }
 }
 
 fn usual(answers: [Answer], quorum: Quorum) -> Text? {
@@ -71,6 +79,6 @@ test "a new race's form has no stale facts, and the usual passages" {
     `{"town": "York", "rules": "a\nb", "results": "3\n4", "stop": [{"km": 1}, {"km": 2}]}`,
     `{"town": "Hull", "rules": "", "results": "5\n6", "leave out": ["map"]}`,
   ].map(json => values.decode(json))
-  expect from_past(as_races(past), Quorum.majority(3))
+  expect from_past(as_races(past), facts.learn([], 3), Quorum.majority(3))
     == values.decode(`{"town": null, "rules": "a\nb", "results": "", "stop": [{"km": null}]}`)
 }

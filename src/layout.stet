@@ -55,7 +55,8 @@ pub fn files(made: Starter, races: [Race], quorum: Quorum) -> Tree {
   top[tree_folder] = folder(copy made.tree)
   top["past"] = folder(past)
   top["report.txt"] = file(report.write(made, races, quorum), mode)
-  top["new.json"] = file(values.encode(form.make(made, quorum)), mode)
+  top["new.json"] =
+    file(values.encode(form.make(made, distill.facts_of(made, races), quorum)), mode)
   top
 }
 
