@@ -213,6 +213,14 @@ test "one private race makes the starter private, and what's filled from it" wit
   })
 }
 
+test "a private file that a new race brings stays private" with scenarios {
+  with_starter(() => {
+    file_details.chmod("./hull/logo.png", 0o600)
+    expect run_command("fill s hull.json -o new --from hull") == CommandResult {}
+    expect mode_of("new", "logo.png") == 0o600
+  })
+}
+
 test "a file is executable if it was in most races" with scenarios {
   with_races(() => {
     for path in ["a/logo.png", "b/map.png", "c/map.png"] {
