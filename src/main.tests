@@ -221,6 +221,24 @@ test "a private file that a new race brings stays private" with scenarios {
   })
 }
 
+test "a filled file is open to just those whom all that it's made from were" with scenarios {
+  (in_starter, in_race) = (each(0o600, 0o640, 0o604, 0o755), each(0o400, 0o640, 0o604, 0o755))
+  with_starter(() => {
+    top = io.Folder.open_to_edit(".")
+    for path in ["s/tree/logo.png", `s/tree/{{town|slug}}/plan.txt`] {
+      file_details.set_metadata(top, path, mode: in_starter)
+    }
+
+    file_details.set_metadata(top, "hull/logo.png", mode: in_race)
+    expect run_command("fill s hull.json -o own --from hull") == CommandResult {}
+    expect run_command("fill s york.json -o usual --from hull") == CommandResult {}
+    expect mode_of("own", "logo.png") & 0o066 == in_starter & in_race & 0o066
+    expect mode_of("own", "logo.png") & 0o700 == in_starter & 0o700
+    expect mode_of("own", "hull/plan.txt") == in_starter
+    expect mode_of("usual", "logo.png") == in_starter
+  })
+}
+
 test "a file is executable if it was in most races" with scenarios {
   with_races(() => {
     for path in ["a/logo.png", "b/map.png", "c/map.png"] {
