@@ -41,7 +41,7 @@
 - `.git`, `.hg`, `.svn`, pipes, sockets, devices, and links that may lead out of the race are left
   out and reported. No link inside a race is followed. A file that can't be read stops the run.
 - An entry is private if it was in any race, and executable if it was in most. The report and the
-  values are as private as the most private matched entry.
+  values are as private as the most private matched entry. A race's own file stays private too.
 - The races' folders aren't part of the starter's names: `--out` names the new race. Its parent
   folder has to exist. No race may be named twice or be inside another.
 - The races shouldn't be edited during a run, since binary files are copied after they're compared.

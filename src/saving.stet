@@ -1,4 +1,5 @@
 // Saves a tree as a new folder, which appears whole or not at all.
+import file_details
 import file_trees
 import io
 import system { EntryMetadata, UnpackStep }
@@ -47,8 +48,12 @@ pub fn save(to: Path, tree: Tree, top_mode: Mode, origins: [io.Folder]) {
         UnpackStep.file(path, metadata)
       }
       :binary(source) => {
-        copying = Copying { file: origins[source.origin].open(source.path), at: 0 }
-        UnpackStep.file(path, metadata)
+        file = origins[source.origin].open(source.path)
+
+        // A race's own file may be more private than the starter's stand-in for it.
+        mode = entry.mode & (file_details.metadata_of(file).mode | 0o711)
+        copying = Copying { file, at: 0 }
+        UnpackStep.file(path, EntryMetadata { mode })
       }
       :link(target) => UnpackStep.link(path, target, EntryMetadata {})
     }
