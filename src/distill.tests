@@ -321,6 +321,23 @@ test "a numbered series is one entry, whatever facts fall in the midst of it" (
   expect tree_of(past).size == 2
 }
 
+test "a name keeps its blanks if they fit in a file's name, and only then" {
+  dated: List<Listing> = [
+    [("Official results of Bath Marathon 2024-04-14 09-30 21k.csv", ""), ("about", "Town: Bath")],
+    [("Official results of York Marathon 2025-05-11 10-15 42k.csv", ""), ("about", "Town: York")],
+  ]
+  expect tree_of(dated)
+    .any(entry => entry.0.starts_with(`Official results of {{town}} Marathon {{year}}-`))
+
+  labeled = [["Ann Lee", "Bo Day"], ["Raj Patel", "Jo Cox"]].map(people => {
+    people[..].map(person => {
+      ("{"x".repeat(220)}-{person.replace(" ", "_")}", "Emergency person: {person}")
+    })
+  })
+
+  expect tree_of(labeled).map(entry => entry.0.size <= 255) == [true]
+}
+
 // Few words, so that races often agree, and awkward ones, so that they often nearly do.
 table Word | text: Str {
   york     | "York"
