@@ -338,6 +338,32 @@ test "a name keeps its blanks if they fit in a file's name, and only then" {
   expect tree_of(labeled).map(entry => entry.0.size <= 255) == [true]
 }
 
+fn one_entry(path: Str) -> Listing { [(path, "")] }
+
+type Spare = Int where 0 <= it <= 255
+type PlaceCount = Int where 0 <= it <= 12
+
+test "every name in a starter can be saved, and none gives up its blanks needlessly" (
+  spare: Spare,
+  places: PlaceCount,
+  has_braces: Bool,
+  has_namesake: Bool,
+) {
+  // The races' own names are `spare` bytes short of the longest that Linux allows.
+  ends = [2021, 2022].map(year => " {year}".repeat(places) + if has_braces { `{{` } else { "" })
+  padding = "x".repeat(max(255 - spare - ends[0].size, 1))
+  var past = ends[..].map(end => one_entry(padding + end))
+  if has_namesake {
+    past.extend(ends[..].map(end => one_entry("{padding}{end}/")))
+  }
+
+  made = distill(races_of(past), Quorum { races: past.size, needed: 2 })
+  expect made.tree.all((name, _) => name.size <= 255)
+
+  in_full = padding + ` {{year}}`.repeat(places) + if has_braces { `{{!` } else { "" }
+  expect made.tree.has(in_full) == (in_full.size <= 255)
+}
+
 // Few words, so that races often agree, and awkward ones, so that they often nearly do.
 table Word | text: Str {
   york     | "York"
