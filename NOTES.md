@@ -29,6 +29,7 @@
   A number in the midst of a series belongs to it, even if it's also the race's year.
 - Branches whose items go in step, such as a folder and a sign for each station, share one list.
 - An entry that no more than half of a repeat's items had is under "leave out" in new.json.
+- A name that would pass 255 bytes with its blanks in it is one blank.
 - Lines that differ wholesale, such as results, are one blank. So is a line that only some races
   have, and its value then includes its line end.
 - new.json asks for each blank that's within a line. A passage of lines starts as most of its

@@ -1,7 +1,8 @@
 // From past races to a starter that's known to give them back.
+import system
 import ./align
 import ./blanks { Column }
-import ./draft
+import ./draft { Findings }
 import ./facts { Facts }
 import ./fill
 import ./quorum { Quorum }
@@ -22,12 +23,39 @@ pub fn distill(races: [Race], quorum: Quorum) -> Starter {
   nothing_known = List.filled(races.size, Frozen.of(Facts.new()))
   first_look = starter.make(draft.make(tops, quorum, nothing_known))
   known = facts_of(first_look, races).map(own => Frozen.of(own))
-  made = starter.make(draft.make(tops, quorum, known, first_look.items))
+  made = with_names_that_fit(tops, quorum, known, Findings { items: first_look.items })
   for index, race in races {
     if not reproduces(made, index, race.tree) { panic("the starter doesn't give a race back") }
   }
 
   made
+}
+
+const max_name_bytes = 255  // This is Linux's limit.
+
+// How long a name is shows only once its blanks are named. One that's too long becomes one blank.
+fn with_names_that_fit(
+  tops: [Frozen<Entry>],
+  quorum: Quorum,
+  known: [Frozen<Facts>],
+  take found: Findings,
+) -> Starter {
+  claim starter.is_matched(result.tree, [], result.matches)
+    and starter.all_meet(result.matches, quorum)
+
+  loop {
+    made = starter.make(draft.make(tops, quorum, known, found))
+    crowded = made.matches.filter(matched => {
+      name = matched.path.cut_last('/').1 else matched.path
+      system.raw_name_bytes(name).size > max_name_bytes
+    })
+
+    if crowded.is_empty() { return made }
+    for matched in crowded {
+      first = matched.group.members[0]
+      if not found.crowded.add((first.race, first.path)) { panic("a name of one blank is short") }
+    }
+  }
 }
 
 pub fn facts_of(made: Starter, races: [Race]) -> List<Facts> {

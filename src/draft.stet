@@ -45,16 +45,22 @@ pub spec fn meets(node: Node, quorum: Quorum) -> Bool {
     }
 }
 
-// `tops` are the races' folders. `known` and `items` are what an earlier look found.
+// What earlier looks at the races found, besides their facts.
+pub data Findings {
+  items: ItemValues = Map(),
+  crowded: Set<(Size, Text)> = Set(),  // races' paths whose names are too long with markers in them
+}
+
+// `tops` are the races' folders, and `known` is what's already known of each.
 pub fn make(
   tops: [Frozen<Entry>],
   quorum: Quorum,
   known: [Frozen<Facts>],
-  take items: ItemValues = Map(),
+  earlier: Findings = Findings {},
 ) -> Draft {
   claim every node in result.nodes { meets(node, quorum) }
 
-  var drafter = Drafter { quorum, known: copy known, items, rows: Rows.new(tops.size) }
+  var drafter = Drafter { quorum, known: copy known, earlier, rows: Rows.new(tops.size) }
   nodes = drafter.folder(List.filled_by(tops.size, race => {
     Member { race, row: race, path: "", name: "", entry: tops[race] }
   }))
@@ -65,7 +71,7 @@ pub fn make(
 data Drafter {
   quorum: Quorum,
   known: List<Frozen<Facts>>,  // for each row
-  items: ItemValues,
+  earlier: read Findings,
   rows: Rows,
   places: List<Place> = [],
   place_ids: Map<List<(Int, Text)>, Size> = Map(),
@@ -104,7 +110,7 @@ fn Drafter.repeated_node(edit self, group: Group, folder: Str) -> Node {
   // A branch that's in step with an earlier one has that one's rows, and so its facts.
   for index, member in group.members {
     if item_rows[index] < @known.size { continue }
-    own = @items.get((member.race, member.path)) else Map<Text, Text?>()
+    own = @earlier.items.get((member.race, member.path)) else Map<Text, Text?>()
     @known.push(Frozen.of(facts.of_item(own, @known[member.row])))
   }
 
@@ -135,19 +141,9 @@ fn Drafter.align(self, members: [Member], texts: [Str]) -> List<Part> {
 
 type Role = name | text | link
 
-const max_name_bytes = 255  // This is Linux's limit.
-const room_for_marker = 32
-
-// Whether the starter can hold these parts with markers in them. If not, one blank stands for all.
-fn can_be_saved(parts: [Part], role: Role) -> Bool {
-  match role {
-    :text => true
-    :name => max_name_bytes
-      >= parts.sum(part => if part is :same(text) { text.size } else { room_for_marker })
-    // A marker reads as a name, and a link with .. after a name might lead out of the starter.
-    :link =>
-      parts.size <= 1 or not parts[1..].any(part => part is :same(text) and text.contains(".."))
-  }
+// A marker reads as a name, and a link with .. after a name might lead out of the starter.
+fn may_lead_out(parts: [Part]) -> Bool {
+  parts.size > 1 and parts[1..].any(part => part is :same(text) and text.contains(".."))
 }
 
 // How much of a long line is looked at to name a blank.
@@ -156,7 +152,15 @@ const context_bytes = 80
 // `texts` has a version for each member.
 fn Drafter.template(edit self, members: [Member], texts: [Str], role: Role) -> Template {
   var parts = @align(members, texts), template = Template(), at = 0
-  if not can_be_saved(parts, role) { parts = patterns.cut(texts, []) }
+
+  // Where the starter can't hold the parts with markers in them, one blank stands for all.
+  is_whole = match role {
+    :name => @earlier.crowded.has((members[0].race, members[0].path))
+    :link => may_lead_out(parts)
+    :text => false
+  }
+
+  if is_whole { parts = [:varies(texts.map(text => Text(text)))] }
   for part in parts {
     match part {
       :same(text) => {
