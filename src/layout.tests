@@ -181,3 +181,11 @@ test "the next race gets no past race's town or venue, and does get what they al
   expect next_race(listings, needed: 2)
     == [("info", "NEW Marathon\nVenue: NEW\nPart parking\nPart signs\nPart website\n")]
 }
+
+test "a race that was saved with Windows line ends adds no question to the form" {
+  past: List<Listing> = [
+    [("info", "Bring cups\r\nYear: 2024\r\n")],
+    [("info", "Bring cups\nYear: 2025\n")],
+  ]
+  expect next_race(past, needed: 2) == [("info", "Bring cups\nYear: NEW\n")]
+}
