@@ -189,3 +189,29 @@ test "a race that was saved with Windows line ends adds no question to the form"
   ]
   expect next_race(past, needed: 2) == [("info", "Bring cups\nYear: NEW\n")]
 }
+
+// How one race's editor lays out a line.
+table Spacing | indent: Str | gap: Str | ending: Str {
+  plain       | ""          | " "      | "\n"
+  windows     | ""          | " "      | "\r\n"
+  untrimmed   | ""          | " "      | "  \n"
+  indented    | "\t"        | " "      | "\n"
+  tabbed      | ""          | "\t"     | "\n"
+}
+
+type Spacings = List<Spacing> where 2 <= it.size <= 4
+
+test "however races space their text, the next is asked for just the facts" (past: Spacings) {
+  listings = List.filled_by(past.size, race => {
+    spacing = past[race]
+    lines = ["Bring{spacing.gap}cups", "Year:{spacing.gap}{2021 + race}", "Fee: {30 + race} pounds"]
+    listing: Listing = [
+      ("info", lines[..].map(line => spacing.indent + line + spacing.ending).join("")),
+    ]
+    listing
+  })
+
+  [(_, text)] = next_race(listings, needed: 2) else panic("expected one file")
+  expect text.lines().map(line => line.words().list().join(" "))
+    == ["Bring cups", "Year: NEW", "Fee: NEW pounds"]
+}
