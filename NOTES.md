@@ -32,9 +32,9 @@
 - A name that would pass 255 bytes with its blanks in it is one blank.
 - Lines that differ wholesale, such as results, are one blank. So is a line that only some races
   have, and its value then includes its line end.
-- new.json asks for each blank that's within a line. A passage of lines starts as most of its
-  versions had it, if that's enough races and it doesn't name a fact of each of them, such as their
-  town. Otherwise it starts empty.
+- new.json asks for each blank that's within a line, unless it's only spacing. A passage of lines
+  starts as most of its versions had it, if that's enough races and it doesn't name a fact of each
+  of them, such as their town. Otherwise it starts empty.
 - A file with a control byte that text doesn't have is binary, as UTF-16 and office documents are.
   It gets no blanks inside it. It's copied if most races, and enough, have the same bytes.
 - If one race's version of a text has little of what the others share, the starter follows the

@@ -1,6 +1,7 @@
 // The values for a new race to fill in. No fact is carried over, so that last year's town can't
 // slip through. A passage of lines starts as most races had it, if they're enough, or else empty.
 import ./facts { Facts }
+import ./naming
 import ./quorum { Quorum }
 import ./starter { Starter }
 import ./values { Values }
@@ -46,8 +47,11 @@ fn from_past(rows: [Past], known: [Facts], quorum: Quorum) -> Values {
 
 // Returns none where the new race has to be asked.
 fn first_answer(answers: [Answer], known: [Facts], quorum: Quorum) -> Text? {
+  texts = answers.map(answer => answer.text)
+  if naming.is_spacing(texts) { return middle(texts) }
+
   // Part of a line may be a fact however long it is, as an address is.
-  if not answers.any(answer => answer.text.has('\n')) { return none }
+  if not texts.any(text => text.has('\n')) { return none }
 
   text = usual(answers, quorum) else return ""
   races = Set.of(answers.filter_map(answer => if answer.text == text { answer.race } else { none }))
@@ -63,15 +67,18 @@ fn usual(answers: [Answer], quorum: Quorum) -> Text? {
       >= quorum.needed
   }
 
-  middle = answers.map(answer => answer.text).sorted()[answers.size / 2]
+  text = middle(answers.map(answer => answer.text))
   var races = 0
   for race in 0..quorum.races {
-    if answers.any(answer => answer.race == race and answer.text == middle) { races += 1 }
+    if answers.any(answer => answer.race == race and answer.text == text) { races += 1 }
   }
 
-  is_most = 2 * answers.count(answer => answer.text == middle) > answers.size
-  if is_most and races >= quorum.needed { middle } else { none }
+  is_most = 2 * answers.count(answer => answer.text == text) > answers.size
+  if is_most and races >= quorum.needed { text } else { none }
 }
+
+// If most of the texts are the same, this is that one.
+fn middle(texts: [Text]) -> Text { texts.sorted()[(texts.size - 1) / 2] }
 
 test "a new race's form has no stale facts, and the usual passages" {
   past = [

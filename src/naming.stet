@@ -21,6 +21,7 @@ const distance_units: List<Text> = ["k", "km", "mi", "mile", "miles"]
 const events: List<Text> = ["marathon", "half", "run", "race", "city"]
 
 pub fn guess(values: [Text], context: Context) -> Guess {
+  if is_spacing(values) { return Guess { basis: :form, name: "spacing" } }
   if is_passage(values) {
     stem = identifier(context.file_name.cut_last('.').0)
     return Guess { basis: :file_name, name: if stem == "" { "text" } else { "{stem}_text" } }
@@ -62,6 +63,11 @@ pub fn repeat_name(shared_stem: Str, folder: Str) -> Text {
   } else {
     plural.trim_suffix("s")
   }
+}
+
+// Races that were edited in different ways differ in their indents, or by a carriage return.
+pub fn is_spacing(values: [Text]) -> Bool {
+  values.all(value => value.is_blank() and not value.has('\n'))
 }
 
 // A passage is running text or whole lines, and not a fact such as a town.

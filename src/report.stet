@@ -1,4 +1,5 @@
 // The report for people to read: what each past race fills in, and what did and didn't get in.
+import json
 import printf
 import unicode
 import ./distill { Race }
@@ -41,7 +42,11 @@ fn cell(value: Str?) -> Text {
   text = value else return "-"
   line_count = text.lines().size
   if line_count > 1 { return "({line_count} lines)" }
-  if text.is_blank() { "(empty)" } else { unicode.truncate(text.trim(), max_cell_columns) }
+  if text.is_empty() { return "(empty)" }
+  unicode.truncate(
+    if text.is_blank() { json.quote(text) } else { Text(text.trim()) },
+    max_cell_columns,
+  )
 }
 
 fn blank_rows(made: Starter, races: [Race]) -> List<List<Text>> {

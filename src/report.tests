@@ -74,3 +74,5 @@ test "what few items have is marked, and its values are listed apart" {
   expect text.contains("Rarer blanks, by stop\n  2021 #2  beds  3\n  2022 #2  beds  4\n")
   expect text.contains("/medic  only where it's put in\n")
 }
+
+expect ["", " ", "\r", " York\n"].map(text => cell(text)) == ["(empty)", `" "`, `"\r"`, "York"]
