@@ -57,3 +57,8 @@ test "one race's oddment isn't matched with another's" {
   hull: Listing = [("notes-parking.txt", "Cars blocked the finish"), ("scan-b.pdf", "BIN b")]
   expect matched([york, hull], 2) == []
 }
+
+test "a picture that was only renamed is matched" {
+  expect matched([[("logo.png", "BIN logo")], [("club-logo.png", "BIN logo")]], 2)
+    == ["logo.png club-logo.png"]
+}
