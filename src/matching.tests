@@ -62,3 +62,18 @@ test "a picture that was only renamed is matched" {
   expect matched([[("logo.png", "BIN logo")], [("club-logo.png", "BIN logo")]], 2)
     == ["logo.png club-logo.png"]
 }
+
+test "entries of any kind are matched by the same contents, whatever their names" {
+  kinds: Listing = [("", "Bring cups"), ("", "BIN 1"), ("", "-> plan"), ("/list", "")]
+  (below, contents) = kinds[each(0..4)]
+  stems = each(["crest", "badge", "mark"], ["old-badge", "badge", "badge-final"])
+  races = List.filled_by(3, race => {
+    listing: Listing = [
+      ("{stems[race]}.x{below}", contents),
+      ("{stems[race]}s.x", "BIN own {race}"),
+    ]
+    listing
+  })
+
+  expect matched(races, 3) == [stems.map(stem => "{stem}.x").join(" ")]
+}
