@@ -4,7 +4,7 @@ import ./likeness
 import ./names
 import ./quorum { Group, Member, Quorum }
 import ./repeats
-import ./trees
+import ./trees { Fingerprint }
 
 // A single has at most one member from each row, and a repeat has several from some row.
 pub data Matches { singles: List<Group>, repeats: List<Group> }
@@ -37,6 +37,7 @@ pub fn match_entries(members: [Member], quorum: Quorum) -> Matches {
   matcher.match_singles(
     clusters.map(cluster => cluster.filter(index => has_contents(members[index])))
   )
+  matcher.match_singles(sets_by_bytes(members))
   Matches { singles: matcher.groups, repeats: repeated }
 }
 
@@ -72,7 +73,17 @@ fn sets_by_key(members: [Member], key_of: fn(Member) -> Text) -> List<List<Int>>
   sets.values()
 }
 
-// Whether there's anything but a name to recognize the entry by.
+fn sets_by_bytes(members: [Member]) -> List<List<Int>> {
+  var sets = Map<(Text, Fingerprint), List<Int>>()
+  for index, member in members {
+    :binary(source) = member.entry.body else continue
+    sets.get_or_insert((names.category(member), source.fingerprint()), []).push(index)
+  }
+
+  sets.values()
+}
+
+// Whether the entry has words or names in it to be recognized by.
 fn has_contents(member: Member) -> Bool {
   match member.entry.body {
     :folder(tree) => not tree.is_empty()
