@@ -265,6 +265,27 @@ test "distill refuses what would miscount races or change one" with scenarios {
   })
 }
 
+// Two races, each with this many repeats inside one another.
+fn write_nested(depth: Int) {
+  for race in ["a", "b"] {
+    for level in 0..depth {
+      for item in ["s1", "s2"] {
+        write_file("{race}/{"s1/".repeat(level)}{item}/list", "a b c d")
+      }
+    }
+  }
+}
+
+const too_deep = "a's values are too large or too deeply nested for fill to read"
+
+test "values that fill couldn't read are refused in words" with scenarios {
+  set_time_limit(120s)
+  scenarios.run(main, autostart: false, () => {
+    write_nested(50)
+    expect run_command("distill a b -o s") == refused(too_deep)
+  })
+}
+
 test "whatever fails, a starter is whole or absent" with scenarios {
   set_time_limit(120s)
   with_races(() => check_all_or_nothing("distill a b -o s"))
