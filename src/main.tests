@@ -286,6 +286,21 @@ test "values that fill couldn't read are refused in words" with scenarios {
   })
 }
 
+test "near the limit, distill either refuses or makes a starter that fill can use" with scenarios {
+  set_time_limit(120s)
+  depth = each(48, 49, 51)
+  scenarios.run(main, autostart: false, () => {
+    write_nested(depth)
+    distilled = run_command("distill a b -o s")
+    if depth < 50 {
+      expect run_command("fill s s/past/a.json -o again") == CommandResult {}
+      expect found_in("again") == found_in("a")
+    } else {
+      expect distilled == refused(too_deep) and read_file("s/new.json") is none
+    }
+  })
+}
+
 test "whatever fails, a starter is whole or absent" with scenarios {
   set_time_limit(120s)
   with_races(() => check_all_or_nothing("distill a b -o s"))
