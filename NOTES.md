@@ -45,6 +45,7 @@
   values are as private as the most private matched entry. A race's own file stays private too.
 - The races' folders aren't part of the starter's names: `--out` names the new race. Its parent
   folder has to exist. No race may be named twice or be inside another.
+- `distill` refuses a race whose values come to 1 GiB, or that has 50 repeats inside one another.
 - The races shouldn't be edited during a run, since binary files are copied after they're compared.
 - `fill` refuses a blank with no value and a listed path that the starter lacks. It ignores a value
   that no blank uses.

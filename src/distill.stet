@@ -1,4 +1,5 @@
 // From past races to a starter that's known to give them back.
+import json
 import system
 import ./align
 import ./blanks { Column }
@@ -8,16 +9,23 @@ import ./fill
 import ./quorum { Quorum }
 import ./starter { Starter }
 import ./trees { Entry, Tree }
-import ./values
+import ./values { Values }
 
 // `skipped` has the paths that weren't read, and why.
 pub data Race { name: Text, tree: Tree, skipped: List<(Text, Text)> = [] }
 
+// The race's values are more than a JSON file can hold.
+pub data TooMuch { race: Text }
+
 pub fn distill(races: [Race], quorum: Quorum) -> Starter {
   require races.size == quorum.races
-  claim starter.is_matched(result.tree, [], result.matches)
-    and starter.all_meet(result.matches, quorum)
-  claim every race in 0..races.size { reproduces(result, race, races[race].tree) }
+  claim if succeeds {
+    starter.is_matched(result.tree, [], result.matches) and starter.all_meet(result.matches, quorum)
+  }
+
+  claim if succeeds {
+    every race in 0..races.size { reproduces(result, race, races[race].tree) }
+  }
 
   tops = races.map(race => Frozen.of(Entry { mode: 0o700, body: :folder(race.tree) }))
   nothing_known = List.filled(races.size, Frozen.of(Facts.new()))
@@ -25,10 +33,21 @@ pub fn distill(races: [Race], quorum: Quorum) -> Starter {
   known = facts_of(first_look, races).map(own => Frozen.of(own))
   made = with_names_that_fit(tops, quorum, known, Findings { items: first_look.items })
   for index, race in races {
-    if not reproduces(made, index, race.tree) { panic("the starter doesn't give a race back") }
+    if not reproduces(made, index, race.tree) {
+      if is_past_limits(made.races[index]) { fail TooMuch { race: race.name } }
+      panic("the starter doesn't give a race back")
+    }
   }
 
   made
+}
+
+fn is_past_limits(given: Values) -> Bool {
+  _ = values.decode(values.encode(given)) catch json.Error(e) {
+    return e.cause is :too_large | :too_deep
+  }
+
+  false
 }
 
 const max_name_bytes = 255  // This is Linux's limit.

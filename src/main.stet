@@ -213,6 +213,7 @@ fn main() -> u8 {
     warn(match failure {
       cli.Error(mistake) => return cli.report(mistake)
       Refusal(refusal) => refusal.message
+      distill.TooMuch(e) => "{e.race}'s values are too large or too deeply nested for fill to read"
       io.Error(cause) => cause.unquoted()
     })
 
