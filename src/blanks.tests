@@ -33,3 +33,12 @@ test "places have to be seen to vary together" {
   expect sharing(["1,2,_", "_,2,3"]) == "0 plain, 1 plain"
   expect sharing(["Bath,Bath,Hull,_", "Bath,Bath,_,York"]) == "0 plain, 1 plain"
 }
+
+test "a sheet of small numbers doesn't compare each with dozens of others" {
+  var blanks = Blanks.new()
+  for number in 1000..2000 {
+    blanks.bind(column("{number % 10},{number / 10 % 10},{number / 100}"))
+  }
+
+  expect blanks.candidates(column("1,2,10")).size == 1
+}
