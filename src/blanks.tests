@@ -42,3 +42,26 @@ test "a sheet of small numbers doesn't compare each with dozens of others" {
 
   expect blanks.candidates(column("1,2,10")).size == 1
 }
+
+type Digit = Int where 0 <= it <= 3
+type Digits = [Digit?; 4]
+
+fn digit_column(digits: Digits) -> Column {
+  column(digits.map(digit => digit.map(known => "{known}") else "_").join(","))
+}
+
+type Sheet = List<Digits> where it.size <= 60
+
+test "a place is tried against just the blanks that it meets and never contradicts" (
+  sheet: Sheet,
+  digits: Digits,
+) {
+  var blanks = Blanks.new()
+  for earlier in sheet { blanks.bind(digit_column(earlier)) }
+
+  place = digit_column(digits)
+  expect blanks.candidates(place) == List.filled_by(blanks.columns.size, id => id).filter(id => {
+    both = place.keys().filter(row => blanks.columns[id].has(row))
+    not both.is_empty() and both.all(row => blanks.columns[id].get(row) == place.get(row))
+  })
+}
