@@ -1,4 +1,5 @@
 // Decides which places share a blank.
+import fnv
 import ./styles { Style }
 
 // What a place or a blank holds in each row that has it. A row is a past race, or one item of a
@@ -10,8 +11,7 @@ pub data Binding { place: Column, blank: Size, style: Style }
 pub type Blanks {
   pub readonly columns: List<Column> = [],
   pub readonly bindings: List<Binding> = [],
-  // Blanks by a row and their value there. It only suggests candidates.
-  index: Map<(Int, Text), List<Size>> = Map(),
+  index: Index = Index {},  // It only suggests candidates.
 }
   claim every binding in @bindings {
     binding.blank < @columns.size and follows(binding.place, binding.style, @columns[binding.blank])
@@ -57,7 +57,7 @@ pub fn Blanks.bind(edit self, place: Column) {
   claim @bindings[@bindings.size - 1].place == place
 
   (blank, style) = @find(place) else (@columns.size, Style.plain)
-  add_to_index(edit @index, place, blank)
+  @index.add(place, blank)
   if blank == @columns.size { @columns.push(place) } else { extend(edit @columns[blank], place) }
 
   @bindings.push(Binding { place, blank, style })
@@ -131,22 +131,28 @@ fn extend(edit blank: Column, place: Column) {
 // enough to list the first of them.
 const max_blanks_listed = 64
 
-fn index_key(row: Int, text: Str) -> (Int, Text) {
-  (row, Style.compact.spell(text.first_bytes(200)))
-}
+// `listed` has blanks by a row and the key of their value there, and `keys` has the reverse.
+data Index { listed: Map<(Int, u64), List<Size>> = Map(), keys: Map<(Size, Int), u64> = Map() }
 
-fn add_to_index(edit index: Map<(Int, Text), List<Size>>, place: Column, blank: Size) {
+// It's the same however the value is spelled.
+fn key_of(text: Str) -> u64 { fnv.hash_64(Style.compact.spell(text.first_bytes(200))) }
+
+fn Index.add(edit self, place: Column, blank: Size) {
   for row, text in place {
-    edit listed = index.get_or_insert(index_key(row, text), [])
+    key = key_of(text)
+    @keys[(blank, row)] = key
+    edit listed = @listed.get_or_insert((row, key), [])
     if listed.size < max_blanks_listed { listed.push_unique(blank) }
   }
 }
 
 fn Blanks.candidates(self, place: Column) -> List<Size> {
+  keys = place.map((row, text) => (row, key_of(text)))
   var found = Set<Size>()
-  for row, text in place {
-    if @index.get(index_key(row, text)) is some(listed) { found.extend(listed) }
+  for key in keys {
+    if @index.listed.get(key) is some(listed) { found.extend(listed) }
   }
 
+  found.retain(blank => keys.all(((row, key)) => (@index.keys.get((blank, row)) else key) == key))
   found.keys().sorted()
 }

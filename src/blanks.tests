@@ -65,3 +65,11 @@ test "a place is tried against just the blanks that it meets and never contradic
     not both.is_empty() and both.all(row => blanks.columns[id].get(row) == place.get(row))
   })
 }
+
+test "letters that change with their case don't keep a town from its blank" {
+  town =
+    each("Gießen", "Kırşehir", "İzmir", "Βόλος", "St. John's", "Łódź", "Ærø", "’s-Hertogenbosch")
+  style = each(Style.all)
+  expect sharing(["{town},New York", "{style.spell(town)},{style.spell("New York")}"])
+    == "0 plain, 0 {style.name}"
+}
