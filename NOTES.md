@@ -10,6 +10,20 @@
   fits every race.
 - **Does "reproduces its matched paths" cover what's in the files?** It's taken to: names, kinds,
   bytes and link targets. Owners, times and exact modes aren't reproduced.
+- **Should a town or a year be a blank where it never varied?** Today it isn't, so a permit that
+  only the two races in York had says York in the next race too, with no warning. Making it a blank
+  would also change a line such as "first run in York".
+- **Should look-alikes that every race has word for word stay out of a repeat?** Today three
+  letters that every race sent become one `{{letter.name}}.txt` if one race sent a fourth, and their
+  own sentences are only in past/. Keeping them apart would do the same to sponsors who return.
+- **Should `fill` know where the past races are?** Today it doesn't, so `--out` may make a new
+  folder inside one. The starter could record their paths, which go stale when it's moved.
+- **Should a race that's edited during a run be noticed?** Today a binary file that's replaced
+  after it was compared gets into the starter as it is then. Noticing means hashing each copy.
+- **Should an entry keep its group?** Today a file that only the finance group could read is copied
+  with the same mode and the user's own group. It could be made the user's alone instead.
+- **Should formats that look like text be left whole?** Today a PDF with no control byte gets blanks
+  inside it, and filling them can break it. They could be listed as binary by their extension.
 
 ## Rules that must always hold
 1. Nothing gets into my starter unless enough of my past races have it.
@@ -21,7 +35,6 @@
 
 ## Other rules that a user would notice
 - Text that's the same in every race that has the file stays as it is, even if it's a year or a town.
-  So a permit that only the two races in York had still says York.
 - Entries are matched by name, by name apart from numbers and the race's or item's own facts, or
   else by similar contents. A file is never matched with a folder or a link.
 - Look-alike entries are a repeat if they're numbered, if their names change from race to race, or if
@@ -49,5 +62,4 @@
 - The races shouldn't be edited during a run, since binary files are copied after they're compared.
 - `fill` refuses a blank with no value and a listed path that the starter lacks. It ignores a value
   that no blank uses.
-- `fill` refuses an output inside the starter or `--from`. It doesn't know where the other past
-  races are, so it makes a new folder inside one if `--out` says so.
+- `fill` refuses an output inside the starter or `--from`.

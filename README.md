@@ -36,9 +36,10 @@ The exit code is 2 for a wrong command line, and 1 if the work is refused or fai
 | `{{#2}}` | Nothing. It tells apart two entries that want one name. |
 
 The values may also list paths, as they're written in `tree/`. Those under `"leave out"` aren't
-made, except in an item that has them under `"put in"`. That's for what few items have, such as
-a medic's notes at one station. Those under `"own files"` are copied from the folder that `--from` names. That's for a file
-such as a course map, which differs in every race and is empty in the starter.
+made, except in an item that has them under `"put in"`. That's for what few items have, such as a
+medic's notes at one station. Those under `"own files"` are copied from the folder that `--from`
+names. That's for a file such as a course map, which differs in every race and is empty in the
+starter.
 
 ## What's sure
 
@@ -48,7 +49,8 @@ Proved, for every input:
 - **Enough races (1).** Each entry of the starter that's saved, at any depth, has a match with
   entries from enough different races: `--min`, or else more than half. No race is named twice or is
   inside another, going by the system's answers. The versions that are chosen as a file's models
-  come from enough races too. That the file is then made from them is only tested.
+  come from enough races too, and so does a passage that's chosen for new.json. That the file and
+  the form are then made from those is only tested.
 - **Shared blanks (2).** Two places get markers with one name only if they vary together: between
   any two races that have both, either both change or neither does. In a repeated branch, that goes
   for any two items, and a place that's read as its race's keeps exactly its own values. The proof
@@ -67,7 +69,8 @@ Proved, for every input:
   `--from`.
 - **Filling (6).** `fill` adds an entry only under a plain name that's still free, so a value such
   as `../x` is refused. The entries that were there before keep their contents and modes.
-- The mode that's chosen for an entry lets others read and write no more than any race's did.
+- The mode that's chosen for an entry lets its group and others read and write no more than any
+  race's did. Saving it is only tested, and the group itself isn't copied.
 
 Checked on every run: before `distill` saves anything, it fills the starter in memory with each
 race's values, and stops unless that gives exactly the race's matched paths and contents. That also
@@ -78,7 +81,7 @@ Only tested:
 - Which entries are matched, which are a repeat, where blanks begin and end, which places are found
   to share one, and what they're named. These are educated guesses, so read the report.
 - The spellings, such as `slug`, which the proof of rule 2 takes as they are, and the report and
-  form.
+  form, including that no past race's facts are in the form.
 - Listing folders and saving them, with links, pipes, modes and names that aren't UTF-8. Generated
   races are distilled, saved, read back and filled on a simulated disk, and compared byte for byte.
   Scripts do the same for a few fixed races on a real one.
@@ -86,12 +89,14 @@ Only tested:
   second run.
 
 Text is held in memory, and binary files aren't. Five races with 21,000 files and 17 MB between
-them take about 5 seconds and 140 MB, and eight times as much takes about 50 seconds and 830 MB.
+them take about 5 seconds and 140 MB, and eight times as much takes about 50 seconds and 830 MB. A
+text that's all on one line and differs between races takes some 30 times its size in each.
 
 ## The code
 
 `reading` turns folders into `trees`. `matching` (with `likeness`, `repeats` and `quorum`) groups
 their entries, and `align` cuts each group's names and texts, which gives a `draft`. `marking` binds
 its places to `blanks` and names them, and `starter` writes their `markers`. `distill` does all that
-twice, the second time knowing each race's `facts`. `layout` and `report` add the other files, and
-`saving` writes them.
+twice, the second time knowing the `facts` of each race and item, and again if a name came out too
+long. `layout` adds the `report`, the `form` and the values, and `saving` writes them. The gate
+doesn't run slow/huge.sh.
