@@ -129,6 +129,67 @@ test "distill makes a starter that gives a past race back, and a new one" with s
   })
 }
 
+fn summary(entries: Int, warning: Str = "") -> CommandResult {
+  flagged = if warning == "" {
+    ""
+  } else {
+    "{warning} may still name a past race: see \"Check by hand\" in the report.\n"
+  }
+
+  CommandResult {
+    stdout: "The starter has {entries} entries, each found in at least 2 of 3 races.\n{flagged}"
+      + "Read report.txt in it, and fill in a copy of new.json for the next race.\n",
+  }
+}
+
+test "a permit that only the York races had is flagged, and left as it is" with scenarios {
+  scenarios.run(main, autostart: false, () => {
+    for (town, year) in [("York", 2024), ("Bath", 2025), ("York", 2026)] {
+      write_file("{town}-{year}/about.txt", "{town} Marathon {year}\n")
+      if town == "York" {
+        write_file("York-{year}/permit.txt", "To York Council, {year}\n")
+      }
+    }
+
+    expect run_command("distill York-2024 Bath-2025 York-2026 -o s") == summary(2, "1 entry")
+    expect read_file("s/tree/permit.txt") == `To York Council, {{year}}` + "\n"
+    expect read_file("s/report.txt") is some(text)
+      and text.lines()[1..6] == ["", "Check by hand", "  permit.txt  York  town", "", "Blanks"]
+  })
+}
+
+test "a town that every race named isn't flagged, and nor is part of a word" with scenarios {
+  scenarios.run(main, autostart: false, () => {
+    for (town, year) in [("York", 2024), ("Bath", 2025), ("York", 2026)] {
+      write_file("{town}-{year}/about.txt", "{town} Marathon {year}\n")
+      write_file("{town}-{year}/history.txt", "Our club was first run in York.\n")
+      if town == "York" {
+        write_file("York-{year}/permit.txt", "To the Yorkshire police, {year}\n")
+      }
+    }
+
+    expect run_command("distill York-2024 Bath-2025 York-2026 -o s") == summary(3)
+    expect read_file("s/report.txt") is some(text) and not text.contains("Check by hand")
+  })
+}
+
+test "an entry counts once, however often and in whatever spellings it names a town"
+    with scenarios {
+  scenarios.run(main, autostart: false, () => {
+    write_file("race-2025/about.txt", "Bath Marathon 2025\n")
+    for year in [2024, 2026] {
+      write_file("race-{year}/about.txt", "New York Marathon {year}\n")
+      write_file("race-{year}/new-york-ferry.txt", "Boats leave on the hour.\n")
+      write_file("race-{year}/banner.txt", "NEW YORK WELCOMES YOU\nRun New York!\n")
+    }
+
+    expect run_command("distill race-2024 race-2025 race-2026 -o s") == summary(3, "2 entries")
+    expect read_file("s/report.txt") is some(text)
+      and text.lines()[3..6]
+        == ["  banner.txt          New York  town", "  new-york-ferry.txt  New York  town", ""]
+  })
+}
+
 test "--min says how many races are enough" with scenarios {
   with_races(() => {
     expect run_command("distill a b c -o all --min 3").exit_code == 0
