@@ -10,9 +10,6 @@
   fits every race.
 - **Does "reproduces its matched paths" cover what's in the files?** It's taken to: names, kinds,
   bytes and link targets. Owners, times and exact modes aren't reproduced.
-- **Should a town or a year be a blank where it never varied?** Today it isn't, so a permit that
-  only the two races in York had says York in the next race too, with no warning. Making it a blank
-  would also change a line such as "first run in York".
 - **Should look-alikes that every race has word for word stay out of a repeat?** Today three
   letters that every race sent become one `{{letter.name}}.txt` if one race sent a fourth, and their
   own sentences are only in past/. Keeping them apart would do the same to sponsors who return.
@@ -32,9 +29,13 @@
 4. My past races are never changed, and nothing that I already have is overwritten.
 5. A starter or a new race appears whole or not at all.
 6. No value that I fill in can put a file outside the new folder, or on top of another file.
+7. An entry that may still name a past race, by the rule in README.md, is always flagged. Flagging
+   changes nothing in the tree or the values.
 
 ## Other rules that a user would notice
 - Text that's the same in every race that has the file stays as it is, even if it's a year or a town.
+- Where every race that has a file lists it under "own files", its name is taken from them all, and
+  may be flagged. A value that's only spacing or punctuation isn't flagged.
 - Entries are matched by name, by name apart from numbers and the race's or item's own facts, or
   else by similar contents. A file is never matched with a folder or a link.
 - Look-alike entries are a repeat if they're numbered, if their names change from race to race, or if

@@ -41,6 +41,19 @@ medic's notes at one station. Those under `"own files"` are copied from the fold
 names. That's for a file such as a course map, which differs in every race and is empty in the
 starter.
 
+## Three guesses
+
+**An old town.** If only the York races had a permit, nothing shows whether York is meant in it, so
+its text stays. `distill` warns, and the report lists it under "Check by hand". An entry is flagged
+if all the races that it's taken from had one value of three or more characters for a blank of the
+whole race, another race had a different one, and the value is still in its name, text or link
+target, as whole words in any of the spellings above. It isn't taken from a race that lists it under
+"own files". The words may be innocent, as in "first run in York". These are missed:
+- A value that's shorter, that every race shared, or that's an item's, such as a station's street.
+- A town that's no blank, as when only the races' folders are named after it.
+- Any other spelling, such as "N.Y." or "Yorkshire", and a value that's split over two lines.
+- Whatever is inside a binary file.
+
 ## What's sure
 
 The numbers are those of the rules in NOTES.md.
@@ -82,6 +95,7 @@ Only tested:
   to share one, and what they're named. These are educated guesses, so read the report.
 - The spellings, such as `slug`, which the proof of rule 2 takes as they are, and the report and
   form, including that no past race's facts are in the form.
+- Which entries are flagged (7). A slow model of the rule gives the same rows for generated races.
 - Listing folders and saving them, with links, pipes, modes and names that aren't UTF-8. Generated
   races are distilled, saved, read back and filled on a simulated disk, and compared byte for byte.
   Scripts do the same for a few fixed races on a real one.
@@ -98,5 +112,5 @@ text that's all on one line and differs between races takes some 30 times its si
 their entries, and `align` cuts each group's names and texts, which gives a `draft`. `marking` binds
 its places to `blanks` and names them, and `starter` writes their `markers`. `distill` does all that
 twice, the second time knowing the `facts` of each race and item, and again if a name came out too
-long. `layout` adds the `report`, the `form` and the values, and `saving` writes them. The gate
-doesn't run slow/huge.sh.
+long. Then it looks for `leftovers` of past races. `layout` adds the `report`, the `form` and the
+values, and `saving` writes them. The gate doesn't run slow/huge.sh.

@@ -6,6 +6,7 @@ import ./blanks { Column }
 import ./draft { Findings }
 import ./facts { Facts }
 import ./fill
+import ./leftovers
 import ./quorum { Quorum }
 import ./starter { Starter }
 import ./trees { Entry, Tree }
@@ -31,7 +32,8 @@ pub fn distill(races: [Race], quorum: Quorum) -> Starter {
   nothing_known = List.filled(races.size, Frozen.of(Facts.new()))
   first_look = starter.make(draft.make(tops, quorum, nothing_known))
   known = facts_of(first_look, races).map(own => Frozen.of(own))
-  made = with_names_that_fit(tops, quorum, known, Findings { items: first_look.items })
+  var made = with_names_that_fit(tops, quorum, known, Findings { items: first_look.items })
+  made.leftovers = leftovers.find(made, race_blanks(made))
   for index, race in races {
     if not reproduces(made, index, race.tree) {
       if is_past_limits(made.races[index]) { fail TooMuch { race: race.name } }

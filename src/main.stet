@@ -86,6 +86,7 @@ fn run_distill(folders: [cli.File], options: Distill) {
   made = distill.distill(races, quorum)
   save(options.out, layout.files(made, races, quorum), mode, origins)
   Console.print(report.summary(made, quorum))
+  if report.warning(made) is some(warning) { Console.print(warning) }
   Console.print("Read report.txt in it, and fill in a copy of new.json for the next race.")
 }
 

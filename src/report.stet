@@ -13,15 +13,25 @@ pub fn summary(made: Starter, quorum: Quorum) -> Text {
     + "{quorum.needed} of {quorum.races} races."
 }
 
+const check_title = "Check by hand"
+
+pub fn warning(made: Starter) -> Text? {
+  if made.leftovers.is_empty() { return none }
+  entries = made.leftovers.size.with_noun("entry", "entries")
+  "{entries} may still name a past race: see \"{check_title}\" in the report."
+}
+
 pub fn write(made: Starter, races: [Race], quorum: Quorum) -> Text {
   race_rows =
     List.filled_by(races.size, race => Row { label: races[race].name, values: made.races[race] })
-  var sections: List<Text> = [
-    summary(made, quorum) + "\n",
-    section("Blanks", blank_rows(made, races)),
-  ]
-  sections.append(repeat_sections(race_rows))
   by_path = made.matches.sorted_by(matched => matched.path.replace("/", "\u{0}"))
+  var sections: List<Text> = [summary(made, quorum) + "\n"]
+  if not made.leftovers.is_empty() {
+    sections.push(section(check_title, by_path.flat_map(matched => leftover_rows(made, matched))))
+  }
+
+  sections.push(section("Blanks", blank_rows(made, races)))
+  sections.append(repeat_sections(race_rows))
   sections.push(section("In the starter", by_path.map(matched => match_row(matched, races))))
   for index, race in races {
     sections.push(section("Left out of {race.name}", left_out(made, index, race)))
@@ -47,6 +57,11 @@ fn cell(value: Str?) -> Text {
     if text.is_blank() { json.quote(text) } else { Text(text.trim()) },
     max_cell_columns,
   )
+}
+
+fn leftover_rows(made: Starter, matched: Match) -> List<List<Text>> {
+  found = made.leftovers.get(matched.path) else return []
+  found.map(leftover => copy [shown_path(matched), cell(leftover.value), leftover.blank][..])
 }
 
 fn blank_rows(made: Starter, races: [Race]) -> List<List<Text>> {
@@ -111,8 +126,11 @@ fn match_row(matched: Match, races: [Race]) -> List<Text> {
     notes.push("differs in {matched.own_races.map(race => races[race].name).join(", ")}")
   }
 
-  slash = if members[0].entry.body is :folder(_) { "/" } else { "" }
-  ["{count} of {quorum.races}", "{matched.path}{slash}", notes.join("; ")]
+  ["{count} of {quorum.races}", shown_path(matched), notes.join("; ")]
+}
+
+fn shown_path(matched: Match) -> Text {
+  if matched.group.members[0].entry.body is :folder(_) { "{matched.path}/" } else { matched.path }
 }
 
 fn left_out(made: Starter, index: Int, race: Race) -> List<List<Text>> {

@@ -1,6 +1,7 @@
 // Turns a draft into a starter: a tree with named blanks, and each race's values for them.
 import ./draft { Draft, Node, Template }
 import ./facts { ItemValues }
+import ./leftovers { Leftovers }
 import ./markers { Marker, Piece }
 import ./marking { Mark, Marking }
 import ./quorum { Group, Member, Quorum }
@@ -18,8 +19,13 @@ pub data Match {
   own_races: List<Size>,  // those that bring their own file
 }
 
-// `races` has each past race's values.
-pub data Starter { tree: Tree, races: List<Values>, matches: List<Match>, items: ItemValues }
+pub data Starter {
+  tree: Tree,
+  races: List<Values>,  // each past race's values
+  matches: List<Match>,
+  items: ItemValues,
+  leftovers: Leftovers = Map(),  // `distill` looks for these once the starter is finished
+}
 
 // Whether each entry of the tree, at any depth, has a match with its path.
 pub spec fn is_matched(tree: Tree, folder: [u8], matches: [Match]) -> Bool {
