@@ -190,6 +190,59 @@ test "an entry counts once, however often and in whatever spellings it names a t
   })
 }
 
+const three_races: List<(Text, Int)> = [("York", 2024), ("Bath", 2025), ("Ely", 2026)]
+const distill_three = "distill York-2024 Bath-2025 Ely-2026 -o s"
+
+fn letter(race: Str, sentence: Str) -> Text {
+  "{race}\nRace Office\n\nDear Sir or Madam,\n\n{sentence}\n\nYours faithfully,\nThe Race Director\n"
+}
+
+test "one race's extra letter doesn't lose those that every race sent" with scenarios {
+  usual = [
+    ("council", "Please close the High Street and the ring road from six until three."),
+    ("police", "We ask for twelve officers at the junctions marked on the map."),
+    ("hospital", "Our medical tent will send any serious case to your emergency ward."),
+  ]
+
+  scenarios.run(main, autostart: false, () => {
+    for (town, year) in three_races {
+      race = "{town} Marathon {year}"
+      write_file("{town}-{year}/about.txt", "{race}\n")
+      for (name, sentence) in usual {
+        write_file("{town}-{year}/letters/{name}.txt", letter(race, sentence))
+      }
+    }
+
+    extra = "May we borrow the playing field for parking on the day?"
+    write_file("Ely-2026/letters/school.txt", letter("Ely Marathon 2026", extra))
+    expect run_command(distill_three) == summary(5)
+    for (name, sentence) in usual {
+      expect read_file("s/tree/letters/{name}.txt")
+        == letter(`{{town}} Marathon {{year}}`, sentence)
+    }
+  })
+}
+
+test "sponsors who return are still one repeat" with scenarios {
+  scenarios.run(main, autostart: false, () => {
+    for (town, year) in three_races {
+      race = "{town} Marathon {year}"
+      write_file("{town}-{year}/about.txt", "{race}\n")
+      var sponsors: List<(Str, Str)> = [("Acme", "gold"), ("Bolt", "silver")]
+      if town == "Bath" { sponsors.push(("Cato", "bronze")) }
+      if town == "Ely" { sponsors.push(("Dune", "gold")) }
+      for (name, tier) in sponsors {
+        write_file(
+          "{town}-{year}/sponsors/{name.lower_ascii()}.txt",
+          "Agreement with {name}\nfor {race}\nTier: {tier}\nPayment is due in thirty days.\n",
+        )
+      }
+    }
+
+    expect run_command(distill_three) == summary(3)
+  })
+}
+
 test "--min says how many races are enough" with scenarios {
   with_races(() => {
     expect run_command("distill a b c -o all --min 3").exit_code == 0
