@@ -10,9 +10,6 @@
   fits every race.
 - **Does "reproduces its matched paths" cover what's in the files?** It's taken to: names, kinds,
   bytes and link targets. Owners, times and exact modes aren't reproduced.
-- **Should look-alikes that every race has word for word stay out of a repeat?** Today three
-  letters that every race sent become one `{{letter.name}}.txt` if one race sent a fourth, and their
-  own sentences are only in past/. Keeping them apart would do the same to sponsors who return.
 - **Should `fill` know where the past races are?** Today it doesn't, so `--out` may make a new
   folder inside one. The starter could record their paths, which go stale when it's moved.
 - **Should a race that's edited during a run be noticed?** Today a binary file that's replaced
@@ -41,6 +38,9 @@
 - Look-alike entries are a repeat if they're numbered, if their names change from race to race, or if
   they're like folders below the top. One with much of its own material in every race stays apart.
   A number in the midst of a series belongs to it, even if it's also the race's year.
+- A letter that stays its own entry, by the rule in README.md, does so in every race that has its
+  name. Names are compared apart from the race's facts and year, and A to Z in words without case.
+  The look-alikes that are left are still a repeat, unless too few races have several of them.
 - Branches whose items go in step, such as a folder and a sign for each station, share one list.
 - An entry that no more than half of a repeat's items had is under "leave out" in new.json.
 - A name that would pass 255 bytes with its blanks in it is one blank.

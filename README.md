@@ -54,6 +54,17 @@ target, as whole words in any of the spellings above. It isn't taken from a race
 - Any other spelling, such as "N.Y." or "Yorkshire", and a value that's split over two lines.
 - Whatever is inside a binary file.
 
+**A letter among its look-alikes.** Files on one letterhead may be letters that you always send, or a
+list that changes, as sponsors do. A file stays its own entry if its name has no number but its
+race's year, and enough races, and at least two, have it under that name with eight or more words of
+its own. Those are different words that it has in every one of those races, and that most of its
+look-alikes lack. So:
+- A letter with fewer words of its own may still join a repeat, and so may a folder or a file such
+  as letter-2.txt. Its own words are then only in past/. Chinese and Japanese count as no words.
+- A returning sponsor with eight words of its own stays apart from the other sponsors.
+- A race's year is the first in its folder's name, or else its value for `year`. With neither, a
+  year in a file's name is a number like any other.
+
 ## What's sure
 
 The numbers are those of the rules in NOTES.md.
@@ -95,7 +106,8 @@ Only tested:
   to share one, and what they're named. These are educated guesses, so read the report.
 - The spellings, such as `slug`, which the proof of rule 2 takes as they are, and the report and
   form, including that no past race's facts are in the form.
-- Which entries are flagged (7). A slow model of the rule gives the same rows for generated races.
+- Which entries are flagged (7), and which letters stay their own entries. A slow model of each rule
+  gives the same answers for generated races.
 - Listing folders and saving them, with links, pipes, modes and names that aren't UTF-8. Generated
   races are distilled, saved, read back and filled on a simulated disk, and compared byte for byte.
   Scripts do the same for a few fixed races on a real one.
@@ -108,8 +120,8 @@ text that's all on one line and differs between races takes some 30 times its si
 
 ## The code
 
-`reading` turns folders into `trees`. `matching` (with `likeness`, `repeats` and `quorum`) groups
-their entries, and `align` cuts each group's names and texts, which gives a `draft`. `marking` binds
+`reading` turns folders into `trees`. `matching` (with `likeness`, `repeats`, `letters` and
+`quorum`) groups their entries, and `align` cuts each group's names and texts, which gives a `draft`. `marking` binds
 its places to `blanks` and names them, and `starter` writes their `markers`. `distill` does all that
 twice, the second time knowing the `facts` of each race and item, and again if a name came out too
 long. Then it looks for `leftovers` of past races. `layout` adds the `report`, the `form` and the

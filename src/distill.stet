@@ -7,8 +7,10 @@ import ./draft { Findings }
 import ./facts { Facts }
 import ./fill
 import ./leftovers
+import ./naming
 import ./quorum { Quorum }
 import ./starter { Starter }
+import ./tokens
 import ./trees { Entry, Tree }
 import ./values { Values }
 
@@ -80,7 +82,14 @@ fn with_names_that_fit(
 }
 
 pub fn facts_of(made: Starter, races: [Race]) -> List<Facts> {
-  facts.learn(race_blanks(made).values() + name_columns(races), races.size)
+  columns = race_blanks(made)
+  var known = facts.learn(columns.values() + name_columns(races), races.size)
+  for index, race in races {
+    in_name = tokens.split(race.name).first_where(token => naming.is_year(token.text))
+    known[index].year = in_name?.text else columns.get("year")?.get(index)
+  }
+
+  known
 }
 
 // The values of each blank that belongs to a whole race.

@@ -10,7 +10,12 @@ import ./tokens { Token }
 
 // One race's facts, by the hash of their letters and digits. A fact has the same id in every race.
 // An item of a repeat has facts too, and `outer` has those of the race or item that it's in.
-pub type Facts { ids: Map<u64, u64>, prefixes: Set<u64>, outer: Frozen<Facts>? = none }
+pub type Facts {
+  ids: Map<u64, u64>,
+  prefixes: Set<u64>,
+  outer: Frozen<Facts>? = none,
+  pub year: Text? = none,  // a race's, even if every race has the same
+}
 
 // The blanks and values of each item of a repeat, by its race and its path there.
 pub type ItemValues = Map<(Size, Text), Map<Text, Text?>>

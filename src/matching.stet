@@ -104,6 +104,7 @@ pub fn children(parents: [Member], known: [Frozen<Facts>]) -> List<Member> {
         path: trees.join(parent.path, name),
         name,
         facts_in_name,
+        year: known[parent.race].year,
         entry,
       })
     }

@@ -77,7 +77,7 @@ pub fn is_passage(values: [Text]) -> Bool {
 
 fn is_one_number(value: Str) -> Bool { tokens.split(value) is [Token { kind: :number, .. }] }
 
-fn is_year(value: Str) -> Bool { value.size == 4 and value.to_int() is some(1900..=2099) }
+pub fn is_year(value: Str) -> Bool { value.size == 4 and value.to_int() is some(1900..=2099) }
 
 fn by_form(values: [Text], before: Str, previous: Text, next: Text) -> Str? {
   if values.all(value => is_year(value)) { return "year" }

@@ -19,6 +19,7 @@ pub data Member {
   path: Text,
   name: Text,
   facts_in_name: List<Landmark> = [],
+  year: Text? = none,  // its race's, if that's known
   entry: Frozen<Entry>,
 }
 

@@ -2,6 +2,7 @@
 // water station. A repeat keeps only what all its items share, so the aim is not to fold together
 // entries whose own names or words belong in the starter.
 import fnv
+import ./letters
 import ./likeness
 import ./names
 import ./quorum { Member, Quorum }
@@ -21,20 +22,33 @@ pub fn find(cluster: [Member], quorum: Quorum) -> List<Member> {
 
   materials = cluster.map(member => material_of(member.entry))
   shared = likeness.usual(materials)
-  alike = without_individuals(cluster, materials, shared, quorum)
+  items = choose(without_individuals(cluster, materials, shared, quorum), shared, quorum)
+  if items.is_empty() { return [] }
+
+  // The letters leave last, so that the others are the same repeat with them or without.
+  apart = letters.find(cluster, quorum)
+  if apart.is_empty() { return items }
+  rest = items.filter(item => not apart.has((item.race, item.path)))
+  if is_widespread(rest, quorum) { rest } else { choose(rest, shared, quorum) }
+}
+
+// Goes by the entries' names, and by how much they share.
+fn choose(alike: [Member], shared: Set<u64>, quorum: Quorum) -> List<Member> {
   (numbered, unnumbered) = split_by_numbering(alike)
   changing = count_changing(unnumbered, alike)
-
-  // One race's budget and its copy of that budget aren't a pattern.
-  is_widespread = races_with_several(alike, quorum, 2) >= min(2, quorum.needed)
-  if is_widespread and 2 * changing >= unnumbered.size { return alike }
+  if is_widespread(alike, quorum) and 2 * changing >= unnumbered.size { return alike }
   if races_with_several(numbered, quorum, 2) > 0 and quorum.is_met(numbered) { return numbered }
-  if not is_widespread or shared.size < min_shared_words { return [] }
+  if not is_widespread(alike, quorum) or shared.size < min_shared_words { return [] }
 
   // The names are much the same in every race, as when the course doesn't change.
   are_subfolders = alike[0].entry.body is :folder(_) and alike[0].path.has('/')
   is_open_list = changing > 0 and races_with_several(alike, quorum, 3) > 0
   if are_subfolders or is_open_list { alike } else { [] }
+}
+
+// One race's budget and its copy of that budget aren't a pattern.
+fn is_widespread(members: [Member], quorum: Quorum) -> Bool {
+  races_with_several(members, quorum, 2) >= min(2, quorum.needed)
 }
 
 // Counts the races in which one folder has at least `count` of these.

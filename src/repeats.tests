@@ -185,3 +185,22 @@ test "a race's year is the one in its folder's name, or else its blank's" {
   expect not is_folded("council-2021.txt", sentence(0, 8), ["York-2021", "Bath-2021"])
   expect is_folded("council-@.txt", sentence(0, 8), ["York-2022", "Bath-2023"])
 }
+
+test "among forty races, a letter's words are compared without trying every set of races" {
+  var rng = random.new(1)
+  share = each(0.5, 0.9)
+  cluster = List.filled_by(40, race => {
+    own = List.filled_by(200, at => word(at)).filter(_ => rng.chance(share)).join(" ")
+    files: Listing = [("council", own), (word(8000 + race), letterhead)]
+    files.map(((name, text)) => Member {
+      race,
+      row: race,
+      path: name,
+      name,
+      entry: Frozen.of(Entry { mode: 0o644, body: :text(text) }),
+    })
+  })
+
+  expect letters.find(cluster.flat_map(members => members), Quorum.majority(40)).size
+    == if share > 0.5 { 40 } else { 0 }
+}
