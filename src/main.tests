@@ -243,6 +243,24 @@ test "sponsors who return are still one repeat" with scenarios {
   })
 }
 
+test "the form doesn't ask for the byte counts inside a poster" with scenarios {
+  scenarios.run(main, autostart: false, () => {
+    for (town, year) in three_races {
+      stream = "BT /F1 12 Tf 72 720 Td ({town} Marathon {year}) Tj ET"
+      write_file("{town}-{year}/about.txt", "{town} Marathon {year}\n")
+      write_file(
+        "{town}-{year}/poster.pdf",
+        "%PDF-1.4\n4 0 obj\n<< /Length {stream.size} >>\nstream\n{stream}\nendstream\nendobj\n%%EOF\n",
+      )
+    }
+
+    write_file("hull.json", `{"town": "Hull", "year": 2027}`)
+    expect run_command(distill_three) == summary(2)
+    expect run_command("fill s hull.json -o Hull-2027") == CommandResult {}
+    expect read_file("Hull-2027/poster.pdf") == ""
+  })
+}
+
 test "--min says how many races are enough" with scenarios {
   with_races(() => {
     expect run_command("distill a b c -o all --min 3").exit_code == 0
