@@ -261,6 +261,58 @@ test "the form doesn't ask for the byte counts inside a poster" with scenarios {
   })
 }
 
+// What a document may have in it. Each # is its race's town, and each @ its year.
+table Passage | text: Str {
+  plain       | "1 0 obj\n"
+  town        | "(# Marathon) Tj\n"
+  year        | "/Date (@)\n"
+  marker      | `({{town}}) Tj`
+  braces      | `{{ pop } if }`
+  escape      | `{{!`
+  latin       | "%\u{10FEE2}\u{10FEE3}\n"
+  control     | "\u{1}"
+}
+
+type Passages = List<Passage> where it.size <= 4
+type Extension = pdf | txt | ai
+
+test "a PDF is copied whole or not at all, whatever it's called and has in it" (
+  passages: Passages,
+  extension: Extension,
+) with scenarios {
+  set_time_limit(120s)
+  name = "poster.{extension.name}"
+  written = "%PDF-" + passages.map(passage => passage.text).join("")
+  versions = three_races.map(((town, year)) => {
+    system.raw_name_bytes(written.replace("#", town).replace("@", "{year}"))
+  })
+
+  scenarios.run(main, autostart: false, () => {
+    for index, (town, year) in three_races {
+      write_file("{town}-{year}/about.txt", "{town} Marathon {year}\n")
+      write_file("{town}-{year}/{name}", versions[index])
+    }
+
+    write_file("hull.json", `{"town": "Hull", "year": 2027}`)
+    expect run_command(distill_three) == summary(2)
+    expect run_command("fill s hull.json -o new") == CommandResult {}
+    expect run_command("fill s s/past/Ely-2026.json --from Ely-2026 -o again") == CommandResult {}
+    shared: List<u8> = if versions[0] == versions[1] { versions[0] } else { [] }
+    expect read_file_bytes("s/tree/{name}") == shared and read_file_bytes("new/{name}") == shared
+    expect read_file_bytes("again/{name}") == versions[2]
+  })
+}
+
+test "a text that only mentions a PDF has blanks, whatever it's called" with scenarios {
+  start = each("%PDF", "%pdf-", " %PDF-", "See\n%PDF-", "-\n".repeat(32_768) + "%PDF-")
+  with_races(() => {
+    write_file("a/poster.pdf", "{start} 2021")
+    write_file("b/poster.pdf", "{start} 2022")
+    expect run_command("distill a b -o s").exit_code == 0
+    expect read_file("s/tree/poster.pdf") == start + ` {{year}}`
+  })
+}
+
 test "--min says how many races are enough" with scenarios {
   with_races(() => {
     expect run_command("distill a b c -o all --min 3").exit_code == 0
