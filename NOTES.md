@@ -16,8 +16,6 @@
   after it was compared gets into the starter as it is then. Noticing means hashing each copy.
 - **Should an entry keep its group?** Today a file that only the finance group could read is copied
   with the same mode and the user's own group. It could be made the user's alone instead.
-- **Should formats that look like text be left whole?** Today a PDF with no control byte gets blanks
-  inside it, and filling them can break it. They could be listed as binary by their extension.
 
 ## Rules that must always hold
 1. Nothing gets into my starter unless enough of my past races have it.
@@ -50,7 +48,10 @@
   starts as most of its versions had it, if that's enough races and it doesn't name a fact of each
   of them, such as their town. Otherwise it starts empty.
 - A file with a control byte that text doesn't have is binary, as UTF-16 and office documents are.
-  It gets no blanks inside it. It's copied if most races, and enough, have the same bytes.
+  So is one that begins with `%PDF-`. It gets no blanks inside it. It's copied if most races, and
+  enough, have the same bytes.
+- A starter that has past/ but no `format` file is of the first format, and `fill` still fills the
+  blanks inside its PDFs. In any other starter, a PDF is copied as it is.
 - If one race's version of a text has little of what the others share, the starter follows the
   others, and that race lists the file under "own files".
 - `.git`, `.hg`, `.svn`, pipes, sockets, devices, and links that may lead out of the race are left

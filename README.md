@@ -16,6 +16,7 @@ named blanks. A repeated branch, such as a folder for each water station, goes i
 | `report.txt` | What each past race would fill in, how many races had each entry, and what was left out. |
 | `past/RACE.json` | Each past race's values, in full. |
 | `new.json` | A form to copy and fill in for the next race. |
+| `format` | The version of this layout. Keep it with the rest. |
 
 `fill` makes a new folder from a starter and some values. With a past race's, it gives back that
 race's matched paths, byte for byte:
@@ -65,6 +66,12 @@ look-alikes lack. So:
 - A race's year is the first in its folder's name, or else its value for `year`. With neither, a
   year in a file's name is a number like any other.
 
+**A PDF.** A file that begins with `%PDF-` is binary, whatever its name and other bytes, and so is
+one with a control byte that text doesn't have. A town inside it isn't filled in or flagged. Any
+other file is text and may get blanks, which can break it if it counts its own bytes. That goes for
+PostScript, RTF and a PDF with anything before `%PDF-`. A starter from before there was a `format`
+file keeps the blanks in its PDFs, so distill its races again.
+
 ## What's sure
 
 The numbers are those of the rules in NOTES.md.
@@ -102,8 +109,9 @@ shows that each race has the entries that it was counted for. That the check nev
 run, and that it notices a wrong starter, is only tested.
 
 Only tested:
-- Which entries are matched, which are a repeat, where blanks begin and end, which places are found
-  to share one, and what they're named. These are educated guesses, so read the report.
+- Which files are binary, which entries are matched, which are a repeat, where blanks begin and end,
+  which places are found to share one, and what they're named. These are educated guesses, so read
+  the report.
 - The spellings, such as `slug`, which the proof of rule 2 takes as they are, and the report and
   form, including that no past race's facts are in the form.
 - Which entries are flagged (7), and which letters stay their own entries. A slow model of each rule
@@ -121,8 +129,9 @@ text that's all on one line and differs between races takes some 30 times its si
 ## The code
 
 `reading` turns folders into `trees`. `matching` (with `likeness`, `repeats`, `letters` and
-`quorum`) groups their entries, and `align` cuts each group's names and texts, which gives a `draft`. `marking` binds
-its places to `blanks` and names them, and `starter` writes their `markers`. `distill` does all that
-twice, the second time knowing the `facts` of each race and item, and again if a name came out too
-long. Then it looks for `leftovers` of past races. `layout` adds the `report`, the `form` and the
-values, and `saving` writes them. The gate doesn't run slow/huge.sh.
+`quorum`) groups their entries, and `align` cuts each group's names and texts, which gives a
+`draft`. `marking` binds its places to `blanks` and names them, and `starter` writes their
+`markers`. `distill` does all that twice, the second time knowing the `facts` of each race and item,
+and again if a name came out too long. Then it looks for `leftovers` of past races. `layout` adds
+the `report`, the `form` and the values, and `saving` writes them. The gate doesn't run
+slow/huge.sh.

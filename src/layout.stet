@@ -10,6 +10,12 @@ import ./values
 
 pub const tree_folder = "tree"
 
+const format_file = "format"
+
+// The first format had no file to say so, and could have blanks inside a PDF. A starter with no
+// past/ was made by hand. `names` are those at the starter's top.
+pub fn is_first_format(names: [Text]) -> Bool { names.has("past") and not names.has(format_file) }
+
 pub spec fn has_tree(top: Tree, made: Starter) -> Bool {
   top.get(tree_folder) is some(entry) and entry.body is :folder(tree) and identical(tree, made.tree)
 }
@@ -52,6 +58,7 @@ pub fn files(made: Starter, races: [Race], quorum: Quorum) -> Tree {
   }
 
   var top = Tree()
+  top[format_file] = file("2\n", 0o666)
   top[tree_folder] = folder(copy made.tree)
   top["past"] = folder(past)
   top["report.txt"] = file(report.write(made, races, quorum), mode)

@@ -157,10 +157,10 @@ fn run_fill(starter: cli.File, values_file: cli.File, options: Fill) {
     fail Refusal { message: "{values_file.text()}: {e}" }
   }
 
-  var origins: List<io.Folder> = [
-    io.Folder.open_to_read(starter.path()).subfolder(layout.tree_folder),
-  ]
-  scan = reading.scan_all(origins).remove(0)
+  top = io.Folder.open_to_read(starter.path())
+  var origins: List<io.Folder> = [top.subfolder(layout.tree_folder)]
+  pdfs_may_be_text = layout.is_first_format(top.list_names(""))
+  scan = reading.scan_all(origins, pdfs_may_be_text).remove(0)
   for (path, reason) in scan.skipped { warn("skipped {path}: {reason.explanation}") }
 
   tree = fill.fill(scan.tree, given, own_origin: 1) catch e {

@@ -303,6 +303,18 @@ test "a PDF is copied whole or not at all, whatever it's called and has in it" (
   })
 }
 
+test "a PDF's blanks are filled only in a starter of the first format" with scenarios {
+  with_starter(() => {
+    write_file("s/tree/poster.pdf", `%PDF-1.4 ({{town}})`)
+    expect run_command("fill s york.json -o by_hand") == CommandResult {}
+    expect read_file("by_hand/poster.pdf") == `%PDF-1.4 ({{town}})`
+
+    write_file("s/past/bath.json", `{"town": "Bath", "year": 2024}`)
+    expect run_command("fill s s/past/bath.json -o bath") == CommandResult {}
+    expect read_file("bath/poster.pdf") == "%PDF-1.4 (Bath)"
+  })
+}
+
 test "a text that only mentions a PDF has blanks, whatever it's called" with scenarios {
   start = each("%PDF", "%pdf-", " %PDF-", "See\n%PDF-", "-\n".repeat(32_768) + "%PDF-")
   with_races(() => {

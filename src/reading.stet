@@ -16,7 +16,7 @@ pub table SkipReason | explanation: Str {
 pub data Scan { tree: Tree, mode: Mode, skipped: List<(Text, SkipReason)> }
 
 // Returns a scan of each folder. A binary file's origin is its folder's position.
-pub fn scan_all(folders: [io.Folder]) -> List<Scan> {
+pub fn scan_all(folders: [io.Folder], pdfs_may_be_text: Bool = false) -> List<Scan> {
   var size_counts = Map<Int, Int>()
   for folder in folders {
     for entry in folder.walk(path => skip_by_name(path.cut_last('/').1 else path) is none) {
@@ -25,14 +25,19 @@ pub fn scan_all(folders: [io.Folder]) -> List<Scan> {
   }
 
   List.filled_by(folders.size, origin => {
-    reader = Reader { top: folders[origin], origin, size_counts }
+    reader = Reader { top: folders[origin], origin, size_counts, pdfs_may_be_text }
     var skipped = List<(Text, SkipReason)>()
     tree = reader.folder("", edit skipped)
     Scan { tree, mode: file_details.metadata_of(folders[origin]).mode & 0o777, skipped }
   })
 }
 
-data Reader { top: read io.Folder, origin: Size, size_counts: read Map<Int, Int> }
+data Reader {
+  top: read io.Folder,
+  origin: Size,
+  size_counts: read Map<Int, Int>,
+  pdfs_may_be_text: Bool,
+}
 
 fn skip_by_name(name: Str) -> SkipReason? {
   if name is ".git" | ".hg" | ".svn" { return :history }
@@ -74,6 +79,9 @@ fn Reader.folder(self, folder: Str, edit skipped: List<(Text, SkipReason)>) -> T
 // Control bytes that text doesn't have. Tabs, line ends, page breaks and escapes aren't among them.
 const binary_bytes = ascii_set_where(c => c is 0..=8 | 14..=25 | 28..=31)
 
+// A PDF may have none of those, but it counts its own bytes, so a filled blank would break it.
+const pdf_start = "%PDF-"
+
 fn Reader.file(self, path: Str) -> Body {
   // A text is the whole file, and so is what a digest was taken of.
   claim never uses files except [files.read]
@@ -93,7 +101,9 @@ fn Reader.file(self, path: Str) -> Body {
 
   file = @top.open(path)
   file.fail_if_changed(() => {
-    if text_of(file) is some(bytes) { return Body.text(system.decode_file_name(bytes)) }
+    if text_of(file, @pdfs_may_be_text) is some(bytes) {
+      return Body.text(system.decode_file_name(bytes))
+    }
 
     // A file whose size no other has can't equal another, so most photos and films aren't read
     // through.
@@ -103,7 +113,7 @@ fn Reader.file(self, path: Str) -> Body {
 }
 
 // Returns none for a binary file, as soon as that's clear.
-fn text_of(file: io.File) -> List<u8>? {
+fn text_of(file: io.File, pdfs_may_be_text: Bool) -> List<u8>? {
   claim every contents: List<u8> {
     if succeeds and io.holds(file.name, contents) and result is some(bytes) { bytes == contents }
   }
@@ -116,6 +126,7 @@ fn text_of(file: io.File) -> List<u8>? {
 
     if chunk.find_in(binary_bytes) is not none { return none }
     bytes.append(chunk)
+    if bytes.starts_with(pdf_start) and not pdfs_may_be_text { return none }
   }
 
   bytes
