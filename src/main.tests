@@ -399,6 +399,22 @@ test "a file that's private in any one race stays so, and so does what quotes it
   })
 }
 
+test "a file for the finance group isn't opened to the user's own group" with scenarios {
+  with_races(() => {
+    for race in ["a", "b", "c"] {
+      write_file("{race}/bank.txt", "Sort code 12-34-56")
+      file_details.chmod("./{race}/bank.txt", 0o640)
+    }
+
+    expect run_command("distill a b c -o s").exit_code == 0
+    expect run_command("fill s s/past/a.json --from a -o new") == CommandResult {}
+    expect mode_of("new", "bank.txt") == 0o600 and mode_of("new", "logo.png") == 0o644
+    for path in ["tree/bank.txt", "past/a.json", "report.txt", "new.json"] {
+      expect mode_of("s", path) == 0o600
+    }
+  })
+}
+
 test "one private race makes the starter private, and what's filled from it" with scenarios {
   with_races(() => {
     race = each("a", "b", "c")
