@@ -451,6 +451,80 @@ test "a filled file is open to just those whom all that it's made from were" wit
   })
 }
 
+// Whether someone other than its owner may reach the path and read it.
+fn may_read(path: Str, is_in_group: Bool = false) -> Bool {
+  steps = path.split('/').list()
+  List.filled_by(steps.size, last => last).all(last => {
+    metadata = file_details.metadata_in(io.Folder.open_to_read("."), steps[..last + 1].join("/"))
+      else panic("nothing is there")
+    wanted = if last + 1 < steps.size { 0o1 } else { 0o4 }
+    metadata.mode & (if is_in_group { wanted << 3 } else { wanted }) != 0
+  })
+}
+
+// Something whose mode the user may have changed, and a file that has its secret.
+table Guarded | path: Str                | holder: Str              | secret: Str {
+  race        | "b"                      | "b/office/bank.txt"      | "Sort code"
+  folder      | "b/office"               | "b/office/bank.txt"      | "Sort code"
+  shared_text | "b/office/bank.txt"      | "b/office/bank.txt"      | "Sort code"
+  value       | "b/office/bank.txt"      | "b/office/bank.txt"      | "Barclays"
+  binary      | "b/office/seal.png"      | "b/office/seal.png"      | "seal"
+  left_out    | "b/drafts"               | "b/drafts/takeover/.git" | "takeover"
+  starter     | "s"                      | "s/tree/office/bank.txt" | "Sort code"
+  tree        | "s/tree"                 | "s/tree/office/bank.txt" | "Sort code"
+  edited      | "s/tree/office/bank.txt" | "s/tree/office/bank.txt" | "Sort code"
+  from        | "own"                    | "own/office/card.png"    | "Visa"
+  own_folder  | "own/office"             | "own/office/card.png"    | "Visa"
+  own_file    | "own/office/card.png"    | "own/office/card.png"    | "Visa"
+}
+
+test "no copy lets a group read what only another group could" with scenarios {
+  set_time_limit(120s)
+  guarded = each(Guarded.all)
+  access = each(0o00, 0o10, 0o40, 0o50, 0o70) | each(0o0, 0o1, 0o4, 0o5, 0o6)
+  scenarios.run(main, autostart: false, () => {
+    for (race, bank) in [("a", "Lloyds"), ("b", "Barclays")] {
+      write_file("{race}/office/bank.txt", "Sort code at {bank}")
+      write_file("{race}/office/seal.png", "\u{0}seal")
+      write_file("{race}/office/card.png", "\u{0}{race}")
+    }
+
+    write_file("b/drafts/takeover/.git", "")
+    write_file("own/office/card.png", "\u{0}Visa")
+    write_file("next.json", `{"name": "Co-op", "own files": ["office/card.png"]}`)
+
+    top = io.Folder.open_to_edit(".")
+    is_in_race = guarded.path.starts_with("b")
+    if is_in_race {
+      file_details.set_metadata(top, guarded.path, mode: 0o700 | access)
+    }
+
+    expect run_command("distill a b -o s").exit_code == 0
+    if not is_in_race {
+      file_details.set_metadata(top, guarded.path, mode: 0o700 | access)
+    }
+
+    expect run_command("fill s next.json --from own -o new") == CommandResult {}
+
+    var copies = List<Text>()
+    for output in if is_in_race { ["s", "new"][..] } else { ["new"][..] } {
+      for path, found in found_in(output) {
+        if found is :file(bytes) and bytes.contains(guarded.secret) {
+          copies.push("{output}/{path}")
+        }
+      }
+    }
+
+    expect not copies.is_empty()
+    for path in copies {
+      // The copy's group may be any people at all.
+      (by_group, by_others) = (may_read(path, is_in_group: true), may_read(path))
+      if by_group or by_others { expect may_read(guarded.holder) }
+      if access & 0o55 == 0o55 { expect by_group and by_others }
+    }
+  })
+}
+
 test "a file is executable if it was in most races" with scenarios {
   with_races(() => {
     for path in ["a/logo.png", "b/map.png", "c/map.png"] {

@@ -7,7 +7,8 @@ pub fn is_plain_name(name: Str) -> Bool {
   not name.is_empty() and name != "." and name != ".." and not name.has('/') and not name.has(0)
 }
 
-pub type Mode = Int where 0 <= it <= 0o777
+// A copy's group may not be the original's. So the group has access only if everyone may read.
+pub type Mode = Int where 0 <= it <= 0o777, it & 0o044 == 0o044 or it & 0o070 == 0
 
 // Whether the group and others may read and write no more than `other` lets them.
 pub spec fn is_as_private(mode: Mode, other: Mode) -> Bool { mode & 0o066 & other == mode & 0o066 }
