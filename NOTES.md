@@ -14,8 +14,6 @@
   folder inside one. The starter could record their paths, which go stale when it's moved.
 - **Should a race that's edited during a run be noticed?** Today a binary file that's replaced
   after it was compared gets into the starter as it is then. Noticing means hashing each copy.
-- **Should an entry keep its group?** Today a file that only the finance group could read is copied
-  with the same mode and the user's own group. It could be made the user's alone instead.
 
 ## Rules that must always hold
 1. Nothing gets into my starter unless enough of my past races have it.
@@ -26,6 +24,7 @@
 6. No value that I fill in can put a file outside the new folder, or on top of another file.
 7. An entry that may still name a past race, by the rule in README.md, is always flagged. Flagging
    changes nothing in the tree or the values.
+8. No copy lets a group read what only another group could.
 
 ## Other rules that a user would notice
 - Text that's the same in every race that has the file stays as it is, even if it's a year or a town.
@@ -58,6 +57,12 @@
   out and reported. No link inside a race is followed. A file that can't be read stops the run.
 - An entry is private if it was in any race, and executable if it was in most. The report and the
   values are as private as the most private matched entry. A race's own file stays private too.
+- Whatever is made from an entry that not everyone could read gives its group no access, so 640
+  becomes 600 and 750 becomes 700. That covers the top folder, own files, the report and the values.
+  A folder counts as readable only by those who may also enter it. An own file is as private as the
+  folders that it's in, up to `--from`, and the report as those whose skipped paths it names.
+- Only modes are looked at: not ACLs, the folders above a race, a starter or `--from`, or the mode
+  of the values that `fill` is given.
 - The races' folders aren't part of the starter's names: `--out` names the new race. Its parent
   folder has to exist. No race may be named twice or be inside another.
 - `distill` refuses a race whose values come to 1 GiB, or that has 50 repeats inside one another.

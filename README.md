@@ -101,12 +101,13 @@ Proved, for every input:
 - **Filling (6).** `fill` adds an entry only under a plain name that's still free, so a value such
   as `../x` is refused. The entries that were there before keep their contents and modes.
 - The mode that's chosen for an entry lets its group and others read and write no more than any
-  race's did. Saving it is only tested, and the group itself isn't copied.
+  race's did. Reading and saving it are only tested, and the group itself isn't copied.
 
 Checked on every run: before `distill` saves anything, it fills the starter in memory with each
 race's values, and stops unless that gives exactly the race's matched paths and contents. That also
 shows that each race has the entries that it was counted for. That the check never has to stop a
-run, and that it notices a wrong starter, is only tested.
+run, and that it notices a wrong starter, is only tested. Each mode that's handed to the save is
+checked too: it gives its group nothing unless everyone may read (8).
 
 Only tested:
 - Which files are binary, which entries are matched, which are a repeat, where blanks begin and end,
@@ -119,6 +120,8 @@ Only tested:
 - Listing folders and saving them, with links, pipes, modes and names that aren't UTF-8. Generated
   races are distilled, saved, read back and filled on a simulated disk, and compared byte for byte.
   Scripts do the same for a few fixed races on a real one.
+- That what only a group could read is closed in each copy of it (8), whether a file or a folder
+  above it kept the others out.
 - That the output appears whole or not at all (5), despite a kill, a power cut, a failing disk or a
   second run.
 

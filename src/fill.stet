@@ -102,7 +102,7 @@ fn fill_entry(
   name = spell(name_pieces, layers, path)
   filled = trees.join(position.filled_folder, name)
   body: Body = if layers.any(layer => layer.values.own_files.has(path)) {
-    :binary(Source { origin: own_origin, path: filled })
+    :binary(Source { origin: own_origin, path: filled, is_own: true })
   } else {
     match entry.body {
       :folder(children) => :folder(fill_folder(children, path, filled, layers, own_origin))

@@ -61,10 +61,21 @@ pub fn files(made: Starter, races: [Race], quorum: Quorum) -> Tree {
   top[format_file] = file("2\n", 0o666)
   top[tree_folder] = folder(copy made.tree)
   top["past"] = folder(past)
-  top["report.txt"] = file(report.write(made, races, quorum), mode)
+  top["report.txt"] = file(report.write(made, races, quorum), mode & mode_of_skipped(races))
   top["new.json"] =
     file(values.encode(form.make(made, distill.facts_of(made, races), quorum)), mode)
   top
+}
+
+// The report names each path that was skipped, even inside a private folder that's left out.
+fn mode_of_skipped(races: [Race]) -> Mode {
+  var mode: Mode = 0o777
+  for race in races {
+    above = Set.of(race.skipped.flat_map(((path, _)) => trees.folders_above(path)))
+    trees.walk(race.tree, (path, entry) => if above.has(path) { mode &= entry.mode | 0o600 })
+  }
+
+  mode
 }
 
 fn folder(take children: Tree) -> Frozen<Entry> {

@@ -2,6 +2,7 @@
 // touch files.
 import cli
 import error
+import file_details
 import file_trees
 import io
 import json
@@ -174,7 +175,8 @@ fn run_fill(starter: cli.File, values_file: cli.File, options: Fill) {
     fail Refusal { message: "the values list \"own files\", so say where they are with --from" }
   }
 
-  save(options.out, tree, scan.mode, origins)
+  mode = scan.mode & reading.mode_of(file_details.metadata_of(top))
+  save(options.out, tree, mode, origins)
 }
 
 fn check_output(out: cli.File, input: cli.File) {

@@ -444,10 +444,32 @@ test "a filled file is open to just those whom all that it's made from were" wit
     file_details.set_metadata(top, "hull/logo.png", mode: in_race)
     expect run_command("fill s hull.json -o own --from hull") == CommandResult {}
     expect run_command("fill s york.json -o usual --from hull") == CommandResult {}
-    expect mode_of("own", "logo.png") & 0o066 == in_starter & in_race & 0o066
-    expect mode_of("own", "logo.png") & 0o700 == in_starter & 0o700
-    expect mode_of("own", "hull/plan.txt") == in_starter
-    expect mode_of("usual", "logo.png") == in_starter
+    usual = if in_starter == 0o640 { 0o600 } else { in_starter }
+    allowed = match in_race {
+      0o400 | 0o640 => 0o700
+      0o604 => 0o705
+      else => 0o755
+    }
+
+    expect mode_of("own", "logo.png") == usual & allowed
+    expect mode_of("own", "hull/plan.txt") == usual and mode_of("usual", "logo.png") == usual
+  })
+}
+
+test "what was 750 becomes 700, whether it's a script, a folder or the race" with scenarios {
+  path = each("bin/start.sh", "bin", "")
+  with_races(() => {
+    for race in ["a", "b"] {
+      write_file("{race}/bin/start.sh", "echo go")
+      top = io.Folder.open_to_edit(".")
+      file_details.set_metadata(top, "{race}/{path}".trim_suffix("/"), mode: 0o750)
+    }
+
+    expect run_command("distill a b -o s").exit_code == 0
+    expect run_command("fill s s/past/a.json --from a -o new") == CommandResult {}
+    expect mode_of("s", "tree/{path}".trim_suffix("/")) == 0o700 and mode_of("new", path) == 0o700
+    expect mode_of("s") == if path == "" { 0o700 } else { 0o755 }
+    expect mode_of("s", "report.txt") == 0o600
   })
 }
 

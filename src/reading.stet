@@ -4,6 +4,7 @@ import file_trees
 import io
 import sha256
 import system
+import unix
 import ./trees { Body, Entry, Mode, Name, Source, Tree }
 
 pub table SkipReason | explanation: Str {
@@ -28,8 +29,12 @@ pub fn scan_all(folders: [io.Folder], pdfs_may_be_text: Bool = false) -> List<Sc
     reader = Reader { top: folders[origin], origin, size_counts, pdfs_may_be_text }
     var skipped = List<(Text, SkipReason)>()
     tree = reader.folder("", edit skipped)
-    Scan { tree, mode: file_details.metadata_of(folders[origin]).mode & 0o777, skipped }
+    Scan { tree, mode: mode_of(file_details.metadata_of(folders[origin])), skipped }
   })
+}
+
+pub fn mode_of(metadata: unix.Metadata) -> Mode {
+  trees.mode_for_copy(metadata.mode, is_folder: metadata.kind is :folder)
 }
 
 data Reader {
@@ -70,7 +75,7 @@ fn Reader.folder(self, folder: Str, edit skipped: List<(Text, SkipReason)>) -> T
     }
 
     plain_name = Name.of(name) else panic("a listing has only plain names")
-    tree[plain_name] = Frozen.of(Entry { mode: metadata.mode & 0o777, body })
+    tree[plain_name] = Frozen.of(Entry { mode: mode_of(metadata), body })
   }
 
   tree

@@ -4,6 +4,7 @@ import file_trees
 import io
 import system { EntryMetadata, UnpackStep }
 import tasks
+import ./reading
 import ./trees { Entry, Mode, Tree }
 
 // Fails if `to` exists. Binary files are copied from `origins`. Of each mode, the new entry keeps
@@ -48,16 +49,32 @@ pub fn save(to: Path, tree: Tree, top_mode: Mode, origins: [io.Folder]) {
         UnpackStep.file(path, metadata)
       }
       :binary(source) => {
-        file = origins[source.origin].open(source.path)
+        origin = origins[source.origin]
+        file = origin.open(source.path)
 
         // A race's own file may be more private than the starter's stand-in for it.
-        mode = entry.mode & (file_details.metadata_of(file).mode | 0o711)
+        var allowed = reading.mode_of(file_details.metadata_of(file))
+        if source.is_own { allowed &= mode_above(origin, source.path) }
+        may_run = (allowed & 0o044) >> 2
+        mode: Mode = entry.mode & (0o700 | allowed | may_run)
         copying = Copying { file, at: 0 }
         UnpackStep.file(path, EntryMetadata { mode })
       }
       :link(target) => UnpackStep.link(path, target, EntryMetadata {})
     }
   })
+}
+
+// What all the folders on the way to the path allow.
+fn mode_above(top: io.Folder, path: Str) -> Mode {
+  var mode: Mode = 0o777
+  for folder in trees.folders_above(path) {
+    mode &= reading.mode_of(
+      file_details.metadata_in(top, folder) else fail top.error(folder, :missing)
+    )
+  }
+
+  mode
 }
 
 type Copying { file: io.File, at: Size }

@@ -13,6 +13,27 @@ pub type Mode = Int where 0 <= it <= 0o777, it & 0o044 == 0o044 or it & 0o070 ==
 // Whether the group and others may read and write no more than `other` lets them.
 pub spec fn is_as_private(mode: Mode, other: Mode) -> Bool { mode & 0o066 & other == mode & 0o066 }
 
+// The most that a copy of an entry with these bits may allow.
+pub fn mode_for_copy(bits: Int, is_folder: Bool = false) -> Mode {
+  claim result & bits == result
+  claim if bits & 0o055 == 0o055 { result == bits & 0o777 }
+
+  var mode = bits & 0o777
+
+  // Whoever may list a saved folder may enter it too.
+  if is_folder { mode &= 0o733 | (mode << 2) }
+  if mode & 0o044 == 0o044 { mode } else { mode & 0o707 }
+}
+
+test mode_for_copy {
+  0o664, false => 0o664
+  0o640, false => 0o600
+  0o750, true  => 0o700
+  0o754, false => 0o754
+  0o754, true  => 0o700
+  0o2775, true => 0o775
+}
+
 pub type Tree = Map<Name, Frozen<Entry>>
 pub data Entry { mode: Mode, body: Body }
 
@@ -21,7 +42,8 @@ pub type Body = folder(Tree) | text(Text) | binary(Source) | link(Text)
 
 // Where a file's bytes are, since photos and films are too large to hold. `origin` counts the
 // folders that the command reads. `digest` is the SHA-256 of its bytes, if they were read through.
-pub data Source { origin: Size, path: Text, digest: List<u8>? = none }
+// A race's own file comes from outside the tree, so the tree's folders say nothing of its privacy.
+pub data Source { origin: Size, path: Text, digest: List<u8>? = none, is_own: Bool = false }
 
 pub type Fingerprint = digest(List<u8>) | unread(origin: Size, path: Text)
 
@@ -44,6 +66,12 @@ pub fn join(folder: Str, name: Str) -> Text {
   claim result.bytes == joined(folder, name)
 
   if folder.is_empty() { name } else { "{folder}/{name}" }
+}
+
+// Returns the path of each folder that the path is in, beginning with "" for the top.
+pub fn folders_above(path: Str) -> List<Text> {
+  steps = path.split('/').list()
+  List.filled_by(steps.size, depth => steps[..depth].join("/"))
 }
 
 // Calls `visit` with each entry and its path, and with a folder before what's in it.

@@ -23,6 +23,8 @@ for race in 2021 2022; do
   )
 done
 chmod 600 2021/pay.txt
+chmod 640 2022/anthem.wav 2022/film.mov
+chmod 750 2021/deep
 ln -s ../../a/dos.txt 2021/deep/er/up
 ln -s .././../dos.txt 2022/deep/er/up
 ln -s ./../dos.txt 2021/deep/er/over
@@ -49,6 +51,9 @@ grep -q 'outside  *a link that may lead out' starter/report.txt
 # What was private in any race stays so, and so does what quotes from it.
 for file in tree/pay.txt past/2021.json report.txt; do test "$(stat -c %a starter/$file)" = 600; done
 test "$(stat -c %a starter/tree/dos.txt)" = 644
+
+# What only a group could read is closed to the copy's group.
+test "$(stat -c %a starter/tree/{anthem.wav,deep} again-2022/{film.mov,deep} | xargs)" = '600 700 600 700'
 
 # A link to a race is that race, and doesn't count again.
 ln -s 2021 alias
