@@ -1,20 +1,5 @@
 # Notes
 
-## Open questions about the spec
-- **How many races are "enough"?** The spec gives no number. It's more than half, unless `--min`
-  says otherwise.
-- **What does "vary together in every race" mean for a file that some races lack?** Such a race
-  can't speak for or against, so it's taken as every race that has both places. Otherwise a
-  permit that one race never needed would get a second blank for the year.
-- **Do "New York" and "new-york" vary together?** They're taken to, if the same change of spelling
-  fits every race.
-- **Does "reproduces its matched paths" cover what's in the files?** It's taken to: names, kinds,
-  bytes and link targets. Owners, times and exact modes aren't reproduced.
-- **Should `fill` know where the past races are?** Today it doesn't, so `--out` may make a new
-  folder inside one. The starter could record their paths, which go stale when it's moved.
-- **Should a race that's edited during a run be noticed?** Today a binary file that's replaced
-  after it was compared gets into the starter as it is then. Noticing means hashing each copy.
-
 ## Rules that must always hold
 1. Nothing gets into my starter unless enough of my past races have it.
 2. Two places share a blank only if they vary together in every race that has both.
@@ -27,6 +12,11 @@
 8. No copy lets a group read what only another group could.
 
 ## Other rules that a user would notice
+- "Enough" races are more than half, unless `--min` says otherwise.
+- A race that lacks a place says nothing about what it varies with. "New York" and "new-york" vary
+  together if the same change of spelling fits every race.
+- A race is given back with its names, kinds, bytes and link targets, but not its owners, times or
+  exact modes.
 - Text that's the same in every race that has the file stays as it is, even if it's a year or a town.
 - Where every race that has a file lists it under "own files", its name is taken from them all, and
   may be flagged. A value that's only spacing or punctuation isn't flagged.
@@ -36,8 +26,8 @@
   they're like folders below the top. One with much of its own material in every race stays apart.
   A number in the midst of a series belongs to it, even if it's also the race's year.
 - A letter that stays its own entry, by the rule in README.md, does so in every race that has its
-  name. Names are compared apart from the race's facts and year, and A to Z in words without case.
-  The look-alikes that are left are still a repeat, unless too few races have several of them.
+  name, apart from that race's facts and year. "Road" and "ROAD" are one word. The look-alikes that
+  are left are still a repeat, unless too few races have several of them.
 - Branches whose items go in step, such as a folder and a sign for each station, share one list.
 - An entry that no more than half of a repeat's items had is under "leave out" in new.json.
 - A name that would pass 255 bytes with its blanks in it is one blank.
@@ -67,6 +57,8 @@
   folder has to exist. No race may be named twice or be inside another.
 - `distill` refuses a race whose values come to 1 GiB, or that has 50 repeats inside one another.
 - The races shouldn't be edited during a run, since binary files are copied after they're compared.
+  An edit isn't noticed.
 - `fill` refuses a blank with no value and a listed path that the starter lacks. It ignores a value
   that no blank uses.
-- `fill` refuses an output inside the starter or `--from`.
+- `fill` refuses an output inside the starter or `--from`. It doesn't know where the past races are,
+  so `--out` may make a new folder inside one.
