@@ -1,5 +1,13 @@
 # Notes
 
+## Open questions
+- A document counts as taken from every race whose wording it follows. So a table row, a header or
+  a link that only the York races had may stay with York in it, and isn't flagged. Should it be?
+- A row or a picture that enough races have is dropped if the last race lacks it, since the layout
+  is that race's. The report lists it. Should it be brought in from an earlier race?
+- A starter with neither past/ nor `format` was made by hand, and can't be dated. Its documents are
+  filled. Should they be copied, as an older starter's are?
+
 ## Rules that must always hold
 1. Nothing gets into my starter unless enough of my past races have it.
 2. Two places share a blank only if they vary together in every race that has both.
@@ -10,6 +18,9 @@
 7. An entry that may still name a past race, by the rule in README.md, is always flagged. Flagging
    changes nothing in the tree or the values.
 8. No copy lets a group read what only another group could.
+9. Whatever my values, a filled document opens in Word, and its wording is the starter's with
+   exactly those values put in.
+10. No wording or picture gets into a starter's document, even hidden, unless enough races have it.
 
 ## Other rules that a user would notice
 - "Enough" races are more than half, unless `--min` says otherwise.
@@ -36,11 +47,30 @@
 - new.json asks for each blank that's within a line, unless it's only spacing. A passage of lines
   starts as most of its versions had it, if that's enough races and it doesn't name a fact of each
   of them, such as their town. Otherwise it starts empty.
-- A file with a control byte that text doesn't have is binary, as UTF-16 and office documents are.
-  So is one that begins with `%PDF-`. It gets no blanks inside it. It's copied if most races, and
-  enough, have the same bytes.
+- A file with a control byte that text doesn't have is binary, as UTF-16 and spreadsheets are. So is
+  one that begins with `%PDF-`. It gets no blanks inside it. It's copied if most races, and enough,
+  have the same bytes.
+- A document is a file whose name ends in .docx, in any case. One that's damaged, has a password or
+  unpacks to over 256 MB (of 1,048,576 bytes) is binary or text like any other file. The report says
+  why, even if it's left out. XML that's nested over 1,000 deep counts as damage.
+- A document's wording includes its endnotes and hidden text, but not the page numbers that Word
+  works out. A line break within a paragraph counts as a line end. Tracked changes are accepted.
+- A document whose versions all have the same bytes, and no `{{` in their wording, is copied as it
+  is, even with its comments. Any other is made from the last race whose wording it follows, or in a
+  repeat from that race's last item.
+- A picture, an attachment, a row, a header, a text box, a note or a link stays only if enough races
+  have it, and in a repeat, most of the items. Pictures and attachments need the same bytes. Text
+  that isn't wording, such as a picture's description, gets no blanks, and needs the same words.
+- A race lists a document under "own files" unless filling gives its very bytes. The document is
+  still taken from that race, and may be flagged, if it follows the race's wording.
+- `fill` copies a document with no `{{` in its wording. In any other it accepts the tracked changes.
+  A value takes the formatting of its marker's first character, and LF or CR LF starts a paragraph.
+- A document can't hold a value with any other control character but a tab, with a byte that isn't
+  UTF-8, or with U+FFFE or U+FFFF, nor values that come to over 256 MB. A link's address can't hold
+  a tab or a line end either, nor `"` or `\` if the link is a field. `fill` refuses those.
 - A starter that has past/ but no `format` file is of the first format, and `fill` still fills the
-  blanks inside its PDFs. In any other starter, a PDF is copied as it is.
+  blanks inside its PDFs. In any other starter, a PDF is copied as it is. Documents are filled only
+  if `format` says 3, or the starter was made by hand and has neither.
 - If one race's version of a text has little of what the others share, the starter follows the
   others, and that race lists the file under "own files".
 - `.git`, `.hg`, `.svn`, pipes, sockets, devices, and links that may lead out of the race are left
