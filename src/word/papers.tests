@@ -1,0 +1,109 @@
+// Word documents for tests.
+import xml
+import ./zip
+
+// A part that the body refers to by `id`. A link has an address for its name, and no contents.
+pub data Attached { id: Text, kind: Text, name: Text, contents: Text? = none }
+
+const schemas = "http://schemas.openxmlformats.org"
+
+const namespaces: List<(Text, Text)> = [
+  ("w", "{schemas}/wordprocessingml/2006/main"),
+  ("r", "{schemas}/officeDocument/2006/relationships"),
+  ("m", "{schemas}/officeDocument/2006/math"),
+  ("a", "{schemas}/drawingml/2006/main"),
+  ("pic", "{schemas}/drawingml/2006/picture"),
+  ("wp", "{schemas}/drawingml/2006/wordprocessingDrawing"),
+  ("mc", "{schemas}/markup-compatibility/2006"),
+  ("x", "http://schemas.microsoft.com/office/word/2010/wordprocessingShape"),
+  ("v", "urn:schemas-microsoft-com:vml"),
+  ("o", "urn:schemas-microsoft-com:office:office"),
+]
+
+// The XML may have ' for ", so that it needs no escapes here.
+pub fn sheet(root: Str, inside: Str) -> Text {
+  declarations = namespaces.map(((prefix, uri)) => " xmlns:{prefix}='{uri}'").join("")
+  "<{root}{declarations}>{inside}</{root}>"
+}
+
+pub fn relationships(attached: [Attached]) -> Text {
+  rows = attached.map(part => {
+    mode = if part.contents is none { " TargetMode='External'" } else { "" }
+    "<Relationship Id='{part.id}' Type='{schemas}/officeDocument/2006/relationships/{part.kind}' "
+      + "Target=\"{escaped(part.name).replace("\"", "&quot;")}\"{mode}/>"
+  })
+
+  "<Relationships xmlns='{schemas}/package/2006/relationships'>{rows.join("")}</Relationships>"
+}
+
+// Attached parts whose names begin with / belong to the whole document, as its properties do.
+// `loose` files are added with no relationship.
+pub fn document(body: Str, attached: [Attached] = [], loose: [(Str, Str)] = []) -> List<u8> {
+  main = Attached {
+    id: "main",
+    kind: "officeDocument",
+    name: "/word/document.xml",
+    contents: sheet("w:document", "<w:body>{body}</w:body>"),
+  }
+
+  all = [main] + attached
+  var files = List<zip.File>(), types = ""
+  for part in all {
+    contents = part.contents else continue
+    name = part.name.strip_prefix("/").map(name => Text(name)) else "word/{part.name}"
+    files.push(zip.File.new(name, contents))
+    types.add("<Override PartName='/{name}' ContentType='application/xml'/>")
+  }
+
+  zip.write(
+    [
+      zip.File.new(
+        "[Content_Types].xml",
+        "<Types xmlns='{schemas}/package/2006/content-types'>{types}</Types>",
+      ),
+      zip.File.new("_rels/.rels", relationships(all.filter(part => part.name.starts_with("/")))),
+      zip.File.new(
+        "word/_rels/document.xml.rels",
+        relationships(all.filter(part => not part.name.starts_with("/"))),
+      ),
+    ]
+      + files
+      + loose.map(((name, contents)) => zip.File.new(name, contents))
+  )
+}
+
+pub fn escaped(text: Str) -> Text { xml.escape(text) else panic("XML can't hold this sample") }
+
+// Each ~ starts a new run, and a run that begins with * is bold.
+pub fn runs(text: Str) -> Text {
+  text.split('~')
+    .filter(run => run != "")
+    .map(run => {
+      style = if run.starts_with("*") { "<w:rPr><w:b/></w:rPr>" } else { "" }
+      "<w:r>{style}<w:t xml:space='preserve'>{escaped(run.trim_prefix("*"))}</w:t></w:r>"
+    })
+    .join("")
+}
+
+// Each line is a paragraph.
+pub fn lines(text: Str) -> Text {
+  text.split('\n').map(line => "<w:p>{runs(line)}</w:p>").join("")
+}
+
+pub fn header(text: Str) -> Attached {
+  Attached { id: "h", kind: "header", name: "header1.xml", contents: sheet("w:hdr", lines(text)) }
+}
+
+pub const with_header = "<w:sectPr><w:headerReference w:type='default' r:id='h'/></w:sectPr>"
+
+// Returns what each file in the archive says.
+pub fn unpacked(bytes: [u8]) -> Map<Text, Text> {
+  Map.of(zip.read(bytes), file => (file.name, file.contents().utf8_lossy()))
+}
+
+// Returns the body's XML, spelled as it is in the tests.
+pub fn body_of(bytes: [u8]) -> Text {
+  files = unpacked(bytes)
+  source = files.get("word/document.xml") else panic("there's no body")
+  (source.cut_text("<w:body>").1 else "").cut_text("</w:body>").0.replace("\"", "'")
+}

@@ -1,0 +1,156 @@
+// A document as the parts that it's made of, and the relationships that lead from one to another.
+import ./elements { Element }
+import ./zip { Problem }
+
+// A part's name in the archive, spelled so that two names for one part are equal.
+pub type PartName = Text
+
+// `kind` is the last word of its type, such as image. `part` is none for what's outside the
+// document.
+pub data Relationship { kind: Text, target: Text, part: PartName?, element: Element }
+
+// A part that holds wording or layout. `kind` is such as body, styles or "header first".
+pub data Sheet { kind: Text, root: Element }
+
+pub data Parts {
+  files: Map<PartName, zip.File>,
+  relationships: Map<PartName, Map<Text, Relationship>>,  // by their owner, and then by their id
+  sheets: Map<PartName, Sheet> = Map(),                   // the body's is the first
+}
+
+// The owner of the document's own relationships, such as those to its body and its properties.
+const top = ""
+const types_part = "[content_types].xml"
+
+// The body has these without naming them.
+const implied_kinds: List<Text> = [
+  "footnotes", "endnotes", "styles", "stylesWithEffects", "numbering", "theme", "fontTable",
+  "settings", "webSettings",
+]
+
+pub fn open(bytes: [u8]) -> Parts {
+  var parts = Parts { files: Map(), relationships: Map() }
+  for file in take zip.read(bytes) {
+    name = resolved(top, file.name)
+    contents = file.contents()
+    if owner_of(name) is some(owner) { parts.relationships[owner] = listed_in(contents, owner) }
+    if parts.files.put(name, file) is not none { fail Problem.damaged }
+  }
+
+  if parts.parsed(types_part).tag() != "Types" { fail Problem.damaged }
+
+  main = parts.owned_by(top).first_where(link => link.kind == "officeDocument")?.part
+    else fail Problem.damaged
+  root = parts.parsed(main)
+  if root.child("w:body") is none { fail Problem.damaged }
+
+  var wanted = List<(Text, PartName?)>()
+  root.walk(element => if is_margin_reference(element) {
+    link = parts.relationship(main, element.attribute("r:id") else "") else return
+    wanted.push(("{link.kind} {element.attribute("w:type") else "default"}", link.part))
+  })
+
+  for link in parts.owned_by(main) {
+    if implied_kinds.has(link.kind) { wanted.push((link.kind, link.part)) }
+  }
+
+  parts.sheets[main] = Sheet { kind: "body", root }
+  for (kind, part) in wanted {
+    name = part else fail Problem.damaged
+    if not parts.sheets.has(name) {
+      parts.sheets[name] = Sheet { kind, root: parts.parsed(name) }
+    }
+  }
+
+  parts
+}
+
+pub fn is_margin_reference(element: Element) -> Bool {
+  element.tag() is "w:headerReference" | "w:footerReference"
+}
+
+fn Parts.parsed(self, name: Str) -> Element {
+  elements.parse((@files.get(name) else fail Problem.damaged).contents())
+}
+
+fn Parts.owned_by(self, owner: Str) -> List<Relationship> {
+  (@relationships.get(owner) else return []).values()
+}
+
+pub fn Parts.relationship(self, owner: Str, id: Str) -> read Relationship? {
+  (try @relationships.get(owner)).get(id)
+}
+
+// Returns the part that the owner means by this target.
+fn resolved(owner: Str, target: Str) -> PartName {
+  var steps = if target.starts_with("/") { [] } else { owner.split('/').map(step => Text(step)) }
+  steps.pop()
+  for step in (target.percent_decode() else Text(target)).split_in(ascii_set("/\\")) {
+    if step == ".." { steps.pop() } else if step is not "" | "." { steps.push(step.lower_ascii()) }
+  }
+
+  steps.join("/")
+}
+
+test resolved {
+  "word/document.xml", "media/Map%201.PNG" => "word/media/map 1.png"
+  "word/document.xml", "../customXml/a"    => "customxml/a"
+  "word/document.xml", "/word/./b"         => "word/b"
+  "", "word/document.xml"                  => "word/document.xml"
+}
+
+// If this is a part that lists relationships, returns whose they are.
+fn owner_of(name: Str) -> PartName? {
+  (folder, some(listing)) = name.cut_last('/') else return none
+  if folder != "_rels" and not folder.ends_with("/_rels") { return none }
+  folder.trim_suffix("_rels") + try listing.strip_suffix(".rels")
+}
+
+fn listed_in(contents: [u8], owner: Str) -> Map<Text, Relationship> {
+  var found = Map<Text, Relationship>()
+  for element in take elements.parse(contents).children {
+    (some(id), some(kind), some(target)) = (
+      element.attribute("Id"),
+      element.attribute("Type"),
+      element.attribute("Target"),
+    ) else fail Problem.damaged
+    is_outside = element.attribute("TargetMode") == "External"
+    found[id] = Relationship {
+      kind: kind.cut_last('/').1 else kind,
+      target,
+      part: if is_outside { none } else { resolved(owner, target) },
+      element,
+    }
+  }
+
+  found
+}
+
+pub fn Parts.write(self) -> List<u8> {
+  zip.write(@files.map((name, file) => {
+    if @sheets.get(name) is some(sheet) { return rewritten(file, sheet.root) }
+    owner = owner_of(name) else return file
+    var listing = root_of(file)
+    listing.children = @owned_by(owner).map(link => link.element)
+    rewritten(file, listing)
+  }))
+}
+
+fn root_of(file: zip.File) -> Element {
+  elements.parse(contents_of(file)) catch _ { panic("it was parsed when the document was opened") }
+}
+
+fn contents_of(file: zip.File) -> List<u8> {
+  file.contents() catch _ {
+    panic("every file was unpacked when the document was opened")
+  }
+}
+
+// A file that already says just this keeps its bytes.
+fn rewritten(file: zip.File, root: Element) -> zip.File {
+  source = elements.write(root)
+  is_same = contents_of(file).trim().strip_suffix(source.cut('\n').1 else source) is some(start)
+    and start.starts_with("<?xml ")
+    and not start[1..].has('<')
+  if is_same { file } else { zip.File.new(file.name, source) }
+}
