@@ -107,3 +107,19 @@ pub fn body_of(bytes: [u8]) -> Text {
   source = files.get("word/document.xml") else panic("there's no body")
   (source.cut_text("<w:body>").1 else "").cut_text("</w:body>").0.replace("\"", "'")
 }
+
+// The notes' ids count from 1.
+pub fn footnotes(texts: [Str]) -> Attached {
+  var notes =
+    "<w:footnote w:type='separator' w:id='0'><w:p><w:r><w:separator/></w:r></w:p></w:footnote>"
+  for index, text in texts {
+    notes.add("<w:footnote w:id='{index + 1}'>{lines(text)}</w:footnote>")
+  }
+
+  Attached {
+    id: "f",
+    kind: "footnotes",
+    name: "footnotes.xml",
+    contents: sheet("w:footnotes", notes),
+  }
+}

@@ -1,5 +1,7 @@
 // A document as the parts that it's made of, and the relationships that lead from one to another.
-import ./elements { Element }
+import ./edits { Edits }
+import ./elements { Element, Id }
+import ./revisions
 import ./zip { Problem }
 
 // A part's name in the archive, spelled so that two names for one part are equal.
@@ -28,6 +30,7 @@ const implied_kinds: List<Text> = [
   "settings", "webSettings",
 ]
 
+// The sheets come with their tracked changes accepted.
 pub fn open(bytes: [u8]) -> Parts {
   var parts = Parts { files: Map(), relationships: Map() }
   for file in take zip.read(bytes) {
@@ -44,25 +47,89 @@ pub fn open(bytes: [u8]) -> Parts {
   root = parts.parsed(main)
   if root.child("w:body") is none { fail Problem.damaged }
 
-  var wanted = List<(Text, PartName?)>()
-  root.walk(element => if is_margin_reference(element) {
-    link = parts.relationship(main, element.attribute("r:id") else "") else return
-    wanted.push(("{link.kind} {element.attribute("w:type") else "default"}", link.part))
-  })
-
-  for link in parts.owned_by(main) {
-    if implied_kinds.has(link.kind) { wanted.push((link.kind, link.part)) }
-  }
-
   parts.sheets[main] = Sheet { kind: "body", root }
-  for (kind, part) in wanted {
+  for (kind, part) in parts.used_by_body() {
     name = part else fail Problem.damaged
     if not parts.sheets.has(name) {
       parts.sheets[name] = Sheet { kind, root: parts.parsed(name) }
     }
   }
 
+  parts.number()
+  parts.revise((element, edit changes) => revisions.note_accepted(element, edit changes))
   parts
+}
+
+// Returns the kind and the name of each of the other sheets.
+fn Parts.used_by_body(self) -> List<(Text, PartName?)> {
+  main = @sheets.key_at(0)
+  var used = List<(Text, PartName?)>()
+  @sheets.value_at(0).root.walk(element => if is_margin_reference(element) {
+    link = @relationship(main, element.attribute("r:id") else "") else return
+    used.push(("{link.kind} {element.attribute("w:type") else "default"}", link.part))
+  })
+
+  for link in @owned_by(main) {
+    if implied_kinds.has(link.kind) { used.push((link.kind, link.part)) }
+  }
+
+  used
+}
+
+// Lets `note` say what becomes of each element in the sheets.
+pub fn Parts.revise(edit self, note: fn(Element, edit Edits)) {
+  var changes = Edits {}
+  for _, sheet in @sheets { sheet.root.walk(element => note(element, edit changes)) }
+  @apply(changes)
+}
+
+// The elements have new ids afterward.
+pub fn Parts.apply(edit self, changes: Edits) {
+  for _, edit sheet in @sheets { changes.apply(edit sheet.root) }
+  @drop_strays()
+  @number()
+}
+
+fn Parts.number(edit self) {
+  var last: Id = 0
+  for _, edit sheet in @sheets { sheet.root.number(edit last) }
+}
+
+// Returns the tag of the element that has to be there too, with the same w:id.
+fn partner_of(element: Element) -> Str? {
+  match element.tag() {
+    "w:footnoteReference" => "w:footnote"
+    "w:endnoteReference" => "w:endnote"
+    "w:footnote" if is_ordinary_note(element) => "w:footnoteReference"
+    "w:endnote" if is_ordinary_note(element) => "w:endnoteReference"
+    "w:bookmarkStart" => "w:bookmarkEnd"
+    "w:bookmarkEnd" => "w:bookmarkStart"
+    else => none
+  }
+}
+
+// The others are the lines that Word draws above the notes. The settings name those by bare ids.
+pub fn is_ordinary_note(note: Element) -> Bool {
+  (note.attribute("w:type") else "normal") == "normal" and not note.children.is_empty()
+}
+
+// Drops a note that nothing refers to any more, and the like.
+fn Parts.drop_strays(edit self) {
+  used = Set.of(@used_by_body().filter_map(((_, part)) => part))
+  @sheets.retain((name, sheet) => sheet.kind == "body" or used.has(name))
+
+  var present = Set<(Text, Text)>()
+  for _, sheet in @sheets {
+    sheet.root.walk(element => if partner_of(element) is not none {
+      present.add((element.tag(), element.attribute("w:id") else ""))
+    })
+  }
+
+  for _, edit sheet in @sheets {
+    sheet.root.prune(element => {
+      partner_of(element) is some(tag) and not present.has((tag, element.attribute("w:id") else ""))
+    })
+  }
 }
 
 pub fn is_margin_reference(element: Element) -> Bool {
