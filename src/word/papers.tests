@@ -123,3 +123,28 @@ pub fn footnotes(texts: [Str]) -> Attached {
     contents: sheet("w:footnotes", notes),
   }
 }
+
+// Each row has a | between its cells.
+pub fn table_of(rows: [Str]) -> Text {
+  written = rows.map(row => row.split('|').map(cell => "<w:tc>{lines(cell)}</w:tc>").join(""))
+  "<w:tbl><w:tblPr/>" + written.map(cells => "<w:tr>{cells}</w:tr>").join("") + "</w:tbl>"
+}
+
+// A run with a text box in it, which Word stores twice.
+pub fn text_box(text: Str) -> Text {
+  content = "<w:txbxContent>{lines(text)}</w:txbxContent>"
+  "<w:r><mc:AlternateContent><mc:Choice Requires='x'><w:drawing><x:txbx>{content}</x:txbx></w:drawing>"
+    + "</mc:Choice><mc:Fallback><w:pict><v:textbox>{content}</v:textbox></w:pict></mc:Fallback>"
+    + "</mc:AlternateContent></w:r>"
+}
+
+// Each ~ starts a new piece of the code.
+pub fn field(code: Str, shown: Str) -> Text {
+  pieces = code.split('~').map(piece => "<w:r><w:instrText>{escaped(piece)}</w:instrText></w:r>")
+  field_mark("begin") + pieces.join("") + field_mark("separate") + runs(shown) + field_mark("end")
+}
+
+fn field_mark(kind: Str) -> Text { "<w:r><w:fldChar w:fldCharType='{kind}'/></w:r>" }
+
+pub fn link_to(address: Str) -> Attached { Attached { id: "l", kind: "hyperlink", name: address } }
+pub fn linked(text: Str) -> Text { "<w:hyperlink r:id='l'>{runs(text)}</w:hyperlink>" }
