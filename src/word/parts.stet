@@ -84,10 +84,56 @@ pub fn Parts.revise(edit self, note: fn(Element, edit Edits)) {
 }
 
 // The elements have new ids afterward.
-pub fn Parts.apply(edit self, changes: Edits) {
-  for _, edit sheet in @sheets { changes.apply(edit sheet.root) }
+pub fn Parts.apply(edit self, take changes: Edits) {
+  for name, edit sheet in @sheets {
+    if edit @relationships.get(name) is some(links) {
+      readdress(sheet.root, edit links, edit changes)
+      changes.apply(edit sheet.root)
+      used = ids_used_in(sheet.root)
+      links.retain((id, link) => link.kind != "hyperlink" or used.has(id))
+    } else {
+      changes.apply(edit sheet.root)
+    }
+  }
+
   @drop_strays()
   @number()
+}
+
+// A link whose address changes gets a relationship of its own, since others may share its old one.
+fn readdress(root: Element, edit links: Map<Text, Relationship>, edit changes: Edits) {
+  var number = links.size
+  root.walk(element => {
+    address = copy changes.addresses.get(element.id) else return
+    var link = copy links.get(element.attribute("r:id") else "") else panic("it's a link")
+    while links.has("rId{number}") { number += 1 }
+
+    link.target = address
+    if element.attribute("w:anchor") is not none {
+      (target, fragment) = address.cut('#')
+      link.target = target
+      changes.set_attribute(element.id, "w:anchor", fragment.map(text => Text(text)))
+    }
+
+    link.element.change("Id", "rId{number}")
+    link.element.change("Target", link.target)
+    links["rId{number}"] = link
+    changes.set_attribute(element.id, "r:id", "rId{number}")
+  })
+}
+
+// The ids of the relationships that the element itself names.
+pub fn ids_named_by(element: Element) -> List<Text> {
+  element.attributes.filter_map(attribute => {
+    is_id = attribute.name.tag.starts_with("r:") or attribute.name.tag == "o:relid"
+    if is_id and attribute.value != "" { attribute.value } else { none }
+  })
+}
+
+fn ids_used_in(root: Element) -> Set<Text> {
+  var used = Set<Text>()
+  root.walk(element => used.extend(ids_named_by(element)))
+  used
 }
 
 fn Parts.number(edit self) {
