@@ -171,3 +171,22 @@ pub fn parse(written: Str) -> List<Piece> {
   pieces.push(:text(rest))
   pieces
 }
+
+// Returns the position after each run of two or more opening braces.
+pub fn openings(text: Str) -> List<Size> {
+  var found = List<Size>(), at = 0
+  while end_of_opening(text[at..]) is some(end) {
+    at += end
+    found.push(at)
+  }
+
+  found
+}
+
+// Returns where each marker, remark or {{! starts and ends, in a text that parses.
+pub fn spans(written: Str) -> List<(Size, Size)> {
+  openings(written).map(inside => {
+    rest = written[inside..]
+    (inside - 2, inside + if rest.starts_with("!") { 1 } else { rest.cut('}').0.size + 2 })
+  })
+}

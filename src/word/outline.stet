@@ -55,7 +55,7 @@ pub fn of(document: Parts) -> Area {
 }
 
 // Calls `visit` with the area, and then with all that are in it.
-pub fn Area.walk(self, visit: fn(Area)) {
+pub fn Area.walk<E>(self, visit: fn(Area) fails E) fails E {
   visit(self)
   for area in @inner { area.walk(visit) }
 }
@@ -169,7 +169,7 @@ fn link(address: Str, ids: List<Id>, holder: Id, switches: Text?) -> Area {
 }
 
 // Word spells a marker in an address as %7b%7btown%7d%7d when it saves.
-fn with_braces(address: Str) -> Text {
+pub fn with_braces(address: Str) -> Text {
   var text = Text(address)
   if not address.lower_ascii().contains("%7b%7b") { return text }
   for (code, plain) in [("%7b", `{`), ("%7c", "|"), ("%7d", `}`)] {

@@ -1,0 +1,32 @@
+// A Word document that could be read.
+import ./outline { Area }
+import ./parts
+import ./zip { Problem }
+
+pub type Document {
+  pub readonly bytes: List<u8>,
+  pub readonly outline: Area,
+  pub readonly wording: Text,
+}
+
+pub fn is_document_name(name: Str) -> Bool { name.bytes.ends_with_no_case_ascii(".docx") }
+
+// Word keeps a document with a password in another kind of file, which names its parts in UTF-16.
+const compound_start: List<u8> = [0xd0, 0xcf, 0x11, 0xe0]
+const locked_part = "EncryptedPackage".bytes.flat_map(byte => copy [byte, 0][..])
+
+pub fn read(take bytes: List<u8>) -> Document {
+  claim if succeeds { result.bytes == old bytes }
+
+  if bytes.starts_with(compound_start) and bytes.contains(locked_part) { fail Problem.locked }
+  whole = outline.of(parts.open(bytes))
+  Document { bytes, wording: whole.wording(), outline: whole }
+}
+
+// One that has none is copied as it is.
+pub fn Document.has_markers(self) -> Bool { @wording.contains(`{{`) }
+
+// The sheets' elements have the ids that are in the outline.
+pub fn Document.open(self) -> parts.Parts {
+  parts.open(@bytes) catch _ { panic("it was opened when it was read") }
+}
