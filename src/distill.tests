@@ -446,6 +446,7 @@ fn sight(edit seen: Sightings, tree: Tree, folder: Str, outer: [Scope]) fails ma
       sight_text(edit seen, name, "name of {path}", scopes)
       if scopes.any(scope => scope.given.own_files.has(path)) { continue }
       match entry.body {
+        :document(_) => panic("these races have no documents")
         :folder(children) => sight(edit seen, children, path, scopes)
         :text(text) | :link(text) => sight_text(edit seen, text, "text of {path}", scopes)
         :binary(_) => {}

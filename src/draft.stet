@@ -127,7 +127,7 @@ fn Drafter.node(edit self, group: Group, members: [Member], repeat: Size?) -> No
     some(:text(_)) => :text(@template(models, models.map(model => versions.text(model)), :text))
     some(:link(_)) => :link(@template(models, models.map(model => versions.text(model)), :link))
     some(:binary(source)) => :binary(source)
-    none => :stand_in
+    some(:document(_)) | none => :stand_in
   }
 
   model_rows = Set.of(models.map(model => model.row))

@@ -2,6 +2,8 @@
 import ./markers { Marker, Piece }
 import ./trees { Body, Entry, Name, Source, Tree }
 import ./values { Values }
+import ./word/documents { Document }
+import ./word/filling
 
 // `path` is an entry's path in the starter.
 pub data Unfillable { path: Text, reason: Reason }
@@ -15,6 +17,7 @@ pub type Reason =
   | name_taken(Text)
   | not_in_starter
   | not_a_file
+  | misfit(filling.Misfit)
 
 pub fn Unfillable.message(self) -> Text {
   explanation = match @reason {
@@ -26,6 +29,8 @@ pub fn Unfillable.message(self) -> Text {
     :name_taken(name) => "two entries would both be named \"{name}\""
     :not_in_starter => "the values list this path, but the starter doesn't have it"
     :not_a_file => "it's listed under \"own files\", but it isn't a file"
+    :misfit(:value(blank)) => "the value of {blank} is one that a document can't hold there"
+    :misfit(:garbled) => "the document can't be filled with exactly these values"
   }
 
   "{@path}: {explanation}"
@@ -40,7 +45,10 @@ data Position { written: Text, filled_folder: Text }
 // A race's own files are left as references to the same path in the folder `own_origin`.
 pub fn fill(starter: Tree, values: Values, own_origin: Size) -> Tree {
   var kinds = Map<Text, Bool>()
-  trees.walk(starter, (path, entry) => kinds[path] = entry.body is :text(_) | :binary(_))
+  trees.walk(
+    starter,
+    (path, entry) => kinds[path] = entry.body is :text(_) | :binary(_) | :document(_),
+  )
   check_paths(values, is_file: kinds)
   fill_folder(starter, "", "", [Layer { repeat: none, values }], own_origin)
 }
@@ -109,10 +117,25 @@ fn fill_entry(
       :text(text) => :text(spell(parse(text, path), layers, path))
       :link(target) => :link(spell(parse(target, path), layers, path))
       :binary(source) => :binary(copy source)
+      :document(document) => :document(fill_document(document, layers, path))
     }
   }
 
   add(edit output, name, Entry { mode: entry.mode, body }, path)
+}
+
+fn fill_document(document: Frozen<Document>, layers: [Layer], path: Str) -> Frozen<Document> {
+  if not document.has_markers() { return document }
+
+  Frozen.of(
+    filling.fill(document, marker => marker.style.spell(value_of(marker, layers, path)))
+  ) catch e {
+    match e {
+      Unfillable(unfillable) => fail unfillable
+      markers.BadMarker(bad) => fail Unfillable { path, reason: :bad_marker(bad.near) }
+      filling.Misfit(misfit) => fail Unfillable { path, reason: :misfit(misfit) }
+    }
+  }
 }
 
 // The innermost values that list the path decide.

@@ -3,6 +3,7 @@ import system
 import ./distill { Race }
 import ./form
 import ./quorum { Quorum }
+import ./reading { Format }
 import ./report
 import ./starter { Starter }
 import ./trees { Body, Entry, Mode, Name, Tree }
@@ -10,11 +11,14 @@ import ./values
 
 pub const tree_folder = "tree"
 
-const format_file = "format"
+pub const format_file = "format"
 
-// The first format had no file to say so, and could have blanks inside a PDF. A starter with no
-// past/ was made by hand. `names` are those at the starter's top.
-pub fn is_first_format(names: [Text]) -> Bool { names.has("past") and not names.has(format_file) }
+// The first format had no file to say so. A starter with no past/ either was made by hand. `names`
+// are those at the starter's top, and `stated` is what its format file has.
+pub fn format_of(names: [Text], stated: [u8]?) -> Format {
+  version = stated else return if names.has("past") { :first } else { :third }
+  if version.trim() == "3".bytes { :third } else { :second }
+}
 
 pub spec fn has_tree(top: Tree, made: Starter) -> Bool {
   top.get(tree_folder) is some(entry) and entry.body is :folder(tree) and identical(tree, made.tree)

@@ -92,7 +92,7 @@ fn features_of(member: Member) -> Set<u64> {
       // The first word counts twice, since in a form it's the label.
       if words.first() is some(label) { features.add(fnv.hash_64(label.le_bytes())) }
     }
-    :binary(_) => {}
+    :binary(_) | :document(_) => {}
   }
 
   features

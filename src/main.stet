@@ -78,7 +78,7 @@ fn run_distill(folders: [cli.File], options: Distill) {
 
   names = layout.race_names(folders.map(folder => io.real_path(folder.path())))
   var races = List<Race>(), mode: Mode = 0o777
-  for index, scan in take reading.scan_all(origins) {
+  for index, scan in take reading.scan_all(origins, :second) {
     mode &= scan.mode
     skipped = scan.skipped.map(((path, reason)) => (path, Text(reason.explanation)))
     races.push(Race { name: names[index], tree: scan.tree, skipped })
@@ -160,8 +160,7 @@ fn run_fill(starter: cli.File, values_file: cli.File, options: Fill) {
 
   top = io.Folder.open_to_read(starter.path())
   var origins: List<io.Folder> = [top.subfolder(layout.tree_folder)]
-  pdfs_may_be_text = layout.is_first_format(top.list_names(""))
-  scan = reading.scan_all(origins, pdfs_may_be_text).remove(0)
+  scan = reading.scan_all(origins, format_of(top)).remove(0)
   for (path, reason) in scan.skipped { warn("skipped {path}: {reason.explanation}") }
 
   tree = fill.fill(scan.tree, given, own_origin: 1) catch e {
@@ -177,6 +176,21 @@ fn run_fill(starter: cli.File, values_file: cli.File, options: Fill) {
 
   mode = scan.mode & reading.mode_of(file_details.metadata_of(top))
   save(options.out, tree, mode, origins)
+}
+
+fn format_of(starter: io.Folder) -> reading.Format {
+  names = starter.list_names("")
+  if not names.has(layout.format_file) { return layout.format_of(names, none) }
+
+  // Older starters never had this file read, so it may be anything.
+  stated: List<u8> = starter.read(layout.format_file) catch io.Error {
+    reason: :link | :is_folder,
+    ..,
+  } {
+    []
+  }
+
+  layout.format_of(names, stated)
 }
 
 fn check_output(out: cli.File, input: cli.File) {

@@ -6,6 +6,8 @@ import server/scenarios {
 }
 import ./invented
 import ./samples { Listing }
+import ./word/documents
+import ./word/papers
 
 fn with_starter(scene: fn()) {
   scenarios.run(main, autostart: false, () => {
@@ -674,5 +676,47 @@ test "any races come back from a starter that was saved and read again" (seed: u
     }
 
     expect names.map(name => found_in(name)) == before
+  })
+}
+
+fn bytes_at(path: Str) -> List<u8> { read_file_bytes(path) else panic("{path} is missing") }
+fn wording_at(path: Str) -> Text { documents.read(bytes_at(path)).wording }
+fn write_paper(path: Str, text: Str) { write_file(path, papers.document(papers.lines(text))) }
+
+test "fill fills a document, and copies one that has no marker or is damaged" with scenarios {
+  with_starter(() => {
+    write_paper("s/tree/letter.DOCX", `To {~{to~wn}} in {{year}}`)
+    write_paper("s/tree/rules.docx", `No { dogs }`)
+    write_paper("s/tree/sums.xlsx", `{{town}}`)
+    write_file("s/tree/cut.docx", bytes_at("s/tree/letter.DOCX")[..500])
+    expect run_command("fill s york.json -o new") == CommandResult {}
+    expect wording_at("new/letter.DOCX") == "To York in 2027\n"
+    for name in ["rules.docx", "sums.xlsx", "cut.docx"] {
+      expect bytes_at("new/{name}") == bytes_at("s/tree/{name}")
+    }
+  })
+}
+
+test "fill refuses a document's missing value, bad marker or control character" with scenarios {
+  (text, message) = each(
+    ("To \{\{town}} Council\nYours, \{~\{dir~ector}~}", "director isn't filled in"),
+    (`To {~{the town}}`, `can't read the blank at {{the town}}`),
+    (`To {{odd}}`, "the value of odd is one that a document can't hold there"),
+  )
+  with_starter(() => {
+    write_paper("s/tree/letter.docx", text)
+    write_file("odd.json", `{"town": "York", "year": 2027, "odd": "Hu\u0001ll"}`)
+    expect run_command("fill s odd.json -o new") == refused("letter.docx: {message}")
+    expect read_file("new/logo.png") is none
+  })
+}
+
+test "an older starter's documents are copied as they were" with scenarios {
+  with_starter(() => {
+    write_paper("s/tree/letter.docx", `Dear {{runner}}, {{!`)
+    write_file("s/past/bath.json", `{"town": "Bath", "year": 2024}`)
+    if each(true, false) { write_file("s/format", "2\n") }
+    expect run_command("fill s york.json -o new") == CommandResult {}
+    expect bytes_at("new/letter.docx") == bytes_at("s/tree/letter.docx")
   })
 }

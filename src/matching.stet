@@ -88,7 +88,7 @@ fn has_contents(member: Member) -> Bool {
   match member.entry.body {
     :folder(tree) => not tree.is_empty()
     :text(text) | :link(text) => not likeness.word_hashes(likeness.sample(text)).is_empty()
-    :binary(_) => false
+    :binary(_) | :document(_) => false
   }
 }
 

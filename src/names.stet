@@ -66,7 +66,7 @@ pub fn stem(member: Member) -> Str {
 fn kind(member: Member) -> Str {
   match member.entry.body {
     :folder(_) => "folder"
-    :text(_) | :binary(_) => "file"
+    :text(_) | :binary(_) | :document(_) => "file"
     :link(_) => "link"
   }
 }

@@ -6,6 +6,8 @@ import sha256
 import system
 import unix
 import ./trees { Body, Entry, Mode, Name, Source, Tree }
+import ./word/documents
+import ./word/zip
 
 pub table SkipReason | explanation: Str {
   history            | "version control history"
@@ -14,10 +16,23 @@ pub table SkipReason | explanation: Str {
   outward_link       | "a link that may lead out of the folder"
 }
 
-pub data Scan { tree: Tree, mode: Mode, skipped: List<(Text, SkipReason)> }
+// A starter's files are read as they were when it was made.
+pub table Format | pdfs_may_be_text: Bool | has_documents: Bool {
+  first          | true                   | false
+  second         | false                  | false
+  third          | false                  | true
+}
+
+// `unopened` has the documents that were read as other files are.
+pub data Scan {
+  tree: Tree = Tree(),
+  mode: Mode,
+  skipped: List<(Text, SkipReason)> = [],
+  unopened: List<(Text, zip.Problem)> = [],
+}
 
 // Returns a scan of each folder. A binary file's origin is its folder's position.
-pub fn scan_all(folders: [io.Folder], pdfs_may_be_text: Bool = false) -> List<Scan> {
+pub fn scan_all(folders: [io.Folder], format: Format = :third) -> List<Scan> {
   var size_counts = Map<Int, Int>()
   for folder in folders {
     for entry in folder.walk(path => skip_by_name(path.cut_last('/').1 else path) is none) {
@@ -26,10 +41,10 @@ pub fn scan_all(folders: [io.Folder], pdfs_may_be_text: Bool = false) -> List<Sc
   }
 
   List.filled_by(folders.size, origin => {
-    reader = Reader { top: folders[origin], origin, size_counts, pdfs_may_be_text }
-    var skipped = List<(Text, SkipReason)>()
-    tree = reader.folder("", edit skipped)
-    Scan { tree, mode: mode_of(file_details.metadata_of(folders[origin])), skipped }
+    reader = Reader { top: folders[origin], origin, size_counts, format }
+    var scan = Scan { mode: mode_of(file_details.metadata_of(folders[origin])) }
+    tree = reader.folder("", edit scan)
+    Scan { ..scan, tree }
   })
 }
 
@@ -37,40 +52,41 @@ pub fn mode_of(metadata: unix.Metadata) -> Mode {
   trees.mode_for_copy(metadata.mode, is_folder: metadata.kind is :folder)
 }
 
-data Reader {
-  top: read io.Folder,
-  origin: Size,
-  size_counts: read Map<Int, Int>,
-  pdfs_may_be_text: Bool,
-}
+data Reader { top: read io.Folder, origin: Size, size_counts: read Map<Int, Int>, format: Format }
 
 fn skip_by_name(name: Str) -> SkipReason? {
   if name is ".git" | ".hg" | ".svn" { return :history }
   if file_trees.is_unfinished(name) { :unfinished } else { none }
 }
 
-fn Reader.folder(self, folder: Str, edit skipped: List<(Text, SkipReason)>) -> Tree fails io.Error {
+fn Reader.folder(self, folder: Str, edit scan: Scan) -> Tree fails io.Error {
   var tree = Tree()
   for name in @top.list_names(folder) {
     path = trees.join(folder, name)
     if skip_by_name(name) is some(reason) {
-      skipped.push((path, reason))
+      scan.skipped.push((path, reason))
       continue
     }
 
     metadata = file_details.metadata_in(@top, path) else fail @top.error(path, :missing)
     body: Body = match metadata.kind {
-      :folder => :folder(@folder(path, edit skipped))
+      :folder => :folder(@folder(path, edit scan))
+      :file if @format.has_documents and documents.is_document_name(name) => @document(
+        path
+      ) catch zip.Problem(problem) {
+        scan.unopened.push((path, problem))
+        @file(path)
+      }
       :file => @file(path)
       :link => :link(system.decode_file_name(file_details.link_target_in(@top, path)))
       :pipe | :socket | :char_device | :block_device | :unknown => {
-        skipped.push((path, :special))
+        scan.skipped.push((path, :special))
         continue
       }
     }
 
     if body is :link(target) and not trees.link_stays_inside(path, target) {
-      skipped.push((path, :outward_link))
+      scan.skipped.push((path, :outward_link))
       continue
     }
 
@@ -79,6 +95,20 @@ fn Reader.folder(self, folder: Str, edit skipped: List<(Text, SkipReason)>) -> T
   }
 
   tree
+}
+
+fn Reader.document(self, path: Str) -> Body {
+  claim never uses files except [files.read]
+  claim every contents: List<u8> {
+    if succeeds and io.holds(@top.name_of(path), contents) {
+      result is :document(document) and document.bytes == contents
+    }
+  }
+
+  // An archive is never much larger than what it unpacks to.
+  file = @top.open(path)
+  if file.size() > 2 * zip.max_unpacked_bytes { fail zip.Problem.too_large }
+  :document(Frozen.of(documents.read(file.read_all())))
 }
 
 // Control bytes that text doesn't have. Tabs, line ends, page breaks and escapes aren't among them.
@@ -106,7 +136,7 @@ fn Reader.file(self, path: Str) -> Body {
 
   file = @top.open(path)
   file.fail_if_changed(() => {
-    if text_of(file, @pdfs_may_be_text) is some(bytes) {
+    if text_of(file, @format.pdfs_may_be_text) is some(bytes) {
       return Body.text(system.decode_file_name(bytes))
     }
 

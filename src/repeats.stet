@@ -96,6 +96,7 @@ fn add_material(edit material: Set<u64>, entry: Entry) {
       add_material(edit material, child)
     }
     :text(text) | :link(text) => material.extend(likeness.word_hashes(likeness.sample(text)))
+    :document(_) => {}
     :binary(source) => {
       seed = match source.fingerprint() {
         :digest(digest) => fnv.hash_64(digest)

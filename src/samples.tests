@@ -52,6 +52,7 @@ pub fn listing(top: Tree) -> Listing {
     :folder(children) => if children.is_empty() { found.push(("{path}/", "")) }
     :text(text) => found.push((path, text))
     :binary(source) => found.push((path, label(source)))
+    :document(document) => found.push((path, "DOC {document.wording}"))
     :link(target) => found.push((path, "-> {target}"))
   })
 

@@ -48,6 +48,10 @@ pub fn save(to: Path, tree: Tree, top_mode: Mode, origins: [io.Folder]) {
         bytes.append(system.raw_name_bytes(text))
         UnpackStep.file(path, metadata)
       }
+      :document(document) => {
+        bytes.extend(document.bytes)
+        UnpackStep.file(path, metadata)
+      }
       :binary(source) => {
         origin = origins[source.origin]
         file = origin.open(source.path)

@@ -1,4 +1,5 @@
 // A tree of files in memory: a past race, a starter or a new race.
+import ./word/documents { Document }
 
 // One step of a path, so that no entry can be outside its folder.
 pub type Name = Text where is_plain_name(it)
@@ -38,7 +39,7 @@ pub type Tree = Map<Name, Frozen<Entry>>
 pub data Entry { mode: Mode, body: Body }
 
 // Text is spelled as `system.decode_file_name` spells it, so it needn't be UTF-8 on the disk.
-pub type Body = folder(Tree) | text(Text) | binary(Source) | link(Text)
+pub type Body = folder(Tree) | text(Text) | binary(Source) | link(Text) | document(Frozen<Document>)
 
 // Where a file's bytes are, since photos and films are too large to hold. `origin` counts the
 // folders that the command reads. `digest` is the SHA-256 of its bytes, if they were read through.
