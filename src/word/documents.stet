@@ -1,6 +1,7 @@
 // A Word document that could be read.
+import ./cleaning
 import ./outline { Area }
-import ./parts
+import ./parts { Parts }
 import ./zip { Problem }
 
 pub type Document {
@@ -19,14 +20,19 @@ pub fn read(take bytes: List<u8>) -> Document {
   claim if succeeds { result.bytes == old bytes }
 
   if bytes.starts_with(compound_start) and bytes.contains(locked_part) { fail Problem.locked }
-  whole = outline.of(parts.open(bytes))
+  whole = outline.of(cleaned(parts.open(bytes)))
   Document { bytes, wording: whole.wording(), outline: whole }
 }
 
 // One that has none is copied as it is.
 pub fn Document.has_markers(self) -> Bool { @wording.contains(`{{`) }
 
-// The sheets' elements have the ids that are in the outline.
-pub fn Document.open(self) -> parts.Parts {
+pub fn Document.open(self) -> Parts {
   parts.open(@bytes) catch _ { panic("it was opened when it was read") }
+}
+
+// The elements have the ids that are in a Document's outline.
+pub fn cleaned(take opened: Parts) -> Parts {
+  opened.revise((element, edit changes) => cleaning.note_cleaned(element, edit changes))
+  opened
 }

@@ -267,3 +267,54 @@ fn rewritten(file: zip.File, root: Element) -> zip.File {
     and not start[1..].has('<')
   if is_same { file } else { zip.File.new(file.name, source) }
 }
+
+// A diagram's data names the part with its drawing, by one of the sheet's relationships.
+pub fn Parts.with_companions(self, sheet: Str, id: Str) -> List<Text> {
+  link = @relationship(sheet, id) else return [id]
+  if link.kind != "diagramData" { return [id] }
+  data = contents_of(@files.get(link.part else "") else return [id])
+  [Text(id)] + @owned_by(sheet).filter_map(other => {
+    own_id = try other.element.attribute("Id")
+    if other.kind == "diagramDrawing" and data.contains("relId=\"{own_id}\"") {
+      Text(own_id)
+    } else {
+      none
+    }
+  })
+}
+
+// Returns these parts, and all that they lead to.
+pub fn Parts.reached_from(self, first: [PartName]) -> Set<PartName> {
+  var reached = Set.of(first), waiting = copy first
+  while waiting.pop() is some(name) {
+    for link in @owned_by(name) {
+      if link.part is some(part) and reached.add(part) { waiting.push(part) }
+    }
+  }
+
+  reached
+}
+
+// Leaves only the sheets and what they show, which drops the comments and the properties.
+pub fn Parts.drop_unused(edit self) {
+  main = copy @sheets.key_at(0)
+  @relationships.get_or_insert(top, Map())
+    .retain((_, link) => link.kind == "officeDocument" and link.part == main)
+  for name, sheet in @sheets {
+    used = Set.of(ids_used_in(sheet.root).keys().flat_map(id => @with_companions(name, id)))
+    if edit @relationships.get(name) is some(links) {
+      links.retain((id, link) => used.has(id) or (name == main and implied_kinds.has(link.kind)))
+    }
+  }
+
+  reached = @reached_from([top])
+  @files.retain((name, _) => name == types_part or reached.has(owner_of(name) else name))
+
+  edit types = @files.get(types_part) else panic("it was opened with one")
+  var listing = root_of(types)
+  listing.children.retain(child => {
+    reached.has(resolved(top, child.attribute("PartName") else return true))
+  })
+
+  types = rewritten(types, listing)
+}
