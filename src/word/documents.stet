@@ -1,5 +1,6 @@
 // A Word document that could be read.
 import ./cleaning
+import ./extras { Extra }
 import ./outline { Area }
 import ./parts { Parts }
 import ./zip { Problem }
@@ -8,6 +9,7 @@ pub type Document {
   pub readonly bytes: List<u8>,
   pub readonly outline: Area,
   pub readonly wording: Text,
+  pub readonly extras: List<Extra>,
 }
 
 pub fn is_document_name(name: Str) -> Bool { name.bytes.ends_with_no_case_ascii(".docx") }
@@ -20,8 +22,9 @@ pub fn read(take bytes: List<u8>) -> Document {
   claim if succeeds { result.bytes == old bytes }
 
   if bytes.starts_with(compound_start) and bytes.contains(locked_part) { fail Problem.locked }
-  whole = outline.of(cleaned(parts.open(bytes)))
-  Document { bytes, wording: whole.wording(), outline: whole }
+  clean = cleaned(parts.open(bytes))
+  whole = outline.of(clean)
+  Document { bytes, wording: whole.wording(), extras: extras.find(clean, whole), outline: whole }
 }
 
 // One that has none is copied as it is.

@@ -14,7 +14,9 @@ pub data Edits {
   unwrapped: Set<Id> = Set(),
   joined: Map<Id, Leader> = Map(),  // the paragraphs that run on into the next
   changed: Map<Id, Change> = Map(),
+  emptied: Set<Id> = Set(),
   codes: Map<Id, Text> = Map(),
+  bare_links: Set<Id> = Set(),       // fields whose new codes get no switches
   addresses: Map<Id, Text> = Map(),  // `parts` makes these, since they're kept outside the sheet
   attributes: Map<Id, List<(Text, Text?)>> = Map(),
 }
@@ -45,7 +47,10 @@ fn Edits.rewrite_children(self, edit parent: Element) -> Bool {
 // Adds what the element becomes.
 fn Edits.add_rewritten(self, take element: Element, edit output: List<Element>) -> Bool {
   is_dropped = @dropped.has(element.id)
-  if is_dropped and element.tag() is not "w:hyperlink" | "w:fldSimple" { return false }
+  if is_dropped and element.tag() is not "w:hyperlink" | "w:fldSimple" {
+    if element.tag() == "a:blipFill" { output.push(element.relative("noFill")) }
+    return false
+  }
 
   // The settings name a note by an empty element, which has to stay so.
   if element.tag() is "w:footnote" | "w:endnote" and element.children.is_empty() {
@@ -83,6 +88,8 @@ fn Edits.change_own(self, edit element: Element) {
   if @attributes.get(element.id) is some(values) {
     for (tag, value) in values { element.change(tag, value) }
   }
+
+  if @emptied.has(element.id) { element.text = "" }
 
   code = @codes.get(element.id) else return
   element.change("w:instr", code)

@@ -155,11 +155,15 @@ fn Scanner.link_at(self, element: Element) -> Area? {
     return link(address, field.ids, field.code_ids[0], Text(switches))
   }
 
-  if element.tag() is not "w:hyperlink" | "a:hlinkClick" | "a:hlinkHover" { return none }
+  if not is_link(element) { return none }
   related = try @document.relationship(@sheet, try element.attribute("r:id"))
   if related.kind != "hyperlink" { return none }
   fragment = element.attribute("w:anchor").map(anchor => "#{anchor}") else ""
   link(related.target + fragment, [element.id], element.id, none)
+}
+
+pub fn is_link(element: Element) -> Bool {
+  element.tag() is "w:hyperlink" | "a:hlinkClick" | "a:hlinkHover"
 }
 
 fn link(address: Str, ids: List<Id>, holder: Id, switches: Text?) -> Area {

@@ -148,3 +148,34 @@ fn field_mark(kind: Str) -> Text { "<w:r><w:fldChar w:fldCharType='{kind}'/></w:
 
 pub fn link_to(address: Str) -> Attached { Attached { id: "l", kind: "hyperlink", name: address } }
 pub fn linked(text: Str) -> Text { "<w:hyperlink r:id='l'>{runs(text)}</w:hyperlink>" }
+
+pub fn image(id: Str, contents: Str) -> Attached {
+  Attached { id, kind: "image", name: "media/{id}.png", contents }
+}
+
+// A run that shows the image with this id.
+pub fn picture(id: Str) -> Text {
+  "<w:r><w:drawing><wp:inline><wp:docPr id='1' name='Picture'/><pic:pic><pic:blipFill>"
+    + "<a:blip r:embed='{id}'/></pic:blipFill></pic:pic></wp:inline></w:drawing></w:r>"
+}
+
+// Ways for a paragraph to hold text that isn't wording. Each has @ for that text.
+pub const hiding_places: List<Text> = [
+  "<w:r><w:drawing><wp:docPr id='1' name='@' descr='@ map' title='@'/></w:drawing></w:r>",
+  "<w:r><w:drawing><a:p><a:r><a:t>@</a:t></a:r></a:p></w:drawing></w:r>",
+  "<w:r><w:pict><v:shape id='@' alt='@' href='@'><v:textpath string='@'/></v:shape></w:pict></w:r>",
+  "<w:bookmarkStart w:id='1' w:name='@'/><w:bookmarkEnd w:id='1'/>",
+  "<w:hyperlink w:anchor='@' w:tooltip='@'/>",
+  "<w:sdt><w:sdtPr><w:alias w:val='@'/><w:tag w:val='@'/><w:comboBox w:lastValue='@'>"
+    + "<w:listItem w:displayText='@' w:value='1'/></w:comboBox></w:sdtPr><w:sdtContent/></w:sdt>",
+  "<w:r><w:fldChar w:fldCharType='begin'><w:ffData><w:name w:val='@'/>"
+    + "<w:textInput><w:default w:val='@'/></w:textInput></w:ffData></w:fldChar></w:r>"
+    + field_mark("end"),
+  field(`XE "@"`, ""),
+  field("PAGEREF @", ""),
+  field(`HYPERLINK "a.org" \o "@"`, ""),
+  "<w:fldSimple w:instr='MERGEFIELD @'/>",
+  "<w:r><w:instrText>@</w:instrText></w:r>",
+  "<m:oMathPara><m:oMath><m:r><m:t>@</m:t></m:r></m:oMath></m:oMathPara>",
+  "<x:unknown>@</x:unknown>",
+]

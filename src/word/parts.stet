@@ -141,7 +141,7 @@ fn Parts.number(edit self) {
   for _, edit sheet in @sheets { sheet.root.number(edit last) }
 }
 
-// Returns the tag of the element that has to be there too, with the same w:id.
+// Returns the tag of the element that has to be there too, with the same `pair_id`.
 fn partner_of(element: Element) -> Str? {
   match element.tag() {
     "w:footnoteReference" => "w:footnote"
@@ -150,8 +150,16 @@ fn partner_of(element: Element) -> Str? {
     "w:endnote" if is_ordinary_note(element) => "w:endnoteReference"
     "w:bookmarkStart" => "w:bookmarkEnd"
     "w:bookmarkEnd" => "w:bookmarkStart"
+    "w:lvlPicBulletId" | "w:numPicBullet" => "w:numPicBullet"
     else => none
   }
+}
+
+fn pair_id(element: Element) -> Text {
+  element.attribute("w:id")
+    else element.attribute("w:numPicBulletId")
+    else element.attribute("w:val")
+    else ""
 }
 
 // The others are the lines that Word draws above the notes. The settings name those by bare ids.
@@ -167,13 +175,13 @@ fn Parts.drop_strays(edit self) {
   var present = Set<(Text, Text)>()
   for _, sheet in @sheets {
     sheet.root.walk(element => if partner_of(element) is not none {
-      present.add((element.tag(), element.attribute("w:id") else ""))
+      present.add((element.tag(), pair_id(element)))
     })
   }
 
   for _, edit sheet in @sheets {
     sheet.root.prune(element => {
-      partner_of(element) is some(tag) and not present.has((tag, element.attribute("w:id") else ""))
+      partner_of(element) is some(tag) and not present.has((tag, pair_id(element)))
     })
   }
 }
@@ -186,7 +194,9 @@ fn Parts.parsed(self, name: Str) -> Element {
   elements.parse((@files.get(name) else fail Problem.damaged).contents())
 }
 
-fn Parts.owned_by(self, owner: Str) -> List<Relationship> {
+pub fn Parts.contents(self, name: Str) -> List<u8>? { contents_of(try @files.get(name)) }
+
+pub fn Parts.owned_by(self, owner: Str) -> List<Relationship> {
   (@relationships.get(owner) else return []).values()
 }
 
@@ -272,7 +282,7 @@ fn rewritten(file: zip.File, root: Element) -> zip.File {
 pub fn Parts.with_companions(self, sheet: Str, id: Str) -> List<Text> {
   link = @relationship(sheet, id) else return [id]
   if link.kind != "diagramData" { return [id] }
-  data = contents_of(@files.get(link.part else "") else return [id])
+  data = @contents(link.part else "") else return [id]
   [Text(id)] + @owned_by(sheet).filter_map(other => {
     own_id = try other.element.attribute("Id")
     if other.kind == "diagramDrawing" and data.contains("relId=\"{own_id}\"") {

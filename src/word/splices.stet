@@ -88,7 +88,8 @@ fn note_address(link: Area, address: Str, switches: Text?, edit changes: Edits) 
   holder = link.pieces[0].id
   if switches is some(after) {
     for id in link.ids { changes.codes[id] = "" }
-    changes.codes[holder] = " HYPERLINK \"{address}\" {after}"
+    kept = if changes.bare_links.has(holder) { "" } else { after }
+    changes.codes[holder] = " HYPERLINK \"{address}\" {kept}"
   } else {
     changes.addresses[holder] = address
   }
