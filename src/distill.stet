@@ -145,7 +145,9 @@ fn is_part_of(filled: Tree, original: Tree, race: Size, folder: Str) -> Bool {
     match (entry.body, (original.get(name) else return false).body) {
       (:folder(part), :folder(whole)) => is_part_of(part, whole, race, path)
       (:text(made), :text(had)) | (:link(made), :link(had)) => made == had
-      (:binary(made), :text(_) | :binary(_)) if made.origin == race and made.path == path => true
+      (:document(made), :document(had)) => made.bytes == had.bytes
+      (:binary(made), :text(_) | :binary(_) | :document(_))
+        if made.origin == race and made.path == path => true
       (:binary(made), :binary(had)) => made.fingerprint() == had.fingerprint()
       else => false
     }

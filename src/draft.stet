@@ -121,7 +121,7 @@ fn Drafter.node(edit self, group: Group, members: [Member], repeat: Size?) -> No
   claim @quorum == old @quorum and if group.quorum == @quorum { meets(result, @quorum) }
 
   name = @template(members, members.map(member => member.name[..]), :name)
-  models = versions.models(members, @quorum)
+  models = versions.models(members, @quorum).filter(model => not versions.is_document(model))
   shape: Shape = match models.first()?.entry.body {
     some(:folder(_)) => :folder(@folder(members))
     some(:text(_)) => :text(@template(models, models.map(model => versions.text(model)), :text))

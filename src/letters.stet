@@ -46,7 +46,7 @@ pub fn find(cluster: [Member], quorum: Quorum) -> Set<(Size, Text)> {
 fn families(cluster: [Member]) -> List<List<Int>> {
   var by_name = Map<(Int, Text), List<Int>>()
   for index, member in cluster {
-    if member.entry.body is not :text(_) or is_numbered(member) { continue }
+    if member.entry.body is not :text(_) | :document(_) or is_numbered(member) { continue }
     for way, key in [names.exact(member), names.without_facts(member), names.pattern(member)] {
       by_name.get_or_insert((way, key), []).push(index)
     }
@@ -61,7 +61,7 @@ fn is_numbered(member: Member) -> Bool {
 
 fn words_of(member: Member) -> Set<u64> {
   var words = Set<u64>()
-  if member.entry.body is :text(text) {
+  if member.entry.body.words() is some(text) {
     for line in text.split('\n') { words.extend(likeness.word_hashes(line)) }
   }
 

@@ -4,6 +4,7 @@ import fnv
 import ./names
 import ./quorum { Member }
 import ./tokens
+import ./trees { Body }
 
 // Returns sets of positions in `members`, each in order. Every member is in one.
 pub fn clusters(members: [Member]) -> List<List<Int>> {
@@ -85,21 +86,21 @@ fn features_of(member: Member) -> Set<u64> {
         features.extend(if words.is_empty() { word_hashes(name).last_items(1) } else { words })
       }
     }
-    :text(text) | :link(text) => for line in sample(text).split('\n') {
+    :text(_) | :link(_) | :document(_) => for line in sample(member.entry.body).split('\n') {
       words = word_hashes(line)
       features.extend(words)
 
       // The first word counts twice, since in a form it's the label.
       if words.first() is some(label) { features.add(fnv.hash_64(label.le_bytes())) }
     }
-    :binary(_) | :document(_) => {}
+    :binary(_) => {}
   }
 
   features
 }
 
 // The start of a long file says enough about what kind of file it is.
-pub fn sample(text: Str) -> Str { text.first_bytes(max_sampled_bytes) }
+pub fn sample(body: Body) -> Str { (body.words() else "").first_bytes(max_sampled_bytes) }
 
 pub fn word_hashes(text: Str) -> List<u64> {
   tokens.split(text).filter_map(token => {

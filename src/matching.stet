@@ -76,8 +76,13 @@ fn sets_by_key(members: [Member], key_of: fn(Member) -> Text) -> List<List<Int>>
 fn sets_by_bytes(members: [Member]) -> List<List<Int>> {
   var sets = Map<(Text, Fingerprint), List<Int>>()
   for index, member in members {
-    :binary(source) = member.entry.body else continue
-    sets.get_or_insert((names.category(member), source.fingerprint()), []).push(index)
+    fingerprint: Fingerprint = match member.entry.body {
+      :binary(source) => source.fingerprint()
+      :document(document) => :digest(document.digest)
+      else => continue
+    }
+
+    sets.get_or_insert((names.category(member), fingerprint), []).push(index)
   }
 
   sets.values()
@@ -87,8 +92,9 @@ fn sets_by_bytes(members: [Member]) -> List<List<Int>> {
 fn has_contents(member: Member) -> Bool {
   match member.entry.body {
     :folder(tree) => not tree.is_empty()
-    :text(text) | :link(text) => not likeness.word_hashes(likeness.sample(text)).is_empty()
-    :binary(_) | :document(_) => false
+    :text(_) | :link(_) | :document(_) =>
+      not likeness.word_hashes(likeness.sample(member.entry.body)).is_empty()
+    :binary(_) => false
   }
 }
 

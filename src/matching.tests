@@ -77,3 +77,13 @@ test "entries of any kind are matched by the same contents, whatever their names
 
   expect matched(races, 3) == [stems.map(stem => "{stem}.x").join(" ")]
 }
+
+test "renamed documents are matched by their wording, or else by their bytes" {
+  races: List<Listing> = [
+    [("council.docx", "DOC Please close the ring road in York"), ("a.docx", "DOC ")],
+    [("roads.docx", "DOC Please cl~ose the ri~ng road in Bath"), ("b.docx", "DOC ")],
+    [("police.docx", "DOC We ask for twelve officers"), ("c.docx", "DOC \n")],
+  ]
+
+  expect matched(races, 2) == ["a.docx b.docx", "council.docx roads.docx"]
+}

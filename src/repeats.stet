@@ -95,8 +95,8 @@ fn add_material(edit material: Set<u64>, entry: Entry) {
       material.extend(likeness.word_hashes(name))
       add_material(edit material, child)
     }
-    :text(text) | :link(text) => material.extend(likeness.word_hashes(likeness.sample(text)))
-    :document(_) => {}
+    :text(_) | :link(_) | :document(_) =>
+      material.extend(likeness.word_hashes(likeness.sample(entry.body)))
     :binary(source) => {
       seed = match source.fingerprint() {
         :digest(digest) => fnv.hash_64(digest)

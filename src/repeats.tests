@@ -204,3 +204,17 @@ test "among forty races, a letter's words are compared without trying every set 
   expect letters.find(cluster.flat_map(members => members), Quorum.majority(40)).size
     == if share > 0.5 { 40 } else { 0 }
 }
+
+test "documents form a repeat by their wording, and a letter among them stays apart" {
+  races = List.filled_by(2, race => {
+    listing: Listing = [
+      ("council.docx", "DOC {letterhead}{sentence(0, 8)}"),
+      ("{word(8000 + race)}.docx", "DOC {letterhead}"),
+      ("{word(8100 + race)}.docx", "DOC {letterhead}"),
+    ]
+
+    listing
+  })
+
+  expect items(races) == "iaaa.docx ibaa.docx iaab.docx ibab.docx"
+}

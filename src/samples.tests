@@ -1,7 +1,10 @@
 // Trees for tests, to and from a list of paths and contents. A path that ends in a slash is an
 // empty folder. Contents that begin with "-> " are a link's target, and with "BIN " a binary file.
+// With "DOC " they're the paragraphs of a document.
 import ./facts { Facts }
 import ./trees { Body, Entry, Name, Source, Tree }
+import ./word/documents
+import ./word/papers
 
 pub type Listing = List<(Text, Text)>
 
@@ -12,6 +15,8 @@ pub fn tree(listing: Listing, origin: Size = 0) -> Tree {
       :link(target)
     } else if contents.starts_with("BIN ") {
       :binary(Source { origin, path, digest: copy contents.bytes })
+    } else if contents.strip_prefix("DOC ") is some(text) {
+      document_of(papers.document(papers.lines(text)))
     } else {
       :text(contents)
     }
@@ -20,6 +25,10 @@ pub fn tree(listing: Listing, origin: Size = 0) -> Tree {
   }
 
   top
+}
+
+pub fn document_of(take bytes: List<u8>) -> Body {
+  :document(Frozen.of(documents.read(bytes) catch _ { panic("a sample is damaged") }))
 }
 
 pub fn folder_of(take children: Tree) -> Frozen<Entry> {
@@ -52,7 +61,7 @@ pub fn listing(top: Tree) -> Listing {
     :folder(children) => if children.is_empty() { found.push(("{path}/", "")) }
     :text(text) => found.push((path, text))
     :binary(source) => found.push((path, label(source)))
-    :document(document) => found.push((path, "DOC {document.wording}"))
+    :document(document) => found.push((path, "DOC {document.wording.trim_suffix("\n")}"))
     :link(target) => found.push((path, "-> {target}"))
   })
 

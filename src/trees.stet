@@ -41,6 +41,15 @@ pub data Entry { mode: Mode, body: Body }
 // Text is spelled as `system.decode_file_name` spells it, so it needn't be UTF-8 on the disk.
 pub type Body = folder(Tree) | text(Text) | binary(Source) | link(Text) | document(Frozen<Document>)
 
+// A file's text, a link's target or a document's wording.
+pub fn Body.words(self) -> Str? {
+  match self {
+    :text(text) | :link(text) => text
+    :document(document) => document.wording
+    :folder(_) | :binary(_) => none
+  }
+}
+
 // Where a file's bytes are, since photos and films are too large to hold. `origin` counts the
 // folders that the command reads. `digest` is the SHA-256 of its bytes, if they were read through.
 // A race's own file comes from outside the tree, so the tree's folders say nothing of its privacy.

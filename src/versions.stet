@@ -4,24 +4,26 @@ import fnv
 import ./quorum { Member, Quorum, has_enough }
 import ./trees { Fingerprint }
 
-// Returns folders, links, texts or identical binary files, or none if the files share nothing.
+// Returns folders, links, texts, documents or identical binary files, or none if the files share
+// nothing.
 pub fn models(members: [Member], quorum: Quorum) -> List<Member> {
   // What's in a file needs enough races too, and a binary file needs the same bytes in each.
   claim result.is_empty() or has_enough(result, quorum)
   claim every model in result { fingerprint_of(model) == fingerprint_of(result[0]) }
+  claim every model in result { is_document(model) == is_document(result[0]) }
 
-  var sets = Map<Fingerprint?, List<Member>>()
+  var sets = Map<(Fingerprint?, Bool), List<Member>>()
   for member in members {
     invariant every key, set in sets {
-      every alike in set { fingerprint_of(alike) == key }
+      every alike in set { (fingerprint_of(alike), is_document(alike)) == key }
     }
 
-    sets.get_or_insert(fingerprint_of(member), []).push(member)
+    sets.get_or_insert((fingerprint_of(member), is_document(member)), []).push(member)
   }
 
   for _, set in sets {
     if not is_representative(set, members, quorum) { continue }
-    if set[0].entry.body is not :text(_) { return set }
+    if set[0].entry.body is not :text(_) | :document(_) { return set }
     typical = without_outliers(set)
     return if is_representative(typical, members, quorum) { typical } else { set }
   }
@@ -33,14 +35,14 @@ fn fingerprint_of(member: Member) -> Fingerprint? {
   if member.entry.body is :binary(source) { source.fingerprint() } else { none }
 }
 
+pub fn is_document(member: Member) -> Bool { member.entry.body is :document(_) }
+
 fn is_representative(some_members: [Member], members: [Member], quorum: Quorum) -> Bool {
   2 * some_members.size > members.size and quorum.is_met(some_members)
 }
 
-// A file's text, or a link's target.
 pub fn text(member: Member) -> Str {
-  (:text(text) | :link(text)) = member.entry.body else panic("only texts and links have a text")
-  text
+  member.entry.body.words() else panic("only texts, links and documents have a text")
 }
 
 // Fewer shared lines than this may be a fact that most races happen to agree on, such as a town.

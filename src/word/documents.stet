@@ -1,4 +1,5 @@
 // A Word document that could be read.
+import sha256
 import ./cleaning
 import ./extras { Extra }
 import ./outline { Area }
@@ -7,6 +8,7 @@ import ./zip { Problem }
 
 pub type Document {
   pub readonly bytes: List<u8>,
+  pub readonly digest: List<u8>,
   pub readonly outline: Area,
   pub readonly wording: Text,
   pub readonly extras: List<Extra>,
@@ -24,7 +26,13 @@ pub fn read(take bytes: List<u8>) -> Document {
   if bytes.starts_with(compound_start) and bytes.contains(locked_part) { fail Problem.locked }
   clean = cleaned(parts.open(bytes))
   whole = outline.of(clean)
-  Document { bytes, wording: whole.wording(), extras: extras.find(clean, whole), outline: whole }
+  Document {
+    digest: copy sha256.sha256(bytes)[..],
+    bytes,
+    wording: whole.wording(),
+    extras: extras.find(clean, whole),
+    outline: whole,
+  }
 }
 
 // One that has none is copied as it is.
