@@ -40,6 +40,33 @@ pub fn align(versions: [Str], known: [Frozen<Facts>]) -> List<Part> {
   patterns.cut(versions, aligner.columns.map(column => widths(column)))
 }
 
+// As `align`, for paragraphs that have a line end between each two. They're lined up as whole
+// lines, though the last has no end that a blank could take.
+pub fn align_paragraphs(versions: [Str], known: [Frozen<Facts>]) -> List<Part> {
+  require versions.size > 0, known.size == versions.size
+  claim every version in 0..versions.size {
+    patterns.spelled(result, version) == versions[version].bytes
+  }
+
+  ended = versions.map(text => "{text}\n")
+  parts = align(ended.map(text => text[..]), known)
+  var columns = parts[..(parts.find_last_where(part => part is :same(_)) else -1) + 1].map(part => {
+    match part {
+      :same(text) => List.filled(versions.size, Size(text.size))
+      :varies(texts) => texts.map(text => Size(text.size))
+    }
+  })
+
+  // Where some version stops at the last shared line end, the others' extra lines begin with it.
+  if List
+      .filled_by(versions.size, at => columns.sum(column => column[at]) > versions[at].size)
+      .has(true) {
+    for edit width in columns[columns.size - 1] { width -= 1 }
+  }
+
+  patterns.cut(versions, columns)
+}
+
 fn widths(region: [Str]) -> Widths { region.map(text => Size(text.size)) }
 
 // The columns so far, which spell the start of each version.

@@ -77,3 +77,32 @@ test "any versions can be aligned, and every place varies" (
     if part is :varies(values) { expect values.size == texts.size and Set.of(values).size > 1 }
   }
 }
+
+fn paragraphs(versions: [Str]) -> List<Part> {
+  align_paragraphs(versions, List.filled(versions.size, Frozen.of(Facts.new())))
+}
+
+test "a paragraph that only some versions have takes a line end with it, even if it's the last" {
+  expect paragraphs(["a\nx\nb", "a\nb"]) == [:same("a\n"), :varies(["x\n", ""]), :same("b")]
+  expect paragraphs(["a\nx", "a"]) == [:same("a"), :varies(["\nx", ""])]
+  expect paragraphs(["a\nx", "a\ny"]) == [:same("a\n"), :varies(["x", "y"])]
+  expect paragraphs(["x", ""]) == [:varies(["x", ""])] and paragraphs(["", ""]) == []
+}
+
+type Stroke = a | b | space | line_end
+
+test "any paragraphs can be lined up" (first: List<Stroke>, others: List<List<Stroke>>) {
+  texts = ([first] + others).map(strokes => {
+    strokes.map(stroke => stroke.name.replace("space", " ").replace("line_end", "\n")).join("")
+  })
+
+  parts = paragraphs(texts.map(text => text[..]))
+  for version, text in texts {
+    spelled = parts.map(part => match part {
+      :same(same) => same
+      :varies(own) => own[version]
+    })
+
+    expect spelled.join("") == text
+  }
+}

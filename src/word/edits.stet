@@ -9,11 +9,14 @@ pub type Leader = first | second
 // end.
 pub data Change { text: Text, keeps_piece: Bool }
 
+pub type Side = before | after
+
 pub data Edits {
   dropped: Set<Id> = Set(),  // A link that's dropped leaves its text.
   unwrapped: Set<Id> = Set(),
   joined: Map<Id, Leader> = Map(),  // the paragraphs that run on into the next
   changed: Map<Id, Change> = Map(),
+  beside: Map<(Id, Side), Text> = Map(),  // new paragraphs, next to tables
   emptied: Set<Id> = Set(),
   codes: Map<Id, Text> = Map(),
   bare_links: Set<Id> = Set(),       // fields whose new codes get no switches
@@ -34,7 +37,10 @@ pub fn Edits.apply(self, edit root: Element) {
 fn Edits.rewrite_children(self, edit parent: Element) -> Bool {
   var has_changed = false
   for child in parent.children.take() {
+    after = @new_paragraph(child, :after)
+    if @new_paragraph(child, :before) is some(added) { parent.children.push(added) }
     if @add_rewritten(child, edit parent.children) { has_changed = true }
+    if after is some(added) { parent.children.push(added) }
   }
 
   if parent.children.any(child => @joined.has(child.id)) {
@@ -42,6 +48,13 @@ fn Edits.rewrite_children(self, edit parent: Element) -> Bool {
   }
 
   has_changed
+}
+
+fn Edits.new_paragraph(self, table: Element, side: Side) -> Element? {
+  text = try @beside.get((table.id, side))
+  var paragraph = table.relative("p")
+  add_run(edit paragraph, text)
+  paragraph
 }
 
 // Adds what the element becomes.

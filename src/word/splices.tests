@@ -108,3 +108,13 @@ test "any splice gives just the wording that it should" (
 }
 
 expect body_with(lines("a\nb"), "a\n", "1\n2") == lines("1\n2~b")
+
+test "a paragraph can be put on either side of a table" {
+  table = papers.table_of(["a"])
+  var document = parts.open(papers.document(table)), changes = Edits {}
+  id = outline.of(document).inner[0].inner[0].ids[0]
+  changes.beside[(id, :before)] = "x"
+  changes.beside[(id, :after)] = "y"
+  document.apply(changes)
+  expect papers.body_of(document.write()) == lines("x") + table + lines("y")
+}
