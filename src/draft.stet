@@ -8,10 +8,12 @@ import ./names
 import ./naming { Context, Guess }
 import ./patterns { Part }
 import ./quorum { Group, Member, Quorum }
+import ./redraft { Plan }
 import ./rows { Rows }
 import ./styles { Style }
 import ./trees { Entry, Source }
 import ./versions
+import ./word/documents { Document }
 
 pub type Slot = text(Text) | place(Size)
 pub type Template = List<Slot>
@@ -21,6 +23,8 @@ pub type Shape =
   | text(Template)
   | link(Template)
   | binary(Source)
+  | copied(Frozen<Document>)
+  | document(plan: Plan, templates: List<Template>)  // with a template for each stretch
   | stand_in  // an empty file, where the races' files have nothing in common
 
 pub data Node {
@@ -90,7 +94,7 @@ fn Drafter.repeated_node(edit self, group: Group, folder: Str) -> Node {
   claim @quorum == old @quorum and if group.quorum == @quorum { meets(result, @quorum) }
 
   var shared_stem = "", labels = group.members.map(member => (member.row, Text()))
-  for part in @align(group.members, group.members.map(member => names.stem(member))) {
+  for part in @align(group.members, group.members.map(member => names.stem(member)), :name) {
     match part {
       :same(text) => shared_stem.add("{text} ")
       :varies(texts) => for index, text in texts {
@@ -120,14 +124,15 @@ fn Drafter.repeated_node(edit self, group: Group, folder: Str) -> Node {
 fn Drafter.node(edit self, group: Group, members: [Member], repeat: Size?) -> Node {
   claim @quorum == old @quorum and if group.quorum == @quorum { meets(result, @quorum) }
 
-  name = @template(members, members.map(member => member.name[..]), :name)
-  models = versions.models(members, @quorum).filter(model => not versions.is_document(model))
+  models = versions.models(members, @quorum)
+  name = @name(members, is_document: models.any(model => versions.is_document(model)))
   shape: Shape = match models.first()?.entry.body {
     some(:folder(_)) => :folder(@folder(members))
     some(:text(_)) => :text(@template(models, models.map(model => versions.text(model)), :text))
     some(:link(_)) => :link(@template(models, models.map(model => versions.text(model)), :link))
     some(:binary(source)) => :binary(source)
-    some(:document(_)) | none => :stand_in
+    some(:document(_)) => @document(models, members)
+    none => :stand_in
   }
 
   model_rows = Set.of(models.map(model => model.row))
@@ -135,11 +140,35 @@ fn Drafter.node(edit self, group: Group, members: [Member], repeat: Size?) -> No
   Node { group, repeat, rows: members.map(member => member.row), own_files, name, shape }
 }
 
-fn Drafter.align(self, members: [Member], texts: [Str]) -> List<Part> {
-  align.align(texts, members.map(member => @known[member.race]))
+// `fill` knows a document by its extension, so no blank may take that.
+fn Drafter.name(edit self, members: [Member], is_document: Bool) -> Template {
+  extension = members[0].name.last_bytes(documents.extension.size)
+  if not is_document or members.any(member => not member.name.ends_with(extension)) {
+    return @template(members, members.map(member => member.name[..]), :name)
+  }
+
+  @template(members, members.map(member => member.name.trim_suffix(extension)), :name)
+    + [Slot.text(extension)]
 }
 
-type Role = name | text | link
+fn Drafter.document(edit self, models: [Member], members: [Member]) -> Shape {
+  if redraft.as_it_is(members) is some(document) { return :copied(document) }
+
+  plan = redraft.plan(models, members, @quorum, @known)
+  templates = plan.stretches.map(stretch => {
+    @template(stretch.members, stretch.texts.map(text => text[..]), :wording(stretch.label))
+  })
+
+  :document(plan, templates)
+}
+
+fn Drafter.align(self, members: [Member], texts: [Str], role: Role) -> List<Part> {
+  known = members.map(member => @known[member.race])
+  if role is :wording(_) { align.align_paragraphs(texts, known) } else { align.align(texts, known) }
+}
+
+// A blank that begins a cell may be named after the `label` of its row.
+type Role = name | text | link | wording(label: Text)
 
 // A marker reads as a name, and a link with .. after a name might lead out of the starter.
 fn may_lead_out(parts: [Part]) -> Bool {
@@ -151,13 +180,13 @@ const context_bytes = 80
 
 // `texts` has a version for each member.
 fn Drafter.template(edit self, members: [Member], texts: [Str], role: Role) -> Template {
-  var parts = @align(members, texts), template = Template(), at = 0
+  var parts = @align(members, texts, role), template = Template(), at = 0
 
   // Where the starter can't hold the parts with markers in them, one blank stands for all.
   is_whole = match role {
     :name => @earlier.crowded.has((members[0].race, members[0].path))
     :link => may_lead_out(parts)
-    :text => false
+    :text | :wording(_) => false
   }
 
   if is_whole { parts = [:varies(texts.map(text => Text(text)))] }
@@ -169,12 +198,13 @@ fn Drafter.template(edit self, members: [Member], texts: [Str], role: Role) -> T
       }
       :varies(values) => {
         (start, end) = (at, at + values[0].size)
-        before = texts[0][..start].last_bytes(context_bytes)
+        lead = if role is :wording(label) and start == 0 { label[..] } else { texts[0][..start] }
+        before = lead.last_bytes(context_bytes)
         context = Context {
           before: before.cut_last('\n').1 else before,
           after: texts[0][end..].first_bytes(context_bytes).cut('\n').0,
           file_name: members[0].name,
-          is_in_name: role is not :text,
+          is_in_name: role is :name | :link,
         }
 
         pairs = List.filled_by(members.size, index => (members[index].row, values[index]))

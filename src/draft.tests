@@ -13,6 +13,7 @@ fn outline(contents: [Str]) -> Text {
       })
       .join("")
     :binary(source) => samples.label(source)
+    :copied(_) | :document(_, _) => "DOC"
     :stand_in => "stand-in"
     :folder(_) => "folder"
   }

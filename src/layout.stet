@@ -62,7 +62,7 @@ pub fn files(made: Starter, races: [Race], quorum: Quorum) -> Tree {
   }
 
   var top = Tree()
-  top[format_file] = file("2\n", 0o666)
+  top[format_file] = file("3\n", 0o666)
   top[tree_folder] = folder(copy made.tree)
   top["past"] = folder(past)
   top["report.txt"] = file(report.write(made, races, quorum), mode & mode_of_skipped(races))

@@ -65,11 +65,11 @@ fn blanks_by_value(columns: Map<Text, Column>, fewest: Int) -> Map<Text, List<Te
   blanks
 }
 
-// The entry's own name and its text or target. A NUL, which no value has, stands between the two
-// and for each marker.
+// The entry's own name and its text, wording or target. A NUL, which no value has, stands between
+// the two and for each marker.
 fn fixed_text(path: Str, entry: Entry) -> Text {
   name = without_markers(path.cut_last('/').1 else path)
-  (:text(text) | :link(text)) = entry.body else return name
+  text = entry.body.words() else return name
   "{name}\u{0}{without_markers(text)}"
 }
 

@@ -78,7 +78,7 @@ fn run_distill(folders: [cli.File], options: Distill) {
 
   names = layout.race_names(folders.map(folder => io.real_path(folder.path())))
   var races = List<Race>(), mode: Mode = 0o777
-  for index, scan in take reading.scan_all(origins, :second) {
+  for index, scan in take reading.scan_all(origins) {
     mode &= scan.mode
     skipped = scan.skipped.map(((path, reason)) => (path, Text(reason.explanation)))
     races.push(Race { name: names[index], tree: scan.tree, skipped })

@@ -1,13 +1,17 @@
 // Turns a draft into a starter: a tree with named blanks, and each race's values for them.
-import ./draft { Draft, Node, Template }
+import ./draft { Draft, Node, Place, Template }
 import ./facts { ItemValues }
 import ./leftovers { Leftovers }
 import ./markers { Marker, Piece }
 import ./marking { Mark, Marking }
 import ./quorum { Group, Member, Quorum }
+import ./redraft { Worded }
 import ./rows { Rows }
 import ./trees { Body, Entry, Mode, Name, Tree }
 import ./values { Values }
+import ./word/documents { Document }
+import ./word/filling
+import ./word/zip
 
 // An entry of the starter, and the races' entries that it stands for.
 pub data Match {
@@ -16,7 +20,7 @@ pub data Match {
   is_stand_in: Bool,
   is_alternative: Bool,   // an earlier entry has the same name, so a race can have only one of them
   is_rare: Bool,          // it's in a repeated branch, and no more than half of the items have it
-  own_races: List<Size>,  // those that bring their own file
+  own_races: List<Size>,  // those that bring their own file, or for a document, their own wording
 }
 
 pub data Starter {
@@ -61,6 +65,7 @@ pub fn make(past: Draft) -> Starter {
   }
 
   var builder = Builder {
+    places: past.places,
     marked: marking.mark(past),
     rows: List.filled(past.rows.count(), Values {}),
   }
@@ -73,6 +78,7 @@ pub fn make(past: Draft) -> Starter {
 }
 
 data Builder {
+  places: [Place],
   marked: Marking,
   rows: List<Values>,  // Their repeats have no items yet.
   matches: List<Match> = [],
@@ -100,29 +106,27 @@ fn Builder.folder(edit self, nodes: [Node], folder: Str, rows: [Int]) -> Tree {
     wanted = @write(node.name)
     rank = wanted_names.get_or_insert(wanted, 0) + 1
     wanted_names[wanted] = rank
-    name = Name.of(if rank == 1 { wanted } else { wanted + markers.remark(rank) })
+    name = Name.of(if rank == 1 { wanted } else { with_remark(wanted, rank) })
       else panic("a pattern of plain names is a plain name")
 
     path = trees.join(folder, name)
-    own_races = Set.of(node.own_files.map(member => member.race)).keys()
+    file = @file(node, path)
     @matches.push(Match {
       path,
       group: node.group,
-      is_stand_in: node.shape is :stand_in,
+      is_stand_in: file is none and node.shape is not :folder(_),
       // In an item, all but one of them are rare.
       is_alternative: rank > 1 and not is_in_item(node),
       is_rare: is_rare(node, rows),
-      own_races,
+      own_races: own_races(node),
     })
 
     @note_rows(node, path, rows)
 
-    body: Body = match node.shape {
-      :folder(children) => :folder(@folder(children, path, node.rows))
-      :text(template) => :text(@write(template))
-      :link(template) => :link(@write(template))
-      :binary(source) => :binary(source)
-      :stand_in => :text("")
+    body: Body = if node.shape is :folder(children) {
+      :folder(@folder(children, path, node.rows))
+    } else {
+      file else :text("")
     }
 
     prove @matches[earlier.size].path == path
@@ -131,6 +135,85 @@ fn Builder.folder(edit self, nodes: [Node], folder: Str, rows: [Int]) -> Tree {
   }
 
   tree
+}
+
+// A document's name has to end as it did.
+fn with_remark(name: Str, rank: Size) -> Text {
+  end = name.size - if documents.is_document_name(name) { documents.extension.size } else { 0 }
+  "{name[..end]}{markers.remark(rank)}{name[end..]}"
+}
+
+// A document is taken from a race if it follows the wording of any of that race's items.
+fn own_races(node: Node) -> List<Size> {
+  var races = Set.of(node.own_files.map(member => member.race))
+  if node.shape is :document(_, _) {
+    apart = Set.of(node.own_files.map(member => (member.race, member.path)))
+    followed = node.group.members.filter(member => not apart.has((member.race, member.path)))
+    races = races.difference(Set.of(followed.map(member => member.race)))
+  }
+
+  races.keys()
+}
+
+// Returns none for a folder, or where there's nothing to make the file from.
+fn Builder.file(edit self, node: Node, path: Str) -> Body? {
+  match node.shape {
+    :text(template) => :text(@write(template))
+    :link(template) => :link(@write(template))
+    :binary(source) => :binary(source)
+    :copied(document) => :document(document)
+    :document(plan, templates) => @document(node, plan, templates, path)
+    :folder(_) | :stand_in => none
+  }
+}
+
+fn Builder.document(
+  edit self,
+  node: Node,
+  plan: redraft.Plan,
+  templates: [Template],
+  path: Str,
+) -> Body? {
+  var spellings = Map<(Int, Marker), Text>()
+  wordings = List.filled_by(templates.size, index => templates[index].map(slot => match slot {
+    :text(text) => Worded { piece: :text(text), size: text.size }
+    :place(id) => {
+      marker = @use_place(id)
+      texts = @places[id].column
+      for row, text in texts { spellings[(row, marker)] = text }
+      Worded { piece: :marker(marker), size: texts.value_at(texts.size - 1).size }
+    }
+  }))
+
+  written = plan.write(wordings)
+  for index, member in node.group.members {
+    row = node.rows[index]
+    is_given_back = written is some(document)
+      and gives_back(
+        document,
+        member,
+        marker => spellings.get((row, marker)).map(text => Text(text)),
+      )
+    if not is_given_back { @rows[row].own_files.add(path) }
+  }
+
+  :document(Frozen.of(try written))
+}
+
+// Whether filling gives the member's very bytes, as it may if `fill` made those too.
+fn gives_back(document: Document, member: Member, spell: fn(Marker) -> Text?) -> Bool {
+  :document(had) = member.entry.body else return false
+  if not zip.may_be_own(had.bytes) { return false }
+  if not document.has_markers() { return document.bytes == had.bytes }
+
+  filled = filling.fill(
+    document,
+    marker => spell(marker) else fail filling.Misfit.garbled,
+  ) catch _ {
+    return false
+  }
+
+  filled.bytes == had.bytes
 }
 
 fn is_in_item(node: Node) -> Bool { node.group.members.any(member => member.row != member.race) }

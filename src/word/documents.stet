@@ -9,12 +9,14 @@ import ./zip { Problem }
 pub type Document {
   pub readonly bytes: List<u8>,
   pub readonly digest: List<u8>,
-  pub readonly outline: Area,
+  pub readonly outline: Frozen<Area>,
   pub readonly wording: Text,
   pub readonly extras: List<Extra>,
 }
 
-pub fn is_document_name(name: Str) -> Bool { name.bytes.ends_with_no_case_ascii(".docx") }
+pub const extension = ".docx"
+
+pub fn is_document_name(name: Str) -> Bool { name.bytes.ends_with_no_case_ascii(extension) }
 
 // Word keeps a document with a password in another kind of file, which names its parts in UTF-16.
 const compound_start: List<u8> = [0xd0, 0xcf, 0x11, 0xe0]
@@ -31,7 +33,7 @@ pub fn read(take bytes: List<u8>) -> Document {
     bytes,
     wording: whole.wording(),
     extras: extras.find(clean, whole),
-    outline: whole,
+    outline: Frozen.of(whole),
   }
 }
 

@@ -28,6 +28,7 @@ const wide_locator_mark = 0x0706_4b50
 // A 32-bit field with this value has its real one in a Zip64 record.
 const see_wide = 0xffff_ffff
 
+const utf8_flag = 0x800
 const stored = 0
 const deflated = 8
 
@@ -166,10 +167,13 @@ pub fn write(files: [File]) -> List<u8> {
   archive
 }
 
+// Whether `write` may have made these bytes. Word's own never begin so.
+pub fn may_be_own(archive: [u8]) -> Bool { archive.le16(6) == utf8_flag }
+
 // Adds the fields that a file's own header shares with its record in the listing.
 fn add_description(edit out: List<u8>, file: File) {
-  out.put_le16(20)     // It needs version 2.0.
-  out.put_le16(0x800)  // Its name is UTF-8.
+  out.put_le16(20)  // It needs version 2.0.
+  out.put_le16(utf8_flag)
   out.put_le16(if file.is_compressed { deflated } else { stored })
   out.put_le32(0x21_0000)  // This is the first moment of 1980, which Word writes too.
   out.put_le32(file.checksum)

@@ -1,0 +1,214 @@
+// Lays the versions of a document over the last of them. What too few races have is dropped from
+// that one, and the rest is cut into stretches, which get their blanks as a text does.
+import ./facts { Facts }
+import ./markers { Piece }
+import ./pairing
+import ./quorum { Member, Quorum, has_enough }
+import ./word/documents { Document }
+import ./word/edits { Edits, Side }
+import ./word/elements { Id }
+import ./word/outline { Area }
+import ./word/splices { Splice }
+
+// Paragraphs that follow one another in an area. There's a text for each of the members, and the
+// last is the one that's edited. `label` is the first cell of their row.
+pub data Stretch { members: List<Member>, texts: List<Text>, label: Text, site: Site }
+
+// The last version may have no paragraph next to a table where the others do.
+pub type Site = within(area: Frozen<Area>, start: Size) | beside(table: Id, side: Side)
+
+pub data Plan { base: Frozen<Document>, changes: Edits, stretches: List<Stretch> }
+
+fn document_of(member: Member) -> Frozen<Document> {
+  :document(document) = member.entry.body else panic("only documents are redrafted")
+  document
+}
+
+// Returns the document that all the members are, unless filling would change it.
+pub fn as_it_is(members: [Member]) -> Frozen<Document>? {
+  :document(first) = members[0].entry.body else return none
+  are_same =
+    members.all(member => member.entry.body is :document(own) and own.digest == first.digest)
+  if are_same and not first.has_markers() { first } else { none }
+}
+
+// `models` are those of the `members` whose wording is followed. `known` has each row's facts.
+pub fn plan(models: [Member], members: [Member], quorum: Quorum, known: [Frozen<Facts>]) -> Plan {
+  base = document_of(models[models.size - 1])
+  var planner = Planner { models, quorum, known }
+  planner.drop_extras(base, members.filter(member => member.entry.body is :document(_)))
+  planner.compare(
+    List.filled_by(models.size, model => Version {
+      model,
+      area: document_of(models[model]).outline,
+    }),
+    label: "",
+  )
+
+  Plan { base, changes: planner.changes, stretches: planner.stretches }
+}
+
+// Whether something that these have belongs in the starter. In a repeat, one sponsor's logo may be
+// in every race, and still isn't for all sponsors.
+fn is_shared(having: [Member], all: [Member], quorum: Quorum) -> Bool {
+  claim if result { has_enough(having, quorum) }
+
+  quorum.is_met(having) and (all.size == quorum.race_count(all) or 2 * having.size > all.size)
+}
+
+data Planner {
+  models: [Member],
+  quorum: Quorum,
+  known: [Frozen<Facts>],
+  changes: Edits = Edits {},
+  stretches: List<Stretch> = [],
+}
+
+fn Planner.drop_extras(edit self, base: Document, members: [Member]) {
+  held = members.map(member => Set.of(document_of(member).extras.flat_map(extra => extra.keys)))
+  for extra in base.extras {
+    var having = List<Member>()
+    for index, keys in held {
+      if extra.keys.all(key => keys.has(key)) { having.push(members[index]) }
+    }
+
+    if not is_shared(having, members, @quorum) { extra.note_removed(edit @changes) }
+  }
+}
+
+// An area as one of the models has it.
+data Version { model: Size, area: Frozen<Area> }
+
+fn Planner.side(self, version: Version) -> pairing.Side {
+  pairing.Side { areas: version.area.inner, known: @known[@models[version.model].row] }
+}
+
+// The last of the versions is the one that's edited.
+fn Planner.compare(edit self, versions: [Version], label: Str) {
+  own = versions[versions.size - 1]
+  members = versions.map(version => @models[version.model])
+  if not is_shared(members, @models, @quorum) { return @drop(own.area) }
+
+  var inner = List.filled(own.area.inner.size, List<Version>())
+  for version in versions[..versions.size - 1] {
+    for position, other in pairing.pair(@side(own), @side(version)) {
+      inner[position].push(Version { ..version, area: version.area.inner[other] })
+    }
+  }
+
+  for position, area in own.area.inner { inner[position].push(Version { ..own, area }) }
+
+  @add_stretches(versions, members, dividers(inner, versions.size), label)
+  first_cell = if own.area.kind is :row { own.area.inner.first()?.text else "" } else { "" }
+  for position, counterparts in inner {
+    @compare(counterparts, if position == 0 { "" } else { first_cell.cut('\n').0 })
+  }
+}
+
+// A cell, a text box or a header keeps its place in the layout, with no wording.
+fn Planner.drop(edit self, area: Area) {
+  if area.kind is :table | :row | :note | :link(_) {
+    return area.walk(inside => @changes.dropped.extend(inside.ids))
+  }
+
+  if not area.text.is_blank() {
+    splices.note(area, [Splice { start: 0, end: area.text.size - 1, text: "" }], edit @changes)
+  }
+
+  for inside in area.inner { @drop(inside) }
+}
+
+// Returns the versions of each table that all of them have, in the same order. No blank goes past
+// one.
+fn dividers(inner: [List<Version>], count: Size) -> List<List<Version>> {
+  var found = List<List<Version>>()
+  for table in inner {
+    if table.size < count or table[0].area.kind is not :table { continue }
+    is_in_order = List.filled_by(count, index => {
+      table[index].area.at is some(at) and at >= position_after(found, index)
+    })
+
+    if not is_in_order.has(false) { found.push(table) }
+  }
+
+  found
+}
+
+// Where the last of these tables stands in one version's text.
+fn position_after(tables: [List<Version>], index: Size) -> Size {
+  (tables.last() else return 0)[index].area.at else panic("a divider is between paragraphs")
+}
+
+fn Planner.add_stretches(
+  edit self,
+  versions: [Version],
+  members: [Member],
+  tables: [List<Version>],
+  label: Str,
+) {
+  last = versions.size - 1
+  own = versions[last].area
+  for next in 0..=tables.size {
+    lines = List.filled_by(versions.size, index => {
+      whole = versions[index].area.text[..]
+      end = if next < tables.size { position_after(tables[..next + 1], index) } else { whole.size }
+      whole[position_after(tables[..next], index)..end]
+    })
+
+    if lines.all(text => text == lines[last]) and not lines[last].contains(`{{`) { continue }
+
+    site: Site = if lines[last] != "" {
+      :within(own, position_after(tables[..next], last))
+    } else if next < tables.size {
+      :beside(tables[next][last].area.ids[0], :before)
+    } else {
+      table =
+        own.inner.last_where(area => area.kind is :table and area.at is not none) else continue
+      :beside(table.ids[0], :after)
+    }
+
+    texts = lines.map(text => Text(text.trim_suffix("\n")))
+    @stretches.push(Stretch { members: copy members, texts, label, site })
+  }
+}
+
+// A piece of a stretch as the starter has it, and how many bytes of the last version it stands for.
+pub data Worded { piece: Piece, size: Size }
+
+// `wordings` has the pieces of each stretch. Returns none if `fill` couldn't read the result, as
+// when its markers take it past the limit on a document's size.
+pub fn Plan.write(self, wordings: [List<Worded>]) -> Document? {
+  var changes = copy @changes
+  for index, stretch in @stretches {
+    match stretch.site {
+      :within(area, start) => splices.note(area, splices_of(wordings[index], start), edit changes)
+      :beside(table, side) => if not wordings[index].is_empty() {
+        changes.beside[(table, side)] = markers.write(wordings[index].map(worded => worded.piece))
+      }
+    }
+  }
+
+  var opened = documents.cleaned(@base.open())
+  opened.apply(changes)
+  opened.drop_unused()
+  written = documents.read(opened.write()) catch _ { return none }
+  _ = markers.parse(written.wording) catch _ { return none }
+  written
+}
+
+fn splices_of(wording: [Worded], start: Size) -> List<Splice> {
+  var found = List<Splice>(), at = start
+  for worded in wording {
+    match worded.piece {
+      :marker(_) =>
+        found.push(Splice { start: at, end: at + worded.size, text: markers.write([worded.piece]) })
+      :text(text) => for end in markers.openings(text) {
+        found.push(Splice { start: at + end - 1, end: at + end, text: `{!` })
+      }
+    }
+
+    at += worded.size
+  }
+
+  found
+}

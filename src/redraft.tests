@@ -1,0 +1,156 @@
+import ./distill { Race }
+import ./fill
+import ./samples
+import ./starter { Starter }
+import ./trees { Entry, Name, Tree }
+import ./values
+import ./word/papers { Attached, document, image, lines, picture, runs, table_of }
+
+const towns: List<Text> = ["York", "Bath", "Ely", "Hull"]
+
+// Each race has one version, as a.docx.
+fn races_of(versions: [List<u8>]) -> List<Race> {
+  List.filled_by(versions.size, race => {
+    var tree = samples.tree([("about", "{towns[race]} Marathon")])
+    tree["a.docx"] = Frozen.of(Entry { mode: 0o644, body: samples.document_of(versions[race]) })
+    Race { name: towns[race], tree }
+  })
+}
+
+fn distilled(versions: [List<u8>]) -> Starter {
+  distill.distill(races_of(versions), Quorum.majority(versions.size))
+}
+
+fn paper_in(tree: Tree) -> Frozen<Document> {
+  some(:document(paper)) = tree.get("a.docx")?.body else panic("there's no document")
+  paper
+}
+
+// Each @ in the bodies is the race's town.
+fn starter_of(bodies: [Text]) -> Frozen<Document> {
+  versions = List.filled_by(bodies.size, race => document(bodies[race].replace("@", towns[race])))
+  paper_in(distilled(versions).tree)
+}
+
+fn body_of(bodies: [Text]) -> Text { papers.body_of(starter_of(bodies).bytes) }
+
+test "the wording gets its blanks, and the last race gives the layout" {
+  expect body_of([lines("To @ Council"), lines("*To ~@ Council"), lines("To ~*E~ly Council")])
+    == lines(`To ~*{{town}}~ Council`)
+}
+
+test "a race whose wording isn't followed doesn't give the layout" {
+  usual = lines("*@\nOne\nTwo\nThree\nFour\nFive")
+  expect body_of([usual, usual, lines("Lost")]) == usual.replace("@", `{{town}}`)
+}
+
+test "a paragraph that only some races have is a blank, even beside a table" {
+  (table, both) = (table_of(["Start"]), lines("Welcome\nBye"))
+  expect body_of([both, both, lines("Welcome\nMind the ford\nBye")])
+    == lines("Welcome\n" + `{{a_text}}~Bye`)
+  expect starter_of([lines("Hi") + table + lines("Bye"), table]).wording
+    == `{{name}}` + "\n" + `{{name_2}}` + "\nStart\n"
+}
+
+test "no blank crosses a cell's edge or a table" {
+  bodies = [["a", "b", "c", "d"], ["e", "f", "g", "h"]].map(words => {
+    lines(words[0]) + table_of(["Lead|{words[1]}|{words[2]}"]) + lines(words[3])
+  })
+
+  expect body_of(bodies)
+    == lines(`{{name}}`) + table_of([`Lead|{{lead}}|{{lead_2}}`]) + lines(`{{name_2}}`)
+}
+
+test "a row needs enough races, and its blanks vary in those that have it" {
+  expect body_of([
+    table_of(["Start|Nine", "Bus|From @"]),
+    table_of(["Start|Nine"]),
+    table_of(["Start|Nine", "Ferry|Hourly", "Bus|From @"]),
+  ]) == table_of(["Start|Nine", `Bus|From {{town}}`])
+  expect body_of([lines("@"), lines("@") + table_of(["Ferry"])]) == lines(`{{town}}`)
+}
+
+test "a link, a note, a text box or a header that too few races have is dropped" {
+  body = "<w:p>{papers.linked("Go")}{papers.text_box("Secret")}"
+    + "<w:r><w:footnoteReference w:id='1'/></w:r></w:p>{papers.with_header}"
+  full = document(body, [
+    papers.link_to("Secret"),
+    papers.header("Secret"),
+    papers.footnotes(["Secret"]),
+  ])
+  paper = paper_in(distilled([document(lines("Go")), full]).tree)
+  expect paper.wording.trim() == "Go"
+  expect papers.unpacked(paper.bytes).all((_, source) => not source.contains("Secret"))
+  expect not papers.body_of(paper.bytes).contains("footnoteReference")
+}
+
+test "a picture needs the same bytes in enough races, under any name" {
+  versions = [("a", "logo"), ("b", "old logo"), ("c", "logo")].map(((id, logo)) => {
+    document("<w:p>{picture(id)}{picture("map")}</w:p>", [image(id, logo), image("map", id)])
+  })
+
+  bytes = paper_in(distilled(versions).tree).bytes
+  expect papers.body_of(bytes) == "<w:p>{picture("c")}</w:p>"
+  expect papers.unpacked(bytes).keys().filter(name => name.ends_with("png")) == ["word/media/c.png"]
+}
+
+test "a document that never changed is copied as it is, unless it has braces" {
+  comments = [Attached { id: "c", kind: "comments", name: "comments.xml", contents: "Hm" }]
+  plain = document(lines("No dogs"), comments)
+  made = distilled([plain, plain])
+  expect paper_in(made.tree).bytes == plain and not made.races[0].has_own_files()
+  expect paper_in(distilled([plain, plain, document(lines("No ~dogs"))]).tree).bytes != plain
+
+  braced = document(lines(`Dear {~{runner}}`), comments)
+  escaped = distilled([braced, braced])
+  expect paper_in(escaped.tree).wording == `Dear {{!runner}}` + "\n"
+  expect paper_in(fill.fill(escaped.tree, values.decode(`{"town": "Ely"}`), 0)).wording
+    == `Dear {{runner}}` + "\n"
+}
+
+test "a race brings its own document unless filling gives its very bytes" {
+  first = distilled([document(lines("To York")), document(lines("To ~*Bath"))])
+  filled = towns[..3].map(town => {
+    copy paper_in(fill.fill(first.tree, values.decode("\{\"town\": \"{town}\"}"), 0)).bytes
+  })
+
+  again = distilled([document(lines("To York")), filled[1], filled[2]])
+  expect again.races.map(race => race.has_own_files()) == [true, false, false]
+}
+
+test "in a repeat, a row that only one returning item has isn't for them all" {
+  races = List.filled_by(2, race => {
+    var tree = Tree()
+    for number in 1..=3 {
+      rows: List<Str> = if number == 3 {
+        ["Bring|cups and water", "Medic|yes"]
+      } else {
+        ["Bring|cups and water"]
+      }
+
+      body = samples.document_of(document(lines("Station {number}") + table_of(rows)))
+      tree[Name("station-{number}.docx")] = Frozen.of(Entry { mode: 0o644, body })
+    }
+
+    Race { name: towns[race], tree }
+  })
+
+  expect samples.listing(distill.distill(races, Quorum.majority(2)).tree) == [
+    (
+      `station-{{station.number}}.docx`,
+      `DOC Station {{station.number}}` + "\nBring\ncups and water",
+    ),
+  ]
+}
+
+fn names_of(listings: [samples.Listing], needed: Size) -> List<Text> {
+  races = listings.map(listing => Race { name: "race", tree: samples.tree(listing) })
+  distill.distill(races, Quorum { races: races.size, needed }).tree.keys().map(name => Text(name))
+}
+
+test "a document's name keeps its extension, even with a remark or when it's too long" {
+  expect names_of([[("a.docx/", "")], [("a.docx", "DOC a")]], 1) == ["a.docx", `a{{#2}}.docx`]
+  long = "a".repeat(246)
+  expect names_of([[("{long}2024.docx", "DOC a")], [("{long}2025.docx", "DOC a")]], 2)
+    == [`{{aaaaaaaaaaaaaaaa_text}}.docx`]
+}
