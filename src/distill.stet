@@ -14,8 +14,14 @@ import ./tokens
 import ./trees { Entry, Tree }
 import ./values { Values }
 
-// `skipped` has the paths that weren't read, and why.
-pub data Race { name: Text, tree: Tree, skipped: List<(Text, Text)> = [] }
+// `skipped` has the paths that weren't read, and why. `unopened` has the same for the documents
+// that were read as other files are.
+pub data Race {
+  name: Text,
+  tree: Tree,
+  skipped: List<(Text, Text)> = [],
+  unopened: List<(Text, Text)> = [],
+}
 
 // The race's values are more than a JSON file can hold.
 pub data TooMuch { race: Text }

@@ -71,11 +71,13 @@ pub fn files(made: Starter, races: [Race], quorum: Quorum) -> Tree {
   top
 }
 
-// The report names each path that was skipped, even inside a private folder that's left out.
+// The report names each path that was skipped or not opened, even inside a private folder that's
+// left out.
 fn mode_of_skipped(races: [Race]) -> Mode {
   var mode: Mode = 0o777
   for race in races {
-    above = Set.of(race.skipped.flat_map(((path, _)) => trees.folders_above(path)))
+    above =
+      Set.of((race.skipped + race.unopened).flat_map(((path, _)) => trees.folders_above(path)))
     trees.walk(race.tree, (path, entry) => if above.has(path) { mode &= entry.mode | 0o600 })
   }
 

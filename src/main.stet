@@ -81,7 +81,8 @@ fn run_distill(folders: [cli.File], options: Distill) {
   for index, scan in take reading.scan_all(origins) {
     mode &= scan.mode
     skipped = scan.skipped.map(((path, reason)) => (path, Text(reason.explanation)))
-    races.push(Race { name: names[index], tree: scan.tree, skipped })
+    unopened = scan.unopened.map(((path, problem)) => (path, Text(problem.explanation)))
+    races.push(Race { name: names[index], tree: scan.tree, skipped, unopened })
   }
 
   made = distill.distill(races, quorum)

@@ -7,7 +7,7 @@ import server/scenarios {
 import ./invented
 import ./samples { Listing }
 import ./word/documents
-import ./word/papers
+import ./word/papers { Attached }
 
 fn with_starter(scene: fn()) {
   scenarios.run(main, autostart: false, () => {
@@ -494,6 +494,8 @@ table Guarded | path: Str                | holder: Str              | secret: St
   value       | "b/office/bank.txt"      | "b/office/bank.txt"      | "Barclays"
   binary      | "b/office/seal.png"      | "b/office/seal.png"      | "seal"
   left_out    | "b/drafts"               | "b/drafts/takeover/.git" | "takeover"
+  unopened    | "b/old"                  | "b/old/merger.docx"      | "merger"
+  dropped_row | "b/office/pay.docx"      | "b/office/pay.docx"      | "Bonus"
   starter     | "s"                      | "s/tree/office/bank.txt" | "Sort code"
   tree        | "s/tree"                 | "s/tree/office/bank.txt" | "Sort code"
   edited      | "s/tree/office/bank.txt" | "s/tree/office/bank.txt" | "Sort code"
@@ -514,6 +516,9 @@ test "no copy lets a group read what only another group could" with scenarios {
     }
 
     write_file("b/drafts/takeover/.git", "")
+    write_file("b/old/merger.docx", "")
+    write_file("a/office/pay.docx", papers.document(papers.table_of(["Wage"])))
+    write_file("b/office/pay.docx", papers.document(papers.table_of(["Wage", "Bonus"])))
     write_file("own/office/card.png", "\u{0}Visa")
     write_file("next.json", `{"name": "Co-op", "own files": ["office/card.png"]}`)
 
@@ -718,5 +723,142 @@ test "an older starter's documents are copied as they were" with scenarios {
     if each(true, false) { write_file("s/format", "2\n") }
     expect run_command("fill s york.json -o new") == CommandResult {}
     expect bytes_at("new/letter.docx") == bytes_at("s/tree/letter.docx")
+  })
+}
+
+fn write_abouts(races: [(Text, Int)] = three_races) {
+  for (town, year) in races {
+    write_file("{town}-{year}/about.txt", "{town} Marathon {year}\n")
+  }
+}
+
+fn deleted(text: Str) -> Text {
+  "<w:del w:author='Office'><w:r><w:delText>{text}</w:delText></w:r></w:del>"
+}
+
+// Returns the rows of a section of the report, with one space between words.
+fn reported(title: Str) -> List<Text> {
+  report = read_file("s/report.txt") else panic("there's no report")
+  rows = (report.cut_text("\n{title}\n").1 else "").cut_text("\n\n").0
+  rows.lines().map(row => row.words().list().join(" "))
+}
+
+test "council letters get their blanks, are filled in, and are given back" with scenarios {
+  close = "Please close the roads for our race in"
+  bodies = [
+    papers.lines("To ~*York~ Council\n{close} 20~24."),
+    papers.lines("To ~*Ba~*th~ Council\n{close} 2025."),
+    papers.lines("To ~*Ely~ Council")
+      + "<w:p>{papers.runs("{close} 202")}{deleted("5")}<w:ins>{papers.runs("6")}</w:ins>"
+      + "{papers.runs(".")}</w:p>",
+  ]
+
+  scenarios.run(main, autostart: false, () => {
+    write_abouts()
+    for index, (town, year) in three_races {
+      header = papers.header("{town} Marathon 202~{year % 10}")
+      write_file("{town}-{year}/letter.docx", papers.document(bodies[index] + papers.with_header, [
+        header,
+      ]))
+    }
+
+    expect run_command(distill_three) == summary(2)
+    expect wording_at("s/tree/letter.docx")
+      == "To \{\{town}} Council\n{close} \{\{year}}.\n\{\{town}} Marathon \{\{year}}\n"
+    expect papers.body_of(bytes_at("s/tree/letter.docx"))
+      .starts_with(papers.lines(`To ~*{{town}}~ Council`))
+    expect reported("In the starter") == ["3 of 3 about.txt", "3 of 3 letter.docx"]
+
+    write_file("hull.json", `{"town": "Hull & <Hessle>", "year": 2027}`)
+    expect run_command("fill s hull.json -o Hull-2027") == CommandResult {}
+    expect papers.body_of(bytes_at("Hull-2027/letter.docx"))
+      .starts_with(papers.lines("To ~*Hull & <Hessle>~ Council"))
+
+    expect run_command("fill s s/past/Bath-2025.json --from Bath-2025 -o again") == CommandResult {}
+    for name in ["about.txt", "letter.docx"] {
+      expect bytes_at("again/{name}") == bytes_at("Bath-2025/{name}")
+    }
+  })
+}
+
+test "a document's wording is flagged, but not what was deleted from it" with scenarios {
+  scenarios.run(main, autostart: false, () => {
+    write_abouts([("York", 2024), ("Bath", 2025), ("York", 2026)])
+    is_dated = each(true, false)
+    for year in [2024, 2026] {
+      write_paper("York-{year}/permit.docx", "To Yo~rk Council, {if is_dated { year } else { 1 }}")
+      kit = papers.runs("Bring cups, tape and ")
+        + deleted("York ")
+        + papers.runs("banners in {year}.")
+      write_file("York-{year}/kit.docx", papers.document("<w:p>{kit}</w:p>"))
+    }
+
+    expect run_command("distill York-2024 Bath-2025 York-2026 -o s") == summary(3, "1 entry")
+    expect reported("Check by hand") == ["permit.docx York town"]
+    expect papers.unpacked(bytes_at("s/tree/kit.docx"))
+      .all((_, source) => not source.contains("York"))
+  })
+}
+
+test "a document is taken from the races whose wording it follows" with scenarios {
+  rules = "No dogs\nNo bikes\nNo prams\nNo skates\nAsk at the York office"
+  (in_bath, warning) = each((rules, ""), ("Lost", "1 entry"))
+  scenarios.run(main, autostart: false, () => {
+    write_abouts([("York", 2024), ("Bath", 2025), ("York", 2026)])
+    for year in [2024, 2026] { write_paper("York-{year}/rules.docx", "*{rules}") }
+    write_paper("Bath-2025/rules.docx", in_bath)
+    expect run_command("distill York-2024 Bath-2025 York-2026 -o s") == summary(2, warning)
+  })
+}
+
+test "a letter that was renamed each year is matched by its wording" with scenarios {
+  scenarios.run(main, autostart: false, () => {
+    write_abouts()
+    for index, (town, year) in three_races {
+      name = ["council", "roads", "closure"][index]
+      write_paper("{town}-{year}/{name}.docx", "To {town} Council\nPlease close the ring road.")
+    }
+
+    expect run_command(distill_three) == summary(2)
+    expect wording_at(`s/tree/{{name}}.docx`)
+      == "To \{\{town}} Council\nPlease close the ring road.\n"
+  })
+}
+
+test "the report says what a guide lost, and why a plan is empty" with scenarios {
+  scenarios.run(main, autostart: false, () => {
+    write_abouts()
+    for (town, year) in three_races {
+      finish = "Finish|{town} Town Hall"
+      var rows: List<Str> = ["Start|Nine sharp", finish]
+      if town == "Ely" { rows.insert(1, "Ferry|Boats leave hourly") }
+      if town == "York" { rows.push("Bus|None") }
+      body = "<w:p>{papers.picture("logo")}</w:p>{papers.lines("Welcome to {town} for {year}.")}"
+        + "<w:p>{papers.picture("map")}</w:p>{papers.table_of(rows)}"
+      guide = papers.document(body, [
+        papers.image("logo", "logo"),
+        papers.image("map", "map of {town}"),
+        Attached { id: "c", kind: "comments", name: "comments.xml", contents: "Hm" },
+      ])
+
+      write_file("{town}-{year}/guide.docx", guide)
+      write_file("{town}-{year}/plan.docx", concat([guide[..50], "{year}"]))
+    }
+
+    expect run_command(distill_three) == summary(3)
+    expect wording_at("s/tree/guide.docx")
+      == "\nWelcome to \{\{town}} for \{\{year}}.\n\nStart\nNine sharp\nFinish\n\{\{town}} Town Hall\n"
+    files = papers.unpacked(bytes_at("s/tree/guide.docx"))
+    expect files.has("word/media/logo.png") and not files.has("word/media/map.png")
+    expect read_file("s/tree/plan.docx") == ""
+    expect reported("Dropped from documents") == [
+      "guide.docx comments Ely-2026",
+      "guide.docx picture media/map.png York-2024, Bath-2025, Ely-2026",
+      "guide.docx row Bus | None York-2024",
+      "guide.docx row Ferry | Boats leave hourly Ely-2026",
+    ]
+
+    expect reported("Documents whose wording wasn't read")
+      == three_races.map(((town, year)) => "{town}-{year}/plan.docx it's damaged")
   })
 }

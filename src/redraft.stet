@@ -17,7 +17,10 @@ pub data Stretch { members: List<Member>, texts: List<Text>, label: Text, site: 
 // The last version may have no paragraph next to a table where the others do.
 pub type Site = within(area: Frozen<Area>, start: Size) | beside(table: Id, side: Side)
 
-pub data Plan { base: Frozen<Document>, changes: Edits, stretches: List<Stretch> }
+// What the starter's copy lacks, such as ("row", "Ferry | Hourly"), and the races that had it.
+pub type Dropped = Map<(Text, Text), Set<Size>>
+
+pub data Plan { base: Frozen<Document>, changes: Edits, stretches: List<Stretch>, dropped: Dropped }
 
 fn document_of(member: Member) -> Frozen<Document> {
   :document(document) = member.entry.body else panic("only documents are redrafted")
@@ -34,9 +37,11 @@ pub fn as_it_is(members: [Member]) -> Frozen<Document>? {
 
 // `models` are those of the `members` whose wording is followed. `known` has each row's facts.
 pub fn plan(models: [Member], members: [Member], quorum: Quorum, known: [Frozen<Facts>]) -> Plan {
-  base = document_of(models[models.size - 1])
+  last = models[models.size - 1]
+  base = document_of(last)
   var planner = Planner { models, quorum, known }
-  planner.drop_extras(base, members.filter(member => member.entry.body is :document(_)))
+  for loss in base.losses { planner.report(last, loss, "") }
+  planner.drop_extras(last, members.filter(member => member.entry.body is :document(_)))
   planner.compare(
     List.filled_by(models.size, model => Version {
       model,
@@ -45,7 +50,7 @@ pub fn plan(models: [Member], members: [Member], quorum: Quorum, known: [Frozen<
     label: "",
   )
 
-  Plan { base, changes: planner.changes, stretches: planner.stretches }
+  Plan { base, changes: planner.changes, stretches: planner.stretches, dropped: planner.dropped }
 }
 
 // Whether something that these have belongs in the starter. In a repeat, one sponsor's logo may be
@@ -62,17 +67,54 @@ data Planner {
   known: [Frozen<Facts>],
   changes: Edits = Edits {},
   stretches: List<Stretch> = [],
+  dropped: Dropped = Map(),
 }
 
-fn Planner.drop_extras(edit self, base: Document, members: [Member]) {
+fn Planner.report(edit self, member: Member, what: Str, shown: Str) {
+  @dropped.get_or_insert((what, shown), Set()).add(member.race)
+}
+
+fn Planner.report_area(edit self, member: Member, area: Area) {
+  what = match area.kind {
+    :document | :table | :sheet("footnotes" | "endnotes") => {
+      for inside in area.inner { @report_area(member, inside) }
+      return
+    }
+    :sheet(kind) => kind.cut(' ').0
+    :row => "row"
+    :cell => "cell"
+    :box => "text box"
+    :note | :separator => "note"
+    :link(_) => "link"
+  }
+
+  lines = area.wording().lines().filter_map(line => if line.is_blank() { none } else { Text(line) })
+  if not lines.is_empty() or area.kind is :row { @report(member, what, lines.join(" | ")) }
+}
+
+fn Planner.drop_extras(edit self, last: Member, members: [Member]) {
   held = members.map(member => Set.of(document_of(member).extras.flat_map(extra => extra.keys)))
-  for extra in base.extras {
+  var kept = Set<Text>()
+  for extra in document_of(last).extras {
     var having = List<Member>()
     for index, keys in held {
       if extra.keys.all(key => keys.has(key)) { having.push(members[index]) }
     }
 
-    if not is_shared(having, members, @quorum) { extra.note_removed(edit @changes) }
+    if is_shared(having, members, @quorum) {
+      kept.extend(extra.keys)
+    } else {
+      extra.note_removed(edit @changes)
+      @report(last, extra.kind.title, extra.shown)
+    }
+  }
+
+  for member in members {
+    for extra in document_of(member).extras {
+      if extra.kind is not :text and not extra.keys.all(key => kept.has(key)) {
+        @report(member, extra.kind.title, extra.shown)
+      }
+    }
   }
 }
 
@@ -87,12 +129,21 @@ fn Planner.side(self, version: Version) -> pairing.Side {
 fn Planner.compare(edit self, versions: [Version], label: Str) {
   own = versions[versions.size - 1]
   members = versions.map(version => @models[version.model])
-  if not is_shared(members, @models, @quorum) { return @drop(own.area) }
+  if not is_shared(members, @models, @quorum) {
+    for index, version in versions { @report_area(members[index], version.area) }
+    return @drop(own.area)
+  }
 
   var inner = List.filled(own.area.inner.size, List<Version>())
   for version in versions[..versions.size - 1] {
-    for position, other in pairing.pair(@side(own), @side(version)) {
+    pairs = pairing.pair(@side(own), @side(version))
+    for position, other in pairs {
       inner[position].push(Version { ..version, area: version.area.inner[other] })
+    }
+
+    paired = Set.of(pairs.values())
+    for other, area in version.area.inner {
+      if not paired.has(other) { @report_area(@models[version.model], area) }
     }
   }
 

@@ -33,6 +33,17 @@ pub fn write(made: Starter, races: [Race], quorum: Quorum) -> Text {
   sections.push(section("Blanks", blank_rows(made, races)))
   sections.append(repeat_sections(race_rows))
   sections.push(section("In the starter", by_path.map(matched => match_row(matched, races))))
+  dropped = by_path.flat_map(matched => dropped_rows(matched, races))
+  if not dropped.is_empty() { sections.push(section("Dropped from documents", dropped)) }
+
+  unopened = races.flat_map(race => race.unopened.map(((path, reason)) => {
+    copy ["{race.name}/{path}", reason][..]
+  }))
+
+  if not unopened.is_empty() {
+    sections.push(section("Documents whose wording wasn't read", unopened))
+  }
+
   for index, race in races {
     sections.push(section("Left out of {race.name}", left_out(made, index, race)))
   }
@@ -127,6 +138,18 @@ fn match_row(matched: Match, races: [Race]) -> List<Text> {
   }
 
   ["{count} of {quorum.races}", shown_path(matched), notes.join("; ")]
+}
+
+// A row needs more room than a value does, to be recognized.
+const max_dropped_columns = 80
+
+fn dropped_rows(matched: Match, races: [Race]) -> List<List<Text>> {
+  matched.dropped.map(((what, shown), having) => [
+    matched.path,
+    what,
+    unicode.truncate(shown.words().list().join(" "), max_dropped_columns),
+    having.keys().sorted().map(race => races[race].name).join(", "),
+  ])
 }
 
 fn shown_path(matched: Match) -> Text {

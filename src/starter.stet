@@ -5,7 +5,7 @@ import ./leftovers { Leftovers }
 import ./markers { Marker, Piece }
 import ./marking { Mark, Marking }
 import ./quorum { Group, Member, Quorum }
-import ./redraft { Worded }
+import ./redraft { Dropped, Worded }
 import ./rows { Rows }
 import ./trees { Body, Entry, Mode, Name, Tree }
 import ./values { Values }
@@ -21,6 +21,7 @@ pub data Match {
   is_alternative: Bool,   // an earlier entry has the same name, so a race can have only one of them
   is_rare: Bool,          // it's in a repeated branch, and no more than half of the items have it
   own_races: List<Size>,  // those that bring their own file, or for a document, their own wording
+  dropped: Dropped,
 }
 
 pub data Starter {
@@ -119,6 +120,7 @@ fn Builder.folder(edit self, nodes: [Node], folder: Str, rows: [Int]) -> Tree {
       is_alternative: rank > 1 and not is_in_item(node),
       is_rare: is_rare(node, rows),
       own_races: own_races(node),
+      dropped: if node.shape is :document(plan, _) { plan.dropped } else { Dropped() },
     })
 
     @note_rows(node, path, rows)

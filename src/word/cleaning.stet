@@ -1,6 +1,25 @@
 // What never goes into a starter's document, however many races have it.
 import ./edits { Edits }
 import ./elements { Element }
+import ./parts { Parts }
+
+// Returns what the document loses whatever the other races have, in words for the report.
+pub fn losses(document: Parts) -> List<Text> {
+  links = document.owned_by(parts.top) + document.owned_by(document.sheets.key_at(0))
+  var found = Set.of(links.filter_map(link => title_of(link.kind)))
+  if document.had_revisions { found.add("deleted text and who changed what") }
+  found.keys()
+}
+
+fn title_of(kind: Str) -> Text? {
+  match kind {
+    "comments" => "comments"
+    "thumbnail" => "the preview picture"
+    "core-properties" | "extended-properties" | "custom-properties" => "properties"
+    "customXml" | "glossaryDocument" => "stored data and building blocks"
+    else => none
+  }
+}
 
 pub fn note_cleaned(element: Element, edit changes: Edits) {
   match element.tag() {

@@ -12,6 +12,7 @@ pub type Document {
   pub readonly outline: Frozen<Area>,
   pub readonly wording: Text,
   pub readonly extras: List<Extra>,
+  pub readonly losses: List<Text>,  // what cleaning it removes
 }
 
 pub const extension = ".docx"
@@ -33,6 +34,7 @@ pub fn read(take bytes: List<u8>) -> Document {
     bytes,
     wording: whole.wording(),
     extras: extras.find(clean, whole),
+    losses: cleaning.losses(clean),
     outline: Frozen.of(whole),
   }
 }

@@ -18,10 +18,11 @@ pub data Parts {
   files: Map<PartName, zip.File>,
   relationships: Map<PartName, Map<Text, Relationship>>,  // by their owner, and then by their id
   sheets: Map<PartName, Sheet> = Map(),                   // the body's is the first
+  had_revisions: Bool = false,
 }
 
 // The owner of the document's own relationships, such as those to its body and its properties.
-const top = ""
+pub const top = ""
 const types_part = "[content_types].xml"
 
 // The body has these without naming them.
@@ -56,7 +57,8 @@ pub fn open(bytes: [u8]) -> Parts {
   }
 
   parts.number()
-  parts.revise((element, edit changes) => revisions.note_accepted(element, edit changes))
+  parts.had_revisions =
+    parts.revise((element, edit changes) => revisions.note_accepted(element, edit changes))
   parts
 }
 
@@ -76,11 +78,13 @@ fn Parts.used_by_body(self) -> List<(Text, PartName?)> {
   used
 }
 
-// Lets `note` say what becomes of each element in the sheets.
-pub fn Parts.revise(edit self, note: fn(Element, edit Edits)) {
+// Lets `note` say what becomes of each element in the sheets. Returns whether it changed any.
+pub fn Parts.revise(edit self, note: fn(Element, edit Edits)) -> ignorable Bool {
   var changes = Edits {}
   for _, sheet in @sheets { sheet.root.walk(element => note(element, edit changes)) }
+  is_revised = changes != Edits {}
   @apply(changes)
+  is_revised
 }
 
 // The elements have new ids afterward.
