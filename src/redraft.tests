@@ -154,3 +154,81 @@ test "a document's name keeps its extension, even with a remark or when it's too
   expect names_of([[("{long}2024.docx", "DOC a")], [("{long}2025.docx", "DOC a")]], 2)
     == [`{{aaaaaaaaaaaaaaaa_text}}.docx`]
 }
+
+type Spot = paragraph | cut_word | row | cell | box | note | link | picture | deleted | hidden(u8)
+
+// Something with a word of its own. Each bit of `races` says whether one race has it.
+data Item { spot: Spot, races: u8 }
+type Items = List<Item> where it.size <= 8
+
+fn word_of(index: Int) -> Text { "qq{Char(u8(97 + index))}qq" }
+
+fn version_with(items: [Item], race: Int) -> List<u8> {
+  var body = lines("Welcome to {towns[race]}"), rows: List<Text> = ["Start|Nine"], last_row = "End"
+  var attached = List<Attached>(), notes = List<Text>()
+  for index, item in items {
+    if (item.races >> race) & 1 == 0 { continue }
+    word = word_of(index)
+    inline = match item.spot {
+      :paragraph => runs(word)
+      :cut_word => runs("In ~*{word[..1]}~{word[1..]}")
+      :row => {
+        rows.push("{word}|Nine")
+        continue
+      }
+      :cell => {
+        last_row.add("|{word}")
+        continue
+      }
+      :box => papers.text_box(word)
+      :note => {
+        notes.push(word)
+        "<w:r><w:footnoteReference w:id='{notes.size}'/></w:r>"
+      }
+      :link => {
+        attached.push(Attached { id: "l{index}", kind: "hyperlink", name: "a.org/{word}" })
+        "<w:hyperlink r:id='l{index}'>{runs("Go")}</w:hyperlink>"
+      }
+      :picture => {
+        attached.push(image("i{index}", word))
+        picture("i{index}")
+      }
+      :deleted => "<w:del>{runs(word)}</w:del>"
+      :hidden(way) => papers.hiding_places[Int(way) % papers.hiding_places.size].replace("@", word)
+    }
+
+    body.add("<w:p>{inline}</w:p>")
+  }
+
+  rows.push(last_row)
+  attached.push(papers.footnotes(notes.map(note => note[..])))
+  document(body + table_of(rows.map(row => row[..])), attached)
+}
+
+test "nothing gets into a document, even hidden, unless enough races have it" (
+  items: Items,
+  shape: u8,
+) {
+  set_time_limit(120s)
+  count = 2 + Int(shape) % 3
+  quorum = Quorum { races: count, needed: 1 + Int(shape) / 3 % count }
+  versions = List.filled_by(count, race => version_with(items, race))
+  made = distill.distill(races_of(versions), quorum)
+  paper = paper_in(made.tree)
+  stored = papers.unpacked(paper.bytes).values().join("") + paper.wording
+  expect paper.wording.starts_with(`Welcome to {{town}}`)
+
+  for index, item in items {
+    having = List.filled_by(count, race => (item.races >> race) & 1 == 1).count(has => has)
+    if having < quorum.needed or item.spot is :deleted {
+      expect not stored.contains(word_of(index))
+    } else if having == count and item.spot is :row | :picture | :box | :note | :link {
+      expect stored.contains(word_of(index))
+    }
+  }
+
+  // Any race that has all the starter's rows and the like can fill it.
+  last = values.Values { ..made.races[count - 1], own_files: Set() }
+  expect paper_in(fill.fill(made.tree, last, 0)).wording
+    .starts_with("Welcome to {towns[count - 1]}\n")
+}

@@ -327,7 +327,8 @@ pub fn Parts.drop_unused(edit self) {
   edit types = @files.get(types_part) else panic("it was opened with one")
   var listing = root_of(types)
   listing.children.retain(child => {
-    reached.has(resolved(top, child.attribute("PartName") else return true))
+    name = resolved(top, child.attribute("PartName") else return true)
+    reached.has(owner_of(name) else name)
   })
 
   types = rewritten(types, listing)

@@ -127,7 +127,7 @@ fn listed_file(archive: [u8], edit at: Int) -> File {
   File {
     name: name.utf8() else fail Problem.damaged,
     size,
-    is_compressed: method == deflated,
+    is_compressed: method == deflated and packed_size > 0,
     checksum: record.load_le32(16),
     packed: copy span(archive, start, packed_size),
   }

@@ -55,3 +55,7 @@ test "the limit is on all the files together, and none unpacks to more than it s
   expect read(write([half, half, File.new("b", "!")])) fails Problem.too_large
   expect File { ..half, size: 3 }.contents() fails Problem.damaged
 }
+
+test "an empty file may say that it's compressed, and have no bytes" {
+  expect unpacked(write([File { ..File.new("a", ""), packed: [] }])) == [("a", [])]
+}
