@@ -232,3 +232,8 @@ test "nothing gets into a document, even hidden, unless enough races have it" (
   expect paper_in(fill.fill(made.tree, last, 0)).wording
     .starts_with("Welcome to {towns[count - 1]}\n")
 }
+
+test "tables may be inside one another as deep as XML is read" {
+  nested = "<w:tbl><w:tr><w:tc>".repeat(331) + lines("@") + "</w:tc></w:tr></w:tbl>".repeat(331)
+  expect starter_of([nested, nested]).wording.trim() == `{{town}}`
+}

@@ -51,3 +51,9 @@ test "a text box and an emoji are each in the wording once" {
   expect documents.read(papers.document(body)).wording == "🏃\nNote\n"
   expect papers.body_of(cleaned(body)).count("Note") == 1
 }
+
+test "a link to a part doesn't keep that part" {
+  link = Attached { ..papers.link_to("map.png"), contents: "York" }
+  expect not papers.unpacked(cleaned("<w:p>{papers.linked("Map")}</w:p>", [link]))
+    .has("word/map.png")
+}

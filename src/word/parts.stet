@@ -8,7 +8,7 @@ import ./zip { Problem }
 pub type PartName = Text
 
 // `kind` is the last word of its type, such as image. `part` is none for what's outside the
-// document.
+// document, and for any link, which mustn't keep a part in it.
 pub data Relationship { kind: Text, target: Text, part: PartName?, element: Element }
 
 // A part that holds wording or layout. `kind` is such as body, styles or "header first".
@@ -241,7 +241,7 @@ fn listed_in(contents: [u8], owner: Str) -> Map<Text, Relationship> {
       element.attribute("Type"),
       element.attribute("Target"),
     ) else fail Problem.damaged
-    is_outside = element.attribute("TargetMode") == "External"
+    is_outside = element.attribute("TargetMode") == "External" or kind.ends_with("/hyperlink")
     found[id] = Relationship {
       kind: kind.cut_last('/').1 else kind,
       target,

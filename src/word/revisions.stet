@@ -34,6 +34,7 @@ fn is_deleted(element: Element) -> Bool {
 
 // It only says who changed something, or how that used to look.
 fn is_record(tag: Str) -> Bool {
+  if tag.starts_with("other:customXmlConflict") { return true }
   local = tag.strip_prefix("w:") else return false
   local.ends_with("Change")
     or local is "cellIns" | "cellMerge"

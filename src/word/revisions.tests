@@ -21,7 +21,7 @@ test "what was deleted or moved away goes, and what was put in stays" {
 test "who changed the layout is forgotten" {
   expect accepted(
     "<w:p><w:pPr><w:jc/><w:pPrChange w:author='Ann'><w:pPr/></w:pPrChange></w:pPr>"
-      + "<w:moveToRangeStart w:author='Ann'/><a></w:p>"
+      + "<w:moveToRangeStart w:author='Ann'/><x:customXmlConflictInsRangeStart w:author='Ann'/><a></w:p>"
   ) == "<w:p><w:pPr><w:jc/></w:pPr><a></w:p>"
 }
 
