@@ -42,21 +42,59 @@ medic's notes at one station. Those under `"own files"` are copied from the fold
 names. That's for a file such as a course map, which differs in every race and is empty in the
 starter.
 
-## Three guesses
+## Word documents
+
+A .docx file is treated as a text is, by its *wording*: the text of its body, tables, text boxes,
+headers, footers and notes, a line for each paragraph, and its links' addresses. Tracked changes
+count as accepted. You can edit the starter's copy in Word, and type markers of your own. A value
+looks as its marker's first character does, and a line end in it starts another paragraph.
+
+The starter's copy has the layout and styles of the last race on the command line whose wording it
+follows, so name your best race last. It keeps that race's pictures, attachments, rows, links,
+notes, text boxes and headers only if enough races have them, and gets none from the other races.
+The report lists what was dropped, and any document that's damaged, has a password or unpacks to
+over 256 MB. Those are treated as other files are. A document that's byte for byte the same in every
+race, with no `{{` in its wording, is copied as it is, comments and all.
+
+Filling seldom gives the very bytes that Word saved, so a past race usually lists its documents
+under "own files". A starter from before documents had blanks, whose `format` isn't 3, copies them.
+
+**What's lost:**
+- The other races' formatting, and any change of formatting inside a blank. Paragraphs that become
+  one blank share one layout, and so do the pictures among them. A blank for a paragraph that only
+  some races have stands at the start of the next one, and takes its layout, even a heading's. A
+  line break inside a blank comes back as a new paragraph.
+- Comments, tracked changes, the preview, all the properties, editing restrictions, mail merge
+  settings, the template's path, building blocks and stored data, such as a bibliography's sources.
+- The second copy of a text box or a shape that Word keeps for Word 2007.
+- A content control with a blank in it, which becomes plain text. The others lose their ties to the
+  properties.
+- Text that isn't wording, unless enough races have the same. That's a picture's description, a
+  watermark, an equation, a bookmark, a field's code, or the words in a list's numbers. It gets no
+  blanks, and isn't filled in or flagged. A field that's lost leaves its text. Charts and diagrams
+  are attachments, and need the same bytes.
+
+A header, a text box or a cell that too few races have is left empty. The names of styles, fonts and
+picture files stay as they were. A field such as today's date may get blanks, which Word overwrites
+when it updates the field.
+
+## Four guesses
 
 **An old town.** If only the York races had a permit, nothing shows whether York is meant in it, so
 its text stays. `distill` warns, and the report lists it under "Check by hand". An entry is flagged
 if all the races that it's taken from had one value of three or more characters for a blank of the
 whole race, another race had a different one, and the value is still in its name, text or link
 target, as whole words in any of the spellings above. It isn't taken from a race that lists it under
-"own files". The words may be innocent, as in "first run in York". These are missed:
+"own files", but a document is taken from each race whose wording it follows. The words may be
+innocent, as in "first run in York". These are missed:
 - A value that's shorter, that every race shared, or that's an item's, such as a station's street.
 - A town that's no blank, as when only the races' folders are named after it.
 - Any other spelling, such as "N.Y." or "Yorkshire", and a value that's split over two lines.
 - Whatever is inside a binary file.
+- A row, a link or the like that only the York races had, in a document that others had too.
 
-**A letter among its look-alikes.** Files on one letterhead may be letters that you always send, or a
-list that changes, as sponsors do. A file stays its own entry if its name has no number but its
+**A letter among its look-alikes.** Files on one letterhead may be letters that you always send, or
+a list that changes, as sponsors do. A file stays its own entry if its name has no number but its
 race's year, and enough races, and at least two, have it under that name with eight or more words of
 its own. Those are different words that it has in every one of those races, and that most of its
 look-alikes lack. So:
@@ -71,6 +109,18 @@ one with a control byte that text doesn't have. A town inside it isn't filled in
 other file is text and may get blanks, which can break it if it counts its own bytes. That goes for
 PostScript, RTF and a PDF with anything before `%PDF-`. A starter from before there was a `format`
 file keeps the blanks in its PDFs, so distill its races again.
+
+**A table's rows.** Each row of the last race is looked for in the others' tables, in any order.
+It's the same row if it has the same wording apart from the race's facts, the same first cell, or
+half of the same words, or if it's the only row in both. Tables, links, notes, text boxes and headers
+are paired in the same way, and then by position if equally many are left. So:
+- A row whose cells all changed, such as a volunteer's name and number, is dropped. So are results:
+  in a table of over 12 rows, a first cell that's only a number doesn't count.
+- Different rows that happen to share half their words are taken for one, with blanks for the rest.
+- A row that the last race lacks is dropped, however many others have it.
+- A row is missed if it moved to another table, or changed and moved past 50 other changed rows.
+- Cells are paired by position, or by their words if a column was added. Dropping a row that begins
+  a merged cell may merge the rest with the cell above.
 
 ## What's sure
 
@@ -88,9 +138,10 @@ Proved, for every input:
   starts from the values that were noted for each place, and ends at the place's marker. Noting the
   values, and putting each marker and value where it belongs, is covered by the check below.
 - **Giving a race back (3),** in these parts:
-  - A text is read whole. Two different binary files count as the same only if the SHA-256 of all
-    their bytes is the same. Both suppose that nothing edits a file as it's read.
-  - Cutting a name or a text into shared and varying parts loses no byte of any race's version.
+  - A text or a document is read whole. Two different binary files count as the same only if the
+    SHA-256 of all their bytes is the same. Both suppose that nothing edits a file as it's read.
+  - Cutting a name, a text or a document's paragraphs into shared and varying parts loses no byte
+    of any race's version.
   - Text and markers that are written parse back to the same text and markers, however braces fall.
   - The tree and the past races' values that are handed to the save are those that were checked,
     and no race's values replace another's.
@@ -100,6 +151,8 @@ Proved, for every input:
   `--from`.
 - **Filling (6).** `fill` adds an entry only under a plain name that's still free, so a value such
   as `../x` is refused. The entries that were there before keep their contents and modes.
+- The sizes that a document's archive lists come to no more than 256 MB before any of it is
+  unpacked. That no part unpacks to more than its listed size is only tested.
 - The mode that's chosen for an entry lets its group and others read and write no more than any
   race's did. Reading and saving it are only tested, and the group itself isn't copied.
 
@@ -107,7 +160,8 @@ Checked on every run: before `distill` saves anything, it fills the starter in m
 race's values, and stops unless that gives exactly the race's matched paths and contents. That also
 shows that each race has the entries that it was counted for. That the check never has to stop a
 run, and that it notices a wrong starter, is only tested. Each mode that's handed to the save is
-checked too: it gives its group nothing unless everyone may read (8).
+checked too: it gives its group nothing unless everyone may read (8). Each filled document is read
+back, and refused unless its wording is the starter's with exactly the values put in (9).
 
 Only tested:
 - Which files are binary, which entries are matched, which are a repeat, where blanks begin and end,
@@ -117,6 +171,11 @@ Only tested:
   form, including that no past race's facts are in the form.
 - Which entries are flagged (7), and which letters stay their own entries. A slow model of each rule
   gives the same answers for generated races.
+- That nothing gets into a document unless enough races have it (10), on generated races with words
+  in each hiding place that's known. Text in some other attribute of Word's would be taken for
+  layout.
+- That a document opens in Word (9). Word itself hasn't been tried. A script reads generated
+  starters and filled documents with Python's zip and XML readers, and checks their structure.
 - Listing folders and saving them, with links, pipes, modes and names that aren't UTF-8. Generated
   races are distilled, saved, read back and filled on a simulated disk, and compared byte for byte.
   Scripts do the same for a few fixed races on a real one.
@@ -125,9 +184,12 @@ Only tested:
 - That the output appears whole or not at all (5), despite a kill, a power cut, a failing disk or a
   second run.
 
-Text is held in memory, and binary files aren't. Five races with 21,000 files and 17 MB between
-them take about 5 seconds and 140 MB, and eight times as much takes about 50 seconds and 830 MB. A
-text that's all on one line and differs between races takes some 30 times its size in each.
+Text is held in memory, and binary files aren't. Five races with 21,000 files and 17 MB between them
+take about 5 seconds and 140 MB, and eight times as much takes about 50 seconds and 830 MB. A text
+that's all on one line and differs between races takes some 30 times its size in each. Documents are
+held in memory with their pictures, and so is each that `fill` makes. Three races that each have 200
+short documents and a book of 5,000 paragraphs take about 2 seconds. Three documents that each
+unpack to 250 MB of XML take a minute and 5 GB.
 
 ## The code
 
@@ -138,3 +200,8 @@ text that's all on one line and differs between races takes some 30 times its si
 and again if a name came out too long. Then it looks for `leftovers` of past races. `layout` adds
 the `report`, the `form` and the values, and `saving` writes them. The gate doesn't run
 slow/huge.sh.
+
+In src/word, `documents` opens a `zip` of `parts`, whose XML `elements` have their `revisions`
+accepted and go through `cleaning`. That gives an `outline` of the wording, and the `extras`.
+`redraft` (with `pairing`) lays a document's versions over the last one. It and `filling` change the
+wording by `splices`, which become `edits`.
