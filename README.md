@@ -201,7 +201,7 @@ and again if a name came out too long. Then it looks for `leftovers` of past rac
 the `report`, the `form` and the values, and `saving` writes them. The gate doesn't run
 slow/huge.sh.
 
-In src/word, `documents` opens a `zip` of `parts`, whose XML `elements` have their `revisions`
-accepted and go through `cleaning`. That gives an `outline` of the wording, and the `extras`.
-`redraft` (with `pairing`) lays a document's versions over the last one. It and `filling` change the
-wording by `splices`, which become `edits`.
+In src/word, `documents` opens a `zip` of `parts`, whose XML (`tags`, `elements`) has its
+`revisions` accepted and goes through `cleaning`. That gives an `outline` of the wording, and the
+`extras`. `redraft` (with `pairing`) lays a document's versions over the last one. It and `filling`
+change the wording by `splices`, which become `edits`.

@@ -1,6 +1,6 @@
 // A document's XML as a tree. Its comments are dropped, and so is text beside an element, which in
 // a document is only indentation.
-import xml
+import ./tags
 import ./zip { Problem }
 
 // `tag` has the prefix that Word uses for the namespace, as in w:p, whichever one is `written`.
@@ -48,7 +48,8 @@ const max_depth = 1000
 
 pub fn parse(bytes: [u8]) -> Element {
   source = decoded(bytes) else fail Problem.damaged
-  read_root(source) catch xml.ParseError(_) { fail Problem.damaged }
+  if not tags.is_valid(source) { fail Problem.damaged }
+  read_root(source.trim_prefix("\u{feff}"))
 }
 
 fn decoded(bytes: [u8]) -> Text? {
@@ -59,54 +60,88 @@ fn decoded(bytes: [u8]) -> Text? {
     if is_little { bytes.load_le16(2 * at) } else { bytes.load_be16(2 * at) }
   })
 
-  // Its declaration would say that it's still UTF-16.
-  text = Text.from_utf16(units[1..])
-  if text.starts_with("<?xml ") { Text(try text.cut_text("?>").1) } else { text }
+  Text.from_utf16(units)
 }
 
-// The names that have been met, by how they're written. Few are written alike in two namespaces.
-data Names { met: Map<Text, (Text, Frozen<Name>)> = Map() }
+// `bound` has the namespaces that each prefix stands for in the open elements, the innermost last.
+// `met` has the names that were made since those changed.
+data Names { bound: Map<Text, List<Text>>, met: Map<Text, Frozen<Name>> = Map() }
 
-fn Names.get(edit self, uri: Str, written: Str) -> Frozen<Name> {
-  if @met.get(written) is some((namespace, name)) and namespace == uri { return name }
-  local = written.cut(':').1 else written
+// Returns the prefix that the attribute gives a namespace to, which is "" for the default one.
+fn declared_prefix(attribute: Str) -> Str? {
+  if attribute == "xmlns" { "" } else { attribute.strip_prefix("xmlns:") }
+}
+
+fn Names.of_element(edit self, written: Str) -> Frozen<Name> {
+  if @met.get(written) is some(name) { return name }
+  (prefix, local) = if written.cut(':') is (first, some(rest)) {
+    (first, rest)
+  } else {
+    ("", written)
+  }
+
+  uri = @bound.get(prefix)?.last() else fail Problem.damaged
   name = Frozen.of(Name { tag: "{usual_prefix(uri)}{local}", written })
-  @met[written] = (uri, name)
+  @met[written] = name
   name
 }
 
+fn Names.of_attribute(edit self, written: Str) -> Frozen<Name> {
+  if declared_prefix(written) is not none {
+    return Frozen.of(Name { tag: declaration_tag, written })
+  }
+
+  if written.has(':') { @of_element(written) } else { Frozen.of(Name { tag: written, written }) }
+}
+
+fn Names.open(edit self, written: Str, given: [(Str, Text)]) -> Element {
+  if given.size > 1 and Set.of(given.map(((name, _)) => name)).size < given.size {
+    fail Problem.damaged
+  }
+
+  for (name, uri) in given {
+    @bound.get_or_insert(declared_prefix(name) else continue, []).push(uri)
+    @met = Map()
+  }
+
+  attributes = given.map(((name, value)) => Attribute { name: @of_attribute(name), value })
+  Element { name: @of_element(written), attributes }
+}
+
+fn Names.close(edit self, element: Element) {
+  for attribute in element.attributes {
+    @bound.get_or_insert(declared_prefix(attribute.name.written) else continue, []).pop()
+    @met = Map()
+  }
+}
+
 fn read_root(source: Str) -> Element {
-  var reader = xml.new_reader(source, xml.Limits { max_depth })
-  var names = Names {}, open = List<Element>(), root: Element? = none
-  while reader.next() is some(event) {
-    match event {
-      :open => open.push(opened(reader, edit names))
-      :text => if edit open.last() is some(element) { element.text.add(reader.text()) }
-      :close => {
-        var done = open.pop() else panic("only what's open is closed")
-        if not done.children.is_empty() { done.text = "" }
-        if edit open.last() is some(parent) { parent.children.push(done) } else { root = done }
+  var reader = tags.Reader { rest: source }, open = List<Element>(), root: Element? = none
+  var names = Names { bound: Map() }
+  names.bound[""] = [""]
+  names.bound["xml"] = ["http://www.w3.org/XML/1998/namespace"]
+  while reader.next() is some(token) {
+    match token {
+      :open(name, attributes, is_empty) => {
+        if root is not none or open.size == max_depth { fail Problem.damaged }
+        open.push(names.open(name, attributes))
+        if not is_empty { continue }
+      }
+      :close(name) => if open.last()?.name.written != name { fail Problem.damaged }
+      :text(text) => {
+        if open.is_empty() and not text.is_blank() { fail Problem.damaged }
+        if edit open.last() is some(element) { element.text.add(text) }
+        continue
       }
     }
+
+    var done = open.pop() else panic("only what's open is closed")
+    names.close(done)
+    if not done.children.is_empty() { done.text = "" }
+    if edit open.last() is some(parent) { parent.children.push(done) } else { root = done }
   }
 
   root else fail Problem.damaged
-}
-
-fn opened(reader: xml.Reader, edit names: Names) -> Element {
-  var attributes = reader.declared_namespaces().map(namespace => {
-    written = if namespace.prefix == "" { "xmlns" } else { "xmlns:{namespace.prefix}" }
-    Attribute { name: Frozen.of(Name { tag: declaration_tag, written }), value: namespace.uri }
-  })
-
-  for given in reader.attributes() {
-    attributes.push(Attribute {
-      name: names.get(given.uri, given.qualified_name),
-      value: given.value,
-    })
-  }
-
-  Element { name: names.get(reader.uri, reader.qualified_name), attributes }
 }
 
 pub fn write(root: Element) -> Text {
@@ -119,14 +154,14 @@ fn add_element(edit output: Text, element: Element) {
   output.add("<{element.name.written}")
   for attribute in element.attributes {
     output.add(" {attribute.name.written}=\"")
-    xml.add_escaped(edit output, attribute.value, in_attribute: true)
+    tags.add_escaped(edit output, attribute.value, in_attribute: true)
     output.push('"')
   }
 
   if element.children.is_empty() and element.text.is_empty() { return output.add("/>") }
 
   output.push('>')
-  xml.add_escaped(edit output, element.text, in_attribute: false)
+  tags.add_escaped(edit output, element.text, in_attribute: false)
   for child in element.children { add_element(edit output, child) }
   output.add("</{element.name.written}>")
 }

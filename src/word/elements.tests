@@ -9,6 +9,11 @@ test again {
   "<a>Y<!-- note -->o<![CDATA[r&]]>&#107;</a>"       => "<a>Yor&amp;k</a>"
 }
 
+test "line ends are read as XML says" {
+  root = parse("<a b='1\r\n2\t&#xA;'>1\r\n2\r&#13;</a>")
+  expect root.attribute("b") == "1 2 \n" and root.text == "1\n2\n\r"
+}
+
 test "a tag doesn't depend on the prefix that was written" {
   root = parse(`<x:p xmlns:x="` + word + `" x:val="1"><x:p xmlns:x="u"/><x:r/></x:p>`)
   expect root.tag() == "w:p" and root.attribute("w:val") == "1"
@@ -38,6 +43,14 @@ test "what isn't well formed is damaged" {
     "<x:a/>",
     "<a b='' b=''/>",
     "<a>&e;</a>",
+    "<a>&amp</a>",
+    "<a>&#xd800;</a>",
+    "<a b=c/>",
+    "<a b='<'/>",
+    "<a/>b",
+    "</a>",
+    "<a><!-- </a>",
+    "<a><b xmlns:x='u'/><x:c/></a>",
     "<a>&#1;</a>",
     "<a>\u{1}</a>",
     "<!DOCTYPE a [<!ENTITY e 'York'>]><a>&e;</a>",
@@ -53,7 +66,7 @@ test "XML may nest as deep as the limit" {
 
 test "any text that XML can hold reads back, in an element or an attribute" (given: Text) {
   text = " <&\"\t\r\n]]>{given} "
-  if not xml.is_valid_text(text) { return }
+  if not tags.is_valid(text) { return }
   var root = parse("<a b=''/>")
   root.text = text
   root.change("b", text)

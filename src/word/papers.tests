@@ -1,5 +1,4 @@
 // Word documents for tests.
-import xml
 import ./zip
 
 // A part that the body refers to by `id`. A link has an address for its name, and no contents.
@@ -72,7 +71,9 @@ pub fn document(body: Str, attached: [Attached] = [], loose: [(Str, Str)] = []) 
   )
 }
 
-pub fn escaped(text: Str) -> Text { xml.escape(text) else panic("XML can't hold this sample") }
+pub fn escaped(text: Str) -> Text {
+  text.replace("&", "&amp;").replace("<", "&lt;").replace(">", "&gt;")
+}
 
 // Each ~ starts a new run, and a run that begins with * is bold.
 pub fn runs(text: Str) -> Text {

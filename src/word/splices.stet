@@ -1,8 +1,8 @@
 // Turns changes to an area's text into edits of the elements that its pieces are from.
 import system
-import xml
 import ./edits { Change, Edits, Leader }
 import ./outline { Area }
+import ./tags
 
 // `text` replaces the bytes from `start` to `end`, and looks as the first of them did.
 pub data Splice { start: Size, end: Size, text: Text }
@@ -11,7 +11,7 @@ pub data Splice { start: Size, end: Size, text: Text }
 pub fn can_hold(area: Area, at: Size, value: Str) -> Bool {
   form = area.pieces[piece_at(area, at)].form
   is_field = area.kind is :link(some(_))
-  xml.is_valid_text(value)
+  tags.is_valid(value)
     and system.raw_name_bytes(value) == value.bytes
     and value.chars.all(c => match c {
       '\n' => form is not :rigid | :address
