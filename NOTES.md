@@ -1,12 +1,7 @@
 # Notes
 
 ## Open questions
-- A document counts as taken from every race whose wording it follows. So a table row, a header or
-  a link that only the York races had may stay with York in it, and isn't flagged. Should it be?
-- A row or a picture that enough races have is dropped if the last race lacks it, since the layout
-  is that race's. The report lists it. Should it be brought in from an earlier race?
-- A starter with neither past/ nor `format` was made by hand, and can't be dated. Its documents are
-  filled. Should they be copied, as an older starter's are?
+None.
 
 ## Rules that must always hold
 1. Nothing gets into my starter unless enough of my past races have it.

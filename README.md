@@ -52,12 +52,15 @@ looks as its marker's first character does, and a line end in it starts another 
 The starter's copy has the layout and styles of the last race on the command line whose wording it
 follows, so name your best race last. It keeps that race's pictures, attachments, rows, links,
 notes, text boxes and headers only if enough races have them, and gets none from the other races.
+So a row or a picture that the last race lacks is dropped, however many others have it.
 The report lists what was dropped, and any document that's damaged, has a password or unpacks to
 over 256 MB. Those are treated as other files are. A document that's byte for byte the same in every
 race, with no `{{` in its wording, is copied as it is, comments and all.
 
 Filling seldom gives the very bytes that Word saved, so a past race usually lists its documents
 under "own files". A starter from before documents had blanks, whose `format` isn't 3, copies them.
+One with neither `format` nor past/ is taken to be made by hand, and its documents are filled,
+however old it is.
 
 **What's lost:**
 - The other races' formatting, and any change of formatting inside a blank. Paragraphs that become
@@ -91,7 +94,8 @@ innocent, as in "first run in York". These are missed:
 - A town that's no blank, as when only the races' folders are named after it.
 - Any other spelling, such as "N.Y." or "Yorkshire", and a value that's split over two lines.
 - Whatever is inside a binary file.
-- A row, a link or the like that only the York races had, in a document that others had too.
+- A row, a header, a link or the like that only the York races had, in a document that others had
+  too. It may stay with York in it.
 
 **A letter among its look-alikes.** Files on one letterhead may be letters that you always send, or
 a list that changes, as sponsors do. A file stays its own entry if its name has no number but its
