@@ -1,7 +1,9 @@
 # Notes
 
 ## Open questions
-None.
+- The ticket doesn't say what happens if NEW is already another blank's name, as in
+  `--rename call=town`. One value would fill both, against rules 2 and 3, so `distill` refuses. It
+  does so even if no race gives the two different values. Should those be joined into one blank?
 
 ## Rules that must always hold
 1. Nothing gets into my starter unless enough of my past races have it.
@@ -16,6 +18,8 @@ None.
 9. Whatever my values, a filled document opens in Word, and its wording is the starter's with
    exactly those values put in.
 10. No wording or picture gets into a starter's document, even hidden, unless enough races have it.
+11. A blank that I rename has its new name wherever it had the old one.
+12. My races' own words are never changed, even if they look like a blank's name.
 
 ## Other rules that a user would notice
 - "Enough" races are more than half, unless `--min` says otherwise.
@@ -37,6 +41,14 @@ None.
 - Branches whose items go in step, such as a folder and a sign for each station, share one list.
 - An entry that no more than half of a repeat's items had is under "leave out" in new.json.
 - A name that would pass 255 bytes with its blanks in it is one blank.
+- `--rename OLD=NEW` gives a blank or a list a new name, and changes nothing else. OLD is the name
+  that it gets with no `--rename`, so `station.number` stays that even if `station` is renamed. A
+  list inside another goes by its own name alone. OLD has to exist, even if NEW is the same.
+- After all the renames, the blanks and lists of a race need different names, and so do those of an
+  item. A list can't have the name of one that it's inside. Any other two may share a name, as
+  `town` and `station.town` do. `distill` exits with 1 otherwise, and names the renames.
+- Whether a long name is one blank is settled before any rename. A rename that takes a name past 255
+  bytes is refused, and so is one that takes a document past 256 MB.
 - Lines that differ wholesale, such as results, are one blank. So is a line that only some races
   have, and its value then includes its line end.
 - new.json asks for each blank that's within a line, unless it's only spacing. A passage of lines
