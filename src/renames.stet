@@ -1,0 +1,33 @@
+// The names that the user chose for blanks and lists, in place of those that were guessed.
+import ./markers { Marker, Word }
+
+// By the name that a blank or a list would have had, such as town, station or station.number.
+pub type Renames = Map<Text, Word>
+
+pub table Mistake | message: LogLine {
+  empty_old       | "--rename needs a name before the ="
+  bad_new         | "--rename needs a name of ASCII letters, digits and underscores after the ="
+  repeated        | "--rename was given twice for one name"
+}
+
+// Each pair is an old name and its new one. They're sorted, so that their order can't matter.
+pub fn from_pairs(pairs: [(Text, Text)]) -> Renames {
+  var renames = Renames()
+  for (before, after) in pairs.sorted() {
+    if before.is_empty() { fail Mistake.empty_old }
+    if renames.has(before) { fail Mistake.repeated }
+    renames[before] = Word.of(after) else fail Mistake.bad_new
+  }
+
+  renames
+}
+
+pub fn of_list(renames: Renames, name: Word) -> Word { renames.get(name) else name }
+
+pub fn of_marker(renames: Renames, marker: Marker) -> Marker {
+  Marker {
+    repeat: marker.repeat.map(repeat => of_list(renames, repeat)),
+    blank: renames.get(marker.full_name()) else marker.blank,
+    style: marker.style,
+  }
+}
