@@ -7,8 +7,11 @@ import ./draft { Findings }
 import ./facts { Facts }
 import ./fill
 import ./leftovers
+import ./marking
 import ./naming
 import ./quorum { Quorum }
+import ./renames { Renames }
+import ./renaming
 import ./starter { Starter }
 import ./tokens
 import ./trees { Entry, Tree }
@@ -26,7 +29,7 @@ pub data Race {
 // The race's values are more than a JSON file can hold.
 pub data TooMuch { race: Text }
 
-pub fn distill(races: [Race], quorum: Quorum) -> Starter {
+pub fn distill(races: [Race], quorum: Quorum, chosen: Renames = Renames()) -> Starter {
   require races.size == quorum.races
   claim if succeeds {
     starter.is_matched(result.tree, [], result.matches) and starter.all_meet(result.matches, quorum)
@@ -38,9 +41,9 @@ pub fn distill(races: [Race], quorum: Quorum) -> Starter {
 
   tops = races.map(race => Frozen.of(Entry { mode: 0o700, body: :folder(race.tree) }))
   nothing_known = List.filled(races.size, Frozen.of(Facts.new()))
-  first_look = starter.make(draft.make(tops, quorum, nothing_known))
+  first_look = look(tops, quorum, nothing_known)
   known = facts_of(first_look, races).map(own => Frozen.of(own))
-  var made = with_names_that_fit(tops, quorum, known, Findings { items: first_look.items })
+  var made = with_names_that_fit(tops, quorum, known, Findings { items: first_look.items }, chosen)
   made.leftovers = leftovers.find(made, race_blanks(made))
   for index, race in races {
     if not reproduces(made, index, race.tree) {
@@ -50,6 +53,11 @@ pub fn distill(races: [Race], quorum: Quorum) -> Starter {
   }
 
   made
+}
+
+fn look(tops: [Frozen<Entry>], quorum: Quorum, known: [Frozen<Facts>]) -> Starter {
+  past = draft.make(tops, quorum, known)
+  starter.make(past, marking.mark(past))
 }
 
 fn is_past_limits(given: Values) -> Bool {
@@ -63,23 +71,32 @@ fn is_past_limits(given: Values) -> Bool {
 const max_name_bytes = 255  // This is Linux's limit.
 
 // How long a name is shows only once its blanks are named. One that's too long becomes one blank.
+// The renames come last, so that they can't change what's matched or what the other blanks are.
 fn with_names_that_fit(
   tops: [Frozen<Entry>],
   quorum: Quorum,
   known: [Frozen<Facts>],
   take found: Findings,
+  chosen: Renames,
 ) -> Starter {
-  claim starter.is_matched(result.tree, [], result.matches)
-    and starter.all_meet(result.matches, quorum)
+  claim if succeeds {
+    starter.is_matched(result.tree, [], result.matches) and starter.all_meet(result.matches, quorum)
+  }
 
   loop {
-    made = starter.make(draft.make(tops, quorum, known, found))
+    past = draft.make(tops, quorum, known, found)
+    marked = marking.mark(past)
+    made = starter.make(past, marked)
     crowded = made.matches.filter(matched => {
       name = matched.path.cut_last('/').1 else matched.path
       system.raw_name_bytes(name).size > max_name_bytes
     })
 
-    if crowded.is_empty() { return made }
+    if crowded.is_empty() {
+      if chosen.is_empty() { return made }
+      return starter.make(past, renaming.rename(marked, chosen))
+    }
+
     for matched in crowded {
       first = matched.group.members[0]
       if not found.crowded.add((first.race, first.path)) { panic("a name of one blank is short") }

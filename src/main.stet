@@ -13,6 +13,7 @@ import ./fill
 import ./layout
 import ./quorum { Quorum }
 import ./reading
+import ./renames
 import ./report
 import ./saving
 import ./trees { Mode, Tree }
@@ -34,8 +35,9 @@ type Command =
   | fill(starter: cli.File, values: cli.File, Fill)  // make a new folder from a starter
 
 data Distill {
-  out: cli.File,  // the starter to make
-  min: Int?,      // how many races need to have an entry (default: more than half)
+  out: cli.File,               // the starter to make
+  min: Int?,                   // how many races need to have an entry (default: more than half)
+  rename: List<(Text, Text)>,  // give a blank or a list another name, as in station.number_2=km
 }
 
 data Fill {
@@ -44,7 +46,11 @@ data Fill {
 }
 
 Command is cli.Cli
-Distill is cli.Cli { out as "-o --out FOLDER", min as "--min N" }
+
+Distill is cli.Cli {
+  out as "-o --out FOLDER", min as "--min N", rename as "--rename OLD=NEW"
+}
+
 Fill is cli.Cli { out as "-o --out FOLDER", from as "--from FOLDER" }
 
 // Why the command can't go on, in words for the user.
@@ -53,7 +59,7 @@ data Refusal { message: Text }
 fn run_distill(folders: [cli.File], options: Distill) {
   // What's saved is the starter that was distilled with the quorum that the user asked for.
   claim before saving.save(_, top, _, _) {
-    any distill.distill(past, used) returned distilled {
+    any distill.distill(past, used, _) returned distilled {
       is_asked_for(used, folders.size, options.min)
         and layout.has_tree(top, distilled)
         and any layout.files(shown, named, _) returned laid_out {
@@ -69,9 +75,10 @@ fn run_distill(folders: [cli.File], options: Distill) {
   }
 
   // No race counts twice.
-  claim before distill.distill(_, _) { are_separate(folders) }
+  claim before distill.distill(_, _, _) { are_separate(folders) }
 
   quorum = choose_quorum(folders.size, options.min)
+  chosen = renames.from_pairs(options.rename) catch e { fail cli.invalid("starter", e.message) }
   origins = folders.map(folder => io.Folder.open_to_read(folder.path()))
   for folder in folders { check_output(options.out, folder) }
   check_separate(folders)
@@ -85,7 +92,7 @@ fn run_distill(folders: [cli.File], options: Distill) {
     races.push(Race { name: names[index], tree: scan.tree, skipped, unopened })
   }
 
-  made = distill.distill(races, quorum)
+  made = distill.distill(races, quorum, chosen)
   save(options.out, layout.files(made, races, quorum), mode, origins)
   Console.print(report.summary(made, quorum))
   if report.warning(made) is some(warning) { Console.print(warning) }
@@ -231,6 +238,7 @@ fn main() -> u8 {
     warn(match failure {
       cli.Error(mistake) => return cli.report(mistake)
       Refusal(refusal) => refusal.message
+      renames.Refused(refused) => refused.message()
       distill.TooMuch(e) => "{e.race}'s values are too large or too deeply nested for fill to read"
       io.Error(cause) => cause.unquoted()
     })

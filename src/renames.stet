@@ -22,7 +22,7 @@ pub fn from_pairs(pairs: [(Text, Text)]) -> Renames {
   renames
 }
 
-pub fn of_list(renames: Renames, name: Word) -> Word { renames.get(name) else name }
+pub fn of_list(renames: Renames, name: Str) -> Text { renames.get(name) else name }
 
 pub fn of_marker(renames: Renames, marker: Marker) -> Marker {
   Marker {
@@ -30,4 +30,23 @@ pub fn of_marker(renames: Renames, marker: Marker) -> Marker {
     blank: renames.get(marker.full_name()) else marker.blank,
     style: marker.style,
   }
+}
+
+// Why the `culprits` can't be carried out.
+pub data Refused { culprits: Renames, reason: Reason }
+pub type Reason = unknown
+
+pub fn Refused.message(self) -> Text {
+  explanation = match @reason {
+    :unknown => "the starter has no such blank or list"
+  }
+
+  "{@culprits.map((before, after) => "--rename {before}={after}").join(" ")}: {explanation}"
+}
+
+// Blames the renames of these old names.
+pub fn refusal(renames: Renames, names: [Text], take reason: Reason) -> Refused {
+  var culprits = copy renames
+  culprits.retain((before, _) => names.has(before))
+  Refused { culprits, reason }
 }

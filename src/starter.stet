@@ -59,7 +59,7 @@ pub spec fn all_meet(matches: [Match], quorum: Quorum) -> Bool {
   every matched in matches { matched.group.quorum == quorum }
 }
 
-pub fn make(past: Draft) -> Starter {
+pub fn make(past: Draft, marked: Marking) -> Starter {
   claim is_matched(result.tree, [], result.matches)
   claim every quorum: Quorum {
     if every node in past.nodes { draft.meets(node, quorum) } { all_meet(result.matches, quorum) }
@@ -67,7 +67,7 @@ pub fn make(past: Draft) -> Starter {
 
   var builder = Builder {
     places: past.places,
-    marked: marking.mark(past),
+    marked,
     rows: List.filled(past.rows.count(), Values {}),
   }
 
@@ -80,7 +80,7 @@ pub fn make(past: Draft) -> Starter {
 
 data Builder {
   places: [Place],
-  marked: Marking,
+  marked: read Marking,
   rows: List<Values>,  // Their repeats have no items yet.
   matches: List<Match> = [],
   item_rows: Map<(Size, Text), Int> = Map(),
