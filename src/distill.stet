@@ -94,7 +94,7 @@ fn with_names_that_fit(
 
     if crowded.is_empty() {
       if chosen.is_empty() { return made }
-      return starter.make(past, renaming.rename(marked, chosen))
+      return starter.make(past, renaming.rename(past, marked, chosen))
     }
 
     for matched in crowded {

@@ -962,6 +962,14 @@ test "a rename of what the starter lacks is refused, and nothing is made" with s
   })
 }
 
+test "a rename to another blank's name is refused, and nothing is made" with scenarios {
+  with_directors(() => {
+    expect run_command("{distill_three} --rename call=town")
+      == refused("--rename call=town: town and call would have the same name")
+    expect not io.exists("s")
+  })
+}
+
 test "a badly written rename is a wrong command line, even if the races are missing"
     with scenarios {
   mistake = each("call", "=boss", "call=", "call=a=b", "call=a.b", "call=a --rename call=a")

@@ -34,19 +34,20 @@ pub fn of_marker(renames: Renames, marker: Marker) -> Marker {
 
 // Why the `culprits` can't be carried out.
 pub data Refused { culprits: Renames, reason: Reason }
-pub type Reason = unknown
+pub type Reason = unknown | name_taken(first: Text, second: Text)
 
 pub fn Refused.message(self) -> Text {
   explanation = match @reason {
     :unknown => "the starter has no such blank or list"
+    :name_taken(first, second) => "{first} and {second} would have the same name"
   }
 
   "{@culprits.map((before, after) => "--rename {before}={after}").join(" ")}: {explanation}"
 }
 
-// Blames the renames of these old names.
+// Blames the renames that change any of these names.
 pub fn refusal(renames: Renames, names: [Text], take reason: Reason) -> Refused {
   var culprits = copy renames
-  culprits.retain((before, _) => names.has(before))
+  culprits.retain((before, after) => names.has(before) and after != before)
   Refused { culprits, reason }
 }

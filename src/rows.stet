@@ -24,6 +24,9 @@ pub fn Rows.count(self) -> Int { @races + @items.size }
 // Returns none for a race.
 pub fn Rows.repeat_of(self, row: Int) -> Size? { @items.get(row - @races)?.repeat }
 
+// The repeat that this one is directly inside, if any.
+pub fn Rows.around(self, repeat: Size) -> Size? { @repeat_of(@repeats[repeat].items.key_at(0)) }
+
 // `labels` has each item's parent row, and what tells it from the others. Branches with the same
 // labels, such as a folder and a sign for each station, are one repeat and share their rows. It
 // takes its name from the folder.

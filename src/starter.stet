@@ -271,10 +271,11 @@ fn Builder.use_place(edit self, place: Int) -> Marker {
 fn Builder.values_with_items(self, row: Int, rows: Rows) -> Values {
   var whole = copy @rows[row]
   for name, _ in @rows[row].repeats {
-    repeat =
-      rows.repeats[@marked.repeat_names.find(name) else panic("only a repeat has a repeat's name")]
-    if repeat.items.get(row) is some(items) {
-      whole.repeats[name] = items.map(item => @values_with_items(item, rows))
+    // Lists in different branches may have been given one name.
+    for repeat, own_name in @marked.repeat_names {
+      if own_name == name and rows.repeats[repeat].items.get(row) is some(items) {
+        whole.repeats[name] = items.map(item => @values_with_items(item, rows))
+      }
     }
   }
 
