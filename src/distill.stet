@@ -12,7 +12,7 @@ import ./naming
 import ./quorum { Quorum }
 import ./renames { Renames }
 import ./renaming
-import ./starter { Starter }
+import ./starter { Match, Starter }
 import ./tokens
 import ./trees { Entry, Tree }
 import ./values { Values }
@@ -70,6 +70,12 @@ fn is_past_limits(given: Values) -> Bool {
 
 const max_name_bytes = 255  // This is Linux's limit.
 
+fn name_of(matched: Match) -> Str { matched.path.cut_last('/').1 else matched.path }
+
+fn is_crowded(matched: Match) -> Bool {
+  system.raw_name_bytes(name_of(matched)).size > max_name_bytes
+}
+
 // How long a name is shows only once its blanks are named. One that's too long becomes one blank.
 // The renames come last, so that they can't change what's matched or what the other blanks are.
 fn with_names_that_fit(
@@ -87,19 +93,39 @@ fn with_names_that_fit(
     past = draft.make(tops, quorum, known, found)
     marked = marking.mark(past)
     made = starter.make(past, marked)
-    crowded = made.matches.filter(matched => {
-      name = matched.path.cut_last('/').1 else matched.path
-      system.raw_name_bytes(name).size > max_name_bytes
-    })
-
+    crowded = made.matches.filter(matched => is_crowded(matched))
     if crowded.is_empty() {
       if chosen.is_empty() { return made }
-      return starter.make(past, renaming.rename(past, marked, chosen))
+      renamed = starter.make(past, renaming.rename(past, marked, chosen))
+      check_still_fits(made, renamed, chosen)
+      return renamed
     }
 
     for matched in crowded {
       first = matched.group.members[0]
       if not found.crowded.add((first.race, first.path)) { panic("a name of one blank is short") }
+    }
+  }
+}
+
+// The two starters are made from one draft, so their matches are in the same order.
+fn check_still_fits(made: Starter, renamed: Starter, chosen: Renames) {
+  for index, after in renamed.matches {
+    before = made.matches[index]
+    if is_crowded(after) {
+      fail renames.refusal(chosen, renames.names_in(name_of(before)), :long_name(before.path))
+    }
+
+    // A document that its markers make too large to read would be left empty.
+    if after.is_stand_in and not before.is_stand_in {
+      var names = List<Text>()
+      trees.walk(made.tree, (path, entry) => {
+        if path == before.path and entry.body.words() is some(text) {
+          names = renames.names_in(text)
+        }
+      })
+
+      fail renames.refusal(chosen, names, :large_document(before.path))
     }
   }
 }

@@ -34,12 +34,19 @@ pub fn of_marker(renames: Renames, marker: Marker) -> Marker {
 
 // Why the `culprits` can't be carried out.
 pub data Refused { culprits: Renames, reason: Reason }
-pub type Reason = unknown | name_taken(first: Text, second: Text)
+
+pub type Reason =
+  | unknown
+  | name_taken(first: Text, second: Text)
+  | long_name(path: Text)
+  | large_document(path: Text)
 
 pub fn Refused.message(self) -> Text {
   explanation = match @reason {
     :unknown => "the starter has no such blank or list"
     :name_taken(first, second) => "{first} and {second} would have the same name"
+    :long_name(path) => "the name of {path} would pass 255 bytes"
+    :large_document(path) => "{path} would unpack to over 256 MB"
   }
 
   "{@culprits.map((before, after) => "--rename {before}={after}").join(" ")}: {explanation}"
@@ -50,4 +57,17 @@ pub fn refusal(renames: Renames, names: [Text], take reason: Reason) -> Refused 
   var culprits = copy renames
   culprits.retain((before, after) => names.has(before) and after != before)
   Refused { culprits, reason }
+}
+
+// Returns the blanks and lists that a starter's name or wording has markers for.
+pub fn names_in(written: Str) -> List<Text> {
+  var names = Set<Text>()
+  pieces = markers.parse(written) catch _ { panic("what's written parses back") }
+  for piece in pieces {
+    :marker(marker) = piece else continue
+    names.add(marker.full_name())
+    if marker.repeat is some(repeat) { names.add(repeat) }
+  }
+
+  names.keys()
 }

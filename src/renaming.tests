@@ -1,3 +1,4 @@
+import system
 import ./distill { Race }
 import ./quorum { Quorum }
 import ./samples { Listing }
@@ -81,4 +82,40 @@ test "two blanks can't get one name even if no race has both" {
   ]
   expect outcome(past, "ask_the_host=lead")
     == "--rename ask_the_host=lead: lead and ask_the_host would have the same name"
+}
+
+test "a rename may take a name to 255 bytes, and no further" {
+  // Each name has 255 bytes if NEW has this many.
+  (name, before, room) = each(
+    ("é-#.txt", "year", 244),
+    ("\u{10FEFF}-#/", "year", 249),
+    ("#-#.txt", "year", 121),
+    ("stop-1-#.txt", "stop", 226),
+  )
+  past = ["2021", "2022"][..].map(year => {
+    path = name.replace("#", year)
+    listing: Listing = [(path, ""), (path.replace("-1-", "-2-"), "")]
+    listing
+  })
+
+  paths = outcome(past, "{before}={"x".repeat(room)}").split(' ').list()
+  expect paths.any(path => system.raw_name_bytes(path.trim_suffix("/")).size == 255)
+
+  longer = "{before}={"x".repeat(room + 1)}"
+  expect outcome(past, longer).starts_with("--rename {longer}: the name of ")
+}
+
+test "only the renames in a long name are blamed for it" {
+  longer = "x".repeat(250)
+  past = [nested(2021, "York", 2), nested(2022, "Hull", 3)]
+  expect outcome(past, "station.kit={longer}") == outcome(past, "")
+  expect outcome(past, "station=stop shift.number={longer} year=season")
+    == "--rename shift.number={longer}: the name of "
+      + `station-{{station.number}}/shift-{{shift.number}} would pass 255 bytes`
+}
+
+test "a name that's one blank stays so, even if a rename would make room" {
+  padding = "x".repeat(248)
+  past: List<Listing> = [[("{padding} 2021", "In 2021")], [("{padding} 2022", "In 2022")]]
+  expect outcome(past, each("", "year=y")) == `{{xxxxxxxxxxxxxxxx_text}}`
 }

@@ -17,6 +17,7 @@ random.seed(1)
 def run(*args, code=0):
     done = subprocess.run([os.environ["PROGRAM"], *args], capture_output=True, text=True)
     assert done.returncode == code, (args, done.stderr)
+    return done.stderr
 
 def save(path, body, header="<w:p/>", address="a.org", media=b"logo"):
     def listing(rows):
@@ -174,3 +175,12 @@ assert opened("hull/book.docx")[0][:3] == ["".join(f"{line} in Hull\n" for line 
 assert opened("hull/signs/station-7.docx")[0][0] == "Water stop 7 in Hull\n"
 run("fill", "s", "s/past/Bath-2025.json", "--from", "Bath-2025", "-o", "again")
 subprocess.run(["diff", "-r", "Bath-2025", "again"], check=True)
+
+# A rename that would take a document past that limit is refused, and doesn't leave it empty.
+for town, year in RACES:
+    save(f"near/{town}-{year}/a.docx", paragraph(runs(f"Town: {town}")) * 2700)
+races = [f"near/{town}-{year}" for town, year in RACES]
+rename = "town=" + "x" * 100000
+said = run("distill", *races, "-o", "near/s", "--rename", rename, code=1)
+assert said == f"starter: --rename {rename}: a.docx would unpack to over 256 MB\n", said[-200:]
+assert not os.path.exists("near/s")
