@@ -1,7 +1,13 @@
+import random
 import system
 import ./distill { Race }
+import ./fill
+import ./form
+import ./invented
 import ./quorum { Quorum }
 import ./samples { Listing }
+import ./starter { Starter }
+import ./values { Values }
 
 fn races_of(listings: [Listing]) -> List<Race> {
   List.filled_by(listings.size, race => Race {
@@ -118,4 +124,165 @@ test "a name that's one blank stays so, even if a rename would make room" {
   padding = "x".repeat(248)
   past: List<Listing> = [[("{padding} 2021", "In 2021")], [("{padding} 2022", "In 2022")]]
   expect outcome(past, each("", "year=y")) == `{{xxxxxxxxxxxxxxxx_text}}`
+}
+
+// A slow model, from the ticket's words. It edits a finished starter's text, as the user would.
+fn new_name(chosen: Renames, list: Str?, name: Str) -> Text {
+  chosen.get(if list is some(outer) { "{outer}.{name}" } else { Text(name) }) else name
+}
+
+fn edited(written: Str, chosen: Renames) -> Text {
+  var output = "", rest = written
+  while not rest.is_empty() {
+    if not rest.starts_with(`{{`) or rest[2] is '{' | '!' | '#' {
+      step = rest.first_chars(1)
+      (output, rest) = (output + step, rest[step.size..])
+      continue
+    }
+
+    name = rest[2..].cut_in(ascii_set("|}")).0
+    output.add(
+      `{{` + match name.cut('.') {
+        (list, some(blank)) => "{new_name(chosen, none, list)}.{new_name(chosen, list, blank)}"
+        (blank, none) => new_name(chosen, none, blank)
+      }
+    )
+
+    rest = rest[2 + name.size..]
+  }
+
+  output
+}
+
+fn edited_values(given: Values, chosen: Renames, list: Str? = none) -> Values {
+  Values {
+    blanks: Map.of_pairs(given.blanks.map((name, value) => (new_name(chosen, list, name), value))),
+    repeats: Map.of_pairs(given.repeats.map((name, items) => {
+      (new_name(chosen, none, name), items.map(item => edited_values(item, chosen, name)))
+    })),
+    left_out: Set.of(given.left_out.map(path => edited(path, chosen))),
+    put_in: Set.of(given.put_in.map(path => edited(path, chosen))),
+    own_files: Set.of(given.own_files.map(path => edited(path, chosen))),
+  }
+}
+
+fn edited_listing(listing: Listing, chosen: Renames) -> Listing {
+  listing
+    .map(((path, contents)) => {
+      (
+        edited(path, chosen),
+        if contents.starts_with("BIN ") { contents } else { edited(contents, chosen) },
+      )
+    })
+    .sorted()
+}
+
+// Whether the values have no name twice in one object, and no list inside one of its own name.
+fn can_hold(given: Values, chosen: Renames, list: Str? = none, around: [Text] = []) -> Bool {
+  lists = given.repeats.map((name, _) => new_name(chosen, none, name))
+  keys = given.blanks.map((name, _) => new_name(chosen, list, name)) + lists
+  Set.of(keys).size == keys.size
+    and not lists.any(name => around.has(name))
+    and given.repeats.all((name, items) => {
+      items.all(item => can_hold(item, chosen, name, around + [new_name(chosen, none, name)]))
+    })
+}
+
+fn names_of(given: Values, prefix: Str = "") -> List<Text> {
+  var names = given.blanks.map((name, _) => prefix + name)
+  for list, items in given.repeats { names.append([Text(list)] + names_of(items[0], "{list}.")) }
+  names
+}
+
+fn form_of(made: Starter, races: [Race], quorum: Quorum) -> Values {
+  form.make(made, distill.facts_of(made, races), quorum)
+}
+
+fn flags_of(made: Starter, chosen: Renames) -> Set<(Text, Text, Text)> {
+  var flags = Set<(Text, Text, Text)>()
+  for path, found in made.leftovers {
+    for own in found {
+      flags.add((edited(path, chosen), new_name(chosen, none, own.blank), own.value))
+    }
+  }
+
+  flags
+}
+
+// Each race also has a document and a text whose own words look like blanks.
+fn wordy_races(seed: u64) -> (List<Race>, Quorum) {
+  (listings, needed) = invented.races(seed)
+  words = `year name {{year}} {{{name|slug}}} {{!town}} {{item.number}} {{#2}}`
+  wordy = List.filled_by(listings.size, race => {
+    text = "Town: {["York", "Hull", "York", "Ely"][race]}\n{words}\nIn {2021 + race}"
+    listings[race] + [(Text(`year {{year}}.docx`), "DOC {text}"), (Text("name"), "Notes\n{text}")]
+  })
+
+  (races_of(wordy), Quorum { races: wordy.size, needed })
+}
+
+// The new names are often other blanks' old ones.
+fn random_renames(names: [Text], seed: u64) -> Renames {
+  var rng = random.new(seed), pairs = List<(Text, Text)>()
+  pool = names.map(name => Text(name.cut_last('.').1 else name))
+  for index, name in names {
+    if rng.chance(0.5) { continue }
+    pairs.push((name, if rng.chance(0.2) { pool[rng.below(pool.size)] } else { "N{index}" }))
+  }
+
+  renames.from_pairs(pairs)
+}
+
+test "renaming any races' blanks changes those names, and nothing else" (seed: u64, picks: u64) {
+  (races, quorum) = wordy_races(seed)
+  plain = distill.distill(races, quorum)
+
+  // The form has every blank and list once.
+  asked = form_of(plain, races, quorum)
+  chosen = random_renames(names_of(asked), picks)
+  if not can_hold(asked, chosen) {
+    expect distill.distill(races, quorum, chosen) fails Refused { reason: :name_taken(_, _), .. }
+    return
+  }
+
+  made = distill.distill(races, quorum, chosen)
+  expect samples.listing(made.tree) == edited_listing(samples.listing(plain.tree), chosen)
+  expect made.races == plain.races.map(given => edited_values(given, chosen))
+  expect form_of(made, races, quorum) == edited_values(asked, chosen)
+  expect flags_of(made, Renames()) == flags_of(plain, chosen)
+  for race in 0..races.size {
+    expect distill.matched_paths(made, race) == distill.matched_paths(plain, race)
+
+    // A past race brings its own documents, so this fills them too.
+    expect samples.listing(fill.fill(made.tree, without_documents(made.races[race]), 99))
+      == samples.listing(fill.fill(plain.tree, without_documents(plain.races[race]), 99))
+  }
+}
+
+fn without_documents(take given: Values) -> Values {
+  given.own_files.retain(path => not path.ends_with(".docx"))
+  given
+}
+
+// Otherwise the test above would have little to judge.
+test "generated renames are often accepted, for lists and items too, and sometimes clash" {
+  var accepted = List<Text>(), clashes = 0
+  for seed in 0..40 {
+    (races, quorum) = wordy_races(u64(seed))
+    asked = form_of(distill.distill(races, quorum), races, quorum)
+    chosen = random_renames(names_of(asked), u64(seed))
+    if not can_hold(asked, chosen) {
+      clashes += 1
+      continue
+    }
+
+    for name, _ in chosen {
+      accepted.push(
+        if asked.repeats.has(name) { "list" } else if name.has('.') { "item" } else { "race" }
+      )
+    }
+  }
+
+  expect clashes >= 3
+  for kind in ["list", "item", "race"] { expect accepted.count(own => own == kind) >= 5 }
 }
