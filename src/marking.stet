@@ -29,21 +29,21 @@ spec fn vary_together(all: Rows, a: Column, a_levels: Int, b: Column, b_levels: 
   }
 }
 
-pub fn mark(past: Draft) -> Marking {
-  claim result.marks.size == past.places.size
-
-  // A place's blank has a value wherever the place does, and the marker spells it as the place did.
-  claim every id, own in result.marks {
-    own.blank < result.columns.size and every row, text in past.places[id].column {
+// A place's blank has a value wherever the place does, and the marker spells it as the place did.
+pub spec fn spells_places(past: Draft, marked: Marking) -> Bool {
+  marked.marks.size == past.places.size and every id, own in marked.marks {
+    own.blank < marked.columns.size and every row, text in past.places[id].column {
       past.rows.outer(row, own.levels) is some(outer)
-        and result.columns[own.blank].get(outer) is some(value)
+        and marked.columns[own.blank].get(outer) is some(value)
         and own.marker.style.spell(value) == text
     }
   }
+}
 
-  // Two places are marked with one name only if they vary together.
-  claim every first, a in result.marks {
-    every second, b in result.marks {
+// Two places are marked with one name only if they vary together.
+pub spec fn shares_rightly(past: Draft, marked: Marking) -> Bool {
+  marked.marks.size == past.places.size and every first, a in marked.marks {
+    every second, b in marked.marks {
       if a.marker.has_name_of(b.marker) {
         vary_together(
           past.rows,
@@ -55,6 +55,28 @@ pub fn mark(past: Draft) -> Marking {
       }
     }
   }
+}
+
+// Other markers will do, if blanks that newly share a name have no race or item in common.
+pub proof fn may_share_names_when_apart(past: Draft, before: Marking, after: Marking) {
+  require spells_places(past, before), shares_rightly(past, before)
+  require after.marks.size == before.marks.size
+  require every id, own in after.marks { own.levels == before.marks[id].levels }
+  require every first, a in before.marks {
+    every second, b in before.marks {
+      if after.marks[first].marker.has_name_of(after.marks[second].marker) {
+        a.marker.has_name_of(b.marker)
+          or every row, _ in before.columns[a.blank] { not before.columns[b.blank].has(row) }
+      }
+    }
+  }
+
+  claim shares_rightly(past, after)
+}
+
+pub fn mark(past: Draft) -> Marking {
+  claim spells_places(past, result)
+  claim shares_rightly(past, result)
 
   (shared, bound) = bind_places(past)
 

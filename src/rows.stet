@@ -22,7 +22,15 @@ pub fn Rows.new(races: Size) -> Rows { Rows { races } }
 pub fn Rows.count(self) -> Int { @races + @items.size }
 
 // Returns none for a race.
-pub fn Rows.repeat_of(self, row: Int) -> Size? { @items.get(row - @races)?.repeat }
+pub fn Rows.repeat_of(self, row: Int) -> Size? {
+  claim result == @holder(row)
+
+  @items.get(row - @races)?.repeat
+}
+
+pub spec fn Rows.holder(self, row: Int) -> Size? {
+  if 0 <= row - @races < @items.size { @items[row - @races].repeat } else { none }
+}
 
 // The repeat that this one is directly inside, if any.
 pub fn Rows.around(self, repeat: Size) -> Size? { @repeat_of(@repeats[repeat].items.key_at(0)) }

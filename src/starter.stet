@@ -60,6 +60,7 @@ pub spec fn all_meet(matches: [Match], quorum: Quorum) -> Bool {
 }
 
 pub fn make(past: Draft, marked: Marking) -> Starter {
+  proved require marking.spells_places(past, marked), marking.shares_rightly(past, marked)
   claim is_matched(result.tree, [], result.matches)
   claim every quorum: Quorum {
     if every node in past.nodes { draft.meets(node, quorum) } { all_meet(result.matches, quorum) }
