@@ -139,6 +139,8 @@ proof fn reads_braces(text: [u8], inside: [u8], rest: [u8]) {
   } else {
     spec written = text + braced(inside) + rest
     prove opens_at(written, text.size)
+
+    // Whatever opens before the marker does is the text's own.
     prove every at in 0..text.size {
       if opens_at(written, at) { opens_at(text, at) }
     }
