@@ -906,6 +906,34 @@ test "a renamed blank has its new name everywhere, and a race's own words stay" 
   })
 }
 
+test "a rename reaches each part of a document's wording, and no other text in it" with scenarios {
+  hidden = papers.hiding_places.map(place => place.replace("@", `{{town}}`)).join("")
+  scenarios.run(main, autostart: false, () => {
+    write_abouts()
+    for (town, year) in three_races {
+      body = papers.table_of(["town|{town}"])
+        + "<w:p>{papers.text_box("At {town}")}{papers.linked("Map")}{hidden}</w:p>"
+        + "<w:p>{papers.field("HYPERLINK \"b.org/{town}\"", "Site")}</w:p>"
+      write_file("{town}-{year}/a.docx", papers.document(body + papers.with_header, [
+        papers.header("{town} office"),
+        papers.link_to("a.org/{town.lower_ascii()}"),
+      ]))
+    }
+
+    expect run_command(distill_three) == summary(2)
+    expect run_command("{distill_three}2 --rename town=place") == summary(2)
+    (before, after) = (wording_at("s/tree/a.docx"), wording_at("s2/tree/a.docx"))
+    expect before.count(`{{town`) == 5 and after == before.replace(`{{town`, `{{place`)
+
+    (had, has) =
+      (papers.unpacked(bytes_at("s/tree/a.docx")), papers.unpacked(bytes_at("s2/tree/a.docx")))
+    expect has.map((_, source) => source.count(`{{place`)).sum() == 5
+    expect has.map((name, source) => (name, source.replace(`{{place`, `{{town`)))
+      == had.map((name, source) => (name, source))
+    expect papers.body_of(bytes_at("s2/tree/a.docx")).contains(`descr='{{town}} map'`)
+  })
+}
+
 fn kit(number: Str, place: Str, km: Str) -> Text {
   "Station {number} at {place}, km {km}\nBring cups and two tables.\n"
 }

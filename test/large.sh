@@ -34,3 +34,11 @@ timeout $((100 * ${SCALE:-1})) "$PROGRAM" distill 2021 2022 2023 2024 2025 -o st
 grep -q 'has 9 entries' out
 "$PROGRAM" fill starter starter/past/2023.json --from 2023 -o again
 diff -r --exclude notes 2023 again
+
+timeout $((100 * ${SCALE:-1})) "$PROGRAM" distill 2021 2022 2023 2024 2025 -o renamed \
+  --rename town=year --rename year=town --rename station=stop --rename station.lead=helper > renamed.out
+cmp out renamed.out
+grep -qxF 'The {{year}} Marathon {{town}}' renamed/tree/about.txt
+grep -qxF 'Lead: {{stop.helper}}' 'renamed/tree/stations/station-{{stop.number}}/list.txt'
+"$PROGRAM" fill renamed renamed/past/2023.json --from 2023 -o renamed-again
+diff -r again renamed-again
