@@ -42,6 +42,30 @@ medic's notes at one station. Those under `"own files"` are copied from the fold
 names. That's for a file such as a course map, which differs in every race and is empty in the
 starter.
 
+## Naming the blanks
+
+The blanks' names are guesses. Read them in the report, and then distill again with a
+`--rename OLD=NEW` for each that you want changed:
+
+    tmp/starter distill examples/*/ -o tmp/named --rename station=stop --rename station.location=place
+
+That gives `{{stop.number}}-{{stop.place|slug}}`. The new names are used throughout tree/, documents
+included, and in the report, new.json and past/. Nothing else changes.
+
+- OLD is a blank or a list, by the name that it gets with no `--rename`. An item's blank is written
+  with its list's old name. A list inside another goes by its own name alone.
+- NEW is any name of ASCII letters, digits and underscores. Case matters.
+- Order makes no difference, so two blanks may swap names.
+- No `=`, an empty OLD, a bad NEW or the same OLD twice is a wrong command line.
+
+`distill` names the rename, makes nothing and exits with 1 if:
+- OLD isn't in the starter.
+- Two of a race's blanks and lists would have one name, or two of an item's, or a list and one that
+  it's inside. So a rename can't join two blanks. `town` and `stop.town` don't clash.
+- A name in tree/ would pass 255 bytes, or a document would unpack to over 256 MB.
+
+A link whose target would be too long for Linux stops the save, with a message that names the link.
+
 ## Word documents
 
 A .docx file is treated as a text is, by its *wording*: the text of its body, tables, text boxes,
@@ -139,8 +163,12 @@ Proved, for every input:
 - **Shared blanks (2).** Two places get markers with one name only if they vary together: between
   any two races that have both, either both change or neither does. In a repeated branch, that goes
   for any two items, and a place that's read as its race's keeps exactly its own values. The proof
-  starts from the values that were noted for each place, and ends at the place's marker. Noting the
-  values, and putting each marker and value where it belongs, is covered by the check below.
+  starts from the values that were noted for each place, and ends at the place's marker, after any
+  renames. Noting the values, and putting each marker and value where it belongs, is covered by the
+  check below.
+- **Renaming (11).** If the renames are accepted, each place's marker has the names that were chosen
+  for its blank and its list, or else its old ones, and keeps its spelling. That they reach the
+  saved files, and which renames are accepted, is only tested.
 - **Giving a race back (3),** in these parts:
   - A text or a document is read whole. Two different binary files count as the same only if the
     SHA-256 of all their bytes is the same. Both suppose that nothing edits a file as it's read.
@@ -173,6 +201,8 @@ Only tested:
   the report.
 - The spellings, such as `slug`, which the proof of rule 2 takes as they are, and the report and
   form, including that no past race's facts are in the form.
+- That a rename changes those names in the tree, the values and the form, and nothing else (11, 12).
+  A slow model that edits a finished starter gives the same for generated races and renames.
 - Which entries are flagged (7), and which letters stay their own entries. A slow model of each rule
   gives the same answers for generated races.
 - That nothing gets into a document unless enough races have it (10), on generated races with words
@@ -201,9 +231,10 @@ unpack to 250 MB of XML take a minute and 5 GB.
 `quorum`) groups their entries, and `align` cuts each group's names and texts, which gives a
 `draft`. `marking` binds its places to `blanks` and names them, and `starter` writes their
 `markers`. `distill` does all that twice, the second time knowing the `facts` of each race and item,
-and again if a name came out too long. Then it looks for `leftovers` of past races. `layout` adds
-the `report`, the `form` and the values, and `saving` writes them. The gate doesn't run
-slow/huge.sh.
+and again if a name came out too long. If there are `renames`, `renaming` puts them in the last
+marking, and the starter is written once more. Then `distill` looks for `leftovers` of past races.
+`layout` adds the `report`, the `form` and the values, and `saving` writes them. The gate doesn't
+run slow/huge.sh.
 
 In src/word, `documents` opens a `zip` of `parts`, whose XML (`tags`, `elements`) has its
 `revisions` accepted and goes through `cleaning`. That gives an `outline` of the wording, and the
