@@ -155,20 +155,19 @@ are paired in the same way, and then by position if equally many are left. So:
 The numbers are those of the rules in NOTES.md.
 
 Proved, for every input:
-- **Enough races (1).** Each entry of the starter that's saved, at any depth, has a match with
-  entries from enough different races: `--min`, or else more than half. No race is named twice or is
-  inside another, going by the system's answers. The versions that are chosen as a file's models
-  come from enough races too, and so does a passage that's chosen for new.json. That the file and
-  the form are then made from those is only tested.
+- **Enough races (1).** Each entry of the starter, at any depth, was matched in enough different
+  races: `--min`, or else more than half. No race is named twice or is inside another, going by the
+  system's answers. The versions that a file is based on come from enough races too, and so does a
+  passage that's chosen for new.json. That the file and the form are then made from those is only
+  tested.
 - **Shared blanks (2).** Two places get markers with one name only if they vary together: between
-  any two races that have both, either both change or neither does. In a repeated branch, that goes
-  for any two items, and a place that's read as its race's keeps exactly its own values. The proof
-  starts from the values that were noted for each place, and ends at the place's marker, after any
-  renames. Noting the values, and putting each marker and value where it belongs, is covered by the
-  check below.
-- **Renaming (11).** If the renames are accepted, each place's marker has the names that were chosen
-  for its blank and its list, or else its old ones, and keeps its spelling. That they reach the
-  saved files, and which renames are accepted, is only tested.
+  any two races that have both, either both change or neither does. In a repeated branch, the same
+  goes for any two items. It still holds after renames. The proof is about which marker each place
+  is given. Finding the place's values, and writing the marker in the right spot, is checked on
+  every run for names, texts and links, and only tested for Word documents.
+- **Renaming (11).** If the renames are accepted, each marker of a renamed blank or list is given
+  the new name. Other names stay, and so do spellings such as `slug`. Which renames are accepted,
+  and that the new names reach the saved files, is only tested.
 - **Giving a race back (3),** in these parts:
   - A text or a document is read whole. Two different binary files count as the same only if the
     SHA-256 of all their bytes is the same. Both suppose that nothing edits a file as it's read.
@@ -180,7 +179,7 @@ Proved, for every input:
 - **Your files (4).** The program's only way to change a disk is the library's save of a new folder
   at `--out`, and it never lets that replace a folder or make a link that leads out. Before it
   saves, the system has said that `--out` isn't inside a race, or for `fill`, the starter or
-  `--from`.
+  `--from`. `fill` doesn't know where your past races are, so it can make its folder inside one.
 - **Filling (6).** `fill` adds an entry only under a plain name that's still free, so a value such
   as `../x` is refused. The entries that were there before keep their contents and modes.
 - The sizes that a document's archive lists come to no more than 256 MB before any of it is
@@ -188,19 +187,27 @@ Proved, for every input:
 - The mode that's chosen for an entry lets its group and others read and write no more than any
   race's did. Reading and saving it are only tested, and the group itself isn't copied.
 
-Checked on every run: before `distill` saves anything, it fills the starter in memory with each
-race's values, and stops unless that gives exactly the race's matched paths and contents. That also
-shows that each race has the entries that it was counted for. That the check never has to stop a
-run, and that it notices a wrong starter, is only tested. Each mode that's handed to the save is
-checked too: it gives its group nothing unless everyone may read (8). Each filled document is read
-back, and refused unless its wording is the starter's with exactly the values put in (9).
+Checked on every run:
+- **Giving a race back (3).** Before `distill` saves anything, it fills the starter in memory with
+  each race's values, and stops unless that gives exactly the race's matched paths and contents.
+  That also shows that each race has the entries that it was counted for. For a file under "own
+  files", only the path is checked. Most Word documents are there, so this doesn't show that a
+  starter's document has the right wording or blanks. That the check never has to stop a run, and
+  that it notices a wrong starter, is only tested.
+- **Groups (8).** Each mode that's handed to the save gives its group nothing unless everyone may
+  read.
+- **Filled documents (9).** Each document that `fill` puts values in is read back, and refused unless
+  its wording is the starter's with exactly those values. But `fill` copies a document unfilled and
+  unchecked, with no warning, if its name in the starter doesn't end in .docx, if it's damaged, too
+  large or has a password, or if the starter's `format` is old or lost.
 
 Only tested:
 - Which files are binary, which entries are matched, which are a repeat, where blanks begin and end,
   which places are found to share one, and what they're named. These are educated guesses, so read
   the report.
 - The spellings, such as `slug`, which the proof of rule 2 takes as they are, and the report and
-  form, including that no past race's facts are in the form.
+  form. A past race's facts can still get into new.json (see REVIEWS.md), so read the answers that
+  it starts with.
 - That a rename changes those names in the tree, the values and the form, and nothing else (11, 12).
   A slow model that edits a finished starter gives the same for generated races and renames.
 - Which entries are flagged (7), and which letters stay their own entries. A slow model of each rule
