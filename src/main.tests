@@ -1008,3 +1008,50 @@ test "a badly written rename is a wrong command line, even if the races are miss
     expect not io.exists("s")
   })
 }
+
+const two_in_york: List<(Text, Int)> = [("York", 2024), ("York", 2025), ("Bath", 2026)]
+const distill_two_in_york = "distill York-2024 York-2025 Bath-2026 -o s"
+
+fn signs(town: Str) -> Text {
+  "Start Finish Toilets Bags Medics".words().map(sign => "{town} Marathon: {sign}\n").join("")
+}
+
+fn badges(town: Str) -> Text {
+  "Marshal Timer Driver Nurse Judge Steward Announcer Pacer".words()
+    .map(job => "{job} for the {town} race")
+    .join("\n")
+}
+
+test "a town that's on every line gets its blank, and a new kit list is set aside" with scenarios {
+  kit = "Cups\nCones\nTape\nTables\nRadios\n"
+  scenarios.run(main, autostart: false, () => {
+    write_abouts(two_in_york)
+    for (town, year) in two_in_york {
+      write_file("{town}-{year}/signs.txt", signs(town))
+      write_paper("{town}-{year}/badges.docx", badges(town))
+      write_file("{town}-{year}/kit.txt", kit)
+    }
+
+    write_file("Bath-2026/kit.txt", "Borrow everything from our rowing club.\n")
+    expect run_command(distill_two_in_york) == summary(4)
+
+    write_file("hull.json", `{"town": "Hull", "year": 2027}`)
+    expect run_command("fill s hull.json -o Hull-2027") == CommandResult {}
+    expect read_file("Hull-2027/signs.txt") == signs("Hull")
+    expect wording_at("Hull-2027/badges.docx") == badges("Hull") + "\n"
+    expect read_file("Hull-2027/kit.txt") == kit
+  })
+}
+
+test "a town gets its blank though one race's text has CR LF line ends" with scenarios {
+  text = "@ Marathon\nCome early.\nBring water.\nPark at @ station.\nWear your number.\nHave fun.\n"
+  scenarios.run(main, autostart: false, () => {
+    for (town, year) in two_in_york {
+      ending = if town == "Bath" { "\r\n" } else { "\n" }
+      write_file("{town}-{year}/about.txt", text.replace("@", town).replace("\n", ending))
+    }
+
+    expect run_command("{distill_two_in_york} --rename town=city").exit_code == 0
+    expect read_file("s/tree/about.txt")?.count(`{{city}}`) == 2
+  })
+}
