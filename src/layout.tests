@@ -1,5 +1,6 @@
 import ./fill
 import ./samples { Listing }
+import ./styles { Style }
 
 fn laid_out(listings: [Listing], needed: Size) -> Tree {
   races = List.filled_by(listings.size, race => Race {
@@ -214,4 +215,102 @@ test "however races space their text, the next is asked for just the facts" (pas
   [(_, text)] = next_race(listings, needed: 2) else panic("expected one file")
   expect text.lines().map(line => line.words().list().join(" "))
     == ["Bring cups", "Year: NEW", "Fee: NEW pounds"]
+}
+
+table Host  | title: Str {
+  york      | "York"
+  albans    | "St Albans"
+  newcastle | "Newcastle upon Tyne"
+  paulo     | "São Paulo"
+  la        | "LA"
+}
+
+// A line of a sign. Each @ is the race's town, each # its year, and each % a word for that line.
+table Wording | line: Str {
+  town        | "@|%"
+  both        | "The @ Marathon #|% by the @ stand"
+  shouted     | "%|Welcome to ^"
+  year        | "Jan #|%"
+  neither     | "%|Keep left"
+}
+
+type Medium = text | paragraphs | table
+type LineEnds = lf | crlf | mixed(u8)
+
+// Few hosts and years, so that most races often share one.
+data Edition { is_away: Bool, is_later: Bool, ends: LineEnds }
+type Editions = List<Edition> where 2 <= it.size <= 5
+type Wordings = List<Wording> where 1 <= it.size <= 12
+
+fn sign_lines(wordings: [Wording], town: Str, year: Str) -> List<Text> {
+  List.filled_by(wordings.size, index => {
+    wordings[index].line
+      .replace("@", town)
+      .replace("^", Style.upper.spell(town))
+      .replace("#", year)
+      .replace("%", word(index))
+  })
+}
+
+fn sign_in(medium: Medium, lines: [Text], ends: LineEnds) -> (Text, Text) {
+  match medium {
+    :paragraphs => ("signs.docx", "DOC " + lines.join("\n"))
+    :table => ("signs.docx", "TABLE " + lines.join("\n"))
+    :text => {
+      ended = List.filled_by(lines.size, index => {
+        has_return = ends is :crlf or (ends is :mixed(bits) and (bits >> (index % 8)) & 1 == 1)
+        lines[index] + if has_return { "\r\n" } else { "\n" }
+      })
+
+      ("signs.txt", ended.join(""))
+    }
+  }
+}
+
+// Nothing but the sign names the town, so it can't be learned anywhere else.
+test "a town and a year get blanks on any number of lines, whatever the line ends" (
+  wordings: Wordings,
+  editions: Editions,
+  home: Host,
+  away: Host,
+  medium: Medium,
+) {
+  set_time_limit(120s)
+  repeated = List.filled(each(1, 6), wordings).flat_map(all => all)
+  towns = editions.map(edition => if edition.is_away { away.title } else { home.title })
+  years = editions.map(edition => if edition.is_later { "2026" } else { "2025" })
+  listings = List.filled_by(editions.size, race => {
+    listing: Listing = [
+      sign_in(medium, sign_lines(repeated, towns[race], years[race]), editions[race].ends),
+    ]
+    listing
+  })
+
+  // What every race shared is no blank.
+  (town, year) = (
+    if towns.all(own => own == towns[0]) { towns[0] } else { "NEW" },
+    if years.all(own => own == years[0]) { years[0] } else { "NEW" },
+  )
+
+  wanted = samples.listing(samples.tree([sign_in(medium, sign_lines(repeated, town, year), :lf)]))
+  expect next_race(listings, needed: 2).map(entry => entry.1.replace("\r\n", "\n")) == [wanted[0].1]
+}
+
+test "a rewritten sign is set aside, even if it names its town and the others' towns differ" {
+  towns = each(["York", "York", "York"], ["York", "York", "Bath"], ["York", "Hull", "Bath"])
+  wordings = List.filled(5, Wording.both)
+  listings = (towns[..] + ["Ely"]).map(town => {
+    lines = if town == "Ely" {
+      List.filled_by(5, index => "The Ely club lends us {word(10 + index)}")
+    } else {
+      sign_lines(wordings, town, "2025")
+    }
+
+    listing: Listing = [("about", "Town: {town}"), sign_in(:text, lines, :lf)]
+    listing
+  })
+
+  town = if towns[2] == "York" { "York" } else { "NEW" }
+  expect next_race(listings, needed: 2)[1]
+    == sign_in(:text, sign_lines(wordings, town, "2025"), :lf)
 }

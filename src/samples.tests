@@ -1,6 +1,6 @@
 // Trees for tests, to and from a list of paths and contents. A path that ends in a slash is an
 // empty folder. Contents that begin with "-> " are a link's target, and with "BIN " a binary file.
-// With "DOC " they're the paragraphs of a document.
+// With "DOC " they're the paragraphs of a document, and with "TABLE " the rows of its one table.
 import ./facts { Facts }
 import ./trees { Body, Entry, Name, Source, Tree }
 import ./word/documents
@@ -17,6 +17,8 @@ pub fn tree(listing: Listing, origin: Size = 0) -> Tree {
       :binary(Source { origin, path, digest: copy contents.bytes })
     } else if contents.strip_prefix("DOC ") is some(text) {
       document_of(papers.document(papers.lines(text)))
+    } else if contents.strip_prefix("TABLE ") is some(text) {
+      document_of(papers.document(papers.table_of(text.lines())))
     } else {
       :text(contents)
     }
