@@ -79,7 +79,9 @@
   blanks inside its PDFs. In any other starter, a PDF is copied as it is. Documents are filled only
   if `format` says 3, or the starter was made by hand and has neither.
 - If one race's version of a text has little of what the others share, the starter follows the
-  others, and that race lists the file under "own files".
+  others, and that race lists the file under "own files". Lines that differ only in their ends, a
+  year, or words that are swapped on line after line, as a town is, count as shared.
+- A line ends with LF or CR LF. Where races differ in that, the CR is a blank that isn't asked for.
 - `.git`, `.hg`, `.svn`, pipes, sockets, devices, and links that may lead out of the race are left
   out and reported. No link inside a race is followed. A file that can't be read stops the run.
 - An entry is private if it was in any race, and executable if it was in most. The report and the

@@ -127,7 +127,21 @@ fn Aligner.passage(edit self, region: [Str]) {
   @emit(region.map(text => text[text.size - ending.size..]))
 }
 
+// A carriage return is a place of its own, or it would be taken for part of a town that ends a
+// line.
 fn Aligner.line(edit self, region: [Str]) {
+  from region
+
+  if not region.all(text => text.ends_with("\n")) { return @within_line(region) }
+
+  @within_line(region.map(text => without_end(text)))
+  @emit(region.map(text => text[without_end(text).size..text.size - 1]))
+  @emit(region.map(text => text[text.size - 1..]))
+}
+
+fn without_end(line: Str) -> Str { line.strip_suffix("\r\n") else line.trim_suffix("\n") }
+
+fn Aligner.within_line(edit self, region: [Str]) {
   from region
 
   if is_uniform(region) { return @emit(copy region) }
@@ -148,7 +162,10 @@ fn Aligner.line(edit self, region: [Str]) {
 }
 
 fn Aligner.places_since(self, start: Int) -> Set<List<Text>> {
-  varying = @columns[start..].filter(column => not is_uniform(column))
+  varying = @columns[start..].filter(column => {
+    not is_uniform(column) and not column.all(text => text is "" | "\r")
+  })
+
   Set.of(varying.map(column => column.map(text => Text(text))))
 }
 
@@ -233,13 +250,16 @@ fn line_anchors(region: [Str], level: LineLevel, known: [Frozen<Facts>]) -> List
   }
 }
 
-// `key_of` gets a version's position and one of its lines.
+// `key_of` gets a version's position and one of its lines, without its end.
 fn unique_lines(region: [Str], key_of: fn(Int, Str) -> u64?) -> List<Anchor> {
   landmarks = List.filled_by(region.size, version => {
     var found = List<Landmark>(), start = 0
     for line in region[version].split_inclusive('\n') {
       end = start + line.size
-      if key_of(version, line) is some(key) { found.push(Landmark { start, end, key }) }
+      if key_of(version, without_end(line)) is some(key) {
+        found.push(Landmark { start, end, key })
+      }
+
       start = end
     }
 

@@ -124,7 +124,7 @@ fn Drafter.repeated_node(edit self, group: Group, folder: Str) -> Node {
 fn Drafter.node(edit self, group: Group, members: [Member], repeat: Size?) -> Node {
   claim @quorum == old @quorum and if group.quorum == @quorum { meets(result, @quorum) }
 
-  models = versions.models(members, @quorum)
+  models = versions.models(members, @quorum, @known)
   name = @name(members, is_document: models.any(model => versions.is_document(model)))
   shape: Shape = match models.first()?.entry.body {
     some(:folder(_)) => :folder(@folder(members))

@@ -61,11 +61,11 @@ pub fn of_item(blanks: Map<Text, Text?>, take outer: Frozen<Facts>) -> Facts {
 
 const empty_hash = fnv.hash_64([])
 
-fn folded(token: Token) -> Text {
+pub fn folded(token: Token) -> Text {
   if token.text.is_ascii() { token.text.lower_ascii() } else { text_search.fold(token.text) }
 }
 
-fn is_joiner(token: Token) -> Bool { token.text is " " | "-" | "_" | "." | "'" | "’" }
+pub fn is_joiner(token: Token) -> Bool { token.text is " " | "-" | "_" | "." | "'" | "’" }
 
 fn Facts.add(edit self, value: Str, id: u64) {
   var hash = empty_hash

@@ -1,6 +1,7 @@
 // Guesses which rows, tables, links and the like are the same in two versions of a document.
 import fnv
 import ./facts { Facts }
+import ./swaps
 import ./tokens
 import ./word/outline { Area, Kind }
 
@@ -40,9 +41,9 @@ fn positions_by_kind(side: Side) -> Map<Kind, List<Size>> {
   found
 }
 
-// All but `exact` have the race's facts masked. `label` is of a row's first cell, or a table's
+// All but `wording` have the race's facts masked. `label` is of a row's first cell, or a table's
 // first row.
-data Sketch { exact: u64, masked: u64, label: u64?, words: Set<u64> }
+data Sketch { wording: Text, masked: u64, label: u64?, words: Set<u64> }
 
 // In a longer table, a bare number in the first cell is a runner's place, and no label.
 const max_numbered_rows = 12
@@ -64,7 +65,7 @@ fn sketches(side: Side, positions: [Size]) -> Map<Size, Sketch> {
     (
       position,
       Sketch {
-        exact: fnv.hash_64(wording),
+        wording,
         masked: fnv.hash_64(masked),
         label: if has_label { fnv.hash_64(label) } else { none },
         words: Set.of(words.map(word => fnv.hash_64(word.text.lower_ascii()))),
@@ -87,7 +88,7 @@ data Search { mine: List<Size>, theirs: List<Size>, pairs: Map<Size, Size> = Map
 const reach = 50
 
 fn Search.by_wording(edit self, own: Map<Size, Sketch>, other: Map<Size, Sketch>) {
-  @pair_equals(own, other, sketch => sketch.exact)
+  @pair_equals(own, other, sketch => fnv.hash_64(sketch.wording))
   @pair_equals(own, other, sketch => sketch.masked)
 
   var offers = List<(Int, Int, Size, Size)>()
@@ -102,6 +103,20 @@ fn Search.by_wording(edit self, own: Map<Size, Sketch>, other: Map<Size, Sketch>
   }
 
   @accept(offers.sorted().map(offer => (offer.2, offer.3)))
+  if @mine.is_empty() or @theirs.is_empty() { return }
+
+  // A town that isn't a known fact may be most of a short row's words.
+  swapped = swaps.between(wordings(own), wordings(other)) else return
+  @pair_equals(own, other, sketch => {
+    rest = swapped.rest(sketch.wording)
+    if tokens.word_count(rest) > 0 { fnv.hash_64(rest) } else { none }
+  })
+}
+
+fn wordings(all: Map<Size, Sketch>) -> List<Str> {
+  var found = List<Str>()
+  for _, sketch in all { found.push(sketch.wording) }
+  found
 }
 
 fn sketch_at(all: Map<Size, Sketch>, position: Size) -> read Sketch {
@@ -120,16 +135,16 @@ fn Search.pair_equals(
   edit self,
   own: Map<Size, Sketch>,
   other: Map<Size, Sketch>,
-  key_of: fn(Sketch) -> u64,
+  key_of: fn(Sketch) -> u64?,
 ) {
   var waiting = Map<u64, List<Size>>()
   for position in reverse @theirs {
-    waiting.get_or_insert(key_of(sketch_at(other, position)), []).push(position)
+    waiting.get_or_insert(key_of(sketch_at(other, position)) else continue, []).push(position)
   }
 
   var offers = List<(Size, Size)>()
   for position in @mine {
-    edit equals = waiting.get(key_of(sketch_at(own, position))) else continue
+    edit equals = waiting.get(key_of(sketch_at(own, position)) else continue) else continue
     if equals.pop() is some(counterpart) { offers.push((position, counterpart)) }
   }
 
