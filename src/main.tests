@@ -1055,3 +1055,23 @@ test "a town gets its blank though one race's text has CR LF line ends" with sce
     expect read_file("s/tree/about.txt")?.count(`{{city}}`) == 2
   })
 }
+
+test "the form asks for the director though one race's text has no last line end" with scenarios {
+  in_bath = each("Ann Lee", "Eva Novak")
+  scenarios.run(main, autostart: false, () => {
+    write_file("York-2024/about.txt", "York Marathon 2024\nDirector: Ann Lee\n")
+    write_file("Bath-2025/about.txt", "Bath Marathon 2025\nDirector: {in_bath}\n")
+    write_file("Ely-2026/about.txt", "Ely Marathon 2026\nDirector: Raj Patel")
+    expect run_command(distill_three).exit_code == 0
+    expect values.decode(bytes_at("s/new.json"))
+      == values.decode(`{"town": null, "year": null, "director": null}`)
+
+    expect run_command("{distill_three}2 --rename director=chief").exit_code == 0
+    write_file("hull.json", `{"town": "Hull", "year": 2027, "chief": "Sam Roy"}`)
+    expect run_command("fill s2 hull.json -o Hull-2027") == CommandResult {}
+    expect read_file("Hull-2027/about.txt") == "Hull Marathon 2027\nDirector: Sam Roy\n"
+
+    expect run_command("fill s2 s2/past/Ely-2026.json -o Ely-again") == CommandResult {}
+    expect found_in("Ely-again") == found_in("Ely-2026")
+  })
+}
