@@ -314,3 +314,69 @@ test "a rewritten sign is set aside, even if it names its town and the others' t
   expect next_race(listings, needed: 2)[1]
     == sign_in(:text, sign_lines(wordings, town, "2025"), :lf)
 }
+
+// A line that a race's notes may have. Each @ is its town.
+table Note | line: Str {
+  title    | "@ Marathon"
+  town     | "@"
+  ann      | "Director: Ann Lee"
+  raj      | "Director: Raj Patel"
+  cones    | "Bring cones"
+  parking  | "Park in @"
+  gap      | ""
+}
+
+type Notes = List<Note> where it.size <= 3
+
+// The `notes` come after those that all races share. An editor made the `change` to each text.
+data Saved { town: Town, notes: Notes, has_permit: Bool, is_changed: Bool }
+type SavedRaces = List<Saved> where 2 <= it.size <= 4
+
+// Each text has a last line end, and words on that line.
+fn texts_of(race: Saved, shared: Notes, ending: Str) -> Listing {
+  notes = (shared + race.notes).map(note => note.line).join("\n").trim_end()
+  var listing: Listing = [("notes", if notes == "" { "@" } else { notes })]
+  if race.has_permit { listing.push(("permit", "@ council lets us\nPark in @")) }
+  for stop in 1..=2 {
+    listing.push(("stop-{stop}/sign", "Stop {stop} has water\n{listing[0].1}"))
+  }
+
+  listing.map(
+    ((path, text)) => (path, "{text}\n".replace("@", race.town.title).replace("\n", ending))
+  )
+}
+
+fn file_in(top: Tree, name: Str) -> Text {
+  some(:text(text)) = top.get(name)?.body else panic("the starter has no such file")
+  text
+}
+
+// The `change` makes no difference to the form or the report, and the next race has it if most did.
+// `distill` itself checks that each past race comes back.
+fn expect_no_difference(past: [Saved], shared: Notes, ending: Str, change: fn(Str) -> Text) {
+  plain = past.map(race => texts_of(race, shared, ending))
+  changed = List.filled_by(past.size, race => plain[race].map(((path, text)) => {
+    (path, if past[race].is_changed { change(text) } else { text })
+  }))
+
+  (before, after) = (laid_out(plain, 2), laid_out(changed, 2))
+  for name in ["new.json", "report.txt"] { expect file_in(after, name) == file_in(before, name) }
+
+  made = next_race(changed, 2)
+  for index, (path, text) in next_race(plain, 2) {
+    having = past.filter(race => race.has_permit or path != "permit")
+    lead = 2 * having.count(race => race.is_changed) - having.size
+    expect made[index].0 == path
+    expect (lead <= 0 and made[index].1 == text) or (lead >= 0 and made[index].1 == change(text))
+  }
+}
+
+test "a last line end changes nothing but how the next race's files end" (
+  past: SavedRaces,
+  shared: Notes,
+  is_windows: Bool,
+) {
+  set_time_limit(120s)
+  ending = if is_windows { "\r\n" } else { "\n" }
+  expect_no_difference(past, shared, ending, text => text.trim_suffix(ending))
+}
