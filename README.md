@@ -35,12 +35,14 @@ The exit code is 2 for a wrong command line, and 1 if the work is refused or fai
 | `{{station.number}}` | `"number"` in an item of the list `"station"`. An entry with this in its name is made once for each item. |
 | `{{!` | Two opening braces. |
 | `{{#2}}` | Nothing. It tells apart two entries that want one name. |
+| `{{#no_line_end}}` | Nothing. At the very end of a text, it takes off the last line end once the blanks are filled. |
 
 The values may also list paths, as they're written in `tree/`. Those under `"leave out"` aren't
 made, except in an item that has them under `"put in"`. That's for what few items have, such as a
 medic's notes at one station. Those under `"own files"` are copied from the folder that `--from`
 names. That's for a file such as a course map, which differs in every race and is empty in the
-starter.
+starter. `"ends with"` gives a text other line ends at its end, as in `{"about.txt": ""}`. That's for
+a past race whose file ended unlike most, and a new race doesn't need it.
 
 ## Naming the blanks
 

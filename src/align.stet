@@ -4,6 +4,7 @@
 // vaguest, and hands the gaps between them to the next level. What no level explains varies.
 import fnv
 import ./anchors { Anchor, Landmark }
+import ./edges { without_end }
 import ./facts { Facts }
 import ./patterns { Part, Widths }
 import ./tokens
@@ -138,8 +139,6 @@ fn Aligner.line(edit self, region: [Str]) {
   @emit(region.map(text => text[without_end(text).size..text.size - 1]))
   @emit(region.map(text => text[text.size - 1..]))
 }
-
-fn without_end(line: Str) -> Str { line.strip_suffix("\r\n") else line.trim_suffix("\n") }
 
 fn Aligner.within_line(edit self, region: [Str]) {
   from region

@@ -2,6 +2,7 @@
 // places that vary. The places have no blanks yet.
 import ./align
 import ./blanks { Column }
+import ./edges { Usual }
 import ./facts { Facts, ItemValues }
 import ./matching
 import ./names
@@ -20,7 +21,7 @@ pub type Template = List<Slot>
 
 pub type Shape =
   | folder(List<Node>)
-  | text(Template)
+  | text(Template, Usual)
   | link(Template)
   | binary(Source)
   | copied(Frozen<Document>)
@@ -128,7 +129,7 @@ fn Drafter.node(edit self, group: Group, members: [Member], repeat: Size?) -> No
   name = @name(members, is_document: models.any(model => versions.is_document(model)))
   shape: Shape = match models.first()?.entry.body {
     some(:folder(_)) => :folder(@folder(members))
-    some(:text(_)) => :text(@template(models, models.map(model => versions.text(model)), :text))
+    some(:text(_)) => @text(models, members)
     some(:link(_)) => :link(@template(models, models.map(model => versions.text(model)), :link))
     some(:binary(source)) => :binary(source)
     some(:document(_)) => @document(models, members)
@@ -149,6 +150,12 @@ fn Drafter.name(edit self, members: [Member], is_document: Bool) -> Template {
 
   @template(members, members.map(member => member.name.trim_suffix(extension)), :name)
     + [Slot.text(extension)]
+}
+
+fn Drafter.text(edit self, models: [Member], members: [Member]) -> Shape {
+  ended = edges.all_ended(models.map(model => versions.text(model)))
+  template = @template(models, ended.map(text => text[..]), :text)
+  :text(template, edges.usual(members, ended))
 }
 
 fn Drafter.document(edit self, models: [Member], members: [Member]) -> Shape {

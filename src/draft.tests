@@ -1,17 +1,23 @@
 import ./samples { Listing }
 
-// Describes the one entry that the races share. A place is shown as its number.
+// A place is shown as its number.
+fn shown(template: Template) -> Text {
+  template
+    .map(slot => match slot {
+      :text(text) => text
+      :place(id) => "<{id}>"
+    })
+    .join("")
+}
+
+// Describes the one entry that the races share.
 fn outline(contents: [Str]) -> Text {
   tops = contents.map(text => samples.folder_of(samples.tree([("a", text)])))
   [node] = make(tops, Quorum.majority(tops.size), samples.no_facts(tops.size)).nodes
     else panic("expected one entry")
   shape = match node.shape {
-    :text(template) | :link(template) => template
-      .map(slot => match slot {
-        :text(text) => text
-        :place(id) => "<{id}>"
-      })
-      .join("")
+    :text(template, usual) => usual.applied(shown(template))
+    :link(template) => shown(template)
     :binary(source) => samples.label(source)
     :copied(_) | :document(_, _) => "DOC"
     :stand_in => "stand-in"

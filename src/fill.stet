@@ -1,4 +1,5 @@
 // Fills a starter's blanks with one race's values.
+import ./edges
 import ./markers { Marker, Piece }
 import ./trees { Body, Entry, Name, Source, Tree }
 import ./values { Values }
@@ -55,7 +56,8 @@ pub fn fill(starter: Tree, values: Values, own_origin: Size) -> Tree {
 
 // A mistyped path would otherwise be ignored.
 fn check_paths(values: Values, is_file: Map<Text, Bool>) {
-  for path in values.left_out.union(values.put_in).union(values.own_files) {
+  listed = values.left_out.union(values.put_in).union(values.own_files)
+  for path in listed.keys() + values.ends.keys() {
     may_be_own = is_file.get(path) else fail Unfillable { path, reason: :not_in_starter }
     if values.own_files.has(path) and not may_be_own {
       fail Unfillable { path, reason: :not_a_file }
@@ -114,7 +116,7 @@ fn fill_entry(
   } else {
     match entry.body {
       :folder(children) => :folder(fill_folder(children, path, filled, layers, own_origin))
-      :text(text) => :text(spell(parse(text, path), layers, path))
+      :text(text) => :text(fill_text(text, layers, path))
       :link(target) => :link(spell(parse(target, path), layers, path))
       :binary(source) => :binary(copy source)
       :document(document) => :document(fill_document(document, layers, path))
@@ -122,6 +124,11 @@ fn fill_entry(
   }
 
   add(edit output, name, Entry { mode: entry.mode, body }, path)
+}
+
+fn fill_text(written: Str, layers: [Layer], path: Str) -> Text {
+  own = layers[layers.size - 1].values
+  edges.finished(spell(parse(written, path), layers, path), written, own.ends.get(path))
 }
 
 fn fill_document(document: Frozen<Document>, layers: [Layer], path: Str) -> Frozen<Document> {

@@ -2,6 +2,7 @@
 // York in all its versions, so the town isn't a blank there. Only the user knows if it's meant.
 import unicode
 import ./blanks { Column }
+import ./edges
 import ./markers
 import ./starter { Match, Starter }
 import ./styles { Style }
@@ -70,7 +71,10 @@ fn blanks_by_value(columns: Map<Text, Column>, fewest: Int) -> Map<Text, List<Te
 fn fixed_text(path: Str, entry: Entry) -> Text {
   name = without_markers(path.cut_last('/').1 else path)
   text = entry.body.words() else return name
-  "{name}\u{0}{without_markers(text)}"
+  fixed = without_markers(text)
+
+  // A value that's a whole line is there even if the file has no last line end.
+  "{name}\u{0}{if entry.body is :text(_) { edges.ended(fixed) } else { fixed }}"
 }
 
 fn without_markers(written: Str) -> Text {

@@ -1,5 +1,6 @@
 // Turns a draft into a starter: a tree with named blanks, and each race's values for them.
 import ./draft { Draft, Node, Place, Template }
+import ./edges { Usual }
 import ./facts { ItemValues }
 import ./leftovers { Leftovers }
 import ./markers { Marker, Piece }
@@ -161,13 +162,25 @@ fn own_races(node: Node) -> List<Size> {
 // Returns none for a folder, or where there's nothing to make the file from.
 fn Builder.file(edit self, node: Node, path: Str) -> Body? {
   match node.shape {
-    :text(template) => :text(@write(template))
+    :text(template, usual) => :text(@text(node, template, usual, path))
     :link(template) => :link(@write(template))
     :binary(source) => :binary(source)
     :copied(document) => :document(document)
     :document(plan, templates) => @document(node, plan, templates, path)
     :folder(_) | :stand_in => none
   }
+}
+
+fn Builder.text(edit self, node: Node, template: Template, usual: Usual, path: Str) -> Text {
+  apart = Set.of(node.own_files.map(member => member.row))
+  for index, member in node.group.members {
+    row = node.rows[index]
+    :text(own) = member.entry.body else continue
+    if apart.has(row) { continue }
+    if usual.own_end(own) is some(end) { @rows[row].ends[path] = end }
+  }
+
+  usual.applied(@write(template))
 }
 
 fn Builder.document(

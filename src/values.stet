@@ -5,10 +5,11 @@ import json
 pub data Values {
   blanks: Map<Text, Text?> = Map(),  // none is a blank that isn't filled in yet
   repeats: Map<Text, List<Values>> = Map(),
-  // These three hold paths as they're written in the starter, with their markers.
+  // The rest hold paths as they're written in the starter, with their markers.
   left_out: Set<Text> = Set(),
-  put_in: Set<Text> = Set(),     // what an item has, though its race leaves it out
-  own_files: Set<Text> = Set(),  // files whose contents come from the race, and not the starter
+  put_in: Set<Text> = Set(),      // what an item has, though its race leaves it out
+  own_files: Set<Text> = Set(),   // files whose contents come from the race, and not the starter
+  ends: Map<Text, Text> = Map(),  // the line ends that a text ends with, in place of the starter's
 }
 
 pub fn Values.has_own_files(self) -> Bool {
@@ -19,6 +20,7 @@ pub fn Values.has_own_files(self) -> Bool {
 const left_out_key = "leave out"
 const put_in_key = "put in"
 const own_files_key = "own files"
+const ends_key = "ends with"
 
 pub fn encode(values: Values) -> Text { object(values, "") + "\n" }
 
@@ -43,7 +45,14 @@ fn object(values: Values, indent: Str) -> Text {
     members.push(path_list(own_files_key, values.own_files, inner))
   }
 
+  if not values.ends.is_empty() { members.push(path_table(ends_key, values.ends, inner)) }
+
   enclosed(`{`, members, `}`, indent)
+}
+
+fn path_table(key: Str, texts: Map<Text, Text>, indent: Str) -> Text {
+  members = texts.map((path, text) => "{json.quote(path)}: {json.quote(text)}")
+  "{json.quote(key)}: {enclosed(`{`, members, `}`, indent)}"
 }
 
 fn path_list(key: Str, paths: Set<Text>, indent: Str) -> Text {
@@ -72,6 +81,8 @@ fn decode_object(node: json.Node) -> Values {
       values.put_in = Set.of(member.list(path => path.text()))
     } else if name == own_files_key {
       values.own_files = Set.of(member.list(path => path.text()))
+    } else if name == ends_key {
+      values.ends = decode_table(member)
     } else if member.as_list() is not none {
       values.repeats[name] = member.list(item => decode_object(item))
     } else if member.as_float() is not none {
@@ -82,4 +93,10 @@ fn decode_object(node: json.Node) -> Values {
   }
 
   values
+}
+
+fn decode_table(node: json.Node) -> Map<Text, Text> {
+  var texts = Map<Text, Text>()
+  for entry in node.entries() { texts[entry.name] = entry.value.text() }
+  texts
 }
