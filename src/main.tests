@@ -1075,3 +1075,38 @@ test "the form asks for the director though one race's text has no last line end
     expect found_in("Ely-again") == found_in("Ely-2026")
   })
 }
+
+const mark = "\u{feff}"
+
+test "a byte order mark stays in the new file, and isn't part of the town" with scenarios {
+  scenarios.run(main, autostart: false, () => {
+    write_abouts(two_in_york)
+    for (town, year) in two_in_york {
+      write_file("{town}-{year}/runners.csv", "{mark}{town} entrants,Club,Age\n")
+    }
+
+    expect run_command(distill_two_in_york) == summary(2)
+    write_file("hull.json", `{"town": "Hull", "year": 2027}`)
+    expect run_command("fill s hull.json -o Hull-2027") == CommandResult {}
+    expect read_file("Hull-2027/runners.csv") == "{mark}Hull entrants,Club,Age\n"
+  })
+}
+
+test "a byte order mark or a Windows-1252 apostrophe doesn't hide an old town" with scenarios {
+  permit = each(
+    concat(["Ask York council to close Micklegate.\n"]),
+    concat(["Ask York", [0x92], "s council to close Micklegate.\n"]),
+  )
+  scenarios.run(main, autostart: false, () => {
+    for (town, year) in two_in_york {
+      write_file("{town}-{year}/about.txt", "{mark}{town} Marathon {year}\n")
+      if town == "York" {
+        write_file("York-{year}/permit.txt", permit)
+        write_file("York-{year}/bells.txt", "{mark}York Minster rings at noon.\n")
+      }
+    }
+
+    expect run_command(distill_two_in_york) == summary(3, "2 entries")
+    expect reported("Check by hand") == ["bells.txt York town", "permit.txt York town"]
+  })
+}
