@@ -20,7 +20,7 @@
 10. No wording or picture gets into a starter's document, even hidden, unless enough races have it.
 11. A blank that I rename has its new name wherever it had the old one.
 12. My races' own words are never changed, even if they look like a blank's name.
-13. A last line end never changes what I'm asked or warned about.
+13. A last line end or a byte order mark never changes what I'm asked or warned about.
 
 ## Other rules that a user would notice
 - "Enough" races are more than half, unless `--min` says otherwise.
@@ -84,6 +84,8 @@
   year, or words that are swapped on line after line, as a town is, count as shared.
 - A text's last line end is never a blank, and the new file has it unless most races' lacked it. In
   a repeat, a race counts as most of its items are. An empty file has no say: it has no last line.
+- A UTF-8 byte order mark that begins a text is no part of a word, and never a blank. The new file
+  has it if most races' did, counted in the same way. `--min` has no bearing on either.
 - A line ends with LF or CR LF. Where races differ in that, the CR is a blank that isn't asked for.
 - `.git`, `.hg`, `.svn`, pipes, sockets, devices, and links that may lead out of the race are left
   out and reported. No link inside a race is followed. A file that can't be read stops the run.

@@ -41,8 +41,9 @@ The values may also list paths, as they're written in `tree/`. Those under `"lea
 made, except in an item that has them under `"put in"`. That's for what few items have, such as a
 medic's notes at one station. Those under `"own files"` are copied from the folder that `--from`
 names. That's for a file such as a course map, which differs in every race and is empty in the
-starter. `"ends with"` gives a text other line ends at its end, as in `{"about.txt": ""}`. That's for
-a past race whose file ended unlike most, and a new race doesn't need it.
+starter. `"ends with"` gives a text other line ends at its end, as in `{"about.txt": ""}`, and
+`"begins with"` gives it a byte order mark, `"\ufeff"`, or none. Those are for a past race whose file
+was saved unlike most, and a new race doesn't need them.
 
 ## Naming the blanks
 
@@ -113,7 +114,8 @@ when it updates the field.
 its text stays. `distill` warns, and the report lists it under "Check by hand". An entry is flagged
 if all the races that it's taken from had one value of three or more characters for a blank of the
 whole race, another race had a different one, and the value is still in its name, text or link
-target, as whole words in any of the spellings above. It isn't taken from a race that lists it under
+target, as whole words in any of the spellings above. A byte that isn't UTF-8 may end a word, as in
+Windows-1252's "York’s", both there and where all the blank's values have it. An entry isn't taken from a race that lists it under
 "own files", but a document is taken from each race whose wording it follows. The words may be
 innocent, as in "first run in York". These are missed:
 - A value that's shorter, that every race shared, or that's an item's, such as a station's street.

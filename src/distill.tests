@@ -544,6 +544,7 @@ table Tail | text: Str {
   other    | "b"
   lf       | "\n"
   cr       | "\r"
+  mark     | "\u{feff}"
   open     | `{{`
   remark   | `{{#no_line_end}}`
 }
@@ -551,7 +552,7 @@ table Tail | text: Str {
 type Tails = List<Tail> where it.size <= 4
 type TailedRaces = List<Tails> where 2 <= it.size <= 4
 
-test "a text comes back however it ends" (past: TailedRaces) {
+test "a text comes back however it begins and ends" (past: TailedRaces) {
   listings = past.map(tails => {
     listing: Listing = [("a", tails.map(tail => tail.text).join(""))]
     listing

@@ -1,6 +1,15 @@
-// Whether a text has a last line end is up to the editor that saved it. So the versions are
-// compared as if all had one, and it's never a blank. A race that's unusual says so in its values.
+// Whether a text begins with a byte order mark, and whether it has a last line end, is up to the
+// editor that saved it. So versions are compared as if all had the line end and none the mark, and
+// neither is ever a blank. A race that's unusual says so in its values.
 import ./quorum { Member }
+
+pub const mark = "\u{feff}"
+
+pub fn without_mark(text: Str) -> Str {
+  var rest = text
+  while rest.strip_prefix(mark) is some(after) { rest = after }
+  rest
+}
 
 // An empty text has no line to end.
 fn lacks_end(text: Str) -> Bool { not text.is_empty() and not text.ends_with("\n") }
@@ -30,11 +39,14 @@ pub fn all_ended(versions: [Str]) -> List<Text> {
 
 // What most races' versions of a file have. With `ends_alike`, all that were compared end in LF, or
 // all in CR LF.
-pub data Usual { lacks_end: Bool, ends_alike: Bool }
+pub data Usual { has_mark: Bool, lacks_end: Bool, ends_alike: Bool }
 
 pub fn usual(members: [Member], compared: [Text]) -> Usual {
   Usual {
-    lacks_end: in_most_races(members, text => if text.is_empty() { none } else { lacks_end(text) }),
+    has_mark: in_most_races(members, text => text.starts_with(mark)),
+    lacks_end: in_most_races(members, text => {
+      if without_mark(text).is_empty() { none } else { lacks_end(text) }
+    }),
     ends_alike: compared.all(text => style_of(text) == style_of(compared[0])),
   }
 }
@@ -56,25 +68,35 @@ const no_end_remark = `{{#no_line_end}}`
 
 // Returns the starter's text. `written` has the markers, and is of the versions as they're
 // compared.
-pub fn Usual.applied(self, take written: Text) -> Text {
-  if not @lacks_end { return written }
-  if @ends_alike and written.ends_with("\n") {
-    without_end(written)
-  } else {
-    written + no_end_remark
-  }
+pub fn Usual.applied(self, written: Str) -> Text {
+  if not @lacks_end { return @start() + written }
+
+  is_fixed = @ends_alike and written.ends_with("\n")
+  @start() + if is_fixed { Text(without_end(written)) } else { written + no_end_remark }
+}
+
+fn Usual.start(self) -> Str {
+  if @has_mark { mark } else { "" }
+}
+
+// Returns what a race's values have to say that its text begins with, if anything.
+pub fn Usual.own_start(self, text: Str) -> Str? {
+  start = text[..text.size - without_mark(text).size]
+  if start == @start() { none } else { start }
 }
 
 const line_end_bytes = ascii_set("\r\n")
 
-// Returns what a race's values have to say that its text ends with, if anything.
+// Returns the same for how it ends.
 pub fn Usual.own_end(self, text: Str) -> Str? {
-  if text.is_empty() or lacks_end(text) == @lacks_end { return none }
+  if without_mark(text).is_empty() or lacks_end(text) == @lacks_end { return none }
   text[text.trim_end_chars(line_end_bytes).size..]
 }
 
-// `filled` was made from the starter's text, `written`. `own_end` takes the place of its line ends.
-pub fn finished(take filled: Text, written: Str, own_end: Str?) -> Text {
+// `filled` was made from the starter's text, `written`. A race's own start takes the place of its
+// mark, and its own end that of its last line ends.
+pub fn finished(take filled: Text, written: Str, own_start: Str?, own_end: Str?) -> Text {
+  if own_start is some(start) { filled = start + without_mark(filled) }
   if own_end is some(end) { return filled.trim_end_chars(line_end_bytes) + end }
   if written.ends_with(no_end_remark) { without_end(filled) } else { filled }
 }

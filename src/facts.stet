@@ -39,7 +39,12 @@ pub fn learn(columns: [Column], races: Size) -> List<Facts> {
   ) {
     found = column.map((race, value) => Set.of(known[race].find(value).map(fact => fact.key)))
     if found[0].any(earlier => found.all(ids => ids.has(earlier))) { continue }
-    for race, value in column { known[race].add(value, u64(id)) }
+    values = column.values()
+    for race, value in column {
+      known[race].add(value, u64(id))
+      bare = tokens.bare(value, values)
+      if bare.size >= min_fact_bytes { known[race].add(bare, u64(id)) }
+    }
   }
 
   known
@@ -95,6 +100,19 @@ pub fn Facts.find(self, text: Str) -> List<Landmark> {
   }
 
   found
+}
+
+// Here a byte that isn't UTF-8 may end a word.
+pub fn Facts.is_named_in(self, text: Str) -> Bool {
+  if not @find(text).is_empty() { return true }
+  if not text.chars.any(c => tokens.is_stray(c)) { return false }
+
+  var spaced = ""
+  for c in text.chars {
+    spaced.push_char(if tokens.is_stray(c) { ' ' } else { c })
+  }
+
+  not @find(spaced).is_empty()
 }
 
 fn Facts.longest_at(self, rest: [Token]) -> Landmark? {

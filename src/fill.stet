@@ -57,7 +57,7 @@ pub fn fill(starter: Tree, values: Values, own_origin: Size) -> Tree {
 // A mistyped path would otherwise be ignored.
 fn check_paths(values: Values, is_file: Map<Text, Bool>) {
   listed = values.left_out.union(values.put_in).union(values.own_files)
-  for path in listed.keys() + values.ends.keys() {
+  for path in listed.keys() + values.starts.keys() + values.ends.keys() {
     may_be_own = is_file.get(path) else fail Unfillable { path, reason: :not_in_starter }
     if values.own_files.has(path) and not may_be_own {
       fail Unfillable { path, reason: :not_a_file }
@@ -128,7 +128,8 @@ fn fill_entry(
 
 fn fill_text(written: Str, layers: [Layer], path: Str) -> Text {
   own = layers[layers.size - 1].values
-  edges.finished(spell(parse(written, path), layers, path), written, own.ends.get(path))
+  filled = spell(parse(written, path), layers, path)
+  edges.finished(filled, written, own.starts.get(path), own.ends.get(path))
 }
 
 fn fill_document(document: Frozen<Document>, layers: [Layer], path: Str) -> Frozen<Document> {

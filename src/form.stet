@@ -55,7 +55,7 @@ fn first_answer(answers: [Answer], known: [Facts], quorum: Quorum) -> Text? {
 
   text = usual(answers, quorum) else return ""
   races = Set.of(answers.filter_map(answer => if answer.text == text { answer.race } else { none }))
-  is_about_its_race = races.all(race => not known[race].find(text).is_empty())
+  is_about_its_race = races.all(race => known[race].is_named_in(text))
   if is_about_its_race { "" } else { text }
 }
 

@@ -24,16 +24,16 @@ pub fn find(made: Starter, columns: Map<Text, Column>) -> Leftovers {
   sources.retain((_, races) => races.size < made.races.size)
   fewest = sources.map((_, races) => races.size).min() else return Leftovers()
 
-  suspects = blanks_by_value(columns, fewest)
+  suspects = suspects_of(columns, fewest)
   index = Index.new(suspects.keys())
   var found = Leftovers()
   trees.walk(made.tree, (path, entry) => {
     races = sources.get(path) else return
     var own = List<Leftover>()
-    for value in index.values_in(fixed_text(path, entry)) {
-      for blank in suspects.get(value) else panic("only suspects are looked for") {
-        column = columns.get(blank) else panic("a suspect is a blank's value")
-        if races.all(race => column.get(race) == value) { own.push(Leftover { blank, value }) }
+    for words in index.values_in(fixed_text(path, entry)) {
+      for suspect in suspects.get(words) else panic("only suspects are looked for") {
+        column = columns.get(suspect.blank) else panic("a suspect is a blank's value")
+        if races.all(race => column.get(race) == suspect.value) { own.push(suspect) }
       }
     }
 
@@ -50,20 +50,24 @@ fn taken_from(matched: Match) -> Set<Size> {
   if sharing.is_empty() { having } else { sharing }
 }
 
-// Has each value that at least `fewest` races had for a blank, where another race's differed.
-fn blanks_by_value(columns: Map<Text, Column>, fewest: Int) -> Map<Text, List<Text>> {
-  var blanks = Map<Text, List<Text>>()
+// Has each value that at least `fewest` races had for a blank, where another race's differed. It's
+// listed under the words to look for.
+fn suspects_of(columns: Map<Text, Column>, fewest: Int) -> Map<Text, List<Leftover>> {
+  var suspects = Map<Text, List<Leftover>>()
   for blank, column in columns {
     var counts = Map<Text, Int>()
     for _, value in column { counts.increment(value) }
+    values = counts.keys()
     for value, count in counts {
-      if fewest <= count < column.size and value.char_count() >= min_value_chars {
-        blanks.get_or_insert(value, []).push(blank)
-      }
+      if not fewest <= count < column.size { continue }
+      words = [tokens.bare(value, values), value[..]].first_where(
+        text => text.char_count() >= min_value_chars
+      ) else continue
+      suspects.get_or_insert(words, []).push(Leftover { blank, value })
     }
   }
 
-  blanks
+  suspects
 }
 
 // The entry's own name and its text, wording or target. A NUL, which no value has, stands between
@@ -130,7 +134,8 @@ fn Index.values_in(self, text: Str) -> List<Text> {
   found.map(position => @values[position])
 }
 
-// Says for each position, including the end, whether it's between tokens.
+// Says for each position, including the end, whether it's between tokens or beside a byte that
+// isn't UTF-8.
 fn token_edges(text: Str) -> List<Bool> {
   var is_edge = List.filled(text.size + 1, true), line_start = 0
   for line in text.split('\n') {
@@ -139,6 +144,13 @@ fn token_edges(text: Str) -> List<Bool> {
     }
 
     line_start += line.size + 1
+  }
+
+  var at = 0
+  for c in text.chars {
+    end = at + c.utf8_size()
+    if tokens.is_stray(c) { (is_edge[at], is_edge[end]) = (true, true) }
+    at = end
   }
 
   is_edge

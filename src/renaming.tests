@@ -163,6 +163,7 @@ fn edited_values(given: Values, chosen: Renames, list: Str? = none) -> Values {
     left_out: Set.of(given.left_out.map(path => edited(path, chosen))),
     put_in: Set.of(given.put_in.map(path => edited(path, chosen))),
     own_files: Set.of(given.own_files.map(path => edited(path, chosen))),
+    starts: Map.of_pairs(given.starts.map((path, start) => (edited(path, chosen), start))),
     ends: Map.of_pairs(given.ends.map((path, end) => (edited(path, chosen), end))),
   }
 }

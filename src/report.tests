@@ -1,3 +1,4 @@
+import system
 import ./invented
 import ./markers
 import ./samples { Listing }
@@ -94,14 +95,28 @@ fn value_in(made: Starter, race: Int, blank: Str) -> Text? {
 fn says(written: Str, value: Str) -> Bool {
   pieces = markers.parse(written) catch _ { panic("a bad marker") }
   text = pieces.map(piece => if piece is :text(plain) { plain } else { "\u{1}" }).join("")
-  all = tokens.split(text)
+  var bounds = Set.of(tokens.split(text).flat_map(token => copy [token.start, token.end()][..]))
+  for (at, c) in unicode.char_indices(text) {
+    if is_raw_byte(c) { bounds.extend([at, at + c.utf8_size()]) }
+  }
+
   Style.all.map(style => style.spell(value)).any(spelling => {
     spelling.char_list().any(c => not c.is_space() and not unicode.is_punctuation_or_symbol(c))
-      and all.any(first => {
-        text[first.start..].starts_with(spelling)
-          and all.any(last => last.end() == first.start + spelling.size)
-      })
+      and bounds.any(at => text[at..].starts_with(spelling) and bounds.has(at + spelling.size))
   })
+}
+
+fn is_raw_byte(c: Char) -> Bool { system.raw_name_bytes("{c}") != "{c}".bytes }
+
+// Returns the words of a value to look for. `all` are the blank's values.
+fn sought(value: Str, all: [Text]) -> Str {
+  raw = unicode.char_indices(value).filter(((_, c)) => is_raw_byte(c))
+  end = raw.first_where(((at, _)) => all.all(other => other.ends_with(value[at..])))?.0
+    else value.size
+  starts = raw.map(((at, c)) => at + c.utf8_size())
+  start =
+    starts.last_where(at => at <= end and all.all(other => other.starts_with(value[..at]))) else 0
+  if value[start..end].char_count() >= 3 { value[start..end] } else { value }
 }
 
 // A slow model of the rows under "Check by hand" for one entry.
@@ -118,7 +133,13 @@ fn rows_to_check(made: Starter, path: Str, entry: Entry) -> List<List<Text>> {
     is_suspect = value.char_count() >= 3
       and taken_from.all(race => value_in(made, race, blank) == value)
       and made.races.any(other => other.blanks.get(blank) is some(some(own)) and own != value)
-    is_there = says(name, value) or (entry.body is :text(text) | :link(text) and says(text, value))
+    words = sought(value, made.races.filter_map(other => other.blanks.get(blank) else none))
+    is_there = says(name, words) or match entry.body {
+      :text(text) => says(text.trim_prefix("\u{feff}").trim_suffix("\n") + "\n", words)
+      :link(target) => says(target, words)
+      else => false
+    }
+
     if is_suspect and is_there {
       rows.push([if entry.body is :folder(_) { "{path}/" } else { path }, cell(value), blank])
     }

@@ -177,6 +177,7 @@ fn Builder.text(edit self, node: Node, template: Template, usual: Usual, path: S
     row = node.rows[index]
     :text(own) = member.entry.body else continue
     if apart.has(row) { continue }
+    if usual.own_start(own) is some(start) { @rows[row].starts[path] = start }
     if usual.own_end(own) is some(end) { @rows[row].ends[path] = end }
   }
 

@@ -1,4 +1,5 @@
 // A tree of files in memory: a past race, a starter or a new race.
+import ./edges
 import ./word/documents { Document }
 
 // One step of a path, so that no entry can be outside its folder.
@@ -41,10 +42,11 @@ pub data Entry { mode: Mode, body: Body }
 // Text is spelled as `system.decode_file_name` spells it, so it needn't be UTF-8 on the disk.
 pub type Body = folder(Tree) | text(Text) | binary(Source) | link(Text) | document(Frozen<Document>)
 
-// A file's text, a link's target or a document's wording.
+// A file's text with no byte order mark, a link's target or a document's wording.
 pub fn Body.words(self) -> Str? {
   match self {
-    :text(text) | :link(text) => text
+    :text(text) => edges.without_mark(text)
+    :link(target) => target
     :document(document) => document.wording
     :folder(_) | :binary(_) => none
   }

@@ -1,5 +1,6 @@
 // What one race fills in, and its form as JSON.
 import json
+import ./edges
 
 // The values of a race, or of one item of a repeated branch.
 pub data Values {
@@ -7,9 +8,10 @@ pub data Values {
   repeats: Map<Text, List<Values>> = Map(),
   // The rest hold paths as they're written in the starter, with their markers.
   left_out: Set<Text> = Set(),
-  put_in: Set<Text> = Set(),      // what an item has, though its race leaves it out
-  own_files: Set<Text> = Set(),   // files whose contents come from the race, and not the starter
-  ends: Map<Text, Text> = Map(),  // the line ends that a text ends with, in place of the starter's
+  put_in: Set<Text> = Set(),        // what an item has, though its race leaves it out
+  own_files: Set<Text> = Set(),     // files whose contents come from the race, and not the starter
+  starts: Map<Text, Text> = Map(),  // a text's byte order mark, or "", in place of the starter's
+  ends: Map<Text, Text> = Map(),    // the same for the line ends that it ends with
 }
 
 pub fn Values.has_own_files(self) -> Bool {
@@ -20,6 +22,7 @@ pub fn Values.has_own_files(self) -> Bool {
 const left_out_key = "leave out"
 const put_in_key = "put in"
 const own_files_key = "own files"
+const starts_key = "begins with"
 const ends_key = "ends with"
 
 pub fn encode(values: Values) -> Text { object(values, "") + "\n" }
@@ -45,13 +48,17 @@ fn object(values: Values, indent: Str) -> Text {
     members.push(path_list(own_files_key, values.own_files, inner))
   }
 
+  if not values.starts.is_empty() { members.push(path_table(starts_key, values.starts, inner)) }
   if not values.ends.is_empty() { members.push(path_table(ends_key, values.ends, inner)) }
 
   enclosed(`{`, members, `}`, indent)
 }
 
 fn path_table(key: Str, texts: Map<Text, Text>, indent: Str) -> Text {
-  members = texts.map((path, text) => "{json.quote(path)}: {json.quote(text)}")
+  // An editor wouldn't show the mark itself.
+  members = texts.map(
+    (path, text) => "{json.quote(path)}: " + json.quote(text).replace(edges.mark, `\ufeff`)
+  )
   "{json.quote(key)}: {enclosed(`{`, members, `}`, indent)}"
 }
 
@@ -81,6 +88,8 @@ fn decode_object(node: json.Node) -> Values {
       values.put_in = Set.of(member.list(path => path.text()))
     } else if name == own_files_key {
       values.own_files = Set.of(member.list(path => path.text()))
+    } else if name == starts_key {
+      values.starts = decode_table(member)
     } else if name == ends_key {
       values.ends = decode_table(member)
     } else if member.as_list() is not none {

@@ -42,6 +42,7 @@ test "any text reads back" (town: Text?, note: Text, path: Text) {
     blanks: Map.of_pairs([("town", town)]),
     repeats: Map.of_pairs([("station", [item]), ("sponsor", [])]),
     own_files: Set.of([path]),
+    starts: Map.of_pairs([(path, "\u{feff}{note}")]),
     ends: Map.of_pairs([(path, note)]),
   }
 
