@@ -144,7 +144,9 @@ file keeps the blanks in its PDFs, so distill its races again.
 
 **A table's rows.** Each row of the last race is looked for in the others' tables, in any order.
 It's the same row if it has the same wording apart from the race's facts, the same first cell, or
-half of the same words, or if it's the only row in both. Tables, links, notes, text boxes and headers
+half of the same words, or if it's the only row in both. Failing that, it may differ in words that
+are swapped in row after row, as a town is, or be the only row left in both and differ in one cell.
+Tables, links, notes, text boxes and headers
 are paired in the same way, and then by position if equally many are left. So:
 - A row whose cells all changed, such as a volunteer's name and number, is dropped. So are results:
   in a table of over 12 rows, a first cell that's only a number doesn't count.

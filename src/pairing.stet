@@ -106,17 +106,32 @@ fn Search.by_wording(edit self, own: Map<Size, Sketch>, other: Map<Size, Sketch>
   if @mine.is_empty() or @theirs.is_empty() { return }
 
   // A town that isn't a known fact may be most of a short row's words.
-  swapped = swaps.between(wordings(own), wordings(other)) else return
+  if @mine is [position]
+      and @theirs is [counterpart]
+      and differ_in_one_line(sketch_at(own, position), sketch_at(other, counterpart)) {
+    return @accept([(position, counterpart)])
+  }
+
+  swapped = swaps.between(wordings(own, @mine), wordings(other, @theirs)) else return
   @pair_equals(own, other, sketch => {
     rest = swapped.rest(sketch.wording)
     if tokens.word_count(rest) > 0 { fnv.hash_64(rest) } else { none }
   })
 }
 
-fn wordings(all: Map<Size, Sketch>) -> List<Str> {
-  var found = List<Str>()
-  for _, sketch in all { found.push(sketch.wording) }
-  found
+// Each of a row's cells has its own lines.
+fn differ_in_one_line(a: Sketch, b: Sketch) -> Bool {
+  (first, second) = (a.wording.lines(), b.wording.lines())
+  if first.size != second.size { return false }
+
+  same = List.filled_by(first.size, at => at).filter(at => first[at] == second[at])
+  same.size == first.size - 1 and same.any(at => tokens.word_count(first[at]) > 0)
+}
+
+fn wordings(all: Map<Size, Sketch>, positions: [Size]) -> List<Str> {
+  from all
+
+  positions.map(position => sketch_at(all, position).wording[..])
 }
 
 fn sketch_at(all: Map<Size, Sketch>, position: Size) -> read Sketch {

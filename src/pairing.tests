@@ -25,6 +25,8 @@ test paired_rows {
   "9:00|Bags close, x", "y, 9:30|Bags close"                  => "1-"
   "Water|a b, Water|c d", "Water|c e"                         => "-0"
   "1|Mill Road, 2|Canal", "1|Abbey Gate, 2|Park"              => "01"
+  "a|b, LA|Start", "a|b, Newcastle upon Tyne|Start"           => "01"
+  "St Ives|Start, St Ives|End", "Hull|Start, Hull|End"        => "01"
   "Ann Lee|0123", "Bob Ray|0456"                              => "0"
 }
 
@@ -56,4 +58,14 @@ test "no row is the counterpart of two, and a table is its own counterpart" (
   expect Set.of(pairs.values()).size == pairs.size
   own = pair(sides[0], sides[0])
   expect own.size == tables[0].size and own.all((position, other) => position == other)
+}
+
+test "a few rows with a long town are found among many" {
+  tables = ["Hull", "Newcastle upon Tyne"].map(town => {
+    List
+      .filled_by(40, row => "{if row < 2 { town } else { "Lane {row}" }}|{["a", "b"][row % 2]}")
+      .join(", ")
+  })
+
+  expect not paired_rows(tables[0], tables[1]).has('-')
 }
