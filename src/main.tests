@@ -1110,3 +1110,27 @@ test "a byte order mark or a Windows-1252 apostrophe doesn't hide an old town" w
     expect reported("Check by hand") == ["bells.txt York town", "permit.txt York town"]
   })
 }
+
+const distill_york_first = "distill York-2024 Ely-2025 Bath-2026 -o s"
+
+// York's document lacks the `passage` that the later two have.
+fn write_with_passage(before: Str, passage: Str, after: Str, attached: [Attached] = []) {
+  write_file("York-2024/a.docx", papers.document(before + after))
+  for race in ["Ely-2025", "Bath-2026"] {
+    write_file("{race}/a.docx", papers.document(before + passage + after, attached))
+  }
+}
+
+test "headings stay with their tables though one race lacks them" with scenarios {
+  (before, after) = (papers.lines("Race day\nCome early."), papers.lines("Have fun."))
+  passage = papers.lines("Times")
+    + papers.table_of(["Start at 9:00"])
+    + papers.lines("Prices")
+    + papers.table_of(["Adults pay 30"])
+  scenarios.run(main, autostart: false, () => {
+    write_with_passage(before, passage, after)
+    expect run_command(distill_york_first).exit_code == 0
+    expect run_command("fill s s/new.json -o Hull-2027") == CommandResult {}
+    expect papers.body_of(bytes_at("Hull-2027/a.docx")) == before + passage + after
+  })
+}
