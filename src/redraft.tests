@@ -1,12 +1,13 @@
 import ./distill { Race }
 import ./fill
+import ./form
 import ./samples
 import ./starter { Starter }
 import ./trees { Entry, Name, Tree }
 import ./values
 import ./word/papers { Attached, document, image, lines, picture, runs, table_of }
 
-const towns: List<Text> = ["York", "Bath", "Ely", "Hull"]
+const towns: List<Text> = ["York", "Bath", "Ely", "Hull", "Rye"]
 
 // Each race has one version, as a.docx.
 fn races_of(versions: [List<u8>]) -> List<Race> {
@@ -236,4 +237,133 @@ test "nothing gets into a document, even hidden, unless enough races have it" (
 test "tables may be inside one another as deep as XML is read" {
   nested = "<w:tbl><w:tr><w:tc>".repeat(331) + lines("@") + "</w:tc></w:tr></w:tbl>".repeat(331)
   expect starter_of([nested, nested]).wording.trim() == `{{town}}`
+}
+
+type Block = heading | local | gap | table | picture | caption | section_end
+
+// Each bit of `races` says whether one race has the block. Every race has it if `is_usual`.
+data Planned { block: Block, races: u8, is_usual: Bool }
+type Blocks = List<Planned> where it.size <= 10
+
+// Each block but a gap shows a word of its own, even if that's only a picture's id.
+fn block_xml(block: Block, word: Str, town: Str) -> Text {
+  match block {
+    :heading => lines(word)
+    :local => lines("{word} in {town}")
+    :gap => "<w:p/>"
+    :table => table_of(["{word}|{word}s"])
+    :picture => "<w:p>{picture(word)}</w:p>"
+    :caption => "<w:p>{picture(word)}{runs("{word}s of {town}")}</w:p>"
+    :section_end => "<w:p><w:pPr><w:sectPr w:rsidR='{word}'/></w:pPr></w:p>"
+  }
+}
+
+// `order` has the positions of the blocks in the plan.
+fn version_of(plan: [Planned], order: [Int], race: Int) -> List<u8> {
+  body = order.map(index => block_xml(plan[index].block, word_of(index), towns[race]))
+  document(body.join(""), order.map(index => image(word_of(index), word_of(index))))
+}
+
+// Returns the body that a user gets who answers NEW wherever the form asks.
+fn next_body(made: Starter, races: [Race], quorum: Quorum) -> Text {
+  asked = values.encode(form.make(made, distill.facts_of(made, races), quorum))
+  given = values.decode(asked.replace(": null", `: "NEW"`))
+  papers.body_of(paper_in(fill.fill(made.tree, given, 0)).bytes)
+}
+
+// Returns those of the blocks that the body has, in the order that it has them.
+fn found_in(body: Str, blocks: [Int]) -> List<Int> {
+  blocks
+    .filter(index => body.contains(word_of(index)))
+    .sorted_by(index => body.find_bytes(word_of(index)) else 0)
+}
+
+test "what a document keeps stays in the last race's order" (plan: Blocks, shape: u8, turn: u8?) {
+  set_time_limit(120s)
+  count = 3 + Int(shape) % 3
+  quorum = Quorum { races: count, needed: 1 + Int(shape) / 3 % count }
+  all = List.filled_by(plan.size, index => index)
+  var orders = List.filled_by(count, race => {
+    all.filter(index => plan[index].is_usual or (plan[index].races >> race) & 1 == 1)
+  })
+
+  // The last race may have moved its first blocks to the end.
+  if turn is some(moved) {
+    at = Int(moved) % (orders[count - 1].size + 1)
+    orders[count - 1] = orders[count - 1][at..] + orders[count - 1][..at]
+  }
+
+  races = races_of(List.filled_by(count, race => version_of(plan, orders[race], race)))
+  made = distill.distill(races, quorum)
+
+  // If the last race was set aside, the document is made from another's.
+  if made.matches.any(matched => matched.own_races.has(count - 1)) { return }
+
+  last = orders[count - 1]
+  own = values.Values { ..made.races[count - 1], own_files: Set() }
+  again = papers.body_of(paper_in(fill.fill(made.tree, own, 0)).bytes)
+  for body in [next_body(made, races, quorum), again] {
+    expect found_in(body, last) == last.filter(index => body.contains(word_of(index)))
+  }
+
+  // Keeping nothing would be in order too.
+  expect last.all(
+    index => plan[index].block is not :heading | :local or again.contains(word_of(index))
+  )
+}
+
+test "a passage that most races have comes back whole, however many tables are in it" (
+  blocks: List<Block>,
+  has_before: Bool,
+  has_after: Bool,
+) {
+  set_time_limit(120s)
+  plan = blocks
+    .filter(block => block is not :local | :caption)
+    .first_items(20)
+    .map(block => Planned { block, races: 0, is_usual: true })
+  (before, after) =
+    (if has_before { lines("Hi\nThere") } else { "" }, if has_after { lines("Bye") } else { "" })
+  all = List.filled_by(plan.size, index => index)
+  passage = all.map(index => block_xml(plan[index].block, word_of(index), "")).join("")
+  images = all.map(index => image(word_of(index), word_of(index)))
+  races = races_of(
+    ["", passage, passage][..].map(own => document(lines("Title") + before + own + after, images))
+  )
+  made = distill.distill(races, Quorum.majority(3))
+  body = next_body(made, races, Quorum.majority(3))
+  expect found_in(body, all) == all.filter(index => plan[index].block is not :gap)
+  expect body.count("<w:p>") + body.count("<w:p/>")
+    == (lines("Title") + before + passage + after).count("<w:p>") + passage.count("<w:p/>")
+}
+
+// Returns the next race's body.
+fn next_of(bodies: [Text]) -> Text {
+  races = races_of(bodies.map(body => document(body)))
+  quorum = Quorum.majority(races.size)
+  next_body(distill.distill(races, quorum), races, quorum)
+}
+
+test "a paragraph that the last race moved isn't put back where the others had it" {
+  (table, moved) = (table_of(["Start"]), lines("Hi\nCups\nCones\nTimes\nBye"))
+  usual = lines("Hi\nTimes\nCups\nCones\nBye")
+  expect next_of([usual, usual, moved]) == moved
+
+  last = lines("Hi\nCups") + table + lines("Times\nBye")
+  others = lines("Hi\nTimes\nCups") + table + lines("Bye")
+  expect next_of([others, others, last]) == last
+}
+
+test "a heading that the last race lacks still comes before its table" {
+  (hi, bye, table) =
+    (each(lines("Hi"), lines("Hi") + table_of(["Top"])), lines("Bye"), table_of(["Start"]))
+  full = hi + lines("Times") + table + bye
+  body = next_of([full, full, full, hi + bye, hi + table + bye])
+  expect body.replace("<w:p/>", "") == full
+}
+
+test "a passage after a section's end stays after it" {
+  start = lines("Hi") + "<w:p><w:pPr><w:sectPr/></w:pPr></w:p>"
+  full = start + lines("Cups\nCones")
+  expect next_of([start, full, full]) == full
 }
