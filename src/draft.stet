@@ -95,7 +95,7 @@ fn Drafter.repeated_node(edit self, group: Group, folder: Str) -> Node {
   claim @quorum == old @quorum and if group.quorum == @quorum { meets(result, @quorum) }
 
   var shared_stem = "", labels = group.members.map(member => (member.row, Text()))
-  for part in @align(group.members, group.members.map(member => names.stem(member)), :name) {
+  for part in @align(group.members, group.members.map(member => names.stem(member))) {
     match part {
       :same(text) => shared_stem.add("{text} ")
       :varies(texts) => for index, text in texts {
@@ -163,15 +163,20 @@ fn Drafter.document(edit self, models: [Member], members: [Member]) -> Shape {
 
   plan = redraft.plan(models, members, @quorum, @known)
   templates = plan.stretches.map(stretch => {
-    @template(stretch.members, stretch.texts.map(text => text[..]), :wording(stretch.label))
+    first = stretch.parts
+      .map(part => match part {
+        :same(text) => text
+        :varies(texts) => texts[0]
+      })
+      .join("")
+    @slots(stretch.members, stretch.parts, first, :wording(stretch.label))
   })
 
   :document(plan, templates)
 }
 
-fn Drafter.align(self, members: [Member], texts: [Str], role: Role) -> List<Part> {
-  known = members.map(member => @known[member.race])
-  if role is :wording(_) { align.align_paragraphs(texts, known) } else { align.align(texts, known) }
+fn Drafter.align(self, members: [Member], texts: [Str]) -> List<Part> {
+  align.align(texts, members.map(member => @known[member.race]))
 }
 
 // A blank that begins a cell may be named after the `label` of its row.
@@ -187,7 +192,7 @@ const context_bytes = 80
 
 // `texts` has a version for each member.
 fn Drafter.template(edit self, members: [Member], texts: [Str], role: Role) -> Template {
-  var parts = @align(members, texts, role), template = Template(), at = 0
+  var parts = @align(members, texts)
 
   // Where the starter can't hold the parts with markers in them, one blank stands for all.
   is_whole = match role {
@@ -197,6 +202,12 @@ fn Drafter.template(edit self, members: [Member], texts: [Str], role: Role) -> T
   }
 
   if is_whole { parts = [:varies(texts.map(text => Text(text)))] }
+  @slots(members, parts, texts[0], role)
+}
+
+// `first` is what the parts spell for the first member.
+fn Drafter.slots(edit self, members: [Member], parts: [Part], first: Str, role: Role) -> Template {
+  var template = Template(), at = 0
   for part in parts {
     match part {
       :same(text) => {
@@ -205,11 +216,11 @@ fn Drafter.template(edit self, members: [Member], texts: [Str], role: Role) -> T
       }
       :varies(values) => {
         (start, end) = (at, at + values[0].size)
-        lead = if role is :wording(label) and start == 0 { label[..] } else { texts[0][..start] }
+        lead = if role is :wording(label) and start == 0 { label[..] } else { first[..start] }
         before = lead.last_bytes(context_bytes)
         context = Context {
           before: before.cut_last('\n').1 else before,
-          after: texts[0][end..].first_bytes(context_bytes).cut('\n').0,
+          after: first[end..].first_bytes(context_bytes).cut('\n').0,
           file_name: members[0].name,
           is_in_name: role is :name | :link,
         }

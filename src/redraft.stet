@@ -3,19 +3,23 @@
 import ./facts { Facts }
 import ./markers { Piece }
 import ./pairing
+import ./passages { Blank, Paragraphs }
+import ./patterns { Part }
 import ./quorum { Member, Quorum, has_enough }
 import ./word/documents { Document }
 import ./word/edits { Edits, Side }
 import ./word/elements { Id }
-import ./word/outline { Area }
+import ./word/outline { Area, Fixture }
 import ./word/splices { Splice }
 
-// Paragraphs that follow one another in an area. There's a text for each of the members, and the
-// last is the one that's edited. `label` is the first cell of their row.
-pub data Stretch { members: List<Member>, texts: List<Text>, label: Text, site: Site }
+// Paragraphs that follow one another in an area. Each part that varies has a text for each of the
+// members, and the last is the one that's edited. `label` is the first cell of their row.
+pub data Stretch { members: List<Member>, parts: List<Part>, label: Text, site: Site }
 
 // The last version may have no paragraph next to a table where the others do.
-pub type Site = within(area: Frozen<Area>, start: Size) | beside(table: Id, side: Side)
+pub type Site =
+  | within(area: Frozen<Area>, start: Size, blanks: List<Blank>)
+  | beside(table: Id, side: Side)
 
 // What the starter's copy lacks, such as ("row", "Ferry | Hourly"), and the races that had it.
 pub type Dropped = Map<(Text, Text), Set<Size>>
@@ -149,7 +153,7 @@ fn Planner.compare(edit self, versions: [Version], label: Str) {
 
   for position, area in own.area.inner { inner[position].push(Version { ..own, area }) }
 
-  @add_stretches(versions, members, dividers(inner, versions.size), label)
+  @add_stretches(versions, members, inner, label)
   first_cell = if own.area.kind is :row { own.area.inner.first()?.text else "" } else { "" }
   for position, counterparts in inner {
     @compare(counterparts, if position == 0 { "" } else { first_cell.cut('\n').0 })
@@ -190,51 +194,132 @@ fn position_after(tables: [List<Version>], index: Size) -> Size {
   (tables.last() else return 0)[index].area.at else panic("a divider is between paragraphs")
 }
 
+// `inner` has the versions of each area that's inside the last.
 fn Planner.add_stretches(
   edit self,
   versions: [Version],
   members: [Member],
-  tables: [List<Version>],
+  inner: [List<Version>],
   label: Str,
 ) {
   last = versions.size - 1
   own = versions[last].area
+  tables = dividers(inner, versions.size)
+  others = @other_tables(inner, tables)
+  var stretches = List<Paragraphs>(), origins = List<Origin>()
   for next in 0..=tables.size {
+    starts = List.filled_by(versions.size, index => position_after(tables[..next], index))
     lines = List.filled_by(versions.size, index => {
       whole = versions[index].area.text[..]
       end = if next < tables.size { position_after(tables[..next + 1], index) } else { whole.size }
-      whole[position_after(tables[..next], index)..end]
+      whole[starts[index]..end]
     })
 
     if lines.all(text => text == lines[last]) and not lines[last].contains(`{{`) { continue }
 
-    site: Site = if lines[last] != "" {
-      :within(own, position_after(tables[..next], last))
+    var stretch = Paragraphs {
+      texts: lines.map(text => Text(if text == "" { "\n" } else { text })),
+      tables: [],
+      fixtures: [],
+    }
+
+    if lines[last] != "" {
+      stretch.tables = others[next].map(table => placed(table, versions, starts))
+      stretch.fixtures = @fixtures(own, starts[last], lines[last].size)
+      origins.push(:within(starts[last]))
     } else if next < tables.size {
-      :beside(tables[next][last].area.ids[0], :before)
+      origins.push(:beside(tables[next][last].area.ids[0], :before))
     } else {
       table =
         own.inner.last_where(area => area.kind is :table and area.at is not none) else continue
-      :beside(table.ids[0], :after)
+      origins.push(:beside(table.ids[0], :after))
     }
 
-    texts = lines.map(text => Text(text.trim_suffix("\n")))
-    @stretches.push(Stretch { members: copy members, texts, label, site })
+    stretches.push(stretch)
+  }
+
+  texts = versions.map(version => version.area.text[..])
+  all = passages.Versions { members, texts, quorum: @quorum, known: @known }
+  for index, layout in passages.lay_out(stretches, all) {
+    site: Site = match origins[index] {
+      :within(start) => :within(own, start, layout.blanks)
+      :beside(table, side) => :beside(table, side)
+    }
+
+    @stretches.push(Stretch {
+      members: copy members,
+      parts: layout.parts(stretches[index]),
+      label,
+      site,
+    })
+
+    for (table, side), values in layout.beside {
+      @stretches.push(Stretch {
+        members: copy members,
+        parts: [:varies(values)],
+        label,
+        site: :beside(table, side),
+      })
+    }
   }
 }
 
-// A piece of a stretch as the starter has it, and how many bytes of the last version it stands for.
-pub data Worded { piece: Piece, size: Size }
+// Where a stretch is, before it has its blanks.
+type Origin = within(start: Size) | beside(table: Id, side: Side)
 
-// `wordings` has the pieces of each stretch. Returns none if `fill` couldn't read the result, as
-// when its markers take it past the limit on a document's size.
-pub fn Plan.write(self, wordings: [List<Worded>]) -> Document? {
+// Returns the versions of the tables that are kept before each divider, and after the last.
+fn Planner.other_tables(
+  self,
+  inner: [List<Version>],
+  dividing: [List<Version>],
+) -> List<List<List<Version>>> {
+  var found = List.filled(dividing.size + 1, List<List<Version>>()), next = 0
+  for table in inner {
+    own = table[table.size - 1].area
+    if own.kind is not :table or own.at is none { continue }
+    if dividing.get(next) is some(divider) and divider[divider.size - 1].area.ids == own.ids {
+      next += 1
+    } else if @is_kept(table) {
+      found[next].push(table)
+    }
+  }
+
+  found
+}
+
+fn Planner.is_kept(self, versions: [Version]) -> Bool {
+  is_shared(versions.map(version => @models[version.model]), @models, @quorum)
+}
+
+// `starts` says where the stretch starts in each of the `versions` of the area that the table is
+// in.
+fn placed(table: [Version], versions: [Version], starts: [Size]) -> passages.Table {
+  positions = Map.of(table, version => (version.model, version.area.at))
+  passages.Table {
+    id: table[table.size - 1].area.ids[0],
+    at: List.filled_by(versions.size, index => {
+      (positions.get(versions[index].model) else none).map(at => at - starts[index])
+    }),
+  }
+}
+
+// Returns the fixtures that are kept in a stretch of the area, with their positions in that.
+fn Planner.fixtures(self, area: Area, start: Size, size: Size) -> List<Fixture> {
+  outline.fixtures_in(area.fixtures, start, start + size)
+    .filter(fixture => not @changes.dropped.has(fixture.id))
+    .map(fixture => Fixture { ..fixture, start: fixture.start - start })
+}
+
+// `wordings` has a piece for each part of each stretch. Returns none if `fill` couldn't read the
+// result, as when its markers take it past the limit on a document's size.
+pub fn Plan.write(self, wordings: [List<Piece>]) -> Document? {
   var changes = copy @changes
   for index, stretch in @stretches {
     match stretch.site {
-      :within(area, start) => splices.note(area, splices_of(wordings[index], start), edit changes)
+      :within(area, start, blanks) =>
+        splices.note(area, splices_of(wordings[index], start, blanks), edit changes)
       :beside(table, side) => if not wordings[index].is_empty() {
-        changes.beside[(table, side)] = markers.write(wordings[index].map(worded => worded.piece))
+        changes.beside[(table, side)] = markers.write(wordings[index])
       }
     }
   }
@@ -247,18 +332,25 @@ pub fn Plan.write(self, wordings: [List<Worded>]) -> Document? {
   written
 }
 
-fn splices_of(wording: [Worded], start: Size) -> List<Splice> {
-  var found = List<Splice>(), at = start
-  for worded in wording {
-    match worded.piece {
-      :marker(_) =>
-        found.push(Splice { start: at, end: at + worded.size, text: markers.write([worded.piece]) })
+// There's a blank for each marker.
+fn splices_of(wording: [Piece], start: Size, blanks: [Blank]) -> List<Splice> {
+  var found = List<Splice>(), at = start, next = 0
+  for piece in wording {
+    match piece {
+      :marker(_) => {
+        blank = blanks[next]
+        (at, next) = (start + blank.end, next + 1)
+        found.push(Splice {
+          start: start + blank.start,
+          end: at,
+          text: markers.write([piece]),
+          ahead_of: blank.ahead_of,
+        })
+      }
       :text(text) => for end in markers.openings(text) {
         found.push(Splice { start: at + end - 1, end: at + end, text: `{!` })
       }
     }
-
-    at += worded.size
   }
 
   found

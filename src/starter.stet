@@ -6,7 +6,7 @@ import ./leftovers { Leftovers }
 import ./markers { Marker, Piece }
 import ./marking { Mark, Marking }
 import ./quorum { Group, Member, Quorum }
-import ./redraft { Dropped, Worded }
+import ./redraft { Dropped }
 import ./rows { Rows }
 import ./trees { Body, Entry, Mode, Name, Tree }
 import ./values { Values }
@@ -193,12 +193,11 @@ fn Builder.document(
 ) -> Body? {
   var spellings = Map<(Int, Marker), Text>()
   wordings = List.filled_by(templates.size, index => templates[index].map(slot => match slot {
-    :text(text) => Worded { piece: :text(text), size: text.size }
+    :text(text) => Piece.text(text)
     :place(id) => {
       marker = @use_place(id)
-      texts = @places[id].column
-      for row, text in texts { spellings[(row, marker)] = text }
-      Worded { piece: :marker(marker), size: texts.value_at(texts.size - 1).size }
+      for row, text in @places[id].column { spellings[(row, marker)] = text }
+      Piece.marker(marker)
     }
   }))
 

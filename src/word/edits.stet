@@ -17,6 +17,7 @@ pub data Edits {
   joined: Map<Id, Leader> = Map(),  // the paragraphs that run on into the next
   changed: Map<Id, Change> = Map(),
   beside: Map<(Id, Side), Text> = Map(),  // new paragraphs, next to tables
+  ahead: Map<Id, Text> = Map(),           // new text, in front of elements that are in paragraphs
   emptied: Set<Id> = Set(),
   codes: Map<Id, Text> = Map(),
   bare_links: Set<Id> = Set(),       // fields whose new codes get no switches
@@ -39,6 +40,14 @@ fn Edits.rewrite_children(self, edit parent: Element) -> Bool {
   for child in parent.children.take() {
     after = @new_paragraph(child, :after)
     if @new_paragraph(child, :before) is some(added) { parent.children.push(added) }
+    if @ahead.get(child.id) is some(text) {
+      if parent.tag() == "w:r" {
+        parent.children.append(run_contents(text, parent))
+      } else {
+        add_run(edit parent, text)
+      }
+    }
+
     if @add_rewritten(child, edit parent.children) { has_changed = true }
     if after is some(added) { parent.children.push(added) }
   }

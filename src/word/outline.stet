@@ -22,6 +22,7 @@ pub data Area {
   ids: List<Id> = [],  // of the elements that make it
   text: Text = "",
   pieces: List<Piece> = [],
+  fixtures: List<Fixture> = [],  // in the order that they begin
   inner: List<Frozen<Area>> = [],
   at: Size? = none,  // where it stands in the outer area's text, if that's between paragraphs
 }
@@ -33,16 +34,23 @@ pub type Form = text | rigid | sign | paragraph_end | section_end | address
 // A piece of an area's text, which starts where the one before it ends.
 pub data Piece { id: Id, end: Size, form: Form }
 
+// Something in a paragraph that no value could bring with it, such as a picture, a note's number, a
+// field or the end of a section. Text that's to come before it goes ahead of the `opener`.
+pub data Fixture { id: Id, start: Size, opener: Id? }
+
+// Returns those that begin from `start` up to `end`.
+pub fn fixtures_in(fixtures: [Fixture], start: Int, end: Int) -> [Fixture] {
+  rest = fixtures[fixtures.partition_point(fixture => fixture.start < start)..]
+  rest[..rest.partition_point(fixture => fixture.start < end)]
+}
+
 pub fn of(document: Parts) -> Area {
   inner = document.sheets.map((name, sheet) => {
     found = fields.find(sheet.root)
     scanner = Scanner {
       document,
       sheet: name,
-      links: Map.of(
-        found.filter(field => field.link() is not none),
-        field => (field.ids[0], field),
-      ),
+      fields: Map.of(found, field => (field.ids[0], field)),
       page_numbers: Set.of(
         found.filter(field => field.is_page_number()).flat_map(field => field.shown_ids)
       ),
@@ -72,7 +80,7 @@ fn Area.add(edit self, text: Str, id: Id, form: Form) {
   @pieces.push(Piece { id, end: @text.size, form })
 }
 
-data Scanner { document: read Parts, sheet: Str, links: Map<Id, Field>, page_numbers: Set<Id> }
+data Scanner { document: read Parts, sheet: Str, fields: Map<Id, Field>, page_numbers: Set<Id> }
 
 type Position = between_paragraphs | in_paragraph | in_rigid
 
@@ -117,17 +125,37 @@ fn Scanner.scan(self, element: Element, position: Position, edit area: Area) {
   }
 
   is_run = element.tag() == "w:r" and position is not :between_paragraphs
+  start = area.text.size
   for child in element.children {
+    if inside is :in_paragraph and @is_fixture(child) {
+      opener = if is_run and area.text.size == start { element.id } else { child.id }
+      area.fixtures.push(Fixture { id: child.id, start: area.text.size, opener })
+    }
+
     if is_run { @add_content(child, position, edit area) }
     @scan(child, inside, edit area)
   }
 
   if is_paragraph {
+    if edits.ends_section(element) {
+      area.fixtures.push(Fixture { id: element.id, start: area.text.size, opener: none })
+    }
+
     area.add(
       "\n",
       element.id,
       if edits.ends_section(element) { :section_end } else { :paragraph_end },
     )
+  }
+}
+
+fn Scanner.is_fixture(self, element: Element) -> Bool {
+  match element.tag() {
+    "w:drawing" | "w:pict" | "w:object" | "mc:AlternateContent" | "w:footnoteReference"
+      | "w:endnoteReference" | "w:sym" | "m:oMathPara" | "m:oMath" => true
+    "w:br" => sign_of(element).is_empty()
+    "w:fldChar" | "w:fldSimple" => @fields.has(element.id)
+    else => false
   }
 }
 
@@ -150,7 +178,7 @@ fn sign_of(content: Element) -> Str {
 }
 
 fn Scanner.link_at(self, element: Element) -> Area? {
-  if @links.get(element.id) is some(field) {
+  if @fields.get(element.id) is some(field) {
     (address, switches) = try field.link()
     return link(address, field.ids, field.code_ids[0], Text(switches))
   }

@@ -1,11 +1,13 @@
 // Turns changes to an area's text into edits of the elements that its pieces are from.
 import system
 import ./edits { Change, Edits, Leader }
+import ./elements { Id }
 import ./outline { Area }
 import ./tags
 
-// `text` replaces the bytes from `start` to `end`, and looks as the first of them did.
-pub data Splice { start: Size, end: Size, text: Text }
+// `text` replaces the bytes from `start` to `end`, and looks as the first of them did. If it
+// replaces none, it may go `ahead_of` an element that begins there.
+pub data Splice { start: Size, end: Size, text: Text, ahead_of: Id? = none }
 
 // Whether the value may be put in at this position.
 pub fn can_hold(area: Area, at: Size, value: Str) -> Bool {
@@ -37,6 +39,11 @@ pub fn note(area: Area, splices: [Splice], edit changes: Edits) {
 
   var by_piece = Map<Size, List<Splice>>()
   for splice in splices {
+    if splice.ahead_of is some(id) {
+      changes.ahead.get_or_insert(id, "").add(splice.text)
+      continue
+    }
+
     first = piece_at(area, splice.start)
     for index in first..=piece_at(area, max(splice.start, splice.end - 1)) {
       piece = area.pieces[index]

@@ -1,0 +1,293 @@
+// Puts the blanks in a document's paragraphs. A value is only wording, and all of it goes where its
+// marker is. So a passage with a table or a picture in it can't be one blank, and nor can one that
+// has a paragraph out of the last version's order. Of such a passage, the paragraphs that most
+// versions have stay as they are, and those between them are smaller blanks.
+import ./align
+import ./edges
+import ./facts { Facts }
+import ./patterns { Part }
+import ./quorum { Member, Quorum }
+import ./word/edits { Side }
+import ./word/elements { Id }
+import ./word/outline { Fixture }
+
+// A table that the last version keeps, and where it stands in each text that has it.
+pub data Table { id: Id, at: List<Int?> }
+
+// Paragraphs that follow one another, each with its line end. There's a text for each version, and
+// the last is the one that's edited. The tables and fixtures are those that it keeps, in order.
+pub data Paragraphs { texts: List<Text>, tables: List<Table>, fixtures: List<Fixture> }
+
+// A marker takes the place of these bytes of the last text. If there are none, it may have to stand
+// `ahead_of` a fixture that begins there.
+pub data Blank { start: Size, end: Size, values: List<Text>, ahead_of: Id? = none }
+
+// `beside` has the values of the blanks that need a new paragraph, next to a table.
+pub data Layout { blanks: List<Blank> = [], beside: Map<(Id, Side), List<Text>> = Map() }
+
+// The versions of an area. `texts` has all of each one's paragraphs, and `known` each race's facts.
+pub data Versions { members: [Member], texts: [Str], quorum: Quorum, known: [Frozen<Facts>] }
+
+// Returns a layout for each of the area's stretches.
+pub fn lay_out(stretches: [Paragraphs], versions: Versions) -> List<Layout> {
+  places = stretches.map(stretch => places_in(stretch, versions))
+  var arranger = Arranger { versions }
+  for index, stretch in stretches {
+    for place in places[index] {
+      if place.passage is some(passage) { arranger.survey(stretch, passage) }
+    }
+  }
+
+  List.filled_by(stretches.size, index => {
+    var layout = Layout {}
+    for place in places[index] {
+      if place.passage is some(passage) and arranger.needs_cutting(stretches[index], passage) {
+        arranger.cut(stretches[index], passage, edit layout)
+      } else {
+        layout.blanks.push(place.blank)
+      }
+    }
+
+    layout
+  })
+}
+
+// Returns the last text with its blanks, as parts. It's only for the last version that those spell
+// the text.
+pub fn Layout.parts(self, stretch: Paragraphs) -> List<Part> {
+  text = stretch.last()
+  var parts = List<Part>(), at = 0
+  for blank in @blanks {
+    if at < blank.start { parts.push(:same(text[at..blank.start])) }
+    parts.push(:varies(blank.values))
+    at = blank.end
+  }
+
+  if at < text.size - 1 { parts.push(:same(text[at..text.size - 1])) }
+  parts
+}
+
+fn Paragraphs.last(self) -> Str { @texts[@texts.size - 1] }
+
+// Where the whole lines that a blank stands for start and end, in each version.
+type Passage = List<(Size, Size)>
+
+// Where the versions vary. It has a passage unless it's within a line.
+data Place { blank: Blank, passage: Passage? }
+
+fn places_in(stretch: Paragraphs, versions: Versions) -> List<Place> {
+  parts = align.align_paragraphs(
+    stretch.texts.map(text => text[..text.size - 1]),
+    versions.members.map(member => versions.known[member.race]),
+  )
+
+  var places = List<Place>(), starts = List.filled(stretch.texts.size, Size(0))
+  for index, part in parts {
+    match part {
+      :same(text) => for edit start in starts { start += text.size }
+      :varies(values) => {
+        places.push(place_at(stretch, starts, values, is_final: index == parts.size - 1))
+        for version, value in values { starts[version] += value.size }
+      }
+    }
+  }
+
+  places
+}
+
+fn place_at(stretch: Paragraphs, starts: [Size], values: [Text], is_final: Bool) -> Place {
+  last = values.size - 1
+  blank = Blank { start: starts[last], end: starts[last] + values[last].size, values: copy values }
+  if not values.any(value => value.has('\n')) { return Place { blank, passage: none } }
+
+  // The aligner may have left out the last line end, and may have taken the one before instead.
+  has_ends = not is_final and values.all(value => value.is_empty() or value.ends_with("\n"))
+  has_lead = List
+    .filled_by(starts.size, version => stretch.texts[version].get(starts[version] - 1))
+    .any(before => before is some(byte) and byte != '\n')
+  passage = List.filled_by(starts.size, version => {
+    (start, end) = (starts[version], starts[version] + values[version].size)
+    (Size(if has_lead { start + 1 } else { start }), Size(if has_ends { end } else { end + 1 }))
+  })
+
+  Place { blank: if has_ends { stretch.ahead(blank) } else { blank }, passage }
+}
+
+// Lines that are put in at the start of a paragraph come before all that's in it.
+fn Paragraphs.ahead(self, take blank: Blank) -> Blank {
+  if blank.start < blank.end { return blank }
+  Blank { ..blank, ahead_of: @fixtures_in(blank.start, blank.start + 1).first()?.opener }
+}
+
+fn Paragraphs.fixtures_in(self, start: Int, end: Int) -> [Fixture] {
+  outline.fixtures_in(@fixtures, start, end)
+}
+
+// Whether these lines are the first of a section, so that they can't join the paragraph before.
+fn Paragraphs.follows_section(self, start: Int, end: Int) -> Bool {
+  start < end and @fixtures_in(start - 1, start).any(fixture => fixture.opener is none)
+}
+
+fn Table.position(self) -> Int {
+  @at[@at.size - 1] else panic("the last version has the table")
+}
+
+// Returns those that stand at `start`, at `end` or between them.
+fn Paragraphs.tables_in(self, start: Int, end: Int) -> [Table] {
+  rest = @tables[@tables.partition_point(table => table.position() < start)..]
+  rest[..rest.partition_point(table => table.position() <= end)]
+}
+
+fn Paragraphs.lines(self, passage: Passage, version: Size) -> List<Str> {
+  (start, end) = passage[version]
+  @texts[version][start..end].split_inclusive('\n')
+}
+
+// `counts` says how often each version of the area has each line, once there's a passage. `moved`
+// has the lines that the form might put somewhere other than where the last version has them.
+data Arranger { versions: Versions, counts: List<Map<Text, Int>> = [], moved: Set<Text> = Set() }
+
+fn Arranger.survey(edit self, stretch: Paragraphs, passage: Passage) {
+  if @counts.is_empty() { @counts = @versions.texts.map(text => line_counts(text)) }
+
+  last = passage.size - 1
+  texts = List.filled_by(passage.size, version => {
+    stretch.texts[version][passage[version].0..passage[version].1]
+  })
+
+  middle = texts.sorted()[last / 2]
+  if middle == texts[last] or not @is_usual(middle, version => texts[version] == middle) { return }
+
+  holder = texts.find(middle) else panic("it's one of them")
+  @moved.extend(middle.split_inclusive('\n')
+    .filter_map(line => if @is_in_last(line, holder) { Text(line) } else { none }))
+}
+
+// Whether this line of a version is plainly one that the last version has too.
+fn Arranger.is_in_last(self, line: Str, version: Size) -> Bool {
+  not line.is_blank()
+    and @counts[version].get(line) == 1
+    and @counts[@counts.size - 1].get(line) == 1
+}
+
+fn line_counts(text: Str) -> Map<Text, Int> {
+  var counts = Map<Text, Int>()
+  for line in text.split_inclusive('\n') { counts.increment(line) }
+  counts
+}
+
+// Whether the form would start with this text, if the versions that `has` picks had it for a blank.
+fn Arranger.is_usual(self, text: Str, has: fn(Int) -> Bool) -> Bool {
+  members = @versions.members
+  holders = List.filled_by(members.size, version => version).filter(version => has(version))
+  2 * holders.size > members.size
+    and @versions.quorum.is_met(holders.map(version => members[version]))
+    and not holders.all(version => @versions.known[members[version].race].is_named_in(text))
+}
+
+fn Arranger.needs_cutting(self, stretch: Paragraphs, passage: Passage) -> Bool {
+  (start, end) = passage[passage.size - 1]
+  if stretch.tables_in(start, end).size + stretch.fixtures_in(start, end).size > 0 { return true }
+  if end == stretch.last().size and stretch.follows_section(start, end) { return true }
+
+  not @moved.is_empty()
+    and List
+      .filled_by(passage.size, version => version)
+      .any(version => stretch.lines(passage, version).any(line => @moved.has(line)))
+}
+
+// What stays of a passage in the last text: a table, a line, or just the end of a line that has a
+// fixture in it. There's a gap before each, and one after the last.
+type Stop = table(Table) | line(start: Size, text: Text) | line_end(at: Size)
+
+fn Stop.range(self) -> (Int, Int) {
+  match self {
+    :table(table) => (table.position(), table.position())
+    :line(start, text) => (start, start + text.size)
+    :line_end(at) => (at, at + 1)
+  }
+}
+
+fn Arranger.stops(self, stretch: Paragraphs, passage: Passage) -> List<Stop> {
+  last = passage.size - 1
+  var stops = List<Stop>(), at = passage[last].0
+  for line in stretch.lines(passage, last) {
+    stops.append(stretch.tables_in(at, at).map(table => Stop.table(table)))
+    has_fixture = not stretch.fixtures_in(at, at + line.size).is_empty()
+    if (has_fixture and line == "\n") or @is_usual(line, version => @counts[version].has(line)) {
+      stops.push(:line(at, line))
+    } else if has_fixture {
+      stops.push(:line_end(at + line.size - 1))
+    }
+
+    at += line.size
+  }
+
+  stops + stretch.tables_in(at, at).map(table => Stop.table(table))
+}
+
+// Returns the lines that one of the earlier versions has in each gap.
+fn Arranger.spread(self, lines: [Str], start: Int, version: Size, stops: [Stop]) -> List<Text> {
+  var tables = List<(Int, Int)>(), by_line = Map<Text, List<Int>>()
+  for index, stop in stops {
+    if stop is :table(table) and table.at[version] is some(at) { tables.push((at, index)) }
+    if stop is :line(_, text) { by_line.get_or_insert(text, []).push(index) }
+  }
+
+  tables.sort()
+  var gaps = List.filled(stops.size + 1, Text()), gap = 0, passed = 0, at = start
+  for line in lines {
+    while tables.get(passed) is some((position, index)) and position <= at {
+      (gap, passed) = (max(gap, index + 1), passed + 1)
+    }
+
+    at += line.size
+    if by_line.get(line) is some(indexes) {
+      // One empty paragraph is much like another, so it doesn't show where the rest belongs.
+      next = indexes.get(indexes.partition_point(index => index < gap))
+      if next is some(index) and not line.is_blank() { gap = index + 1 }
+    } else if not @is_in_last(line, version) {
+      gaps[gap].add(line)
+    }
+  }
+
+  gaps
+}
+
+fn Arranger.cut(self, stretch: Paragraphs, passage: Passage, edit layout: Layout) {
+  last = passage.size - 1
+  stops = @stops(stretch, passage)
+  others = List.filled_by(last, version => {
+    @spread(stretch.lines(passage, version), passage[version].0, version, stops)
+  })
+
+  for gap in 0..=stops.size {
+    start = stops.get(gap - 1)?.range().1 else passage[last].0
+    end = stops.get(gap)?.range().0 else passage[last].1
+    values = others.map(gaps => gaps[gap]) + [edges.ended(stretch.last()[start..end])]
+    if values.all(value => value.is_empty()) { continue }
+
+    before: Id? = if stops.get(gap - 1) is some(:table(table)) { table.id } else { none }
+    after: Id? = if stops.get(gap) is some(:table(table)) { table.id } else { none }
+    layout.add(stretch, Blank { start, end, values }, before, after)
+  }
+}
+
+// The blank's values are whole lines. `before` and `after` are the tables next to it, if any.
+fn Layout.add(edit self, stretch: Paragraphs, take blank: Blank, before: Id?, after: Id?) {
+  (start, end) = (blank.start, blank.end)
+  if after is none and end < stretch.last().size { return @blanks.push(stretch.ahead(blank)) }
+
+  // No paragraph follows for the marker to stand in, so it ends the one before if it can.
+  if before is none and start > 0 and not stretch.follows_section(start, end) {
+    values =
+      blank.values.map(lines => if lines == "" { lines } else { "\n" + lines.trim_suffix("\n") })
+    @blanks.push(Blank { start: start - 1, end: end - 1, values })
+  } else if start < end {
+    @blanks.push(Blank { ..blank, end: end - 1 })
+  } else if after is some(table) {
+    @beside[(table, :before)] = blank.values
+  } else {
+    @beside[(before else panic("a stretch has a paragraph"), :after)] = blank.values
+  }
+}
