@@ -1134,3 +1134,36 @@ test "headings stay with their tables though one race lacks them" with scenarios
     expect papers.body_of(bytes_at("Hull-2027/a.docx")) == before + passage + after
   })
 }
+
+test "a link that one race lacks stays on its words" with scenarios {
+  (before, after) = (papers.lines("How to join us"), papers.lines("Good luck with your training."))
+  passage = papers.lines("Entries close soon.") + "<w:p>{papers.linked("Enter here")}</w:p>"
+  scenarios.run(main, autostart: false, () => {
+    write_with_passage(before, passage, after, [papers.link_to("https://run.org/enter")])
+    expect run_command(distill_york_first).exit_code == 0
+    expect run_command("fill s s/new.json -o Hull-2027") == CommandResult {}
+    expect papers.body_of(bytes_at("Hull-2027/a.docx")) == before + passage + after
+    expect wording_at("Hull-2027/a.docx").ends_with("\nhttps://run.org/enter\n")
+  })
+}
+
+test "a link whose words don't stay is dropped, and the report says so" with scenarios {
+  (before, after) = (papers.lines("How to join us"), papers.lines("Good luck with your training."))
+  scenarios.run(main, autostart: false, () => {
+    write_file("York-2024/a.docx", papers.document(before + after))
+    for (town, year) in [("Ely", 2025), ("Bath", 2026)] {
+      write_file(
+        "{town}-{year}/a.docx",
+        papers.document(before + "<w:p>{papers.linked("Enter the {town} race")}</w:p>" + after, [
+          papers.link_to("https://run.org/{year}"),
+        ]),
+      )
+    }
+
+    expect run_command(distill_york_first).exit_code == 0
+    expect reported("Dropped from documents")
+      == ["a.docx link https://run.org/2025 Ely-2025", "a.docx link https://run.org/2026 Bath-2026"]
+    expect run_command("fill s s/new.json -o Hull-2027") == CommandResult {}
+    expect papers.body_of(bytes_at("Hull-2027/a.docx")) == before + after
+  })
+}
