@@ -367,3 +367,130 @@ test "a passage after a section's end stays after it" {
   full = start + lines("Cups\nCones")
   expect next_of([start, full, full]) == full
 }
+
+// How a link is stored. The last two lead to somewhere in the document.
+type Linking = element | field | simple_field | anchor | anchor_field
+
+// A paragraph, with its link's words in brackets. Each % is a word of its own, each @ the race's
+// town, and each # a name that's different in each race.
+table Sentence | text: Str {
+  plain        | "% too"
+  whole        | "[%]"
+  amid         | "See [% here] now"
+  first        | "[%] is open"
+  town_inside  | "[The @ % page]"
+  town_outside | "In @, see [%]"
+  across       | "Ask # [# %]"
+}
+
+data Phrased { sentence: Sentence, linking: Linking, races: u8, is_usual: Bool }
+type Phrases = List<Phrased> where it.size <= 6
+
+fn link_xml(linking: Linking, word: Str, words: Str) -> Text {
+  match linking {
+    :element => "<w:hyperlink r:id='{word}'>{runs(words)}</w:hyperlink>"
+    :field => papers.field("HYPERLINK \"a.org/{word}\"", words)
+    :simple_field => "<w:fldSimple w:instr='HYPERLINK a.org/{word}'>{runs(words)}</w:fldSimple>"
+    :anchor => "<w:hyperlink w:anchor='{word}'>{runs(words)}</w:hyperlink>"
+    :anchor_field => papers.field("HYPERLINK \\l \"{word}\"", words)
+  }
+}
+
+fn linked_version(phrases: [Phrased], race: Int) -> List<u8> {
+  var body = lines("Title"), attached = List<Attached>()
+  for index, phrase in phrases {
+    if not phrase.is_usual and (phrase.races >> race) & 1 == 0 { continue }
+    word = word_of(index)
+    text = phrase.sentence.text
+      .replace("%", word)
+      .replace("@", towns[race])
+      .replace("#", word_of(20 + race))
+    inside = if text.split_in(ascii_set("[]")).list() is [before, words, after] {
+      runs(before) + link_xml(phrase.linking, word, words) + runs(after)
+    } else {
+      runs(text)
+    }
+
+    body.add("<w:p>{inside}</w:p>")
+    attached.push(Attached { id: word, kind: "hyperlink", name: "a.org/{word}" })
+  }
+
+  document(body, attached)
+}
+
+// Returns the body's wording, with brackets around each link's words.
+fn bracketed(body: Str) -> Text {
+  body.split('<')
+    .map(piece => match piece.cut('>') {
+      (tag, some(text)) if tag.starts_with("w:t ") => text
+      ("/w:p" | "w:p/", _) => "\n"
+      ("/w:hyperlink" | "/w:fldSimple" | "w:fldChar w:fldCharType='end'/", _) => "]"
+      ("w:fldChar w:fldCharType='begin'/", _) => "["
+      (tag, _)
+        if tag.starts_with("w:hyperlink") or tag.starts_with("w:fldSimple") => if tag.ends_with(
+          "/"
+        ) {
+          "[]"
+        } else {
+          "["
+        }
+      else => ""
+    })
+    .join("")
+}
+
+test "a link is on just its own words, or else is dropped and reported" (
+  phrases: Phrases,
+  shape: u8,
+) {
+  set_time_limit(120s)
+  count = 3 + Int(shape) % 3
+  quorum = Quorum { races: count, needed: 1 + Int(shape) / 3 % count }
+  races = races_of(List.filled_by(count, race => linked_version(phrases, race)))
+  made = distill.distill(races, quorum)
+  matched = made.matches.first_where(matched => matched.path == "a.docx") else panic("no match")
+  if matched.own_races.has(count - 1) { return }
+
+  // Each of the last race's links has its own words in the new race, apart from the answers.
+  var had = bracketed(papers.body_of(linked_version(phrases, count - 1)))
+    .split('[')
+    .list()[1..]
+    .map(rest => Text(rest.cut(']').0))
+  for rest in bracketed(next_body(made, races, quorum)).split('[').list()[1..] {
+    words = rest.cut(']').0
+    at = had.find_where(own => is_filled_from(words, own))
+    expect at is not none
+    had.remove(at else 0)
+  }
+
+  expect had.size <= matched.dropped.count((_, having) => having.has(count - 1))
+}
+
+// Whether they're the same words, but for answers in place of some.
+fn is_filled_from(filled: Str, original: Str) -> Bool {
+  (start, some(rest)) = filled.cut_text("NEW") else return filled == original
+  original.starts_with(start) and original.ends_with(rest.split_text("NEW").last() else "")
+}
+
+test "a link that most races have in the same paragraph is kept, whatever is around it" (
+  phrases: Phrases,
+  linking: Linking,
+  position: u8,
+) {
+  set_time_limit(120s)
+
+  // The first race has only the title.
+  var plan = phrases.map(phrase => Phrased { ..phrase, races: phrase.races & 6, is_usual: false })
+  at = Int(position) % (plan.size + 1)
+  plan.insert(at, Phrased { sentence: :amid, linking, races: 6, is_usual: false })
+  races = races_of(List.filled_by(3, race => linked_version(plan, race)))
+  quorum = Quorum.majority(3)
+  expect bracketed(next_body(distill.distill(races, quorum), races, quorum))
+    .contains("\nSee [{word_of(at)} here] now\n")
+}
+
+test "a paragraph that the last race lacks doesn't become part of the link after it" {
+  link = link_xml(each(Linking.all), "top", "Enter here").replace("r:id", "w:anchor")
+  full = lines("Hi\nCups") + "<w:p>{link}</w:p>"
+  expect next_of([full, full, lines("Hi") + "<w:p>{link}</w:p>"]) == full
+}
