@@ -21,7 +21,7 @@
 11. A blank that I rename has its new name wherever it had the old one.
 12. My races' own words are never changed, even if they look like a blank's name.
 13. A last line end or a byte order mark never changes what I'm asked or warned about.
-14. What a document keeps stays in the last race's order.
+14. What a document keeps stays in the last race's order, and a kept link stays on its words.
 
 ## Other rules that a user would notice
 - "Enough" races are more than half, unless `--min` says otherwise.
@@ -70,10 +70,12 @@
 - A picture, an attachment, a row, a header, a text box, a note or a link stays only if enough races
   have it, and in a repeat, most of the items. Pictures and attachments need the same bytes. Text
   that isn't wording, such as a picture's description, gets no blanks, and needs the same words.
-- In a document, a passage isn't one blank if it has a kept table, picture, note, field or break in
-  it, a kept table next to it, or a paragraph that the last race moved. Each of the last race's
+- In a document, a passage isn't one blank if it has a kept table, picture, link, note, field or
+  break in it, a kept table next to it, or a paragraph that the last race moved. Each of the last race's
   paragraphs in it stays as plain wording if most races and enough have it, unless it names a fact
   of each. What's between those becomes smaller passages.
+- A link is dropped and reported if its words are in a passage that's still a blank, or if a blank
+  crosses its edge. A link within the document is listed by its words, and any other by its address.
 - A race lists a document under "own files" unless filling gives its very bytes. The document is
   still taken from that race, and may be flagged, if it follows the race's wording.
 - `fill` copies a document with no `{{` in its wording. In any other it accepts the tracked changes.

@@ -1,7 +1,7 @@
 // Puts the blanks in a document's paragraphs. A value is only wording, and all of it goes where its
-// marker is. So a passage with a table or a picture in it can't be one blank, and nor can one that
-// has a paragraph out of the last version's order. Of such a passage, the paragraphs that most
-// versions have stay as they are, and those between them are smaller blanks.
+// marker is. So a passage with a table, a picture or a link in it can't be one blank, and nor can
+// one that has a paragraph out of the last version's order. Of such a passage, the paragraphs that
+// most versions have stay as they are, and those between them are smaller blanks.
 import ./align
 import ./edges
 import ./facts { Facts }
@@ -67,7 +67,16 @@ pub fn Layout.parts(self, stretch: Paragraphs) -> List<Part> {
   parts
 }
 
-fn Paragraphs.last(self) -> Str { @texts[@texts.size - 1] }
+// Whether a link on these bytes of the last text would be on just them, or on what fills them in.
+// That rules out a blank that crosses its edge, and a passage, which may start empty.
+pub fn Layout.spares(self, start: Int, end: Int) -> Bool {
+  rest = @blanks[@blanks.partition_point(blank => blank.end <= start)..]
+  rest[..rest.partition_point(blank => blank.start < end)].all(blank => {
+    start <= blank.start and blank.end <= end and not blank.values.any(value => value.has('\n'))
+  })
+}
+
+pub fn Paragraphs.last(self) -> Str { @texts[@texts.size - 1] }
 
 // Where the whole lines that a blank stands for start and end, in each version.
 type Passage = List<(Size, Size)>
@@ -98,7 +107,11 @@ fn places_in(stretch: Paragraphs, versions: Versions) -> List<Place> {
 fn place_at(stretch: Paragraphs, starts: [Size], values: [Text], is_final: Bool) -> Place {
   last = values.size - 1
   blank = Blank { start: starts[last], end: starts[last] + values[last].size, values: copy values }
-  if not values.any(value => value.has('\n')) { return Place { blank, passage: none } }
+  if not values.any(value => value.has('\n')) {
+    here = stretch.fixtures_in(blank.start, blank.start + 1)
+    opener = here.first_where(fixture => fixture.link is not none)?.opener
+    return Place { blank: blank.before(opener), passage: none }
+  }
 
   // The aligner may have left out the last line end, and may have taken the one before instead.
   has_ends = not is_final and values.all(value => value.is_empty() or value.ends_with("\n"))
@@ -114,9 +127,12 @@ fn place_at(stretch: Paragraphs, starts: [Size], values: [Text], is_final: Bool)
 }
 
 // Lines that are put in at the start of a paragraph come before all that's in it.
-fn Paragraphs.ahead(self, take blank: Blank) -> Blank {
-  if blank.start < blank.end { return blank }
-  Blank { ..blank, ahead_of: @fixtures_in(blank.start, blank.start + 1).first()?.opener }
+fn Paragraphs.ahead(self, blank: Blank) -> Blank {
+  blank.before(@fixtures_in(blank.start, blank.start + 1).first()?.opener)
+}
+
+fn Blank.before(self, opener: Id?) -> Blank {
+  Blank { ..self, ahead_of: if @start == @end { opener } else { none } }
 }
 
 fn Paragraphs.fixtures_in(self, start: Int, end: Int) -> [Fixture] {
@@ -213,7 +229,9 @@ fn Arranger.stops(self, stretch: Paragraphs, passage: Passage) -> List<Stop> {
   var stops = List<Stop>(), at = passage[last].0
   for line in stretch.lines(passage, last) {
     stops.append(stretch.tables_in(at, at).map(table => Stop.table(table)))
-    has_fixture = not stretch.fixtures_in(at, at + line.size).is_empty()
+
+    // A picture stays even if the words beside it don't, but a link goes with its words.
+    has_fixture = stretch.fixtures_in(at, at + line.size).any(fixture => fixture.link is none)
     if (has_fixture and line == "\n") or @is_usual(line, version => @counts[version].has(line)) {
       stops.push(:line(at, line))
     } else if has_fixture {

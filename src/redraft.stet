@@ -133,7 +133,8 @@ fn Planner.side(self, version: Version) -> pairing.Side {
 fn Planner.compare(edit self, versions: [Version], label: Str) {
   own = versions[versions.size - 1]
   members = versions.map(version => @models[version.model])
-  if not is_shared(members, @models, @quorum) {
+  has_lost_its_words = own.area.kind is :link(_) and @changes.dropped.has(own.area.ids[0])
+  if has_lost_its_words or not is_shared(members, @models, @quorum) {
     for index, version in versions { @report_area(members[index], version.area) }
     return @drop(own.area)
   }
@@ -206,6 +207,13 @@ fn Planner.add_stretches(
   own = versions[last].area
   tables = dividers(inner, versions.size)
   others = @other_tables(inner, tables)
+
+  // Whether each link that has an address is in enough races, by its element.
+  links = Map.of(
+    inner.filter(counterparts => counterparts[0].area.kind is :link(_)),
+    link => (link[link.size - 1].area.ids[0], @is_kept(link)),
+  )
+
   var stretches = List<Paragraphs>(), origins = List<Origin>()
   for next in 0..=tables.size {
     starts = List.filled_by(versions.size, index => position_after(tables[..next], index))
@@ -226,6 +234,7 @@ fn Planner.add_stretches(
     if lines[last] != "" {
       stretch.tables = others[next].map(table => placed(table, versions, starts))
       stretch.fixtures = @fixtures(own, starts[last], lines[last].size)
+      stretch.fixtures.retain(fixture => links.get(fixture.id) != false)
       origins.push(:within(starts[last]))
     } else if next < tables.size {
       origins.push(:beside(tables[next][last].area.ids[0], :before))
@@ -241,6 +250,7 @@ fn Planner.add_stretches(
   texts = versions.map(version => version.area.text[..])
   all = passages.Versions { members, texts, quorum: @quorum, known: @known }
   for index, layout in passages.lay_out(stretches, all) {
+    @drop_parted_links(stretches[index], layout, members[last], links)
     site: Site = match origins[index] {
       :within(start) => :within(own, start, layout.blanks)
       :beside(table, side) => :beside(table, side)
@@ -260,6 +270,26 @@ fn Planner.add_stretches(
         label,
         site: :beside(table, side),
       })
+    }
+  }
+}
+
+// Drops the links that the blanks would part from their words. One that has an address is reported
+// by that, when its versions are compared.
+fn Planner.drop_parted_links(
+  edit self,
+  stretch: Paragraphs,
+  layout: passages.Layout,
+  last: Member,
+  addressed: Map<Id, Bool>,
+) {
+  for fixture in stretch.fixtures {
+    link = fixture.link else continue
+    if layout.spares(fixture.start, fixture.start + link.size) { continue }
+
+    @changes.dropped.extend(link.ids)
+    if not addressed.has(fixture.id) {
+      @report(last, "link", stretch.last()[fixture.start..].first_bytes(link.size))
     }
   }
 }

@@ -492,5 +492,5 @@ test "a link that most races have in the same paragraph is kept, whatever is aro
 test "a paragraph that the last race lacks doesn't become part of the link after it" {
   link = link_xml(each(Linking.all), "top", "Enter here").replace("r:id", "w:anchor")
   full = lines("Hi\nCups") + "<w:p>{link}</w:p>"
-  expect next_of([full, full, lines("Hi") + "<w:p>{link}</w:p>"]) == full
+  expect next_of([full, full, lines("Hi") + "<w:p>{link}</w:p>"]) == full.replace("\"", "'")
 }

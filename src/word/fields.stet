@@ -68,11 +68,13 @@ pub fn Field.is_page_number(self) -> Bool {
   @name() is "PAGE" | "NUMPAGES" | "SECTIONPAGES" | "PAGEREF"
 }
 
+pub fn Field.is_link(self) -> Bool { @name() == "HYPERLINK" }
+
 // If the field is a link to somewhere outside the document, returns its address and the switches
 // after that.
 pub fn Field.link(self) -> (Str, Str)? {
   has_inner_fields = @ids.size > @code_ids.size + 3
-  if @name() != "HYPERLINK" or has_inner_fields { return none }
+  if not @is_link() or has_inner_fields { return none }
 
   rest = @code.trim()["HYPERLINK".size..].trim()
   if rest.is_empty() or rest.starts_with("\\") { return none }

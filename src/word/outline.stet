@@ -34,9 +34,13 @@ pub type Form = text | rigid | sign | paragraph_end | section_end | address
 // A piece of an area's text, which starts where the one before it ends.
 pub data Piece { id: Id, end: Size, form: Form }
 
-// Something in a paragraph that no value could bring with it, such as a picture, a note's number, a
-// field or the end of a section. Text that's to come before it goes ahead of the `opener`.
-pub data Fixture { id: Id, start: Size, opener: Id? }
+// Something in a paragraph that no value could bring with it, such as a picture, a link, a note's
+// number, a field or the end of a section. Text that's to come before it goes ahead of the
+// `opener`.
+pub data Fixture { id: Id, start: Size, opener: Id?, link: Linked? = none }
+
+// A link that's on some words, which take `size` bytes. Without its `ids`, just those are left.
+pub data Linked { ids: List<Id>, size: Size }
 
 // Returns those that begin from `start` up to `end`.
 pub fn fixtures_in(fixtures: [Fixture], start: Int, end: Int) -> [Fixture] {
@@ -51,6 +55,10 @@ pub fn of(document: Parts) -> Area {
       document,
       sheet: name,
       fields: Map.of(found, field => (field.ids[0], field)),
+      link_ends: Map.of(
+        found.filter(field => field.is_link()),
+        field => (field.ids[field.ids.size - 1], field.ids),
+      ),
       page_numbers: Set.of(
         found.filter(field => field.is_page_number()).flat_map(field => field.shown_ids)
       ),
@@ -80,7 +88,20 @@ fn Area.add(edit self, text: Str, id: Id, form: Form) {
   @pieces.push(Piece { id, end: @text.size, form })
 }
 
-data Scanner { document: read Parts, sheet: Str, fields: Map<Id, Field>, page_numbers: Set<Id> }
+fn Area.end_link(edit self, ids: [Id]) {
+  at = @fixtures.find_last_where(fixture => fixture.id == ids[0]) else return
+  size = @text.size - @fixtures[at].start
+  if size > 0 { @fixtures[at].link = Linked { ids: copy ids, size } }
+}
+
+// `fields` go by the element that begins each, and `link_ends` by the one that ends a link's.
+data Scanner {
+  document: read Parts,
+  sheet: Str,
+  fields: Map<Id, Field>,
+  link_ends: Map<Id, List<Id>>,
+  page_numbers: Set<Id>,
+}
 
 type Position = between_paragraphs | in_paragraph | in_rigid
 
@@ -134,6 +155,8 @@ fn Scanner.scan(self, element: Element, position: Position, edit area: Area) {
 
     if is_run { @add_content(child, position, edit area) }
     @scan(child, inside, edit area)
+    if child.tag() == "w:hyperlink" { area.end_link([child.id]) }
+    if @link_ends.get(child.id) is some(ids) { area.end_link(ids) }
   }
 
   if is_paragraph {
@@ -152,7 +175,7 @@ fn Scanner.scan(self, element: Element, position: Position, edit area: Area) {
 fn Scanner.is_fixture(self, element: Element) -> Bool {
   match element.tag() {
     "w:drawing" | "w:pict" | "w:object" | "mc:AlternateContent" | "w:footnoteReference"
-      | "w:endnoteReference" | "w:sym" | "m:oMathPara" | "m:oMath" => true
+      | "w:endnoteReference" | "w:hyperlink" | "w:sym" | "m:oMathPara" | "m:oMath" => true
     "w:br" => sign_of(element).is_empty()
     "w:fldChar" | "w:fldSimple" => @fields.has(element.id)
     else => false
