@@ -10,11 +10,11 @@ pub type Swaps { words: Set<Text> }
 pub fn between(first: [Str], second: [Str]) -> Swaps? {
   var surplus = Map<Text, Int>()
   for line in first {
-    for word in Set.of(words_of(line)) { surplus.increment(word) }
+    for word in words_of(line) { surplus.increment(word) }
   }
 
   for line in second {
-    for word in Set.of(words_of(line)) { surplus.get_or_insert(word, 0) -= 1 }
+    for word in words_of(line) { surplus.get_or_insert(word, 0) -= 1 }
   }
 
   // Two long texts that have nothing to do with each other use most words unequally often.
@@ -44,11 +44,12 @@ fn are_alike(first: Str, second: Str) -> Bool {
 }
 
 test are_alike {
-  "York start, YORK end", "St Ives start, st-ives end"   => true
-  "York start, York end", "New York start, New York end" => true
-  "東京の朝, 東京の夜", "大阪の朝, 大阪の夜"             => true
-  "won 2023, won 2024", "won 2024, won 2025"             => true
-  "York start, York end", "Bath cups, Bath cones"        => false
-  "[ ] cups, [ ] cones", "[x] cups, [x] cones"           => false
-  "cups, cones", "hats, maps"                            => false
+  "York start, YORK end", "St Ives start, st-ives end"       => true
+  "York start, York end", "New York start, New York end"     => true
+  "東京の朝, 東京の夜", "大阪の朝, 大阪の夜"                 => true
+  "York to Bath, York at Bath", "Bath to Bath, Bath at Bath" => true
+  "won 2023, won 2024", "won 2024, won 2025"                 => true
+  "York start, York end", "Bath cups, Bath cones"            => false
+  "[ ] cups, [ ] cones", "[x] cups, [x] cones"               => false
+  "cups, cones", "hats, maps"                                => false
 }
