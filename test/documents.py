@@ -184,3 +184,27 @@ rename = "town=" + "x" * 100000
 said = run("distill", *races, "-o", "near/s", "--rename", rename, code=1)
 assert said == f"starter: --rename {rename}: a.docx would unpack to over 256 MB\n", said[-200:]
 assert not os.path.exists("near/s")
+
+# Thousands of headings, links and tables that the first race lacks stay as they were, and a town
+# that's on each of 50,000 lines gets its blank.
+def blocks(path):
+    body = tree.fromstring(zipfile.ZipFile(path).read("word/document.xml"))[0]
+    return [(block.tag, "".join(block.itertext()), ["".join(link.itertext()) for link in block.iter(W + "hyperlink")])
+            for block in body]
+
+guide = "".join(
+    paragraph(runs(f"About {word}: ") + f'<w:hyperlink r:id="hyperlink">{runs(word)}</w:hyperlink>') + table([[word]])
+    for word in words[:3000 * scale]).replace("<w:del><w:r><w:delText>Secret</w:delText></w:r></w:del>", "")
+rules = "".join(paragraph(f"<w:r><w:t>{line}</w:t></w:r>") for line in lines)  # York has these, so it's followed.
+races = ["long/York-2024", "long/York-2025", "long/Bath-2026"]
+for race, passage in zip(races, ["", guide, guide]):
+    town = race[5:-5]
+    save(f"{race}/guide.docx", rules + passage + paragraph(""))
+    open(f"{race}/signs.txt", "w").write("".join(f"{town} Marathon: {line}\n" for line in lines * 10))
+run("distill", *races, "-o", "long/s")
+assert "differs in" not in open("long/s/report.txt").read()
+assert json.load(open("long/s/new.json")) == {"town": None}
+json.dump({"town": "Hull"}, open("long/hull.json", "w"))
+run("fill", "long/s", "long/hull.json", "-o", "long/hull")
+assert blocks("long/hull/guide.docx") == blocks("long/Bath-2026/guide.docx")
+assert open("long/hull/signs.txt").read() == "".join(f"Hull Marathon: {line}\n" for line in lines * 10)
