@@ -1,9 +1,7 @@
 # Notes
 
 ## Open questions
-- The ticket doesn't say what happens if NEW is already another blank's name, as in
-  `--rename call=town`. One value would fill both, against rules 2 and 3, so `distill` refuses. It
-  does so even if no race gives the two different values. Should those be joined into one blank?
+None.
 
 ## Rules that must always hold
 1. Nothing gets into my starter unless enough of my past races have it.
@@ -29,14 +27,15 @@
   together if the same change of spelling fits every race.
 - A race is given back with its names, kinds, bytes and link targets, but not its owners, times or
   exact modes.
-- Text that's the same in every race that has the file stays as it is, even if it's a year or a town.
+- Text that's the same in every race that has the file stays as it is, even if it's a year or a
+  town.
 - Where every race that has a file lists it under "own files", its name is taken from them all, and
   may be flagged. A value that's only spacing or punctuation isn't flagged.
 - Entries are matched by name, by name apart from numbers and the race's or item's own facts, or
   else by similar contents. A file is never matched with a folder or a link.
-- Look-alike entries are a repeat if they're numbered, if their names change from race to race, or if
-  they're like folders below the top. One with much of its own material in every race stays apart.
-  A number in the midst of a series belongs to it, even if it's also the race's year.
+- Look-alike entries are a repeat if they're numbered, if their names change from race to race, or
+  if they're like folders below the top. One with much of its own material in every race stays
+  apart. A number in the midst of a series belongs to it, even if it's also the race's year.
 - A letter that stays its own entry, by the rule in README.md, does so in every race that has its
   name, apart from that race's facts and year. "Road" and "ROAD" are one word. The look-alikes that
   are left are still a repeat, unless too few races have several of them.
@@ -48,7 +47,8 @@
   list inside another goes by its own name alone. OLD has to exist, even if NEW is the same.
 - After all the renames, the blanks and lists of a race need different names, and so do those of an
   item. A list can't have the name of one that it's inside. Any other two may share a name, as
-  `town` and `station.town` do. `distill` exits with 1 otherwise, and names the renames.
+  `town` and `station.town` do. `distill` exits with 1 otherwise, and names the renames. It does so
+  even if no race gives the two different values.
 - Whether a long name is one blank is settled before any rename. A rename that takes a name past 255
   bytes is refused, and so is one that takes a document past 256 MB.
 - Lines that differ wholesale, such as results, are one blank. So is a line that only some races
@@ -71,9 +71,9 @@
   have it, and in a repeat, most of the items. Pictures and attachments need the same bytes. Text
   that isn't wording, such as a picture's description, gets no blanks, and needs the same words.
 - In a document, a passage isn't one blank if it has a kept table, picture, link, note, field or
-  break in it, a kept table next to it, or a paragraph that the last race moved. Each of the last race's
-  paragraphs in it stays as plain wording if most races and enough have it, unless it names a fact
-  of each. What's between those becomes smaller passages.
+  break in it, a kept table next to it, or a paragraph that the last race moved. Each of the last
+  race's paragraphs in it stays as plain wording if most races and enough have it, unless it names a
+  fact of each. What's between those becomes smaller passages.
 - A link is dropped and reported if its words are in a passage that's still a blank, or if a blank
   crosses its edge. A link within the document is listed by its words, and any other by its address.
 - A race lists a document under "own files" unless filling gives its very bytes. The document is

@@ -42,8 +42,8 @@ made, except in an item that has them under `"put in"`. That's for what few item
 medic's notes at one station. Those under `"own files"` are copied from the folder that `--from`
 names. That's for a file such as a course map, which differs in every race and is empty in the
 starter. `"ends with"` gives a text other line ends at its end, as in `{"about.txt": ""}`, and
-`"begins with"` gives it a byte order mark, `"\ufeff"`, or none. Those are for a past race whose file
-was saved unlike most, and a new race doesn't need them.
+`"begins with"` gives it a byte order mark, `"\ufeff"`, or none. Those are for a past race whose
+file was saved unlike most, and a new race doesn't need them.
 
 ## Naming the blanks
 
@@ -84,6 +84,12 @@ The report lists what was dropped, and any document that's damaged, has a passwo
 over 256 MB. Those are treated as other files are. A document that's byte for byte the same in every
 race, with no `{{` in its wording, is copied as it is, comments and all.
 
+Paragraphs that only some races have are usually one blank, a *passage*. But a value can't bring a
+table, a picture or a link with it. Around those, and where the last race moved a paragraph, the
+paragraphs that most races have stay as plain wording, in the last race's order, and only the rest
+are blanks. A paragraph that names its race's town is still a blank that starts empty. A link is
+dropped and listed in the report if its words are in such a blank, or if a blank crosses its edge.
+
 Filling seldom gives the very bytes that Word saved, so a past race usually lists its documents
 under "own files". A starter from before documents had blanks, whose `format` isn't 3, copies them.
 One with neither `format` nor past/ is taken to be made by hand, and its documents are filled,
@@ -91,9 +97,9 @@ however old it is.
 
 **What's lost:**
 - The other races' formatting, and any change of formatting inside a blank. Paragraphs that become
-  one blank share one layout, and so do the pictures among them. A blank for a paragraph that only
-  some races have stands at the start of the next one, and takes its layout, even a heading's. A
-  line break inside a blank comes back as a new paragraph.
+  one blank share one layout. A blank for a paragraph that only some races have stands at the start
+  of the next one, and takes its layout, even a heading's. A line break inside a blank comes back as
+  a new paragraph.
 - Comments, tracked changes, the preview, all the properties, editing restrictions, mail merge
   settings, the template's path, building blocks and stored data, such as a bibliography's sources.
 - The second copy of a text box or a shape that Word keeps for Word 2007.
@@ -115,12 +121,13 @@ its text stays. `distill` warns, and the report lists it under "Check by hand". 
 if all the races that it's taken from had one value of three or more characters for a blank of the
 whole race, another race had a different one, and the value is still in its name, text or link
 target, as whole words in any of the spellings above. A byte that isn't UTF-8 may end a word, as in
-Windows-1252's "York’s", both there and where all the blank's values have it. An entry isn't taken from a race that lists it under
-"own files", but a document is taken from each race whose wording it follows. The words may be
-innocent, as in "first run in York". These are missed:
+Windows-1252's "York’s", both there and where all the blank's values have it. An entry isn't taken
+from a race that lists it under "own files", but a document is taken from each race whose wording it
+follows. The words may be innocent, as in "first run in York". These are missed:
 - A value that's shorter, that every race shared, or that's an item's, such as a station's street.
 - A town that's no blank, as when only the races' folders are named after it.
-- Any other spelling, such as "N.Y." or "Yorkshire", and a value that's split over two lines.
+- Any other spelling, such as "N.Y." or "Yorkshire", and a value that's split over two lines. If the
+  town varies only in names such as york-route.txt, its value is "york", and "York" is missed.
 - Whatever is inside a binary file.
 - A row, a header, a link or the like that only the York races had, in a document that others had
   too. It may stay with York in it.
@@ -146,8 +153,8 @@ file keeps the blanks in its PDFs, so distill its races again.
 It's the same row if it has the same wording apart from the race's facts, the same first cell, or
 half of the same words, or if it's the only row in both. Failing that, it may differ in words that
 are swapped in row after row, as a town is, or be the only row left in both and differ in one cell.
-Tables, links, notes, text boxes and headers
-are paired in the same way, and then by position if equally many are left. So:
+Tables, links, notes, text boxes and headers are paired in the same way, and then by position if
+equally many are left. So:
 - A row whose cells all changed, such as a volunteer's name and number, is dropped. So are results:
   in a table of over 12 rows, a first cell that's only a number doesn't count.
 - Different rows that happen to share half their words are taken for one, with blanks for the rest.
@@ -155,6 +162,41 @@ are paired in the same way, and then by position if equally many are left. So:
 - A row is missed if it moved to another table, or changed and moved past 50 other changed rows.
 - Cells are paired by position, or by their words if a column was added. Dropping a row that begins
   a merged cell may merge the rest with the cell above.
+
+## Other limits
+
+Most of these come with no warning.
+
+In the form:
+- A passage starts as most races had it, and may name one of their people. So may a table's cell
+  with an extra paragraph in one race, which counts as a passage.
+- If any race's town has under three bytes, as LA does, a passage may start with another's town.
+- A line that enough races had, but not all, starts empty if it names their towns. So does a wrapped
+  paragraph whose line breaks moved. Their words are only in past/.
+- A word that every race's town has stays outside the blank, as "New" does for New York and New
+  Haven.
+
+In texts and folders:
+- A lone CR isn't a line end, so a version that has those where the others have LF is set aside,
+  and a town that the others share stays in the text.
+- Folders such as `1 Admin` and `2 Course` may become a list if each has a file such as .DS_Store.
+  new.json then leaves out their own files.
+- A value goes in as it is, and in UTF-8. It isn't escaped for an SVG or a web address, and shows
+  wrongly in a Windows-1252 text unless it's ASCII.
+- A value that isn't a string or a number is refused, but the message doesn't say which it is.
+- Dozens of races with long letters that are nearly alike can take minutes. 104 with 1.8 MB took
+  three.
+
+In documents:
+- If one race had entry.doc or entry.pdf for the others' entry.docx, the extension may become a
+  blank. `fill` then copies the document with its markers still in it.
+- An old-style drop-down or check box keeps the last race's choice.
+- Word's usual bullet is erased, as "other text", if too few races use it.
+- Where a link's address has `%7B%7B`, its `%7B`, `%7C` and `%7D` become `{`, `|` and `}`.
+- A passage may leave an empty paragraph beside a table, a picture, a section break or a content
+  control.
+- A table's row of little but a long town may be dropped, or keep that town, if the town isn't known
+  from anywhere else and the row has no other word.
 
 ## What's sure
 
@@ -178,7 +220,8 @@ Proved, for every input:
   - A text or a document is read whole. Two different binary files count as the same only if the
     SHA-256 of all their bytes is the same. Both suppose that nothing edits a file as it's read.
   - Cutting a name, a text or a document's paragraphs into shared and varying parts loses no byte
-    of any race's version.
+    of any race's version. Setting a text's byte order mark and last line end aside, and putting
+    them back, is checked on every run. Cutting a document's passages further is only tested.
   - Text and markers that are written parse back to the same text and markers, however braces fall.
   - The tree and the past races' values that are handed to the save are those that were checked,
     and no race's values replace another's.
@@ -202,18 +245,22 @@ Checked on every run:
   that it notices a wrong starter, is only tested.
 - **Groups (8).** Each mode that's handed to the save gives its group nothing unless everyone may
   read.
-- **Filled documents (9).** Each document that `fill` puts values in is read back, and refused unless
-  its wording is the starter's with exactly those values. But `fill` copies a document unfilled and
-  unchecked, with no warning, if its name in the starter doesn't end in .docx, if it's damaged, too
-  large or has a password, or if the starter's `format` is old or lost.
+- **Filled documents (9).** Each document that `fill` puts values in is read back, and refused
+  unless its wording is the starter's with exactly those values. But `fill` copies a document
+  unfilled and unchecked, with no warning, if its name in the starter doesn't end in .docx, if it's
+  damaged, too large or has a password, or if the starter's `format` is old or lost.
 
 Only tested:
 - Which files are binary, which entries are matched, which are a repeat, where blanks begin and end,
   which places are found to share one, and what they're named. These are educated guesses, so read
   the report.
 - The spellings, such as `slug`, which the proof of rule 2 takes as they are, and the report and
-  form. A past race's facts can still get into new.json (see REVIEWS.md), so read the answers that
-  it starts with.
+  form. A past race's facts can still get into new.json (see "Other limits"), so read the answers
+  that it starts with.
+- That a town and a year get blanks on any number of lines, and that a last line end or a byte order
+  mark changes neither the form nor the report (13), on generated races.
+- That a document's paragraphs, tables and pictures stay in order, and that each link stays on its
+  words or is reported (14), on generated documents.
 - That a rename changes those names in the tree, the values and the form, and nothing else (11, 12).
   A slow model that edits a finished starter gives the same for generated races and renames.
 - Which entries are flagged (7), and which letters stay their own entries. A slow model of each rule
@@ -241,15 +288,15 @@ unpack to 250 MB of XML take a minute and 5 GB.
 ## The code
 
 `reading` turns folders into `trees`. `matching` (with `likeness`, `repeats`, `letters` and
-`quorum`) groups their entries, and `align` cuts each group's names and texts, which gives a
-`draft`. `marking` binds its places to `blanks` and names them, and `starter` writes their
-`markers`. `distill` does all that twice, the second time knowing the `facts` of each race and item,
-and again if a name came out too long. If there are `renames`, `renaming` puts them in the last
-marking, and the starter is written once more. Then `distill` looks for `leftovers` of past races.
-`layout` adds the `report`, the `form` and the values, and `saving` writes them. The gate doesn't
-run slow/huge.sh.
+`quorum`) groups their entries, `versions` (with `swaps`) sets rewritten ones aside, and `align`
+cuts each group's names and texts apart from their `edges`, which gives a `draft`. `marking` binds
+its places to `blanks` and names them, and `starter` writes their `markers`. `distill` does all that
+twice, the second time knowing the `facts` of each race and item, and again if a name came out too
+long. If there are `renames`, `renaming` puts them in the last marking, and the starter is written
+once more. Then `distill` looks for `leftovers` of past races. `layout` adds the `report`, the
+`form` and the values, and `saving` writes them. The gate doesn't run slow/huge.sh.
 
 In src/word, `documents` opens a `zip` of `parts`, whose XML (`tags`, `elements`) has its
 `revisions` accepted and goes through `cleaning`. That gives an `outline` of the wording, and the
-`extras`. `redraft` (with `pairing`) lays a document's versions over the last one. It and `filling`
-change the wording by `splices`, which become `edits`.
+`extras`. `redraft` (with `pairing`) lays a document's versions over the last one, and `passages`
+places its blanks. `redraft` and `filling` change the wording by `splices`, which become `edits`.
