@@ -147,7 +147,8 @@ look-alikes lack. So:
 one with a control byte that text doesn't have. A town inside it isn't filled in or flagged. Any
 other file is text and may get blanks, which can break it if it counts its own bytes. That goes for
 PostScript, RTF and a PDF with anything before `%PDF-`. A starter from before there was a `format`
-file keeps the blanks in its PDFs, so distill its races again.
+file keeps the blanks in its PDFs, so distill its races again. In any other starter, even one that
+was made by hand, a PDF is copied as it is.
 
 **A table's rows.** Each row of the last race is looked for in the others' tables, in any order.
 It's the same row if it has the same wording apart from the race's facts, the same first cell, or
@@ -213,7 +214,7 @@ Proved, for every input:
   goes for any two items. It still holds after renames. The proof is about which marker each place
   is given. Finding the place's values, and writing the marker in the right spot, is checked on
   every run for names, texts and links, and only tested for Word documents.
-- **Renaming (11).** If the renames are accepted, each marker of a renamed blank or list is given
+- **Renaming (10).** If the renames are accepted, each marker of a renamed blank or list is given
   the new name. Other names stay, and so do spellings such as `slug`. Which renames are accepted,
   and that the new names reach the saved files, is only tested.
 - **Giving a race back (3),** in these parts:
@@ -258,14 +259,14 @@ Only tested:
   form. A past race's facts can still get into new.json (see "Other limits"), so read the answers
   that it starts with.
 - That a town and a year get blanks on any number of lines, and that a last line end or a byte order
-  mark changes neither the form nor the report (13), on generated races.
+  mark changes neither the form nor the report (11), on generated races.
 - That a document's paragraphs, tables and pictures stay in order, and that each link stays on its
-  words or is reported (14), on generated documents.
-- That a rename changes those names in the tree, the values and the form, and nothing else (11, 12).
+  words or is reported (12), on generated documents.
+- That a rename changes those names in the tree, the values and the form, and nothing else (10).
   A slow model that edits a finished starter gives the same for generated races and renames.
 - Which entries are flagged (7), and which letters stay their own entries. A slow model of each rule
   gives the same answers for generated races.
-- That nothing gets into a document unless enough races have it (10), on generated races with words
+- That nothing gets into a document unless enough races have it (1), on generated races with words
   in each hiding place that's known. Text in some other attribute of Word's would be taken for
   layout.
 - That a document opens in Word (9). Word itself hasn't been tried. A script reads generated
