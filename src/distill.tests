@@ -1,27 +1,10 @@
 import ./invented
 import ./markers { Piece }
+import ./outcomes { distilled, tree_of, values_of }
 import ./samples { Listing }
 import ./styles { Style }
 import ./trees { Source }
 import ./values { Values }
-
-fn races_of(listings: [Listing]) -> List<Race> {
-  List.filled_by(listings.size, race => Race {
-    name: "race",
-    tree: samples.tree(listings[race], race),
-  })
-}
-
-fn distilled(listings: [Listing]) -> Starter {
-  distill(races_of(listings), Quorum.majority(listings.size))
-}
-
-fn tree_of(listings: [Listing]) -> Listing { samples.listing(distilled(listings).tree) }
-
-// A race's values, as JSON on one line.
-fn values_of(listings: [Listing], race: Int) -> Text {
-  values.encode(distilled(listings).races[race]).lines().map(line => line.trim()).join("")
-}
 
 fn race(town: Str, slug: Str, year: Int) -> Listing {
   [
@@ -67,7 +50,7 @@ test "braces in a race's own text aren't blanks" {
 }
 
 test "when a file and a folder both have enough races, a remark tells them apart" {
-  races = races_of([[("a", "x")], [("a", "x")], [("a/b", "")], [("a/b", "")]])
+  races = samples.races([[("a", "x")], [("a", "x")], [("a/b", "")], [("a/b", "")]])
   expect samples.listing(distill(races, Quorum { races: 4, needed: 2 }).tree)
     == [("a", "x"), (`a{{#2}}/b`, "")]
 }
@@ -108,7 +91,7 @@ test "the check notices what's wrong inside a folder, in a link or in an entry's
 }
 
 test "a binary file's bytes need as many races as its name" {
-  races = races_of([[("map", "BIN 1")], [("map", "BIN 1")], [("map", "BIN 2")]])
+  races = samples.races([[("map", "BIN 1")], [("map", "BIN 1")], [("map", "BIN 2")]])
   expect samples.listing(distill(races, Quorum { races: 3, needed: 2 }).tree) == [("map", "BIN 1")]
   expect samples.listing(distill(races, Quorum { races: 3, needed: 3 }).tree) == [("map", "")]
 }
@@ -357,7 +340,7 @@ test "every name in a starter can be saved, and none gives up its blanks needles
     past.extend(ends[..].map(end => one_entry("{padding}{end}/")))
   }
 
-  made = distill(races_of(past), Quorum { races: past.size, needed: 2 })
+  made = distill(samples.races(past), Quorum { races: past.size, needed: 2 })
   expect made.tree.all((name, _) => name.size <= 255)
 
   in_full = padding + ` {{year}}`.repeat(places) + if has_braces { `{{!` } else { "" }
@@ -513,13 +496,13 @@ test "any races are given back, by entries that enough have and blanks that vary
   own: Others,
   needed: u8,
 ) {
-  races = races_of(own.map(files => listing_of(files) + listing_of(common)))
+  races = samples.races(own.map(files => listing_of(files) + listing_of(common)))
   expect_rules_1_to_3(races, Quorum { races: races.size, needed: 1 + Int(needed) % races.size })
 }
 
 test "so are races that follow one plan" (seed: u64) {
   (listings, needed) = invented.races(seed)
-  expect_rules_1_to_3(races_of(listings), Quorum { races: listings.size, needed })
+  expect_rules_1_to_3(samples.races(listings), Quorum { races: listings.size, needed })
 }
 
 // Otherwise the test above would have little to judge.
@@ -534,7 +517,7 @@ test "races that follow one plan often share blanks, of races and of items" {
 }
 
 test "races that are all the same lose nothing" (files: Files) {
-  races = races_of([listing_of(files), listing_of(files)])
+  races = samples.races([listing_of(files), listing_of(files)])
   made = distill(races, Quorum.majority(2))
   expect paths_of(fill.fill(made.tree, made.races[0], 99)) == paths_of(races[0].tree)
 }

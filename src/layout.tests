@@ -1,29 +1,6 @@
-import ./fill
-import ./samples { Listing }
+import ./outcomes { file_in, laid_out, next_race }
+import ./samples { Listing, word }
 import ./styles { Style }
-
-fn laid_out(listings: [Listing], needed: Size) -> Tree {
-  races = List.filled_by(listings.size, race => Race {
-    name: "race{race}",
-    tree: samples.tree(listings[race], race),
-  })
-
-  quorum = Quorum { races: races.size, needed }
-  files(distill.distill(races, quorum), races, quorum)
-}
-
-// What a user gets who answers NEW wherever the form asks, and changes nothing else in it.
-fn next_race(listings: [Listing], needed: Size) -> Listing {
-  top = laid_out(listings, needed)
-  (some(:folder(tree)), some(:text(form))) =
-    (top.get("tree")?.body, top.get("new.json")?.body) else panic("a starter has a tree and a form")
-  samples.listing(fill.fill(tree, values.decode(form.replace(": null", `: "NEW"`)), 0))
-}
-
-// A different word for each number.
-fn word(number: Int) -> Text {
-  number.zero_pad(4).bytes.map(digit => digit + 49).utf8_lossy()
-}
 
 fn runners(count: Int, year: Int) -> Listing {
   List.filled_by(count, bib => bib).flat_map(bib => {
@@ -344,11 +321,6 @@ fn texts_of(race: Saved, shared: Notes, ending: Str) -> Listing {
   listing.map(
     ((path, text)) => (path, "{text}\n".replace("@", race.town.title).replace("\n", ending))
   )
-}
-
-fn file_in(top: Tree, name: Str) -> Text {
-  some(:text(text)) = top.get(name)?.body else panic("the starter has no such file")
-  text
 }
 
 // The `change` makes no difference to the form or the report, and the next race has it if most did.

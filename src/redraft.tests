@@ -1,6 +1,6 @@
 import ./distill { Race }
 import ./fill
-import ./form
+import ./outcomes
 import ./samples
 import ./starter { Starter }
 import ./trees { Entry, Name, Tree }
@@ -10,7 +10,7 @@ import ./word/papers { Attached, document, image, lines, picture, runs, table_of
 const towns: List<Text> = ["York", "Bath", "Ely", "Hull", "Rye"]
 
 // Each race has one version, as a.docx.
-fn races_of(versions: [List<u8>]) -> List<Race> {
+fn races_with(versions: [List<u8>]) -> List<Race> {
   List.filled_by(versions.size, race => {
     var tree = samples.tree([("about", "{towns[race]} Marathon")])
     tree["a.docx"] = Frozen.of(Entry { mode: 0o644, body: samples.document_of(versions[race]) })
@@ -19,7 +19,7 @@ fn races_of(versions: [List<u8>]) -> List<Race> {
 }
 
 fn distilled(versions: [List<u8>]) -> Starter {
-  distill.distill(races_of(versions), Quorum.majority(versions.size))
+  distill.distill(races_with(versions), Quorum.majority(versions.size))
 }
 
 fn paper_in(tree: Tree) -> Frozen<Document> {
@@ -145,7 +145,7 @@ test "in a repeat, a row that only one returning item has isn't for them all" {
 }
 
 fn names_of(listings: [samples.Listing], needed: Size) -> List<Text> {
-  races = listings.map(listing => Race { name: "race", tree: samples.tree(listing) })
+  races = samples.races(listings)
   distill.distill(races, Quorum { races: races.size, needed }).tree.keys().map(name => Text(name))
 }
 
@@ -214,7 +214,7 @@ test "nothing gets into a document, even hidden, unless enough races have it" (
   count = 2 + Int(shape) % 3
   quorum = Quorum { races: count, needed: 1 + Int(shape) / 3 % count }
   versions = List.filled_by(count, race => version_with(items, race))
-  made = distill.distill(races_of(versions), quorum)
+  made = distill.distill(races_with(versions), quorum)
   paper = paper_in(made.tree)
   stored = papers.unpacked(paper.bytes).values().join("") + paper.wording
   expect paper.wording.starts_with(`Welcome to {{town}}`)
@@ -264,11 +264,8 @@ fn version_of(plan: [Planned], order: [Int], race: Int) -> List<u8> {
   document(body.join(""), order.map(index => image(word_of(index), word_of(index))))
 }
 
-// Returns the body that a user gets who answers NEW wherever the form asks.
 fn next_body(made: Starter, races: [Race], quorum: Quorum) -> Text {
-  asked = values.encode(form.make(made, distill.facts_of(made, races), quorum))
-  given = values.decode(asked.replace(": null", `: "NEW"`))
-  papers.body_of(paper_in(fill.fill(made.tree, given, 0)).bytes)
+  papers.body_of(paper_in(outcomes.with_new_answers(made, races, quorum)).bytes)
 }
 
 // Returns those of the blocks that the body has, in the order that it has them.
@@ -293,7 +290,7 @@ test "what a document keeps stays in the last race's order" (plan: Blocks, shape
     orders[count - 1] = orders[count - 1][at..] + orders[count - 1][..at]
   }
 
-  races = races_of(List.filled_by(count, race => version_of(plan, orders[race], race)))
+  races = races_with(List.filled_by(count, race => version_of(plan, orders[race], race)))
   made = distill.distill(races, quorum)
 
   // If the last race was set aside, the document is made from another's.
@@ -327,7 +324,7 @@ test "a passage that most races have comes back whole, however many tables are i
   all = List.filled_by(plan.size, index => index)
   passage = all.map(index => block_xml(plan[index].block, word_of(index), "")).join("")
   images = all.map(index => image(word_of(index), word_of(index)))
-  races = races_of(
+  races = races_with(
     ["", passage, passage][..].map(own => document(lines("Title") + before + own + after, images))
   )
   made = distill.distill(races, Quorum.majority(3))
@@ -339,7 +336,7 @@ test "a passage that most races have comes back whole, however many tables are i
 
 // Returns the next race's body.
 fn next_of(bodies: [Text]) -> Text {
-  races = races_of(bodies.map(body => document(body)))
+  races = races_with(bodies.map(body => document(body)))
   quorum = Quorum.majority(races.size)
   next_body(distill.distill(races, quorum), races, quorum)
 }
@@ -446,7 +443,7 @@ test "a link is on just its own words, or else is dropped and reported" (
   set_time_limit(120s)
   count = 3 + Int(shape) % 3
   quorum = Quorum { races: count, needed: 1 + Int(shape) / 3 % count }
-  races = races_of(List.filled_by(count, race => linked_version(phrases, race)))
+  races = races_with(List.filled_by(count, race => linked_version(phrases, race)))
   made = distill.distill(races, quorum)
   matched = made.matches.first_where(matched => matched.path == "a.docx") else panic("no match")
   if matched.own_races.has(count - 1) { return }
@@ -483,7 +480,7 @@ test "a link that most races have in the same paragraph is kept, whatever is aro
   var plan = phrases.map(phrase => Phrased { ..phrase, races: phrase.races & 6, is_usual: false })
   at = Int(position) % (plan.size + 1)
   plan.insert(at, Phrased { sentence: :amid, linking, races: 6, is_usual: false })
-  races = races_of(List.filled_by(3, race => linked_version(plan, race)))
+  races = races_with(List.filled_by(3, race => linked_version(plan, race)))
   quorum = Quorum.majority(3)
   expect bracketed(next_body(distill.distill(races, quorum), races, quorum))
     .contains("\nSee [{word_of(at)} here] now\n")

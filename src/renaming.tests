@@ -9,17 +9,14 @@ import ./samples { Listing }
 import ./starter { Starter }
 import ./values { Values }
 
-fn races_of(listings: [Listing]) -> List<Race> {
-  List.filled_by(listings.size, race => Race {
-    name: "race",
-    tree: samples.tree(listings[race], race),
-  })
-}
-
 // Returns the starter's paths, or why it's refused.
 fn outcome(listings: [Listing], chosen: Str, needed: Size = 2) -> Text {
   quorum = Quorum { races: listings.size, needed }
-  made = distill.distill(races_of(listings), quorum, renames.written(chosen)) catch Refused(e) {
+  made = distill.distill(
+    samples.races(listings),
+    quorum,
+    renames.written(chosen),
+  ) catch Refused(e) {
     return e.message()
   }
 
@@ -220,7 +217,7 @@ fn wordy_races(seed: u64) -> (List<Race>, Quorum) {
     listings[race] + [(Text(`year {{year}}.docx`), "DOC {text}"), (Text("name"), "Notes\n{text}")]
   })
 
-  (races_of(wordy), Quorum { races: wordy.size, needed })
+  (samples.races(wordy), Quorum { races: wordy.size, needed })
 }
 
 // The new names are often other blanks' old ones.

@@ -1,7 +1,7 @@
 import random { Rng }
 import ./distill { Race }
 import ./matching
-import ./samples { Listing }
+import ./samples { Listing, word }
 
 // Returns the names of the repeat's items, among the entries of `folder`.
 fn items(races: [Listing], folder: Str = "") -> Text {
@@ -81,11 +81,6 @@ const towns: List<Text> = ["York", "Bath", "Hull", "Ripon", "Leeds"]
 
 const letterhead = "Race Office\nMarket Place\nDear Sir or Madam\nWe write about our marathon\n"
   + "Thank you for all your help\nYours faithfully\nThe Director\n"
-
-// A different word for each number.
-fn word(number: Int) -> Text {
-  number.zero_pad(4).bytes.map(digit => digit + 49).utf8_lossy()
-}
 
 // Each race's copy has most of about eight words, and may say one twice.
 fn invent_letter(edit rng: Rng, index: Int, races: Int) -> Letter {

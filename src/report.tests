@@ -24,11 +24,8 @@ test "the report gives each race's values, and accounts for every entry" {
     ],
     [("logo", "BIN 2"), ("stop-4/", "")],
   ]
-  races = List.filled_by(3, race => Race {
-    name: "{2021 + race}",
-    tree: samples.tree(listings[race], race),
-    skipped: if race == 1 { [("bad\nname", "a pipe")] } else { [] },
-  })
+  var races = samples.races(listings, names: ["2021", "2022", "2023"])
+  races[1].skipped = [("bad\nname", "a pipe")]
 
   quorum = Quorum.majority(3)
   expect write(distill.distill(races, quorum), races, quorum) == """
@@ -66,15 +63,16 @@ test "the report gives each race's values, and accounts for every entry" {
 }
 
 test "what few items have is marked, and its values are listed apart" {
-  races = List.filled_by(2, race => Race {
-    name: "{2021 + race}",
-    tree: samples.tree([
+  listings = List.filled_by(2, race => {
+    listing: Listing = [
       ("stop-1/list", "Bring tables, cups and water"),
       ("stop-2/list", "Bring tables, cups and water"),
       ("stop-2/medic", "Beds: {3 + race}"),
-    ]),
+    ]
+    listing
   })
 
+  races = samples.races(listings, names: ["2021", "2022"])
   quorum = Quorum.majority(2)
   text = write(distill.distill(races, quorum), races, quorum)
   expect text.contains("Rarer blanks, by stop\n  2021 #2  beds  3\n  2022 #2  beds  4\n")
@@ -150,11 +148,7 @@ fn rows_to_check(made: Starter, path: Str, entry: Entry) -> List<List<Text>> {
 
 // Returns how many rows the report has under "Check by hand".
 fn expect_model_flags(listings: [Listing], needed: Size) -> Int {
-  races = List.filled_by(listings.size, race => Race {
-    name: "race",
-    tree: samples.tree(listings[race], race),
-  })
-
+  races = samples.races(listings)
   quorum = Quorum { races: races.size, needed }
   made = distill.distill(races, quorum)
   var rows = List<List<Text>>()

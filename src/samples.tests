@@ -1,6 +1,7 @@
 // Trees for tests, to and from a list of paths and contents. A path that ends in a slash is an
 // empty folder. Contents that begin with "-> " are a link's target, and with "BIN " a binary file.
 // With "DOC " they're the paragraphs of a document, and with "TABLE " the rows of its one table.
+import ./distill { Race }
 import ./facts { Facts }
 import ./trees { Body, Entry, Name, Source, Tree }
 import ./word/documents
@@ -27,6 +28,19 @@ pub fn tree(listing: Listing, origin: Size = 0) -> Tree {
   }
 
   top
+}
+
+// Races that get no `names` are race0, race1 and so on, from which no fact can be learned.
+pub fn races(listings: [Listing], names: [Str] = []) -> List<Race> {
+  List.filled_by(listings.size, race => Race {
+    name: if names.is_empty() { "race{race}" } else { Text(names[race]) },
+    tree: tree(listings[race], race),
+  })
+}
+
+// A different word for each number.
+pub fn word(number: Int) -> Text {
+  number.zero_pad(4).bytes.map(digit => digit + 49).utf8_lossy()
 }
 
 pub fn document_of(take bytes: List<u8>) -> Body {
