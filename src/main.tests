@@ -5,24 +5,15 @@ import server/scenarios {
   write_file,
 }
 import ./invented
+import ./machine {
+  bytes_at, distill_three, distill_two_in_york, found_in, refused, reported, summary, three_races,
+  two_in_york, with_races, with_starter, wording_at, write_abouts, write_paper,
+}
 import ./samples { Listing }
-import ./word/documents
 import ./word/papers { Attached }
 
-fn with_starter(scene: fn()) {
-  scenarios.run(main, autostart: false, () => {
-    write_file(`s/tree/{{town|slug}}/plan.txt`, `{{town}} {{year}}`)
-    write_file("s/tree/logo.png", "\u{0}logo")
-    write_file("york.json", `{"town": "York", "year": 2027}`)
-    write_file("hull.json", `{"town": "Hull", "year": 2028, "own files": ["logo.png"]}`)
-    write_file("hull/logo.png", "\u{0}own")
-    scene()
-  })
-}
-
-fn refused(message: Str) -> CommandResult {
-  CommandResult { exit_code: 1, stderr: "starter: {message}\n" }
-}
+// Tests of any subject can run the real main through this. machine.tests has their other helpers.
+pub fn on_machine(scene: fn()) { scenarios.run(main, autostart: false, scene) }
 
 test "fill makes a new folder" with scenarios {
   with_starter(() => {
@@ -88,22 +79,6 @@ test "of two fills of one folder at once, one wins whole" with scenarios {
   })
 }
 
-fn with_races(scene: fn()) {
-  scenarios.run(main, autostart: false, () => {
-    for (race, town, year) in [("a", "York", 2021), ("b", "Hull", 2022), ("c", "Bath", 2023)] {
-      write_file("{race}/plan-{year}.txt", "Town: {town}\n")
-      write_file("{race}/logo.png", "\u{0}logo")
-      write_file("{race}/map.png", "\u{0}{town}")
-      write_file("{race}/.git/HEAD", "main")
-    }
-
-    write_file("a/permit.txt", "granted")
-    write_file("b/permit.txt", "granted")
-    write_file("c/flood.txt", "the river rose")
-    scene()
-  })
-}
-
 test "distill makes a starter that gives a past race back, and a new one" with scenarios {
   with_races(() => {
     expect run_command("distill a b c -o s") == CommandResult {
@@ -131,53 +106,40 @@ test "distill makes a starter that gives a past race back, and a new one" with s
   })
 }
 
-fn summary(entries: Int, warning: Str = "") -> CommandResult {
-  flagged = if warning == "" {
-    ""
-  } else {
-    "{warning} may still name a past race: see \"Check by hand\" in the report.\n"
-  }
-
-  CommandResult {
-    stdout: "The starter has {entries} entries, each found in at least 2 of 3 races.\n{flagged}"
-      + "Read report.txt in it, and fill in a copy of new.json for the next race.\n",
-  }
-}
+const back_in_york: List<(Text, Int)> = [("York", 2024), ("Bath", 2025), ("York", 2026)]
+const distill_back_in_york = "distill York-2024 Bath-2025 York-2026 -o s"
 
 test "a permit that only the York races had is flagged, and left as it is" with scenarios {
-  scenarios.run(main, autostart: false, () => {
-    for (town, year) in [("York", 2024), ("Bath", 2025), ("York", 2026)] {
-      write_file("{town}-{year}/about.txt", "{town} Marathon {year}\n")
-      if town == "York" {
-        write_file("York-{year}/permit.txt", "To York Council, {year}\n")
-      }
+  on_machine(() => {
+    write_abouts(back_in_york)
+    for year in [2024, 2026] {
+      write_file("York-{year}/permit.txt", "To York Council, {year}\n")
     }
 
-    expect run_command("distill York-2024 Bath-2025 York-2026 -o s") == summary(2, "1 entry")
+    expect run_command(distill_back_in_york) == summary(2, "1 entry")
     expect read_file("s/tree/permit.txt") == `To York Council, {{year}}` + "\n"
-    expect read_file("s/report.txt") is some(text)
-      and text.lines()[1..6] == ["", "Check by hand", "  permit.txt  York  town", "", "Blanks"]
+    expect reported("Check by hand") == ["permit.txt York town"]
   })
 }
 
 test "a town that every race named isn't flagged, and nor is part of a word" with scenarios {
-  scenarios.run(main, autostart: false, () => {
-    for (town, year) in [("York", 2024), ("Bath", 2025), ("York", 2026)] {
-      write_file("{town}-{year}/about.txt", "{town} Marathon {year}\n")
+  on_machine(() => {
+    write_abouts(back_in_york)
+    for (town, year) in back_in_york {
       write_file("{town}-{year}/history.txt", "Our club was first run in York.\n")
       if town == "York" {
         write_file("York-{year}/permit.txt", "To the Yorkshire police, {year}\n")
       }
     }
 
-    expect run_command("distill York-2024 Bath-2025 York-2026 -o s") == summary(3)
+    expect run_command(distill_back_in_york) == summary(3)
     expect read_file("s/report.txt") is some(text) and not text.contains("Check by hand")
   })
 }
 
 test "an entry counts once, however often and in whatever spellings it names a town"
     with scenarios {
-  scenarios.run(main, autostart: false, () => {
+  on_machine(() => {
     write_file("race-2025/about.txt", "Bath Marathon 2025\n")
     for year in [2024, 2026] {
       write_file("race-{year}/about.txt", "New York Marathon {year}\n")
@@ -186,14 +148,10 @@ test "an entry counts once, however often and in whatever spellings it names a t
     }
 
     expect run_command("distill race-2024 race-2025 race-2026 -o s") == summary(3, "2 entries")
-    expect read_file("s/report.txt") is some(text)
-      and text.lines()[3..6]
-        == ["  banner.txt          New York  town", "  new-york-ferry.txt  New York  town", ""]
+    expect reported("Check by hand")
+      == ["banner.txt New York town", "new-york-ferry.txt New York town"]
   })
 }
-
-const three_races: List<(Text, Int)> = [("York", 2024), ("Bath", 2025), ("Ely", 2026)]
-const distill_three = "distill York-2024 Bath-2025 Ely-2026 -o s"
 
 fn letter(race: Str, sentence: Str) -> Text {
   "{race}\nRace Office\n\nDear Sir or Madam,\n\n{sentence}\n\nYours faithfully,\nThe Race Director\n"
@@ -206,10 +164,10 @@ test "one race's extra letter doesn't lose those that every race sent" with scen
     ("hospital", "Our medical tent will send any serious case to your emergency ward."),
   ]
 
-  scenarios.run(main, autostart: false, () => {
+  on_machine(() => {
+    write_abouts()
     for (town, year) in three_races {
       race = "{town} Marathon {year}"
-      write_file("{town}-{year}/about.txt", "{race}\n")
       for (name, sentence) in usual {
         write_file("{town}-{year}/letters/{name}.txt", letter(race, sentence))
       }
@@ -226,10 +184,10 @@ test "one race's extra letter doesn't lose those that every race sent" with scen
 }
 
 test "sponsors who return are still one repeat" with scenarios {
-  scenarios.run(main, autostart: false, () => {
+  on_machine(() => {
+    write_abouts()
     for (town, year) in three_races {
       race = "{town} Marathon {year}"
-      write_file("{town}-{year}/about.txt", "{race}\n")
       var sponsors: List<(Str, Str)> = [("Acme", "gold"), ("Bolt", "silver")]
       if town == "Bath" { sponsors.push(("Cato", "bronze")) }
       if town == "Ely" { sponsors.push(("Dune", "gold")) }
@@ -246,10 +204,10 @@ test "sponsors who return are still one repeat" with scenarios {
 }
 
 test "the form doesn't ask for the byte counts inside a poster" with scenarios {
-  scenarios.run(main, autostart: false, () => {
+  on_machine(() => {
+    write_abouts()
     for (town, year) in three_races {
       stream = "BT /F1 12 Tf 72 720 Td ({town} Marathon {year}) Tj ET"
-      write_file("{town}-{year}/about.txt", "{town} Marathon {year}\n")
       write_file(
         "{town}-{year}/poster.pdf",
         "%PDF-1.4\n4 0 obj\n<< /Length {stream.size} >>\nstream\n{stream}\nendstream\nendobj\n%%EOF\n",
@@ -289,11 +247,9 @@ test "a PDF is copied whole or not at all, whatever it's called and has in it" (
     system.raw_name_bytes(written.replace("#", town).replace("@", "{year}"))
   })
 
-  scenarios.run(main, autostart: false, () => {
-    for index, (town, year) in three_races {
-      write_file("{town}-{year}/about.txt", "{town} Marathon {year}\n")
-      write_file("{town}-{year}/{name}", versions[index])
-    }
+  on_machine(() => {
+    write_abouts()
+    for index, (town, year) in three_races { write_file("{town}-{year}/{name}", versions[index]) }
 
     write_file("hull.json", `{"town": "Hull", "year": 2027}`)
     expect run_command(distill_three) == summary(2)
@@ -374,7 +330,7 @@ test "history and unfinished saves are left out, however many races have them" w
 }
 
 test "the form for a new race has just one of two entries that want one name" with scenarios {
-  scenarios.run(main, autostart: false, () => {
+  on_machine(() => {
     write_file("a/map", "to come")
     write_file("b/map/north", "hills")
     expect run_command("distill a b -o s --min 1").exit_code == 0
@@ -508,7 +464,7 @@ test "no copy lets a group read what only another group could" with scenarios {
   set_time_limit(120s)
   guarded = each(Guarded.all)
   access = each(0o00, 0o10, 0o40, 0o50, 0o70) | each(0o0, 0o1, 0o4, 0o5, 0o6)
-  scenarios.run(main, autostart: false, () => {
+  on_machine(() => {
     for (race, bank) in [("a", "Lloyds"), ("b", "Barclays")] {
       write_file("{race}/office/bank.txt", "Sort code at {bank}")
       write_file("{race}/office/seal.png", "\u{0}seal")
@@ -595,7 +551,7 @@ const too_deep = "a's values are too large or too deeply nested for fill to read
 
 test "values that fill couldn't read are refused in words" with scenarios {
   set_time_limit(120s)
-  scenarios.run(main, autostart: false, () => {
+  on_machine(() => {
     write_nested(50)
     expect run_command("distill a b -o s") == refused(too_deep)
   })
@@ -604,7 +560,7 @@ test "values that fill couldn't read are refused in words" with scenarios {
 test "near the limit, distill either refuses or makes a starter that fill can use" with scenarios {
   set_time_limit(120s)
   depth = each(48, 49, 51)
-  scenarios.run(main, autostart: false, () => {
+  on_machine(() => {
     write_nested(depth)
     distilled = run_command("distill a b -o s")
     if depth < 50 {
@@ -621,9 +577,6 @@ test "whatever fails, a starter is whole or absent" with scenarios {
   with_races(() => check_all_or_nothing("distill a b -o s"))
 }
 
-// What's on the disk, by path. These helpers share no code with reading and saving.
-type Found = folder | file(List<u8>) | link(List<u8>)
-
 fn write_race(name: Str, listing: Listing) {
   top = io.Folder.open_or_create("./{name}")
   for (path, contents) in listing {
@@ -635,21 +588,6 @@ fn write_race(name: Str, listing: Listing) {
       top.save(path, system.raw_name_bytes(contents.replace("BIN ", "\u{0}")), durable: false)
     }
   }
-}
-
-fn found_in(name: Str) -> Map<Text, Found> {
-  top = io.Folder.open_to_read("./{name}")
-  Map.of(
-    top.walk(_ => true),
-    entry => (
-      entry.name,
-      match entry.stat.kind {
-        :folder => Found.folder
-        :link => Found.link(file_details.link_target_in(top, entry.name))
-        else => Found.file(top.read(entry.name))
-      },
-    ),
-  )
 }
 
 // The paths of each race that are matched, according to a run that saves nothing.
@@ -664,7 +602,7 @@ test "any races come back from a starter that was saved and read again" (seed: u
   set_time_limit(120s)
   (listings, needed) = invented.races(seed)
   names = List.filled_by(listings.size, race => "race{race}")
-  scenarios.run(main, autostart: false, () => {
+  on_machine(() => {
     for race, name in names { write_race(name, listings[race]) }
     before = names.map(name => found_in(name))
     expect run_command("distill {names.join(" ")} -o s --min {needed}").exit_code == 0
@@ -683,10 +621,6 @@ test "any races come back from a starter that was saved and read again" (seed: u
     expect names.map(name => found_in(name)) == before
   })
 }
-
-fn bytes_at(path: Str) -> List<u8> { read_file_bytes(path) else panic("{path} is missing") }
-fn wording_at(path: Str) -> Text { documents.read(bytes_at(path)).wording }
-fn write_paper(path: Str, text: Str) { write_file(path, papers.document(papers.lines(text))) }
 
 test "fill fills a document, and copies one that has no marker or is damaged" with scenarios {
   with_starter(() => {
@@ -726,34 +660,17 @@ test "an older starter's documents are copied as they were" with scenarios {
   })
 }
 
-fn write_abouts(races: [(Text, Int)] = three_races) {
-  for (town, year) in races {
-    write_file("{town}-{year}/about.txt", "{town} Marathon {year}\n")
-  }
-}
-
-fn deleted(text: Str) -> Text {
-  "<w:del w:author='Office'><w:r><w:delText>{text}</w:delText></w:r></w:del>"
-}
-
-// Returns the rows of a section of the report, with one space between words.
-fn reported(title: Str) -> List<Text> {
-  report = read_file("s/report.txt") else panic("there's no report")
-  rows = (report.cut_text("\n{title}\n").1 else "").cut_text("\n\n").0
-  rows.lines().map(row => row.words().list().join(" "))
-}
-
 test "council letters get their blanks, are filled in, and are given back" with scenarios {
   close = "Please close the roads for our race in"
   bodies = [
     papers.lines("To ~*York~ Council\n{close} 20~24."),
     papers.lines("To ~*Ba~*th~ Council\n{close} 2025."),
     papers.lines("To ~*Ely~ Council")
-      + "<w:p>{papers.runs("{close} 202")}{deleted("5")}<w:ins>{papers.runs("6")}</w:ins>"
+      + "<w:p>{papers.runs("{close} 202")}{papers.deleted("5")}<w:ins>{papers.runs("6")}</w:ins>"
       + "{papers.runs(".")}</w:p>",
   ]
 
-  scenarios.run(main, autostart: false, () => {
+  on_machine(() => {
     write_abouts()
     for index, (town, year) in three_races {
       header = papers.header("{town} Marathon 202~{year % 10}")
@@ -782,18 +699,18 @@ test "council letters get their blanks, are filled in, and are given back" with 
 }
 
 test "a document's wording is flagged, but not what was deleted from it" with scenarios {
-  scenarios.run(main, autostart: false, () => {
-    write_abouts([("York", 2024), ("Bath", 2025), ("York", 2026)])
+  on_machine(() => {
+    write_abouts(back_in_york)
     is_dated = each(true, false)
     for year in [2024, 2026] {
       write_paper("York-{year}/permit.docx", "To Yo~rk Council, {if is_dated { year } else { 1 }}")
       kit = papers.runs("Bring cups, tape and ")
-        + deleted("York ")
+        + papers.deleted("York ")
         + papers.runs("banners in {year}.")
       write_file("York-{year}/kit.docx", papers.document("<w:p>{kit}</w:p>"))
     }
 
-    expect run_command("distill York-2024 Bath-2025 York-2026 -o s") == summary(3, "1 entry")
+    expect run_command(distill_back_in_york) == summary(3, "1 entry")
     expect reported("Check by hand") == ["permit.docx York town"]
     expect papers.unpacked(bytes_at("s/tree/kit.docx"))
       .all((_, source) => not source.contains("York"))
@@ -803,16 +720,16 @@ test "a document's wording is flagged, but not what was deleted from it" with sc
 test "a document is taken from the races whose wording it follows" with scenarios {
   rules = "No dogs\nNo bikes\nNo prams\nNo skates\nAsk at the York office"
   (in_bath, warning) = each((rules, ""), ("Lost", "1 entry"))
-  scenarios.run(main, autostart: false, () => {
-    write_abouts([("York", 2024), ("Bath", 2025), ("York", 2026)])
+  on_machine(() => {
+    write_abouts(back_in_york)
     for year in [2024, 2026] { write_paper("York-{year}/rules.docx", "*{rules}") }
     write_paper("Bath-2025/rules.docx", in_bath)
-    expect run_command("distill York-2024 Bath-2025 York-2026 -o s") == summary(2, warning)
+    expect run_command(distill_back_in_york) == summary(2, warning)
   })
 }
 
 test "a letter that was renamed each year is matched by its wording" with scenarios {
-  scenarios.run(main, autostart: false, () => {
+  on_machine(() => {
     write_abouts()
     for index, (town, year) in three_races {
       name = ["council", "roads", "closure"][index]
@@ -826,7 +743,7 @@ test "a letter that was renamed each year is matched by its wording" with scenar
 }
 
 test "the report says what a guide lost, and why a plan is empty" with scenarios {
-  scenarios.run(main, autostart: false, () => {
+  on_machine(() => {
     write_abouts()
     for (town, year) in three_races {
       finish = "Finish|{town} Town Hall"
@@ -873,7 +790,7 @@ fn council_letter(town: Str, director: Str) -> Text {
 }
 
 fn with_directors(scene: fn()) {
-  scenarios.run(main, autostart: false, () => {
+  on_machine(() => {
     for index, (town, year) in three_races {
       (fee, director) = [("40", "Ann Lee"), ("45", "Raj Patel"), ("49", "Eva Novak")][index]
       write_file("{town}-{year}/about.txt", about("{town} Marathon {year}", fee, director))
@@ -908,7 +825,7 @@ test "a renamed blank has its new name everywhere, and a race's own words stay" 
 
 test "a rename reaches each part of a document's wording, and no other text in it" with scenarios {
   hidden = papers.hiding_places.map(place => place.replace("@", `{{town}}`)).join("")
-  scenarios.run(main, autostart: false, () => {
+  on_machine(() => {
     write_abouts()
     for (town, year) in three_races {
       body = papers.table_of(["town|{town}"])
@@ -945,7 +862,7 @@ fn with_stations(scene: fn()) {
     [("High Street", "7"), ("Old Station", "15")],
   ]
 
-  scenarios.run(main, autostart: false, () => {
+  on_machine(() => {
     write_abouts()
     for race, (town, year) in three_races {
       write_file("{town}-{year}/map-{year}.png", "\u{0}map of {town}")
@@ -1009,9 +926,6 @@ test "a badly written rename is a wrong command line, even if the races are miss
   })
 }
 
-const two_in_york: List<(Text, Int)> = [("York", 2024), ("York", 2025), ("Bath", 2026)]
-const distill_two_in_york = "distill York-2024 York-2025 Bath-2026 -o s"
-
 fn signs(town: Str) -> Text {
   "Start Finish Toilets Bags Medics".words().map(sign => "{town} Marathon: {sign}\n").join("")
 }
@@ -1024,7 +938,7 @@ fn badges(town: Str) -> Text {
 
 test "a town that's on every line gets its blank, and a new kit list is set aside" with scenarios {
   kit = "Cups\nCones\nTape\nTables\nRadios\n"
-  scenarios.run(main, autostart: false, () => {
+  on_machine(() => {
     write_abouts(two_in_york)
     for (town, year) in two_in_york {
       write_file("{town}-{year}/signs.txt", signs(town))
@@ -1045,7 +959,7 @@ test "a town that's on every line gets its blank, and a new kit list is set asid
 
 test "a town gets its blank though one race's text has CR LF line ends" with scenarios {
   text = "@ Marathon\nCome early.\nBring water.\nPark at @ station.\nWear your number.\nHave fun.\n"
-  scenarios.run(main, autostart: false, () => {
+  on_machine(() => {
     for (town, year) in two_in_york {
       ending = if town == "Bath" { "\r\n" } else { "\n" }
       write_file("{town}-{year}/about.txt", text.replace("@", town).replace("\n", ending))
@@ -1058,7 +972,7 @@ test "a town gets its blank though one race's text has CR LF line ends" with sce
 
 test "the form asks for the director though one race's text has no last line end" with scenarios {
   in_bath = each("Ann Lee", "Eva Novak")
-  scenarios.run(main, autostart: false, () => {
+  on_machine(() => {
     write_file("York-2024/about.txt", "York Marathon 2024\nDirector: Ann Lee\n")
     write_file("Bath-2025/about.txt", "Bath Marathon 2025\nDirector: {in_bath}\n")
     write_file("Ely-2026/about.txt", "Ely Marathon 2026\nDirector: Raj Patel")
@@ -1079,7 +993,7 @@ test "the form asks for the director though one race's text has no last line end
 const mark = "\u{feff}"
 
 test "a byte order mark stays in the new file, and isn't part of the town" with scenarios {
-  scenarios.run(main, autostart: false, () => {
+  on_machine(() => {
     write_abouts(two_in_york)
     for (town, year) in two_in_york {
       write_file("{town}-{year}/runners.csv", "{mark}{town} entrants,Club,Age\n")
@@ -1097,7 +1011,7 @@ test "a byte order mark or a Windows-1252 apostrophe doesn't hide an old town" w
     concat(["Ask York council to close Micklegate.\n"]),
     concat(["Ask York", [0x92], "s council to close Micklegate.\n"]),
   )
-  scenarios.run(main, autostart: false, () => {
+  on_machine(() => {
     for (town, year) in two_in_york {
       write_file("{town}-{year}/about.txt", "{mark}{town} Marathon {year}\n")
       if town == "York" {
@@ -1127,7 +1041,7 @@ test "headings stay with their tables though one race lacks them" with scenarios
     + papers.table_of(["Start at 9:00"])
     + papers.lines("Prices")
     + papers.table_of(["Adults pay 30"])
-  scenarios.run(main, autostart: false, () => {
+  on_machine(() => {
     write_with_passage(before, passage, after)
     expect run_command(distill_york_first).exit_code == 0
     expect run_command("fill s s/new.json -o Hull-2027") == CommandResult {}
@@ -1138,7 +1052,7 @@ test "headings stay with their tables though one race lacks them" with scenarios
 test "a link that one race lacks stays on its words" with scenarios {
   (before, after) = (papers.lines("How to join us"), papers.lines("Good luck with your training."))
   passage = papers.lines("Entries close soon.") + "<w:p>{papers.linked("Enter here")}</w:p>"
-  scenarios.run(main, autostart: false, () => {
+  on_machine(() => {
     write_with_passage(before, passage, after, [papers.link_to("https://run.org/enter")])
     expect run_command(distill_york_first).exit_code == 0
     expect run_command("fill s s/new.json -o Hull-2027") == CommandResult {}
@@ -1149,7 +1063,7 @@ test "a link that one race lacks stays on its words" with scenarios {
 
 test "a link whose words don't stay is dropped, and the report says so" with scenarios {
   (before, after) = (papers.lines("How to join us"), papers.lines("Good luck with your training."))
-  scenarios.run(main, autostart: false, () => {
+  on_machine(() => {
     write_file("York-2024/a.docx", papers.document(before + after))
     for (town, year) in [("Ely", 2025), ("Bath", 2026)] {
       write_file(

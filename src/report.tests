@@ -79,6 +79,20 @@ test "what few items have is marked, and its values are listed apart" {
   expect text.contains("/medic  only where it's put in\n")
 }
 
+test "what's to be checked by hand comes straight after the summary, in columns" {
+  york: Listing = [("about", "Town: New York"), ("banner", "NEW YORK"), ("new-york-ferry", "Boats")]
+  races = samples.races([york, [("about", "Town: Bath")], york])
+  quorum = Quorum.majority(3)
+  expect write(distill.distill(races, quorum), races, quorum).lines()[1..7] == [
+    "",
+    "Check by hand",
+    "  banner          New York  town",
+    "  new-york-ferry  New York  town",
+    "",
+    "Blanks",
+  ]
+}
+
 expect ["", " ", "\r", " York\n"].map(text => cell(text)) == ["(empty)", `" "`, `"\r"`, "York"]
 
 fn lists_as_own(given: Values, path: Str) -> Bool {

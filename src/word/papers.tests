@@ -86,6 +86,11 @@ pub fn runs(text: Str) -> Text {
     .join("")
 }
 
+// A tracked change.
+pub fn deleted(text: Str) -> Text {
+  "<w:del w:author='Office'><w:r><w:delText>{text}</w:delText></w:r></w:del>"
+}
+
 // Each line is a paragraph.
 pub fn lines(text: Str) -> Text {
   text.split('\n').map(line => "<w:p>{runs(line)}</w:p>").join("")
