@@ -1,3 +1,5 @@
+import server/scenarios { CommandResult, read_file, run_command, write_file }
+import ./machine { bytes_at, refused, with_starter, wording_at, write_paper }
 import ./samples { Listing }
 
 fn filled(starter: Listing, json: Str) -> Listing {
@@ -73,4 +75,64 @@ test "no value can put an entry on top of another, whatever their kinds" {
   starter: Listing = [("york" + first.0, first.1), (`{{town|slug}}` + second.0, second.1)]
   expect refusal(starter, `{"town": "York"}`)
     == `{{town|slug}}: two entries would both be named "york"`
+}
+
+test "fill makes a new folder" with scenarios {
+  with_starter(() => {
+    expect run_command("fill s york.json -o new") == CommandResult {}
+    expect read_file("new/york/plan.txt") == "York 2027"
+    expect read_file("new/logo.png") == "\u{0}logo"
+  })
+}
+
+test "fill takes a race's own files from --from" with scenarios {
+  with_starter(() => {
+    expect run_command("fill s hull.json -o new")
+      == refused(`the values list "own files", so say where they are with --from`)
+    expect run_command("fill s hull.json -o new --from s")
+      == refused("couldn't make new: s/logo.png: no such file or folder")
+    expect run_command("fill s hull.json -o new --from hull") == CommandResult {}
+    expect read_file("new/logo.png") == "\u{0}own"
+  })
+}
+
+test "fill refuses to touch what's there, or to leave a blank unfilled" with scenarios {
+  with_starter(() => {
+    expect run_command("fill s york.json -o hull") == refused("hull already exists")
+    expect run_command("fill s york.json -o s/new") == refused("s/new would be inside s")
+    expect run_command("fill s hull.json -o hull/new --from hull")
+      == refused("hull/new would be inside hull")
+    write_file("short.json", `{"town": "York"}`)
+    expect run_command("fill s short.json -o new")
+      == refused(`{{town|slug}}/plan.txt: year isn't filled in`)
+    expect read_file("new/logo.png") is none
+  })
+}
+
+test "fill fills a document, and copies one that has no marker or is damaged" with scenarios {
+  with_starter(() => {
+    write_paper("s/tree/letter.DOCX", `To {~{to~wn}} in {{year}}`)
+    write_paper("s/tree/rules.docx", `No { dogs }`)
+    write_paper("s/tree/sums.xlsx", `{{town}}`)
+    write_file("s/tree/cut.docx", bytes_at("s/tree/letter.DOCX")[..500])
+    expect run_command("fill s york.json -o new") == CommandResult {}
+    expect wording_at("new/letter.DOCX") == "To York in 2027\n"
+    for name in ["rules.docx", "sums.xlsx", "cut.docx"] {
+      expect bytes_at("new/{name}") == bytes_at("s/tree/{name}")
+    }
+  })
+}
+
+test "fill refuses a document's missing value, bad marker or control character" with scenarios {
+  (text, message) = each(
+    ("To \{\{town}} Council\nYours, \{~\{dir~ector}~}", "director isn't filled in"),
+    (`To {~{the town}}`, `can't read the blank at {{the town}}`),
+    (`To {{odd}}`, "the value of odd is one that a document can't hold there"),
+  )
+  with_starter(() => {
+    write_paper("s/tree/letter.docx", text)
+    write_file("odd.json", `{"town": "York", "year": 2027, "odd": "Hu\u0001ll"}`)
+    expect run_command("fill s odd.json -o new") == refused("letter.docx: {message}")
+    expect read_file("new/logo.png") is none
+  })
 }

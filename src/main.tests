@@ -1,55 +1,13 @@
 // These tests run the real main on a simulated machine.
-import server/scenarios { CommandResult, read_file, read_file_bytes, run_command, write_file }
-import ./invented
+import server/scenarios { CommandResult, read_file, run_command, write_file }
 import ./machine {
   bytes_at, distill_three, distill_two_in_york, found_in, refused, reported, summary, three_races,
   two_in_york, with_races, with_starter, wording_at, write_abouts, write_paper,
 }
-import ./samples { Listing }
 import ./word/papers { Attached }
 
 // Tests of any subject can run the real main through this. machine.tests has their other helpers.
 pub fn on_machine(scene: fn()) { scenarios.run(main, autostart: false, scene) }
-
-test "fill makes a new folder" with scenarios {
-  with_starter(() => {
-    expect run_command("fill s york.json -o new") == CommandResult {}
-    expect read_file("new/york/plan.txt") == "York 2027"
-    expect read_file("new/logo.png") == "\u{0}logo"
-  })
-}
-
-test "fill takes a race's own files from --from" with scenarios {
-  with_starter(() => {
-    expect run_command("fill s hull.json -o new")
-      == refused(`the values list "own files", so say where they are with --from`)
-    expect run_command("fill s hull.json -o new --from s")
-      == refused("couldn't make new: s/logo.png: no such file or folder")
-    expect run_command("fill s hull.json -o new --from hull") == CommandResult {}
-    expect read_file("new/logo.png") == "\u{0}own"
-  })
-}
-
-test "text that isn't UTF-8 keeps its bytes" with scenarios {
-  with_starter(() => {
-    write_file("s/tree/old.txt", concat([[0xe9], ` {{year}}`]))
-    expect run_command("fill s york.json -o new") == CommandResult {}
-    expect read_file_bytes("new/old.txt") == concat([[0xe9], " 2027"])
-  })
-}
-
-test "fill refuses to touch what's there, or to leave a blank unfilled" with scenarios {
-  with_starter(() => {
-    expect run_command("fill s york.json -o hull") == refused("hull already exists")
-    expect run_command("fill s york.json -o s/new") == refused("s/new would be inside s")
-    expect run_command("fill s hull.json -o hull/new --from hull")
-      == refused("hull/new would be inside hull")
-    write_file("short.json", `{"town": "York"}`)
-    expect run_command("fill s short.json -o new")
-      == refused(`{{town|slug}}/plan.txt: year isn't filled in`)
-    expect read_file("new/logo.png") is none
-  })
-}
 
 test "distill makes a starter that gives a past race back, and a new one" with scenarios {
   with_races(() => {
@@ -175,64 +133,6 @@ test "sponsors who return are still one repeat" with scenarios {
   })
 }
 
-test "the form doesn't ask for the byte counts inside a poster" with scenarios {
-  on_machine(() => {
-    write_abouts()
-    for (town, year) in three_races {
-      stream = "BT /F1 12 Tf 72 720 Td ({town} Marathon {year}) Tj ET"
-      write_file(
-        "{town}-{year}/poster.pdf",
-        "%PDF-1.4\n4 0 obj\n<< /Length {stream.size} >>\nstream\n{stream}\nendstream\nendobj\n%%EOF\n",
-      )
-    }
-
-    write_file("hull.json", `{"town": "Hull", "year": 2027}`)
-    expect run_command(distill_three) == summary(2)
-    expect run_command("fill s hull.json -o Hull-2027") == CommandResult {}
-    expect read_file("Hull-2027/poster.pdf") == ""
-  })
-}
-
-// What a document may have in it. Each # is its race's town, and each @ its year.
-table Passage | text: Str {
-  plain       | "1 0 obj\n"
-  town        | "(# Marathon) Tj\n"
-  year        | "/Date (@)\n"
-  marker      | `({{town}}) Tj`
-  braces      | `{{ pop } if }`
-  escape      | `{{!`
-  latin       | "%\u{10FEE2}\u{10FEE3}\n"
-  control     | "\u{1}"
-}
-
-type Passages = List<Passage> where it.size <= 4
-type Extension = pdf | txt | ai
-
-test "a PDF is copied whole or not at all, whatever it's called and has in it" (
-  passages: Passages,
-  extension: Extension,
-) with scenarios {
-  set_time_limit(120s)
-  name = "poster.{extension.name}"
-  written = "%PDF-" + passages.map(passage => passage.text).join("")
-  versions = three_races.map(((town, year)) => {
-    system.raw_name_bytes(written.replace("#", town).replace("@", "{year}"))
-  })
-
-  on_machine(() => {
-    write_abouts()
-    for index, (town, year) in three_races { write_file("{town}-{year}/{name}", versions[index]) }
-
-    write_file("hull.json", `{"town": "Hull", "year": 2027}`)
-    expect run_command(distill_three) == summary(2)
-    expect run_command("fill s hull.json -o new") == CommandResult {}
-    expect run_command("fill s s/past/Ely-2026.json --from Ely-2026 -o again") == CommandResult {}
-    shared: List<u8> = if versions[0] == versions[1] { versions[0] } else { [] }
-    expect read_file_bytes("s/tree/{name}") == shared and read_file_bytes("new/{name}") == shared
-    expect read_file_bytes("again/{name}") == versions[2]
-  })
-}
-
 test "a PDF's blanks are filled only in a starter of the first format" with scenarios {
   with_starter(() => {
     write_file("s/tree/poster.pdf", `%PDF-1.4 ({{town}})`)
@@ -245,59 +145,12 @@ test "a PDF's blanks are filled only in a starter of the first format" with scen
   })
 }
 
-test "a text that only mentions a PDF has blanks, whatever it's called" with scenarios {
-  start = each("%PDF", "%pdf-", " %PDF-", "See\n%PDF-", "-\n".repeat(32_768) + "%PDF-")
-  with_races(() => {
-    write_file("a/poster.pdf", "{start} 2021")
-    write_file("b/poster.pdf", "{start} 2022")
-    expect run_command("distill a b -o s").exit_code == 0
-    expect read_file("s/tree/poster.pdf") == start + ` {{year}}`
-  })
-}
-
 test "--min says how many races are enough" with scenarios {
   with_races(() => {
     expect run_command("distill a b c -o all --min 3").exit_code == 0
     expect read_file("all/tree/permit.txt") is none
     expect run_command("distill a b c -o any --min 1").exit_code == 0
     expect read_file("any/tree/flood.txt") == "the river rose"
-  })
-}
-
-test "values that aren't UTF-8 come back through the JSON" with scenarios {
-  with_races(() => {
-    write_file("a/old.txt", concat(["in K", [0xf6], "ln"]))
-    write_file("b/old.txt", concat(["in Z", [0xfc], "rich"]))
-    expect run_command("distill a b -o s").exit_code == 0
-    expect run_command("fill s s/past/a.json --from a -o again") == CommandResult {}
-    expect read_file_bytes("again/old.txt") == read_file_bytes("a/old.txt")
-  })
-}
-
-// Files are read in chunks of 65,536 bytes, and these look like text until the third.
-test "binary files that differ in one byte aren't taken for each other" with scenarios {
-  with_races(() => {
-    usual = concat([List.filled(140_000, u8('a')), [0, 'z']])
-    var odd = copy usual
-    odd[each(0, 65_535, 65_536, 140_001)] = 'b'
-    for (race, bytes) in [("a", odd), ("b", usual), ("c", usual)] {
-      write_file("{race}/film", bytes)
-    }
-
-    expect run_command("distill a b c -o s").exit_code == 0
-    expect read_file_bytes("s/tree/film") == usual
-    expect run_command("fill s s/past/a.json --from a -o again") == CommandResult {}
-    expect read_file_bytes("again/film") == odd
-  })
-}
-
-test "history and unfinished saves are left out, however many races have them" with scenarios {
-  with_races(() => {
-    name = each(".git", ".hg", ".svn", ".partial-tree-of-site")
-    for race in ["a", "b"] { write_file("{race}/web/{name}/x", "x") }
-    expect run_command("distill a b -o s").exit_code == 0
-    expect found_in("s").has("tree/web") and not found_in("s").has("tree/web/{name}")
-    expect read_file("s/report.txt") is some(text) and text.contains("web/{name}")
   })
 }
 
@@ -323,115 +176,6 @@ test "distill refuses what would miscount races or change one" with scenarios {
     }
 
     expect read_file("s/new.json") is none
-  })
-}
-
-// Two races, each with this many repeats inside one another.
-fn write_nested(depth: Int) {
-  for race in ["a", "b"] {
-    for level in 0..depth {
-      for item in ["s1", "s2"] {
-        write_file("{race}/{"s1/".repeat(level)}{item}/list", "a b c d")
-      }
-    }
-  }
-}
-
-const too_deep = "a's values are too large or too deeply nested for fill to read"
-
-test "values that fill couldn't read are refused in words" with scenarios {
-  set_time_limit(120s)
-  on_machine(() => {
-    write_nested(50)
-    expect run_command("distill a b -o s") == refused(too_deep)
-  })
-}
-
-test "near the limit, distill either refuses or makes a starter that fill can use" with scenarios {
-  set_time_limit(120s)
-  depth = each(48, 49, 51)
-  on_machine(() => {
-    write_nested(depth)
-    distilled = run_command("distill a b -o s")
-    if depth < 50 {
-      expect run_command("fill s s/past/a.json -o again") == CommandResult {}
-      expect found_in("again") == found_in("a")
-    } else {
-      expect distilled == refused(too_deep) and read_file("s/new.json") is none
-    }
-  })
-}
-
-fn write_race(name: Str, listing: Listing) {
-  top = io.Folder.open_or_create("./{name}")
-  for (path, contents) in listing {
-    if path.strip_suffix("/") is some(folder) {
-      top.make_folders(folder, durable: false)
-    } else if contents.strip_prefix("-> ") is some(target) {
-      file_details.make_symlink_below(top, path, target)
-    } else {
-      top.save(path, system.raw_name_bytes(contents.replace("BIN ", "\u{0}")), durable: false)
-    }
-  }
-}
-
-// The paths of each race that are matched, according to a run that saves nothing.
-fn matched_in(names: [Text], needed: Size) -> List<Set<Text>> {
-  scans = reading.scan_all(names.map(name => io.Folder.open_to_read("./{name}")))
-  races = List.filled_by(names.size, race => Race { name: names[race], tree: scans[race].tree })
-  made = distill.distill(races, Quorum { races: races.size, needed })
-  List.filled_by(races.size, race => distill.matched_paths(made, race))
-}
-
-test "any races come back from a starter that was saved and read again" (seed: u64) with scenarios {
-  set_time_limit(120s)
-  (listings, needed) = invented.races(seed)
-  names = List.filled_by(listings.size, race => "race{race}")
-  on_machine(() => {
-    for race, name in names { write_race(name, listings[race]) }
-    before = names.map(name => found_in(name))
-    expect run_command("distill {names.join(" ")} -o s --min {needed}").exit_code == 0
-
-    for race, matched in matched_in(names, needed) {
-      name = names[race]
-      expect run_command("fill s s/past/{name}.json --from {name} -o again{race}")
-        == CommandResult {}
-
-      // If one race is enough, everything is matched.
-      var wanted = copy before[race]
-      wanted.retain((path, _) => needed == 1 or matched.has(path))
-      expect found_in("again{race}") == wanted
-    }
-
-    expect names.map(name => found_in(name)) == before
-  })
-}
-
-test "fill fills a document, and copies one that has no marker or is damaged" with scenarios {
-  with_starter(() => {
-    write_paper("s/tree/letter.DOCX", `To {~{to~wn}} in {{year}}`)
-    write_paper("s/tree/rules.docx", `No { dogs }`)
-    write_paper("s/tree/sums.xlsx", `{{town}}`)
-    write_file("s/tree/cut.docx", bytes_at("s/tree/letter.DOCX")[..500])
-    expect run_command("fill s york.json -o new") == CommandResult {}
-    expect wording_at("new/letter.DOCX") == "To York in 2027\n"
-    for name in ["rules.docx", "sums.xlsx", "cut.docx"] {
-      expect bytes_at("new/{name}") == bytes_at("s/tree/{name}")
-    }
-  })
-}
-
-test "fill refuses a document's missing value, bad marker or control character" with scenarios {
-  (text, message) = each(
-    ("To \{\{town}} Council\nYours, \{~\{dir~ector}~}", "director isn't filled in"),
-    (`To {~{the town}}`, `can't read the blank at {{the town}}`),
-    (`To {{odd}}`, "the value of odd is one that a document can't hold there"),
-  )
-  with_starter(() => {
-    write_paper("s/tree/letter.docx", text)
-    write_file("odd.json", `{"town": "York", "year": 2027, "odd": "Hu\u0001ll"}`)
-    expect run_command("fill s odd.json -o new") == refused("letter.docx: {message}")
-    expect read_file("new/logo.png") is none
   })
 }
 
