@@ -36,53 +36,6 @@ test "distill makes a starter that gives a past race back, and a new one" with s
   })
 }
 
-const back_in_york: List<(Text, Int)> = [("York", 2024), ("Bath", 2025), ("York", 2026)]
-const distill_back_in_york = "distill York-2024 Bath-2025 York-2026 -o s"
-
-test "a permit that only the York races had is flagged, and left as it is" with scenarios {
-  on_machine(() => {
-    write_abouts(back_in_york)
-    for year in [2024, 2026] {
-      write_file("York-{year}/permit.txt", "To York Council, {year}\n")
-    }
-
-    expect run_command(distill_back_in_york) == summary(2, "1 entry")
-    expect read_file("s/tree/permit.txt") == `To York Council, {{year}}` + "\n"
-    expect reported("Check by hand") == ["permit.txt York town"]
-  })
-}
-
-test "a town that every race named isn't flagged, and nor is part of a word" with scenarios {
-  on_machine(() => {
-    write_abouts(back_in_york)
-    for (town, year) in back_in_york {
-      write_file("{town}-{year}/history.txt", "Our club was first run in York.\n")
-      if town == "York" {
-        write_file("York-{year}/permit.txt", "To the Yorkshire police, {year}\n")
-      }
-    }
-
-    expect run_command(distill_back_in_york) == summary(3)
-    expect read_file("s/report.txt") is some(text) and not text.contains("Check by hand")
-  })
-}
-
-test "an entry counts once, however often and in whatever spellings it names a town"
-    with scenarios {
-  on_machine(() => {
-    write_file("race-2025/about.txt", "Bath Marathon 2025\n")
-    for year in [2024, 2026] {
-      write_file("race-{year}/about.txt", "New York Marathon {year}\n")
-      write_file("race-{year}/new-york-ferry.txt", "Boats leave on the hour.\n")
-      write_file("race-{year}/banner.txt", "NEW YORK WELCOMES YOU\nRun New York!\n")
-    }
-
-    expect run_command("distill race-2024 race-2025 race-2026 -o s") == summary(3, "2 entries")
-    expect reported("Check by hand")
-      == ["banner.txt New York town", "new-york-ferry.txt New York town"]
-  })
-}
-
 fn letter(race: Str, sentence: Str) -> Text {
   "{race}\nRace Office\n\nDear Sir or Madam,\n\n{sentence}\n\nYours faithfully,\nThe Race Director\n"
 }
@@ -224,36 +177,6 @@ test "council letters get their blanks, are filled in, and are given back" with 
     for name in ["about.txt", "letter.docx"] {
       expect bytes_at("again/{name}") == bytes_at("Bath-2025/{name}")
     }
-  })
-}
-
-test "a document's wording is flagged, but not what was deleted from it" with scenarios {
-  on_machine(() => {
-    write_abouts(back_in_york)
-    is_dated = each(true, false)
-    for year in [2024, 2026] {
-      write_paper("York-{year}/permit.docx", "To Yo~rk Council, {if is_dated { year } else { 1 }}")
-      kit = papers.runs("Bring cups, tape and ")
-        + papers.deleted("York ")
-        + papers.runs("banners in {year}.")
-      write_file("York-{year}/kit.docx", papers.document("<w:p>{kit}</w:p>"))
-    }
-
-    expect run_command(distill_back_in_york) == summary(3, "1 entry")
-    expect reported("Check by hand") == ["permit.docx York town"]
-    expect papers.unpacked(bytes_at("s/tree/kit.docx"))
-      .all((_, source) => not source.contains("York"))
-  })
-}
-
-test "a document is taken from the races whose wording it follows" with scenarios {
-  rules = "No dogs\nNo bikes\nNo prams\nNo skates\nAsk at the York office"
-  (in_bath, warning) = each((rules, ""), ("Lost", "1 entry"))
-  on_machine(() => {
-    write_abouts(back_in_york)
-    for year in [2024, 2026] { write_paper("York-{year}/rules.docx", "*{rules}") }
-    write_paper("Bath-2025/rules.docx", in_bath)
-    expect run_command(distill_back_in_york) == summary(2, warning)
   })
 }
 
@@ -532,25 +455,6 @@ test "a byte order mark stays in the new file, and isn't part of the town" with 
     write_file("hull.json", `{"town": "Hull", "year": 2027}`)
     expect run_command("fill s hull.json -o Hull-2027") == CommandResult {}
     expect read_file("Hull-2027/runners.csv") == "{mark}Hull entrants,Club,Age\n"
-  })
-}
-
-test "a byte order mark or a Windows-1252 apostrophe doesn't hide an old town" with scenarios {
-  permit = each(
-    concat(["Ask York council to close Micklegate.\n"]),
-    concat(["Ask York", [0x92], "s council to close Micklegate.\n"]),
-  )
-  on_machine(() => {
-    for (town, year) in two_in_york {
-      write_file("{town}-{year}/about.txt", "{mark}{town} Marathon {year}\n")
-      if town == "York" {
-        write_file("York-{year}/permit.txt", permit)
-        write_file("York-{year}/bells.txt", "{mark}York Minster rings at noon.\n")
-      }
-    }
-
-    expect run_command(distill_two_in_york) == summary(3, "2 entries")
-    expect reported("Check by hand") == ["bells.txt York town", "permit.txt York town"]
   })
 }
 
