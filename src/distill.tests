@@ -2,9 +2,7 @@ import ./invented
 import ./markers { Piece }
 import ./outcomes { distilled, tree_of, values_of }
 import ./samples { Listing }
-import ./styles { Style }
 import ./trees { Source }
-import ./values { Values }
 
 fn race(town: Str, slug: Str, year: Int) -> Listing {
   [
@@ -104,127 +102,6 @@ test "the check doesn't take one unread file for another" {
   expect is_part_of(original, original, 0, "") and not is_part_of(wrong, original, 0, "")
 }
 
-fn stations(year: Int, places: [Str]) -> Listing {
-  var listing = Listing()
-  for index, place in places {
-    number = index + 1
-    listing.push(
-      ("stations/{number}-{place.lower_ascii()}/list", "Station {number}, {year}\nWhere: {place}")
-    )
-  }
-
-  listing
-}
-
-test "a repeated branch is in the starter once, and the year in it is still the race's" {
-  past = [stations(2021, ["Mill", "Quay"]), stations(2022, ["Park", "Dock", "Mill"])]
-  expect tree_of(past) == [
-    (
-      `stations/{{station.number}}-{{station.where|lower}}/list`,
-      `Station {{station.number}}, {{year}}` + "\n" + `Where: {{station.where}}`,
-    ),
-  ]
-  expect values_of(past, 0)
-    == `{"year": "2021","station": [`
-      + `{"number": "1","where": "Mill"},{"number": "2","where": "Quay"}]}`
-}
-
-fn numbered(count: Int, paths: [Str]) -> Listing {
-  List
-    .filled_by(count, index => paths.map(path => (path.replace("#", "{index + 1}"), Text())))
-    .flat_map(listing => listing)
-}
-
-test "branches that repeat in step share their items, which are in numeric order" {
-  paths = ["signs/km#.txt", "stations/station-#/"]
-  past = [numbered(11, paths), numbered(2, paths)]
-  expect tree_of(past)
-    == [(`signs/km{{station.number}}.txt`, ""), (`stations/station-{{station.number}}/`, "")]
-  expect values_of(past, 0).ends_with(`"9"},{"number": "10"},{"number": "11"}]}`)
-}
-
-test "branches that never vary aren't taken to be in step" {
-  same = numbered(2, ["wave-#", "lane-#"])
-  expect tree_of([same, same]) == [(`lane-{{lane.number}}`, ""), (`wave-{{wave.number}}`, "")]
-}
-
-test "a repeat may be inside another" {
-  past = [
-    numbered(2, ["station-#/shift-1", "station-1/shift-2"]),
-    numbered(3, ["station-#/shift-1", "station-#/shift-2"]),
-  ]
-  expect tree_of(past) == [(`station-{{station.number}}/shift-{{shift.number}}`, "")]
-  expect values_of(past, 0)
-    == `{"station": [{"number": "1","shift": [{"number": "1"},{"number": "2"}]},`
-      + `{"number": "2","shift": [{"number": "1"}]}]}`
-}
-
-test "a file at one station in each race finds that station's blanks, and the race's" {
-  past = [
-    stations(2021, ["Mill", "Quay"]) + [("stations/2-quay/medic", "Doctor at 2 in 2021")],
-    stations(2022, ["Park", "Dock"]) + [("stations/1-park/medic", "Doctor at 1 in 2022")],
-  ]
-  expect tree_of(past)[1].1 == `Doctor at {{station.number}} in {{year}}`
-}
-
-test "a file that's named after its station is one entry, even if the course never changes" {
-  past = [2021, 2022].map(year => {
-    stations(year, ["Mill", "Quay"]) + [
-      ("stations/1-mill/mill-crew", "Meet at dawn"),
-      ("stations/2-quay/quay-crew", "Meet at dawn"),
-    ]
-  })
-
-  expect tree_of(past).map(entry => entry.0.cut_last('/').1 else "")
-    == ["list", `{{station.where|lower}}-crew`]
-}
-
-table Stop | title: Str {
-  mill     | "Mill Road"
-  bath     | "Bath Road"
-  quay     | "Old Quay"
-  park     | "Park"
-}
-
-// An entry that every station has, named after that station. Each # is the station's name.
-table Kit | path: Str      | contents: Str {
-  crew    | "#-crew.txt"   | "Crew for #\nMeet at dawn by the van"
-  permit  | "permit-#.txt" | "The council lets us use #"
-  rota    | "#/rota.txt"   | "Two shifts"
-  map     | "#-map.png"    | "BIN map of #"
-  sign    | "#-sign.png"   | "BIN sign for #"
-}
-
-type Course = List<Stop> where it.size <= 3
-type Courses = List<Course> where 2 <= it.size <= 4
-
-test "what every station has is in the starter once, and no station's own name is" (
-  courses: Courses,
-  kits: Set<Kit>,
-  are_folders_named: Bool,
-) {
-  past = List.filled_by(courses.size, race => {
-    var listing = Listing()
-    for index, stop in Set.of(courses[race] + [Stop.quay, Stop.mill]).keys() {
-      slug = Style.slug.spell(stop.title)
-      folder = "stations/station-{index + 1}" + if are_folders_named { "-{slug}" } else { "" }
-      listing.push(("{folder}/list.txt", "Where: {stop.title}\nBring tables, cups and water"))
-      for kit in kits {
-        contents = kit.contents.replace("#", stop.title) + " in {2021 + race}"
-        listing.push(("{folder}/{kit.path.replace("#", slug)}", contents))
-      }
-    }
-
-    listing
-  })
-
-  made = tree_of(past)
-  expect made.size == 1 + kits.size
-  for (path, contents) in made {
-    expect not Stop.all.any(stop => "{path} {contents}".lower_ascii().contains(stop.name))
-  }
-}
-
 test "a town that's found in the text matches names that have nothing else in common" {
   past: List<Listing> = [
     [("about", "Town: York"), ("york.png", "BIN 1"), ("2021.png", "BIN 2"), ("year", "2021")],
@@ -253,55 +130,6 @@ test "last year's results aren't confused with this year's" {
   })
 
   expect tree_of(past).map(entry => entry.0) == ["about", `results-{{year_2}}`, `results-{{year}}`]
-}
-
-fn photos(year: Int, first: Int, last: Int) -> Listing {
-  List.filled_by(last - first + 1, index => ("IMG_{first + index}.jpg", "BIN {year} {index}"))
-}
-
-fn with_year(year: Int, listing: Listing) -> Listing { [(Text("about"), "in {year}")] + listing }
-
-test "the photo whose number is also the year is just one of the photos" {
-  past = [2021, 2022].map(year => with_year(year, photos(year, 1890, 2030)))
-  expect tree_of(past).map(entry => entry.0) == [`IMG_{{img.number}}.jpg`, "about"]
-}
-
-test "this year's picture stays apart from those of the years before" {
-  past = [2021, 2022].map(year => with_year(year, photos(year, 2010, year)))
-  expect tree_of(past).map(entry => entry.0).has(`IMG_{{year}}.jpg`)
-}
-
-// Each # is the item's number, and each @ the race's fee.
-table Series | path: Str         | contents: Str {
-  photos     | "IMG_#.jpg"       | "BIN photo #"
-  forms      | "bib #.txt"       | "Bib: #\nI run at my own risk"
-  folders    | "bib-#/form.txt"  | "Bib: #\nI run at my own risk"
-  priced     | "@-receipt-#.txt" | "Paid in full, with thanks"
-}
-
-fn spelled(text: Str, number: Int, fee: Int) -> Text {
-  text.replace("#", "{number}").replace("@", "{fee}")
-}
-
-type Fee = Int where 90 <= it <= 130
-type Fees = List<Fee> where 2 <= it.size <= 4
-
-test "a numbered series is one entry, whatever facts fall in the midst of it" (
-  series: Series,
-  fees: Fees,
-) {
-  past = List.filled_by(fees.size, race => {
-    fee = fees[race]
-    numbers = List.filled_by(61, index => 80 + index)
-    [(Text("about"), "Fee: {fee}")] + numbers.map(number => {
-      (
-        spelled(series.path, number, fee),
-        spelled(series.contents, number, fee) + " in {2021 + race}",
-      )
-    })
-  })
-
-  expect tree_of(past).size == 2
 }
 
 test "a name keeps its blanks if they fit in a file's name, and only then" {

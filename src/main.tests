@@ -36,56 +36,6 @@ test "distill makes a starter that gives a past race back, and a new one" with s
   })
 }
 
-fn letter(race: Str, sentence: Str) -> Text {
-  "{race}\nRace Office\n\nDear Sir or Madam,\n\n{sentence}\n\nYours faithfully,\nThe Race Director\n"
-}
-
-test "one race's extra letter doesn't lose those that every race sent" with scenarios {
-  usual = [
-    ("council", "Please close the High Street and the ring road from six until three."),
-    ("police", "We ask for twelve officers at the junctions marked on the map."),
-    ("hospital", "Our medical tent will send any serious case to your emergency ward."),
-  ]
-
-  on_machine(() => {
-    write_abouts()
-    for (town, year) in three_races {
-      race = "{town} Marathon {year}"
-      for (name, sentence) in usual {
-        write_file("{town}-{year}/letters/{name}.txt", letter(race, sentence))
-      }
-    }
-
-    extra = "May we borrow the playing field for parking on the day?"
-    write_file("Ely-2026/letters/school.txt", letter("Ely Marathon 2026", extra))
-    expect run_command(distill_three) == summary(5)
-    for (name, sentence) in usual {
-      expect read_file("s/tree/letters/{name}.txt")
-        == letter(`{{town}} Marathon {{year}}`, sentence)
-    }
-  })
-}
-
-test "sponsors who return are still one repeat" with scenarios {
-  on_machine(() => {
-    write_abouts()
-    for (town, year) in three_races {
-      race = "{town} Marathon {year}"
-      var sponsors: List<(Str, Str)> = [("Acme", "gold"), ("Bolt", "silver")]
-      if town == "Bath" { sponsors.push(("Cato", "bronze")) }
-      if town == "Ely" { sponsors.push(("Dune", "gold")) }
-      for (name, tier) in sponsors {
-        write_file(
-          "{town}-{year}/sponsors/{name.lower_ascii()}.txt",
-          "Agreement with {name}\nfor {race}\nTier: {tier}\nPayment is due in thirty days.\n",
-        )
-      }
-    }
-
-    expect run_command(distill_three) == summary(3)
-  })
-}
-
 test "a PDF's blanks are filled only in a starter of the first format" with scenarios {
   with_starter(() => {
     write_file("s/tree/poster.pdf", `%PDF-1.4 ({{town}})`)

@@ -1,10 +1,13 @@
-import random { Rng }
-import ./distill { Race }
+import server/scenarios { run_command, write_file }
+import ./machine { distill_three, summary, three_races, write_abouts }
+import ./main { on_machine }
 import ./matching
-import ./samples { Listing, word }
+import ./outcomes { tree_of, values_of }
+import ./samples { Listing }
+import ./styles { Style }
 
 // Returns the names of the repeat's items, among the entries of `folder`.
-fn items(races: [Listing], folder: Str = "") -> Text {
+pub fn items(races: [Listing], folder: Str = "") -> Text {
   members = matching.children(
     List.filled_by(races.size, race => {
       Member {
@@ -64,152 +67,192 @@ test "a map that a station has in every race isn't lost to a repeat" {
   expect items([stations, stations]) == ""
 }
 
-// What a letter's name has after its addressee. Each @ is the race's year, and each # its town.
-table Suffix | text: Str | is_numbered: Bool {
-  nothing    | ""        | false
-  year       | "-@"      | false
-  town       | "-#"      | false
-  number     | "-7"      | true
-  old_year   | "-1999"   | true
-  both       | "-@-7"    | true
-}
+test "sponsors who return are still one repeat" with scenarios {
+  on_machine(() => {
+    write_abouts()
+    for (town, year) in three_races {
+      race = "{town} Marathon {year}"
+      var sponsors: List<(Str, Str)> = [("Acme", "gold"), ("Bolt", "silver")]
+      if town == "Bath" { sponsors.push(("Cato", "bronze")) }
+      if town == "Ely" { sponsors.push(("Dune", "gold")) }
+      for (name, tier) in sponsors {
+        write_file(
+          "{town}-{year}/sponsors/{name.lower_ascii()}.txt",
+          "Agreement with {name}\nfor {race}\nTier: {tier}\nPayment is due in thirty days.\n",
+        )
+      }
+    }
 
-// `copies` has the words of the letter's own sentence, in each race that sent it.
-data Letter { to: Text, suffix: Suffix, copies: Map<Int, List<Text>> }
-
-const towns: List<Text> = ["York", "Bath", "Hull", "Ripon", "Leeds"]
-
-const letterhead = "Race Office\nMarket Place\nDear Sir or Madam\nWe write about our marathon\n"
-  + "Thank you for all your help\nYours faithfully\nThe Director\n"
-
-// Each race's copy has most of about eight words, and may say one twice.
-fn invent_letter(edit rng: Rng, index: Int, races: Int) -> Letter {
-  words = List.filled_by(rng.between(6, 11), at => word(100 * index + at))
-  var copies = Map<Int, List<Text>>()
-  for race in 0..races {
-    if rng.chance(0.2) { continue }
-    copies[race] = words.filter(_ => rng.chance(0.9)) + words.first_items(rng.below(2))
-  }
-
-  Letter { to: word(9000 + index), suffix: Suffix.all[rng.below(Suffix.all.size)], copies }
-}
-
-fn Letter.path(self, race: Int) -> Text {
-  "letters/{@to}{@suffix.text.replace("@", "{2021 + race}").replace("#", towns[race])}.txt"
-}
-
-// A slow model of the rule, which tries every set of races.
-fn Letter.should_stay(self, quorum: Quorum) -> Bool {
-  not @suffix.is_numbered and List.filled_by(1 << quorum.races, bits => bits).any(bits => {
-    races = @copies.keys().filter(race => (bits >> race) & 1 == 1)
-    copies = races.map(race => @copies.get(race) else [])
-    races.size >= max(2, quorum.needed)
-      and Set.of(copies[0]).count(own => copies.all(other => other.has(own))) >= 8
+    expect run_command(distill_three) == summary(3)
   })
 }
 
-// Each race also sends this many letters that no other does.
-type Extras = Int where 0 <= it <= 4
+fn stations(year: Int, places: [Str]) -> Listing {
+  var listing = Listing()
+  for index, place in places {
+    number = index + 1
+    listing.push(
+      ("stations/{number}-{place.lower_ascii()}/list", "Station {number}, {year}\nWhere: {place}")
+    )
+  }
 
-test "a letter stays its own entry just if enough races share eight of its own words" (
-  seed: u64,
-  extras: Extras,
+  listing
+}
+
+test "a repeated branch is in the starter once, and the year in it is still the race's" {
+  past = [stations(2021, ["Mill", "Quay"]), stations(2022, ["Park", "Dock", "Mill"])]
+  expect tree_of(past) == [
+    (
+      `stations/{{station.number}}-{{station.where|lower}}/list`,
+      `Station {{station.number}}, {{year}}` + "\n" + `Where: {{station.where}}`,
+    ),
+  ]
+  expect values_of(past, 0)
+    == `{"year": "2021","station": [`
+      + `{"number": "1","where": "Mill"},{"number": "2","where": "Quay"}]}`
+}
+
+fn numbered(count: Int, paths: [Str]) -> Listing {
+  List
+    .filled_by(count, index => paths.map(path => (path.replace("#", "{index + 1}"), Text())))
+    .flat_map(listing => listing)
+}
+
+test "branches that repeat in step share their items, which are in numeric order" {
+  paths = ["signs/km#.txt", "stations/station-#/"]
+  past = [numbered(11, paths), numbered(2, paths)]
+  expect tree_of(past)
+    == [(`signs/km{{station.number}}.txt`, ""), (`stations/station-{{station.number}}/`, "")]
+  expect values_of(past, 0).ends_with(`"9"},{"number": "10"},{"number": "11"}]}`)
+}
+
+test "branches that never vary aren't taken to be in step" {
+  same = numbered(2, ["wave-#", "lane-#"])
+  expect tree_of([same, same]) == [(`lane-{{lane.number}}`, ""), (`wave-{{wave.number}}`, "")]
+}
+
+test "a repeat may be inside another" {
+  past = [
+    numbered(2, ["station-#/shift-1", "station-1/shift-2"]),
+    numbered(3, ["station-#/shift-1", "station-#/shift-2"]),
+  ]
+  expect tree_of(past) == [(`station-{{station.number}}/shift-{{shift.number}}`, "")]
+  expect values_of(past, 0)
+    == `{"station": [{"number": "1","shift": [{"number": "1"},{"number": "2"}]},`
+      + `{"number": "2","shift": [{"number": "1"}]}]}`
+}
+
+test "a file at one station in each race finds that station's blanks, and the race's" {
+  past = [
+    stations(2021, ["Mill", "Quay"]) + [("stations/2-quay/medic", "Doctor at 2 in 2021")],
+    stations(2022, ["Park", "Dock"]) + [("stations/1-park/medic", "Doctor at 1 in 2022")],
+  ]
+  expect tree_of(past)[1].1 == `Doctor at {{station.number}} in {{year}}`
+}
+
+test "a file that's named after its station is one entry, even if the course never changes" {
+  past = [2021, 2022].map(year => {
+    stations(year, ["Mill", "Quay"]) + [
+      ("stations/1-mill/mill-crew", "Meet at dawn"),
+      ("stations/2-quay/quay-crew", "Meet at dawn"),
+    ]
+  })
+
+  expect tree_of(past).map(entry => entry.0.cut_last('/').1 else "")
+    == ["list", `{{station.where|lower}}-crew`]
+}
+
+table Stop | title: Str {
+  mill     | "Mill Road"
+  bath     | "Bath Road"
+  quay     | "Old Quay"
+  park     | "Park"
+}
+
+// An entry that every station has, named after that station. Each # is the station's name.
+table Kit | path: Str      | contents: Str {
+  crew    | "#-crew.txt"   | "Crew for #\nMeet at dawn by the van"
+  permit  | "permit-#.txt" | "The council lets us use #"
+  rota    | "#/rota.txt"   | "Two shifts"
+  map     | "#-map.png"    | "BIN map of #"
+  sign    | "#-sign.png"   | "BIN sign for #"
+}
+
+type Course = List<Stop> where it.size <= 3
+type Courses = List<Course> where 2 <= it.size <= 4
+
+test "what every station has is in the starter once, and no station's own name is" (
+  courses: Courses,
+  kits: Set<Kit>,
+  are_folders_named: Bool,
 ) {
-  var rng = random.new(seed)
-  count = Size(rng.between(2, towns.size))
-  quorum = Quorum { races: count, needed: Size(rng.between(1, count)) }
-  letters = List.filled_by(rng.between(1, 4), index => invent_letter(edit rng, index, count))
-  races = List.filled_by(count, race => {
+  past = List.filled_by(courses.size, race => {
     var listing = Listing()
-    for letter in letters {
-      words = letter.copies.get(race) else continue
-      listing.push((letter.path(race), "{letterhead}{words.join(" ")}\n"))
+    for index, stop in Set.of(courses[race] + [Stop.quay, Stop.mill]).keys() {
+      slug = Style.slug.spell(stop.title)
+      folder = "stations/station-{index + 1}" + if are_folders_named { "-{slug}" } else { "" }
+      listing.push(("{folder}/list.txt", "Where: {stop.title}\nBring tables, cups and water"))
+      for kit in kits {
+        contents = kit.contents.replace("#", stop.title) + " in {2021 + race}"
+        listing.push(("{folder}/{kit.path.replace("#", slug)}", contents))
+      }
     }
-
-    for extra in 0..extras {
-      listing.push(("letters/{word(8000 + 10 * race + extra)}.txt", letterhead))
-    }
-
-    Race { name: "{towns[race]}-{2021 + race}", tree: samples.tree(listing, race) }
-  })
-
-  groups = distill.distill(races, quorum).matches.map(matched => matched.group.members)
-  for letter in letters {
-    paths = letter.copies.map((race, _) => letter.path(race))
-    stays = groups.any(members => members.map(member => member.path) == paths)
-
-    // With fewer extras there may be no repeat for a letter to join.
-    if letter.should_stay(quorum) or extras == 4 { expect stays == letter.should_stay(quorum) }
-  }
-}
-
-fn sentence(first: Int, count: Int) -> Text {
-  List.filled_by(count, at => word(first + at)).join(" ") + "\n"
-}
-
-// Whether the entry `name` is in a repeat. Every race has it, with `own` after the letterhead, and
-// two letters that no other race has. Each @ is the race's year.
-fn is_folded(name: Str, own: Str, folders: [Str], others: Str = "", inside: Str = "") -> Bool {
-  races = List.filled_by(folders.size, race => {
-    listing: Listing = [
-      ("about", "Year: {2021 + race}"),
-      ("out/{name.replace("@", "{2021 + race}")}{inside}", letterhead + own),
-      ("out/{word(8000 + race)}.txt{inside}", letterhead + others),
-      ("out/{word(8100 + race)}.txt{inside}", letterhead + others),
-    ]
-
-    Race { name: folders[race], tree: samples.tree(listing, race) }
-  })
-
-  made = distill.distill(races, Quorum.majority(races.size))
-  made.matches.any(matched => matched.group.members.size == 3 * races.size)
-}
-
-test "a letter needs eight different words that most of its look-alikes lack" {
-  folders: List<Str> = ["a", "b"]
-  expect not is_folded("council.txt", sentence(0, 8), folders)
-  expect is_folded("council.txt", sentence(0, 7) + sentence(0, 7).upper_ascii() + "1 2", folders)
-  expect is_folded("council.txt", sentence(0, 8), folders, others: sentence(7, 1))
-  expect not is_folded("council.txt", "-\n".repeat(20_000) + sentence(0, 8), folders)
-  expect is_folded("council.txt", sentence(0, 8), folders, inside: "/page")
-}
-
-test "a race's year is the one in its folder's name, or else its blank's" {
-  expect not is_folded("council-@.txt", sentence(0, 8), ["2021 York", "Bath 2022"])
-  expect not is_folded("council-@.txt", sentence(0, 8), ["a", "b"])
-  expect not is_folded("council-2021.txt", sentence(0, 8), ["York-2021", "Bath-2021"])
-  expect is_folded("council-@.txt", sentence(0, 8), ["York-2022", "Bath-2023"])
-}
-
-test "among forty races, a letter's words are compared without trying every set of races" {
-  var rng = random.new(1)
-  share = each(0.5, 0.9)
-  cluster = List.filled_by(40, race => {
-    own = List.filled_by(200, at => word(at)).filter(_ => rng.chance(share)).join(" ")
-    files: Listing = [("council", own), (word(8000 + race), letterhead)]
-    files.map(((name, text)) => Member {
-      race,
-      row: race,
-      path: name,
-      name,
-      entry: Frozen.of(Entry { mode: 0o644, body: :text(text) }),
-    })
-  })
-
-  expect letters.find(cluster.flat_map(members => members), Quorum.majority(40)).size
-    == if share > 0.5 { 40 } else { 0 }
-}
-
-test "documents form a repeat by their wording, and a letter among them stays apart" {
-  races = List.filled_by(2, race => {
-    listing: Listing = [
-      ("council.docx", "DOC {letterhead}{sentence(0, 8)}"),
-      ("{word(8000 + race)}.docx", "DOC {letterhead}"),
-      ("{word(8100 + race)}.docx", "DOC {letterhead}"),
-    ]
 
     listing
   })
 
-  expect items(races) == "iaaa.docx ibaa.docx iaab.docx ibab.docx"
+  made = tree_of(past)
+  expect made.size == 1 + kits.size
+  for (path, contents) in made {
+    expect not Stop.all.any(stop => "{path} {contents}".lower_ascii().contains(stop.name))
+  }
+}
+
+fn photos(year: Int, first: Int, last: Int) -> Listing {
+  List.filled_by(last - first + 1, index => ("IMG_{first + index}.jpg", "BIN {year} {index}"))
+}
+
+fn with_year(year: Int, listing: Listing) -> Listing { [(Text("about"), "in {year}")] + listing }
+
+test "the photo whose number is also the year is just one of the photos" {
+  past = [2021, 2022].map(year => with_year(year, photos(year, 1890, 2030)))
+  expect tree_of(past).map(entry => entry.0) == [`IMG_{{img.number}}.jpg`, "about"]
+}
+
+test "this year's picture stays apart from those of the years before" {
+  past = [2021, 2022].map(year => with_year(year, photos(year, 2010, year)))
+  expect tree_of(past).map(entry => entry.0).has(`IMG_{{year}}.jpg`)
+}
+
+// Each # is the item's number, and each @ the race's fee.
+table Series | path: Str         | contents: Str {
+  photos     | "IMG_#.jpg"       | "BIN photo #"
+  forms      | "bib #.txt"       | "Bib: #\nI run at my own risk"
+  folders    | "bib-#/form.txt"  | "Bib: #\nI run at my own risk"
+  priced     | "@-receipt-#.txt" | "Paid in full, with thanks"
+}
+
+fn spelled(text: Str, number: Int, fee: Int) -> Text {
+  text.replace("#", "{number}").replace("@", "{fee}")
+}
+
+type Fee = Int where 90 <= it <= 130
+type Fees = List<Fee> where 2 <= it.size <= 4
+
+test "a numbered series is one entry, whatever facts fall in the midst of it" (
+  series: Series,
+  fees: Fees,
+) {
+  past = List.filled_by(fees.size, race => {
+    fee = fees[race]
+    numbers = List.filled_by(61, index => 80 + index)
+    [(Text("about"), "Fee: {fee}")] + numbers.map(number => {
+      (
+        spelled(series.path, number, fee),
+        spelled(series.contents, number, fee) + " in {2021 + race}",
+      )
+    })
+  })
+
+  expect tree_of(past).size == 2
 }
