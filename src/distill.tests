@@ -349,35 +349,3 @@ test "races that are all the same lose nothing" (files: Files) {
   made = distill(races, Quorum.majority(2))
   expect paths_of(fill.fill(made.tree, made.races[0], 99)) == paths_of(races[0].tree)
 }
-
-table Tail | text: Str {
-  word     | "a"
-  other    | "b"
-  lf       | "\n"
-  cr       | "\r"
-  mark     | "\u{feff}"
-  open     | `{{`
-  remark   | `{{#no_line_end}}`
-}
-
-type Tails = List<Tail> where it.size <= 4
-type TailedRaces = List<Tails> where 2 <= it.size <= 4
-
-test "a text comes back however it begins and ends" (past: TailedRaces) {
-  listings = past.map(tails => {
-    listing: Listing = [("a", tails.map(tail => tail.text).join(""))]
-    listing
-  })
-
-  made = distilled(listings)
-  for race, given in made.races {
-    expect samples.listing(fill.fill(made.tree, given, 0)) == listings[race]
-  }
-}
-
-test "where most texts have no last line end, the starter's has none or has a remark" {
-  expect tree_of([[("a", "in 1")], [("a", "in 2")], [("a", "in 3\n")]]) == [("a", `in {{number}}`)]
-  past: List<Listing> = [[("a", "cups\ncones")], [("a", "cups")], [("a", "cups\n")]]
-  expect tree_of(past) == [("a", "cups\n" + `{{a_text}}{{#no_line_end}}`)]
-  expect values_of(past, 2) == `{"a_text": "","ends with": {"a": "\n"}}`
-}

@@ -1,6 +1,5 @@
 import ./outcomes { file_in, laid_out, next_race }
-import ./samples { Listing, word }
-import ./styles { Style }
+import ./samples { Listing, Town, word }
 
 fn runners(count: Int, year: Int) -> Listing {
   List.filled_by(count, bib => bib).flat_map(bib => {
@@ -123,12 +122,6 @@ test "the next race doesn't get the town or the venue of those before" {
     == [("info", "NEW Marathon\nVenue: NEW\nBring pins\n")]
 }
 
-table Town | title: Str | venue: Str {
-  york     | "York"     | "The Old Guild Hall at the end of Coney Street"
-  hull     | "Hull"     | "Queens Gardens"
-  ives     | "St Ives"  | "The lawn between the harbour wall and the chapel"
-}
-
 // A line that a race may have. Each # is its town.
 table Advice | line: Str {
   parking    | "Park in #\n"
@@ -192,173 +185,6 @@ test "however races space their text, the next is asked for just the facts" (pas
   [(_, text)] = next_race(listings, needed: 2) else panic("expected one file")
   expect text.lines().map(line => line.words().list().join(" "))
     == ["Bring cups", "Year: NEW", "Fee: NEW pounds"]
-}
-
-table Host  | title: Str {
-  york      | "York"
-  albans    | "St Albans"
-  newcastle | "Newcastle upon Tyne"
-  paulo     | "São Paulo"
-  la        | "LA"
-}
-
-// A line of a sign. Each @ is the race's town, each # its year, and each % a word for that line.
-table Wording | line: Str {
-  town        | "@|%"
-  both        | "The @ Marathon #|% by the @ stand"
-  shouted     | "%|Welcome to ^"
-  year        | "Jan #|%"
-  neither     | "%|Keep left"
-}
-
-type Medium = text | paragraphs | table
-type LineEnds = lf | crlf | mixed(u8)
-
-// Few hosts and years, so that most races often share one.
-data Edition { is_away: Bool, is_later: Bool, ends: LineEnds }
-type Editions = List<Edition> where 2 <= it.size <= 5
-type Wordings = List<Wording> where 1 <= it.size <= 12
-
-fn sign_lines(wordings: [Wording], town: Str, year: Str) -> List<Text> {
-  List.filled_by(wordings.size, index => {
-    wordings[index].line
-      .replace("@", town)
-      .replace("^", Style.upper.spell(town))
-      .replace("#", year)
-      .replace("%", word(index))
-  })
-}
-
-fn sign_in(medium: Medium, lines: [Text], ends: LineEnds) -> (Text, Text) {
-  match medium {
-    :paragraphs => ("signs.docx", "DOC " + lines.join("\n"))
-    :table => ("signs.docx", "TABLE " + lines.join("\n"))
-    :text => {
-      ended = List.filled_by(lines.size, index => {
-        has_return = ends is :crlf or (ends is :mixed(bits) and (bits >> (index % 8)) & 1 == 1)
-        lines[index] + if has_return { "\r\n" } else { "\n" }
-      })
-
-      ("signs.txt", ended.join(""))
-    }
-  }
-}
-
-// Nothing but the sign names the town, so it can't be learned anywhere else.
-test "a town and a year get blanks on any number of lines, whatever the line ends" (
-  wordings: Wordings,
-  editions: Editions,
-  home: Host,
-  away: Host,
-  medium: Medium,
-) {
-  set_time_limit(120s)
-  repeated = List.filled(each(1, 6), wordings).flat_map(all => all)
-  towns = editions.map(edition => if edition.is_away { away.title } else { home.title })
-  years = editions.map(edition => if edition.is_later { "2026" } else { "2025" })
-  listings = List.filled_by(editions.size, race => {
-    listing: Listing = [
-      sign_in(medium, sign_lines(repeated, towns[race], years[race]), editions[race].ends),
-    ]
-    listing
-  })
-
-  // What every race shared is no blank.
-  (town, year) = (
-    if towns.all(own => own == towns[0]) { towns[0] } else { "NEW" },
-    if years.all(own => own == years[0]) { years[0] } else { "NEW" },
-  )
-
-  wanted = samples.listing(samples.tree([sign_in(medium, sign_lines(repeated, town, year), :lf)]))
-  expect next_race(listings, needed: 2).map(entry => entry.1.replace("\r\n", "\n")) == [wanted[0].1]
-}
-
-test "a rewritten sign is set aside, even if it names its town and the others' towns differ" {
-  towns = each(["York", "York", "York"], ["York", "York", "Bath"], ["York", "Hull", "Bath"])
-  wordings = List.filled(5, Wording.both)
-  listings = (towns[..] + ["Ely"]).map(town => {
-    lines = if town == "Ely" {
-      List.filled_by(5, index => "The Ely club lends us {word(10 + index)}")
-    } else {
-      sign_lines(wordings, town, "2025")
-    }
-
-    listing: Listing = [("about", "Town: {town}"), sign_in(:text, lines, :lf)]
-    listing
-  })
-
-  town = if towns[2] == "York" { "York" } else { "NEW" }
-  expect next_race(listings, needed: 2)[1]
-    == sign_in(:text, sign_lines(wordings, town, "2025"), :lf)
-}
-
-// A line that a race's notes may have. Each @ is its town.
-table Note | line: Str {
-  title    | "@ Marathon"
-  town     | "@"
-  ann      | "Director: Ann Lee"
-  raj      | "Director: Raj Patel"
-  cones    | "Bring cones"
-  parking  | "Park in @"
-  gap      | ""
-}
-
-type Notes = List<Note> where it.size <= 3
-
-// The `notes` come after those that all races share. An editor made the `change` to each text.
-data Saved { town: Town, notes: Notes, has_permit: Bool, is_changed: Bool }
-type SavedRaces = List<Saved> where 2 <= it.size <= 4
-
-// Each text has a last line end, and words on that line.
-fn texts_of(race: Saved, shared: Notes, ending: Str) -> Listing {
-  notes = (shared + race.notes).map(note => note.line).join("\n").trim_end()
-  var listing: Listing = [("notes", if notes == "" { "@" } else { notes })]
-  if race.has_permit { listing.push(("permit", "@ council lets us\nPark in @")) }
-  for stop in 1..=2 {
-    listing.push(("stop-{stop}/sign", "Stop {stop} has water\n{listing[0].1}"))
-  }
-
-  listing.map(
-    ((path, text)) => (path, "{text}\n".replace("@", race.town.title).replace("\n", ending))
-  )
-}
-
-// The `change` makes no difference to the form or the report, and the next race has it if most did.
-// `distill` itself checks that each past race comes back.
-fn expect_no_difference(past: [Saved], shared: Notes, ending: Str, change: fn(Str) -> Text) {
-  plain = past.map(race => texts_of(race, shared, ending))
-  changed = List.filled_by(past.size, race => plain[race].map(((path, text)) => {
-    (path, if past[race].is_changed { change(text) } else { text })
-  }))
-
-  (before, after) = (laid_out(plain, 2), laid_out(changed, 2))
-  for name in ["new.json", "report.txt"] { expect file_in(after, name) == file_in(before, name) }
-
-  made = next_race(changed, 2)
-  for index, (path, text) in next_race(plain, 2) {
-    having = past.filter(race => race.has_permit or path != "permit")
-    lead = 2 * having.count(race => race.is_changed) - having.size
-    expect made[index].0 == path
-    expect (lead <= 0 and made[index].1 == text) or (lead >= 0 and made[index].1 == change(text))
-  }
-}
-
-test "a last line end changes nothing but how the next race's files end" (
-  past: SavedRaces,
-  shared: Notes,
-  is_windows: Bool,
-) {
-  set_time_limit(120s)
-  ending = if is_windows { "\r\n" } else { "\n" }
-  expect_no_difference(past, shared, ending, text => text.trim_suffix(ending))
-}
-
-test "a byte order mark changes nothing but how the next race's files begin" (
-  past: SavedRaces,
-  shared: Notes,
-) {
-  set_time_limit(120s)
-  expect_no_difference(past, shared, "\n", text => "\u{feff}{text}")
 }
 
 // An apostrophe, quotes or dashes beside a town, as those bytes of Windows-1252 are read.

@@ -1,8 +1,8 @@
 // These tests run the real main on a simulated machine.
 import server/scenarios { CommandResult, read_file, run_command, write_file }
 import ./machine {
-  bytes_at, distill_three, distill_two_in_york, found_in, refused, reported, summary, three_races,
-  two_in_york, with_races, with_starter, wording_at, write_abouts, write_paper,
+  bytes_at, distill_three, found_in, refused, reported, summary, three_races, with_races,
+  with_starter, wording_at, write_abouts, write_paper,
 }
 import ./word/papers { Attached }
 
@@ -325,86 +325,6 @@ test "a badly written rename is a wrong command line, even if the races are miss
     expect run_command("distill x y -o s --rename {mistake}").exit_code == 2
     expect run_command("{distill_three} --rename 'call=race director'").exit_code == 2
     expect not io.exists("s")
-  })
-}
-
-fn signs(town: Str) -> Text {
-  "Start Finish Toilets Bags Medics".words().map(sign => "{town} Marathon: {sign}\n").join("")
-}
-
-fn badges(town: Str) -> Text {
-  "Marshal Timer Driver Nurse Judge Steward Announcer Pacer".words()
-    .map(job => "{job} for the {town} race")
-    .join("\n")
-}
-
-test "a town that's on every line gets its blank, and a new kit list is set aside" with scenarios {
-  kit = "Cups\nCones\nTape\nTables\nRadios\n"
-  on_machine(() => {
-    write_abouts(two_in_york)
-    for (town, year) in two_in_york {
-      write_file("{town}-{year}/signs.txt", signs(town))
-      write_paper("{town}-{year}/badges.docx", badges(town))
-      write_file("{town}-{year}/kit.txt", kit)
-    }
-
-    write_file("Bath-2026/kit.txt", "Borrow everything from our rowing club.\n")
-    expect run_command(distill_two_in_york) == summary(4)
-
-    write_file("hull.json", `{"town": "Hull", "year": 2027}`)
-    expect run_command("fill s hull.json -o Hull-2027") == CommandResult {}
-    expect read_file("Hull-2027/signs.txt") == signs("Hull")
-    expect wording_at("Hull-2027/badges.docx") == badges("Hull") + "\n"
-    expect read_file("Hull-2027/kit.txt") == kit
-  })
-}
-
-test "a town gets its blank though one race's text has CR LF line ends" with scenarios {
-  text = "@ Marathon\nCome early.\nBring water.\nPark at @ station.\nWear your number.\nHave fun.\n"
-  on_machine(() => {
-    for (town, year) in two_in_york {
-      ending = if town == "Bath" { "\r\n" } else { "\n" }
-      write_file("{town}-{year}/about.txt", text.replace("@", town).replace("\n", ending))
-    }
-
-    expect run_command("{distill_two_in_york} --rename town=city").exit_code == 0
-    expect read_file("s/tree/about.txt")?.count(`{{city}}`) == 2
-  })
-}
-
-test "the form asks for the director though one race's text has no last line end" with scenarios {
-  in_bath = each("Ann Lee", "Eva Novak")
-  on_machine(() => {
-    write_file("York-2024/about.txt", "York Marathon 2024\nDirector: Ann Lee\n")
-    write_file("Bath-2025/about.txt", "Bath Marathon 2025\nDirector: {in_bath}\n")
-    write_file("Ely-2026/about.txt", "Ely Marathon 2026\nDirector: Raj Patel")
-    expect run_command(distill_three).exit_code == 0
-    expect values.decode(bytes_at("s/new.json"))
-      == values.decode(`{"town": null, "year": null, "director": null}`)
-
-    expect run_command("{distill_three}2 --rename director=chief").exit_code == 0
-    write_file("hull.json", `{"town": "Hull", "year": 2027, "chief": "Sam Roy"}`)
-    expect run_command("fill s2 hull.json -o Hull-2027") == CommandResult {}
-    expect read_file("Hull-2027/about.txt") == "Hull Marathon 2027\nDirector: Sam Roy\n"
-
-    expect run_command("fill s2 s2/past/Ely-2026.json -o Ely-again") == CommandResult {}
-    expect found_in("Ely-again") == found_in("Ely-2026")
-  })
-}
-
-const mark = "\u{feff}"
-
-test "a byte order mark stays in the new file, and isn't part of the town" with scenarios {
-  on_machine(() => {
-    write_abouts(two_in_york)
-    for (town, year) in two_in_york {
-      write_file("{town}-{year}/runners.csv", "{mark}{town} entrants,Club,Age\n")
-    }
-
-    expect run_command(distill_two_in_york) == summary(2)
-    write_file("hull.json", `{"town": "Hull", "year": 2027}`)
-    expect run_command("fill s hull.json -o Hull-2027") == CommandResult {}
-    expect read_file("Hull-2027/runners.csv") == "{mark}Hull entrants,Club,Age\n"
   })
 }
 

@@ -9,6 +9,12 @@ import ./word/papers
 
 pub type Listing = List<(Text, Text)>
 
+pub table Town | title: Str | venue: Str {
+  york         | "York"     | "The Old Guild Hall at the end of Coney Street"
+  hull         | "Hull"     | "Queens Gardens"
+  ives         | "St Ives"  | "The lawn between the harbour wall and the chapel"
+}
+
 pub fn tree(listing: Listing, origin: Size = 0) -> Tree {
   var top = Tree()
   for (path, contents) in listing {
