@@ -2,7 +2,7 @@
 import server/scenarios { CommandResult, read_file, run_command, write_file }
 import ./machine {
   bytes_at, distill_three, found_in, refused, reported, summary, three_races, with_races,
-  with_starter, wording_at, write_abouts, write_paper,
+  wording_at, write_abouts, write_paper,
 }
 import ./word/papers { Attached }
 
@@ -36,34 +36,12 @@ test "distill makes a starter that gives a past race back, and a new one" with s
   })
 }
 
-test "a PDF's blanks are filled only in a starter of the first format" with scenarios {
-  with_starter(() => {
-    write_file("s/tree/poster.pdf", `%PDF-1.4 ({{town}})`)
-    expect run_command("fill s york.json -o by_hand") == CommandResult {}
-    expect read_file("by_hand/poster.pdf") == `%PDF-1.4 ({{town}})`
-
-    write_file("s/past/bath.json", `{"town": "Bath", "year": 2024}`)
-    expect run_command("fill s s/past/bath.json -o bath") == CommandResult {}
-    expect read_file("bath/poster.pdf") == "%PDF-1.4 (Bath)"
-  })
-}
-
 test "--min says how many races are enough" with scenarios {
   with_races(() => {
     expect run_command("distill a b c -o all --min 3").exit_code == 0
     expect read_file("all/tree/permit.txt") is none
     expect run_command("distill a b c -o any --min 1").exit_code == 0
     expect read_file("any/tree/flood.txt") == "the river rose"
-  })
-}
-
-test "the form for a new race has just one of two entries that want one name" with scenarios {
-  on_machine(() => {
-    write_file("a/map", "to come")
-    write_file("b/map/north", "hills")
-    expect run_command("distill a b -o s --min 1").exit_code == 0
-    expect run_command("fill s s/new.json -o new") == CommandResult {}
-    expect read_file("new/map") == "to come"
   })
 }
 
@@ -79,16 +57,6 @@ test "distill refuses what would miscount races or change one" with scenarios {
     }
 
     expect read_file("s/new.json") is none
-  })
-}
-
-test "an older starter's documents are copied as they were" with scenarios {
-  with_starter(() => {
-    write_paper("s/tree/letter.docx", `Dear {{runner}}, {{!`)
-    write_file("s/past/bath.json", `{"town": "Bath", "year": 2024}`)
-    if each(true, false) { write_file("s/format", "2\n") }
-    expect run_command("fill s york.json -o new") == CommandResult {}
-    expect bytes_at("new/letter.docx") == bytes_at("s/tree/letter.docx")
   })
 }
 

@@ -2,9 +2,10 @@ import server/scenarios { run_command, write_file }
 import ./machine { distill_three, summary, three_races, write_abouts }
 import ./main { on_machine }
 import ./matching
-import ./outcomes { tree_of, values_of }
-import ./samples { Listing }
+import ./outcomes { laid_out, next_race, tree_of, values_of }
+import ./samples { Listing, word }
 import ./styles { Style }
+import ./trees { Tree }
 
 // Returns the names of the repeat's items, among the entries of `folder`.
 pub fn items(races: [Listing], folder: Str = "") -> Text {
@@ -255,4 +256,64 @@ test "a numbered series is one entry, whatever facts fall in the midst of it" (
   })
 
   expect tree_of(past).size == 2
+}
+
+fn runners(count: Int, year: Int) -> Listing {
+  List.filled_by(count, bib => bib).flat_map(bib => {
+    listing: Listing = [
+      ("runners/bib-{bib}/entry.txt", "Bib: {bib}\nI run at my own risk"),
+      ("runners/bib-{bib}/{word(bib)}.jpg", "BIN {year} {bib}"),
+    ]
+    listing
+  })
+}
+
+test "a runner's photo isn't listed for every other runner, or given to a new one" {
+  past = [runners(50, 2021), runners(50, 2022)]
+  values_text = Map.of_pairs(samples.listing(laid_out(past, 2))).get("past/race0.json") else ""
+  expect 1 <= values_text.count("{word(7)}.jpg") <= 3
+  expect next_race(past, 2).map(entry => entry.0) == ["runners/bib-NEW/entry.txt"]
+}
+
+// What only some runners have in their folders. Each # is a word that's theirs.
+table Extra | paths: Str        | contents: Str {
+  picture   | "#.jpg"           | "BIN #"
+  letter    | "#.txt"           | "# # #"
+  folder    | "#/#.png"         | "BIN #"
+  repeat    | "#-1.gif #-2.gif" | "BIN #"
+}
+
+type Sharers = Int where 1 <= it <= 3
+
+// Each extra belongs to this many `sharers`, in each of two races.
+fn entrants(count: Int, extras: Set<Extra>, sharers: Sharers) -> List<Listing> {
+  List.filled_by(2, race => {
+    var listing = Listing()
+    for bib in 0..count {
+      own = word(bib / sharers)
+      listing.push(("runners/bib-{bib}/entry.doc", "Bib: {bib}\nI run at my own risk"))
+      for extra in extras {
+        for path in extra.paths.replace("#", own).words() {
+          contents = extra.contents.replace("#", own) + " {race} {bib}"
+          listing.push(("runners/bib-{bib}/{path}", contents))
+        }
+      }
+    }
+
+    listing
+  })
+}
+
+fn bytes_in(tree: Tree) -> Int { samples.listing(tree).sum(entry => entry.1.size) }
+
+test "a starter grows in step with its races, and a new item gets what most items had" (
+  extras: Set<Extra>,
+  sharers: Sharers,
+  is_one_enough: Bool,
+) {
+  set_time_limit(120s)
+  needed: Size = if is_one_enough { 1 } else { 2 }
+  (few, many) = (entrants(12, extras, sharers), entrants(48, extras, sharers))
+  expect bytes_in(laid_out(many, needed)) < 5 * bytes_in(laid_out(few, needed))
+  expect next_race(few, needed).map(entry => entry.0) == ["runners/bib-NEW/entry.doc"]
 }
