@@ -1,13 +1,21 @@
+import io
 import random
 import system
+import server/scenarios { CommandResult, read_file, run_command, write_file }
 import ./distill { Race }
 import ./fill
 import ./form
 import ./invented
+import ./machine {
+  bytes_at, distill_three, found_in, refused, reported, summary, three_races, wording_at,
+  write_abouts, write_paper,
+}
+import ./main { on_machine }
 import ./quorum { Quorum }
 import ./samples { Listing }
 import ./starter { Starter }
 import ./values { Values }
+import ./word/papers
 
 // Returns the starter's paths, or why it's refused.
 fn outcome(listings: [Listing], chosen: Str, needed: Size = 2) -> Text {
@@ -123,7 +131,7 @@ test "a name that's one blank stays so, even if a rename would make room" {
   expect outcome(past, each("", "year=y")) == `{{xxxxxxxxxxxxxxxx_text}}`
 }
 
-// A slow model, from the ticket's words. It edits a finished starter's text, as the user would.
+// A slow model of the rule in README.md. It edits a finished starter's text, as the user would.
 fn new_name(chosen: Renames, list: Str?, name: Str) -> Text {
   chosen.get(if list is some(outer) { "{outer}.{name}" } else { Text(name) }) else name
 }
@@ -284,4 +292,150 @@ test "generated renames are often accepted, for lists and items too, and sometim
 
   expect clashes >= 3
   for kind in ["list", "item", "race"] { expect accepted.count(own => own == kind) >= 5 }
+}
+
+fn about(race: Str, fee: Str, director: Str, braces: Str = `{{`) -> Text {
+  "{race}\nEntry is £{fee}.\nCall {director} with any question.\n"
+    + "Dear {braces}call}}, keep your number.\n"
+}
+
+fn council_letter(town: Str, director: Str) -> Text {
+  "To {town} Council\nPlease close the roads for our race.\nCall {director} with any question."
+}
+
+fn with_directors(scene: fn()) {
+  on_machine(() => {
+    for index, (town, year) in three_races {
+      (fee, director) = [("40", "Ann Lee"), ("45", "Raj Patel"), ("49", "Eva Novak")][index]
+      write_file("{town}-{year}/about.txt", about("{town} Marathon {year}", fee, director))
+      write_paper("{town}-{year}/letter-{year}.docx", council_letter(town, "~*{director}~"))
+    }
+
+    scene()
+  })
+}
+
+test "a renamed blank has its new name everywhere, and a race's own words stay" with scenarios {
+  with_directors(() => {
+    expect run_command("{distill_three} --rename call=director --rename number=fee") == summary(2)
+    expect read_file("s/tree/about.txt")
+      == about(`{{town}} Marathon {{year}}`, `{{fee}}`, `{{director}}`, braces: `{{!`)
+    expect wording_at(`s/tree/letter-{{year}}.docx`)
+      == council_letter(`{{town}}`, `{{director}}`) + "\n"
+    expect values.decode(bytes_at("s/new.json"))
+      == values.decode(`{"town": null, "year": null, "fee": null, "director": null}`)
+    expect reported("Blanks")[3..] == ["fee 40 45 49", "director Ann Lee Raj Patel Eva Novak"]
+
+    write_file("hull.json", `{"town": "Hull", "year": "2027", "fee": "52", "director": "Sam Roy"}`)
+    expect run_command("fill s hull.json -o Hull-2027") == CommandResult {}
+    expect read_file("Hull-2027/about.txt") == about("Hull Marathon 2027", "52", "Sam Roy")
+    expect wording_at("Hull-2027/letter-2027.docx") == council_letter("Hull", "Sam Roy") + "\n"
+
+    write_file("stale.json", `{"town": "Hull", "year": "2027", "fee": "52", "call": "Sam Roy"}`)
+    expect run_command("fill s stale.json -o again")
+      == refused("about.txt: director isn't filled in")
+  })
+}
+
+test "a rename reaches each part of a document's wording, and no other text in it" with scenarios {
+  hidden = papers.hiding_places.map(place => place.replace("@", `{{town}}`)).join("")
+  on_machine(() => {
+    write_abouts()
+    for (town, year) in three_races {
+      body = papers.table_of(["town|{town}"])
+        + "<w:p>{papers.text_box("At {town}")}{papers.linked("Map")}{hidden}</w:p>"
+        + "<w:p>{papers.field("HYPERLINK \"b.org/{town}\"", "Site")}</w:p>"
+      write_file("{town}-{year}/a.docx", papers.document(body + papers.with_header, [
+        papers.header("{town} office"),
+        papers.link_to("a.org/{town.lower_ascii()}"),
+      ]))
+    }
+
+    expect run_command(distill_three) == summary(2)
+    expect run_command("{distill_three}2 --rename town=place") == summary(2)
+    (before, after) = (wording_at("s/tree/a.docx"), wording_at("s2/tree/a.docx"))
+    expect before.count(`{{town`) == 5 and after == before.replace(`{{town`, `{{place`)
+
+    (had, has) =
+      (papers.unpacked(bytes_at("s/tree/a.docx")), papers.unpacked(bytes_at("s2/tree/a.docx")))
+    expect has.map((_, source) => source.count(`{{place`)).sum() == 5
+    expect has.map((name, source) => (name, source.replace(`{{place`, `{{town`)))
+      == had.map((name, source) => (name, source))
+    expect papers.body_of(bytes_at("s2/tree/a.docx")).contains(`descr='{{town}} map'`)
+  })
+}
+
+fn kit(number: Str, place: Str, km: Str) -> Text {
+  "Station {number} at {place}, km {km}\nBring cups and two tables.\n"
+}
+
+fn with_stations(scene: fn()) {
+  courses: List<List<(Text, Text)>> = [
+    [("Mill Road", "5"), ("Quay", "12")],
+    [("Abbey Gate", "6"), ("Canal Bridge", "14"), ("Racecourse", "21")],
+    [("High Street", "7"), ("Old Station", "15")],
+  ]
+
+  on_machine(() => {
+    write_abouts()
+    for race, (town, year) in three_races {
+      write_file("{town}-{year}/map-{year}.png", "\u{0}map of {town}")
+      for index, (place, km) in courses[race] {
+        folder = "{index + 1}-{place.lower_ascii().replace(" ", "-")}"
+        write_file("{town}-{year}/stations/{folder}/kit.txt", kit("{index + 1}", place, km))
+      }
+    }
+
+    scene()
+  })
+}
+
+test "a list, an item's blank and the year are renamed in names and in past/" with scenarios {
+  with_stations(() => {
+    options = "--rename station=stop --rename station.number_2=km --rename year=season"
+    expect run_command("{distill_three} {options}") == summary(5)
+    expect read_file(`s/tree/map-{{season}}.png`) == ""
+    expect read_file(`s/tree/stations/{{stop.number}}-{{stop.name|slug}}/kit.txt`)
+      == kit(`{{stop.number}}`, `{{stop.name}}`, `{{stop.km}}`)
+    expect reported("Blanks for each stop")[0] == "number name km"
+
+    expect run_command("fill s s/past/Bath-2025.json --from Bath-2025 -o again") == CommandResult {}
+    expect found_in("again") == found_in("Bath-2025")
+
+    write_file(
+      "hull.json",
+      `{"town": "Hull", "season": "2027", "stop": [{"number": "1", "name": "The Deep", "km": "8"},`
+        + ` {"number": "2", "name": "East Park", "km": "17"}]}`,
+    )
+    expect run_command("fill s hull.json -o Hull-2027") == CommandResult {}
+    expect read_file("Hull-2027/stations/1-the-deep/kit.txt") == kit("1", "The Deep", "8")
+  })
+}
+
+test "a rename of what the starter lacks is refused, and nothing is made" with scenarios {
+  unknown = each("phone=mobile", "phone=phone", "Call=x", "director=x", "town.call=x")
+  with_directors(() => {
+    expect run_command("{distill_three} --rename call=director --rename {unknown}")
+      == refused("--rename {unknown}: the starter has no such blank or list")
+    expect not io.exists("s")
+  })
+}
+
+test "a rename to another blank's name is refused, and nothing is made" with scenarios {
+  with_directors(() => {
+    expect run_command("{distill_three} --rename call=town")
+      == refused("--rename call=town: town and call would have the same name")
+    expect not io.exists("s")
+  })
+}
+
+test "a badly written rename is a wrong command line, even if the races are missing"
+    with scenarios {
+  mistake = each("call", "=boss", "call=", "call=a=b", "call=a.b", "call=a --rename call=a")
+  with_directors(() => {
+    expect run_command("{distill_three} --rename {mistake}").exit_code == 2
+    expect run_command("distill x y -o s --rename {mistake}").exit_code == 2
+    expect run_command("{distill_three} --rename 'call=race director'").exit_code == 2
+    expect not io.exists("s")
+  })
 }
