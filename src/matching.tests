@@ -1,3 +1,6 @@
+import server/scenarios { run_command }
+import ./machine { distill_three, summary, three_races, wording_at, write_abouts, write_paper }
+import ./main { on_machine }
 import ./samples { Listing }
 
 // Returns each group as the names of its members.
@@ -86,4 +89,18 @@ test "renamed documents are matched by their wording, or else by their bytes" {
   ]
 
   expect matched(races, 2) == ["a.docx b.docx", "council.docx roads.docx"]
+}
+
+test "a letter that was renamed each year is matched by its wording" with scenarios {
+  on_machine(() => {
+    write_abouts()
+    for index, (town, year) in three_races {
+      name = ["council", "roads", "closure"][index]
+      write_paper("{town}-{year}/{name}.docx", "To {town} Council\nPlease close the ring road.")
+    }
+
+    expect run_command(distill_three) == summary(2)
+    expect wording_at(`s/tree/{{name}}.docx`)
+      == "To \{\{town}} Council\nPlease close the ring road.\n"
+  })
 }
