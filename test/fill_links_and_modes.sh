@@ -1,5 +1,5 @@
 #!/bin/sh
-# Tries the built program, $PROGRAM, on what a simulated disk can't show: real links, modes and pipes.
+# Fills a starter with what a simulated disk can't show: real links, modes and pipes.
 set -eu
 umask 022
 
