@@ -1,5 +1,7 @@
+import io
 import server/scenarios { CommandResult, read_file, run_command, write_file }
 import ./machine { bytes_at, refused, with_starter, wording_at, write_paper }
+import ./main { on_machine }
 import ./samples { Listing }
 
 fn filled(starter: Listing, json: Str) -> Listing {
@@ -134,5 +136,53 @@ test "fill refuses a document's missing value, bad marker or control character" 
     write_file("odd.json", `{"town": "York", "year": 2027, "odd": "Hu\u0001ll"}`)
     expect run_command("fill s odd.json -o new") == refused("letter.docx: {message}")
     expect read_file("new/logo.png") is none
+  })
+}
+
+fn with_stations(scene: fn()) {
+  on_machine(() => {
+    write_file("s/tree/about.txt", `{{town}} Marathon` + "\n")
+    write_file("s/tree/kit.txt", "Cups\n" + `{{extra}}{{#no_line_end}}`)
+    write_file(`s/tree/stations/{{station.number}}/sign.txt`, `Water {{station.number}}` + "\n")
+    write_file(`s/tree/stations/{{station.number}}/medic.txt`, "Two beds\n")
+    scene()
+  })
+}
+
+test "the values may put a file in at one station, and say how a text begins and ends"
+    with scenarios {
+  medic = `["stations/{{station.number}}/medic.txt"]`
+  given = `{"town": "Hull", "extra": "Cones\n", "leave out": `
+    + medic
+    + `, "station": [{"number": 1}, {"number": 2, "put in": `
+    + medic
+    + `}], `
+    + `"begins with": {"about.txt": "\ufeff"}, "ends with": {"about.txt": "\r\n"}}`
+  with_stations(() => {
+    write_file("hull.json", given)
+    expect run_command("fill s hull.json -o new") == CommandResult {}
+    expect read_file("new/stations/1/sign.txt") == "Water 1\n"
+    expect read_file("new/stations/1/medic.txt") is none
+    expect read_file("new/stations/2/medic.txt") == "Two beds\n"
+    expect read_file("new/about.txt") == "\u{feff}Hull Marathon\r\n"
+    expect read_file("new/kit.txt") == "Cups\nCones"
+  })
+}
+
+test "an item that would lead out, or a mistyped path, makes nothing" with scenarios {
+  (given, message) = each(
+    (
+      `"station": [{"number": "../../up"}]`,
+      `stations/{{station.number}}: "../../up" can't be a file's name`,
+    ),
+    (
+      `"station": [], "ends with": {"abuot.txt": ""}`,
+      "abuot.txt: the values list this path, but the starter doesn't have it",
+    ),
+  )
+  with_stations(() => {
+    write_file("odd.json", `{"town": "Hull", "extra": "", ` + given + `}`)
+    expect run_command("fill s odd.json -o new") == refused(message)
+    expect not io.exists("new") and not io.exists("up")
   })
 }

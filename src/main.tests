@@ -1,6 +1,6 @@
 // The command line as a whole. A rule's own tests are filed under its subject, such as form.tests.
 import server/scenarios { CommandResult, read_file, run_command, write_file }
-import ./machine { refused, with_races }
+import ./machine { distill_three, found_in, refused, with_races, write_abouts }
 
 // Tests of any subject can run the real main through this. machine.tests has their other helpers.
 pub fn on_machine(scene: fn()) { scenarios.run(main, autostart: false, scene) }
@@ -53,5 +53,30 @@ test "distill refuses what would miscount races or change one" with scenarios {
     }
 
     expect read_file("s/new.json") is none
+  })
+}
+
+test "a starter with only what every race had isn't changed by runs that are refused"
+    with scenarios {
+  on_machine(() => {
+    write_abouts()
+    for race in ["York-2024", "Bath-2025"] {
+      write_file("{race}/permit.txt", "Please close the roads.\n")
+    }
+
+    expect run_command("{distill_three} --min 3") == CommandResult {
+      stdout: "The starter has 1 entry, each found in at least 3 of 3 races.\n"
+        + "Read report.txt in it, and fill in a copy of new.json for the next race.\n",
+    }
+
+    before = found_in("s")
+    expect before.keys().filter(path => path.starts_with("tree/")) == ["tree/about.txt"]
+
+    expect run_command(distill_three) == refused("s already exists")
+    expect run_command("{distill_three}2 --rename year=town")
+      == refused("--rename year=town: town and year would have the same name")
+    expect run_command("distill York-2024 Bath-2025 ./York-2024 -o s2")
+      == refused("York-2024 is the same folder as ./York-2024, or inside it")
+    expect found_in("s") == before and not io.exists("s2")
   })
 }

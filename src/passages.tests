@@ -1,7 +1,7 @@
 import server/scenarios { CommandResult, run_command, write_file }
 import ./distill { Race }
 import ./fill
-import ./machine { bytes_at, reported, wording_at }
+import ./machine { bytes_at, reported, wording_at, write_paper }
 import ./main { on_machine }
 import ./outcomes
 import ./redraft { paper_in, races_with, towns, word_of }
@@ -316,5 +316,30 @@ test "a link whose words don't stay is dropped, and the report says so" with sce
       == ["a.docx link https://run.org/2025 Ely-2025", "a.docx link https://run.org/2026 Bath-2026"]
     expect run_command("fill s s/new.json -o Hull-2027") == CommandResult {}
     expect papers.body_of(bytes_at("Hull-2027/a.docx")) == before + after
+  })
+}
+
+test "a heading stays before its table, though the link before it is dropped" with scenarios {
+  rest = lines("Prices") + table_of(["Adults pay 30"])
+  on_machine(() => {
+    write_paper("York-2024/a.docx", "York Marathon 2024\nCome early.\nHave fun.")
+    for (town, year) in [("Ely", 2025), ("Bath", 2026)] {
+      body = lines("{town} Marathon {year}\nCome early.")
+        + "<w:p>{papers.linked("Enter the {town} race")}</w:p>{rest}{lines("Have fun.")}"
+      write_file("{town}-{year}/a.docx", document(body, [
+        papers.link_to("https://run.example/{year}"),
+      ]))
+    }
+
+    expect run_command(distill_york_first).exit_code == 0
+    body = papers.body_of(bytes_at("s/tree/a.docx"))
+    expect body.ends_with(
+      "Prices</w:t></w:r></w:p>" + table_of(["Adults pay 30"]) + lines("Have fun.")
+    )
+    expect not body.contains("hyperlink")
+    expect reported("Dropped from documents") == [
+      "a.docx link https://run.example/2025 Ely-2025",
+      "a.docx link https://run.example/2026 Bath-2026",
+    ]
   })
 }

@@ -99,6 +99,20 @@ test "a picture needs the same bytes in enough races, under any name" {
   expect papers.unpacked(bytes).keys().filter(name => name.ends_with("png")) == ["word/media/c.png"]
 }
 
+test "a picture's link goes with its sound, if too few races have that, and is reported" {
+  body = "<w:p><w:r><w:drawing><a:hlinkClick r:id='l'><a:snd r:embed='s'/></a:hlinkClick>"
+    + "</w:drawing></w:r></w:p>"
+  made = distilled(["ding", "dong"].map(sound => {
+    document(body, [
+      papers.link_to("a.org"),
+      Attached { id: "s", kind: "audio", name: "s.wav", contents: sound },
+    ])
+  }))
+
+  expect not papers.body_of(paper_in(made.tree).bytes).contains("hlinkClick")
+  expect made.matches.any(matched => matched.dropped.get(("link", "a.org"))?.size == 2)
+}
+
 test "a document that never changed is copied as it is, unless it has braces" {
   comments = [Attached { id: "c", kind: "comments", name: "comments.xml", contents: "Hm" }]
   plain = document(lines("No dogs"), comments)
