@@ -293,7 +293,7 @@ unpack to 250 MB of XML take a minute and 5 GB.
 cuts each group's names and texts apart from their `edges`, which gives a `draft`. `marking` binds
 its places to `blanks` and names them, and `starter` writes their `markers`. `distill` does all that
 twice, the second time knowing the `facts` of each race and item, and again if a name came out too
-long. If there are `renames`, `renaming` puts them in the last marking, and the starter is written
+long. If there are `chosen_names`, `renaming` puts them in the last marking, and the starter is written
 once more. Then `distill` looks for `leftovers` of past races. `layout` adds the `report`, the
 `form` and the values, and `saving` writes them. The gate doesn't run slow/huge.sh.
 

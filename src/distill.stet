@@ -10,7 +10,7 @@ import ./leftovers
 import ./marking
 import ./naming
 import ./quorum { Quorum }
-import ./renames { Renames }
+import ./chosen_names { Renames }
 import ./renaming
 import ./starter { Match, Starter }
 import ./tokens
@@ -113,7 +113,11 @@ fn check_still_fits(made: Starter, renamed: Starter, chosen: Renames) {
   for index, after in renamed.matches {
     before = made.matches[index]
     if is_crowded(after) {
-      fail renames.refusal(chosen, renames.names_in(name_of(before)), :long_name(before.path))
+      fail chosen_names.refusal(
+        chosen,
+        chosen_names.names_in(name_of(before)),
+        :long_name(before.path),
+      )
     }
 
     // A document that its markers make too large to read would be left empty.
@@ -121,11 +125,11 @@ fn check_still_fits(made: Starter, renamed: Starter, chosen: Renames) {
       var names = List<Text>()
       trees.walk(made.tree, (path, entry) => {
         if path == before.path and entry.body.words() is some(text) {
-          names = renames.names_in(text)
+          names = chosen_names.names_in(text)
         }
       })
 
-      fail renames.refusal(chosen, names, :large_document(before.path))
+      fail chosen_names.refusal(chosen, names, :large_document(before.path))
     }
   }
 }

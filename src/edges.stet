@@ -3,11 +3,11 @@
 // neither is ever a blank. A race that's unusual says so in its values.
 import ./quorum { Member }
 
-pub const mark = "\u{feff}"
+pub const byte_order_mark = "\u{feff}"
 
-pub fn without_mark(text: Str) -> Str {
+pub fn without_byte_order_mark(text: Str) -> Str {
   var rest = text
-  while rest.strip_prefix(mark) is some(after) { rest = after }
+  while rest.strip_prefix(byte_order_mark) is some(after) { rest = after }
   rest
 }
 
@@ -39,13 +39,13 @@ pub fn all_ended(versions: [Str]) -> List<Text> {
 
 // What most races' versions of a file have. With `ends_alike`, all that were compared end in LF, or
 // all in CR LF.
-pub data Usual { has_mark: Bool, lacks_end: Bool, ends_alike: Bool }
+pub data Usual { has_byte_order_mark: Bool, lacks_end: Bool, ends_alike: Bool }
 
 pub fn usual(members: [Member], compared: [Text]) -> Usual {
   Usual {
-    has_mark: in_most_races(members, text => text.starts_with(mark)),
+    has_byte_order_mark: in_most_races(members, text => text.starts_with(byte_order_mark)),
     lacks_end: in_most_races(members, text => {
-      if without_mark(text).is_empty() { none } else { lacks_end(text) }
+      if without_byte_order_mark(text).is_empty() { none } else { lacks_end(text) }
     }),
     ends_alike: compared.all(text => style_of(text) == style_of(compared[0])),
   }
@@ -76,12 +76,12 @@ pub fn Usual.applied(self, written: Str) -> Text {
 }
 
 fn Usual.start(self) -> Str {
-  if @has_mark { mark } else { "" }
+  if @has_byte_order_mark { byte_order_mark } else { "" }
 }
 
 // Returns what a race's values have to say that its text begins with, if anything.
 pub fn Usual.own_start(self, text: Str) -> Str? {
-  start = text[..text.size - without_mark(text).size]
+  start = text[..text.size - without_byte_order_mark(text).size]
   if start == @start() { none } else { start }
 }
 
@@ -89,14 +89,14 @@ const line_end_bytes = ascii_set("\r\n")
 
 // Returns the same for how it ends.
 pub fn Usual.own_end(self, text: Str) -> Str? {
-  if without_mark(text).is_empty() or lacks_end(text) == @lacks_end { return none }
+  if without_byte_order_mark(text).is_empty() or lacks_end(text) == @lacks_end { return none }
   text[text.trim_end_chars(line_end_bytes).size..]
 }
 
 // `filled` was made from the starter's text, `written`. A race's own start takes the place of its
 // mark, and its own end that of its last line ends.
 pub fn finished(take filled: Text, written: Str, own_start: Str?, own_end: Str?) -> Text {
-  if own_start is some(start) { filled = start + without_mark(filled) }
+  if own_start is some(start) { filled = start + without_byte_order_mark(filled) }
   if own_end is some(end) { return filled.trim_end_chars(line_end_bytes) + end }
   if written.ends_with(no_end_remark) { without_end(filled) } else { filled }
 }

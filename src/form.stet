@@ -1,5 +1,5 @@
-// The values for a new race to fill in. No fact is carried over, so that last year's town can't
-// slip through. A passage of lines starts as most races had it, if they're enough, or else empty.
+// The values for a new race to fill in. A blank within a line is asked for. A passage of lines
+// starts as most races had it, or else empty, so it may still name one of their people.
 import ./facts { Facts }
 import ./naming
 import ./quorum { Quorum }

@@ -13,7 +13,7 @@ import ./fill
 import ./layout
 import ./quorum { Quorum }
 import ./reading
-import ./renames
+import ./chosen_names
 import ./report
 import ./saving
 import ./trees { Mode, Tree }
@@ -78,7 +78,10 @@ fn run_distill(folders: [cli.File], options: Distill) {
   claim before distill.distill(_, _, _) { are_separate(folders) }
 
   quorum = choose_quorum(folders.size, options.min)
-  chosen = renames.from_pairs(options.rename) catch e { fail cli.invalid("starter", e.message) }
+  chosen = chosen_names.from_pairs(options.rename) catch e {
+    fail cli.invalid("starter", e.message)
+  }
+
   origins = folders.map(folder => io.Folder.open_to_read(folder.path()))
   for folder in folders { check_output(options.out, folder) }
   check_separate(folders)
@@ -238,7 +241,7 @@ fn main() -> u8 {
     warn(match failure {
       cli.Error(mistake) => return cli.report(mistake)
       Refusal(refusal) => refusal.message
-      renames.Refused(refused) => refused.message()
+      chosen_names.Refused(refused) => refused.message()
       distill.TooMuch(e) => "{e.race}'s values are too large or too deeply nested for fill to read"
       io.Error(cause) => cause.unquoted()
     })

@@ -6,10 +6,10 @@ import ./tokens
 import ./word/outline { Area, Kind }
 
 // The areas directly inside one area of a version, and that version's facts.
-pub data Side { areas: [Frozen<Area>], known: read Facts }
+pub data Siblings { areas: [Frozen<Area>], known: read Facts }
 
 // Returns the position among `other` of each of `own` that has a counterpart. No two have the same.
-pub fn pair(own: Side, other: Side) -> Map<Size, Size> {
+pub fn pair(own: Siblings, other: Siblings) -> Map<Size, Size> {
   var pairs = Map<Size, Size>()
   others = positions_by_kind(other)
   for kind, mine in positions_by_kind(own) {
@@ -31,9 +31,9 @@ pub fn pair(own: Side, other: Side) -> Map<Size, Size> {
   pairs
 }
 
-fn positions_by_kind(side: Side) -> Map<Kind, List<Size>> {
+fn positions_by_kind(siblings: Siblings) -> Map<Kind, List<Size>> {
   var found = Map<Kind, List<Size>>()
-  for position, area in side.areas {
+  for position, area in siblings.areas {
     found.get_or_insert(if area.kind is :link(_) { :link(none) } else { area.kind }, [])
       .push(position)
   }
@@ -48,13 +48,13 @@ data Sketch { wording: Text, masked: u64, label: u64?, words: Set<u64> }
 // In a longer table, a bare number in the first cell is a runner's place, and no label.
 const max_numbered_rows = 12
 
-fn sketches(side: Side, positions: [Size]) -> Map<Size, Sketch> {
+fn sketches(siblings: Siblings, positions: [Size]) -> Map<Size, Sketch> {
   Map.of(positions, position => {
-    area = side.areas[position]
+    area = siblings.areas[position]
     wording = area.wording()
-    masked = without_facts(wording, side.known)
+    masked = without_facts(wording, siblings.known)
     first = if area.kind is :row | :table { area.inner.first()?.wording() else "" } else { "" }
-    label = without_facts(first.trim(), side.known)
+    label = without_facts(first.trim(), siblings.known)
     has_label = if positions.size > max_numbered_rows {
       tokens.word_count(label) > 0
     } else {

@@ -8,7 +8,7 @@ fn rows_of(rows: [Str]) -> List<Frozen<Area>> {
 // Returns the counterpart of each of York's areas among Bath's, or - for none.
 fn paired(york: [Frozen<Area>], bath: [Frozen<Area>]) -> Text {
   known = facts.learn([Map.of_pairs([(0, Text("York")), (1, Text("Bath Spa"))])], 2)
-  pairs = pair(Side { areas: york, known: known[0] }, Side { areas: bath, known: known[1] })
+  pairs = pair(Siblings { areas: york, known: known[0] }, Siblings { areas: bath, known: known[1] })
   List.filled_by(york.size, at => pairs.get(at).map(other => "{other}") else "-").join("")
 }
 
@@ -53,10 +53,10 @@ test "no row is the counterpart of two, and a table is its own counterpart" (
   })
 
   known = Facts.new()
-  sides = tables.map(areas => Side { areas, known })
-  pairs = pair(sides[0], sides[1])
+  siblings = tables.map(areas => Siblings { areas, known })
+  pairs = pair(siblings[0], siblings[1])
   expect Set.of(pairs.values()).size == pairs.size
-  own = pair(sides[0], sides[0])
+  own = pair(siblings[0], siblings[0])
   expect own.size == tables[0].size and own.all((position, other) => position == other)
 }
 

@@ -20,47 +20,47 @@ pub data Paragraphs { texts: List<Text>, tables: List<Table>, fixtures: List<Fix
 
 // A marker takes the place of these bytes of the last text. If there are none, it may have to stand
 // `ahead_of` a fixture that begins there.
-pub data Blank { start: Size, end: Size, values: List<Text>, ahead_of: Id? = none }
+pub data Cutout { start: Size, end: Size, values: List<Text>, ahead_of: Id? = none }
 
 // `beside` has the values of the blanks that need a new paragraph, next to a table.
-pub data Layout { blanks: List<Blank> = [], beside: Map<(Id, Side), List<Text>> = Map() }
+pub data Arrangement { cutouts: List<Cutout> = [], beside: Map<(Id, Side), List<Text>> = Map() }
 
 // The versions of an area. `texts` has all of each one's paragraphs, and `known` each race's facts.
 pub data Versions { members: [Member], texts: [Str], quorum: Quorum, known: [Frozen<Facts>] }
 
-// Returns a layout for each of the area's stretches.
-pub fn lay_out(stretches: [Paragraphs], versions: Versions) -> List<Layout> {
-  places = stretches.map(stretch => places_in(stretch, versions))
+// Returns an arrangement for each of the area's stretches.
+pub fn arrange(stretches: [Paragraphs], versions: Versions) -> List<Arrangement> {
+  differences = stretches.map(stretch => differences_in(stretch, versions))
   var arranger = Arranger { versions }
   for index, stretch in stretches {
-    for place in places[index] {
-      if place.passage is some(passage) { arranger.survey(stretch, passage) }
+    for difference in differences[index] {
+      if difference.passage is some(passage) { arranger.survey(stretch, passage) }
     }
   }
 
   List.filled_by(stretches.size, index => {
-    var layout = Layout {}
-    for place in places[index] {
-      if place.passage is some(passage) and arranger.needs_cutting(stretches[index], passage) {
-        arranger.cut(stretches[index], passage, edit layout)
+    var arrangement = Arrangement {}
+    for difference in differences[index] {
+      if difference.passage is some(passage) and arranger.needs_cutting(stretches[index], passage) {
+        arranger.cut(stretches[index], passage, edit arrangement)
       } else {
-        layout.blanks.push(place.blank)
+        arrangement.cutouts.push(difference.cutout)
       }
     }
 
-    layout
+    arrangement
   })
 }
 
 // Returns the last text with its blanks, as parts. It's only for the last version that those spell
 // the text.
-pub fn Layout.parts(self, stretch: Paragraphs) -> List<Part> {
+pub fn Arrangement.parts(self, stretch: Paragraphs) -> List<Part> {
   text = stretch.last()
   var parts = List<Part>(), at = 0
-  for blank in @blanks {
-    if at < blank.start { parts.push(:same(text[at..blank.start])) }
-    parts.push(:varies(blank.values))
-    at = blank.end
+  for cutout in @cutouts {
+    if at < cutout.start { parts.push(:same(text[at..cutout.start])) }
+    parts.push(:varies(cutout.values))
+    at = cutout.end
   }
 
   if at < text.size - 1 { parts.push(:same(text[at..text.size - 1])) }
@@ -69,10 +69,10 @@ pub fn Layout.parts(self, stretch: Paragraphs) -> List<Part> {
 
 // Whether a link on these bytes of the last text would be on just them, or on what fills them in.
 // That rules out a blank that crosses its edge, and a passage, which may start empty.
-pub fn Layout.spares(self, start: Int, end: Int) -> Bool {
-  rest = @blanks[@blanks.partition_point(blank => blank.end <= start)..]
-  rest[..rest.partition_point(blank => blank.start < end)].all(blank => {
-    start <= blank.start and blank.end <= end and not blank.values.any(value => value.has('\n'))
+pub fn Arrangement.spares(self, start: Int, end: Int) -> Bool {
+  rest = @cutouts[@cutouts.partition_point(cutout => cutout.end <= start)..]
+  rest[..rest.partition_point(cutout => cutout.start < end)].all(cutout => {
+    start <= cutout.start and cutout.end <= end and not cutout.values.any(value => value.has('\n'))
   })
 }
 
@@ -82,35 +82,45 @@ pub fn Paragraphs.last(self) -> Str { @texts[@texts.size - 1] }
 type Passage = List<(Size, Size)>
 
 // Where the versions vary. It has a passage unless it's within a line.
-data Place { blank: Blank, passage: Passage? }
+data Difference { cutout: Cutout, passage: Passage? }
 
-fn places_in(stretch: Paragraphs, versions: Versions) -> List<Place> {
+fn differences_in(stretch: Paragraphs, versions: Versions) -> List<Difference> {
   parts = align.align_paragraphs(
     stretch.texts.map(text => text[..text.size - 1]),
     versions.members.map(member => versions.known[member.race]),
   )
 
-  var places = List<Place>(), starts = List.filled(stretch.texts.size, Size(0))
+  var differences = List<Difference>(), starts = List.filled(stretch.texts.size, Size(0))
   for index, part in parts {
     match part {
       :same(text) => for edit start in starts { start += text.size }
       :varies(values) => {
-        places.push(place_at(stretch, starts, values, is_final: index == parts.size - 1))
+        differences.push(difference_at(stretch, starts, values, is_final: index == parts.size - 1))
         for version, value in values { starts[version] += value.size }
       }
     }
   }
 
-  places
+  differences
 }
 
-fn place_at(stretch: Paragraphs, starts: [Size], values: [Text], is_final: Bool) -> Place {
+fn difference_at(
+  stretch: Paragraphs,
+  starts: [Size],
+  values: [Text],
+  is_final: Bool,
+) -> Difference {
   last = values.size - 1
-  blank = Blank { start: starts[last], end: starts[last] + values[last].size, values: copy values }
+  cutout = Cutout {
+    start: starts[last],
+    end: starts[last] + values[last].size,
+    values: copy values,
+  }
+
   if not values.any(value => value.has('\n')) {
-    here = stretch.fixtures_in(blank.start, blank.start + 1)
+    here = stretch.fixtures_in(cutout.start, cutout.start + 1)
     opener = here.first_where(fixture => fixture.link is not none)?.opener
-    return Place { blank: blank.before(opener), passage: none }
+    return Difference { cutout: cutout.before(opener), passage: none }
   }
 
   // The aligner may have left out the last line end, and may have taken the one before instead.
@@ -123,16 +133,16 @@ fn place_at(stretch: Paragraphs, starts: [Size], values: [Text], is_final: Bool)
     (Size(if has_lead { start + 1 } else { start }), Size(if has_ends { end } else { end + 1 }))
   })
 
-  Place { blank: if has_ends { stretch.ahead(blank) } else { blank }, passage }
+  Difference { cutout: if has_ends { stretch.ahead(cutout) } else { cutout }, passage }
 }
 
 // Lines that are put in at the start of a paragraph come before all that's in it.
-fn Paragraphs.ahead(self, blank: Blank) -> Blank {
-  blank.before(@fixtures_in(blank.start, blank.start + 1).first()?.opener)
+fn Paragraphs.ahead(self, cutout: Cutout) -> Cutout {
+  cutout.before(@fixtures_in(cutout.start, cutout.start + 1).first()?.opener)
 }
 
-fn Blank.before(self, opener: Id?) -> Blank {
-  Blank { ..self, ahead_of: if @start == @end { opener } else { none } }
+fn Cutout.before(self, opener: Id?) -> Cutout {
+  Cutout { ..self, ahead_of: if @start == @end { opener } else { none } }
 }
 
 fn Paragraphs.fixtures_in(self, start: Int, end: Int) -> [Fixture] {
@@ -272,7 +282,7 @@ fn Arranger.spread(self, lines: [Str], start: Int, version: Size, stops: [Stop])
   gaps
 }
 
-fn Arranger.cut(self, stretch: Paragraphs, passage: Passage, edit layout: Layout) {
+fn Arranger.cut(self, stretch: Paragraphs, passage: Passage, edit arrangement: Arrangement) {
   last = passage.size - 1
   stops = @stops(stretch, passage)
   others = List.filled_by(last, version => {
@@ -287,25 +297,25 @@ fn Arranger.cut(self, stretch: Paragraphs, passage: Passage, edit layout: Layout
 
     before: Id? = if stops.get(gap - 1) is some(:table(table)) { table.id } else { none }
     after: Id? = if stops.get(gap) is some(:table(table)) { table.id } else { none }
-    layout.add(stretch, Blank { start, end, values }, before, after)
+    arrangement.add(stretch, Cutout { start, end, values }, before, after)
   }
 }
 
-// The blank's values are whole lines. `before` and `after` are the tables next to it, if any.
-fn Layout.add(edit self, stretch: Paragraphs, take blank: Blank, before: Id?, after: Id?) {
-  (start, end) = (blank.start, blank.end)
-  if after is none and end < stretch.last().size { return @blanks.push(stretch.ahead(blank)) }
+// The cutout's values are whole lines. `before` and `after` are the tables next to it, if any.
+fn Arrangement.add(edit self, stretch: Paragraphs, take cutout: Cutout, before: Id?, after: Id?) {
+  (start, end) = (cutout.start, cutout.end)
+  if after is none and end < stretch.last().size { return @cutouts.push(stretch.ahead(cutout)) }
 
   // No paragraph follows for the marker to stand in, so it ends the one before if it can.
   if before is none and start > 0 and not stretch.follows_section(start, end) {
     values =
-      blank.values.map(lines => if lines == "" { lines } else { "\n" + lines.trim_suffix("\n") })
-    @blanks.push(Blank { start: start - 1, end: end - 1, values })
+      cutout.values.map(lines => if lines == "" { lines } else { "\n" + lines.trim_suffix("\n") })
+    @cutouts.push(Cutout { start: start - 1, end: end - 1, values })
   } else if start < end {
-    @blanks.push(Blank { ..blank, end: end - 1 })
+    @cutouts.push(Cutout { ..cutout, end: end - 1 })
   } else if after is some(table) {
-    @beside[(table, :before)] = blank.values
+    @beside[(table, :before)] = cutout.values
   } else {
-    @beside[(before else panic("a stretch has a paragraph"), :after)] = blank.values
+    @beside[(before else panic("a stretch has a paragraph"), :after)] = cutout.values
   }
 }

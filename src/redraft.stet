@@ -3,7 +3,7 @@
 import ./facts { Facts }
 import ./markers { Piece }
 import ./pairing
-import ./passages { Blank, Paragraphs }
+import ./passages { Cutout, Paragraphs }
 import ./patterns { Part }
 import ./quorum { Member, Quorum, has_enough }
 import ./word/documents { Document }
@@ -18,7 +18,7 @@ pub data Stretch { members: List<Member>, parts: List<Part>, label: Text, site: 
 
 // The last version may have no paragraph next to a table where the others do.
 pub type Site =
-  | within(area: Frozen<Area>, start: Size, blanks: List<Blank>)
+  | within(area: Frozen<Area>, start: Size, cutouts: List<Cutout>)
   | beside(table: Id, side: Side)
 
 // What the starter's copy lacks, such as ("row", "Ferry | Hourly"), and the races that had it.
@@ -125,8 +125,8 @@ fn Planner.drop_extras(edit self, last: Member, members: [Member]) {
 // An area as one of the models has it.
 data Version { model: Size, area: Frozen<Area> }
 
-fn Planner.side(self, version: Version) -> pairing.Side {
-  pairing.Side { areas: version.area.inner, known: @known[@models[version.model].row] }
+fn Planner.siblings(self, version: Version) -> pairing.Siblings {
+  pairing.Siblings { areas: version.area.inner, known: @known[@models[version.model].row] }
 }
 
 // The last of the versions is the one that's edited.
@@ -141,7 +141,7 @@ fn Planner.compare(edit self, versions: [Version], label: Str) {
 
   var inner = List.filled(own.area.inner.size, List<Version>())
   for version in versions[..versions.size - 1] {
-    pairs = pairing.pair(@side(own), @side(version))
+    pairs = pairing.pair(@siblings(own), @siblings(version))
     for position, other in pairs {
       inner[position].push(Version { ..version, area: version.area.inner[other] })
     }
@@ -249,21 +249,21 @@ fn Planner.add_stretches(
 
   texts = versions.map(version => version.area.text[..])
   all = passages.Versions { members, texts, quorum: @quorum, known: @known }
-  for index, layout in passages.lay_out(stretches, all) {
-    @drop_parted_links(stretches[index], layout, members[last], links)
+  for index, arrangement in passages.arrange(stretches, all) {
+    @drop_parted_links(stretches[index], arrangement, members[last], links)
     site: Site = match origins[index] {
-      :within(start) => :within(own, start, layout.blanks)
+      :within(start) => :within(own, start, arrangement.cutouts)
       :beside(table, side) => :beside(table, side)
     }
 
     @stretches.push(Stretch {
       members: copy members,
-      parts: layout.parts(stretches[index]),
+      parts: arrangement.parts(stretches[index]),
       label,
       site,
     })
 
-    for (table, side), values in layout.beside {
+    for (table, side), values in arrangement.beside {
       @stretches.push(Stretch {
         members: copy members,
         parts: [:varies(values)],
@@ -279,13 +279,13 @@ fn Planner.add_stretches(
 fn Planner.drop_parted_links(
   edit self,
   stretch: Paragraphs,
-  layout: passages.Layout,
+  arrangement: passages.Arrangement,
   last: Member,
   addressed: Map<Id, Bool>,
 ) {
   for fixture in stretch.fixtures {
     link = fixture.link else continue
-    if layout.spares(fixture.start, fixture.start + link.size) { continue }
+    if arrangement.spares(fixture.start, fixture.start + link.size) { continue }
 
     @changes.dropped.extend(link.ids)
     if not addressed.has(fixture.id) {
@@ -346,8 +346,8 @@ pub fn Plan.write(self, wordings: [List<Piece>]) -> Document? {
   var changes = copy @changes
   for index, stretch in @stretches {
     match stretch.site {
-      :within(area, start, blanks) =>
-        splices.note(area, splices_of(wordings[index], start, blanks), edit changes)
+      :within(area, start, cutouts) =>
+        splices.note(area, splices_of(wordings[index], start, cutouts), edit changes)
       :beside(table, side) => if not wordings[index].is_empty() {
         changes.beside[(table, side)] = markers.write(wordings[index])
       }
@@ -362,19 +362,19 @@ pub fn Plan.write(self, wordings: [List<Piece>]) -> Document? {
   written
 }
 
-// There's a blank for each marker.
-fn splices_of(wording: [Piece], start: Size, blanks: [Blank]) -> List<Splice> {
+// There's a cutout for each marker.
+fn splices_of(wording: [Piece], start: Size, cutouts: [Cutout]) -> List<Splice> {
   var found = List<Splice>(), at = start, next = 0
   for piece in wording {
     match piece {
       :marker(_) => {
-        blank = blanks[next]
-        (at, next) = (start + blank.end, next + 1)
+        cutout = cutouts[next]
+        (at, next) = (start + cutout.end, next + 1)
         found.push(Splice {
-          start: start + blank.start,
+          start: start + cutout.start,
           end: at,
           text: markers.write([piece]),
-          ahead_of: blank.ahead_of,
+          ahead_of: cutout.ahead_of,
         })
       }
       :text(text) => for end in markers.openings(text) {

@@ -4,7 +4,7 @@ import ./blanks { Column }
 import ./draft { Draft }
 import ./markers { Marker }
 import ./marking { Mark, Marking }
-import ./renames { Refused, Renames }
+import ./chosen_names { Refused, Renames }
 import ./rows { Rows }
 
 spec fn is_renamed(before: Marker, after: Marker, chosen: Renames) -> Bool {
@@ -34,9 +34,12 @@ pub fn rename(past: Draft, marked: Marking, chosen: Renames) -> Marking {
 
   check_known(marked, chosen)
   renamed = Marking {
-    marks: marked.marks.map(own => Mark { ..own, marker: renames.of_marker(chosen, own.marker) }),
+    marks: marked.marks.map(own => Mark {
+      ..own,
+      marker: chosen_names.of_marker(chosen, own.marker),
+    }),
     columns: marked.columns,
-    repeat_names: marked.repeat_names.map(name => renames.of_list(chosen, name)),
+    repeat_names: marked.repeat_names.map(name => chosen_names.of_list(chosen, name)),
   }
 
   changes = List.filled_by(marked.marks.size, id => Change {
@@ -101,13 +104,16 @@ fn add_blank(edit keys: Keys, rows: Rows, column: Column, change: Change, chosen
 
 fn check_lists(rows: Rows, names: [Text], chosen: Renames, take keys: Keys) {
   for repeat, before in names {
-    name = renames.of_list(chosen, before)
+    name = chosen_names.of_list(chosen, before)
     add(edit keys, (rows.around(repeat), name), Marker { blank: before }, chosen)
 
     // A marker names only one list, so it couldn't tell this one from another that it's inside.
     var inner = repeat
     while rows.around(inner) is some(outer) {
-      if renames.of_list(chosen, names[outer]) == name { fail clash(chosen, names[outer], before) }
+      if chosen_names.of_list(chosen, names[outer]) == name {
+        fail clash(chosen, names[outer], before)
+      }
+
       inner = outer
     }
   }
@@ -125,5 +131,5 @@ fn add(edit keys: Keys, key: (Size?, Text), owner: Marker, chosen: Renames) {
 }
 
 fn clash(chosen: Renames, first: Text, second: Text) -> Refused {
-  renames.refusal(chosen, [first, second], :name_taken(first, second))
+  chosen_names.refusal(chosen, [first, second], :name_taken(first, second))
 }

@@ -23,7 +23,7 @@ fn outcome(listings: [Listing], chosen: Str, needed: Size = 2) -> Text {
   made = distill.distill(
     samples.races(listings),
     quorum,
-    renames.written(chosen),
+    chosen_names.written(chosen),
   ) catch Refused(e) {
     return e.message()
   }
@@ -237,7 +237,7 @@ fn random_renames(names: [Text], seed: u64) -> Renames {
     pairs.push((name, if rng.chance(0.2) { pool[rng.below(pool.size)] } else { "N{index}" }))
   }
 
-  renames.from_pairs(pairs)
+  chosen_names.from_pairs(pairs)
 }
 
 test "renaming any races' blanks changes those names, and nothing else" (seed: u64, picks: u64) {

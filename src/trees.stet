@@ -45,7 +45,7 @@ pub type Body = folder(Tree) | text(Text) | binary(Source) | link(Text) | docume
 // A file's text with no byte order mark, a link's target or a document's wording.
 pub fn Body.words(self) -> Str? {
   match self {
-    :text(text) => edges.without_mark(text)
+    :text(text) => edges.without_byte_order_mark(text)
     :link(target) => target
     :document(document) => document.wording
     :folder(_) | :binary(_) => none

@@ -57,7 +57,8 @@ fn object(values: Values, indent: Str) -> Text {
 fn path_table(key: Str, texts: Map<Text, Text>, indent: Str) -> Text {
   // An editor wouldn't show the mark itself.
   members = texts.map(
-    (path, text) => "{json.quote(path)}: " + json.quote(text).replace(edges.mark, `\ufeff`)
+    (path, text) => "{json.quote(path)}: "
+      + json.quote(text).replace(edges.byte_order_mark, `\ufeff`)
   )
   "{json.quote(key)}: {enclosed(`{`, members, `}`, indent)}"
 }

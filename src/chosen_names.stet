@@ -1,4 +1,5 @@
-// The names that the user chose for blanks and lists, in place of those that were guessed.
+// The names that the user chose for blanks and lists, in place of those that were guessed, and why
+// some can't be used. `renaming` puts them in a starter.
 import ./markers { Marker, Word }
 
 // By the name that a blank or a list would have had, such as town, station or station.number.
