@@ -42,7 +42,7 @@ pub fn distill(races: [Race], quorum: Quorum, chosen: Renames = Renames()) -> St
   tops = races.map(race => Frozen.of(Entry { mode: 0o700, body: :folder(race.tree) }))
   nothing_known = List.filled(races.size, Frozen.of(Facts.new()))
   first_look = look(tops, quorum, nothing_known)
-  known = facts_of(first_look, races).map(own => Frozen.of(own))
+  known = facts_of(first_look, races)
   var made = with_names_that_fit(tops, quorum, known, Findings { items: first_look.items }, chosen)
   made.leftovers = leftovers.find(made, race_blanks(made))
   for index, race in races {
@@ -134,7 +134,7 @@ fn check_still_fits(made: Starter, renamed: Starter, chosen: Renames) {
   }
 }
 
-pub fn facts_of(made: Starter, races: [Race]) -> List<Facts> {
+pub fn facts_of(made: Starter, races: [Race]) -> List<Frozen<Facts>> {
   columns = race_blanks(made)
   var known = facts.learn(columns.values() + name_columns(races), races.size)
   for index, race in races {
@@ -142,7 +142,7 @@ pub fn facts_of(made: Starter, races: [Race]) -> List<Facts> {
     known[index].year = in_name?.text else columns.get("year")?.get(index)
   }
 
-  known
+  known.map(own => Frozen.of(own))
 }
 
 // The values of each blank that belongs to a whole race.

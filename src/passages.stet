@@ -5,6 +5,7 @@
 import ./align
 import ./edges
 import ./facts { Facts }
+import ./first_answers { Answer }
 import ./patterns { Part }
 import ./quorum { Member, Quorum }
 import ./word/edits { Side }
@@ -164,9 +165,13 @@ fn Paragraphs.tables_in(self, start: Int, end: Int) -> [Table] {
   rest[..rest.partition_point(table => table.position() <= end)]
 }
 
-fn Paragraphs.lines(self, passage: Passage, version: Size) -> List<Str> {
+fn Paragraphs.text(self, passage: Passage, version: Size) -> Str {
   (start, end) = passage[version]
-  @texts[version][start..end].split_inclusive('\n')
+  @texts[version][start..end]
+}
+
+fn Paragraphs.lines(self, passage: Passage, version: Size) -> List<Str> {
+  @text(passage, version).split_inclusive('\n')
 }
 
 // `counts` says how often each version of the area has each line, once there's a passage. `moved`
@@ -176,16 +181,16 @@ data Arranger { versions: Versions, counts: List<Map<Text, Int>> = [], moved: Se
 fn Arranger.survey(edit self, stretch: Paragraphs, passage: Passage) {
   if @counts.is_empty() { @counts = @versions.texts.map(text => line_counts(text)) }
 
-  last = passage.size - 1
-  texts = List.filled_by(passage.size, version => {
-    stretch.texts[version][passage[version].0..passage[version].1]
+  answers = List.filled_by(passage.size, version => Answer {
+    race: @versions.members[version].race,
+    text: stretch.text(passage, version),
   })
 
-  middle = texts.sorted()[last / 2]
-  if middle == texts[last] or not @is_usual(middle, version => texts[version] == middle) { return }
+  offered = first_answers.passage(answers, @versions.known, @versions.quorum) else return
+  if offered == answers[answers.size - 1].text { return }
 
-  holder = texts.find(middle) else panic("it's one of them")
-  @moved.extend(middle.split_inclusive('\n')
+  holder = answers.find_where(answer => answer.text == offered) else panic("it's one of them")
+  @moved.extend(offered.split_inclusive('\n')
     .filter_map(line => if @is_in_last(line, holder) { Text(line) } else { none }))
 }
 
@@ -202,13 +207,14 @@ fn line_counts(text: Str) -> Map<Text, Int> {
   counts
 }
 
-// Whether the form would start with this text, if the versions that `has` picks had it for a blank.
-fn Arranger.is_usual(self, text: Str, has: fn(Int) -> Bool) -> Bool {
-  members = @versions.members
-  holders = List.filled_by(members.size, version => version).filter(version => has(version))
-  2 * holders.size > members.size
-    and @versions.quorum.is_met(holders.map(version => members[version]))
-    and not holders.all(version => @versions.known[members[version].race].is_named_in(text))
+// Whether the form would start with this line, if it were a blank of its own.
+fn Arranger.is_usual(self, line: Str) -> Bool {
+  answers = List.filled_by(@counts.size, version => Answer {
+    race: @versions.members[version].race,
+    text: if @counts[version].has(line) { line } else { "" },
+  })
+
+  first_answers.is_offered(line, answers, @versions.known, @versions.quorum)
 }
 
 fn Arranger.needs_cutting(self, stretch: Paragraphs, passage: Passage) -> Bool {
@@ -242,7 +248,7 @@ fn Arranger.stops(self, stretch: Paragraphs, passage: Passage) -> List<Stop> {
 
     // A picture stays even if the words beside it don't, but a link goes with its words.
     has_fixture = stretch.fixtures_in(at, at + line.size).any(fixture => fixture.link is none)
-    if (has_fixture and line == "\n") or @is_usual(line, version => @counts[version].has(line)) {
+    if (has_fixture and line == "\n") or @is_usual(line) {
       stops.push(:line(at, line))
     } else if has_fixture {
       stops.push(:line_end(at + line.size - 1))
