@@ -41,31 +41,65 @@ pub fn align(versions: [Str], known: [Frozen<Facts>]) -> List<Part> {
   patterns.cut(versions, aligner.columns.map(column => widths(column)))
 }
 
+// Where the texts of a part that varies have their line ends.
+pub type LineEnds =
+  | within_line  // "x": they have none
+  | after_each   // "x\ny\n": they're whole lines
+  | between      // "x\ny": the last line's end comes after the part
+  | before_each  // "\nx\ny": so it does here, and they begin with the end of the line before
+
+// `line_ends` has one for each of the parts that vary.
+pub data Aligned { parts: List<Part>, line_ends: List<LineEnds> }
+
 // As `align`, for paragraphs that have a line end between each two. They're lined up as whole
 // lines, though the last has no end that a blank could take.
-pub fn align_paragraphs(versions: [Str], known: [Frozen<Facts>]) -> List<Part> {
+pub fn align_paragraphs(versions: [Str], known: [Frozen<Facts>]) -> Aligned {
   require versions.size > 0, known.size == versions.size
   claim every version in 0..versions.size {
-    patterns.spelled(result, version) == versions[version].bytes
+    patterns.spelled(result.parts, version) == versions[version].bytes
   }
 
   ended = versions.map(text => "{text}\n")
   parts = align(ended.map(text => text[..]), known)
-  var columns = parts[..(parts.find_last_where(part => part is :same(_)) else -1) + 1].map(part => {
+  last_shared = parts.find_last_where(part => part is :same(_)) else panic("all have a line end")
+  var columns = List<Widths>(), line_ends = List<LineEnds>()
+  for part in parts[..last_shared + 1] {
     match part {
-      :same(text) => List.filled(versions.size, Size(text.size))
-      :varies(texts) => texts.map(text => Size(text.size))
+      :same(text) => columns.push(List.filled(versions.size, Size(text.size)))
+      :varies(texts) => {
+        columns.push(texts.map(text => Size(text.size)))
+        line_ends.push(line_ends_of(texts))
+      }
     }
-  })
-
-  // Where some version stops at the last shared line end, the others' extra lines begin with it.
-  if List
-      .filled_by(versions.size, at => columns.sum(column => column[at]) > versions[at].size)
-      .has(true) {
-    for edit width in columns[columns.size - 1] { width -= 1 }
   }
 
-  patterns.cut(versions, columns)
+  // Some version stops at the last shared line end, so it's the one that was added. The others'
+  // extra lines begin with it.
+  for edit width in columns[last_shared] { width -= 1 }
+  if last_shared < parts.size - 1 {
+    line_ends.push(extra_line_ends(versions, columns))
+  } else if columns[last_shared][0] == 0 and line_ends.last() is some(:after_each) {
+    // Only an empty paragraph follows these lines. With no end of its own, it counts as their last.
+    line_ends[line_ends.size - 1] = :between
+  }
+
+  Aligned { parts: patterns.cut(versions, columns), line_ends }
+}
+
+fn line_ends_of(texts: [Text]) -> LineEnds {
+  if not texts.any(text => text.has('\n')) { return :within_line }
+  if texts.all(text => text.is_empty() or text.ends_with("\n")) { :after_each } else { :between }
+}
+
+// For the lines that come after the `columns`. An empty paragraph is nothing but its line end, so
+// lines that begin with that have all of it, as their first.
+fn extra_line_ends(versions: [Str], columns: [Widths]) -> LineEnds {
+  for version, text in versions {
+    before = text[..columns.sum(column => column[version])]
+    if not before.is_empty() and not before.ends_with("\n") { return :before_each }
+  }
+
+  :between
 }
 
 fn widths(region: [Str]) -> Widths { region.map(text => Size(text.size)) }

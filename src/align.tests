@@ -78,15 +78,25 @@ test "any versions can be aligned, and every place varies" (
   }
 }
 
-fn paragraphs(versions: [Str]) -> List<Part> {
+fn aligned(versions: [Str]) -> Aligned {
   align_paragraphs(versions, List.filled(versions.size, Frozen.of(Facts.new())))
 }
+
+fn paragraphs(versions: [Str]) -> List<Part> { aligned(versions).parts }
 
 test "a paragraph that only some versions have takes a line end with it, even if it's the last" {
   expect paragraphs(["a\nx\nb", "a\nb"]) == [:same("a\n"), :varies(["x\n", ""]), :same("b")]
   expect paragraphs(["a\nx", "a"]) == [:same("a"), :varies(["\nx", ""])]
   expect paragraphs(["a\nx", "a\ny"]) == [:same("a\n"), :varies(["x", "y"])]
   expect paragraphs(["x", ""]) == [:varies(["x", ""])] and paragraphs(["", ""]) == []
+}
+
+test "each part that varies says where its line ends are" {
+  expect aligned(["a\nx\nb 1", "a\nb 2"]).line_ends == [:after_each, :within_line]
+  expect aligned(["a\nx\ny", "a\nz"]).line_ends == [:between]
+  expect aligned(["a\nx", "a"]).line_ends == [:before_each]
+  expect aligned(["a\n\nx", "a\n"]).line_ends == [:between]
+  expect aligned(["a\nx\n", "b\n"]).line_ends == [:between]
 }
 
 type Stroke = a | b | space | line_end
@@ -96,7 +106,8 @@ test "any paragraphs can be lined up" (first: List<Stroke>, others: List<List<St
     strokes.map(stroke => stroke.name.replace("space", " ").replace("line_end", "\n")).join("")
   })
 
-  parts = paragraphs(texts.map(text => text[..]))
+  Aligned { parts, line_ends } = aligned(texts.map(text => text[..]))
+  expect line_ends.size == parts.count(part => part is :varies(_))
   for version, text in texts {
     spelled = parts.map(part => match part {
       :same(same) => same

@@ -2,7 +2,7 @@
 // marker is. So a passage with a table, a picture or a link in it can't be one blank, and nor can
 // one that has a paragraph out of the last version's order. Of such a passage, the paragraphs that
 // most versions have stay as they are, and those between them are smaller blanks.
-import ./align
+import ./align { LineEnds }
 import ./edges
 import ./facts { Facts }
 import ./first_answers { Answer }
@@ -86,30 +86,30 @@ type Passage = List<(Size, Size)>
 data Difference { cutout: Cutout, passage: Passage? }
 
 fn differences_in(stretch: Paragraphs, versions: Versions) -> List<Difference> {
-  parts = align.align_paragraphs(
+  aligned = align.align_paragraphs(
     stretch.texts.map(text => text[..text.size - 1]),
     versions.members.map(member => versions.known[member.race]),
   )
 
-  var differences = List<Difference>(), starts = List.filled(stretch.texts.size, Size(0))
-  for index, part in parts {
+  var found = List<Difference>(), starts = List.filled(stretch.texts.size, Size(0))
+  for part in aligned.parts {
     match part {
       :same(text) => for edit start in starts { start += text.size }
       :varies(values) => {
-        differences.push(difference_at(stretch, starts, values, is_final: index == parts.size - 1))
+        found.push(difference_at(stretch, starts, values, aligned.line_ends[found.size]))
         for version, value in values { starts[version] += value.size }
       }
     }
   }
 
-  differences
+  found
 }
 
 fn difference_at(
   stretch: Paragraphs,
   starts: [Size],
   values: [Text],
-  is_final: Bool,
+  ends: LineEnds,
 ) -> Difference {
   last = values.size - 1
   cutout = Cutout {
@@ -118,23 +118,28 @@ fn difference_at(
     values: copy values,
   }
 
-  if not values.any(value => value.has('\n')) {
-    here = stretch.fixtures_in(cutout.start, cutout.start + 1)
-    opener = here.first_where(fixture => fixture.link is not none)?.opener
-    return Difference { cutout: cutout.before(opener), passage: none }
+  match ends {
+    :within_line => Difference { cutout: stretch.outside_link(cutout), passage: none }
+    :after_each => Difference {
+      cutout: stretch.ahead(cutout),
+      passage: shifted(starts, values, 0, 0),
+    }
+    :between => Difference { cutout, passage: shifted(starts, values, 0, 1) }
+    :before_each => Difference { cutout, passage: shifted(starts, values, 1, 1) }
   }
+}
 
-  // The aligner may have left out the last line end, and may have taken the one before instead.
-  has_ends = not is_final and values.all(value => value.is_empty() or value.ends_with("\n"))
-  has_lead = List
-    .filled_by(starts.size, version => stretch.texts[version].get(starts[version] - 1))
-    .any(before => before is some(byte) and byte != '\n')
-  passage = List.filled_by(starts.size, version => {
-    (start, end) = (starts[version], starts[version] + values[version].size)
-    (Size(if has_lead { start + 1 } else { start }), Size(if has_ends { end } else { end + 1 }))
+// Returns where each value starts and ends, moved on by so many bytes.
+fn shifted(starts: [Size], values: [Text], start_by: Size, end_by: Size) -> Passage {
+  List.filled_by(starts.size, version => {
+    (Size(starts[version] + start_by), Size(starts[version] + values[version].size + end_by))
   })
+}
 
-  Difference { cutout: if has_ends { stretch.ahead(cutout) } else { cutout }, passage }
+// Words that are put in where a link begins aren't part of it.
+fn Paragraphs.outside_link(self, cutout: Cutout) -> Cutout {
+  here = @fixtures_in(cutout.start, cutout.start + 1)
+  cutout.before(here.first_where(fixture => fixture.link is not none)?.opener)
 }
 
 // Lines that are put in at the start of a paragraph come before all that's in it.
