@@ -25,7 +25,7 @@ pub type Shape =
   | link(Template)
   | binary(Source)
   | copied(Frozen<Document>)
-  | document(plan: Plan, templates: List<Template>)  // with a template for each stretch
+  | document(plan: Plan, templates: List<Template>)  // with a template for each rewrite
   | stand_in  // an empty file, where the races' files have nothing in common
 
 pub data Node {
@@ -162,14 +162,15 @@ fn Drafter.document(edit self, models: [Member], members: [Member]) -> Shape {
   if redraft.as_it_is(members) is some(document) { return :copied(document) }
 
   plan = redraft.plan(models, members, @quorum, @known)
-  templates = plan.stretches.map(stretch => {
-    first = stretch.parts
+  templates = plan.rewrites.map(rewrite => {
+    parts = rewrite.arrangement.parts
+    first = parts
       .map(part => match part {
         :same(text) => text
         :varies(texts) => texts[0]
       })
       .join("")
-    @slots(stretch.members, stretch.parts, first, :wording(stretch.label))
+    @slots(rewrite.members, parts, first, :wording(rewrite.label))
   })
 
   :document(plan, templates)

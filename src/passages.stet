@@ -8,57 +8,49 @@ import ./facts { Facts }
 import ./first_answers { Answer }
 import ./patterns { Part }
 import ./quorum { Member, Quorum }
-import ./word/edits { Side }
+import ./stretches { Site, Stretch, Table }
 import ./word/elements { Id }
-import ./word/outline { Fixture }
-
-// A table that the last version keeps, and where it stands in each text that has it.
-pub data Table { id: Id, at: List<Int?> }
-
-// Paragraphs that follow one another, each with its line end. There's a text for each version, and
-// the last is the one that's edited. The tables and fixtures are those that it keeps, in order.
-pub data Paragraphs { texts: List<Text>, tables: List<Table>, fixtures: List<Fixture> }
 
 // A marker takes the place of these bytes of the last text. If there are none, it may have to stand
 // `ahead_of` a fixture that begins there.
 pub data Cutout { start: Size, end: Size, values: List<Text>, ahead_of: Id? = none }
 
-// `beside` has the values of the blanks that need a new paragraph, next to a table.
-pub data Arrangement { cutouts: List<Cutout> = [], beside: Map<(Id, Side), List<Text>> = Map() }
+// What stands at a site: the last version's text there as `parts`, with a cutout for each that
+// varies. It's only for the last version that the parts spell the text.
+pub data Arrangement { site: Site, parts: List<Part>, cutouts: List<Cutout> }
+
+// A link that the blanks would part from its `words`. Without its `ids`, just those are left.
+pub data PartedLink { id: Id, ids: List<Id>, words: Text }
 
 // The versions of an area. `texts` has all of each one's paragraphs, and `known` each race's facts.
 pub data Versions { members: [Member], texts: [Str], quorum: Quorum, known: [Frozen<Facts>] }
 
-// Returns an arrangement for each of the area's stretches.
-pub fn arrange(stretches: [Paragraphs], versions: Versions) -> List<Arrangement> {
-  differences = stretches.map(stretch => differences_in(stretch, versions))
+// Returns an arrangement for each of the area's stretches, followed by one for each new paragraph
+// that it needs, and the links that can't stay.
+pub fn arrange(all: [Stretch], versions: Versions) -> (List<Arrangement>, List<PartedLink>) {
+  differences = all.map(stretch => differences_in(stretch, versions))
   var arranger = Arranger { versions }
-  for index, stretch in stretches {
+  for index, stretch in all {
     for difference in differences[index] {
       if difference.passage is some(passage) { arranger.survey(stretch, passage) }
     }
   }
 
-  List.filled_by(stretches.size, index => {
-    var arrangement = Arrangement {}
-    for difference in differences[index] {
-      if difference.passage is some(passage) and arranger.needs_cutting(stretches[index], passage) {
-        arranger.cut(stretches[index], passage, edit arrangement)
-      } else {
-        arrangement.cutouts.push(difference.cutout)
-      }
+  var arrangements = List<Arrangement>(), parted = List<PartedLink>()
+  for index, stretch in all {
+    for site, cutouts in arranger.cutouts(stretch, differences[index]) {
+      if site == stretch.site { parted.append(parted_links(stretch, cutouts)) }
+      text = if site is :within(_) { stretch.last() } else { stretches.new_paragraph }
+      arrangements.push(Arrangement { site, parts: parts_of(text, cutouts), cutouts })
     }
+  }
 
-    arrangement
-  })
+  (arrangements, parted)
 }
 
-// Returns the last text with its blanks, as parts. It's only for the last version that those spell
-// the text.
-pub fn Arrangement.parts(self, stretch: Paragraphs) -> List<Part> {
-  text = stretch.last()
+fn parts_of(text: Str, cutouts: [Cutout]) -> List<Part> {
   var parts = List<Part>(), at = 0
-  for cutout in @cutouts {
+  for cutout in cutouts {
     if at < cutout.start { parts.push(:same(text[at..cutout.start])) }
     parts.push(:varies(cutout.values))
     at = cutout.end
@@ -68,16 +60,23 @@ pub fn Arrangement.parts(self, stretch: Paragraphs) -> List<Part> {
   parts
 }
 
+fn parted_links(stretch: Stretch, cutouts: [Cutout]) -> List<PartedLink> {
+  stretch.fixtures.filter_map(fixture => {
+    link = try fixture.link
+    if spares_link(cutouts, fixture.start, fixture.start + link.size) { return none }
+    words = stretch.last()[fixture.start..].first_bytes(link.size)
+    PartedLink { id: fixture.id, ids: link.ids, words }
+  })
+}
+
 // Whether a link on these bytes of the last text would be on just them, or on what fills them in.
 // That rules out a blank that crosses its edge, and a passage, which may start empty.
-pub fn Arrangement.spares(self, start: Int, end: Int) -> Bool {
-  rest = @cutouts[@cutouts.partition_point(cutout => cutout.end <= start)..]
+fn spares_link(cutouts: [Cutout], start: Int, end: Int) -> Bool {
+  rest = cutouts[cutouts.partition_point(cutout => cutout.end <= start)..]
   rest[..rest.partition_point(cutout => cutout.start < end)].all(cutout => {
     start <= cutout.start and cutout.end <= end and not cutout.values.any(value => value.has('\n'))
   })
 }
-
-pub fn Paragraphs.last(self) -> Str { @texts[@texts.size - 1] }
 
 // Where the whole lines that a blank stands for start and end, in each version.
 type Passage = List<(Size, Size)>
@@ -85,7 +84,7 @@ type Passage = List<(Size, Size)>
 // Where the versions vary. It has a passage unless it's within a line.
 data Difference { cutout: Cutout, passage: Passage? }
 
-fn differences_in(stretch: Paragraphs, versions: Versions) -> List<Difference> {
+fn differences_in(stretch: Stretch, versions: Versions) -> List<Difference> {
   aligned = align.align_paragraphs(
     stretch.texts.map(text => text[..text.size - 1]),
     versions.members.map(member => versions.known[member.race]),
@@ -105,12 +104,7 @@ fn differences_in(stretch: Paragraphs, versions: Versions) -> List<Difference> {
   found
 }
 
-fn difference_at(
-  stretch: Paragraphs,
-  starts: [Size],
-  values: [Text],
-  ends: LineEnds,
-) -> Difference {
+fn difference_at(stretch: Stretch, starts: [Size], values: [Text], ends: LineEnds) -> Difference {
   last = values.size - 1
   cutout = Cutout {
     start: starts[last],
@@ -119,9 +113,9 @@ fn difference_at(
   }
 
   match ends {
-    :within_line => Difference { cutout: stretch.outside_link(cutout), passage: none }
+    :within_line => Difference { cutout: outside_link(stretch, cutout), passage: none }
     :after_each => Difference {
-      cutout: stretch.ahead(cutout),
+      cutout: ahead(stretch, cutout),
       passage: shifted(starts, values, 0, 0),
     }
     :between => Difference { cutout, passage: shifted(starts, values, 0, 1) }
@@ -137,58 +131,39 @@ fn shifted(starts: [Size], values: [Text], start_by: Size, end_by: Size) -> Pass
 }
 
 // Words that are put in where a link begins aren't part of it.
-fn Paragraphs.outside_link(self, cutout: Cutout) -> Cutout {
-  here = @fixtures_in(cutout.start, cutout.start + 1)
+fn outside_link(stretch: Stretch, cutout: Cutout) -> Cutout {
+  here = stretch.fixtures_in(cutout.start, cutout.start + 1)
   cutout.before(here.first_where(fixture => fixture.link is not none)?.opener)
 }
 
 // Lines that are put in at the start of a paragraph come before all that's in it.
-fn Paragraphs.ahead(self, cutout: Cutout) -> Cutout {
-  cutout.before(@fixtures_in(cutout.start, cutout.start + 1).first()?.opener)
+fn ahead(stretch: Stretch, cutout: Cutout) -> Cutout {
+  cutout.before(stretch.fixtures_in(cutout.start, cutout.start + 1).first()?.opener)
 }
 
 fn Cutout.before(self, opener: Id?) -> Cutout {
   Cutout { ..self, ahead_of: if @start == @end { opener } else { none } }
 }
 
-fn Paragraphs.fixtures_in(self, start: Int, end: Int) -> [Fixture] {
-  outline.fixtures_in(@fixtures, start, end)
-}
-
-// Whether these lines are the first of a section, so that they can't join the paragraph before.
-fn Paragraphs.follows_section(self, start: Int, end: Int) -> Bool {
-  start < end and @fixtures_in(start - 1, start).any(fixture => fixture.opener is none)
-}
-
-fn Table.position(self) -> Int {
-  @at[@at.size - 1] else panic("the last version has the table")
-}
-
-// Returns those that stand at `start`, at `end` or between them.
-fn Paragraphs.tables_in(self, start: Int, end: Int) -> [Table] {
-  rest = @tables[@tables.partition_point(table => table.position() < start)..]
-  rest[..rest.partition_point(table => table.position() <= end)]
-}
-
-fn Paragraphs.text(self, passage: Passage, version: Size) -> Str {
+fn text_of(stretch: Stretch, passage: Passage, version: Size) -> Str {
   (start, end) = passage[version]
-  @texts[version][start..end]
+  stretch.texts[version][start..end]
 }
 
-fn Paragraphs.lines(self, passage: Passage, version: Size) -> List<Str> {
-  @text(passage, version).split_inclusive('\n')
+fn lines_of(stretch: Stretch, passage: Passage, version: Size) -> List<Str> {
+  text_of(stretch, passage, version).split_inclusive('\n')
 }
 
 // `counts` says how often each version of the area has each line, once there's a passage. `moved`
 // has the lines that the form might put somewhere other than where the last version has them.
 data Arranger { versions: Versions, counts: List<Map<Text, Int>> = [], moved: Set<Text> = Set() }
 
-fn Arranger.survey(edit self, stretch: Paragraphs, passage: Passage) {
+fn Arranger.survey(edit self, stretch: Stretch, passage: Passage) {
   if @counts.is_empty() { @counts = @versions.texts.map(text => line_counts(text)) }
 
   answers = List.filled_by(passage.size, version => Answer {
     race: @versions.members[version].race,
-    text: stretch.text(passage, version),
+    text: text_of(stretch, passage, version),
   })
 
   offered = first_answers.passage(answers, @versions.known, @versions.quorum) else return
@@ -222,7 +197,25 @@ fn Arranger.is_usual(self, line: Str) -> Bool {
   first_answers.is_offered(line, answers, @versions.known, @versions.quorum)
 }
 
-fn Arranger.needs_cutting(self, stretch: Paragraphs, passage: Passage) -> Bool {
+// A stretch's cutouts, by where they stand: at its own site, which comes first, or in a new
+// paragraph next to one of its tables.
+type Cutouts = Map<Site, List<Cutout>>
+
+fn Arranger.cutouts(self, stretch: Stretch, differences: [Difference]) -> Cutouts {
+  var found = Cutouts()
+  found[stretch.site] = []
+  for difference in differences {
+    if difference.passage is some(passage) and @needs_cutting(stretch, passage) {
+      @cut(stretch, passage, edit found)
+    } else {
+      add_within(edit found, stretch, difference.cutout)
+    }
+  }
+
+  found
+}
+
+fn Arranger.needs_cutting(self, stretch: Stretch, passage: Passage) -> Bool {
   (start, end) = passage[passage.size - 1]
   if stretch.tables_in(start, end).size + stretch.fixtures_in(start, end).size > 0 { return true }
   if end == stretch.last().size and stretch.follows_section(start, end) { return true }
@@ -230,7 +223,7 @@ fn Arranger.needs_cutting(self, stretch: Paragraphs, passage: Passage) -> Bool {
   not @moved.is_empty()
     and List
       .filled_by(passage.size, version => version)
-      .any(version => stretch.lines(passage, version).any(line => @moved.has(line)))
+      .any(version => lines_of(stretch, passage, version).any(line => @moved.has(line)))
 }
 
 // What stays of a passage in the last text: a table, a line, or just the end of a line that has a
@@ -245,10 +238,10 @@ fn Stop.range(self) -> (Int, Int) {
   }
 }
 
-fn Arranger.stops(self, stretch: Paragraphs, passage: Passage) -> List<Stop> {
+fn Arranger.stops(self, stretch: Stretch, passage: Passage) -> List<Stop> {
   last = passage.size - 1
   var stops = List<Stop>(), at = passage[last].0
-  for line in stretch.lines(passage, last) {
+  for line in lines_of(stretch, passage, last) {
     stops.append(stretch.tables_in(at, at).map(table => Stop.table(table)))
 
     // A picture stays even if the words beside it don't, but a link goes with its words.
@@ -293,11 +286,11 @@ fn Arranger.spread(self, lines: [Str], start: Int, version: Size, stops: [Stop])
   gaps
 }
 
-fn Arranger.cut(self, stretch: Paragraphs, passage: Passage, edit arrangement: Arrangement) {
+fn Arranger.cut(self, stretch: Stretch, passage: Passage, edit found: Cutouts) {
   last = passage.size - 1
   stops = @stops(stretch, passage)
   others = List.filled_by(last, version => {
-    @spread(stretch.lines(passage, version), passage[version].0, version, stops)
+    @spread(lines_of(stretch, passage, version), passage[version].0, version, stops)
   })
 
   for gap in 0..=stops.size {
@@ -308,25 +301,35 @@ fn Arranger.cut(self, stretch: Paragraphs, passage: Passage, edit arrangement: A
 
     before: Id? = if stops.get(gap - 1) is some(:table(table)) { table.id } else { none }
     after: Id? = if stops.get(gap) is some(:table(table)) { table.id } else { none }
-    arrangement.add(stretch, Cutout { start, end, values }, before, after)
+    add_lines(edit found, stretch, Cutout { start, end, values }, before, after)
   }
 }
 
 // The cutout's values are whole lines. `before` and `after` are the tables next to it, if any.
-fn Arrangement.add(edit self, stretch: Paragraphs, take cutout: Cutout, before: Id?, after: Id?) {
+fn add_lines(edit found: Cutouts, stretch: Stretch, take cutout: Cutout, before: Id?, after: Id?) {
   (start, end) = (cutout.start, cutout.end)
-  if after is none and end < stretch.last().size { return @cutouts.push(stretch.ahead(cutout)) }
+  if after is none and end < stretch.last().size {
+    return add_within(edit found, stretch, ahead(stretch, cutout))
+  }
 
   // No paragraph follows for the marker to stand in, so it ends the one before if it can.
   if before is none and start > 0 and not stretch.follows_section(start, end) {
     values =
       cutout.values.map(lines => if lines == "" { lines } else { "\n" + lines.trim_suffix("\n") })
-    @cutouts.push(Cutout { start: start - 1, end: end - 1, values })
+    add_within(edit found, stretch, Cutout { start: start - 1, end: end - 1, values })
   } else if start < end {
-    @cutouts.push(Cutout { ..cutout, end: end - 1 })
-  } else if after is some(table) {
-    @beside[(table, :before)] = cutout.values
+    add_within(edit found, stretch, Cutout { ..cutout, end: end - 1 })
   } else {
-    @beside[(before else panic("a stretch has a paragraph"), :after)] = cutout.values
+    site: Site = if after is some(table) {
+      :beside(table, :before)
+    } else {
+      :beside(before else panic("a stretch has a paragraph"), :after)
+    }
+
+    found[site] = [Cutout { start: 0, end: 0, values: cutout.values }]
   }
+}
+
+fn add_within(edit found: Cutouts, stretch: Stretch, take cutout: Cutout) {
+  found.get_or_insert(stretch.site, []).push(cutout)
 }

@@ -3,28 +3,28 @@
 import ./facts { Facts }
 import ./markers { Piece }
 import ./pairing
-import ./passages { Cutout, Paragraphs }
-import ./patterns { Part }
+import ./passages { Arrangement, Cutout, PartedLink }
 import ./quorum { Member, Quorum, has_enough }
+import ./stretches { Version, last_area }
 import ./word/documents { Document }
-import ./word/edits { Edits, Side }
+import ./word/edits { Edits }
 import ./word/elements { Id }
 import ./word/outline { Area, Fixture }
 import ./word/splices { Splice }
 
-// Paragraphs that follow one another in an area. Each part that varies has a text for each of the
-// members, and the last is the one that's edited. `label` is the first cell of their row.
-pub data Stretch { members: List<Member>, parts: List<Part>, label: Text, site: Site }
-
-// The last version may have no paragraph next to a table where the others do.
-pub type Site =
-  | within(area: Frozen<Area>, start: Size, cutouts: List<Cutout>)
-  | beside(table: Id, side: Side)
+// A stretch of an area of the last version, with its blanks. Each of those has a value for each of
+// the members. `label` is the first cell of the area's row.
+pub data Rewrite {
+  area: Frozen<Area>,
+  members: List<Member>,
+  label: Text,
+  arrangement: Arrangement,
+}
 
 // What the starter's copy lacks, such as ("row", "Ferry | Hourly"), and the races that had it.
 pub type Dropped = Map<(Text, Text), Set<Size>>
 
-pub data Plan { base: Frozen<Document>, changes: Edits, stretches: List<Stretch>, dropped: Dropped }
+pub data Plan { base: Frozen<Document>, changes: Edits, rewrites: List<Rewrite>, dropped: Dropped }
 
 fn document_of(member: Member) -> Frozen<Document> {
   :document(document) = member.entry.body else panic("only documents are redrafted")
@@ -54,7 +54,7 @@ pub fn plan(models: [Member], members: [Member], quorum: Quorum, known: [Frozen<
     label: "",
   )
 
-  Plan { base, changes: planner.changes, stretches: planner.stretches, dropped: planner.dropped }
+  Plan { base, changes: planner.changes, rewrites: planner.rewrites, dropped: planner.dropped }
 }
 
 // Whether something that these have belongs in the starter. In a repeat, one sponsor's logo may be
@@ -69,8 +69,9 @@ data Planner {
   models: [Member],
   quorum: Quorum,
   known: [Frozen<Facts>],
+  removed: Set<Id> = Set(),  // the elements that went with an extra, such as a picture
   changes: Edits = Edits {},
-  stretches: List<Stretch> = [],
+  rewrites: List<Rewrite> = [],
   dropped: Dropped = Map(),
 }
 
@@ -109,6 +110,7 @@ fn Planner.drop_extras(edit self, last: Member, members: [Member]) {
       kept.extend(extra.keys)
     } else {
       extra.note_removed(edit @changes)
+      if extra.removal is :elements(ids) { @removed.extend(ids) }
       @report(last, extra.kind.title, extra.shown)
     }
   }
@@ -122,23 +124,43 @@ fn Planner.drop_extras(edit self, last: Member, members: [Member]) {
   }
 }
 
-// An area as one of the models has it.
-data Version { model: Size, area: Frozen<Area> }
-
 fn Planner.siblings(self, version: Version) -> pairing.Siblings {
   pairing.Siblings { areas: version.area.inner, known: @known[@models[version.model].row] }
 }
 
-// The last of the versions is the one that's edited.
-fn Planner.compare(edit self, versions: [Version], label: Str) {
-  own = versions[versions.size - 1]
-  members = versions.map(version => @models[version.model])
-  has_lost_its_words = own.area.kind is :link(_) and @changes.dropped.has(own.area.ids[0])
-  if has_lost_its_words or not is_shared(members, @models, @quorum) {
-    for index, version in versions { @report_area(members[index], version.area) }
-    return @drop(own.area)
-  }
+fn Planner.members(self, versions: [Version]) -> List<Member> {
+  versions.map(version => @models[version.model])
+}
 
+// Whether enough races have the area. A link can also have gone with an extra, such as its sound.
+fn Planner.is_kept(self, versions: [Version]) -> Bool {
+  own = last_area(versions)
+  if own.kind is :link(_) and @removed.has(own.ids[0]) { return false }
+  is_shared(@members(versions), @models, @quorum)
+}
+
+// Plans an area that's kept, and then each that's inside it.
+fn Planner.compare(edit self, versions: [Version], label: Str) {
+  inner = @pair_inner(versions)
+  parted = @add_rewrites(versions, inner, label)
+  @drop_links(parted, @models[versions[versions.size - 1].model], inner)
+
+  parted_ids = Set.of(parted.map(link => link.id))
+  own = last_area(versions)
+  first_cell = if own.kind is :row { own.inner.first()?.text else "" } else { "" }
+  for position, counterparts in inner {
+    if @is_kept(counterparts) and not parted_ids.has(last_area(counterparts).ids[0]) {
+      @compare(counterparts, if position == 0 { "" } else { first_cell.cut('\n').0 })
+    } else {
+      @leave_out(counterparts)
+    }
+  }
+}
+
+// Returns the versions of each area that's inside the last. The others' areas that have no
+// counterpart there are reported.
+fn Planner.pair_inner(edit self, versions: [Version]) -> List<List<Version>> {
+  own = versions[versions.size - 1]
   var inner = List.filled(own.area.inner.size, List<Version>())
   for version in versions[..versions.size - 1] {
     pairs = pairing.pair(@siblings(own), @siblings(version))
@@ -154,11 +176,12 @@ fn Planner.compare(edit self, versions: [Version], label: Str) {
 
   for position, area in own.area.inner { inner[position].push(Version { ..own, area }) }
 
-  @add_stretches(versions, members, inner, label)
-  first_cell = if own.area.kind is :row { own.area.inner.first()?.text else "" } else { "" }
-  for position, counterparts in inner {
-    @compare(counterparts, if position == 0 { "" } else { first_cell.cut('\n').0 })
-  }
+  inner
+}
+
+fn Planner.leave_out(edit self, versions: [Version]) {
+  for version in versions { @report_area(@models[version.model], version.area) }
+  @drop(last_area(versions))
 }
 
 // A cell, a text box or a header keeps its place in the layout, with no wording.
@@ -174,180 +197,62 @@ fn Planner.drop(edit self, area: Area) {
   for inside in area.inner { @drop(inside) }
 }
 
-// Returns the versions of each table that all of them have, in the same order. No blank goes past
-// one.
-fn dividers(inner: [List<Version>], count: Size) -> List<List<Version>> {
-  var found = List<List<Version>>()
-  for table in inner {
-    if table.size < count or table[0].area.kind is not :table { continue }
-    is_in_order = List.filled_by(count, index => {
-      table[index].area.at is some(at) and at >= position_after(found, index)
-    })
-
-    if not is_in_order.has(false) { found.push(table) }
-  }
-
-  found
-}
-
-// Where the last of these tables stands in one version's text.
-fn position_after(tables: [List<Version>], index: Size) -> Size {
-  (tables.last() else return 0)[index].area.at else panic("a divider is between paragraphs")
-}
-
-// `inner` has the versions of each area that's inside the last.
-fn Planner.add_stretches(
+// Gives the area's own paragraphs their blanks. `inner` has the versions of each area that's inside
+// it. Returns the links that the blanks would part from their words.
+fn Planner.add_rewrites(
   edit self,
   versions: [Version],
-  members: [Member],
   inner: [List<Version>],
   label: Str,
-) {
-  last = versions.size - 1
-  own = versions[last].area
-  tables = dividers(inner, versions.size)
-  others = @other_tables(inner, tables)
+) -> List<PartedLink> {
+  own = last_area(versions)
+  tables = inner.filter(table => last_area(table).kind is :table and @is_kept(table))
+  found = stretches.cut(versions, tables, @kept_fixtures(own, inner))
 
-  // Whether each link that has an address is in enough races, by its element.
-  links = Map.of(
-    inner.filter(counterparts => counterparts[0].area.kind is :link(_)),
-    link => (link[link.size - 1].area.ids[0], @is_kept(link)),
-  )
-
-  var stretches = List<Paragraphs>(), origins = List<Origin>()
-  for next in 0..=tables.size {
-    starts = List.filled_by(versions.size, index => position_after(tables[..next], index))
-    lines = List.filled_by(versions.size, index => {
-      whole = versions[index].area.text[..]
-      end = if next < tables.size { position_after(tables[..next + 1], index) } else { whole.size }
-      whole[starts[index]..end]
-    })
-
-    if lines.all(text => text == lines[last]) and not lines[last].contains(`{{`) { continue }
-
-    var stretch = Paragraphs {
-      texts: lines.map(text => Text(if text == "" { "\n" } else { text })),
-      tables: [],
-      fixtures: [],
-    }
-
-    if lines[last] != "" {
-      stretch.tables = others[next].map(table => placed(table, versions, starts))
-      stretch.fixtures = @fixtures(own, starts[last], lines[last].size)
-      stretch.fixtures.retain(fixture => links.get(fixture.id) != false)
-      origins.push(:within(starts[last]))
-    } else if next < tables.size {
-      origins.push(:beside(tables[next][last].area.ids[0], :before))
-    } else {
-      table =
-        own.inner.last_where(area => area.kind is :table and area.at is not none) else continue
-      origins.push(:beside(table.ids[0], :after))
-    }
-
-    stretches.push(stretch)
-  }
-
+  members = @members(versions)
   texts = versions.map(version => version.area.text[..])
-  all = passages.Versions { members, texts, quorum: @quorum, known: @known }
-  for index, arrangement in passages.arrange(stretches, all) {
-    @drop_parted_links(stretches[index], arrangement, members[last], links)
-    site: Site = match origins[index] {
-      :within(start) => :within(own, start, arrangement.cutouts)
-      :beside(table, side) => :beside(table, side)
-    }
-
-    @stretches.push(Stretch {
-      members: copy members,
-      parts: arrangement.parts(stretches[index]),
-      label,
-      site,
-    })
-
-    for (table, side), values in arrangement.beside {
-      @stretches.push(Stretch {
-        members: copy members,
-        parts: [:varies(values)],
-        label,
-        site: :beside(table, side),
-      })
-    }
+  (arrangements, parted) =
+    passages.arrange(found, passages.Versions { members, texts, quorum: @quorum, known: @known })
+  for arrangement in take arrangements {
+    @rewrites.push(Rewrite { area: own, members: copy members, label, arrangement })
   }
+
+  parted
 }
 
-// Drops the links that the blanks would part from their words. One that has an address is reported
-// by that, when its versions are compared.
-fn Planner.drop_parted_links(
-  edit self,
-  stretch: Paragraphs,
-  arrangement: passages.Arrangement,
-  last: Member,
-  addressed: Map<Id, Bool>,
-) {
-  for fixture in stretch.fixtures {
-    link = fixture.link else continue
-    if arrangement.spares(fixture.start, fixture.start + link.size) { continue }
+fn Planner.kept_fixtures(self, area: Area, inner: [List<Version>]) -> List<Fixture> {
+  rare_links = link_ids(inner, link => not @is_kept(link))
+  area.fixtures.filter(fixture => not @removed.has(fixture.id) and not rare_links.has(fixture.id))
+}
 
+// Returns the element of each link among the areas that's picked. Only a link with an address is an
+// area.
+fn link_ids(inner: [List<Version>], is_picked: fn([Version]) -> Bool) -> Set<Id> {
+  Set.of(inner.filter_map(versions => {
+    own = last_area(versions)
+    if own.kind is :link(_) and is_picked(versions) { own.ids[0] } else { none }
+  }))
+}
+
+// A link with no address is reported by its words. Any other is left out with the areas, and
+// reported by its address.
+fn Planner.drop_links(edit self, parted: [PartedLink], last: Member, inner: [List<Version>]) {
+  addressed = link_ids(inner, _ => true)
+  for link in parted {
     @changes.dropped.extend(link.ids)
-    if not addressed.has(fixture.id) {
-      @report(last, "link", stretch.last()[fixture.start..].first_bytes(link.size))
-    }
+    if not addressed.has(link.id) { @report(last, "link", link.words) }
   }
 }
 
-// Where a stretch is, before it has its blanks.
-type Origin = within(start: Size) | beside(table: Id, side: Side)
-
-// Returns the versions of the tables that are kept before each divider, and after the last.
-fn Planner.other_tables(
-  self,
-  inner: [List<Version>],
-  dividing: [List<Version>],
-) -> List<List<List<Version>>> {
-  var found = List.filled(dividing.size + 1, List<List<Version>>()), next = 0
-  for table in inner {
-    own = table[table.size - 1].area
-    if own.kind is not :table or own.at is none { continue }
-    if dividing.get(next) is some(divider) and divider[divider.size - 1].area.ids == own.ids {
-      next += 1
-    } else if @is_kept(table) {
-      found[next].push(table)
-    }
-  }
-
-  found
-}
-
-fn Planner.is_kept(self, versions: [Version]) -> Bool {
-  is_shared(versions.map(version => @models[version.model]), @models, @quorum)
-}
-
-// `starts` says where the stretch starts in each of the `versions` of the area that the table is
-// in.
-fn placed(table: [Version], versions: [Version], starts: [Size]) -> passages.Table {
-  positions = Map.of(table, version => (version.model, version.area.at))
-  passages.Table {
-    id: table[table.size - 1].area.ids[0],
-    at: List.filled_by(versions.size, index => {
-      (positions.get(versions[index].model) else none).map(at => at - starts[index])
-    }),
-  }
-}
-
-// Returns the fixtures that are kept in a stretch of the area, with their positions in that.
-fn Planner.fixtures(self, area: Area, start: Size, size: Size) -> List<Fixture> {
-  outline.fixtures_in(area.fixtures, start, start + size)
-    .filter(fixture => not @changes.dropped.has(fixture.id))
-    .map(fixture => Fixture { ..fixture, start: fixture.start - start })
-}
-
-// `wordings` has a piece for each part of each stretch. Returns none if `fill` couldn't read the
+// `wordings` has a piece for each part of each rewrite. Returns none if `fill` couldn't read the
 // result, as when its markers take it past the limit on a document's size.
 pub fn Plan.write(self, wordings: [List<Piece>]) -> Document? {
   var changes = copy @changes
-  for index, stretch in @stretches {
-    match stretch.site {
-      :within(area, start, cutouts) =>
-        splices.note(area, splices_of(wordings[index], start, cutouts), edit changes)
+  for index, rewrite in @rewrites {
+    Arrangement { site, cutouts, .. } = rewrite.arrangement
+    match site {
+      :within(start) =>
+        splices.note(rewrite.area, splices_of(wordings[index], start, cutouts), edit changes)
       :beside(table, side) => if not wordings[index].is_empty() {
         changes.beside[(table, side)] = markers.write(wordings[index])
       }
