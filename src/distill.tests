@@ -1,8 +1,10 @@
+import ./fill
 import ./invented
 import ./markers { Piece }
 import ./outcomes { distilled, tree_of, values_of }
 import ./samples { Listing }
-import ./trees { Source }
+import ./trees { Tree }
+import ./values { Values }
 
 fn race(town: Str, slug: Str, year: Int) -> Listing {
   [
@@ -53,53 +55,10 @@ test "when a file and a folder both have enough races, a remark tells them apart
     == [("a", "x"), (`a{{#2}}/b`, "")]
 }
 
-test "the check notices a wrong text, a missing path and an extra one" {
-  past: List<Listing> = [
-    [("a", "in 1"), ("b", "BIN 1"), ("c", "")],
-    [("a", "in 2"), ("b", "BIN 1")],
-  ]
-  original = samples.tree(past[0])
-  made = distilled(past)
-  expect reproduces(made, 0, original)
-  wrong: Listing = each([("a", "in 2"), ("b", "BIN 1")], [("b", "BIN 1")], past[0], [
-    ("a", "in 1"),
-    ("b", "BIN 2"),
-  ])
-  expect not reproduces(Starter { ..made, tree: samples.tree(wrong, 1) }, 0, original)
-}
-
-test "the check notices what's wrong inside a folder, in a link or in an entry's kind" {
-  right: Listing = [("d/link", "-> a"), ("d/text", "a"), ("d/empty/", "")]
-  made = distilled([right, right])
-  expect reproduces(made, 0, samples.tree(right))
-
-  (at, path, contents) = each(
-    (0, "d/link", "-> b"),
-    (0, "d/link", "a"),
-    (1, "d/text", "b"),
-    (1, "d/text", "-> a"),
-    (1, "d/text", "BIN a"),
-    (1, "d/text/", ""),
-    (1, "d/other", "a"),
-    (2, "d/empty", ""),
-  )
-  var other = copy right
-  other[at] = (path, contents)
-  expect not reproduces(made, 0, samples.tree(other))
-}
-
 test "a binary file's bytes need as many races as its name" {
   races = samples.races([[("map", "BIN 1")], [("map", "BIN 1")], [("map", "BIN 2")]])
   expect samples.listing(distill(races, Quorum { races: 3, needed: 2 }).tree) == [("map", "BIN 1")]
   expect samples.listing(distill(races, Quorum { races: 3, needed: 3 }).tree) == [("map", "")]
-}
-
-test "the check doesn't take one unread file for another" {
-  var original = Tree(), wrong = Tree()
-  original["a"] = Frozen.of(Entry { mode: 0o644, body: :binary(Source { origin: 0, path: "a" }) })
-  source = each(Source { origin: 1, path: "a" }, Source { origin: 0, path: "b" })
-  wrong["a"] = Frozen.of(Entry { mode: 0o644, body: :binary(source) })
-  expect is_part_of(original, original, 0, "") and not is_part_of(wrong, original, 0, "")
 }
 
 test "a town that's found in the text matches names that have nothing else in common" {

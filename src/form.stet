@@ -3,12 +3,13 @@
 import ./facts { Facts }
 import ./first_answers { Answer }
 import ./naming
+import ./past_races { Race }
 import ./quorum { Quorum }
 import ./starter { Starter }
 import ./values { Values }
 
-// `known` has each past race's facts.
-pub fn make(made: Starter, known: [Frozen<Facts>], quorum: Quorum) -> Values {
+pub fn make(made: Starter, races: [Race], quorum: Quorum) -> Values {
+  known = past_races.facts_of(races, made.races)
   var form = from_past(as_races(made.races), known, quorum)
   for matched in made.matches {
     if matched.is_alternative or matched.is_rare { form.left_out.add(matched.path) }

@@ -1,7 +1,7 @@
 // What a starter's folder holds.
 import system
-import ./distill { Race }
 import ./form
+import ./past_races { Race }
 import ./quorum { Quorum }
 import ./reading { Format }
 import ./report
@@ -66,8 +66,7 @@ pub fn files(made: Starter, races: [Race], quorum: Quorum) -> Tree {
   top[tree_folder] = folder(copy made.tree)
   top["past"] = folder(past)
   top["report.txt"] = file(report.write(made, races, quorum), mode & mode_of_skipped(races))
-  top["new.json"] =
-    file(values.encode(form.make(made, distill.facts_of(made, races), quorum)), mode)
+  top["new.json"] = file(values.encode(form.make(made, races, quorum)), mode)
   top
 }
 

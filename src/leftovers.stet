@@ -8,6 +8,7 @@ import ./starter { Match, Starter }
 import ./styles { Style }
 import ./tokens
 import ./trees { Entry }
+import ./values
 
 // A value of a race's blank that's still written out in an entry.
 pub data Leftover { blank: Text, value: Text }
@@ -17,13 +18,13 @@ pub type Leftovers = Map<Text, List<Leftover>>
 
 const min_value_chars = 3
 
-// `columns` has the values of each blank that belongs to a whole race.
-pub fn find(made: Starter, columns: Map<Text, Column>) -> Leftovers {
+pub fn find(made: Starter) -> Leftovers {
   // An entry that's taken from every race has no other race to differ from.
   var sources = Map.of(made.matches, matched => (matched.path, taken_from(matched)))
   sources.retain((_, races) => races.size < made.races.size)
   fewest = sources.map((_, races) => races.size).min() else return Leftovers()
 
+  columns = values.race_blanks(made.races)
   suspects = suspects_of(columns, fewest)
   index = Index.new(suspects.keys())
   var found = Leftovers()

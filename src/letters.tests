@@ -1,8 +1,9 @@
 import random { Rng }
 import server/scenarios { read_file, run_command, write_file }
-import ./distill { Race }
+import ./distill
 import ./machine { distill_three, summary, three_races, write_abouts }
 import ./main { on_machine }
+import ./past_races { Race }
 import ./repeats
 import ./samples { Listing, word }
 import ./trees { Entry }

@@ -8,13 +8,15 @@ import io
 import json
 import sockets
 import system
-import ./distill { Race }
+import ./chosen_names
+import ./distill
 import ./fill
 import ./layout
+import ./past_races { Race }
 import ./quorum { Quorum }
 import ./reading
-import ./chosen_names
 import ./report
+import ./round_trip
 import ./saving
 import ./trees { Mode, Tree }
 import ./values
@@ -242,7 +244,8 @@ fn main() -> u8 {
       cli.Error(mistake) => return cli.report(mistake)
       Refusal(refusal) => refusal.message
       chosen_names.Refused(refused) => refused.message()
-      distill.TooMuch(e) => "{e.race}'s values are too large or too deeply nested for fill to read"
+      round_trip.TooMuch(e) =>
+        "{e.race}'s values are too large or too deeply nested for fill to read"
       io.Error(cause) => cause.unquoted()
     })
 

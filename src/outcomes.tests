@@ -1,7 +1,8 @@
 // What sample races give when they're distilled in memory, for the tests of any subject.
-import ./distill { Race }
+import ./distill
 import ./fill
 import ./layout
+import ./past_races { Race }
 import ./quorum { Quorum }
 import ./samples { Listing }
 import ./starter { Starter }

@@ -1,9 +1,10 @@
 import server/scenarios { CommandResult, run_command, write_file }
-import ./distill { Race }
+import ./distill
 import ./fill
 import ./machine { bytes_at, reported, wording_at, write_paper }
 import ./main { on_machine }
 import ./outcomes
+import ./past_races { Race }
 import ./redraft { paper_in, races_with, towns, word_of }
 import ./starter { Starter }
 import ./values

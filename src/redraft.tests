@@ -1,10 +1,11 @@
 import server/scenarios { CommandResult, read_file, run_command, write_file }
-import ./distill { Race }
+import ./distill
 import ./fill
 import ./machine {
   bytes_at, distill_three, reported, summary, three_races, wording_at, write_abouts,
 }
 import ./main { on_machine }
+import ./past_races { Race }
 import ./samples
 import ./starter { Starter }
 import ./trees { Entry, Name, Tree }

@@ -2,7 +2,7 @@ import io
 import random
 import system
 import server/scenarios { CommandResult, read_file, run_command, write_file }
-import ./distill { Race }
+import ./distill
 import ./fill
 import ./form
 import ./invented
@@ -11,6 +11,7 @@ import ./machine {
   write_abouts, write_paper,
 }
 import ./main { on_machine }
+import ./past_races { Race }
 import ./quorum { Quorum }
 import ./samples { Listing }
 import ./starter { Starter }
@@ -201,10 +202,6 @@ fn names_of(given: Values, prefix: Str = "") -> List<Text> {
   names
 }
 
-fn form_of(made: Starter, races: [Race], quorum: Quorum) -> Values {
-  form.make(made, distill.facts_of(made, races), quorum)
-}
-
 fn flags_of(made: Starter, chosen: Renames) -> Set<(Text, Text, Text)> {
   var flags = Set<(Text, Text, Text)>()
   for path, found in made.leftovers {
@@ -245,7 +242,7 @@ test "renaming any races' blanks changes those names, and nothing else" (seed: u
   plain = distill.distill(races, quorum)
 
   // The form has every blank and list once.
-  asked = form_of(plain, races, quorum)
+  asked = form.make(plain, races, quorum)
   chosen = random_renames(names_of(asked), picks)
   if not can_hold(asked, chosen) {
     expect distill.distill(races, quorum, chosen) fails Refused { reason: :name_taken(_, _), .. }
@@ -255,10 +252,10 @@ test "renaming any races' blanks changes those names, and nothing else" (seed: u
   made = distill.distill(races, quorum, chosen)
   expect samples.listing(made.tree) == edited_listing(samples.listing(plain.tree), chosen)
   expect made.races == plain.races.map(given => edited_values(given, chosen))
-  expect form_of(made, races, quorum) == edited_values(asked, chosen)
+  expect form.make(made, races, quorum) == edited_values(asked, chosen)
   expect flags_of(made, Renames()) == flags_of(plain, chosen)
   for race in 0..races.size {
-    expect distill.matched_paths(made, race) == distill.matched_paths(plain, race)
+    expect made.matched_paths(race) == plain.matched_paths(race)
 
     // A past race brings its own documents, so this fills them too.
     expect samples.listing(fill.fill(made.tree, without_documents(made.races[race]), 99))
@@ -276,7 +273,7 @@ test "generated renames are often accepted, for lists and items too, and sometim
   var accepted = List<Text>(), clashes = 0
   for seed in 0..40 {
     (races, quorum) = wordy_races(u64(seed))
-    asked = form_of(distill.distill(races, quorum), races, quorum)
+    asked = form.make(distill.distill(races, quorum), races, quorum)
     chosen = random_renames(names_of(asked), u64(seed))
     if not can_hold(asked, chosen) {
       clashes += 1

@@ -2,7 +2,7 @@
 import json
 import printf
 import unicode
-import ./distill { Race }
+import ./past_races { Race }
 import ./quorum { Quorum }
 import ./starter { Match, Starter }
 import ./trees { Tree }
@@ -77,7 +77,7 @@ fn leftover_rows(made: Starter, matched: Match) -> List<List<Text>> {
 
 fn blank_rows(made: Starter, races: [Race]) -> List<List<Text>> {
   var rows = List<List<Text>>()
-  for name, column in distill.race_blanks(made) {
+  for name, column in values.race_blanks(made.races) {
     rows.push([name] + List.filled_by(races.size, race => cell(column.get(race))))
   }
 
@@ -158,7 +158,7 @@ fn shown_path(matched: Match) -> Text {
 
 fn left_out(made: Starter, index: Int, race: Race) -> List<List<Text>> {
   var rows = List<List<Text>>()
-  add_unmatched(edit rows, race.tree, "", distill.matched_paths(made, index))
+  add_unmatched(edit rows, race.tree, "", made.matched_paths(index))
   for (path, reason) in race.skipped { rows.push([path, reason]) }
   rows.sorted()
 }

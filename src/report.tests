@@ -1,3 +1,4 @@
+import ./distill
 import ./samples { Listing }
 
 test "the report gives each race's values, and accounts for every entry" {

@@ -2,13 +2,58 @@ import file_details
 import io
 import system
 import server/scenarios { CommandResult, read_file, read_file_bytes, run_command, write_file }
-import ./distill { Race }
+import ./distill
 import ./invented
 import ./machine { found_in, refused, with_races }
 import ./main { on_machine }
+import ./outcomes { distilled }
 import ./quorum { Quorum }
 import ./reading
 import ./samples { Listing }
+import ./trees { Entry, Source }
+
+test "the check notices a wrong text, a missing path and an extra one" {
+  past: List<Listing> = [
+    [("a", "in 1"), ("b", "BIN 1"), ("c", "")],
+    [("a", "in 2"), ("b", "BIN 1")],
+  ]
+  original = samples.tree(past[0])
+  made = distilled(past)
+  expect reproduces(made, 0, original)
+  wrong: Listing = each([("a", "in 2"), ("b", "BIN 1")], [("b", "BIN 1")], past[0], [
+    ("a", "in 1"),
+    ("b", "BIN 2"),
+  ])
+  expect not reproduces(Starter { ..made, tree: samples.tree(wrong, 1) }, 0, original)
+}
+
+test "the check notices what's wrong inside a folder, in a link or in an entry's kind" {
+  right: Listing = [("d/link", "-> a"), ("d/text", "a"), ("d/empty/", "")]
+  made = distilled([right, right])
+  expect reproduces(made, 0, samples.tree(right))
+
+  (at, path, contents) = each(
+    (0, "d/link", "-> b"),
+    (0, "d/link", "a"),
+    (1, "d/text", "b"),
+    (1, "d/text", "-> a"),
+    (1, "d/text", "BIN a"),
+    (1, "d/text/", ""),
+    (1, "d/other", "a"),
+    (2, "d/empty", ""),
+  )
+  var other = copy right
+  other[at] = (path, contents)
+  expect not reproduces(made, 0, samples.tree(other))
+}
+
+test "the check doesn't take one unread file for another" {
+  var original = Tree(), wrong = Tree()
+  original["a"] = Frozen.of(Entry { mode: 0o644, body: :binary(Source { origin: 0, path: "a" }) })
+  source = each(Source { origin: 1, path: "a" }, Source { origin: 0, path: "b" })
+  wrong["a"] = Frozen.of(Entry { mode: 0o644, body: :binary(source) })
+  expect is_part_of(original, original, 0, "") and not is_part_of(wrong, original, 0, "")
+}
 
 // This shares no code with saving.
 fn write_race(name: Str, listing: Listing) {
@@ -29,7 +74,7 @@ fn matched_in(names: [Text], needed: Size) -> List<Set<Text>> {
   scans = reading.scan_all(names.map(name => io.Folder.open_to_read("./{name}")))
   races = List.filled_by(names.size, race => Race { name: names[race], tree: scans[race].tree })
   made = distill.distill(races, Quorum { races: races.size, needed })
-  List.filled_by(races.size, race => distill.matched_paths(made, race))
+  List.filled_by(races.size, race => made.matched_paths(race))
 }
 
 test "any races come back from a starter that was saved and read again" (seed: u64) with scenarios {

@@ -1,8 +1,8 @@
 // Trees for tests, to and from a list of paths and contents. A path that ends in a slash is an
 // empty folder. Contents that begin with "-> " are a link's target, and with "BIN " a binary file.
 // With "DOC " they're the paragraphs of a document, and with "TABLE " the rows of its one table.
-import ./distill { Race }
 import ./facts { Facts }
+import ./past_races { Race }
 import ./trees { Body, Entry, Name, Source, Tree }
 import ./word/documents
 import ./word/papers

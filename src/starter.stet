@@ -33,6 +33,18 @@ pub data Starter {
   leftovers: Leftovers = Map(),  // `distill` looks for these once the starter is finished
 }
 
+// The paths in this race that have an entry in the starter.
+pub fn Starter.matched_paths(self, race: Int) -> Set<Text> {
+  var paths = Set<Text>()
+  for matched in @matches {
+    for member in matched.group.members {
+      if member.race == race { paths.add(member.path) }
+    }
+  }
+
+  paths
+}
+
 // Whether each entry of the tree, at any depth, has a match with its path.
 pub spec fn is_matched(tree: Tree, folder: [u8], matches: [Match]) -> Bool {
   every name, entry in tree {

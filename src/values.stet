@@ -1,5 +1,6 @@
 // What one race fills in, and its form as JSON.
 import json
+import ./blanks { Column }
 import ./edges
 
 // The values of a race, or of one item of a repeated branch.
@@ -16,6 +17,18 @@ pub data Values {
 
 pub fn Values.has_own_files(self) -> Bool {
   not @own_files.is_empty() or @repeats.any((_, items) => items.any(item => item.has_own_files()))
+}
+
+// Returns each race's value for each blank that belongs to a whole race.
+pub fn race_blanks(races: [Values]) -> Map<Text, Column> {
+  var columns = Map<Text, Column>()
+  for race, own in races {
+    for name, value in own.blanks {
+      if value is some(text) { columns.get_or_insert(name, Column())[race] = text }
+    }
+  }
+
+  columns
 }
 
 // No blank or repeat can have these names, since they have a space in them.
