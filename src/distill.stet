@@ -3,7 +3,6 @@ import system
 import ./chosen_names { Renames }
 import ./draft { Findings }
 import ./facts { Facts }
-import ./leftovers
 import ./marking
 import ./past_races { Race }
 import ./quorum { Quorum }
@@ -26,8 +25,7 @@ pub fn distill(races: [Race], quorum: Quorum, chosen: Renames = Renames()) -> St
   nothing_known = List.filled(races.size, Frozen.of(Facts.new()))
   first_look = look(tops, quorum, nothing_known)
   known = past_races.facts_of(races, first_look.races)
-  var made = with_names_that_fit(tops, quorum, known, Findings { items: first_look.items }, chosen)
-  made.leftovers = leftovers.find(made)
+  made = with_names_that_fit(tops, quorum, known, Findings { items: first_look.items }, chosen)
   round_trip.check(made, races)
   made
 }

@@ -1,5 +1,6 @@
 import ./fill
 import ./invented
+import ./leftovers
 import ./markers { Piece }
 import ./outcomes { distilled, tree_of, values_of }
 import ./samples { Listing }
@@ -270,6 +271,8 @@ fn expect_rules_1_to_3(races: [Race], quorum: Quorum) {
 
     expect races_with_it >= quorum.needed
   }
+
+  expect paths_of(made.tree).has_all(Set.of(leftovers.find(made).keys()))
 
   for _, places in sightings(made) {
     for _, first in places {

@@ -1,6 +1,7 @@
 // What a starter's folder holds.
 import system
 import ./form
+import ./leftovers { Leftovers }
 import ./past_races { Race }
 import ./quorum { Quorum }
 import ./reading { Format }
@@ -37,7 +38,7 @@ spec fn has_values(past: Tree, race: Race, text: Str) -> Bool {
   }
 }
 
-pub fn files(made: Starter, races: [Race], quorum: Quorum) -> Tree {
+pub fn files(made: Starter, races: [Race], quorum: Quorum, flagged: Leftovers) -> Tree {
   // Otherwise one race's values would replace another's.
   proved require races.all_distinct(race => race.name)
 
@@ -65,7 +66,8 @@ pub fn files(made: Starter, races: [Race], quorum: Quorum) -> Tree {
   top[format_file] = file("3\n", 0o666)
   top[tree_folder] = folder(copy made.tree)
   top["past"] = folder(past)
-  top["report.txt"] = file(report.write(made, races, quorum), mode & mode_of_skipped(races))
+  top["report.txt"] =
+    file(report.write(made, races, quorum, flagged), mode & mode_of_skipped(races))
   top["new.json"] = file(values.encode(form.make(made, races, quorum)), mode)
   top
 }

@@ -182,7 +182,7 @@ fn expect_model_flags(listings: [Listing], needed: Size) -> Int {
   trees.walk(made.tree, (path, entry) => rows.append(rows_to_check(made, path, entry)))
   rows.sort_by(row => row[0].split('/').map(step => Text(step)))
 
-  report.expect_to_check(report.write(made, races, quorum), rows)
+  report.expect_to_check(report.write(made, races, quorum, find(made)), rows)
   rows.size
 }
 

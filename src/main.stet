@@ -12,6 +12,7 @@ import ./chosen_names
 import ./distill
 import ./fill
 import ./layout
+import ./leftovers
 import ./past_races { Race }
 import ./quorum { Quorum }
 import ./reading
@@ -64,7 +65,7 @@ fn run_distill(folders: [cli.File], options: Distill) {
     any distill.distill(past, used, _) returned distilled {
       is_asked_for(used, folders.size, options.min)
         and layout.has_tree(top, distilled)
-        and any layout.files(shown, named, _) returned laid_out {
+        and any layout.files(shown, named, _, _) returned laid_out {
           identical(shown, distilled) and identical(named, past) and identical(laid_out, top)
         }
     }
@@ -98,9 +99,10 @@ fn run_distill(folders: [cli.File], options: Distill) {
   }
 
   made = distill.distill(races, quorum, chosen)
-  save(options.out, layout.files(made, races, quorum), mode, origins)
+  flagged = leftovers.find(made)
+  save(options.out, layout.files(made, races, quorum, flagged), mode, origins)
   Console.print(report.summary(made, quorum))
-  if report.warning(made) is some(warning) { Console.print(warning) }
+  if report.warning(flagged) is some(warning) { Console.print(warning) }
   Console.print("Read report.txt in it, and fill in a copy of new.json for the next race.")
 }
 

@@ -2,6 +2,7 @@
 import ./distill
 import ./fill
 import ./layout
+import ./leftovers
 import ./past_races { Race }
 import ./quorum { Quorum }
 import ./samples { Listing }
@@ -23,7 +24,8 @@ pub fn values_of(listings: [Listing], race: Int) -> Text {
 // All that the starter's folder would hold.
 pub fn laid_out(listings: [Listing], needed: Size) -> Tree {
   (races, quorum) = (samples.races(listings), Quorum { races: listings.size, needed })
-  layout.files(distill.distill(races, quorum), races, quorum)
+  made = distill.distill(races, quorum)
+  layout.files(made, races, quorum, leftovers.find(made))
 }
 
 pub fn file_in(top: Tree, name: Str) -> Text {
@@ -33,7 +35,7 @@ pub fn file_in(top: Tree, name: Str) -> Text {
 
 // What a user gets who answers NEW wherever the form asks, and changes nothing else in it.
 pub fn with_new_answers(made: Starter, races: [Race], quorum: Quorum) -> Tree {
-  top = layout.files(made, races, quorum)
+  top = layout.files(made, races, quorum, leftovers.find(made))
   some(:folder(tree)) = top.get("tree")?.body else panic("the starter has no tree")
   fill.fill(tree, values.decode(file_in(top, "new.json").replace(": null", `: "NEW"`)), 0)
 }

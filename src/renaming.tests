@@ -6,6 +6,7 @@ import ./distill
 import ./fill
 import ./form
 import ./invented
+import ./leftovers
 import ./machine {
   bytes_at, distill_three, found_in, refused, reported, summary, three_races, wording_at,
   write_abouts, write_paper,
@@ -204,7 +205,7 @@ fn names_of(given: Values, prefix: Str = "") -> List<Text> {
 
 fn flags_of(made: Starter, chosen: Renames) -> Set<(Text, Text, Text)> {
   var flags = Set<(Text, Text, Text)>()
-  for path, found in made.leftovers {
+  for path, found in leftovers.find(made) {
     for own in found {
       flags.add((edited(path, chosen), new_name(chosen, none, own.blank), own.value))
     }

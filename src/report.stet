@@ -2,6 +2,7 @@
 import json
 import printf
 import unicode
+import ./leftovers { Leftovers }
 import ./past_races { Race }
 import ./quorum { Quorum }
 import ./starter { Match, Starter }
@@ -15,19 +16,21 @@ pub fn summary(made: Starter, quorum: Quorum) -> Text {
 
 const check_title = "Check by hand"
 
-pub fn warning(made: Starter) -> Text? {
-  if made.leftovers.is_empty() { return none }
-  entries = made.leftovers.size.with_noun("entry", "entries")
+pub fn warning(flagged: Leftovers) -> Text? {
+  if flagged.is_empty() { return none }
+  entries = flagged.size.with_noun("entry", "entries")
   "{entries} may still name a past race: see \"{check_title}\" in the report."
 }
 
-pub fn write(made: Starter, races: [Race], quorum: Quorum) -> Text {
+pub fn write(made: Starter, races: [Race], quorum: Quorum, flagged: Leftovers) -> Text {
   race_rows =
     List.filled_by(races.size, race => Row { label: races[race].name, values: made.races[race] })
   by_path = made.matches.sorted_by(matched => matched.path.replace("/", "\u{0}"))
   var sections: List<Text> = [summary(made, quorum) + "\n"]
-  if not made.leftovers.is_empty() {
-    sections.push(section(check_title, by_path.flat_map(matched => leftover_rows(made, matched))))
+  if not flagged.is_empty() {
+    sections.push(
+      section(check_title, by_path.flat_map(matched => leftover_rows(flagged, matched)))
+    )
   }
 
   sections.push(section("Blanks", blank_rows(made, races)))
@@ -70,8 +73,8 @@ fn cell(value: Str?) -> Text {
   )
 }
 
-fn leftover_rows(made: Starter, matched: Match) -> List<List<Text>> {
-  found = made.leftovers.get(matched.path) else return []
+fn leftover_rows(flagged: Leftovers, matched: Match) -> List<List<Text>> {
+  found = flagged.get(matched.path) else return []
   found.map(leftover => copy [shown_path(matched), cell(leftover.value), leftover.blank][..])
 }
 

@@ -1,6 +1,12 @@
 import ./distill
 import ./samples { Listing }
 
+fn report_of(races: [Race]) -> Text {
+  quorum = Quorum.majority(races.size)
+  made = distill.distill(races, quorum)
+  write(made, races, quorum, leftovers.find(made))
+}
+
 test "the report gives each race's values, and accounts for every entry" {
   listings: List<Listing> = [
     [
@@ -22,8 +28,7 @@ test "the report gives each race's values, and accounts for every entry" {
   var races = samples.races(listings, names: ["2021", "2022", "2023"])
   races[1].skipped = [("bad\nname", "a pipe")]
 
-  quorum = Quorum.majority(3)
-  expect write(distill.distill(races, quorum), races, quorum) == """
+  expect report_of(races) == """
     The starter has 4 entries, each found in at least 2 of 3 races.
 
     Blanks
@@ -68,8 +73,7 @@ test "what few items have is marked, and its values are listed apart" {
   })
 
   races = samples.races(listings, names: ["2021", "2022"])
-  quorum = Quorum.majority(2)
-  text = write(distill.distill(races, quorum), races, quorum)
+  text = report_of(races)
   expect text.contains("Rarer blanks, by stop\n  2021 #2  beds  3\n  2022 #2  beds  4\n")
   expect text.contains("/medic  only where it's put in\n")
 }
@@ -77,8 +81,7 @@ test "what few items have is marked, and its values are listed apart" {
 test "what's to be checked by hand comes straight after the summary, in columns" {
   york: Listing = [("about", "Town: New York"), ("banner", "NEW YORK"), ("new-york-ferry", "Boats")]
   races = samples.races([york, [("about", "Town: Bath")], york])
-  quorum = Quorum.majority(3)
-  expect write(distill.distill(races, quorum), races, quorum).lines()[1..7] == [
+  expect report_of(races).lines()[1..7] == [
     "",
     "Check by hand",
     "  banner          New York  town",

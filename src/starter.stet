@@ -2,7 +2,6 @@
 import ./draft { Draft, Node, Place, Template }
 import ./edges { Usual }
 import ./facts { ItemValues }
-import ./leftovers { Leftovers }
 import ./markers { Marker, Piece }
 import ./marking { Mark, Marking }
 import ./quorum { Group, Member, Quorum }
@@ -30,7 +29,6 @@ pub data Starter {
   races: List<Values>,  // each past race's values
   matches: List<Match>,
   items: ItemValues,
-  leftovers: Leftovers = Map(),  // `distill` looks for these once the starter is finished
 }
 
 // The paths in this race that have an entry in the starter.
