@@ -3,7 +3,7 @@
 import ./align
 import ./blanks { Column }
 import ./edges { Usual }
-import ./facts { Facts, ItemValues }
+import ./facts { Facts }
 import ./matching
 import ./names
 import ./naming { Context, Guess }
@@ -49,6 +49,26 @@ pub spec fn meets(node: Node, quorum: Quorum) -> Bool {
       every child in children { meets(child, quorum) }
     }
 }
+
+// Returns the row of each item of a repeat, by its race and its path there.
+pub fn Draft.item_rows(self) -> Map<(Size, Text), Int> {
+  var found = Map<(Size, Text), Int>()
+  add_item_rows(edit found, @nodes)
+  found
+}
+
+fn add_item_rows(edit found: Map<(Size, Text), Int>, nodes: [Node]) {
+  for node in nodes {
+    if node.repeat is not none {
+      for index, item in node.group.members { found[(item.race, item.path)] = node.rows[index] }
+    }
+
+    if node.shape is :folder(children) { add_item_rows(edit found, children) }
+  }
+}
+
+// The blanks and values of each item of a repeat, by its race and its path there.
+pub type ItemValues = Map<(Size, Text), Map<Text, Text?>>
 
 // What earlier looks at the races found, besides their facts.
 pub data Findings {

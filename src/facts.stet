@@ -17,9 +17,6 @@ pub type Facts {
   pub year: Text? = none,  // a race's, even if every race has the same
 }
 
-// The blanks and values of each item of a repeat, by its race and its path there.
-pub type ItemValues = Map<(Size, Text), Map<Text, Text?>>
-
 pub fn Facts.new() -> Facts { Facts { ids: Map(), prefixes: Set() } }
 
 // A shorter value, such as 5, turns up by chance too often.

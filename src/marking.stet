@@ -5,6 +5,7 @@ import ./draft { Draft }
 import ./markers { Marker }
 import ./naming { Guess, Namespace }
 import ./rows { Reading, Rows }
+import ./values { Values }
 
 // `blank` is a position in a Marking's `columns`. Its rows are `levels` further out than the
 // place's.
@@ -12,6 +13,17 @@ pub data Mark { marker: Marker, blank: Size, levels: Size }
 
 // There's a mark for each place, a column for each blank and a name for each repeat.
 pub data Marking { marks: List<Mark>, columns: List<Column>, repeat_names: List<Text> }
+
+// Returns what each row has for its blanks, in the order that those first appear in the starter.
+pub fn Marking.values(self, rows: Rows) -> List<Values> {
+  var found = List.filled(rows.count(), Values {}), seen = Set<Size>()
+  for own in @marks {
+    if not seen.add(own.blank) { continue }
+    for row, value in @columns[own.blank] { found[row].blanks[own.marker.blank] = value }
+  }
+
+  found
+}
 
 // Between any two races or items that hold both places, either both change or neither does.
 spec fn vary_together(all: Rows, a: Column, a_levels: Int, b: Column, b_levels: Int) -> Bool {

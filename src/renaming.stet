@@ -1,11 +1,13 @@
 // Gives a marking the user's names. The markers aren't written yet, so no race's words can be taken
 // for one.
 import ./blanks { Column }
+import ./chosen_names { Refused, Renames }
 import ./draft { Draft }
 import ./markers { Marker }
 import ./marking { Mark, Marking }
-import ./chosen_names { Refused, Renames }
 import ./rows { Rows }
+import ./starter { Starter }
+import ./trees
 
 spec fn is_renamed(before: Marker, after: Marker, chosen: Renames) -> Bool {
   after.style == before.style
@@ -132,4 +134,31 @@ fn add(edit keys: Keys, key: (Size?, Text), owner: Marker, chosen: Renames) {
 
 fn clash(chosen: Renames, first: Text, second: Text) -> Refused {
   chosen_names.refusal(chosen, [first, second], :name_taken(first, second))
+}
+
+// Refuses the renames that make a name or a document too large. The two starters are made from one
+// draft, so their matches are in the same order.
+pub fn check_still_fits(made: Starter, renamed: Starter, chosen: Renames) {
+  for index, after in renamed.matches {
+    before = made.matches[index]
+    if after.is_crowded() {
+      fail chosen_names.refusal(
+        chosen,
+        chosen_names.names_in(before.name()),
+        :long_name(before.path),
+      )
+    }
+
+    // A document that its markers make too large to read would be left empty.
+    if after.is_stand_in and not before.is_stand_in {
+      var names = List<Text>()
+      trees.walk(made.tree, (path, entry) => {
+        if path == before.path and entry.body.words() is some(text) {
+          names = chosen_names.names_in(text)
+        }
+      })
+
+      fail chosen_names.refusal(chosen, names, :large_document(before.path))
+    }
+  }
 }

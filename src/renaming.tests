@@ -15,7 +15,6 @@ import ./main { on_machine }
 import ./past_races { Race }
 import ./quorum { Quorum }
 import ./samples { Listing }
-import ./starter { Starter }
 import ./values { Values }
 import ./word/papers
 

@@ -1,9 +1,9 @@
 // Turns a draft into a starter: a tree with named blanks, and each race's values for them.
+import system
 import ./draft { Draft, Node, Place, Template }
 import ./edges { Usual }
-import ./facts { ItemValues }
 import ./markers { Marker, Piece }
-import ./marking { Mark, Marking }
+import ./marking { Marking }
 import ./quorum { Group, Member, Quorum }
 import ./redraft { Dropped }
 import ./rows { Rows }
@@ -24,11 +24,17 @@ pub data Match {
   dropped: Dropped,
 }
 
+const max_name_bytes = 255  // This is Linux's limit.
+
+pub fn Match.name(self) -> Str { @path.cut_last('/').1 else @path }
+
+// Whether its name, with the markers in it, is too long to be saved.
+pub fn Match.is_crowded(self) -> Bool { system.raw_name_bytes(@name()).size > max_name_bytes }
+
 pub data Starter {
   tree: Tree,
   races: List<Values>,  // each past race's values
   matches: List<Match>,
-  items: ItemValues,
 }
 
 // The paths in this race that have an entry in the starter.
@@ -77,17 +83,12 @@ pub fn make(past: Draft, marked: Marking) -> Starter {
     if every node in past.nodes { draft.meets(node, quorum) } { all_meet(result.matches, quorum) }
   }
 
-  var builder = Builder {
-    places: past.places,
-    marked,
-    rows: List.filled(past.rows.count(), Values {}),
-  }
+  var builder = Builder { places: past.places, marked, rows: marked.values(past.rows) }
 
   race_rows = List.filled_by(past.rows.races, race => race)
   tree = builder.folder(past.nodes, "", race_rows)
   races = race_rows.map(race => builder.values_with_items(race, past.rows))
-  items = Map.of_pairs(builder.item_rows.map((key, row) => (key, builder.rows[row].blanks)))
-  Starter { tree, races, matches: builder.matches, items }
+  Starter { tree, races, matches: builder.matches }
 }
 
 data Builder {
@@ -95,8 +96,6 @@ data Builder {
   marked: read Marking,
   rows: List<Values>,  // Their repeats have no items yet.
   matches: List<Match> = [],
-  item_rows: Map<(Size, Text), Int> = Map(),
-  used_blanks: Set<Int> = Set(),
 }
 
 // `rows` are those that have this folder.
@@ -205,7 +204,7 @@ fn Builder.document(
   wordings = List.filled_by(templates.size, index => templates[index].map(slot => match slot {
     :text(text) => Piece.text(text)
     :place(id) => {
-      marker = @use_place(id)
+      marker = @marker_at(id)
       for row, text in @places[id].column { spellings[(row, marker)] = text }
       Piece.marker(marker)
     }
@@ -264,7 +263,6 @@ fn Builder.note_rows(edit self, node: Node, path: Str, rows: [Int]) {
 
   if node.repeat is some(repeat) {
     for row in offered { @rows[row].repeats[@marked.repeat_names[repeat]] = [] }
-    for index, item in node.group.members { @item_rows[(item.race, item.path)] = node.rows[index] }
   } else {
     for row in offered.difference(owners(node)) { @rows[row].left_out.add(path) }
   }
@@ -272,24 +270,17 @@ fn Builder.note_rows(edit self, node: Node, path: Str, rows: [Int]) {
   for member in node.own_files { @rows[member.row].own_files.add(path) }
 }
 
-// Writes the template with markers, and gives the rows their values for its blanks.
-fn Builder.write(edit self, template: Template) -> Text {
+fn Builder.write(self, template: Template) -> Text {
   markers.write(template.map(slot => match slot {
     :text(text) => Piece.text(text)
-    :place(id) => Piece.marker(@use_place(id))
+    :place(id) => Piece.marker(@marker_at(id))
   }))
 }
 
-fn Builder.use_place(edit self, place: Int) -> Marker {
+fn Builder.marker_at(self, place: Int) -> Marker {
   claim result == @marked.marks[place].marker
 
-  Mark { marker, blank, .. } = @marked.marks[place]
-  if not @used_blanks.has(blank) {
-    @used_blanks.add(blank)
-    for row, value in @marked.columns[blank] { @rows[row].blanks[marker.blank] = value }
-  }
-
-  marker
+  @marked.marks[place].marker
 }
 
 fn Builder.values_with_items(self, row: Int, rows: Rows) -> Values {
