@@ -69,7 +69,7 @@ fn with_names_that_fit(
 
     for matched in crowded {
       first = matched.group.members[0]
-      if not found.crowded.add((first.race, first.path)) { panic("a name of one blank is short") }
+      if not found.crowded.add(first.id()) { panic("a name of one blank is short") }
     }
   }
 }

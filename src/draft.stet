@@ -8,7 +8,7 @@ import ./matching
 import ./names
 import ./naming { Context, Guess }
 import ./patterns { Part }
-import ./quorum { Group, Member, Quorum }
+import ./quorum { Group, Member, MemberId, Quorum }
 import ./redraft { Plan }
 import ./rows { Rows }
 import ./styles { Style }
@@ -50,30 +50,30 @@ pub spec fn meets(node: Node, quorum: Quorum) -> Bool {
     }
 }
 
-// Returns the row of each item of a repeat, by its race and its path there.
-pub fn Draft.item_rows(self) -> Map<(Size, Text), Int> {
-  var found = Map<(Size, Text), Int>()
+// Returns the row of each item of a repeat.
+pub fn Draft.item_rows(self) -> Map<MemberId, Int> {
+  var found = Map<MemberId, Int>()
   add_item_rows(edit found, @nodes)
   found
 }
 
-fn add_item_rows(edit found: Map<(Size, Text), Int>, nodes: [Node]) {
+fn add_item_rows(edit found: Map<MemberId, Int>, nodes: [Node]) {
   for node in nodes {
     if node.repeat is not none {
-      for index, item in node.group.members { found[(item.race, item.path)] = node.rows[index] }
+      for index, item in node.group.members { found[item.id()] = node.rows[index] }
     }
 
     if node.shape is :folder(children) { add_item_rows(edit found, children) }
   }
 }
 
-// The blanks and values of each item of a repeat, by its race and its path there.
-pub type ItemValues = Map<(Size, Text), Map<Text, Text?>>
+// The blanks and values of each item of a repeat.
+pub type ItemValues = Map<MemberId, Map<Text, Text?>>
 
 // What earlier looks at the races found, besides their facts.
 pub data Findings {
   items: ItemValues = Map(),
-  crowded: Set<(Size, Text)> = Set(),  // races' paths whose names are too long with markers in them
+  crowded: Set<MemberId> = Set(),  // the entries whose names are too long with markers in them
 }
 
 // `tops` are the races' folders, and `known` is what's already known of each.
@@ -135,7 +135,7 @@ fn Drafter.repeated_node(edit self, group: Group, folder: Str) -> Node {
   // A branch that's in step with an earlier one has that one's rows, and so its facts.
   for index, member in group.members {
     if item_rows[index] < @known.size { continue }
-    own = @earlier.items.get((member.race, member.path)) else Map<Text, Text?>()
+    own = @earlier.items.get(member.id()) else Map<Text, Text?>()
     @known.push(Frozen.of(facts.of_item(own, @known[member.row])))
   }
 
@@ -217,7 +217,7 @@ fn Drafter.template(edit self, members: [Member], texts: [Str], role: Role) -> T
 
   // Where the starter can't hold the parts with markers in them, one blank stands for all.
   is_whole = match role {
-    :name => @earlier.crowded.has((members[0].race, members[0].path))
+    :name => @earlier.crowded.has(members[0].id())
     :link => may_lead_out(parts)
     :text | :wording(_) => false
   }

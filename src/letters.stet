@@ -2,20 +2,20 @@
 // the police's on one letterhead. A repeat would turn their own sentences into a blank.
 import ./likeness
 import ./names
-import ./quorum { Member, Quorum }
+import ./quorum { Member, MemberId, Quorum }
 import ./tokens
 
 // A returning sponsor has a few words of its own too, such as its name and its tier.
 const min_own_words = 8
 
-// Returns the race and the path of each letter in the cluster.
-pub fn find(cluster: [Member], quorum: Quorum) -> Set<(Size, Text)> {
+// Returns the letters in the cluster.
+pub fn find(cluster: [Member], quorum: Quorum) -> Set<MemberId> {
   needed = max(2, quorum.needed)
   candidates = families(cluster).filter(family => {
     quorum.race_count(family.map(index => cluster[index])) >= needed
   })
 
-  var found = Set<(Size, Text)>()
+  var found = Set<MemberId>()
   if candidates.is_empty() { return found }
 
   words = cluster.map(member => words_of(member))
@@ -34,7 +34,7 @@ pub fn find(cluster: [Member], quorum: Quorum) -> Set<(Size, Text)> {
     }
 
     if have_in_common(holders.values(), min_own_words, needed) {
-      found.extend(family.map(index => (cluster[index].race, cluster[index].path)))
+      found.extend(family.map(index => cluster[index].id()))
     }
   }
 

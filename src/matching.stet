@@ -20,8 +20,8 @@ pub fn match_entries(members: [Member], quorum: Quorum) -> Matches {
       .sorted_by(member => { (member.row, names.sort_key(member)) }))
   })
 
-  taken = Set.of(repeated.flat_map(group => group.members.map(item => (item.race, item.path))))
-  is_taken = members.map(member => taken.has((member.race, member.path)))
+  taken = Set.of(repeated.flat_map(group => group.members.map(item => item.id())))
+  is_taken = members.map(member => taken.has(member.id()))
   var matcher = Matcher { members, quorum, is_taken }
   by_pattern = sets_by_key(members, member => names.pattern(member))
   matcher.match_singles(

@@ -23,6 +23,11 @@ pub data Member {
   entry: Frozen<Entry>,
 }
 
+// Tells an entry from every other of any race, and is the same in each look at the races.
+pub data MemberId { race: Size, path: Text }
+
+pub fn Member.id(self) -> MemberId { MemberId { race: @race, path: @path } }
+
 pub spec fn has_enough(members: [Member], quorum: Quorum) -> Bool {
   range_list(0, quorum.races).count(race => members.any(member => member.race == race))
     >= quorum.needed

@@ -28,7 +28,7 @@ pub fn find(cluster: [Member], quorum: Quorum) -> List<Member> {
   // The letters leave last, so that the others are the same repeat with them or without.
   apart = letters.find(cluster, quorum)
   if apart.is_empty() { return items }
-  rest = items.filter(item => not apart.has((item.race, item.path)))
+  rest = items.filter(item => not apart.has(item.id()))
   if is_widespread(rest, quorum) { rest } else { choose(rest, shared, quorum) }
 }
 

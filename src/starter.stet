@@ -160,8 +160,8 @@ fn with_remark(name: Str, rank: Size) -> Text {
 fn own_races(node: Node) -> List<Size> {
   var races = Set.of(node.own_files.map(member => member.race))
   if node.shape is :document(_, _) {
-    apart = Set.of(node.own_files.map(member => (member.race, member.path)))
-    followed = node.group.members.filter(member => not apart.has((member.race, member.path)))
+    apart = Set.of(node.own_files.map(member => member.id()))
+    followed = node.group.members.filter(member => not apart.has(member.id()))
     races = races.difference(Set.of(followed.map(member => member.race)))
   }
 
