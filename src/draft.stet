@@ -31,8 +31,8 @@ pub type Shape =
 pub data Node {
   group: Group,
   repeat: Size?,
-  rows: List<Int>,          // the rows that have the entry, which for a repeat are its items
-  own_files: List<Member>,  // the files that can't be made from `shape`
+  rows: List<Int>,           // each member's row, which for a repeat is its item
+  is_set_aside: List<Bool>,  // for each member, whether `shape` is made without it
   name: Template,
   shape: Shape,
 }
@@ -157,8 +157,8 @@ fn Drafter.node(edit self, group: Group, members: [Member], repeat: Size?) -> No
   }
 
   model_rows = Set.of(models.map(model => model.row))
-  own_files = members.filter(member => not model_rows.has(member.row))
-  Node { group, repeat, rows: members.map(member => member.row), own_files, name, shape }
+  is_set_aside = members.map(member => not model_rows.has(member.row))
+  Node { group, repeat, rows: members.map(member => member.row), is_set_aside, name, shape }
 }
 
 // `fill` knows a document by its extension, so no blank may take that.

@@ -24,7 +24,7 @@ fn outline(contents: [Str]) -> Text {
     :folder(_) => "folder"
   }
 
-  own = node.own_files.map(member => member.race)
+  own = node.rows.filter(race => node.is_set_aside[race])
   if own.is_empty() { shape } else { "{shape}, own {own}" }
 }
 

@@ -47,7 +47,7 @@ pub fn find(made: Starter) -> Leftovers {
 // Where every race brings its own file, the name is still taken from them all.
 fn taken_from(matched: Match) -> Set<Size> {
   having = Set.of(matched.group.members.map(member => member.race))
-  sharing = having.difference(Set.of(matched.own_races))
+  sharing = having.difference(Set.of(matched.set_aside))
   if sharing.is_empty() { having } else { sharing }
 }
 

@@ -65,7 +65,7 @@ test "what a document keeps stays in the last race's order" (plan: Blocks, shape
   made = distill.distill(races, quorum)
 
   // If the last race was set aside, the document is made from another's.
-  if made.matches.any(matched => matched.own_races.has(count - 1)) { return }
+  if made.matches.any(matched => matched.set_aside.has(count - 1)) { return }
 
   last = orders[count - 1]
   own = values.Values { ..made.races[count - 1], own_files: Set() }
@@ -217,7 +217,7 @@ test "a link is on just its own words, or else is dropped and reported" (
   races = races_with(List.filled_by(count, race => linked_version(phrases, race)))
   made = distill.distill(races, quorum)
   matched = made.matches.first_where(matched => matched.path == "a.docx") else panic("no match")
-  if matched.own_races.has(count - 1) { return }
+  if matched.set_aside.has(count - 1) { return }
 
   // Each of the last race's links has its own words in the new race, apart from the answers.
   var had = bracketed(papers.body_of(linked_version(phrases, count - 1)))

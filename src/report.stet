@@ -136,8 +136,8 @@ fn match_row(matched: Match, races: [Race]) -> List<Text> {
   if matched.is_rare { notes.push("only where it's put in") }
   if matched.is_stand_in {
     notes.push("empty, since the races' files differ")
-  } else if not matched.own_races.is_empty() {
-    notes.push("differs in {matched.own_races.map(race => races[race].name).join(", ")}")
+  } else if not matched.set_aside.is_empty() {
+    notes.push("differs in {matched.set_aside.map(race => races[race].name).join(", ")}")
   }
 
   ["{count} of {quorum.races}", shown_path(matched), notes.join("; ")]

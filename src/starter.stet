@@ -1,17 +1,15 @@
 // Turns a draft into a starter: a tree with named blanks, and each race's values for them.
 import system
 import ./draft { Draft, Node, Place, Template }
-import ./edges { Usual }
 import ./markers { Marker, Piece }
 import ./marking { Marking }
+import ./own_files
 import ./quorum { Group, Member, Quorum }
 import ./redraft { Dropped }
 import ./rows { Rows }
 import ./trees { Body, Entry, Mode, Name, Tree }
 import ./values { Values }
-import ./word/documents { Document }
-import ./word/filling
-import ./word/zip
+import ./word/documents
 
 // An entry of the starter, and the races' entries that it stands for.
 pub data Match {
@@ -20,7 +18,7 @@ pub data Match {
   is_stand_in: Bool,
   is_alternative: Bool,   // an earlier entry has the same name, so a race can have only one of them
   is_rare: Bool,          // it's in a repeated branch, and no more than half of the items have it
-  own_races: List<Size>,  // those that bring their own file, or for a document, their own wording
+  set_aside: List<Size>,  // the races whose version it isn't made from
   dropped: Dropped,
 }
 
@@ -122,7 +120,7 @@ fn Builder.folder(edit self, nodes: [Node], folder: Str, rows: [Int]) -> Tree {
       else panic("a pattern of plain names is a plain name")
 
     path = trees.join(folder, name)
-    file = @file(node, path)
+    file = @file(node)
     @matches.push(Match {
       path,
       group: node.group,
@@ -130,11 +128,12 @@ fn Builder.folder(edit self, nodes: [Node], folder: Str, rows: [Int]) -> Tree {
       // In an item, all but one of them are rare.
       is_alternative: rank > 1 and not is_in_item(node),
       is_rare: is_rare(node, rows),
-      own_races: own_races(node),
+      set_aside: own_files.races_set_aside(node),
       dropped: if node.shape is :document(plan, _) { plan.dropped } else { Dropped() },
     })
 
     @note_rows(node, path, rows)
+    @note_files(node, file, path)
 
     body: Body = if node.shape is :folder(children) {
       :folder(@folder(children, path, node.rows))
@@ -156,89 +155,17 @@ fn with_remark(name: Str, rank: Size) -> Text {
   "{name[..end]}{markers.remark(rank)}{name[end..]}"
 }
 
-// A document is taken from a race if it follows the wording of any of that race's items.
-fn own_races(node: Node) -> List<Size> {
-  var races = Set.of(node.own_files.map(member => member.race))
-  if node.shape is :document(_, _) {
-    apart = Set.of(node.own_files.map(member => member.id()))
-    followed = node.group.members.filter(member => not apart.has(member.id()))
-    races = races.difference(Set.of(followed.map(member => member.race)))
-  }
-
-  races.keys()
-}
-
 // Returns none for a folder, or where there's nothing to make the file from.
-fn Builder.file(edit self, node: Node, path: Str) -> Body? {
+fn Builder.file(self, node: Node) -> Body? {
   match node.shape {
-    :text(template, usual) => :text(@text(node, template, usual, path))
+    :text(template, usual) => :text(usual.applied(@write(template)))
     :link(template) => :link(@write(template))
     :binary(source) => :binary(source)
     :copied(document) => :document(document)
-    :document(plan, templates) => @document(node, plan, templates, path)
+    :document(plan, templates) =>
+      :document(Frozen.of(try plan.write(templates.map(template => @pieces(template)))))
     :folder(_) | :stand_in => none
   }
-}
-
-fn Builder.text(edit self, node: Node, template: Template, usual: Usual, path: Str) -> Text {
-  apart = Set.of(node.own_files.map(member => member.row))
-  for index, member in node.group.members {
-    row = node.rows[index]
-    :text(own) = member.entry.body else continue
-    if apart.has(row) { continue }
-    if usual.own_start(own) is some(start) { @rows[row].starts[path] = start }
-    if usual.own_end(own) is some(end) { @rows[row].ends[path] = end }
-  }
-
-  usual.applied(@write(template))
-}
-
-fn Builder.document(
-  edit self,
-  node: Node,
-  plan: redraft.Plan,
-  templates: [Template],
-  path: Str,
-) -> Body? {
-  var spellings = Map<(Int, Marker), Text>()
-  wordings = List.filled_by(templates.size, index => templates[index].map(slot => match slot {
-    :text(text) => Piece.text(text)
-    :place(id) => {
-      marker = @marker_at(id)
-      for row, text in @places[id].column { spellings[(row, marker)] = text }
-      Piece.marker(marker)
-    }
-  }))
-
-  written = plan.write(wordings)
-  for index, member in node.group.members {
-    row = node.rows[index]
-    is_given_back = written is some(document)
-      and gives_back(
-        document,
-        member,
-        marker => spellings.get((row, marker)).map(text => Text(text)),
-      )
-    if not is_given_back { @rows[row].own_files.add(path) }
-  }
-
-  :document(Frozen.of(try written))
-}
-
-// Whether filling gives the member's very bytes, as it may if `fill` made those too.
-fn gives_back(document: Document, member: Member, spell: fn(Marker) -> Text?) -> Bool {
-  :document(had) = member.entry.body else return false
-  if not zip.may_be_own(had.bytes) { return false }
-  if not document.has_markers() { return document.bytes == had.bytes }
-
-  filled = filling.fill(
-    document,
-    marker => spell(marker) else fail filling.Misfit.garbled,
-  ) catch _ {
-    return false
-  }
-
-  filled.bytes == had.bytes
 }
 
 fn is_in_item(node: Node) -> Bool { node.group.members.any(member => member.row != member.race) }
@@ -250,7 +177,7 @@ fn is_rare(node: Node, rows: [Int]) -> Bool {
   is_in_item(node) and 2 * owners(node).size <= rows.size
 }
 
-// Says in the values which of `rows` have the entry, and which bring their own file.
+// Says in the values which of `rows` have the entry.
 fn Builder.note_rows(edit self, node: Node, path: Str, rows: [Int]) {
   var offered = owners(node)
   if is_rare(node, rows) {
@@ -266,15 +193,30 @@ fn Builder.note_rows(edit self, node: Node, path: Str, rows: [Int]) {
   } else {
     for row in offered.difference(owners(node)) { @rows[row].left_out.add(path) }
   }
-
-  for member in node.own_files { @rows[member.row].own_files.add(path) }
 }
 
-fn Builder.write(self, template: Template) -> Text {
-  markers.write(template.map(slot => match slot {
+// Says in the values which rows bring their own file, and which only begin or end a text their own
+// way. `file` is the starter's.
+fn Builder.note_files(edit self, node: Node, file: Body?, path: Str) {
+  for row in own_files.rows(node, file, @places, @marked) { @rows[row].own_files.add(path) }
+
+  :text(_, usual) = node.shape else return
+  for index, member in node.group.members {
+    :text(own) = member.entry.body else continue
+    if node.is_set_aside[index] { continue }
+    edit given = @rows[node.rows[index]]
+    if usual.own_start(own) is some(start) { given.starts[path] = start }
+    if usual.own_end(own) is some(end) { given.ends[path] = end }
+  }
+}
+
+fn Builder.write(self, template: Template) -> Text { markers.write(@pieces(template)) }
+
+fn Builder.pieces(self, template: Template) -> List<Piece> {
+  template.map(slot => match slot {
     :text(text) => Piece.text(text)
     :place(id) => Piece.marker(@marker_at(id))
-  }))
+  })
 }
 
 fn Builder.marker_at(self, place: Int) -> Marker {
