@@ -8,6 +8,7 @@ import ./edges { without_end }
 import ./facts { Facts }
 import ./patterns { Part, Widths }
 import ./tokens
+import ./word_keys
 
 // One stretch of each version.
 type Region = List<Str>
@@ -302,11 +303,6 @@ fn unique_lines(region: [Str], key_of: fn(Int, Str) -> u64?) -> List<Anchor> {
   anchors.find(landmarks, only_unique: true)
 }
 
-fn word_keys(text: Str) -> List<u64> {
-  tokens.split(text)
-    .filter_map(token => if token.kind is :word { fnv.hash_64(token.text) } else { none })
-}
-
 fn shared_words(region: [Str]) -> Set<u64> {
   var shared = vocabulary(region[0])
   for text in region[1..] { shared = shared.intersection(vocabulary(text)) }
@@ -315,13 +311,13 @@ fn shared_words(region: [Str]) -> Set<u64> {
 
 fn vocabulary(text: Str) -> Set<u64> {
   var words = Set<u64>()
-  for line in text.split('\n') { words.extend(word_keys(line)) }
+  for line in text.split('\n') { words.extend(word_keys.hashes(line, :aligning)) }
   words
 }
 
 fn key_of_words(line: Str, shared: Set<u64>) -> u64? {
   var key: u64? = none
-  for word in word_keys(line) {
+  for word in word_keys.hashes(line, :aligning) {
     if shared.has(word) { key = fnv.hash_64(word.le_bytes(), key else 0) }
   }
 

@@ -2,7 +2,6 @@
 // races finds them. With that, a second can match york.png with hull.png, and can tell where the
 // town ends in new-york-relay.
 import fnv
-import text_search
 import ./anchors { Landmark }
 import ./blanks { Column }
 import ./naming
@@ -63,17 +62,11 @@ pub fn of_item(blanks: Map<Text, Text?>, take outer: Frozen<Facts>) -> Facts {
 
 const empty_hash = fnv.hash_64([])
 
-pub fn folded(token: Token) -> Text {
-  if token.text.is_ascii() { token.text.lower_ascii() } else { text_search.fold(token.text) }
-}
-
-pub fn is_joiner(token: Token) -> Bool { token.text is " " | "-" | "_" | "." | "'" | "’" }
-
 fn Facts.add(edit self, value: Str, id: u64) {
   var hash = empty_hash
   for token in tokens.split(value) {
-    if is_joiner(token) { continue }
-    for byte in folded(token).bytes {
+    if token.is_joiner() { continue }
+    for byte in token.folded().bytes {
       hash = fnv.hash_64([byte], hash)
       @prefixes.add(hash)
     }
@@ -89,7 +82,7 @@ pub fn Facts.find(self, text: Str) -> List<Landmark> {
   all = tokens.split(text)
   var found = List<Landmark>(), free_from = 0
   for index, token in all {
-    if token.start < free_from or is_joiner(token) { continue }
+    if token.start < free_from or token.is_joiner() { continue }
     if @longest_at(all[index..]) is some(fact) {
       found.push(fact)
       free_from = fact.end
@@ -115,8 +108,8 @@ pub fn Facts.is_named_in(self, text: Str) -> Bool {
 fn Facts.longest_at(self, rest: [Token]) -> Landmark? {
   var hash = empty_hash, longest: Landmark? = none
   for token in rest {
-    if is_joiner(token) { continue }
-    hash = fnv.hash_64(folded(token), hash)
+    if token.is_joiner() { continue }
+    hash = fnv.hash_64(token.folded(), hash)
     if not @prefixes.has(hash) { break }
     if @ids.get(hash) is some(key) {
       longest = Landmark { start: rest[0].start, end: token.end(), key }

@@ -3,8 +3,8 @@
 import fnv
 import ./names
 import ./quorum { Member }
-import ./tokens
 import ./trees { Body }
+import ./word_keys
 
 // Returns sets of positions in `members`, each in order. Every member is in one.
 pub fn clusters(members: [Member]) -> List<List<Int>> {
@@ -102,11 +102,7 @@ fn features_of(member: Member) -> Set<u64> {
 // The start of a long file says enough about what kind of file it is.
 pub fn sample(body: Body) -> Str { (body.words() else "").first_bytes(max_sampled_bytes) }
 
-pub fn word_hashes(text: Str) -> List<u64> {
-  tokens.split(text).filter_map(token => {
-    if token.kind is :word { fnv.hash_64(token.text.lower_ascii()) } else { none }
-  })
-}
+pub fn word_hashes(text: Str) -> List<u64> { word_keys.hashes(text, :likening) }
 
 // Entries with a word of their names in common need less else.
 fn are_alike(a: Sketch, b: Sketch) -> Bool {

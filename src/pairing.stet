@@ -4,6 +4,7 @@ import ./facts { Facts }
 import ./swaps
 import ./tokens
 import ./word/outline { Area, Kind }
+import ./word_keys
 
 // The areas directly inside one area of a version, and that version's facts.
 pub data Siblings { areas: [Frozen<Area>], known: read Facts }
@@ -61,14 +62,13 @@ fn sketches(siblings: Siblings, positions: [Size]) -> Map<Size, Sketch> {
       label != ""
     }
 
-    words = tokens.split(masked).filter(token => token.kind is not :other)
     (
       position,
       Sketch {
         wording,
         masked: fnv.hash_64(masked),
         label: if has_label { fnv.hash_64(label) } else { none },
-        words: Set.of(words.map(word => fnv.hash_64(word.text.lower_ascii()))),
+        words: Set.of(word_keys.hashes(masked, :pairing)),
       },
     )
   })

@@ -1,8 +1,7 @@
 // Finds the words that one version of a text has in place of another's, line after line, as it has
 // its town. That works before any fact is known, and for a town that's too short to be one.
-import ./facts
 import ./naming
-import ./tokens
+import ./word_keys
 
 pub type Swaps { words: Set<Text> }
 
@@ -10,11 +9,11 @@ pub type Swaps { words: Set<Text> }
 pub fn between(first: [Str], second: [Str]) -> Swaps? {
   var surplus = Map<Text, Int>()
   for line in first {
-    for word in words_of(line) { surplus.increment(word) }
+    for word in word_keys.folded(line) { surplus.increment(word) }
   }
 
   for line in second {
-    for word in words_of(line) { surplus.get_or_insert(word, 0) -= 1 }
+    for word in word_keys.folded(line) { surplus.get_or_insert(word, 0) -= 1 }
   }
 
   // Two long texts that have nothing to do with each other use most words unequally often.
@@ -29,12 +28,7 @@ pub fn between(first: [Str], second: [Str]) -> Swaps? {
 
 // Returns the line without the swapped words, any year or its spacing, to compare with others.
 pub fn Swaps.rest(self, line: Str) -> Text {
-  words_of(line).filter(word => not @words.has(word) and not naming.is_year(word)).join(" ")
-}
-
-fn words_of(line: Str) -> List<Text> {
-  tokens.split(line)
-    .filter_map(token => if facts.is_joiner(token) { none } else { facts.folded(token) })
+  word_keys.folded(line).filter(word => not @words.has(word) and not naming.is_year(word)).join(" ")
 }
 
 fn are_alike(first: Str, second: Str) -> Bool {

@@ -1,11 +1,20 @@
 // Splits text into words, numbers and single other characters. A blank never starts or ends inside
 // a token, so 2021 and 2022 give a year, and not 202 and a digit.
+import text_search
 import unicode
 
 pub type Kind = word | number | other
 pub data Token { start: Size, text: Str, kind: Kind }
 
 pub fn Token.end(self) -> Int { @start + @text.size }
+
+// The token with no case or accents.
+pub fn Token.folded(self) -> Text {
+  if @text.is_ascii() { @text.lower_ascii() } else { text_search.fold(@text) }
+}
+
+// Whether it may stand between a name's words in one spelling, and not in another.
+pub fn Token.is_joiner(self) -> Bool { @text is " " | "-" | "_" | "." | "'" | "’" }
 
 const digits = ascii_set("0123456789")
 
