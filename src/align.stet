@@ -271,7 +271,7 @@ fn line_anchors(region: [Str], level: LineLevel, known: [Frozen<Facts>]) -> List
     })
     :identical_but_for_facts => unique_lines(region, (version, line) => {
       if line.is_blank() { return none }
-      fnv.hash_64(facts.masked(line, known[version].find(line), _ => "\u{0}"))
+      fnv.hash_64(known[version].masked_in(line, :any_sign))
     })
     :lines_with_same_words => {
       shared = shared_words(region)

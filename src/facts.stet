@@ -120,22 +120,48 @@ fn Facts.longest_at(self, rest: [Token]) -> Landmark? {
   if longest is some(own) and own.end > outer.end { own } else { outer }
 }
 
+// What stands for a fact, so that two races' texts can be compared apart from their facts.
+pub type Mask =
+  // For whole lines. All facts are alike, since a value that's two of one race's facts has just one
+  // of their ids. No text has a NUL, so it's never taken for a line's own words.
+  | any_sign
+  // For lines that may then be compared word by word. All facts are alike here too, and each is a
+  // word, as a town is. Its capital parts it from a word before.
+  | any_word
+  // For rows that are told apart by their words. Each fact is a different one, so that the town's
+  // row isn't the year's. Its id is spelled in letters, since digits would be a token of their own.
+  | own_word
+  // For names, where york.png mustn't match 2021.png. No name has a slash.
+  | own_in_name
+
+fn Mask.text(self, id: u64) -> Text {
+  match self {
+    :any_sign => "\u{0}"
+    :any_word => "Fact"
+    :own_word => " fact" + "{id}".bytes.map(digit => "{Char(digit - '0' + 'a')}").join("") + " "
+    :own_in_name => "/{id}/"
+  }
+}
+
+pub fn Facts.masked_in(self, text: Str, mask: Mask) -> Text { masked(text, @find(text), mask) }
+
 // Returns the text with each of the facts that were `found` in it replaced by its mask.
-pub fn masked(text: Str, found: [Landmark], mask: fn(Landmark) -> Text) -> Text {
+pub fn masked(text: Str, found: [Landmark], mask: Mask) -> Text {
   var output = "", at = 0
   for fact in found {
-    output.add(text[at..fact.start] + mask(fact))
+    output.add(text[at..fact.start] + mask.text(fact.key))
     at = fact.end
   }
 
   output + text[at..]
 }
 
+expect Mask.all.map(mask => mask.text(20)) == ["\u{0}", "Fact", " factca ", "/20/"]
+
 test "facts are found in any spelling, but not inside a word or as part of another" {
   pairs = [("São Paulo 2021", "Hull 2022"), ("São Paulo", "Hull"), ("2021", "2022"), ("5", "10")]
   known =
     learn(pairs.map(((first, second)) => Map.of_pairs([(0, Text(first)), (1, Text(second))])), 2)
   text = "SAO_PAULO 2021, saopaulo5 São Paulos 20212 Hull"
-  expect masked(text, known[0].find(text), fact => "<{fact.key}>")
-    == "<1> <0>, <1>5 São Paulos 20212 Hull"
+  expect known[0].masked_in(text, :own_in_name) == "/1/ /0/, /1/5 São Paulos 20212 Hull"
 }

@@ -8,7 +8,7 @@ pub fn exact(member: Member) -> Text { "{kind(member)}/{member.name}" }
 
 // The name with its race's and its item's facts masked, each in its own way.
 pub fn without_facts(member: Member) -> Text {
-  "{kind(member)}/{facts.masked(member.name, member.facts_in_name, fact => "/{fact.key}/")}"
+  "{kind(member)}/{facts.masked(member.name, member.facts_in_name, :own_in_name)}"
 }
 
 // The name with its facts and its numbers masked, all in the same way.

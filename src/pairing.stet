@@ -53,9 +53,9 @@ fn sketches(siblings: Siblings, positions: [Size]) -> Map<Size, Sketch> {
   Map.of(positions, position => {
     area = siblings.areas[position]
     wording = area.wording()
-    masked = without_facts(wording, siblings.known)
+    masked = siblings.known.masked_in(wording, :own_word)
     first = if area.kind is :row | :table { area.inner.first()?.wording() else "" } else { "" }
-    label = without_facts(first.trim(), siblings.known)
+    label = siblings.known.masked_in(first.trim(), :own_word)
     has_label = if positions.size > max_numbered_rows {
       tokens.word_count(label) > 0
     } else {
@@ -71,13 +71,6 @@ fn sketches(siblings: Siblings, positions: [Size]) -> Map<Size, Sketch> {
         words: Set.of(word_keys.hashes(masked, :pairing)),
       },
     )
-  })
-}
-
-// Each fact becomes a word of its own.
-fn without_facts(text: Str, known: Facts) -> Text {
-  facts.masked(text, known.find(text), fact => {
-    " fact" + "{fact.key}".bytes.map(digit => "{Char(digit - '0' + 'a')}").join("") + " "
   })
 }
 

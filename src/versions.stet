@@ -58,7 +58,7 @@ fn without_outliers(members: [Member], known: [Frozen<Facts>]) -> List<Member> {
 
   // Where the others are in different towns, their lines may be the same only apart from those.
   is_outlier = outliers(members.map(member => text(member))) else {
-    masked = members.map(member => without_facts(text(member), known[member.race]))
+    masked = members.map(member => masked_lines(text(member), known[member.race]))
     outliers(masked.map(own => own[..])) else return members
   }
 
@@ -70,8 +70,8 @@ fn without_outliers(members: [Member], known: [Frozen<Facts>]) -> List<Member> {
   typical
 }
 
-fn without_facts(whole: Str, known: Facts) -> Text {
-  whole.split('\n').map(line => facts.masked(line, known.find(line), _ => "Fact")).join("\n")
+fn masked_lines(whole: Str, known: Facts) -> Text {
+  whole.split('\n').map(line => known.masked_in(line, :any_word)).join("\n")
 }
 
 // Fewer shared lines than this may be a fact that most races happen to agree on, such as a town.
