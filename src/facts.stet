@@ -5,6 +5,7 @@ import fnv
 import ./anchors { Landmark }
 import ./blanks { Column }
 import ./naming
+import ./stray_bytes
 import ./tokens { Token }
 
 // One race's facts, by the hash of their letters and digits. A fact has the same id in every race.
@@ -38,7 +39,7 @@ pub fn learn(columns: [Column], races: Size) -> List<Facts> {
     values = column.values()
     for race, value in column {
       known[race].add(value, u64(id))
-      bare = tokens.bare(value, values)
+      bare = stray_bytes.bare(value, values)
       if bare.size >= min_fact_bytes { known[race].add(bare, u64(id)) }
     }
   }
@@ -92,17 +93,9 @@ pub fn Facts.find(self, text: Str) -> List<Landmark> {
   found
 }
 
-// Here a byte that isn't UTF-8 may end a word.
 pub fn Facts.is_named_in(self, text: Str) -> Bool {
-  if not @find(text).is_empty() { return true }
-  if not text.chars.any(c => tokens.is_stray(c)) { return false }
-
-  var spaced = ""
-  for c in text.chars {
-    spaced.push_char(if tokens.is_stray(c) { ' ' } else { c })
-  }
-
-  not @find(spaced).is_empty()
+  not @find(text).is_empty()
+    or (stray_bytes.as_spaces(text) is some(spaced) and not @find(spaced).is_empty())
 }
 
 fn Facts.longest_at(self, rest: [Token]) -> Landmark? {

@@ -5,8 +5,8 @@ import ./blanks { Column }
 import ./edges
 import ./markers
 import ./starter { Match, Starter }
+import ./stray_bytes
 import ./styles { Style }
-import ./tokens
 import ./trees { Entry }
 import ./values
 
@@ -61,7 +61,7 @@ fn suspects_of(columns: Map<Text, Column>, fewest: Int) -> Map<Text, List<Leftov
     values = counts.keys()
     for value, count in counts {
       if not fewest <= count < column.size { continue }
-      words = [tokens.bare(value, values), value[..]].first_where(
+      words = [stray_bytes.bare(value, values), value[..]].first_where(
         text => text.char_count() >= min_value_chars
       ) else continue
       suspects.get_or_insert(words, []).push(Leftover { blank, value })
@@ -117,7 +117,7 @@ fn has_words(text: Str) -> Bool {
 fn Index.values_in(self, text: Str) -> List<Text> {
   if @by_head.is_empty() { return [] }
 
-  is_edge = token_edges(text)
+  is_edge = stray_bytes.word_edges(text)
   var found = Set<Size>()
   for start in 0..text.size {
     if not is_edge[start] { continue }
@@ -133,26 +133,4 @@ fn Index.values_in(self, text: Str) -> List<Text> {
   }
 
   found.map(position => @values[position])
-}
-
-// Says for each position, including the end, whether it's between tokens or beside a byte that
-// isn't UTF-8.
-fn token_edges(text: Str) -> List<Bool> {
-  var is_edge = List.filled(text.size + 1, true), line_start = 0
-  for line in text.split('\n') {
-    for token in tokens.split(line) {
-      for at in token.start + 1..token.end() { is_edge[line_start + at] = false }
-    }
-
-    line_start += line.size + 1
-  }
-
-  var at = 0
-  for c in text.chars {
-    end = at + c.utf8_size()
-    if tokens.is_stray(c) { (is_edge[at], is_edge[end]) = (true, true) }
-    at = end
-  }
-
-  is_edge
 }

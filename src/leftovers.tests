@@ -9,6 +9,7 @@ import ./main { on_machine }
 import ./quorum { Quorum }
 import ./report
 import ./samples { Listing }
+import ./tokens
 import ./values { Values }
 import ./word/papers
 

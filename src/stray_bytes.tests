@@ -1,6 +1,11 @@
 import ./outcomes { file_in, laid_out }
 import ./samples { Listing, Town }
 
+expect bare("K\u{10FEF6}ln\u{10FE92}s", ["M\u{10FEF6}lln\u{10FE92}s"]) == "K\u{10FEF6}ln"
+
+expect as_spaces("York\u{10FE92}s") == "York s" and as_spaces("York’s") is none
+expect word_edges("ab\u{10FE92}s") == [true, false, true, false, false, false, true, true]
+
 // An apostrophe, quotes or dashes beside a town, as those bytes of Windows-1252 are read.
 table Quoting | windows: Str {
   bare        | "@"

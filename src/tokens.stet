@@ -74,35 +74,6 @@ fn digits_after(text: Str, at: Int, mark: u8) -> Int {
   if text.get(at) == mark { text.skip(at + 1, digits) - at - 1 } else { 0 }
 }
 
-// Whether it stands for a byte that isn't UTF-8. That's taken for a letter, as in Köln, but it may
-// be an apostrophe or a quote.
-pub fn is_stray(c: Char) -> Bool { Int(c) is 0x10fe80..=0x10feff }
-
-// Returns the value without what all the `others` have too beyond a stray byte, as York’s and
-// Bath’s do in Windows-1252.
-pub fn bare(value: Str, others: [Text]) -> Str {
-  var head = value.size, tail = value.size
-  for other in others {
-    most = min(value.size, other.size)
-    var ahead = 0, behind = 0
-    while ahead < most and other[ahead] == value[ahead] { ahead += 1 }
-    while behind < most and other[other.size - 1 - behind] == value[value.size - 1 - behind] {
-      behind += 1
-    }
-
-    (head, tail) = (min(head, ahead), min(tail, behind))
-  }
-
-  var start = 0, at = 0
-  for c in value.chars {
-    if is_stray(c) and at >= value.size - tail { break }
-    at += c.utf8_size()
-    if is_stray(c) and at <= head { start = at }
-  }
-
-  value[start..at]
-}
-
 pub fn word_count(text: Str) -> Int { split(text).count(token => token.kind is :word) }
 
 fn outline(text: Str) -> Text { split(text).map(token => token.text).join("|") }
@@ -113,8 +84,6 @@ test outline {
   "18.04.21 2021.5"        => "18|.|04|.|21| |2021|.|5"
   "東京—x"                 => "東|京|—|x"
 }
-
-expect bare("K\u{10FEF6}ln\u{10FE92}s", ["M\u{10FEF6}lln\u{10FE92}s"]) == "K\u{10FEF6}ln"
 
 test "the tokens spell the text" (text: Text) {
   expect split(text).map(token => token.text).join("") == text
