@@ -1,14 +1,97 @@
 # starter
 
-Distills the folders of past races into a clean starter for the next one. It lines the folders up,
-copies what they share, and turns what varies in step, such as a year, a town or a distance, into
-named blanks. A repeated branch, such as a folder for each water station, goes in once.
+If you organize races, you have a folder for each one that you've staged. `starter` turns those
+folders into a clean starting point for the next. It copies what they share, and puts a named blank
+wherever they vary in step, as a year, a town or a distance does. A repeated branch, such as a
+folder for each water station, goes in once. You then fill in a form, and it makes the new race's
+folder. It runs on Linux, and works on names, text files and Word documents.
 
-    stet build -o tmp/starter
-    tmp/starter distill examples/*/ -o tmp/marathon
-    tmp/starter fill tmp/marathon examples/ely-2027.json -o tmp/ely-2027
+## Making your next race
 
-`distill` takes two or more races. An entry needs more than half of them, or `--min N`. It makes:
+These commands run as shown from the top of this project, on the three past races in examples/.
+
+First build the program, and distill the past races into a starter. An entry gets in if more than
+half of the races have it.
+
+```sh
+stet build -o tmp/starter
+tmp/starter distill examples/*/ -o tmp/marathon
+```
+
+Next, read the report, because the blanks are guesses. It shows what each past race would fill in,
+what's in the starter, and what was left out. If an entry may still name an old town, the report
+lists it under "Check by hand". The starter itself is in tmp/marathon/tree/, and you can edit it.
+
+```sh
+cat tmp/marathon/report.txt
+```
+
+Then copy the form, and put an answer in place of each `null`. You'd use an editor for that, but
+here `sed` gives the town and the year, and says TBA for the rest. A list such as `"station"` takes
+an item for each station. examples/ely-2027.json shows a copy that's filled in properly.
+
+```sh
+cp tmp/marathon/new.json tmp/ely.json
+sed -i '/"town"/s/null/"Ely"/; /"year"/s/null/2027/; s/null/"TBA"/' tmp/ely.json
+```
+
+Last, make the new race. Its README.md begins "# The Ely Run 2027".
+
+```sh
+tmp/starter fill tmp/marathon tmp/ely.json -o tmp/ely-2027
+cat tmp/ely-2027/README.md
+```
+
+Neither command replaces a folder, so remove tmp/marathon and tmp/ely-2027 before you try again.
+
+## What's sure
+
+The numbers are those of the rules in NOTES.md. "Where the checks stop", below, has the fine print.
+
+These things are **proved** for every input:
+- Each entry of the starter was matched in enough different races (1).
+- Two places are given markers with one name only if they vary together, even after renames (2).
+- Cutting a name or a text into shared and varying parts loses no byte, and the markers that are
+  written read back the same (3).
+- The program changes a disk only by saving a new folder at `--out`, which never replaces one. The
+  system has said first that it's not inside a folder that the command reads (4).
+- `fill` adds an entry only under a plain name that's still free, so a value such as `../x` is
+  refused, and the entries that were there before keep their contents and modes (6).
+- The mode that's chosen for an entry lets its group and others read and write no more than any
+  race's did.
+- If your renames are accepted, each marker of a renamed blank or list is given the new name. Other
+  names stay, and so do spellings such as `slug` (10).
+
+These things are **checked on every run**:
+- Before `distill` saves anything, it fills the starter in memory with each past race's values, and
+  stops unless that gives exactly the race's matched paths, and the contents of all but the files
+  that the race brings itself (3).
+- Each mode that's handed to the save gives its group nothing unless everyone may read (8).
+- Each document that `fill` puts values in is read back, and is refused unless its wording is the
+  starter's with exactly those values (9).
+
+These things are **only tested**:
+- The program guesses which files are binary, which entries match, which are a repeat, where blanks
+  begin and end, which places share one, and what they're named. So read the report.
+- The report flags the entries that may name a past race (7), and the form asks for the new race's
+  facts. A past race's can still get into new.json, so read the answers that it starts with.
+- Nothing gets into a Word document unless enough races have it (1). What it keeps stays in order,
+  and each link stays on its words or is reported (12).
+- A document opens in Word (9), as far as Python's zip and XML readers can tell. Word itself hasn't
+  been tried.
+- A rename changes nothing but those names (10). A last line end or a byte order mark changes
+  neither the form nor the report (11).
+- The output appears whole or not at all, despite a kill, a power cut, a failing disk or a second
+  run (5).
+- What only a group could read is closed in each copy of it, whether a file or a folder above it
+  kept the others out (8).
+
+The rest of this page has the details and the limits, and then a guide to the code.
+
+## The commands
+
+`distill` takes two or more races. An entry needs more than half of them, or `--min N`. It makes a
+folder that holds these:
 
 | | |
 |-|-|
@@ -114,7 +197,7 @@ A header, a text box or a cell that too few races have is left empty. The names 
 picture files stay as they were. A field such as today's date may get blanks, which Word overwrites
 when it updates the field.
 
-## Four guesses
+## Four guesses, and what they miss
 
 **An old town.** If only the York races had a permit, nothing shows whether York is meant in it, so
 its text stays. `distill` warns, and the report lists it under "Check by hand". An entry is flagged
@@ -199,85 +282,52 @@ In documents:
 - A table's row of little but a long town may be dropped, or keep that town, if the town isn't known
   from anywhere else and the row has no other word.
 
-## What's sure
+## Where the checks stop
 
-The numbers are those of the rules in NOTES.md.
-
-Proved, for every input:
-- **Enough races (1).** Each entry of the starter, at any depth, was matched in enough different
-  races: `--min`, or else more than half. No race is named twice or is inside another, going by the
-  system's answers. The versions that a file is based on come from enough races too, and so does a
-  passage that's chosen for new.json. That the file and the form are then made from those is only
-  tested.
-- **Shared blanks (2).** Two places get markers with one name only if they vary together: between
-  any two races that have both, either both change or neither does. In a repeated branch, the same
-  goes for any two items. It still holds after renames. The proof is about which marker each place
-  is given. Finding the place's values, and writing the marker in the right spot, is checked on
-  every run for names, texts and links, and only tested for Word documents.
-- **Renaming (10).** If the renames are accepted, each marker of a renamed blank or list is given
-  the new name. Other names stay, and so do spellings such as `slug`. Which renames are accepted,
-  and that the new names reach the saved files, is only tested.
-- **Giving a race back (3),** in these parts:
-  - A text or a document is read whole. Two different binary files count as the same only if the
-    SHA-256 of all their bytes is the same. Both suppose that nothing edits a file as it's read.
-  - Cutting a name, a text or a document's paragraphs into shared and varying parts loses no byte
-    of any race's version. Setting a text's byte order mark and last line end aside, and putting
-    them back, is checked on every run. Cutting a document's passages further is only tested.
-  - Text and markers that are written parse back to the same text and markers, however braces fall.
-  - The tree and the past races' values that are handed to the save are those that were checked,
-    and no race's values replace another's.
-- **Your files (4).** The program's only way to change a disk is the library's save of a new folder
-  at `--out`, and it never lets that replace a folder or make a link that leads out. Before it
-  saves, the system has said that `--out` isn't inside a race, or for `fill`, the starter or
-  `--from`. `fill` doesn't know where your past races are, so it can make its folder inside one.
-- **Filling (6).** `fill` adds an entry only under a plain name that's still free, so a value such
-  as `../x` is refused. The entries that were there before keep their contents and modes.
-- The sizes that a document's archive lists come to no more than 256 MB before any of it is
-  unpacked. That no part unpacks to more than its listed size is only tested.
-- The mode that's chosen for an entry lets its group and others read and write no more than any
-  race's did. Reading and saving it are only tested, and the group itself isn't copied.
-
-Checked on every run:
-- **Giving a race back (3).** Before `distill` saves anything, it fills the starter in memory with
-  each race's values, and stops unless that gives exactly the race's matched paths and contents.
-  That also shows that each race has the entries that it was counted for. For a file under "own
-  files", only the path is checked. Most Word documents are there, so this doesn't show that a
-  starter's document has the right wording or blanks. That the check never has to stop a run, and
-  that it notices a wrong starter, is only tested.
-- **Groups (8).** Each mode that's handed to the save gives its group nothing unless everyone may
-  read.
-- **Filled documents (9).** Each document that `fill` puts values in is read back, and refused
-  unless its wording is the starter's with exactly those values. But `fill` copies a document
-  unfilled and unchecked, with no warning, if its name in the starter doesn't end in .docx, if it's
-  damaged, too large or has a password, or if the starter's `format` is old or lost.
-
-Only tested:
-- Which files are binary, which entries are matched, which are a repeat, where blanks begin and end,
-  which places are found to share one, and what they're named. These are educated guesses, so read
-  the report.
-- The spellings, such as `slug`, which the proof of rule 2 takes as they are, and the report and
-  form. A past race's facts can still get into new.json (see "Other limits"), so read the answers
-  that it starts with.
-- That a town and a year get blanks on any number of lines, and that a last line end or a byte order
-  mark changes neither the form nor the report (11), on generated races.
-- That a document's paragraphs, tables and pictures stay in order, and that each link stays on its
-  words or is reported (12), on generated documents.
-- That a rename changes those names in the tree, the values and the form, and nothing else (10).
-  A slow model that edits a finished starter gives the same for generated races and renames.
-- Which entries are flagged (7), and which letters stay their own entries. A slow model of each rule
-  gives the same answers for generated races.
-- That nothing gets into a document unless enough races have it (1), on generated races with words
-  in each hiding place that's known. Text in some other attribute of Word's would be taken for
-  layout.
-- That a document opens in Word (9). Word itself hasn't been tried. A script reads generated
-  starters and filled documents with Python's zip and XML readers, and checks their structure.
-- Listing folders and saving them, with links, pipes, modes and names that aren't UTF-8. Generated
+- **Enough races (1).** The proof covers entries at any depth, and "enough" is `--min`, or else more
+  than half. It's also proved that no race is named twice or is inside another, going by the
+  system's answers, that the versions that a file is based on come from enough races, and that a
+  passage that's chosen for new.json does too. That the file and the form are then made from those
+  is only tested. Documents are tested on generated races, with words in each hiding place that's
+  known. Text in some other attribute of Word's would be taken for layout.
+- **Shared blanks (2).** Two places vary together if, between any two races or items that have both,
+  either both change or neither does. The proof is about which marker each place is given, and takes
+  the spellings, such as `slug`, as they are. Those are only tested. Finding the place's values, and
+  writing the marker in the right spot, is checked on every run for names, texts and links, and only
+  tested for Word documents.
+- **Giving a race back (3).**
+  - It's proved that a text or a document is read whole, and that two different binary files count
+    as the same only if the SHA-256 of all their bytes is the same. Both suppose that nothing edits
+    a file as it's read.
+  - The proof about cutting covers a document's paragraphs too, but cutting its passages further is
+    only tested. Setting a text's byte order mark and last line end aside, and putting them back, is
+    checked on every run.
+  - It's proved that the tree and the past races' values that are handed to the save are those that
+    were checked, and that no race's values replace another's.
+  - The check on every run also shows that each race has the entries that it was counted for. For a
+    file under "own files", it checks only the path. Most Word documents are there, so it doesn't
+    show that a starter's document has the right wording or blanks. That the check never has to stop
+    a run, and that it notices a wrong starter, is only tested.
+- **Your files (4).** The folders that a command reads are the races, or for `fill`, the starter and
+  `--from`. `fill` doesn't know where your past races are, so it can make its folder inside one. The
+  save is the library's, and it's proved that the program never lets it make a link that leads out.
+- **Listing and saving.** Links, pipes, modes and names that aren't UTF-8 are only tested. Generated
   races are distilled, saved, read back and filled on a simulated disk, and compared byte for byte.
-  Scripts do the same for a few fixed races on a real one.
-- That what only a group could read is closed in each copy of it (8), whether a file or a folder
-  above it kept the others out.
-- That the output appears whole or not at all (5), despite a kill, a power cut, a failing disk or a
-  second run.
+  Scripts do the same for a few fixed races on a real one. A file's group isn't copied.
+- **The report and the form (7).** Both are only tested. Which entries are flagged, and which
+  letters stay their own entries, is compared with a slow model of each rule on generated races.
+  That a town and a year get blanks on any number of lines is tested on generated races too.
+- **Filled documents (9).** `fill` copies a document unfilled and unchecked, with no warning, if its
+  name in the starter doesn't end in .docx, if it's damaged, too large or has a password, or if the
+  starter's `format` is old or lost.
+- **Large documents.** It's proved that the sizes that a document's archive lists come to no more
+  than 256 MB before any of it is unpacked. That no part unpacks to more than its listed size is
+  only tested.
+- **Renaming (10).** Which renames are accepted, and that the new names reach the saved files, is
+  only tested. A slow model that edits a finished starter gives the same tree, values and form for
+  generated races and renames.
+
+## Time and memory
 
 Text is held in memory, and binary files aren't. Five races with 21,000 files and 17 MB between them
 take about 5 seconds and 140 MB, and eight times as much takes about 50 seconds and 830 MB. A text
@@ -288,16 +338,34 @@ unpack to 250 MB of XML take a minute and 5 GB.
 
 ## The code
 
-`reading` turns folders into `trees`. `matching` (with `likeness`, `repeats`, `letters` and
-`quorum`) groups their entries, `versions` (with `swaps`) sets rewritten ones aside, and `align`
-cuts each group's names and texts apart from their `edges`, which gives a `draft`. `marking` binds
-its places to `blanks` and names them, and `starter` writes their `markers`. `distill` does all that
-twice, the second time knowing the `facts` of each race and item, and again if a name came out too
-long. If there are `chosen_names`, `renaming` puts them in the last marking, and the starter is written
-once more. Then `distill` looks for `leftovers` of past races. `layout` adds the `report`, the
-`form` and the values, and `saving` writes them. The gate doesn't run slow/huge.sh.
+`main` is the command line. `reading` turns folders into `trees`, which make the `past_races`, and
+`saving` writes a tree as a new folder. Only `main`, `reading` and `saving` touch files.
+
+`distill` runs the passes. A first look learns the `facts` of each race and item. A second look,
+which knows them, writes the starter, and is repeated if a name came out too long. `renaming` then
+puts in the user's `chosen_names`, and `round_trip` checks that each race comes back.
+
+Each look makes a `draft`. `matching` (with `names`, `likeness`, `repeats`, `letters` and `quorum`)
+groups the races' entries, `versions` (with `swaps`) sets rewritten ones aside, and `align` cuts
+each group's names and texts into shared and varying parts, apart from their `edges`. `marking`
+binds the places that vary to `blanks`, which `naming` names. From those, `starter` writes the tree
+with its `markers`, and each race's `values`, and `own_files` says who brings their own file. Texts
+are compared by their `tokens` and `word_keys`, and `stray_bytes` allows for bytes that aren't
+UTF-8.
+
+Once the starter is finished, `leftovers` finds what may still name a past race, and `layout` adds
+the `report`, the `form` and the values. `first_answers` says which passages the form starts with.
+`fill` makes a new race from a starter and some values.
 
 In src/word, `documents` opens a `zip` of `parts`, whose XML (`tags`, `elements`) has its
 `revisions` accepted and goes through `cleaning`. That gives an `outline` of the wording, and the
-`extras`. `redraft` (with `pairing`) lays a document's versions over the last one, and `passages`
-places its blanks. `redraft` and `filling` change the wording by `splices`, which become `edits`.
+`extras`. Back in src, `redraft` (with `pairing`) lays a document's versions over the last one,
+`stretches` cuts their paragraphs at the tables that they share, and `passages` places the blanks.
+`redraft` and `filling` change the wording by `splices`, which become `edits`.
+
+A rule's tests are in the .tests file of its subject, such as form.tests or modes.tests, whether
+they call a function or run a command. distill.tests tries rules 1 to 3 together on generated races.
+The tests' helpers are in `samples`, `invented` and word/`papers` for making races, `outcomes` for
+distilling them in memory, and `machine` for running the commands. The scripts in test/ try the
+built program. The gate is `stet prove --thorough` and `stet test --thorough --scripts`, and it
+doesn't run slow/huge.sh.
