@@ -16,7 +16,8 @@ pub table Job | counts_numbers: Bool | ignores_case: Bool {
   pairing     | true                 | true
 }
 
-pub fn hashes(text: Str, job: Job) -> List<u64> {
+// Inlined, so that each caller has a loop for just its job.
+pub inline fn hashes(text: Str, job: Job) -> List<u64> {
   tokens.split(text).filter_map(token => {
     if not (token.kind is :word or (token.kind is :number and job.counts_numbers)) { return none }
     if job.ignores_case { fnv.hash_64(token.text.lower_ascii()) } else { fnv.hash_64(token.text) }
